@@ -1,0 +1,3 @@
+// A two-player sparring machine.
+
+pub module
