@@ -1,0 +1,103 @@
+// The rules that take a bout from one frame to the next.
+//
+// A frame has stages, and both fighters finish each stage before either begins the next. Neither
+// sees what the other did in the same stage, so it doesn't matter who is worked out first.
+
+import ../joystick { Direction }
+import ./frame { Action, Fighter, Frame, Progress, Stance }
+import ./move_table { MoveId, MoveTable }
+
+// What a fighter wants to do on one frame. The move is ignored if the fighter can't start it.
+pub data Intent { direction: Direction = :neutral, move: MoveId? = none }
+
+pub fn next_frame(
+  frame: Frame,
+  left_table: MoveTable,
+  right_table: MoveTable,
+  left_intent: Intent,
+  right_intent: Intent,
+) -> Frame {
+  left_action = next_action(left_table, frame.left.action, left_intent)
+  right_action = next_action(right_table, frame.right.action, right_intent)
+
+  width = frame.width()
+  (left_room, right_room) = separate(
+    frame.left.room + travel(left_table, left_action, left_intent.direction, right_action),
+    frame.right.room + travel(right_table, right_action, right_intent.direction, left_action),
+    width,
+  )
+
+  Frame {
+    left: Fighter { room: left_room, action: left_action },
+    right: Fighter { room: right_room, action: right_action },
+    distance: width - left_room - right_room,
+  }
+}
+
+// Whether a fighter who has just shown this action can do as it likes on the next frame.
+pub fn is_free(moves: MoveTable, action: Action) -> Bool {
+  match action {
+    :ready(_) | :guarding(_) => true
+    :performing(progress) => {
+      cel = moves.reel.cels[progress.cel]
+      cel.ends_move and progress.frame + 1 == cel.end
+    }
+  }
+}
+
+fn next_action(moves: MoveTable, action: Action, intent: Intent) -> Action {
+  if action is :performing(progress) and not is_free(moves, action) {
+    return :performing(advance(moves, progress))
+  }
+
+  if intent.move is some(move) { return :performing(begin(moves, move)) }
+  stance = stance_for(intent.direction)
+  if intent.direction.is_back { :guarding(stance) } else { :ready(stance) }
+}
+
+fn stance_for(direction: Direction) -> Stance {
+  if direction.is_down { :crouching } else { :standing }
+}
+
+fn begin(moves: MoveTable, move: MoveId) -> Progress {
+  index = moves.reel.first_cels[move]
+  cel = moves.reel.cels[index]
+  Progress { move, frame: 0, phase: cel.phase, strike: cel.strike, cel: index }
+}
+
+fn advance(moves: MoveTable, progress: Progress) -> Progress {
+  frame = progress.frame + 1
+  if frame < moves.reel.cels[progress.cel].end { return Progress { ..progress, frame } }
+  cel = moves.reel.cels[progress.cel + 1]
+  Progress { ..progress, frame, phase: cel.phase, strike: cel.strike, cel: progress.cel + 1 }
+}
+
+// Returns how far a fighter tries to move forward on this frame.
+fn travel(moves: MoveTable, action: Action, direction: Direction, opponent: Action) -> Int {
+  match action {
+    :ready(:standing) => if direction.is_forward { Int(moves.set.walk_forward) } else { 0 }
+
+    // A fighter who guards against an attack stands its ground.
+    :guarding(:standing) => if is_attacking(opponent) { 0 } else { -Int(moves.set.walk_back) }
+    :ready(:crouching) | :guarding(:crouching) => 0
+    :performing(progress) => moves.reel.cels[progress.cel].travel
+  }
+}
+
+fn is_attacking(action: Action) -> Bool {
+  action is :performing(progress) and progress.phase != :recovery
+}
+
+// Takes the room that each fighter wants, and returns what each gets. Walls stop them, and bodies
+// that would overlap both give way by the same amount, unless one is against its wall.
+fn separate(left_wanted: Int, right_wanted: Int, width: Int) -> (Int, Int) {
+  require width >= 0
+
+  claim result.0 >= 0 and result.1 >= 0 and result.0 + result.1 <= width
+
+  (left, right) = (max(left_wanted, 0), max(right_wanted, 0))
+
+  // An odd overlap is rounded up for both, since the spare unit can't go to either.
+  give = (max(left + right - width, 0) + 1) / 2
+  ((left - give).clamp(0, width), (right - give).clamp(0, width))
+}
