@@ -4,13 +4,36 @@
 // sees what the other did in the same stage, so it doesn't matter who is worked out first.
 
 import ../joystick { Direction }
-import ./frame { Action, Fighter, Frame, Progress, Stance }
+import ./contact
+import ./frame { Action, Fighter, Frame, Progress, Stance, Stun }
 import ./move_table { MoveId, MoveTable }
 
 // What a fighter wants to do on one frame. The move is ignored if the fighter can't start it.
 pub data Intent { direction: Direction = :neutral, move: MoveId? = none }
 
 pub fn next_frame(
+  frame: Frame,
+  left_table: MoveTable,
+  right_table: MoveTable,
+  left_intent: Intent,
+  right_intent: Intent,
+) -> Frame {
+  if frame.freeze_left > 0 { return frozen(frame) }
+  moved = move_fighters(frame, left_table, right_table, left_intent, right_intent)
+  contact.exchange_strikes(moved, left_table, right_table)
+}
+
+fn frozen(frame: Frame) -> Frame {
+  Frame {
+    ..frame,
+    left: Fighter { ..frame.left, landed: none },
+    right: Fighter { ..frame.right, landed: none },
+    is_frozen: true,
+    freeze_left: frame.freeze_left - 1,
+  }
+}
+
+fn move_fighters(
   frame: Frame,
   left_table: MoveTable,
   right_table: MoveTable,
@@ -28,16 +51,18 @@ pub fn next_frame(
   )
 
   Frame {
-    left: Fighter { room: left_room, action: left_action },
-    right: Fighter { room: right_room, action: right_action },
+    left: Fighter { room: left_room, action: left_action, damage: frame.left.damage },
+    right: Fighter { room: right_room, action: right_action, damage: frame.right.damage },
     distance: width - left_room - right_room,
   }
 }
 
-// Whether a fighter who has just shown this action can do as it likes on the next frame.
+// Whether a fighter who has just shown this action can do as it likes on the next frame that
+// isn't frozen.
 pub fn is_free(moves: MoveTable, action: Action) -> Bool {
   match action {
     :ready(_) | :guarding(_) => true
+    :stunned(stun) => stun.frames_left == 0
     :performing(progress) => {
       cel = moves.reel.cels[progress.cel]
       cel.ends_move and progress.frame + 1 == cel.end
@@ -46,17 +71,21 @@ pub fn is_free(moves: MoveTable, action: Action) -> Bool {
 }
 
 fn next_action(moves: MoveTable, action: Action, intent: Intent) -> Action {
-  if action is :performing(progress) and not is_free(moves, action) {
-    return :performing(advance(moves, progress))
-  }
+  is_busy = not is_free(moves, action)
+  if not is_busy and intent.move is some(move) { return :performing(begin(moves, move)) }
 
-  if intent.move is some(move) { return :performing(begin(moves, move)) }
-  stance = stance_for(intent.direction)
-  if intent.direction.is_back { :guarding(stance) } else { :ready(stance) }
+  stance: Stance = if intent.direction.is_down { :crouching } else { :standing }
+  match action {
+    :performing(progress) if is_busy => :performing(advance(moves, progress))
+    :stunned(stun) if is_busy => :stunned(wear_off(stun, stance))
+    else => if intent.direction.is_back { :guarding(stance) } else { :ready(stance) }
+  }
 }
 
-fn stance_for(direction: Direction) -> Stance {
-  if direction.is_down { :crouching } else { :standing }
+// A fighter who is blocking can switch between a high and a low guard.
+fn wear_off(stun: Stun, wanted: Stance) -> Stun {
+  stance = if stun.is_blocking { wanted } else { stun.stance }
+  Stun { ..stun, stance, frames_left: stun.frames_left - 1 }
 }
 
 fn begin(moves: MoveTable, move: MoveId) -> Progress {
@@ -81,6 +110,7 @@ fn travel(moves: MoveTable, action: Action, direction: Direction, opponent: Acti
     :guarding(:standing) => if is_attacking(opponent) { 0 } else { -Int(moves.set.walk_back) }
     :ready(:crouching) | :guarding(:crouching) => 0
     :performing(progress) => moves.reel.cels[progress.cel].travel
+    :stunned(stun) => -Int(stun.push)
   }
 }
 

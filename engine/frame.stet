@@ -15,17 +15,24 @@ pub data Frame {
   right: Fighter,
   // The gap between the fronts of the two bodies. The fighters never pass each other.
   distance: Int,
+  // Whether this frame is part of an impact freeze, and how many frozen frames follow it.
+  is_frozen: Bool = false,
+  freeze_left: u8 = 0,
 }
 
 pub data Fighter {
   // How far the fighter is from the wall behind it.
   room: Int,
   action: Action = :ready(:standing),
+  // All the damage that it has taken. Sparring has no knockouts.
+  damage: Int = 0,
+  // The fighter's own strike, if one connected on this frame.
+  landed: Impact? = none,
 }
 
 pub type Stance = standing | crouching
 
-pub type Action = ready(Stance) | guarding(Stance) | performing(Progress)
+pub type Action = ready(Stance) | guarding(Stance) | performing(Progress) | stunned(Stun)
 
 // How far a move has got.
 pub data Progress {
@@ -35,9 +42,25 @@ pub data Progress {
   phase: Phase,
   // The strike that's winding up or in contact. In the recovery, it's one past the last.
   strike: u8,
+  // Strikes before this one can't connect. It's one past the last strike that did.
+  spent: u8 = 0,
   // The pose's position among all those of the table.
   cel: u32,
 }
+
+pub data Stun {
+  // A fighter who blocked goes on guarding, and one who was hit can't.
+  is_blocking: Bool,
+  stance: Stance,
+  // How many frames of stun follow this one, apart from frozen ones.
+  frames_left: u8,
+  push: u8,
+}
+
+pub data Impact { move: MoveId, strike: u8, kind: ImpactKind }
+
+// A counter hit is one on a fighter who was making a move.
+pub type ImpactKind = blocked | hit | counter_hit
 
 // Returns the state before the first frame.
 pub fn Frame.new(stage: Stage) -> Frame {

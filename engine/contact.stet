@@ -1,0 +1,113 @@
+// Finds the strikes that connect on a frame, and applies what they do.
+
+import ../moves { Effect, Height, Rect }
+import ./frame { Action, Fighter, Frame, Impact, ImpactKind, Progress, Stance, Stun }
+import ./move_table { MoveTable }
+
+// A strike that has connected, and hasn't been applied yet.
+data Blow { impact: Impact, effect: Effect }
+
+// Takes a frame on which the fighters have moved. Both blows are found before either is applied,
+// since a fighter who had already been stunned would lose its own strike.
+pub fn exchange_strikes(frame: Frame, left_table: MoveTable, right_table: MoveTable) -> Frame {
+  (left, right) = (frame.left, frame.right)
+  by_left = find_blow(left_table, left.action, right_table, right.action, frame.distance)
+  by_right = find_blow(right_table, right.action, left_table, left.action, frame.distance)
+  if by_left is none and by_right is none { return frame }
+
+  Frame {
+    ..frame,
+    left: settle(left, dealt: by_left, taken: by_right),
+    right: settle(right, dealt: by_right, taken: by_left),
+    freeze_left: max(by_left?.effect.freeze else 0, by_right?.effect.freeze else 0),
+  }
+}
+
+// Whether a move is showing a strike that hasn't connected yet.
+pub fn is_live(progress: Progress) -> Bool {
+  progress.phase == :contact and progress.strike >= progress.spent
+}
+
+pub fn hurt_boxes(moves: MoveTable, action: Action) -> [Rect] {
+  if action is :performing(progress) { return moves.reel.cels[progress.cel].hurt }
+  if stance_of(action) == :crouching { moves.set.crouching } else { moves.set.standing }
+}
+
+pub fn hit_boxes(moves: MoveTable, action: Action) -> [Rect] {
+  if action is :performing(progress) and is_live(progress) {
+    moves.reel.cels[progress.cel].hit
+  } else {
+    []
+  }
+}
+
+fn find_blow(
+  moves: MoveTable,
+  action: Action,
+  target_moves: MoveTable,
+  target: Action,
+  distance: Int,
+) -> Blow? {
+  :performing(progress) = action else return none
+  if not is_live(progress) { return none }
+  if not any_touch(hit_boxes(moves, action), hurt_boxes(target_moves, target), distance) {
+    return none
+  }
+
+  effect = moves.set.moves[progress.move].strikes[progress.strike].effect
+  kind = kind_of_impact(target, effect.height)
+  Blow { impact: Impact { move: progress.move, strike: progress.strike, kind }, effect }
+}
+
+fn any_touch(hits: [Rect], hurts: [Rect], distance: Int) -> Bool {
+  hits.any(hit => hurts.any(hurt => touches(hit, hurt, distance)))
+}
+
+// The boxes belong to fighters who face each other, so their reaches add up.
+fn touches(hit: Rect, hurt: Rect, distance: Int) -> Bool {
+  Int(hit.back) + Int(hurt.back) < distance < Int(hit.front) + Int(hurt.front)
+    and hit.bottom < hurt.top
+    and hurt.bottom < hit.top
+}
+
+fn kind_of_impact(target: Action, height: Height) -> ImpactKind {
+  match target {
+    :performing(_) => :counter_hit
+    :guarding(stance) if stops(stance, height) => :blocked
+    :stunned(stun) if stun.is_blocking and stops(stun.stance, height) => :blocked
+    :ready(_) | :guarding(_) | :stunned(_) => :hit
+  }
+}
+
+table stops(guard: Stance, height: Height) -> Bool {
+  _          | :mid      => true
+  :crouching | :low      => true
+  :standing  | :overhead => true
+  _          | _         => false
+}
+
+// A fighter who is knocked out of a move is left standing.
+fn stance_of(action: Action) -> Stance {
+  match action {
+    :ready(stance) | :guarding(stance) => stance
+    :stunned(stun) => stun.stance
+    :performing(_) => :standing
+  }
+}
+
+fn settle(take fighter: Fighter, dealt: Blow?, taken: Blow?) -> Fighter {
+  if dealt is some(blow) {
+    fighter.landed = blow.impact
+    if edit fighter.action is :performing(progress) { progress.spent = progress.strike + 1 }
+  }
+
+  if taken is some(Blow { impact, effect }) {
+    is_blocking = impact.kind == :blocked
+    frames_left = if is_blocking { effect.block_stun } else { effect.hit_stun }
+    stance = stance_of(fighter.action)
+    fighter.action = :stunned(Stun { is_blocking, stance, frames_left, push: effect.push })
+    if not is_blocking { fighter.damage += effect.damage }
+  }
+
+  fighter
+}
