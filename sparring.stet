@@ -1,3 +1,61 @@
-// A two-player sparring machine.
+// A two-player sparring machine. A Bout takes two move tables and then a pair of joystick inputs
+// for each frame, and returns each frame's state. It uses only whole numbers, so the same inputs
+// give the same bout everywhere.
 
 pub module
+
+import ./engine/fight
+import ./engine/frame as state
+import ./engine/move_table
+import ./engine/player { Player }
+import ./joystick { Input }
+
+pub type MoveTable = move_table.MoveTable
+pub type MoveId = move_table.MoveId
+pub type Phase = move_table.Phase
+pub type Side = state.Side
+pub type Stage = state.Stage
+pub type Frame = state.Frame
+pub type Fighter = state.Fighter
+pub type Stance = state.Stance
+pub type Action = state.Action
+pub type Progress = state.Progress
+pub type Stun = state.Stun
+pub type Impact = state.Impact
+pub type ImpactKind = state.ImpactKind
+
+// A copy of a Bout is a snapshot, which can be played on by itself.
+pub type Bout { pub readonly frame: Frame, left: Player, right: Player }
+
+pub fn Bout.new(left: MoveTable, right: MoveTable, stage: Stage) -> Bout {
+  Bout { frame: Frame(stage), left: Player(left), right: Player(right) }
+}
+
+// Plays one frame. Left and right on both sticks are as on the screen.
+pub fn Bout.step(edit self, left: Input, right: Input) -> Frame {
+  claim never allocates
+
+  is_frozen = @frame.freeze_left > 0
+  left_intent = @left.play(left, @frame.left.action, is_frozen)
+  right_intent = @right.play(joystick.mirror(right), @frame.right.action, is_frozen)
+  @frame = fight.next_frame(@frame, @left.moves, @right.moves, left_intent, right_intent)
+  @frame
+}
+
+// The histories' sizes, in frames.
+pub data UnevenHistories { left: Size, right: Size }
+
+UnevenHistories is Shown {
+  fn text(self) -> Text {
+    "the left history has {@left} frames, and the right one has {@right}"
+  }
+}
+
+// Plays a frame for each pair of inputs, and returns them all.
+pub fn Bout.play(edit self, left: [Input], right: [Input]) -> List<Frame> fails UnevenHistories {
+  if left.size != right.size { fail UnevenHistories { left: left.size, right: right.size } }
+  var frames = List<Frame>()
+  frames.reserve(left.size)
+  for at, input in left { frames.push(@step(input, right[at])) }
+  frames
+}

@@ -1,0 +1,35 @@
+// Turns one player's joystick into what their fighter wants to do. It's the same on both sides, as
+// it always sees the stick of a fighter who faces right.
+
+import ../joystick { Input }
+import ./fight { Intent }
+import ./frame { Action }
+import ./gestures { Recognizer }
+import ./move_table { MoveId, MoveTable }
+import ./requests { Requests }
+
+pub type Player { pub readonly moves: MoveTable, recognizer: Recognizer, requests: Requests }
+
+pub fn Player.new(moves: MoveTable) -> Player {
+  Player { moves, recognizer: Recognizer(moves.patterns), requests: Requests(moves.set.moves.size) }
+}
+
+// Takes the next input, for a fighter who has just shown this action. A freeze stops the fighter
+// but not the player, so gestures are still recognized, and the choice among them waits.
+pub fn Player.play(edit self, input: Input, action: Action, is_frozen: Bool) -> Intent {
+  buffer = @moves.set.buffer
+  @recognizer.feed(@moves.patterns, input, move => @requests.add(move, buffer))
+  if is_frozen { return Intent {} }
+
+  move = @choose(action)
+
+  // Otherwise a gesture that lost on priority could come out after the one that won.
+  if move is not none { @requests.clear() }
+  @requests.tick()
+  Intent { direction: joystick.direction(input), move }
+}
+
+fn Player.choose(self, action: Action) -> MoveId? {
+  if @requests.is_empty() or not fight.is_free(@moves, action) { return none }
+  @requests.best(@moves.set.moves, _ => true)
+}
