@@ -1,9 +1,10 @@
-import ./joystick { a, b, c, down, left, right }
+import ./joystick { a, b, c, d, down, left, right }
 import ./moves { Move, Step, any_of }
 import ./packed
 import ./tests/fixtures { move, move_set, strike }
 
 const far = Stage { distance: 200 }
+const near = Stage { distance: 20 }
 
 fn jab() -> Move { move("jab", a, [strike(2, 3)], 4) }
 
@@ -87,4 +88,58 @@ test "a copy of a bout carries on by itself" {
   var snapshot = copy bout
   rest = List.filled(12, u8(0))
   expect bout.play(rest, rest) == snapshot.play(rest, rest)
+}
+
+// Near the other fighter, a jab at frame 0 connects on frame 2, and frames 3 to 6 are frozen. Its
+// last contact frames are 7 and 8.
+fn jab_and_cancels() -> List<Move> {
+  [
+    Move { ..jab(), cancels_into: 0b011 },
+    Move { ..ranked("low", b, 1), groups: 0b001 },
+    Move { ..ranked("high", c, 2), groups: 0b110 },
+    Move { ..ranked("barred", d, 3), groups: 0b100 },
+  ]
+}
+
+fn presses(timed: [(Int, Input)]) -> List<Input> {
+  var inputs = List.filled(20, u8(0))
+  for (at, input) in timed { inputs[at] |= input }
+  inputs
+}
+
+test "a move can be canceled from its impact to the end of its contact" {
+  at = each(1..13)
+  expected = match at {
+    3..=7 => "jab@0 low@7"
+    8..=9 => "jab@0 low@{at}"
+    else => "jab@0"
+  }
+
+  expect starts(jab_and_cancels(), near, 0, presses([(0, a), (at, b)])) == expected
+}
+
+test "a miss can't be canceled" {
+  expect starts(jab_and_cancels(), far, 0, presses([(0, a), (each(1..9), b)])) == "jab@0"
+}
+
+test "priority decides among the gestures of a freeze, in whatever order they came" {
+  inputs = presses([(0, a), (each(3..=7), b), (each(3..=7), c)])
+  expect starts(jab_and_cancels(), near, each(0, 9), inputs) == "jab@0 high@7"
+}
+
+test "a move that can't start doesn't hide one that can" {
+  inputs = presses([(0, a), (each(3..=7), b), (each(3..=7), d)])
+  expect starts(jab_and_cancels(), near, 0, inputs) == "jab@0 low@7"
+}
+
+test "a gesture can begin before a freeze and end in it" {
+  var move_list = jab_and_cancels()
+  move_list[2].gesture = [
+    Step { directions: any_of([:down]) },
+    Step { directions: any_of([:forward]), buttons: b, within: 3 },
+  ]
+
+  at = each(4, 5)
+  inputs = presses([(0, a), (1, down), (at, right | b)])
+  expect starts(move_list, near, 0, inputs) == if at == 4 { "jab@0 high@7" } else { "jab@0 low@7" }
 }

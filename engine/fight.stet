@@ -4,6 +4,7 @@
 // sees what the other did in the same stage, so it doesn't matter who is worked out first.
 
 import ../joystick { Direction }
+import ../moves { Move }
 import ./contact
 import ./frame { Action, Fighter, Frame, Progress, Stance, Stun }
 import ./move_table { MoveId, MoveTable }
@@ -70,10 +71,24 @@ pub fn is_free(moves: MoveTable, action: Action) -> Bool {
   }
 }
 
-fn next_action(moves: MoveTable, action: Action, intent: Intent) -> Action {
-  is_busy = not is_free(moves, action)
-  if not is_busy and intent.move is some(move) { return :performing(begin(moves, move)) }
+// Returns the groups of moves that can cut this action short. A cancel is open from when a strike
+// connects to the end of its contact frames, and so through the whole of its freeze.
+pub fn cancel_groups(moves: MoveTable, action: Action) -> u8 {
+  :performing(progress) = action else return 0
+  if progress.phase != :contact or contact.is_live(progress) { return 0 }
+  moves.set.moves[progress.move].cancels_into
+}
 
+pub fn can_start(moves: MoveTable, action: Action, move: Move) -> Bool {
+  is_free(moves, action) or cancel_groups(moves, action) & move.groups != 0
+}
+
+fn next_action(moves: MoveTable, action: Action, intent: Intent) -> Action {
+  if intent.move is some(move) and can_start(moves, action, moves.set.moves[move]) {
+    return :performing(begin(moves, move))
+  }
+
+  is_busy = not is_free(moves, action)
   stance: Stance = if intent.direction.is_down { :crouching } else { :standing }
   match action {
     :performing(progress) if is_busy => :performing(advance(moves, progress))

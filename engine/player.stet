@@ -30,6 +30,9 @@ pub fn Player.play(edit self, input: Input, action: Action, is_frozen: Bool) -> 
 }
 
 fn Player.choose(self, action: Action) -> MoveId? {
-  if @requests.is_empty() or not fight.is_free(@moves, action) { return none }
-  @requests.best(@moves.set.moves, _ => true)
+  // On most frames, these save a look at every move.
+  if @requests.is_empty() { return none }
+  if not fight.is_free(@moves, action) and fight.cancel_groups(@moves, action) == 0 { return none }
+
+  @requests.best(@moves.set.moves, move => fight.can_start(@moves, action, move))
 }
