@@ -1,0 +1,183 @@
+// Plays every move of one fighter against every move of another, started on every frame, to find
+// which attacks are safe and which answers come in time. It uses the same rules as a Bout, but
+// starts moves directly, as if their gestures had been entered in time.
+//
+// Times count from the attack's first frame, which is 0, and include frozen frames.
+
+pub module
+
+import ./engine/fight { Intent }
+import ./joystick { Direction }
+import ./sparring { Frame, MoveId, MoveTable, Stage }
+
+// What's known of one attack at one distance.
+pub data Trial {
+  attack: MoveId,
+  distance: u16,
+  // How it ends against a defender who does nothing, and against one who stands its ground and
+  // picks the right guard for each strike. Each is none if the attack misses.
+  unguarded: Ending?,
+  guarded: Ending?,
+  // There's one for each of the defender's moves, in order.
+  answers: List<Answer>,
+}
+
+pub data Ending {
+  // Whether every strike that connected was blocked.
+  is_blocked: Bool,
+  // How many frames sooner than the defender the attacker can act again.
+  advantage: Int,
+}
+
+// The defender guards until it starts its answer. An answer is in time if it hits the attacker
+// before the attack is over, and the defender isn't hit first or on the same frame.
+pub data Answer {
+  move: MoveId,
+  // What happens if both moves start on frame 0.
+  together: Clash,
+  // The frames on which it can start and be in time, in order. An interrupt starts while the attack
+  // still has a strike to come, and a punish starts after that.
+  interrupts: List<Int> = [],
+  punishes: List<Int> = [],
+}
+
+// Which move hits the other while both are under way.
+pub type Clash = answer_wins | attack_wins | trade | neither
+
+// Whether the attacker has nothing to fear once its strikes have been blocked or have missed.
+pub fn Trial.is_safe(self) -> Bool { @answers.all(answer => answer.punishes.is_empty()) }
+
+// Returns the answers that a defender who needs `reaction` frames can still make in time.
+pub fn Trial.counters(self, reaction: Int = 0) -> List<Answer> {
+  @answers.filter(answer => answer.last_chance() is some(frame) and frame >= reaction)
+}
+
+// Returns the last frame on which the answer can start and be in time.
+pub fn Answer.last_chance(self) -> Int? { @punishes.last() else @interrupts.last() }
+
+// Tries each of the attacker's moves at each distance, with the walls as far away as they can be.
+// The trials of one move are together, in the order of the distances.
+pub fn survey(attacker: MoveTable, defender: MoveTable, distances: [u16]) -> List<Trial> {
+  var trials = List<Trial>()
+  for attack in 0..attacker.set.moves.size {
+    for distance in distances {
+      stage = Stage { distance, left_room: u16.max_value(), right_room: u16.max_value() }
+      trials.push(trial(attacker, u8(attack), defender, stage))
+    }
+  }
+
+  trials
+}
+
+// Tries one attack. The attacker is on the left, so a `right_room` of 0 corners the defender.
+pub fn trial(attacker: MoveTable, attack: MoveId, defender: MoveTable, stage: Stage) -> Trial {
+  require attack < attacker.set.moves.size
+
+  rig = Rig { attacker, defender, attack }
+  guarded = rig.play_out(stage, guards: [:back, :down_back])
+  openings = rig.openings(guarded)
+  Trial {
+    attack,
+    distance: stage.distance,
+    unguarded: rig.ending(rig.play_out(stage, guards: [])),
+    guarded: rig.ending(guarded),
+    answers: List.filled_by(
+      defender.set.moves.size,
+      move => rig.answer(u8(move), guarded, openings),
+    ),
+  }
+}
+
+type Rig { attacker: read MoveTable, defender: read MoveTable, attack: MoveId }
+
+// A frame on which the defender can start a move while the attack is under way.
+type Opening { at: Int, is_punish: Bool }
+
+// Plays frame number `at`. The attacker makes its move on frame 0, and nothing after it.
+fn Rig.next(self, frame: Frame, at: Int, defense: Intent) -> Frame {
+  attack = Intent { move: if at == 0 { @attack } else { none } }
+  fight.next_frame(frame, @attacker, @defender, attack, defense)
+}
+
+// Returns the state before each frame, up to the first on which both fighters can act again.
+fn Rig.play_out(self, stage: Stage, guards: [Direction]) -> List<Frame> {
+  var frames: List<Frame> = [Frame(stage)]
+  loop {
+    at = frames.size - 1
+    frame = @defend(frames[at], at, guards)
+    frames.push(frame)
+    if @can_attacker_act(frame) and @can_defender_act(frame) { return frames }
+  }
+}
+
+// The defender only guards on a frame where that saves it, since holding back would walk it away.
+fn Rig.defend(self, frame: Frame, at: Int, guards: [Direction]) -> Frame {
+  unguarded = @next(frame, at, Intent {})
+  if unguarded.left.landed?.kind != :hit { return unguarded }
+  for direction in guards {
+    guarded = @next(frame, at, Intent { direction })
+    if guarded.left.landed?.kind != :hit { return guarded }
+  }
+
+  unguarded
+}
+
+fn Rig.can_attacker_act(self, before: Frame) -> Bool {
+  before.freeze_left == 0 and fight.is_free(@attacker, before.left.action)
+}
+
+fn Rig.can_defender_act(self, before: Frame) -> Bool {
+  before.freeze_left == 0 and fight.is_free(@defender, before.right.action)
+}
+
+fn Rig.ending(self, frames: [Frame]) -> Ending? {
+  impact = try frames.find_last_where(frame => frame.left.landed is not none)
+  after = frames[impact..]
+  attacker_wait =
+    after.find_where(frame => @can_attacker_act(frame)) else panic("it was played out")
+  defender_wait =
+    after.find_where(frame => @can_defender_act(frame)) else panic("it was played out")
+  Ending {
+    is_blocked: frames.all(frame => frame.left.landed?.kind != :hit),
+    advantage: defender_wait - attacker_wait,
+  }
+}
+
+fn Rig.openings(self, frames: [Frame]) -> List<Opening> {
+  strikes = @attacker.set.moves[@attack].strikes.size
+  var openings = List<Opening>()
+  for at in 0..frames.size - 1 {
+    attacker = frames[at + 1].left
+    :performing(progress) = attacker.action else break
+    if not @can_defender_act(frames[at]) { continue }
+    is_spent = progress.phase == :recovery or progress.spent == strikes
+    openings.push(Opening { at, is_punish: is_spent and attacker.landed is none })
+  }
+
+  openings
+}
+
+fn Rig.answer(self, move: MoveId, frames: [Frame], openings: [Opening]) -> Answer {
+  var answer = Answer { move, together: @race(frames[0], 0, move) }
+  for Opening { at, is_punish } in openings {
+    if @race(frames[at], at, move) != :answer_wins { continue }
+    if is_punish { answer.punishes.push(at) } else { answer.interrupts.push(at) }
+  }
+
+  answer
+}
+
+// Starts the answer on frame `start`, and plays until one of the moves is hit or ends.
+fn Rig.race(self, before: Frame, start: Int, move: MoveId) -> Clash {
+  var frame = @next(before, start, Intent { move })
+  while frame.left.action is :performing(_) and frame.right.action is :performing(_) {
+    frame = fight.next_frame(frame, @attacker, @defender, Intent {}, Intent {})
+  }
+
+  match (frame.left.landed?.kind == :counter_hit, frame.right.landed?.kind == :counter_hit) {
+    (true, true) => :trade
+    (true, false) => :attack_wins
+    (false, true) => :answer_wins
+    (false, false) => :neither
+  }
+}

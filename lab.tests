@@ -1,0 +1,81 @@
+import ./joystick { a, b }
+import ./moves { Height, Move }
+import ./tests/fixtures { move, move_set, pose, strike }
+
+// Its strike is out on frames 2 to 4. Every strike here freezes for 4 frames, and stuns for 9, or
+// for 6 if it's blocked.
+fn jab() -> Move { move("jab", a, [strike(2, 3)], 4) }
+
+fn kick(recovery: u8) -> Move { move("kick", b, [strike(5, 1, reach: 70)], recovery) }
+
+fn against(attack: Move, answer: Move, distance: u16) -> Trial {
+  trial(MoveTable(move_set([attack])), 0, MoveTable(move_set([answer])), Stage { distance })
+}
+
+test "advantage is the stun less what's left of the move" {
+  found = against(jab(), jab(), 20)
+  expect found.unguarded == Ending { is_blocked: false, advantage: 3 }
+  expect found.guarded == Ending { is_blocked: true, advantage: 0 }
+  expect found.is_safe() and found.counters() == []
+  expect found.answers[0].together == :trade
+}
+
+test "one more frame of recovery makes a kick unsafe" {
+  // The defender is free on frame 16, and its jab lands on 18, after 8 frames of the recovery.
+  expect against(kick(8), jab(), 20).is_safe()
+  expect against(kick(9), jab(), 20).answers[0].punishes == [16]
+  expect against(kick(11), jab(), 20).answers[0].punishes == [16, 17, 18]
+  expect not against(kick(9), jab(), 20).is_safe()
+}
+
+test "a faster move interrupts, until it would only trade" {
+  found = against(kick(8), jab(), 20)
+  expect found.answers[0] == Answer { move: 0, together: :answer_wins, interrupts: [0, 1, 2] }
+  expect found.counters(reaction: 2).size == 1 and found.counters(reaction: 3).size == 0
+  expect against(jab(), kick(8), 20).answers[0].together == :attack_wins
+}
+
+test "distance and pushback put a slow move out of reach" {
+  expect against(kick(30), jab(), 40).is_safe() and not against(kick(30), jab(), 39).is_safe()
+
+  var shove = kick(30)
+  shove.strikes[0].effect.push = 4
+  (attacker, defender) = (MoveTable(move_set([shove])), MoveTable(move_set([jab()])))
+  expect trial(attacker, 0, defender, Stage { distance: 20 }).is_safe()
+  expect not trial(attacker, 0, defender, Stage { distance: 20, right_room: 0 }).is_safe()
+}
+
+test "a miss can be punished by a longer move" {
+  found = against(move("slow jab", a, [strike(2, 3)], 7), kick(8), 50)
+  expect found.unguarded is none and found.guarded is none
+  expect found.answers[0].interrupts == [0, 1, 2, 3, 4] and found.answers[0].punishes == [5, 6]
+  expect against(jab(), kick(8), 70).answers[0].together == :neither
+}
+
+test "the defender finds the right guard for each strike" {
+  var mixup = move("mixup", a, [strike(1, 1), strike(1, 1)], 2)
+  (first, second) = (each(Height.all), each(Height.all))
+  mixup.strikes[0].effect.height = first
+  mixup.strikes[1].effect.height = second
+  expect against(mixup, jab(), 20).guarded?.is_blocked
+    == (first != :unblockable and second != :unblockable)
+}
+
+test "a gap between strikes is open to an interrupt, but isn't a punish" {
+  found = against(move("one-two", a, [strike(0, 1), strike(9, 1)], 1), jab(), 20)
+  expect found.answers[0].interrupts == [11] and found.is_safe()
+}
+
+test "an answer that only works when it's late is found" {
+  dodge = Move { ..jab(), strikes: [], recovery: [moves.Pose { frames: 8, hurt: [] }, pose(1)] }
+  expect against(dodge, jab(), 20).answers[0].punishes == [4, 5, 6]
+}
+
+test "a survey has every attack at every distance, with every answer" {
+  (attacker, defender) = (MoveTable(move_set([jab(), kick(9)])), MoveTable(move_set([jab()])))
+  rows = survey(attacker, defender, [20, 50]).map(row => (row.attack, row.distance, row.is_safe()))
+  expect rows == [(0, 20, true), (0, 50, true), (1, 20, false), (1, 50, true)]
+  expect survey(attacker, defender, []) == []
+  expect survey(MoveTable(move_set([])), defender, [20]) == []
+  expect survey(attacker, MoveTable(move_set([])), [20]).all(row => row.is_safe())
+}
