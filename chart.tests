@@ -1,0 +1,19 @@
+import ./joystick { a, b }
+import ./tests/fixtures { move, move_set, strike }
+
+expect runs([4]) == "4"
+expect runs([0, 1, 2, 7, 9, 10]) == "0-2/7/9-10"
+
+test "a chart has a line for each trial" {
+  jab = move("jab", a, [strike(2, 3)], 4)
+  var throw = move("throw", b, [strike(5, 1)], 14)
+  throw.strikes[0].effect.height = :unblockable
+  (attacker, defender) = (MoveTable(move_set([jab, throw])), MoveTable(move_set([jab])))
+  expect text(attacker, defender, lab.survey(attacker, defender, [20, 50])).lines() == [
+    "attack  distance  on hit  on guard  safe  punished by  interrupted by",
+    "jab           20      +3         0  yes   -            -",
+    "jab           50  misses    misses  yes   -            -",
+    "throw         20      -5      hits  no    jab 19-21    jab 0-2",
+    "throw         50  misses    misses  yes   -            -",
+  ]
+}
