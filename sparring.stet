@@ -4,11 +4,13 @@
 
 pub module
 
+import ./engine/contact
 import ./engine/fight
 import ./engine/frame as state
 import ./engine/move_table
 import ./engine/player { Player }
 import ./joystick { Input }
+import ./moves { Rect }
 
 pub type MoveTable = move_table.MoveTable
 pub type MoveId = move_table.MoveId
@@ -58,4 +60,36 @@ pub fn Bout.play(edit self, left: [Input], right: [Input]) -> List<Frame> fails 
   frames.reserve(left.size)
   for at, input in left { frames.push(@step(input, right[at])) }
   frames
+}
+
+// A box on the stage, measured from the left wall and the floor.
+pub data Area { left: Int, right: Int, bottom: Int, top: Int }
+
+// Returns where a fighter can be hit on the current frame.
+pub fn Bout.hurt_boxes(self, side: Side) -> List<Area> {
+  @on_stage(side, contact.hurt_boxes(@moves(side), @frame.fighter(side).action))
+}
+
+// Returns the boxes of the strike that a fighter is showing, whether or not it has connected.
+pub fn Bout.hit_boxes(self, side: Side) -> List<Area> {
+  @on_stage(side, contact.hit_boxes(@moves(side), @frame.fighter(side).action))
+}
+
+pub fn Bout.moves(self, side: Side) -> read MoveTable {
+  match side {
+    :left => @left.moves
+    :right => @right.moves
+  }
+}
+
+fn Bout.on_stage(self, side: Side, boxes: [Rect]) -> List<Area> {
+  x = @frame.x(side)
+  boxes.map(rect => {
+    (left, right) = match side {
+      :left => (x + rect.back, x + rect.front)
+      :right => (x - rect.front, x - rect.back)
+    }
+
+    Area { left, right, bottom: rect.bottom, top: rect.top }
+  })
 }

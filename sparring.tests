@@ -143,3 +143,16 @@ test "a gesture can begin before a freeze and end in it" {
   inputs = presses([(0, a), (1, down), (at, right | b)])
   expect starts(move_list, near, 0, inputs) == if at == 4 { "jab@0 high@7" } else { "jab@0 low@7" }
 }
+
+test "boxes are given where they are on the stage" {
+  moves = MoveTable(move_set([jab()]))
+  var bout = Bout(moves, moves, Stage { distance: 20, left_room: 100 })
+  _ = bout.play([down, down], [a, 0])
+  expect bout.hit_boxes(:right) == []
+
+  _ = bout.step(down, 0)
+  expect bout.hurt_boxes(:left) == [Area { left: 70, right: 100, bottom: 0, top: 60 }]
+  expect bout.hurt_boxes(:right) == [Area { left: 120, right: 150, bottom: 0, top: 100 }]
+  expect bout.hit_boxes(:right) == [Area { left: 80, right: 120, bottom: 40, top: 50 }]
+  expect bout.hit_boxes(:left) == []
+}

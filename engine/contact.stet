@@ -34,11 +34,7 @@ pub fn hurt_boxes(moves: MoveTable, action: Action) -> [Rect] {
 }
 
 pub fn hit_boxes(moves: MoveTable, action: Action) -> [Rect] {
-  if action is :performing(progress) and is_live(progress) {
-    moves.reel.cels[progress.cel].hit
-  } else {
-    []
-  }
+  if action is :performing(progress) { moves.reel.cels[progress.cel].hit } else { [] }
 }
 
 fn find_blow(

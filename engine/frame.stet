@@ -71,6 +71,13 @@ pub fn Frame.new(stage: Stage) -> Frame {
   }
 }
 
+pub fn Frame.fighter(self, side: Side) -> Fighter {
+  match side {
+    :left => @left
+    :right => @right
+  }
+}
+
 pub fn Frame.width(self) -> Int { @left.room + @distance + @right.room }
 
 // Returns how far the front of a fighter's body is from the left wall.
