@@ -1,6 +1,6 @@
 // Matches all of a fighter's gestures at once, by the Shift-And method with bounded gaps.
 //
-// The gestures lie end to end in one long row of bits. A bit is set if the latest input fits its
+// The gestures lie end to end in a long row of bits. A bit is set if the latest input fits its
 // gesture up to that point, so a frame shifts the row by one and masks it with the bits that accept
 // the new input. A step has a bit for each frame of its hold. The last of those, and `within - 1`
 // more that accept anything, are the *window* in which the next step may begin:
@@ -11,87 +11,94 @@
 // Adding a window's mask to its bits overflows exactly when one of them is set. So one addition
 // tests all the windows, and leaves each answer in the carry bit, one shift away from the next
 // step.
+//
+// That carry makes each word of a row wait for the one before it. So the gestures are shared among
+// four rows, which a vector unit works through side by side, one in each lane.
 
-import ../joystick { Direction, Input }
+import ../joystick { Input }
 import ../moves { Buttons, Directions, Move, Step, any_direction }
 
-pub type Patterns { words: List<Word> }
+const lanes = 4
 
-// The masks for 64 bits of the row.
-type Word {
+// One word from each row.
+type Lanes = [u64; lanes]
+
+const no_bits: Lanes = [0; lanes]
+
+pub type Patterns { blocks: List<Block> }
+
+// The masks for 64 bits of every row.
+type Block {
   // The bits that accept each direction, each set of held buttons and each set of new presses.
-  by_direction: [u64; 9] = [0; 9],
-  by_held: [u64; 16] = [0; 16],
-  by_pressed: [u64; 16] = [0; 16],
-  starts: u64 = 0,
-  ends: u64 = 0,
-  windows: u64 = 0,
-  carries: u64 = 0,
-  // How many gestures end in the words before this one.
-  earlier_ends: Size = 0,
+  by_direction: [Lanes; 9] = [no_bits; 9],
+  by_held: [Lanes; 16] = [no_bits; 16],
+  by_pressed: [Lanes; 16] = [no_bits; 16],
+  starts: Lanes = no_bits,
+  ends: Lanes = no_bits,
+  windows: Lanes = no_bits,
+  carries: Lanes = no_bits,
+  // The move whose gesture ends at each bit of `ends`.
+  moves: [[u8; 64]; lanes] = [[0; 64]; lanes],
 }
 
 pub fn Patterns.new(moves: [Move]) -> Patterns {
-  var row = Row {}
-  for move in moves { row.add_gesture(move.gesture) }
-
-  var ends = 0
-  for edit word in row.words {
-    word.earlier_ends = ends
-    ends += word.ends.count_ones()
-  }
-
-  Patterns { words: take row.words }
+  var layout = Layout {}
+  for index, move in moves { layout.add_gesture(move.gesture, u8(index)) }
+  Patterns { blocks: take layout.blocks }
 }
 
-// A row that's being built, and its size in bits.
-type Row { words: List<Word> = [], size: Size = 0 }
+// The blocks as they're being built, and the size of each row in bits.
+type Layout { blocks: List<Block> = [], sizes: [Size; lanes] = [0; lanes] }
 
-fn Row.add_gesture(edit self, steps: [Step]) {
-  start = @size
+fn Layout.add_gesture(edit self, steps: [Step], move: u8) {
+  lane = @sizes.find_min_by(size => size) else panic("there's at least one lane")
+  first = @sizes[lane]
   for index, step in steps {
-    if index > 0 { @add_window(step.within) }
-    @add_bits(step.hold - 1, step.directions, 0)
-    @add_bits(1, step.directions, step.buttons)
+    if index > 0 { @add_window(lane, step.within) }
+    @add_bits(lane, step.hold - 1, step.directions, 0)
+    @add_bits(lane, 1, step.directions, step.buttons)
   }
 
-  @mark(start, start + 1, (edit word, bit) => word.starts |= bit)
-  @mark(@size - 1, @size, (edit word, bit) => word.ends |= bit)
+  last = @sizes[lane] - 1
+  @blocks[first / 64].starts[lane] |= u64(1) << (first % 64)
+  @blocks[last / 64].ends[lane] |= u64(1) << (last % 64)
+  @blocks[last / 64].moves[lane][last % 64] = move
 }
 
-fn Row.add_window(edit self, frames: Size) {
-  @add_bits(frames - 1, any_direction, 0)
-  @mark(@size - frames, @size, (edit word, bits) => word.windows |= bits)
+fn Layout.add_window(edit self, lane: Size, frames: Size) {
+  @add_bits(lane, frames - 1, any_direction, 0)
+  @mark_last(lane, frames, (edit block, bits) => block.windows[lane] |= bits)
 
   // The carry bit accepts no input, so it's clear before each addition.
-  @add_bits(1, 0, 0)
-  @mark(@size - 1, @size, (edit word, bit) => word.carries |= bit)
+  @add_bits(lane, 1, 0, 0)
+  @mark_last(lane, 1, (edit block, bit) => block.carries[lane] |= bit)
 }
 
 // Adds bits that each accept one frame with these directions and buttons.
-fn Row.add_bits(edit self, count: Size, directions: Directions, buttons: Buttons) {
-  @size += count
-  @words.grow_to(@size.ceil_div(64), Word {})
+fn Layout.add_bits(edit self, lane: Size, count: Size, directions: Directions, buttons: Buttons) {
+  @sizes[lane] += count
+  @blocks.grow_to(@sizes[lane].ceil_div(64), Block {})
   needed = button_set(buttons)
-  @mark(@size - count, @size, (edit word, bits) => {
+  @mark_last(lane, count, (edit block, bits) => {
     for direction in 0..9 {
-      if (directions >> direction) & 1 == 1 { word.by_direction[direction] |= bits }
+      if (directions >> direction) & 1 == 1 { block.by_direction[direction][lane] |= bits }
     }
 
     for set in 0..16 {
-      if set & needed == needed { word.by_held[set] |= bits }
-      if set & needed != 0 or needed == 0 { word.by_pressed[set] |= bits }
+      if set & needed == needed { block.by_held[set][lane] |= bits }
+      if set & needed != 0 or needed == 0 { block.by_pressed[set][lane] |= bits }
     }
   })
 }
 
-// Calls `change` for each word that has some of the bits start..end, with a mask of those.
-fn Row.mark(edit self, start: Size, end: Size, change: fn(edit Word, u64)) {
-  var at = start
+// Calls `change` for each block that has some of a row's last `count` bits, with a mask of those.
+fn Layout.mark_last(edit self, lane: Size, count: Size, change: fn(edit Block, u64)) {
+  end = @sizes[lane]
+  var at = end - count
   while at < end {
-    count = min(end - at, 64 - at % 64)
-    change(edit @words[at / 64], (u64.max_value() >> (64 - count)) << (at % 64))
-    at += count
+    width = min(end - at, 64 - at % 64)
+    change(edit @blocks[at / 64], (u64.max_value() >> (64 - width)) << (at % 64))
+    at += width
   }
 }
 
@@ -99,40 +106,58 @@ fn Row.mark(edit self, start: Size, end: Size, change: fn(edit Word, u64)) {
 fn button_set(input: Input) -> Int { input >> 4 }
 
 // How far one player has got with each gesture. Use it with the Patterns that it was made for.
-pub type Recognizer { row: List<u64>, previous: Input }
+pub type Recognizer { rows: List<Lanes>, previous: Input }
 
 pub fn Recognizer.new(patterns: Patterns) -> Recognizer {
-  Recognizer { row: List.filled(patterns.words.size, u64(0)), previous: 0 }
+  Recognizer { rows: List.filled(patterns.blocks.size, no_bits), previous: 0 }
 }
 
 // Takes the next input of a fighter who faces right, and calls `found` with the position of each
-// move whose gesture it completes.
+// move whose gesture it completes, in no particular order.
 pub inline fn Recognizer.feed(edit self, patterns: Patterns, input: Input, found: fn(Int)) {
-  require @row.size == patterns.words.size
-
-  direction = Int(joystick.direction(input))
-  (held, pressed) = (button_set(input), button_set(input & ~@previous))
+  has_match = advance(edit @rows, patterns.blocks, input, @previous)
   @previous = input
+  if not has_match { return }
 
-  // The addition and the shift each carry one bit from a word to the next.
-  var add_carry = u64(0), shift_carry = u64(0)
-  for index, word in patterns.words {
-    bits = @row[index]
-    open = bits & word.windows
-    sum = open +% word.windows +% add_carry
-    add_carry = (open | (word.windows & ~sum)) >> 63
-
-    ready = bits | (sum & word.carries)
-    accepting = word.by_direction[direction] & word.by_held[held] & word.by_pressed[pressed]
-    next = ((ready <<% 1) | shift_carry | word.starts) & accepting
-    shift_carry = ready >> 63
-    @row[index] = next
-
-    var complete = next & word.ends
-    while complete != 0 {
-      below = (complete - 1) & ~complete
-      found(word.earlier_ends + (word.ends & below).count_ones())
-      complete &= complete - 1
+  for index, block in patterns.blocks {
+    for lane in 0..lanes {
+      var complete = @rows[index][lane] & block.ends[lane]
+      while complete != 0 {
+        found(block.moves[lane][complete.trailing_zeros()])
+        complete &= complete - 1
+      }
     }
   }
+}
+
+// Moves the rows on by a frame, and returns whether that completed any gesture.
+simd fn advance(edit rows: [Lanes], blocks: [Block], input: Input, previous: Input) -> Bool {
+  require rows.size == blocks.size
+
+  direction = Int(joystick.direction(input))
+  (held, pressed) = (button_set(input), button_set(input & ~previous))
+
+  // The addition and the shift each carry one bit from a word to the next.
+  var add_carry = no_bits, shift_carry = no_bits, complete = no_bits
+  for index, block in blocks {
+    var bits = rows[index]
+    for k in 0..lanes {
+      open = bits[k] & block.windows[k]
+      sum = open +% block.windows[k] +% add_carry[k]
+      add_carry[k] = (open | (block.windows[k] & ~sum)) >> 63
+
+      ready = bits[k] | (sum & block.carries[k])
+      accepting =
+        block.by_direction[direction][k] & block.by_held[held][k] & block.by_pressed[pressed][k]
+      bits[k] = ((ready <<% 1) | shift_carry[k] | block.starts[k]) & accepting
+      shift_carry[k] = ready >> 63
+      complete[k] |= bits[k] & block.ends[k]
+    }
+
+    rows[index] = bits
+  }
+
+  var any_complete = u64(0)
+  for k in 0..lanes { any_complete |= complete[k] }
+  any_complete != 0
 }

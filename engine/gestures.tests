@@ -15,7 +15,7 @@ fn matches(moves: [Move], history: [Input]) -> List<(Int, Int)> {
     recognizer.feed(patterns, input, move => found.push((frame, move)))
   }
 
-  found
+  found.sorted()
 }
 
 fn frames_matched(gesture: [Step], history: [Input]) -> List<Int> {
@@ -68,7 +68,7 @@ fn random_step(edit rng: random.Rng) -> Step {
 
 test "the matcher agrees with a plain search" (seed: u32) {
   var rng = random.new(seed), moves = List<Move>(), history = List<Input>()
-  for _ in 0..8 {
+  for _ in 0..12 {
     steps = rng.between(1, 4)
     moves.push(move_with(List.filled_by(steps, _ => random_step(edit rng))))
   }
