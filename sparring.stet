@@ -37,6 +37,17 @@ pub fn Bout.new(left: MoveTable, right: MoveTable, stage: Stage) -> Bout {
 pub fn Bout.step(edit self, left: Input, right: Input) -> Frame {
   claim never allocates
 
+  // Each player's turn depends only on that player and its own stick, which is why a bout mirrors.
+  spec before = old self
+  spec was_frozen = before.frame.freeze_left > 0
+  spec left_turn = before.left.after_playing(left, before.frame.left.action, was_frozen)
+  spec right_turn =
+    before.right.after_playing(joystick.mirror(right), before.frame.right.action, was_frozen)
+  claim identical(@left, left_turn.0) and identical(@right, right_turn.0)
+  claim result
+    == fight.next_frame(before.frame, @left.moves, @right.moves, left_turn.1, right_turn.1)
+  claim @frame == result
+
   is_frozen = @frame.freeze_left > 0
   left_intent = @left.play(left, @frame.left.action, is_frozen)
   right_intent = @right.play(joystick.mirror(right), @frame.right.action, is_frozen)
@@ -92,4 +103,10 @@ fn Bout.on_stage(self, side: Side, boxes: [Rect]) -> List<Area> {
 
     Area { left, right, bottom: rect.bottom, top: rect.top }
   })
+}
+
+internal spec fn Bout.is_mirror_of(self, other: Bout) -> Bool {
+  @frame == other.frame.mirrored()
+    and identical(@left, other.right)
+    and identical(@right, other.left)
 }

@@ -89,4 +89,9 @@ pub fn Frame.x(self, side: Side) -> Int {
 }
 
 // Returns the frame as it would look in a mirror.
-pub fn Frame.mirrored(self) -> Frame { Frame { ..self, left: @right, right: @left } }
+pub fn Frame.mirrored(self) -> Frame {
+  claim result.left == @right and result.right == @left
+  claim result.x(:left) == @width() - @x(:right) and result.x(:right) == @width() - @x(:left)
+
+  Frame { ..self, left: @right, right: @left }
+}

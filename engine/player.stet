@@ -29,6 +29,17 @@ pub fn Player.play(edit self, input: Input, action: Action, is_frozen: Bool) -> 
   Intent { direction: joystick.direction(input), move }
 }
 
+// This is `play` in a form that claims can call.
+pub fn Player.after_playing(
+  take self,
+  input: Input,
+  action: Action,
+  is_frozen: Bool,
+) -> (Player, Intent) {
+  intent = @play(input, action, is_frozen)
+  (self, intent)
+}
+
 fn Player.choose(self, action: Action) -> MoveId? {
   // On most frames, these save a look at every move.
   if @requests.is_empty() { return none }
