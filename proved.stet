@@ -1,7 +1,8 @@
 // Laws that span several frames or two bouts. This file is only here for its proofs.
 
+import ./engine/fight { Intent }
 import ./joystick { Input, mirror }
-import ./sparring { Bout, MoveTable, Stage }
+import ./sparring { Bout, Frame, MoveTable, Stage }
 
 // Swapping the players and mirroring their inputs mirrors every frame of the bout.
 pub fn swapped_bout_is_mirrored(
@@ -23,4 +24,38 @@ pub fn swapped_bout_is_mirrored(
   }
 
   true
+}
+
+// Plays on from any frame until the left fighter starts another move, and returns the strikes that
+// it landed. None of them is there twice. By the law above, the same goes for the right fighter.
+pub fn strikes_landed(
+  start: Frame,
+  one: MoveTable,
+  two: MoveTable,
+  intents: [(Intent, Intent)],
+) -> List<u8> {
+  claim every i in 0..result.size {
+    every j in 0..i { result[j] < result[i] }
+  }
+
+  var frame = start, landed = List<u8>()
+  for at, (left, right) in intents {
+    invariant every i in 0..landed.size {
+      every j in 0..i { landed[j] < landed[i] }
+    }
+
+    invariant if at == 0 { landed.size == 0 }
+    invariant if frame.left.action is :performing(progress) {
+      every strike in landed { strike < progress.spent }
+    }
+
+    is_new_move = frame.freeze_left == 0
+      and left.move is some(move)
+      and fight.can_start(one, frame.left.action, one.set.moves[move])
+    if is_new_move and at > 0 { break }
+    frame = fight.next_frame(frame, one, two, left, right)
+    if frame.left.landed is some(impact) { landed.push(impact.strike) }
+  }
+
+  landed
 }

@@ -10,6 +10,12 @@ data Blow { impact: Impact, effect: Effect }
 // Takes a frame on which the fighters have moved. Both blows are found before either is applied,
 // since a fighter who had already been stunned would lose its own strike.
 pub fn exchange_strikes(frame: Frame, left_table: MoveTable, right_table: MoveTable) -> Frame {
+  proved require frame.left.landed is none and frame.right.landed is none
+
+  // Each strike counts whatever the other one does, and nothing else does any damage.
+  claim has_counted(frame, result, left_table, right_table)
+  claim has_counted(frame.mirrored(), result.mirrored(), right_table, left_table)
+
   (left, right) = (frame.left, frame.right)
   by_left = find_blow(left_table, left.action, right_table, right.action, frame.distance)
   by_right = find_blow(right_table, right.action, left_table, left.action, frame.distance)
@@ -21,6 +27,40 @@ pub fn exchange_strikes(frame: Frame, left_table: MoveTable, right_table: MoveTa
     right: settle(right, dealt: by_right, taken: by_left),
     freeze_left: max(by_left?.effect.freeze else 0, by_right?.effect.freeze else 0),
   }
+}
+
+// Whether the left fighter's strike landed just if it should have, and had its effect.
+spec fn has_counted(
+  before: Frame,
+  after: Frame,
+  moves: MoveTable,
+  target_moves: MoveTable,
+) -> Bool {
+  damage = after.right.damage - before.right.damage
+  had_no_effect = after.left.landed is none and damage == 0
+  :performing(progress) = before.left.action else return had_no_effect
+  if progress.phase != :contact or progress.strike < progress.spent { return had_no_effect }
+
+  hits = moves.reel.cels[progress.cel].hit
+  hurts = hurt_boxes(target_moves, before.right.action)
+  is_touching = any hit in hits {
+    any hurt in hurts { overlap(hit, hurt, before.distance) }
+  }
+
+  if not is_touching { return had_no_effect }
+
+  effect = moves.set.moves[progress.move].strikes[progress.strike].effect
+  after.left.landed is some(impact)
+    and impact.strike == progress.strike
+    and after.right.action is :stunned(_)
+    and after.freeze_left >= effect.freeze
+    and damage == if impact.kind == :blocked { 0 } else { effect.damage }
+}
+
+// Whether two boxes share some area, with the second one's owner facing the first one's.
+spec fn overlap(hit: Rect, hurt: Rect, distance: Int) -> Bool {
+  max(Int(hit.back), distance - hurt.front) < min(Int(hit.front), distance - hurt.back)
+    and max(hit.bottom, hurt.bottom) < min(hit.top, hurt.top)
 }
 
 // Whether a move is showing a strike that hasn't connected yet.
