@@ -18,6 +18,8 @@ pub fn swapped_bout_is_mirrored(
   for (left, right) in inputs {
     invariant swapped.is_mirror_of(bout)
 
+    // The left player's stick is mirrored twice on its way to the right side.
+    prove mirror(mirror(left)) == left by bits
     if swapped.step(mirror(right), mirror(left)) != bout.step(left, right).mirrored() {
       return false
     }
