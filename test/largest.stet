@@ -1,0 +1,100 @@
+// Takes each of the format's limits to its largest value, and packs, loads, plays and surveys the
+// result. They aren't all taken together, as that table would be 100 GB.
+
+import ../joystick { a, left, right }
+import ../lab
+import ../moves { ContactPose, Effect, Move, MoveSet, Pose, Rect, Step, Strike, any_of, max_count }
+import ../packed
+import ../sparring { Bout, MoveTable, Stage }
+
+const huge = Rect { back: -32768, front: 32767, bottom: -32768, top: 32767 }
+const hardest = Effect { damage: 65535, freeze: 255, hit_stun: 255, block_stun: 255, push: 255 }
+const widest = Stage { distance: 65533, left_room: 65535, right_room: 65535 }
+
+fn main() {
+  most_moves()
+  longest_gestures()
+  longest_move()
+}
+
+// Every move has the most boxes, and only the last pair of them touch.
+fn most_moves() {
+  high = Rect { back: 0, front: 1, bottom: 1, top: 2 }
+  hurt = List.filled(max_count - 1, high) + [Rect { ..huge, top: 0 }]
+  hit = List.filled(max_count - 1, high) + [huge]
+  pose = Pose { frames: 1, hurt }
+  strike = Strike { windup: [], contact: [ContactPose { pose, hit }], effect: hardest }
+  moves = loaded(List.filled_by(max_count, index => {
+    Move {
+      ..quick_move(),
+      name: "x".repeat(max_count),
+      priority: u8(index),
+      strikes: [strike],
+      recovery: [pose],
+    }
+  }))
+
+  var bout = Bout(moves, moves, widest)
+  frame = bout.step(a, a)
+  check(frame.left.landed?.move == 254 and frame.right.damage == 65535, "the last moves trade")
+
+  found = lab.trial(moves, 254, moves, widest)
+  check(
+    found.answers.count(answer => answer.together == :trade) == max_count,
+    "every answer trades",
+  )
+}
+
+fn longest_gestures() {
+  steps = List.filled(max_count, Step { directions: any_of([:forward]), hold: 255, within: 255 })
+  long_move = Move { ..quick_move(), gesture: steps }
+
+  // The whole gesture is played against one move, since a frame takes milliseconds with 255.
+  one = loaded([long_move])
+  var bout = Bout(one, one, widest)
+  frames = bout.play(List.filled(255 * 255, right), List.filled(255 * 255, left))
+  started = frames.find_where(frame => frame.left.action is :performing(_))
+  check(started == 255 * 255 - 1, "the gesture matches on its last frame")
+
+  all = loaded(List.filled(max_count, long_move))
+  var crowded = Bout(all, all, widest)
+  check(crowded.play(List.filled(100, right), List.filled(100, left)).size == 100, "it plays")
+}
+
+fn longest_move() {
+  pose = Pose { frames: 255, travel: 127, hurt: [] }
+  strike = Strike {
+    windup: List.filled(max_count, pose),
+    contact: List.filled(max_count, ContactPose { pose, hit: [huge] }),
+    effect: hardest,
+  }
+
+  recovery = List.filled(max_count, pose)
+  moves = loaded([Move { ..quick_move(), strikes: List.filled(max_count, strike), recovery }])
+  var bout = Bout(moves, moves, widest), frames = 0
+  while bout.step(if frames == 0 { a } else { 0 }, 0).left.action is :performing(_) { frames += 1 }
+  check(frames == 255 * 255 * 511 + 255 * 255, "the move takes its frames and its freezes")
+  check(bout.frame.right.damage == 255 * 65535, "each strike connects once")
+}
+
+fn quick_move() -> Move {
+  Move { name: "", gesture: [Step { buttons: a }], recovery: [Pose { frames: 1, hurt: [] }] }
+}
+
+fn loaded(take moves: List<Move>) -> MoveTable {
+  set = MoveSet {
+    name: "",
+    walk_forward: 255,
+    walk_back: 255,
+    buffer: 255,
+    standing: [huge],
+    crouching: [],
+    moves,
+  }
+
+  MoveTable.load(packed.pack(set))
+}
+
+fn check(is_true: Bool, what: Str) {
+  if not is_true { panic("expected that {what}") }
+}
