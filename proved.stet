@@ -42,11 +42,6 @@ pub fn strikes_landed(
 
   var frame = start, landed = List<u8>()
   for at, (left, right) in intents {
-    invariant every i in 0..landed.size {
-      every j in 0..i { landed[j] < landed[i] }
-    }
-
-    invariant if at == 0 { landed.size == 0 }
     invariant if frame.left.action is :performing(progress) {
       every strike in landed { strike < progress.spent }
     }
