@@ -66,6 +66,12 @@ test "a gap between strikes is open to an interrupt, but isn't a punish" {
   expect found.answers[0].interrupts == [11] and found.is_safe()
 }
 
+test "a blocked strike can be punished while it's still held out" {
+  found = against(move("long arm", a, [strike(1, 20)], 1), jab(), 20)
+  expect found.answers[0].interrupts == []
+  expect found.answers[0].punishes == List.filled_by(12, late => 12 + late)
+}
+
 test "an answer that only works when it's late is found" {
   dodge = Move { ..jab(), strikes: [], recovery: [moves.Pose { frames: 8, hurt: [] }, pose(1)] }
   expect against(dodge, jab(), 20).answers[0].punishes == [4, 5, 6]
