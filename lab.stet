@@ -6,7 +6,9 @@
 
 pub module
 
+import parallel
 import ./engine/fight { Intent }
+import ./engine/races { Opening, Races }
 import ./joystick { Direction }
 import ./sparring { Frame, MoveId, MoveTable, Stage }
 
@@ -56,42 +58,66 @@ pub fn Trial.counters(self, reaction: Int = 0) -> List<Answer> {
 pub fn Answer.last_chance(self) -> Int? { @punishes.last() else @interrupts.last() }
 
 // Tries each of the attacker's moves at each distance, with the walls as far away as they can be.
-// The trials of one move are together, in the order of the distances.
+// The trials of one move are together, in the order of the distances. A large survey uses all
+// cores.
 pub fn survey(attacker: MoveTable, defender: MoveTable, distances: [u16]) -> List<Trial> {
-  var trials = List<Trial>()
-  for attack in 0..attacker.set.moves.size {
-    for distance in distances {
-      stage = Stage { distance, left_room: u16.max_value(), right_room: u16.max_value() }
-      trials.push(trial(attacker, u8(attack), defender, stage))
-    }
+  stages = distances.map(distance => {
+    Stage { distance, left_room: u16.max_value(), right_room: u16.max_value() }
+  })
+
+  attacks = attacker.set.moves.size
+  by_attack = if attacks * defender.set.moves.size * stages.size < answers_worth_sharing {
+    List.filled_by(attacks, attack => Rig { attacker, defender, attack: u8(attack) }.trials(stages))
+  } else {
+    parallel.filled_by(
+      attacks,
+      attack => Rig { attacker, defender, attack: u8(attack) }.trials(stages),
+    )
   }
 
+  var trials = List<Trial>()
+  trials.reserve_exact(attacks * stages.size)
+  for group in take by_attack { trials.append(group) }
   trials
 }
+
+// Fewer than this take less time than waking the other cores does.
+const answers_worth_sharing = 2000
 
 // Tries one attack. The attacker is on the left, so a `right_room` of 0 corners the defender.
 pub fn trial(attacker: MoveTable, attack: MoveId, defender: MoveTable, stage: Stage) -> Trial {
   require attack < attacker.set.moves.size
 
-  rig = Rig { attacker, defender, attack }
-  guarded = rig.play_out(stage, guards: [:back, :down_back])
-  openings = rig.openings(guarded)
-  Trial {
-    attack,
-    distance: stage.distance,
-    unguarded: rig.ending(rig.play_out(stage, guards: [])),
-    guarded: rig.ending(guarded),
-    answers: List.filled_by(
-      defender.set.moves.size,
-      move => rig.answer(u8(move), guarded, openings),
-    ),
-  }
+  var trials = Rig { attacker, defender, attack }.trials([stage])
+  trials.remove(0)
 }
 
 type Rig { attacker: read MoveTable, defender: read MoveTable, attack: MoveId }
 
-// A frame on which the defender can start a move while the attack is under way.
-type Opening { at: Int, is_punish: Bool }
+// Tries the attack on each stage.
+fn Rig.trials(self, stages: [Stage]) -> List<Trial> {
+  var trials = List<Trial>(), openings = List<List<Opening>>()
+  for stage in stages {
+    frames = @play_out(stage, guards: [:back, :down_back])
+    (guarded, unguarded) = (@ending(frames), @ending(@play_out(stage, guards: [])))
+    var answers = List<Answer>()
+    answers.reserve_exact(@defender.set.moves.size)
+    trials.push(Trial { attack: @attack, distance: stage.distance, unguarded, guarded, answers })
+    openings.push(@openings(frames))
+  }
+
+  var side_by_side = Races.of(@attacker, @attack, openings)
+  for index in 0..@defender.set.moves.size {
+    move = u8(index)
+    if edit side_by_side is some(lanes) and lanes.run(@defender, move) {
+      for stage, edit found in trials { found.answers.push(lanes.answer(stage, move)) }
+    } else {
+      for stage, edit found in trials { found.answers.push(@answer(move, openings[stage])) }
+    }
+  }
+
+  trials
+}
 
 // Plays frame number `at`. The attacker makes its move on frame 0, and nothing after it.
 fn Rig.next(self, frame: Frame, at: Int, defense: Intent) -> Frame {
@@ -151,16 +177,21 @@ fn Rig.openings(self, frames: [Frame]) -> List<Opening> {
     :performing(progress) = attacker.action else break
     if not @can_defender_act(frames[at]) { continue }
     is_spent = progress.phase == :recovery or progress.spent == strikes
-    openings.push(Opening { at, is_punish: is_spent and attacker.landed is none })
+    openings.push(Opening {
+      at,
+      before: frames[at],
+      is_punish: is_spent and attacker.landed is none,
+    })
   }
 
   openings
 }
 
-fn Rig.answer(self, move: MoveId, frames: [Frame], openings: [Opening]) -> Answer {
-  var answer = Answer { move, together: @race(frames[0], 0, move) }
-  for Opening { at, is_punish } in openings {
-    if @race(frames[at], at, move) != :answer_wins { continue }
+// Plays the races one by one, for when they can't be run side by side.
+fn Rig.answer(self, move: MoveId, openings: [Opening]) -> Answer {
+  var answer = Answer { move, together: @race(openings[0].before, 0, move) }
+  for Opening { at, before, is_punish } in openings {
+    if @race(before, at, move) != :answer_wins { continue }
     if is_punish { answer.punishes.push(at) } else { answer.interrupts.push(at) }
   }
 
@@ -174,10 +205,5 @@ fn Rig.race(self, before: Frame, start: Int, move: MoveId) -> Clash {
     frame = fight.next_frame(frame, @attacker, @defender, Intent {}, Intent {})
   }
 
-  match (frame.left.landed?.kind == :counter_hit, frame.right.landed?.kind == :counter_hit) {
-    (true, true) => :trade
-    (true, false) => :attack_wins
-    (false, true) => :answer_wins
-    (false, false) => :neither
-  }
+  races.clash(frame.left.landed?.kind == :counter_hit, frame.right.landed?.kind == :counter_hit)
 }

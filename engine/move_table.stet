@@ -52,6 +52,10 @@ pub fn MoveTable.find(self, name: Str) -> MoveId? {
   u8(try @set.moves.find_where(move => move.name == name))
 }
 
+internal fn Reel.cels_of(self, move: MoveId) -> [Cel] {
+  @cels[@first_cels[move]..(@first_cels.get(Int(move) + 1) else u32(@cels.size))]
+}
+
 fn cels_of(move: Move) -> List<Cel> {
   var cels = List<Cel>()
   for index, strike in move.strikes {
