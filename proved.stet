@@ -11,7 +11,7 @@ pub fn swapped_bout_is_mirrored(
   stage: Stage,
   inputs: [(Input, Input)],
 ) -> Bool {
-  claim result
+  tested claim result
 
   swapped_stage = Stage { ..stage, left_room: stage.right_room, right_room: stage.left_room }
   var bout = Bout(one, two, stage), swapped = Bout(two, one, swapped_stage)

@@ -5,10 +5,11 @@
 pub module
 
 import ./engine/contact
-import ./engine/fight
+import ./engine/fight { Intent }
 import ./engine/frame as state
 import ./engine/move_table
 import ./engine/player { Player }
+import ./engine/timeline { Timeline }
 import ./joystick { Input }
 import ./moves { Rect }
 
@@ -27,30 +28,36 @@ pub type Impact = state.Impact
 pub type ImpactKind = state.ImpactKind
 
 // A copy of a Bout is a snapshot, which can be played on by itself.
-pub type Bout { pub readonly frame: Frame, left: Player, right: Player }
+pub type Bout { pub readonly frame: Frame, time: Timeline, left: Player, right: Player }
 
 pub fn Bout.new(left: MoveTable, right: MoveTable, stage: Stage) -> Bout {
-  Bout { frame: Frame(stage), left: Player(left), right: Player(right) }
+  Bout { frame: Frame(stage), time: Timeline(), left: Player(left), right: Player(right) }
 }
 
 // Plays one frame. Left and right on both sticks are as on the screen.
 pub fn Bout.step(edit self, left: Input, right: Input) -> Frame {
   claim never allocates
-
-  // Each player's turn depends only on that player and its own stick, which is why a bout mirrors.
-  spec before = old self
-  spec was_frozen = before.frame.freeze_left > 0
-  spec left_turn = before.left.after_playing(left, before.frame.left.action, was_frozen)
-  spec right_turn =
-    before.right.after_playing(joystick.mirror(right), before.frame.right.action, was_frozen)
-  claim identical(@left, left_turn.0) and identical(@right, right_turn.0)
-  claim result
-    == fight.next_frame(before.frame, @left.moves, @right.moves, left_turn.1, right_turn.1)
   claim @frame == result
 
-  is_frozen = @frame.freeze_left > 0
-  left_intent = @left.play(left, @frame.left.action, is_frozen)
-  right_intent = @right.play(joystick.mirror(right), @frame.right.action, is_frozen)
+  @time.next_frame()
+  @left.record(@time.at, left)
+  @right.record(@time.at, joystick.mirror(right))
+  @left.follow(@time)
+  @right.follow(@time)
+  if @time.at == 0 {
+    @left.rewind(@time)
+    @right.rewind(@time)
+    @time.rewind()
+  }
+
+  var left_intent = Intent {}, right_intent = Intent {}
+  if @frame.freeze_left > 0 {
+    @time.count_as_frozen()
+  } else {
+    left_intent = @left.intent(@time, @frame.left.action)
+    right_intent = @right.intent(@time, @frame.right.action)
+  }
+
   @frame = fight.next_frame(@frame, @left.moves, @right.moves, left_intent, right_intent)
   @frame
 }
@@ -107,6 +114,7 @@ fn Bout.on_stage(self, side: Side, boxes: [Rect]) -> List<Area> {
 
 internal spec fn Bout.is_mirror_of(self, other: Bout) -> Bool {
   @frame == other.frame.mirrored()
+    and identical(@time, other.time)
     and identical(@left, other.right)
     and identical(@right, other.left)
 }

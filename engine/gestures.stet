@@ -41,11 +41,17 @@ type Block {
   moves: [[u8; 64]; lanes] = [[0; 64]; lanes],
 }
 
-pub fn Patterns.new(moves: [Move]) -> Patterns {
+// Takes the moves whose gestures are wanted.
+pub fn Patterns.new(moves: [Move], is_wanted: fn([Step]) -> Bool) -> Patterns {
   var layout = Layout {}
-  for index, move in moves { layout.add_gesture(move.gesture, u8(index)) }
+  for index, move in moves {
+    if is_wanted(move.gesture) { layout.add_gesture(move.gesture, u8(index)) }
+  }
+
   Patterns { blocks: take layout.blocks }
 }
+
+pub fn Patterns.is_empty(self) -> Bool { @blocks.is_empty() }
 
 // The blocks as they're being built, and the size of each row in bits.
 type Layout { blocks: List<Block> = [], sizes: [Size; lanes] = [0; lanes] }

@@ -9,7 +9,7 @@ fn move_with(gesture: [Step]) -> Move {
 
 // Returns the frame and the move of each match.
 fn matches(moves: [Move], history: [Input]) -> List<(Int, Int)> {
-  patterns = Patterns(moves)
+  patterns = Patterns(moves, _ => true)
   var recognizer = Recognizer(patterns), found = List<(Int, Int)>()
   for frame, input in history {
     recognizer.feed(patterns, input, move => found.push((frame, move)))

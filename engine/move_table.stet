@@ -3,6 +3,7 @@
 import ../moves { Move, MoveSet, Pose, Rect }
 import ../packed
 import ./gestures { Patterns }
+import ./lookback { Lookback }
 
 // A move's position in its set.
 pub type MoveId = u8
@@ -12,6 +13,8 @@ pub type Phase = windup | contact | recovery
 // A table never changes, so its copies share their memory.
 pub type MoveTable {
   pub readonly set: Frozen<MoveSet>,
+  // Each gesture is in one of these two.
+  internal lookback: Frozen<Lookback>,
   internal patterns: Frozen<Patterns>,
   internal reel: Frozen<Reel>,
 }
@@ -38,8 +41,12 @@ pub fn MoveTable.new(take set: MoveSet) -> MoveTable {
     reel.cels.append(cels_of(move))
   }
 
-  patterns = Frozen.of(Patterns(set.moves))
-  MoveTable { set: Frozen.of(set), patterns, reel: Frozen.of(reel) }
+  MoveTable {
+    lookback: Frozen.of(Lookback(set.moves)),
+    patterns: Frozen.of(Patterns(set.moves, gesture => not lookback.can_match(gesture))),
+    reel: Frozen.of(reel),
+    set: Frozen.of(set),
+  }
 }
 
 // Reads a packed move table.

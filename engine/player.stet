@@ -1,75 +1,112 @@
-// Turns one player's joystick into what their fighter wants to do. It's the same on both sides, as
-// it always sees the stick of a fighter who faces right.
+// Turns one player's joystick into the moves that their fighter starts. It's the same on both
+// sides, as it always sees the stick of a fighter who faces right.
+//
+// Most frames only record the input. A press isn't looked at until the fighter can act on it, and
+// by then most have lapsed. The gestures that can't be matched that way are followed on every
+// frame.
 
 import ../joystick { Input }
 import ./fight { Intent }
 import ./frame { Action }
 import ./gestures { Recognizer }
+import ./lookback { Groups, any_move, window }
 import ./move_table { MoveId, MoveTable }
 import ./requests { Requests }
+import ./timeline { Position, Timeline, stretch }
 
-pub type Player { pub readonly moves: MoveTable, recognizer: Recognizer, requests: Requests }
+pub type Player {
+  pub readonly moves: MoveTable,
+  // The presses at this position and earlier have been used, have lapsed or are in `requests`.
+  heard: Position = stretch,
+  recognizer: Recognizer,
+  requests: Requests,
+  inputs: [Input; stretch + window] = [0; stretch + window],
+}
 
 pub fn Player.new(moves: MoveTable) -> Player {
   Player { moves, recognizer: Recognizer(moves.patterns), requests: Requests(moves.set.moves.size) }
 }
 
-// Takes the next input, for a fighter who has just shown this action. A freeze stops the fighter
-// but not the player, so gestures are still recognized, and the choice among them waits.
-pub fn Player.play(edit self, input: Input, action: Action, is_frozen: Bool) -> Intent {
-  // Nothing that's been asked for is lost in a freeze.
-  claim if is_frozen {
-    every move: Int {
-      if (old @requests).has(move) { @requests.has(move) }
+pub inline fn Player.record(edit self, at: Position, input: Input) { @inputs[at] = input }
+
+pub inline fn Player.is_press(self, at: Position) -> Bool {
+  @inputs[at] & ~@inputs[at + 1] >= joystick.a
+}
+
+// Matches the gestures that have to be followed on every frame, frozen or not.
+pub fn Player.follow(edit self, time: Timeline) {
+  (clock, buffer) = (time.clock(), @moves.set.buffer)
+  @recognizer.feed(@moves.patterns, @inputs[time.at], move => @requests.add(move, clock + buffer))
+}
+
+// Makes room for another stretch of inputs.
+pub fn Player.rewind(edit self, time: Timeline) {
+  @hear_presses(time)
+  @inputs.copy_items(time.at, stretch, window)
+  @heard = stretch
+}
+
+// Returns what a fighter who has just shown this action does on a frame that isn't frozen.
+pub fn Player.intent(edit self, time: Timeline, action: Action) -> Intent {
+  groups = if fight.is_free(@moves, action) {
+    any_move
+  } else {
+    u16(fight.cancel_groups(@moves, action))
+  }
+
+  move = if groups == 0 { none } else { @take_move(time, groups) }
+  Intent { direction: joystick.direction(@inputs[time.at]), move }
+}
+
+// Returns the move to start on a frame that isn't frozen, if there's one in these groups.
+pub fn Player.take_move(edit self, time: Timeline, groups: Groups) -> MoveId? {
+  // Usually the answer is the first gesture that fits, and the others needn't be tried.
+  if @requests.is_empty(time.clock()) {
+    table = @moves.lookback
+    var best = table.size()
+    each_press(@inputs, @heard, @moves.set.buffer, time, (at, _) => {
+      best = table.find(@inputs[at..at + window], time.played(at), groups, 0, best)
+    })
+
+    if best < table.size() or groups == any_move {
+      @heard = time.at
+      return if best < table.size() { table.move(best) } else { none }
     }
   }
 
-  @listen(input)
-  if is_frozen { return Intent {} }
-  Intent { direction: joystick.direction(input), move: @take_request(action) }
+  @hear_presses(time)
+  @requests.take_best(time.clock(), @moves.set.moves, groups)
 }
 
-fn Player.listen(edit self, input: Input) {
-  buffer = @moves.set.buffer
-  @recognizer.feed(@moves.patterns, input, move => @requests.add(move, buffer))
-}
-
-// Returns the move to start on a frame that isn't frozen.
-fn Player.take_request(edit self, action: Action) -> MoveId? {
-  spec moves = (old @moves).set.moves
-  claim if result is some(move) {
-    (old @requests).has(move) and fight.can_start(@moves, action, moves[move])
-  }
-
-  claim every other in 0..moves.size {
-    if (old @requests).has(other) and fight.can_start(@moves, action, moves[other]) {
-      result is some(move) and requests.ranks_first(moves, move, other)
+// Asks for every move whose gesture was completed by a press that's still waiting.
+fn Player.hear_presses(edit self, time: Timeline) {
+  table = @moves.lookback
+  each_press(@inputs, @heard, @moves.set.buffer, time, (at, last_chance) => {
+    var from = 0
+    loop {
+      rank = table.find(@inputs[at..at + window], time.played(at), any_move, from, table.size())
+      if rank == table.size() { break }
+      @requests.add(table.move(rank), last_chance)
+      from = rank + 1
     }
+  })
+
+  @heard = time.at
+}
+
+// Calls `found` with the position of each press that hasn't been heard and hasn't lapsed, and the
+// last time on the clock at which it counts.
+inline fn each_press(
+  inputs: [Input; stretch + window],
+  heard: Position,
+  buffer: u8,
+  time: Timeline,
+  found: fn(Position, Int),
+) {
+  var frames_left = Int(buffer)
+  for at in time.at..heard {
+    if inputs[at] & ~inputs[at + 1] >= joystick.a { found(at, time.clock() + frames_left) }
+    frames_left -= Int(not time.was_frozen(at + 1))
+    if frames_left < 0 { return }
   }
-
-  move = @choose(action)
-
-  // Otherwise a gesture that lost on priority could come out after the one that won.
-  if move is not none { @requests.clear() }
-  @requests.tick()
-  move
-}
-
-fn Player.choose(self, action: Action) -> MoveId? {
-  // On most frames, these save a look at every move.
-  if @requests.is_empty() { return none }
-  if not fight.is_free(@moves, action) and fight.cancel_groups(@moves, action) == 0 { return none }
-
-  @requests.best(@moves.set.moves, move => fight.can_start(@moves, action, move))
-}
-
-// This is `play` in a form that claims can call.
-pub fn Player.after_playing(
-  take self,
-  input: Input,
-  action: Action,
-  is_frozen: Bool,
-) -> (Player, Intent) {
-  intent = @play(input, action, is_frozen)
-  (self, intent)
 }

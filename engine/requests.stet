@@ -1,83 +1,89 @@
-// The moves that a player has asked for and that haven't started yet.
+// The moves that a player has asked for and that haven't started yet. Times are on a clock that
+// counts the frames that aren't frozen, so no request ages in a freeze.
 
 import ../moves { Move }
+import ./lookback { Groups, any_move }
 import ./move_table { MoveId }
 
 pub type Requests {
-  // How many frames have been played, apart from frozen ones. So no request ages in a freeze.
-  clock: Int = 0,
-  // For each move, the time at which its latest request lapses.
-  deadlines: List<Int>,
+  // For each move, the last time at which its latest request counts, or -1.
+  last_chances: List<Int>,
   // The last of those, which saves looking at any of them on most frames.
-  last_deadline: Int = 0,
+  last: Int = -1,
 }
-  claim @clock >= 0 and every deadline in @deadlines { deadline <= @last_deadline }
+  claim every last_chance in @last_chances { last_chance <= @last }
 
-pub spec fn Requests.has(self, move: Int) -> Bool {
-  0 <= move < @deadlines.size and @deadlines[move] > @clock
+pub spec fn Requests.has(self, move: Int, clock: Int) -> Bool {
+  0 <= move < @last_chances.size and @last_chances[move] >= clock
 }
 
 // Whether the designer ranks one move at least as high as another.
-pub spec fn ranks_first(moves: [Move], one: Int, other: Int) -> Bool {
+spec fn ranks_first(moves: [Move], one: Int, other: Int) -> Bool {
   moves[one].priority > moves[other].priority
     or (moves[one].priority == moves[other].priority and one <= other)
 }
 
-pub fn Requests.new(moves: Size) -> Requests { Requests { deadlines: List.filled(moves, 0) } }
+fn is_in(move: Move, groups: Groups) -> Bool { (any_move | move.groups) & groups != 0 }
 
-// Asks for a move on the next frame that isn't frozen, and on `buffer` more after that.
-pub fn Requests.add(edit self, move: Size, buffer: u8) {
-  claim every other: Int { @has(other) == (other == move or (old self).has(other)) }
+pub fn Requests.new(moves: Size) -> Requests { Requests { last_chances: List.filled(moves, -1) } }
 
-  deadline = @clock + 1 + buffer
-  @deadlines[move] = deadline
-  @last_deadline = max(@last_deadline, deadline)
+pub fn Requests.add(edit self, move: Size, last_chance: Int) {
+  claim every other: Int {
+    every clock: Int {
+      @has(other, clock)
+        == ((other == move and clock <= last_chance) or (old self).has(other, clock))
+    }
+  }
+
+  @last_chances[move] = max(@last_chances[move], last_chance)
+  @last = max(@last, last_chance)
 }
 
-pub fn Requests.is_empty(self) -> Bool { @last_deadline <= @clock }
+pub fn Requests.is_empty(self, clock: Int) -> Bool { @last < clock }
 
-// Returns the move with the highest priority among those that are asked for and allowed. Every
-// request is kept until then, so a move that can't start doesn't hide one that can.
-pub fn Requests.best(self, moves: [Move], is_allowed: pure fn(Move) -> Bool) -> MoveId? {
-  require moves.size == @deadlines.size
+// Returns the move with the highest priority among those that are asked for and in the groups.
+// Every request is kept until then, so a move that can't start doesn't hide one that can.
+pub fn Requests.take_best(edit self, clock: Size, moves: [Move], groups: Groups) -> MoveId? {
+  require moves.size == @last_chances.size
 
-  claim if result is some(move) { @has(move) and is_allowed(moves[move]) }
+  claim if result is some(move) { (old self).has(move, clock) and is_in(moves[move], groups) }
   claim every other in 0..moves.size {
-    if @has(other) and is_allowed(moves[other]) {
+    if (old self).has(other, clock) and is_in(moves[other], groups) {
       result is some(move) and ranks_first(moves, move, other)
     }
   }
 
+  if @is_empty(clock) { return none }
   var best: MoveId? = none, best_priority = -1
-  for index, deadline in @deadlines {
+  for index, last_chance in @last_chances {
     invariant if best is some(move) {
       move < index
-        and @has(move)
-        and is_allowed(moves[move])
+        and @has(move, clock)
+        and is_in(moves[move], groups)
         and best_priority == moves[move].priority
     } else {
       best_priority == -1
     }
 
     invariant every other in 0..index {
-      if @has(other) and is_allowed(moves[other]) {
+      if @has(other, clock) and is_in(moves[other], groups) {
         best is some(move) and ranks_first(moves, move, other)
       }
     }
 
-    if deadline > @clock and moves[index].priority > best_priority and is_allowed(moves[index]) {
+    if last_chance >= clock
+        and moves[index].priority > best_priority
+        and is_in(moves[index], groups) {
       best = u8(index)
       best_priority = moves[index].priority
     }
   }
 
+  // Otherwise a gesture that lost on priority could come out after the one that won.
+  if best is not none {
+    @last_chances.fill(-1)
+    @last = -1
+  }
+
   best
 }
-
-pub fn Requests.clear(edit self) {
-  @deadlines.fill(0)
-  @last_deadline = 0
-}
-
-// Counts a frame that wasn't frozen.
-pub fn Requests.tick(edit self) { @clock += 1 }

@@ -20,7 +20,7 @@ type Player {
 }
 
 fn Player.new(moves: MoveTable) -> Player {
-  patterns = Patterns(moves.set.moves)
+  patterns = Patterns(moves.set.moves, _ => true)
   deadlines = List.filled(moves.set.moves.size, 0)
   Player { moves, recognizer: Recognizer(patterns), patterns, deadlines }
 }
