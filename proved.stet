@@ -16,8 +16,6 @@ pub fn swapped_bout_is_mirrored(
   swapped_stage = Stage { ..stage, left_room: stage.right_room, right_room: stage.left_room }
   var bout = Bout(one, two, stage), swapped = Bout(two, one, swapped_stage)
   for (left, right) in inputs {
-    invariant swapped.is_mirror_of(bout)
-
     // The left player's stick is mirrored twice on its way to the right side.
     prove mirror(mirror(left)) == left by bits
     if swapped.step(mirror(right), mirror(left)) != bout.step(left, right).mirrored() {

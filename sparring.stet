@@ -5,11 +5,9 @@
 pub module
 
 import ./engine/contact
-import ./engine/fight { Intent }
 import ./engine/frame as state
 import ./engine/move_table
-import ./engine/player { Player }
-import ./engine/timeline { Timeline }
+import ./engine/ring { Ring }
 import ./joystick { Input }
 import ./moves { Rect }
 
@@ -28,37 +26,18 @@ pub type Impact = state.Impact
 pub type ImpactKind = state.ImpactKind
 
 // A copy of a Bout is a snapshot, which can be played on by itself.
-pub type Bout { pub readonly frame: Frame, time: Timeline, left: Player, right: Player }
+pub type Bout { pub readonly frame: Frame, ring: Ring }
 
 pub fn Bout.new(left: MoveTable, right: MoveTable, stage: Stage) -> Bout {
-  Bout { frame: Frame(stage), time: Timeline(), left: Player(left), right: Player(right) }
+  Bout { frame: Frame(stage), ring: Ring(left, right, stage) }
 }
 
 // Plays one frame. Left and right on both sticks are as on the screen.
-pub fn Bout.step(edit self, left: Input, right: Input) -> Frame {
+pub inline fn Bout.step(edit self, left: Input, right: Input) -> Frame {
   claim never allocates
   claim @frame == result
 
-  @time.next_frame()
-  @left.record(@time.at, left)
-  @right.record(@time.at, joystick.mirror(right))
-  @left.follow(@time)
-  @right.follow(@time)
-  if @time.at == 0 {
-    @left.rewind(@time)
-    @right.rewind(@time)
-    @time.rewind()
-  }
-
-  var left_intent = Intent {}, right_intent = Intent {}
-  if @frame.freeze_left > 0 {
-    @time.count_as_frozen()
-  } else {
-    left_intent = @left.intent(@time, @frame.left.action)
-    right_intent = @right.intent(@time, @frame.right.action)
-  }
-
-  @frame = fight.next_frame(@frame, @left.moves, @right.moves, left_intent, right_intent)
+  _ = @ring.advance(left, right, edit @frame)
   @frame
 }
 
@@ -75,8 +54,14 @@ UnevenHistories is Shown {
 pub fn Bout.play(edit self, left: [Input], right: [Input]) -> List<Frame> fails UnevenHistories {
   if left.size != right.size { fail UnevenHistories { left: left.size, right: right.size } }
   var frames = List<Frame>()
-  frames.reserve(left.size)
-  for at, input in left { frames.push(@step(input, right[at])) }
+  frames.reserve_exact(left.size)
+  for at, input in left {
+    // Each frame is finished in its place in the list, and @frame only catches up when it must.
+    frames.push(@frame)
+    if @ring.advance(input, right[at], edit frames[at]) { @frame = frames[at] }
+  }
+
+  if frames.last() is some(last) { @frame = last }
   frames
 }
 
@@ -95,8 +80,8 @@ pub fn Bout.hit_boxes(self, side: Side) -> List<Area> {
 
 pub fn Bout.moves(self, side: Side) -> read MoveTable {
   match side {
-    :left => @left.moves
-    :right => @right.moves
+    :left => @ring.left.player.moves
+    :right => @ring.right.player.moves
   }
 }
 
@@ -110,11 +95,4 @@ fn Bout.on_stage(self, side: Side, boxes: [Rect]) -> List<Area> {
 
     Area { left, right, bottom: rect.bottom, top: rect.top }
   })
-}
-
-internal spec fn Bout.is_mirror_of(self, other: Bout) -> Bool {
-  @frame == other.frame.mirrored()
-    and identical(@time, other.time)
-    and identical(@left, other.right)
-    and identical(@right, other.left)
 }

@@ -98,7 +98,7 @@ fn next_action(moves: MoveTable, action: Action, intent: Intent) -> Action {
 }
 
 // A fighter who is blocking can switch between a high and a low guard.
-fn wear_off(stun: Stun, wanted: Stance) -> Stun {
+pub fn wear_off(stun: Stun, wanted: Stance) -> Stun {
   stance = if stun.is_blocking { wanted } else { stun.stance }
   Stun { ..stun, stance, frames_left: stun.frames_left - 1 }
 }
@@ -135,7 +135,7 @@ fn is_attacking(action: Action) -> Bool {
 
 // Takes the room that each fighter wants, and returns what each gets. Walls stop them, and bodies
 // that would overlap both give way by the same amount, unless one is against its wall.
-fn separate(left_wanted: Int, right_wanted: Int, width: Int) -> (Int, Int) {
+pub fn separate(left_wanted: Int, right_wanted: Int, width: Int) -> (Int, Int) {
   require width >= 0
 
   claim result.0 >= 0 and result.1 >= 0 and result.0 + result.1 <= width

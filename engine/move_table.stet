@@ -4,6 +4,7 @@ import ../moves { Move, MoveSet, Pose, Rect }
 import ../packed
 import ./gestures { Patterns }
 import ./lookback { Lookback }
+import ./script { Script }
 
 // A move's position in its set.
 pub type MoveId = u8
@@ -17,6 +18,7 @@ pub type MoveTable {
   internal lookback: Frozen<Lookback>,
   internal patterns: Frozen<Patterns>,
   internal reel: Frozen<Reel>,
+  internal script: Frozen<Script>,
 }
 
 // The poses of all the moves, end to end.
@@ -44,6 +46,7 @@ pub fn MoveTable.new(take set: MoveSet) -> MoveTable {
   MoveTable {
     lookback: Frozen.of(Lookback(set.moves)),
     patterns: Frozen.of(Patterns(set.moves, gesture => not lookback.can_match(gesture))),
+    script: Frozen.of(Script(set, reel)),
     reel: Frozen.of(reel),
     set: Frozen.of(set),
   }

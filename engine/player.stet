@@ -29,14 +29,16 @@ pub fn Player.new(moves: MoveTable) -> Player {
 
 pub inline fn Player.record(edit self, at: Position, input: Input) { @inputs[at] = input }
 
-pub inline fn Player.is_press(self, at: Position) -> Bool {
-  @inputs[at] & ~@inputs[at + 1] >= joystick.a
+pub inline fn Player.is_press(self, at: Position, input: Input) -> Bool {
+  input & ~@inputs[at + 1] >= joystick.a
 }
 
-// Matches the gestures that have to be followed on every frame, frozen or not.
-pub fn Player.follow(edit self, time: Timeline) {
+// Matches the gestures that have to be followed on every frame, frozen or not. Returns whether any
+// request is waiting.
+pub fn Player.follow(edit self, time: Timeline) -> Bool {
   (clock, buffer) = (time.clock(), @moves.set.buffer)
   @recognizer.feed(@moves.patterns, @inputs[time.at], move => @requests.add(move, clock + buffer))
+  not @requests.is_empty(clock)
 }
 
 // Makes room for another stretch of inputs.

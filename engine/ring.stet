@@ -1,0 +1,204 @@
+// Plays a bout from its fighters' scripts. It gives the same frames as the rules in fight.stet, but
+// an ordinary frame only steps each fighter to a row, and moves them.
+
+import hint
+import ../joystick { Input }
+import ./contact
+import ./fight
+import ./frame { Action, Fighter, Frame, Stage, Stun }
+import ./lookback { any_move }
+import ./move_table { MoveTable }
+import ./player { Player }
+import ./script { Row, RowNumber, Take }
+import ./timeline { Position, Timeline, stretch }
+
+pub type Ring {
+  // Frames at this position or a lower one need `attend`.
+  alarm: Position,
+  // After an impact, this counts down the frozen frames and the one that follows them.
+  pause: Int = 0,
+  width: Room,
+  pub readonly left: Actor,
+  pub readonly right: Actor,
+  time: Timeline,
+}
+
+type Room = Int where 0 <= it <= 3 * 65535
+
+pub type Actor {
+  room: Room,
+  row: RowNumber = 0,
+  // The fighter goes on to the next row without a thought, until it's on this one.
+  stop: RowNumber = 0,
+  // Whether it's free and nothing is waiting, so that only a new press can start a move.
+  is_idle: Bool = true,
+  stun: Stun = Stun { is_blocking: false, stance: :standing, frames_left: 0, push: 0 },
+  current: Take = no_take,
+  pub readonly player: Player,
+}
+
+const no_take = Take { origin: 0, last: 0 }
+
+const mirrored: [Input; 256] = mirror_table()
+
+fn mirror_table() -> [Input; 256] {
+  var inputs = [u8(0); 256]
+  for input in 0..256 { inputs[input] = joystick.mirror(u8(input)) }
+  inputs
+}
+
+pub fn Ring.new(left: MoveTable, right: MoveTable, stage: Stage) -> Ring {
+  is_usual = [left, right].all(moves => moves.patterns.is_empty() and has_script(moves))
+  Ring {
+    alarm: if is_usual { 0 } else { stretch },
+    width: Frame(stage).width(),
+    left: Actor { room: stage.left_room, player: Player(left) },
+    right: Actor { room: stage.right_room, player: Player(right) },
+    time: Timeline(),
+  }
+}
+
+fn has_script(moves: MoveTable) -> Bool { not moves.script.rows.is_empty() }
+
+// Turns `frame` into the next one. It only has to be as recent as the last call that returned true,
+// since all that has changed since then is written again.
+pub inline fn Ring.advance(
+  edit self,
+  left_input: Input,
+  right_input: Input,
+  edit frame: Frame,
+) -> Bool {
+  @time.next_frame()
+  (left_stick, right_stick) = (left_input, mirrored[right_input])
+  @left.player.record(@time.at, left_stick)
+  @right.player.record(@time.at, right_stick)
+  if @time.at <= @alarm {
+    hint.cold_path()
+    if @attend(edit frame) { return true }
+  }
+
+  var is_eventful = false
+  if @pause != 0 {
+    @pause -= 1
+    (frame.left.landed, frame.right.landed) = (none, none)
+    if @pause != 0 {
+      (frame.is_frozen, frame.freeze_left) = (true, u8(@pause - 1))
+      @time.count_as_frozen()
+      return false
+    }
+
+    (frame.is_frozen, frame.freeze_left, is_eventful) = (false, 0, true)
+  }
+
+  left_push = @left.act(left_stick, @time, edit frame.left.action)
+  right_push = @right.act(right_stick, @time, edit frame.right.action)
+  left = @left.player.moves.script.rows[@left.row]
+  right = @right.player.moves.script.rows[@right.row]
+
+  var left_room = @left.room + left.travel - (left.retreat & right.lets_retreat) - left_push
+  var right_room = @right.room + right.travel - (right.retreat & left.lets_retreat) - right_push
+  var distance = @width - left_room - right_room
+  if left_room | right_room | distance < 0 {
+    (left_room, right_room) = fight.separate(left_room, right_room, @width)
+    distance = @width - left_room - right_room
+  }
+
+  (@left.room, @right.room) = (left_room, right_room)
+  (frame.left.room, frame.right.room, frame.distance) = (left_room, right_room, distance)
+  if distance < Int(left.reach) + right.extent or distance < Int(right.reach) + left.extent {
+    hint.cold_path()
+    @exchange_strikes(edit frame)
+    return true
+  }
+
+  is_eventful
+}
+
+// Does what most frames don't need. Returns true if it has played the frame too.
+fn Ring.attend(edit self, edit frame: Frame) -> Bool {
+  hint.no_inline()
+  @left.follow(@time)
+  @right.follow(@time)
+  if @time.at == 0 {
+    @left.player.rewind(@time)
+    @right.player.rewind(@time)
+    @time.rewind()
+  }
+
+  if has_script(@left.player.moves) and has_script(@right.player.moves) { return false }
+
+  var left = fight.Intent {}, right = fight.Intent {}
+  if frame.freeze_left > 0 {
+    @time.count_as_frozen()
+  } else {
+    left = @left.player.intent(@time, frame.left.action)
+    right = @right.player.intent(@time, frame.right.action)
+  }
+
+  frame = fight.next_frame(frame, @left.player.moves, @right.player.moves, left, right)
+  true
+}
+
+fn Ring.exchange_strikes(edit self, edit frame: Frame) {
+  hint.no_inline()
+  (frame.left.landed, frame.right.landed) = (none, none)
+  frame = contact.exchange_strikes(frame, @left.player.moves, @right.player.moves)
+  if frame.left.landed is none and frame.right.landed is none { return }
+  @pause = Int(frame.freeze_left) + 1
+  @left.take_up(frame.left.action)
+  @right.take_up(frame.right.action)
+}
+
+fn Actor.follow(edit self, time: Timeline) {
+  if @player.follow(time) { @is_idle = false }
+}
+
+// Goes on to the next row and shows it. Returns how far a stun pushes the fighter back.
+inline fn Actor.act(edit self, input: Input, time: Timeline, edit action: Action) -> u8 {
+  if @row < @stop {
+    @row += 1
+  } else if @is_idle and not @player.is_press(time.at, input) {
+    @row = input & 15
+  } else if @stun.frames_left > 0 {
+    @stun = fight.wear_off(@stun, if input & 3 == joystick.down { :crouching } else { :standing })
+    @row = script.still_row(@stun.stance)
+    action = :stunned(@stun)
+    return @stun.push
+  } else {
+    hint.cold_path()
+    @decide(input, time)
+  }
+
+  action = @player.moves.script.rows[@row].action
+  0
+}
+
+// Chooses the next row of a fighter who can act, or who can cancel its move.
+fn Actor.decide(edit self, input: Input, time: Timeline) {
+  hint.no_inline()
+  is_free = @row >= @current.last
+  if @player.take_move(time, if is_free { any_move } else { @current.cancels_into }) is some(move) {
+    @begin(@player.moves.script.take_of(move, 0), 0)
+  } else if is_free {
+    (@row, @stop, @is_idle, @current) = (input & 15, 0, true, no_take)
+  } else {
+    @row += 1
+    if @row >= @current.cancel_end { @stop = @current.last }
+  }
+}
+
+fn Actor.begin(edit self, next: Take, frame: u32) {
+  (@row, @is_idle, @current) = (u16(Int(next.origin) + frame), false, next)
+  @stop = if @row < next.cancel_end { 0 } else { next.last }
+}
+
+// Carries on from what an impact has left the fighter doing.
+fn Actor.take_up(edit self, action: Action) {
+  match action {
+    :performing(progress) => {
+      @begin(@player.moves.script.take_of(progress.move, progress.spent), progress.frame)
+    }
+    :stunned(stun) => (@stop, @is_idle, @current, @stun) = (0, false, no_take, stun)
+    :ready(_) | :guarding(_) => panic("a fighter in an impact has struck or been struck")
+  }
+}

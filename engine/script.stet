@@ -1,0 +1,146 @@
+// Everything that a fighter can show, unrolled into a row for each frame, so that playing a move is
+// just going on to the next row.
+//
+// A move's rows say which strikes are spent. So it has several *takes*: one from its start, and one
+// from each strike's first contact frame, which a fighter switches to when that strike connects.
+
+import ../joystick
+import ../moves { MoveSet, Rect }
+import ./contact
+import ./frame { Action, Progress, Stance }
+import ./move_table { Cel, MoveId, Reel }
+
+// A fighter with more rows than this has no script, and plays by the plain rules.
+const max_rows = 65_536
+
+pub type RowNumber = u16
+
+pub data Row {
+  action: Action,
+  travel: i16 = 0,
+  // How far it walks back, unless the other fighter is attacking.
+  retreat: u8 = 0,
+  // It's 0 in a windup or a contact, and otherwise 0xff, as a mask for the other's `retreat`.
+  lets_retreat: u8 = 0xff,
+  // The front of its furthest box that can still connect, and of its furthest that can be hit.
+  reach: i16 = no_boxes,
+  extent: i16,
+}
+
+// Adding any other box's front to this gives less than any distance.
+const no_boxes = i16.min_value()
+
+pub data Take {
+  // The row of the move's frame 0, even if the take begins later.
+  origin: i32,
+  last: RowNumber,
+  // The groups that can cancel it, on the frame after any row before `cancel_end`.
+  cancels_into: u8 = 0,
+  cancel_end: RowNumber = 0,
+}
+
+// The first 16 rows are those of a free fighter, for each position of the stick.
+pub type Script {
+  pub readonly rows: List<Row> = [],
+  takes: List<Take> = [],
+  first_takes: List<u16> = [],
+}
+
+// Returns a script with no rows if there would be too many.
+pub fn Script.new(set: MoveSet, reel: Reel) -> Script {
+  var script = Script {}, rows = 16
+  for move in 0..set.moves.size { rows += count_rows(reel.cels_of(u8(move))) }
+  if rows > max_rows { return script }
+
+  script.rows.reserve_exact(rows)
+  for stick in 0..16 {
+    script.rows.push(free_row(set, joystick.direction(u8(stick))))
+  }
+
+  for index, move in set.moves {
+    script.first_takes.push(u16(script.takes.size))
+    for spent in 0..=move.strikes.size {
+      script.add_take(reel, u8(index), u8(spent), move.cancels_into)
+    }
+  }
+
+  script
+}
+
+pub fn Script.take_of(self, move: MoveId, spent: u8) -> Take {
+  @takes[Int(@first_takes[move]) + spent]
+}
+
+// Returns a row that has the boxes of a fighter who isn't making a move, and that doesn't travel.
+pub fn still_row(stance: Stance) -> RowNumber {
+  if stance == :crouching { joystick.down } else { 0 }
+}
+
+fn free_row(set: MoveSet, direction: joystick.Direction) -> Row {
+  stance: Stance = if direction.is_down { :crouching } else { :standing }
+  Row {
+    action: if direction.is_back { :guarding(stance) } else { :ready(stance) },
+    travel: if direction.is_forward and not direction.is_down { set.walk_forward } else { 0 },
+    retreat: if direction.is_back and not direction.is_down { set.walk_back } else { 0 },
+    extent: front(if direction.is_down { set.crouching } else { set.standing }),
+  }
+}
+
+// Returns how many of a move's takes have this pose. They're the first ones.
+fn takes_with(cel: Cel) -> Int { Int(cel.strike) + 1 + Int(cel.phase == :contact) }
+
+fn count_rows(cels: [Cel]) -> Int {
+  var rows = 0, start = 0
+  for cel in cels {
+    rows += takes_with(cel) * (cel.end - start)
+    start = cel.end
+  }
+
+  rows
+}
+
+fn Script.add_take(edit self, reel: Reel, move: MoveId, spent: u8, cancels_into: u8) {
+  var start: u32 = 0, cancel_end = 0
+  for index, cel in reel.cels_of(move) {
+    if spent < takes_with(cel) {
+      progress = Progress {
+        move,
+        frame: 0,
+        phase: cel.phase,
+        strike: cel.strike,
+        spent,
+        cel: reel.first_cels[move] + u32(index),
+      }
+
+      is_live = contact.is_live(progress)
+      row = Row {
+        action: :performing(progress),
+        travel: cel.travel,
+        lets_retreat: if cel.phase == :recovery { 0xff } else { 0 },
+        reach: if is_live { front(cel.hit) } else { no_boxes },
+        extent: front(cel.hurt),
+      }
+
+      for frame in start..cel.end {
+        @rows.push(Row { ..row, action: :performing(Progress { ..progress, frame }) })
+      }
+
+      if cel.phase == :contact and not is_live and cancels_into != 0 { cancel_end = @rows.size }
+    }
+
+    start = cel.end
+  }
+
+  @takes.push(Take {
+    origin: i32(@rows.size - start),
+    last: u16(@rows.size - 1),
+    cancels_into,
+    cancel_end: u16(cancel_end),
+  })
+}
+
+fn front(boxes: [Rect]) -> i16 {
+  var furthest = no_boxes
+  for box in boxes { furthest = max(furthest, box.front) }
+  furthest
+}
