@@ -9,24 +9,22 @@ data Blow { impact: Impact, effect: Effect }
 
 // Takes a frame on which the fighters have moved. Both blows are found before either is applied,
 // since a fighter who had already been stunned would lose its own strike.
-pub fn exchange_strikes(frame: Frame, left_table: MoveTable, right_table: MoveTable) -> Frame {
+pub fn exchange_strikes(edit frame: Frame, left_table: MoveTable, right_table: MoveTable) {
   proved require frame.left.landed is none and frame.right.landed is none
 
   // Each strike counts whatever the other one does, and nothing else does any damage.
-  claim has_counted(frame, result, left_table, right_table)
-  claim has_counted(frame.mirrored(), result.mirrored(), right_table, left_table)
+  claim has_counted(old frame, frame, left_table, right_table)
+  claim has_counted((old frame).mirrored(), frame.mirrored(), right_table, left_table)
 
-  (left, right) = (frame.left, frame.right)
-  by_left = find_blow(left_table, left.action, right_table, right.action, frame.distance)
-  by_right = find_blow(right_table, right.action, left_table, left.action, frame.distance)
-  if by_left is none and by_right is none { return frame }
+  by_left =
+    find_blow(left_table, frame.left.action, right_table, frame.right.action, frame.distance)
+  by_right =
+    find_blow(right_table, frame.right.action, left_table, frame.left.action, frame.distance)
+  if by_left is none and by_right is none { return }
 
-  Frame {
-    ..frame,
-    left: settle(left, dealt: by_left, taken: by_right),
-    right: settle(right, dealt: by_right, taken: by_left),
-    freeze_left: max(by_left?.effect.freeze else 0, by_right?.effect.freeze else 0),
-  }
+  settle(edit frame.left, dealt: by_left, taken: by_right)
+  settle(edit frame.right, dealt: by_right, taken: by_left)
+  frame.freeze_left = max(by_left?.effect.freeze else 0, by_right?.effect.freeze else 0)
 }
 
 // Whether the left fighter's strike landed just if it should have, and had its effect.
@@ -131,7 +129,7 @@ fn stance_of(action: Action) -> Stance {
   }
 }
 
-fn settle(take fighter: Fighter, dealt: Blow?, taken: Blow?) -> Fighter {
+fn settle(edit fighter: Fighter, dealt: Blow?, taken: Blow?) {
   if dealt is some(blow) {
     fighter.landed = blow.impact
     if edit fighter.action is :performing(progress) { progress.spent = progress.strike + 1 }
@@ -144,6 +142,4 @@ fn settle(take fighter: Fighter, dealt: Blow?, taken: Blow?) -> Fighter {
     fighter.action = :stunned(Stun { is_blocking, stance, frames_left, push: effect.push })
     if not is_blocking { fighter.damage += effect.damage }
   }
-
-  fighter
 }

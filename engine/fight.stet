@@ -20,8 +20,9 @@ pub fn next_frame(
   right_intent: Intent,
 ) -> Frame {
   if frame.freeze_left > 0 { return frozen(frame) }
-  moved = move_fighters(frame, left_table, right_table, left_intent, right_intent)
-  contact.exchange_strikes(moved, left_table, right_table)
+  var moved = move_fighters(frame, left_table, right_table, left_intent, right_intent)
+  contact.exchange_strikes(edit moved, left_table, right_table)
+  moved
 }
 
 fn frozen(frame: Frame) -> Frame {
@@ -98,7 +99,7 @@ fn next_action(moves: MoveTable, action: Action, intent: Intent) -> Action {
 }
 
 // A fighter who is blocking can switch between a high and a low guard.
-pub fn wear_off(stun: Stun, wanted: Stance) -> Stun {
+fn wear_off(stun: Stun, wanted: Stance) -> Stun {
   stance = if stun.is_blocking { wanted } else { stun.stance }
   Stun { ..stun, stance, frames_left: stun.frames_left - 1 }
 }

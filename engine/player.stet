@@ -27,7 +27,7 @@ pub fn Player.new(moves: MoveTable) -> Player {
   Player { moves, recognizer: Recognizer(moves.patterns), requests: Requests(moves.set.moves.size) }
 }
 
-pub inline fn Player.record(edit self, at: Position, input: Input) { @inputs[at] = input }
+pub inline fn Player.record(edit self, at: Size, input: Input) { @inputs[at] = input }
 
 pub inline fn Player.is_press(self, at: Position, input: Input) -> Bool {
   input & ~@inputs[at + 1] >= joystick.a

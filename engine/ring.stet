@@ -15,8 +15,9 @@ import ./timeline { Position, Timeline, stretch }
 pub type Ring {
   // Frames at this position or a lower one need `attend`.
   alarm: Position,
+  usual_alarm: Position,
   // After an impact, this counts down the frozen frames and the one that follows them.
-  pause: Int = 0,
+  pause: u16 = 0,
   width: Room,
   pub readonly left: Actor,
   pub readonly right: Actor,
@@ -32,6 +33,7 @@ pub type Actor {
   stop: RowNumber = 0,
   // Whether it's free and nothing is waiting, so that only a new press can start a move.
   is_idle: Bool = true,
+  is_stunned: Bool = false,
   stun: Stun = Stun { is_blocking: false, stance: :standing, frames_left: 0, push: 0 },
   current: Take = no_take,
   pub readonly player: Player,
@@ -49,8 +51,10 @@ fn mirror_table() -> [Input; 256] {
 
 pub fn Ring.new(left: MoveTable, right: MoveTable, stage: Stage) -> Ring {
   is_usual = [left, right].all(moves => moves.patterns.is_empty() and has_script(moves))
+  alarm = if is_usual { 1 } else { stretch }
   Ring {
-    alarm: if is_usual { 0 } else { stretch },
+    alarm,
+    usual_alarm: alarm,
     width: Frame(stage).width(),
     left: Actor { room: stage.left_room, player: Player(left) },
     right: Actor { room: stage.right_room, player: Player(right) },
@@ -68,47 +72,57 @@ pub inline fn Ring.advance(
   right_input: Input,
   edit frame: Frame,
 ) -> Bool {
-  @time.next_frame()
+  at = @time.at - 1
   (left_stick, right_stick) = (left_input, mirrored[right_input])
-  @left.player.record(@time.at, left_stick)
-  @right.player.record(@time.at, right_stick)
-  if @time.at <= @alarm {
-    hint.cold_path()
-    if @attend(edit frame) { return true }
-  }
+  @left.player.record(at, left_stick)
+  @right.player.record(at, right_stick)
 
   var is_eventful = false
-  if @pause != 0 {
-    @pause -= 1
-    (frame.left.landed, frame.right.landed) = (none, none)
-    if @pause != 0 {
-      (frame.is_frozen, frame.freeze_left) = (true, u8(@pause - 1))
-      @time.count_as_frozen()
-      return false
+  if at > @alarm {
+    @time.move_to(at)
+  } else {
+    @time.move_to(at)
+    if at <= @usual_alarm {
+      hint.cold_path()
+      if @attend(edit frame) { return true }
     }
 
-    (frame.is_frozen, frame.freeze_left, is_eventful) = (false, 0, true)
+    if @pause != 0 {
+      @pause -= 1
+      (frame.left.landed, frame.right.landed) = (none, none)
+      if @pause != 0 {
+        (frame.is_frozen, frame.freeze_left) = (true, u8(@pause - 1))
+        @time.count_as_frozen()
+        return false
+      }
+
+      (frame.is_frozen, frame.freeze_left, is_eventful) = (false, 0, true)
+      @alarm = @usual_alarm
+    }
   }
 
-  left_push = @left.act(left_stick, @time, edit frame.left.action)
-  right_push = @right.act(right_stick, @time, edit frame.right.action)
-  left = @left.player.moves.script.rows[@left.row]
-  right = @right.player.moves.script.rows[@right.row]
+  left = @left.player.moves.script.rows[@left.act(left_stick, @time)]
+  frame.left.action = left.action
+  right = @right.player.moves.script.rows[@right.act(right_stick, @time)]
+  frame.right.action = right.action
 
-  var left_room = @left.room + left.travel - (left.retreat & right.lets_retreat) - left_push
-  var right_room = @right.room + right.travel - (right.retreat & left.lets_retreat) - right_push
+  var left_room = Int(@left.room) + left.travel - (left.retreat & right.lets_retreat)
+  var right_room = Int(@right.room) + right.travel - (right.retreat & left.lets_retreat)
+  reach = max(Int(left.reach) + right.extent, Int(right.reach) + left.extent)
+  if @left.is_stunned { left_room -= @left.show_stun(edit frame.left.action) }
+  if @right.is_stunned { right_room -= @right.show_stun(edit frame.right.action) }
+
   var distance = @width - left_room - right_room
-  if left_room | right_room | distance < 0 {
+  if left_room < 0 or right_room < 0 or distance < 0 {
     (left_room, right_room) = fight.separate(left_room, right_room, @width)
     distance = @width - left_room - right_room
   }
 
   (@left.room, @right.room) = (left_room, right_room)
   (frame.left.room, frame.right.room, frame.distance) = (left_room, right_room, distance)
-  if distance < Int(left.reach) + right.extent or distance < Int(right.reach) + left.extent {
+  if distance < reach {
     hint.cold_path()
-    @exchange_strikes(edit frame)
-    return true
+    return @exchange_strikes(edit frame) | is_eventful
   }
 
   is_eventful
@@ -119,7 +133,7 @@ fn Ring.attend(edit self, edit frame: Frame) -> Bool {
   hint.no_inline()
   @left.follow(@time)
   @right.follow(@time)
-  if @time.at == 0 {
+  if @time.at == 1 {
     @left.player.rewind(@time)
     @right.player.rewind(@time)
     @time.rewind()
@@ -139,44 +153,56 @@ fn Ring.attend(edit self, edit frame: Frame) -> Bool {
   true
 }
 
-fn Ring.exchange_strikes(edit self, edit frame: Frame) {
+// Returns whether either strike connected.
+fn Ring.exchange_strikes(edit self, edit frame: Frame) -> Bool {
   hint.no_inline()
   (frame.left.landed, frame.right.landed) = (none, none)
-  frame = contact.exchange_strikes(frame, @left.player.moves, @right.player.moves)
-  if frame.left.landed is none and frame.right.landed is none { return }
-  @pause = Int(frame.freeze_left) + 1
+  contact.exchange_strikes(edit frame, @left.player.moves, @right.player.moves)
+  if frame.left.landed is none and frame.right.landed is none { return false }
+  (@pause, @alarm) = (u16(frame.freeze_left) + 1, stretch)
   @left.take_up(frame.left.action)
   @right.take_up(frame.right.action)
+  true
 }
 
 fn Actor.follow(edit self, time: Timeline) {
   if @player.follow(time) { @is_idle = false }
 }
 
-// Goes on to the next row and shows it. Returns how far a stun pushes the fighter back.
-inline fn Actor.act(edit self, input: Input, time: Timeline, edit action: Action) -> u8 {
-  if @row < @stop {
-    @row += 1
+// Goes on to the next row, and returns it.
+inline fn Actor.act(edit self, input: Input, time: Timeline) -> RowNumber {
+  var row = @row
+  if row < @stop {
+    row += 1
   } else if @is_idle and not @player.is_press(time.at, input) {
-    @row = input & 15
+    return input & 15
   } else if @stun.frames_left > 0 {
-    @stun = fight.wear_off(@stun, if input & 3 == joystick.down { :crouching } else { :standing })
-    @row = script.still_row(@stun.stance)
-    action = :stunned(@stun)
-    return @stun.push
+    @stun.frames_left -= 1
+    if @stun.is_blocking {
+      @stun.stance = if input & 3 == joystick.down { :crouching } else { :standing }
+    }
+
+    return script.still_row(@stun.stance)
   } else {
     hint.cold_path()
     @decide(input, time)
+    return @row
   }
 
-  action = @player.moves.script.rows[@row].action
-  0
+  @row = row
+  row
+}
+
+inline fn Actor.show_stun(self, edit action: Action) -> u8 {
+  action = :stunned(@stun)
+  @stun.push
 }
 
 // Chooses the next row of a fighter who can act, or who can cancel its move.
 fn Actor.decide(edit self, input: Input, time: Timeline) {
   hint.no_inline()
   is_free = @row >= @current.last
+  @is_stunned = false
   if @player.take_move(time, if is_free { any_move } else { @current.cancels_into }) is some(move) {
     @begin(@player.moves.script.take_of(move, 0), 0)
   } else if is_free {
@@ -198,7 +224,8 @@ fn Actor.take_up(edit self, action: Action) {
     :performing(progress) => {
       @begin(@player.moves.script.take_of(progress.move, progress.spent), progress.frame)
     }
-    :stunned(stun) => (@stop, @is_idle, @current, @stun) = (0, false, no_take, stun)
+    :stunned(stun) =>
+      (@stop, @is_idle, @is_stunned, @current, @stun) = (0, false, true, no_take, stun)
     :ready(_) | :guarding(_) => panic("a fighter in an impact has struck or been struck")
   }
 }

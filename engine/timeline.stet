@@ -6,7 +6,7 @@
 // How many frames are played between those moves.
 pub const stretch = 1024
 
-pub type Position = Int where 0 <= it <= stretch
+pub type Position = Int where 1 <= it <= stretch
 
 pub type Timeline {
   // The position of the current frame.
@@ -19,7 +19,7 @@ pub type Timeline {
 
 pub fn Timeline.new() -> Timeline { Timeline {} }
 
-pub inline fn Timeline.next_frame(edit self) { @at -= 1 }
+pub inline fn Timeline.move_to(edit self, at: Position) { @at = at }
 
 pub inline fn Timeline.count_as_frozen(edit self) {
   @was_frozen[@at] = true
