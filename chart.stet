@@ -2,59 +2,170 @@
 
 pub module
 
+import parallel
 import unicode
 import ./lab { Answer, Ending, Trial }
 import ./sparring { MoveTable }
 
+const columns = 7
+
+const titles: List<Text> = [
+  "attack", "distance", "on hit", "on guard", "safe", "punished by", "interrupted by",
+]
+
+// The columns after these are aligned left.
+const alignments: [unicode.Align; 4] = [:left, :right, :right, :right]
+
+// Each core writes the cells of about this many answers at a time.
+const answers_in_a_block = 2000
+
 // Returns a line for each trial, which has to have been made with these two tables.
 pub fn text(attacker: MoveTable, defender: MoveTable, trials: [Trial]) -> Text {
-  var rows: List<List<Text>> = [
-    ["attack", "distance", "on hit", "on guard", "safe", "punished by", "interrupted by"],
-  ]
-  for trial in trials {
-    rows.push([
-      attacker.set.moves[trial.attack].name,
-      "{trial.distance}",
-      advantage(trial.unguarded),
-      if trial.guarded?.is_blocked == false { "hits" } else { advantage(trial.guarded) },
-      if trial.is_safe() { "yes" } else { "no" },
-      counters(defender, trial.answers, answer => answer.punishes),
-      counters(defender, trial.answers, answer => answer.interrupts),
-    ])
+  var heading = Cells {}
+  for title in titles { heading.add((edit out) => out.add(title)) }
+  groups = trials.chunks(answers_in_a_block / (defender.set.moves.size + 1)).list()
+  var blocks = if groups.size <= 2 {
+    groups.map(group => cells_of(attacker, defender, group))
+  } else {
+    parallel.map(groups, group => cells_of(attacker, defender, group))
   }
 
-  unicode.format_table(rows, [:left, :right, :right, :right])
+  blocks.insert(0, heading)
+  if has_plain_names(attacker) and has_plain_names(defender) { return lined_up(blocks) }
+  rows = blocks.flat_map(cells => {
+    List.filled_by(
+      cells.rows(),
+      row => List.filled_by(columns, column => copy cells.at(row, column)),
+    )
+  })
+
+  unicode.format_table(rows, alignments)
 }
 
-fn advantage(ending: Ending?) -> Text {
-  frames = ending?.advantage else return "misses"
-  if frames > 0 { "+{frames}" } else { "{frames}" }
+fn cells_of(attacker: MoveTable, defender: MoveTable, trials: [Trial]) -> Cells {
+  var cells = Cells {}
+  cells.bounds.reserve(trials.size * columns)
+  for trial in trials {
+    cells.add((edit out) => out.add(attacker.set.moves[trial.attack].name))
+    cells.add((edit out) => out.add_int(trial.distance))
+    cells.add((edit out) => add_advantage(edit out, trial.unguarded))
+    cells.add((edit out) => {
+      if trial.guarded?.is_blocked == false {
+        out.add("hits")
+      } else {
+        add_advantage(edit out, trial.guarded)
+      }
+    })
+
+    cells.add((edit out) => out.add(if trial.is_safe() { "yes" } else { "no" }))
+    cells.add((edit out) => add_counters(edit out, defender, trial.answers, :punishes))
+    cells.add((edit out) => add_counters(edit out, defender, trial.answers, :interrupts))
+  }
+
+  cells
 }
 
-fn counters(defender: MoveTable, answers: [Answer], starts: fn(Answer) -> List<Int>) -> Text {
-  var found = List<Text>()
-  for answer in answers {
-    frames = starts(answer)
-    if not frames.is_empty() {
-      found.push("{defender.set.moves[answer.move].name} {runs(frames)}")
+// Whether each byte of each name takes one column on the screen.
+fn has_plain_names(moves: MoveTable) -> Bool {
+  moves.set.moves.all(move => move.name.bytes.all(byte => byte is ' '..='~'))
+}
+
+// The text of some rows' cells, end to end, and where each begins and ends.
+type Cells { text: Text = "", bounds: List<Size> = [0] }
+
+inline fn Cells.add(edit self, write: fn(edit Text)) {
+  write(edit @text)
+  @bounds.push(@text.size)
+}
+
+fn Cells.at(self, row: Size, column: Size) -> Str {
+  @text[@bounds[row * columns + column]..@bounds[row * columns + column + 1]]
+}
+
+fn Cells.rows(self) -> Size { @bounds.size / columns }
+
+// This is `unicode.format_table` for cells whose width is their size.
+fn lined_up(blocks: [Cells]) -> Text {
+  var widths = [0; columns - 1], size = 0
+  for cells in blocks {
+    for row in 0..cells.rows() {
+      for column, edit width in widths { width = max(width, cells.at(row, column).size) }
+      size += cells.at(row, columns - 1).size + 1
     }
   }
 
-  if found.is_empty() { "-" } else { found.join(", ") }
-}
-
-// Writes rising frames as runs, such as "0-2/7".
-fn runs(frames: [Int]) -> Text {
+  spaces = " ".repeat(widths.sum() + 2 * widths.size)
   var out = ""
-  for index, frame in frames {
-    continues_run = frames.get(index - 1) == frame - 1
-    ends_run = frames.get(index + 1) != frame + 1
-    if not continues_run {
-      out.add(if index == 0 { "{frame}" } else { "/{frame}" })
-    } else if ends_run {
-      out.add("-{frame}")
+  out.reserve(size + blocks.sum(cells => cells.rows()) * spaces.size)
+  for cells in blocks {
+    for row in 0..cells.rows() {
+      for column, width in widths {
+        cell = cells.at(row, column)
+        before = if alignments.get(column) == :right { width - cell.size } else { 0 }
+        out.add(spaces[..before])
+        out.add(cell)
+        out.add(spaces[..width - cell.size - before + 2])
+      }
+
+      out.add(cells.at(row, columns - 1))
+      out.push('\n')
     }
   }
 
   out
+}
+
+fn add_advantage(edit out: Text, ending: Ending?) {
+  match ending?.advantage {
+    some(frames) if frames > 0 => out.add("+{frames}")
+    some(frames) => out.add_int(frames)
+    none => out.add("misses")
+  }
+}
+
+type Kind = punishes | interrupts
+
+inline fn add_counters(edit out: Text, defender: MoveTable, answers: [Answer], kind: Kind) {
+  start = out.size
+  for answer in answers {
+    frames = if kind == :punishes { answer.punishes[..] } else { answer.interrupts[..] }
+    if frames.is_empty() { continue }
+    if out.size > start { out.add(", ") }
+    out.add(defender.set.moves[answer.move].name)
+    out.push(' ')
+    add_runs(edit out, frames)
+  }
+
+  if out.size == start { out.push('-') }
+}
+
+// Writes rising frames as runs, such as "0-2/7".
+inline fn add_runs(edit out: Text, frames: [Int]) {
+  var first = 0
+  while first < frames.size {
+    // There's usually just one run, and its ends are enough to tell.
+    var last = frames.size - 1
+    if frames[last] - frames[first] != last - first {
+      last = first
+      while frames.get(last + 1) == frames[last] + 1 { last += 1 }
+    }
+
+    if first > 0 { out.push('/') }
+    add_frame(edit out, frames[first])
+    if last > first {
+      out.push('-')
+      add_frame(edit out, frames[last])
+    }
+
+    first = last + 1
+  }
+}
+
+inline fn add_frame(edit out: Text, frame: Int) {
+  if 0 <= frame < 100 {
+    if frame >= 10 { out.push(u8('0' + frame / 10)) }
+    out.push(u8('0' + frame % 10))
+  } else {
+    out.add_int(frame)
+  }
 }

@@ -1,8 +1,15 @@
 import ./joystick { a, b }
 import ./tests/fixtures { move, move_set, strike }
 
+fn runs(frames: [Int]) -> Text {
+  var out = ""
+  add_runs(edit out, frames)
+  out
+}
+
 expect runs([4]) == "4"
 expect runs([0, 1, 2, 7, 9, 10]) == "0-2/7/9-10"
+expect runs([99, 100, 101, 1000]) == "99-101/1000"
 
 test "a chart has a line for each trial" {
   jab = move("jab", a, [strike(2, 3)], 4)
