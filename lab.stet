@@ -98,8 +98,12 @@ type Rig { attacker: read MoveTable, defender: read MoveTable, attack: MoveId }
 fn Rig.trials(self, stages: [Stage]) -> List<Trial> {
   var trials = List<Trial>(), openings = List<List<Opening>>()
   for stage in stages {
-    frames = @play_out(stage, guards: [:back, :down_back])
-    (guarded, unguarded) = (@ending(frames), @ending(@play_out(stage, guards: [])))
+    var frames = @play_out(stage, guards: [])
+    unguarded = @ending(frames)
+
+    // The defender only guards against a hit, so an attack that misses plays the same both ways.
+    if unguarded is not none { frames = @play_out(stage, guards: [:back, :down_back]) }
+    guarded = @ending(frames)
     var answers = List<Answer>()
     answers.reserve_exact(@defender.set.moves.size)
     trials.push(Trial { attack: @attack, distance: stage.distance, unguarded, guarded, answers })

@@ -5,6 +5,7 @@
 // was at the opening, less how far both have traveled, plus what they've given way. And two poses
 // touch if that gap is in a *zone*, which is worked out once for all the openings and stages.
 
+import hint
 import masks
 import ../lab { Answer, Clash }
 import ../moves { Rect }
@@ -34,8 +35,10 @@ type Gap = i32 where 0 <= it <= 3 * 65535
 pub type Races {
   attack: Attack,
   stages: Size,
-  // There's one for each stage and each `lanes` frames of the attack, in order of those frames.
+  // Each has an item for each stage in the attack's first group of frames, then in its second, and
+  // so on.
   heats: List<Heat>,
+  entries: List<Entries>,
   // How close either fighter comes to a wall at any opening.
   least_room: Int,
   // This is scratch space, for the zones of one pose of an answer.
@@ -50,48 +53,57 @@ type Attack {
   // How far it has traveled before each frame.
   traveled: [Travel; padded_frames + 1] = [0; padded_frames + 1],
   strike: [i32; padded_frames] = [0; padded_frames],
-  hurt: List<Boxes> = [],
-  hit: List<Boxes> = [],
+  groups: List<Group> = [],
   wall_margin: Int,
 }
 
-// One box from each of the `lanes` frames that begin at `first`. A frame that doesn't have one is
-// given a box that's above and below all others, which nothing touches.
+// The boxes of `lanes` frames in a row.
+type Group { hurt: List<Boxes> = [], hit: List<Boxes> = [] }
+
+// One box from each frame of a group. A frame that doesn't have one is given a box that's above and
+// below all others, which nothing touches.
 type Boxes {
-  first: FrameNumber,
-  back: [i16; lanes] = [0; lanes],
-  front: [i16; lanes] = [0; lanes],
-  bottom: [i16; lanes] = [i16.max_value(); lanes],
-  top: [i16; lanes] = [i16.min_value(); lanes],
+  back: [Edge; lanes] = [0; lanes],
+  front: [Edge; lanes] = [0; lanes],
+  bottom: [Edge; lanes] = [32_767; lanes],
+  top: [Edge; lanes] = [-32_768; lanes],
 }
+
+type Edge = i32 where -32_768 <= it <= 32_767
 
 // For each frame of the attack, the gaps from `near` up to `far`, at which it touches some pose.
 type Zone {
-  near: [i32; padded_frames] = [nowhere; padded_frames],
-  far: [i32; padded_frames] = [0; padded_frames],
+  near: [Reach; padded_frames] = [out_of_range; padded_frames],
+  far: [Reach; padded_frames] = [0; padded_frames],
 }
 
-// The `near` of an empty zone.
-const nowhere = i32.max_value()
+// The `near` of an empty zone, and the time of a strike that doesn't land.
+const out_of_range: i32 = 1 << 20
 
-// The races that begin on `lanes` frames of the attack, on one stage. Each mask has a bit for each.
+type Reach = i32 where -65_536 <= it <= out_of_range
+
+// The races that begin on a group of the attack's frames, on one stage.
 type Heat {
   gap: [Gap; lanes] = [0; lanes],
   spent: [i32; lanes] = [0; lanes],
-  at: [Int; lanes] = [0; lanes],
-  openings: u16 = 0,
+  // The frame of the answer on which each move first touches the other fighter.
+  answer_lands: [i32; lanes] = [0; lanes],
+  attack_lands: [i32; lanes] = [0; lanes],
+}
+
+// Which of a heat's lanes are openings of each kind, which the answer won, and their times.
+type Entries {
+  interrupts: u16 = 0,
   punishes: u16 = 0,
-  // The races that are still on, and those that ended with each move landing.
-  undecided: u16 = 0,
-  answer_landed: u16 = 0,
-  attack_landed: u16 = 0,
+  wins: u16 = 0,
+  at: [u32; lanes] = [0; lanes],
 }
 
 // Takes the openings of each stage. Returns none if the attack is too long.
 pub fn Races.of(moves: MoveTable, move: MoveId, stages: [List<Opening>]) -> Races? {
   attack = try Attack.of(moves.reel.cels_of(move))
-  var heats = List.filled(attack.frames.ceil_div(lanes) * stages.size, Heat {})
-  var least_room = Int.max_value()
+  var heats = List.filled(attack.groups.size * stages.size, Heat {})
+  var entries = List.filled(heats.size, Entries {}), least_room = Int.max_value()
   for stage, openings in stages {
     for Opening { at, before, is_punish } in openings {
       (frame, spent) = if before.left.action is :performing(progress) {
@@ -100,44 +112,40 @@ pub fn Races.of(moves: MoveTable, move: MoveId, stages: [List<Opening>]) -> Race
         (0, u8(0))
       }
 
-      lane = frame % lanes
-      edit heat = heats[frame / lanes * stages.size + stage]
-      (heat.gap[lane], heat.spent[lane], heat.at[lane]) = (i32(before.distance), spent, at)
-      heat.openings |= u16(1) << lane
-      heat.punishes |= u16(Int(is_punish)) << lane
+      (index, lane) = (frame / lanes * stages.size + stage, frame % lanes)
+      (heats[index].gap[lane], heats[index].spent[lane]) = (i32(before.distance), spent)
+      edit entry = entries[index]
+      entry.at[lane] = u32(at)
+      if is_punish { entry.punishes |= u16(1) << lane } else { entry.interrupts |= u16(1) << lane }
       least_room = min(least_room, min(before.left.room, before.right.room))
     }
   }
 
-  Races { attack, stages: stages.size, heats, least_room }
+  Races { attack, stages: stages.size, heats, entries, least_room }
 }
 
 fn Attack.of(cels: [Cel]) -> Attack? {
   frames = Int(cels[cels.size - 1].end)
   if frames > max_frames { return none }
-  var attack = Attack { frames, wall_margin: wall_margin(cels) }, frame = 0
-  var hurt = List<Boxes>(), hit = List<Boxes>()
+  var attack = Attack { frames, wall_margin: wall_margin(cels) }, start = 0
+  attack.groups.grow_to(frames.ceil_div(lanes), Group {})
   for cel in cels {
-    while frame < cel.end {
+    for frame in start..Int(cel.end) {
       attack.traveled[frame + 1] = attack.traveled[frame] + cel.travel
       attack.strike[frame] = cel.strike
-      if cel.phase == :contact { attack.striking_frames = frame + 1 }
-      add_boxes(edit hurt, frame, cel.hurt)
-      add_boxes(edit hit, frame, cel.hit)
-      frame += 1
-      if frame % lanes == 0 or frame == frames {
-        attack.hurt.append(hurt.take())
-        attack.hit.append(hit.take())
-      }
+      add_boxes(edit attack.groups[frame / lanes].hurt, frame % lanes, cel.hurt)
+      add_boxes(edit attack.groups[frame / lanes].hit, frame % lanes, cel.hit)
     }
+
+    if cel.phase == :contact { attack.striking_frames = cel.end }
+    start = cel.end
   }
 
   attack
 }
 
-fn add_boxes(edit slots: List<Boxes>, frame: FrameNumber, rects: [Rect]) {
-  lane = frame % lanes
-  slots.grow_to(rects.size, Boxes { first: frame - lane })
+fn add_boxes(edit slots: List<Boxes>, lane: Size, rects: [Rect]) {
+  slots.grow_to(rects.size, Boxes {})
   for index, rect in rects {
     edit boxes = slots[index]
     (boxes.back[lane], boxes.front[lane]) = (rect.back, rect.front)
@@ -161,7 +169,7 @@ fn wall_margin(cels: [Cel]) -> Int {
 pub fn Races.run(edit self, moves: MoveTable, move: MoveId) -> Bool {
   cels = moves.reel.cels_of(move)
   if @least_room < @attack.wall_margin + wall_margin(cels) { return false }
-  run_heats(@attack, cels, edit @heats, @stages, edit @zones)
+  run_heats(@attack, cels, edit @heats, edit @entries, @stages, edit @zones)
   true
 }
 
@@ -169,11 +177,15 @@ simd fn run_heats(
   attack: Attack,
   cels: [Cel],
   edit heats: [Heat],
+  edit entries: [Entries],
   stages: Size,
   edit zones: List<Zone>,
 ) {
+  require entries.size == heats.size
+
   for edit heat in heats {
-    (heat.undecided, heat.answer_landed, heat.attack_landed) = (heat.openings, 0, 0)
+    for k in 0..lanes { heat.answer_lands[k] = out_of_range }
+    for k in 0..lanes { heat.attack_lands[k] = out_of_range }
   }
 
   // Once the answer has no strike to come, only the race from frame 0 is of any interest.
@@ -182,12 +194,12 @@ simd fn run_heats(
 
   // The most that the fighters have closed by so far, in each race.
   var most_closed: [[Closed; lanes]; max_frames / lanes] = [[0; lanes]; max_frames / lanes]
-  var frame = 0, traveled: Travel = 0
+  var start = 0, traveled: Travel = 0
   for cel in cels {
-    if frame >= frames { break }
-    hits = add_zones(edit zones, 0, cel.hit, attack.hurt, attack.frames, frame)
-    threats = add_zones(edit zones, hits, cel.hurt, attack.hit, attack.frames, frame)
-    while frame < min(Int(cel.end), frames) {
+    if start >= frames { break }
+    hits = add_zones(edit zones, 0, cel.hit, attack, start, group => group.hurt[..])
+    threats = add_zones(edit zones, hits, cel.hurt, attack, start, group => group.hit[..])
+    for frame in start..min(Int(cel.end), frames) {
       traveled += cel.travel
       groups = if frame < striking_frames { (attack.frames - frame).ceil_div(lanes) } else { 1 }
       for group in 0..groups {
@@ -200,45 +212,55 @@ simd fn run_heats(
         }
 
         most_closed[group] = most
-        edit group_heats = heats[group * stages..][..stages]
-        var is_in_reach = false
-        for zone in zones[..threats] {
-          is_in_reach = is_in_reach | (masks.bitmask_x16(k => zone.far[now + k] > 0) != 0)
-        }
+        for index, zone in zones[..threats] {
+          if masks.bitmask_x16(k => zone.far[now + k] > 0) == 0 { continue }
 
-        if not is_in_reach { continue }
-        for edit heat in group_heats {
-          var gap = [i32(0); lanes]
+          // These are shifted so that they apply to a gap that hasn't closed.
+          var near = [i32(0); lanes], far = [i32(0); lanes], strike = [i32(0); lanes]
           for k in 0..lanes {
-            // Both fighters give way by half of an overlap, rounded up.
-            given = min(heat.gap[k] - most[k], 0) & ~1
-            gap[k] = heat.gap[k] - closed[k] - given
+            (near[k], far[k]) = (zone.near[now + k] + closed[k], zone.far[now + k] + closed[k])
+            strike[k] = attack.strike[now + k]
           }
 
-          answer_lands = touching(zones[..hits], now, gap) & heat.undecided
-          is_live = masks.bitmask_x16(k => attack.strike[now + k] >= heat.spent[k])
-          attack_lands = touching(zones[hits..threats], now, gap) & is_live & heat.undecided
-          heat.answer_landed |= answer_lands
-          heat.attack_landed |= attack_lands
-          heat.undecided &= ~(answer_lands | attack_lands)
+          time = i32(frame)
+          if index < hits {
+            for edit heat in heats[group * stages..][..stages] {
+              for k in 0..lanes {
+                gap = after_giving_way(heat.gap[k], most[k])
+                lands = (near[k] <= gap) & (gap < far[k])
+                heat.answer_lands[k] =
+                  min(heat.answer_lands[k], if lands { time } else { out_of_range })
+              }
+            }
+          } else {
+            for edit heat in heats[group * stages..][..stages] {
+              for k in 0..lanes {
+                gap = after_giving_way(heat.gap[k], most[k])
+                lands = (near[k] <= gap) & (gap < far[k]) & (strike[k] >= heat.spent[k])
+                heat.attack_lands[k] =
+                  min(heat.attack_lands[k], if lands { time } else { out_of_range })
+              }
+            }
+          }
         }
       }
-
-      frame += 1
     }
+
+    start = cel.end
+  }
+
+  for index, heat in heats {
+    entries[index].wins = masks.bitmask_x16(k => heat.answer_lands[k] < heat.attack_lands[k])
   }
 }
 
 // How much closer the two fighters have tried to get.
 type Closed = i32 where -3 * 128 * max_frames <= it <= 3 * 128 * max_frames
 
-inline fn touching(zones: [Zone], now: FrameNumber, gap: [i32; lanes]) -> u16 {
-  var found: u16 = 0
-  for zone in zones {
-    found |= masks.bitmask_x16(k => (zone.near[now + k] <= gap[k]) & (gap[k] < zone.far[now + k]))
-  }
-
-  found
+// Adds how far the fighters have given way, which for each is half of their deepest overlap,
+// rounded up.
+inline fn after_giving_way(gap: Gap, most_closed: Closed) -> i32 {
+  gap - (min(gap - most_closed, 0) & ~1)
 }
 
 // Works out where a pose's boxes touch the attack's, from the attack's frame `from` on. It writes
@@ -248,105 +270,117 @@ inline fn add_zones(
   edit zones: List<Zone>,
   start: Size,
   rects: [Rect],
-  attack: [Boxes],
-  frames: Size,
+  attack: Attack,
   from: Size,
+  boxes_of: fn(Group) -> [Boxes],
 ) -> Size {
   var end = start
-  for rect in rects {
-    for boxes in attack {
-      if boxes.first + lanes <= from { continue }
-      var near = [i32(0); lanes], far = [i32(0); lanes]
-      for k in 0..lanes {
-        far[k] = i32(boxes.front[k]) + rect.front
-        is_level = (i32(boxes.bottom[k]) < rect.top) & (rect.bottom < i32(boxes.top[k]))
-        far[k] = if is_level { far[k] } else { 0 }
-        near[k] = i32(boxes.back[k]) + rect.back + 1
-      }
-
-      var index = start
-      while masks.bitmask_x16(k => far[k] > 0) != 0 {
-        if index == end {
-          start_zone(edit zones, end, frames)
-          end += 1
+  if rects.is_empty() { return end }
+  for group in from / lanes..attack.groups.size {
+    slots = boxes_of(attack.groups[group])
+    if slots.is_empty() { continue }
+    var index = start
+    var near: [Reach; lanes] = [out_of_range; lanes]
+    var far: [Reach; lanes] = [0; lanes]
+    for rect in rects {
+      for boxes in slots {
+        var next_near: [Reach; lanes] = [0; lanes], next_far: [Reach; lanes] = [0; lanes]
+        for k in 0..lanes {
+          reach = boxes.front[k] + rect.front
+          can_touch = (boxes.bottom[k] < rect.top) & (rect.bottom < boxes.top[k]) & (reach > 0)
+          next_far[k] = if can_touch { reach } else { 0 }
+          next_near[k] = if can_touch { boxes.back[k] + rect.back + 1 } else { out_of_range }
         }
 
-        join(edit zones[index], boxes.first, near, edit far)
-        index += 1
+        holes = masks.bitmask_x16(k => {
+          (0 < min(far[k], next_far[k])) & (min(far[k], next_far[k]) < max(near[k], next_near[k]))
+        })
+
+        if holes == 0 {
+          for k in 0..lanes {
+            (near[k], far[k]) = (min(near[k], next_near[k]), max(far[k], next_far[k]))
+          }
+        } else {
+          store_zone(edit zones, index, edit end, group, attack.groups.size, near, far)
+          (index, near, far) = (index + 1, copy next_near, copy next_far)
+        }
       }
     }
+
+    store_zone(edit zones, index, edit end, group, attack.groups.size, near, far)
   }
 
   end
 }
 
-inline fn start_zone(edit zones: List<Zone>, index: Size, frames: Size) {
-  if index == zones.size { zones.push(Zone {}) }
-  edit zone = zones[index]
-  for group in 0..frames.ceil_div(lanes) {
-    first: FrameNumber = group * lanes
-    for k in 0..lanes { zone.near[first + k] = nowhere }
-    for k in 0..lanes { zone.far[first + k] = 0 }
+// Sets one group of a zone. A zone that isn't in use yet begins empty.
+inline fn store_zone(
+  edit zones: List<Zone>,
+  index: Size,
+  edit used: Size,
+  group: Size,
+  groups: Size,
+  near: [Reach; lanes],
+  far: [Reach; lanes],
+) {
+  if index == used {
+    if index == zones.size { add_zone(edit zones) }
+    for other in 0..groups { zones[index].set(other, [out_of_range; lanes], [0; lanes]) }
+    used += 1
   }
+
+  zones[index].set(group, near, far)
 }
 
-// Moves each range into the zone if that leaves no hole in it, and sets its `far` to 0.
-inline fn join(edit zone: Zone, first: FrameNumber, near: [i32; lanes], edit far: [i32; lanes]) {
-  var zone_near = [i32(0); lanes], zone_far = [i32(0); lanes]
-  for k in 0..lanes {
-    (zone_near[k], zone_far[k]) = (zone.near[first + k], zone.far[first + k])
-  }
+fn add_zone(edit zones: List<Zone>) {
+  hint.no_inline()
+  zones.push(Zone {})
+}
 
-  for k in 0..lanes {
-    meets = (near[k] <= zone_far[k]) & (zone_near[k] <= far[k])
-    fits = (far[k] > 0) & (meets | (zone_far[k] == 0))
-    zone_near[k] = if fits { min(zone_near[k], near[k]) } else { zone_near[k] }
-    zone_far[k] = if fits { max(zone_far[k], far[k]) } else { zone_far[k] }
-    far[k] = if fits { 0 } else { far[k] }
-  }
-
-  for k in 0..lanes { zone.near[first + k] = zone_near[k] }
-  for k in 0..lanes { zone.far[first + k] = zone_far[k] }
+inline fn Zone.set(edit self, group: Size, near: [Reach; lanes], far: [Reach; lanes]) {
+  first: FrameNumber = group * lanes
+  for k in 0..lanes { @near[first + k] = near[k] }
+  for k in 0..lanes { @far[first + k] = far[k] }
 }
 
 // Returns what the last run found on one stage.
-pub fn Races.answer(self, stage: Size, move: MoveId) -> Answer {
-  first = @heats[stage]
-  together = clash(first.attack_landed & 1 != 0, first.answer_landed & 1 != 0)
+pub inline fn Races.answer(self, stage: Size, move: MoveId) -> Answer {
+  (attack_lands, answer_lands) = (@heats[stage].attack_lands[0], @heats[stage].answer_lands[0])
+  decided = min(attack_lands, answer_lands)
+  var interrupts = 0, punishes = 0
+  for index in stage..@entries.size by @stages {
+    interrupts += (@entries[index].wins & @entries[index].interrupts).count_ones()
+    punishes += (@entries[index].wins & @entries[index].punishes).count_ones()
+  }
+
   Answer {
     move,
-    together,
-    interrupts: @wins(stage, heat => ~heat.punishes),
-    punishes: @wins(stage, heat => heat.punishes),
+    together: if decided == out_of_range {
+      :neither
+    } else {
+      clash(attack_lands == decided, answer_lands == decided)
+    },
+    interrupts: @wins(stage, interrupts, entry => entry.interrupts),
+    punishes: @wins(stage, punishes, entry => entry.punishes),
   }
 }
 
-// Returns the frames from which the answer won, among the openings that `wanted` picks.
-inline fn Races.wins(self, stage: Size, wanted: fn(Heat) -> u16) -> List<Int> {
-  var count = 0, frames = List<Int>(), index = stage
-  while index < @heats.size {
-    count += (@heats[index].wins() & wanted(@heats[index])).count_ones()
-    index += @stages
-  }
-
+// Returns the times of the `count` openings of one kind from which the answer won.
+inline fn Races.wins(self, stage: Size, count: Size, of_kind: fn(Entries) -> u16) -> List<Int> {
+  var frames = List<Int>()
   if count == 0 { return frames }
   frames.reserve_exact(count)
-  index = stage
-  while frames.size < count {
-    heat = @heats[index]
-    var won = heat.wins() & wanted(heat)
+  for index in stage..@entries.size by @stages {
+    entry = @entries[index]
+    var won = u64(entry.wins & of_kind(entry))
     while won != 0 {
-      frames.push(heat.at[won.trailing_zeros()])
-      won &= won - 1
+      frames.push(entry.at[masks.first_set_bit(won)])
+      won = masks.clear_first_set_bit(won)
     }
-
-    index += @stages
   }
 
   frames
 }
-
-fn Heat.wins(self) -> u16 { @answer_landed & ~@attack_landed }
 
 pub table clash(attack_landed: Bool, answer_landed: Bool) -> Clash {
   true  | true  => :trade
