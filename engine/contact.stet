@@ -39,7 +39,7 @@ spec fn has_counted(
   :performing(progress) = before.left.action else return had_no_effect
   if progress.phase != :contact or progress.strike < progress.spent { return had_no_effect }
 
-  hits = moves.reel.cels[progress.cel].hit
+  hits = hit_boxes(moves, before.left.action)
   hurts = hurt_boxes(target_moves, before.right.action)
   is_touching = any hit in hits {
     any hurt in hurts { overlap(hit, hurt, before.distance) }
@@ -47,7 +47,7 @@ spec fn has_counted(
 
   if not is_touching { return had_no_effect }
 
-  effect = moves.set.moves[progress.move].strikes[progress.strike].effect
+  effect = moves.reel.cels[progress.cel].effect
   after.left.landed is some(impact)
     and impact.strike == progress.strike
     and after.right.action is :stunned(_)
@@ -67,12 +67,16 @@ pub fn is_live(progress: Progress) -> Bool {
 }
 
 pub fn hurt_boxes(moves: MoveTable, action: Action) -> [Rect] {
-  if action is :performing(progress) { return moves.reel.cels[progress.cel].hurt }
+  if action is :performing(progress) { return moves.reel.hurt_boxes(moves.reel.cels[progress.cel]) }
   if stance_of(action) == :crouching { moves.set.crouching } else { moves.set.standing }
 }
 
 pub fn hit_boxes(moves: MoveTable, action: Action) -> [Rect] {
-  if action is :performing(progress) { moves.reel.cels[progress.cel].hit } else { [] }
+  if action is :performing(progress) {
+    moves.reel.hit_boxes(moves.reel.cels[progress.cel])
+  } else {
+    []
+  }
 }
 
 fn find_blow(
@@ -88,7 +92,7 @@ fn find_blow(
     return none
   }
 
-  effect = moves.set.moves[progress.move].strikes[progress.strike].effect
+  effect = moves.reel.cels[progress.cel].effect
   kind = kind_of_impact(target, effect.height)
   Blow { impact: Impact { move: progress.move, strike: progress.strike, kind }, effect }
 }

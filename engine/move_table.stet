@@ -1,6 +1,6 @@
 // A move set, laid out so that a frame needs only a few lookups.
 
-import ../moves { Move, MoveSet, Pose, Rect }
+import ../moves { Effect, Move, MoveSet, Pose, Rect }
 import ../packed
 import ./gestures { Patterns }
 import ./lookback { Lookback }
@@ -21,8 +21,8 @@ pub type MoveTable {
   internal script: Frozen<Script>,
 }
 
-// The poses of all the moves, end to end.
-internal data Reel { cels: List<Cel> = [], first_cels: List<u32> = [] }
+// The poses of all the moves, end to end, and their boxes.
+internal data Reel { cels: List<Cel> = [], first_cels: List<u32> = [], boxes: List<Rect> = [] }
 
 internal data Cel {
   phase: Phase,
@@ -32,17 +32,19 @@ internal data Cel {
   end: u32,
   ends_move: Bool = false,
   travel: i8,
-  hurt: List<Rect>,
-  hit: List<Rect>,
+  // Its hurt boxes come first, and then its hit boxes.
+  first_box: Size,
+  hurts: u8,
+  hits: u8,
+  // What the strike does, or in the recovery, nothing.
+  effect: Effect,
 }
 
 pub fn MoveTable.new(take set: MoveSet) -> MoveTable {
   var reel = Reel {}
-  for move in set.moves {
-    reel.first_cels.push(u32(reel.cels.size))
-    reel.cels.append(cels_of(move))
-  }
-
+  for move in set.moves { reel.add(move) }
+  reel.cels.shrink_to_fit()
+  reel.boxes.shrink_to_fit()
   MoveTable {
     lookback: Frozen.of(Lookback(set.moves)),
     patterns: Frozen.of(Patterns(set.moves, gesture => not lookback.can_match(gesture))),
@@ -66,21 +68,41 @@ internal fn Reel.cels_of(self, move: MoveId) -> [Cel] {
   @cels[@first_cels[move]..(@first_cels.get(Int(move) + 1) else u32(@cels.size))]
 }
 
-fn cels_of(move: Move) -> List<Cel> {
-  var cels = List<Cel>()
+internal inline fn Reel.hurt_boxes(self, cel: Cel) -> [Rect] {
+  @boxes[cel.first_box..][..cel.hurts]
+}
+
+internal inline fn Reel.hit_boxes(self, cel: Cel) -> [Rect] {
+  @boxes[cel.first_box + cel.hurts..][..cel.hits]
+}
+
+fn Reel.add(edit self, move: Move) {
+  @first_cels.push(u32(@cels.size))
   for index, strike in move.strikes {
-    for pose in strike.windup { add_cel(edit cels, :windup, index, pose, []) }
+    for pose in strike.windup { @add_cel(:windup, index, pose, [], strike.effect) }
     for contact in strike.contact {
-      add_cel(edit cels, :contact, index, contact.pose, contact.hit)
+      @add_cel(:contact, index, contact.pose, contact.hit, strike.effect)
     }
   }
 
-  for pose in move.recovery { add_cel(edit cels, :recovery, move.strikes.size, pose, []) }
-  cels[cels.size - 1].ends_move = true
-  cels
+  nothing = Effect { damage: 0, freeze: 0, hit_stun: 0, block_stun: 0 }
+  for pose in move.recovery { @add_cel(:recovery, move.strikes.size, pose, [], nothing) }
+  @cels[@cels.size - 1].ends_move = true
 }
 
-fn add_cel(edit cels: List<Cel>, phase: Phase, strike: Size, pose: Pose, hit: [Rect]) {
-  end = (cels.last()?.end else 0) + pose.frames
-  cels.push(Cel { phase, strike: u8(strike), end, travel: pose.travel, hurt: pose.hurt, hit })
+fn Reel.add_cel(edit self, phase: Phase, strike: Size, pose: Pose, hit: [Rect], effect: Effect) {
+  start: u32 = if @cels.last() is some(last) and not last.ends_move { last.end } else { 0 }
+  @cels.push(Cel {
+    phase,
+    strike: u8(strike),
+    end: start + pose.frames,
+    travel: pose.travel,
+    first_box: @boxes.size,
+    hurts: u8(pose.hurt.size),
+    hits: u8(hit.size),
+    effect,
+  })
+
+  @boxes.extend(pose.hurt)
+  @boxes.extend(hit)
 }

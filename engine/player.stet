@@ -5,6 +5,7 @@
 // by then most have lapsed. The gestures that can't be matched that way are followed on every
 // frame.
 
+import hint
 import ../joystick { Input }
 import ./fight { Intent }
 import ./frame { Action }
@@ -32,6 +33,9 @@ pub inline fn Player.record(edit self, at: Size, input: Input) { @inputs[at] = i
 pub inline fn Player.is_press(self, at: Position, input: Input) -> Bool {
   input & ~@inputs[at + 1] >= joystick.a
 }
+
+// Takes it as known that nothing was pressed between the last call of `take_move` and this frame.
+pub inline fn Player.skip_to(edit self, at: Position) { @heard = min(@heard, at + 1) }
 
 // Matches the gestures that have to be followed on every frame, frozen or not. Returns whether any
 // request is waiting.
@@ -61,7 +65,7 @@ pub fn Player.intent(edit self, time: Timeline, action: Action) -> Intent {
 }
 
 // Returns the move to start on a frame that isn't frozen, if there's one in these groups.
-pub fn Player.take_move(edit self, time: Timeline, groups: Groups) -> MoveId? {
+pub inline fn Player.take_move(edit self, time: Timeline, groups: Groups) -> MoveId? {
   // Usually the answer is the first gesture that fits, and the others needn't be tried.
   if @requests.is_empty(time.clock()) {
     table = @moves.lookback
@@ -76,6 +80,11 @@ pub fn Player.take_move(edit self, time: Timeline, groups: Groups) -> MoveId? {
     }
   }
 
+  @take_request(time, groups)
+}
+
+fn Player.take_request(edit self, time: Timeline, groups: Groups) -> MoveId? {
+  hint.no_inline()
   @hear_presses(time)
   @requests.take_best(time.clock(), @moves.set.moves, groups)
 }

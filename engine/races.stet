@@ -10,7 +10,7 @@ import masks
 import ../lab { Answer, Clash }
 import ../moves { Rect }
 import ./frame { Frame }
-import ./move_table { Cel, MoveId, MoveTable }
+import ./move_table { Cel, MoveId, MoveTable, Reel }
 
 // A frame on which the defender can start a move while the attack is under way. Frame 0 is always
 // one.
@@ -101,7 +101,7 @@ type Entries {
 
 // Takes the openings of each stage. Returns none if the attack is too long.
 pub fn Races.of(moves: MoveTable, move: MoveId, stages: [List<Opening>]) -> Races? {
-  attack = try Attack.of(moves.reel.cels_of(move))
+  attack = try Attack.of(moves.reel, move)
   var heats = List.filled(attack.groups.size * stages.size, Heat {})
   var entries = List.filled(heats.size, Entries {}), least_room = Int.max_value()
   for stage, openings in stages {
@@ -124,7 +124,8 @@ pub fn Races.of(moves: MoveTable, move: MoveId, stages: [List<Opening>]) -> Race
   Races { attack, stages: stages.size, heats, entries, least_room }
 }
 
-fn Attack.of(cels: [Cel]) -> Attack? {
+fn Attack.of(reel: Reel, move: MoveId) -> Attack? {
+  cels = reel.cels_of(move)
   frames = Int(cels[cels.size - 1].end)
   if frames > max_frames { return none }
   var attack = Attack { frames, wall_margin: wall_margin(cels) }, start = 0
@@ -133,8 +134,8 @@ fn Attack.of(cels: [Cel]) -> Attack? {
     for frame in start..Int(cel.end) {
       attack.traveled[frame + 1] = attack.traveled[frame] + cel.travel
       attack.strike[frame] = cel.strike
-      add_boxes(edit attack.groups[frame / lanes].hurt, frame % lanes, cel.hurt)
-      add_boxes(edit attack.groups[frame / lanes].hit, frame % lanes, cel.hit)
+      add_boxes(edit attack.groups[frame / lanes].hurt, frame % lanes, reel.hurt_boxes(cel))
+      add_boxes(edit attack.groups[frame / lanes].hit, frame % lanes, reel.hit_boxes(cel))
     }
 
     if cel.phase == :contact { attack.striking_frames = cel.end }
@@ -169,12 +170,13 @@ fn wall_margin(cels: [Cel]) -> Int {
 pub fn Races.run(edit self, moves: MoveTable, move: MoveId) -> Bool {
   cels = moves.reel.cels_of(move)
   if @least_room < @attack.wall_margin + wall_margin(cels) { return false }
-  run_heats(@attack, cels, edit @heats, edit @entries, @stages, edit @zones)
+  run_heats(@attack, moves.reel, cels, edit @heats, edit @entries, @stages, edit @zones)
   true
 }
 
 simd fn run_heats(
   attack: Attack,
+  reel: Reel,
   cels: [Cel],
   edit heats: [Heat],
   edit entries: [Entries],
@@ -197,8 +199,9 @@ simd fn run_heats(
   var start = 0, traveled: Travel = 0
   for cel in cels {
     if start >= frames { break }
-    hits = add_zones(edit zones, 0, cel.hit, attack, start, group => group.hurt[..])
-    threats = add_zones(edit zones, hits, cel.hurt, attack, start, group => group.hit[..])
+    hits = add_zones(edit zones, 0, reel.hit_boxes(cel), attack, start, group => group.hurt[..])
+    threats =
+      add_zones(edit zones, hits, reel.hurt_boxes(cel), attack, start, group => group.hit[..])
     for frame in start..min(Int(cel.end), frames) {
       traveled += cel.travel
       groups = if frame < striking_frames { (attack.frames - frame).ceil_div(lanes) } else { 1 }

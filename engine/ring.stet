@@ -203,8 +203,9 @@ fn Actor.decide(edit self, input: Input, time: Timeline) {
   hint.no_inline()
   is_free = @row >= @current.last
   @is_stunned = false
+  if @is_idle { @player.skip_to(time.at) }
   if @player.take_move(time, if is_free { any_move } else { @current.cancels_into }) is some(move) {
-    @begin(@player.moves.script.take_of(move, 0), 0)
+    @begin(@player.moves.script.start(move), 0)
   } else if is_free {
     (@row, @stop, @is_idle, @current) = (input & 15, 0, true, no_take)
   } else {
@@ -222,7 +223,7 @@ fn Actor.begin(edit self, next: Take, frame: u32) {
 fn Actor.take_up(edit self, action: Action) {
   match action {
     :performing(progress) => {
-      @begin(@player.moves.script.take_of(progress.move, progress.spent), progress.frame)
+      @begin(@player.moves.script.after(@current, progress.strike), progress.frame)
     }
     :stunned(stun) =>
       (@stop, @is_idle, @is_stunned, @current, @stun) = (0, false, true, no_take, stun)

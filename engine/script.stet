@@ -37,13 +37,16 @@ pub data Take {
   // The groups that can cancel it, on the frame after any row before `cancel_end`.
   cancels_into: u8 = 0,
   cancel_end: RowNumber = 0,
+  // Where the takes for the move's strikes begin.
+  first_strike: u16 = 0,
 }
 
 // The first 16 rows are those of a free fighter, for each position of the stick.
 pub type Script {
   pub readonly rows: List<Row> = [],
-  takes: List<Take> = [],
-  first_takes: List<u16> = [],
+  // The takes from the start of each move, and from each of their strikes.
+  starts: List<Take> = [],
+  strikes: List<Take> = [],
 }
 
 // Returns a script with no rows if there would be too many.
@@ -58,17 +61,25 @@ pub fn Script.new(set: MoveSet, reel: Reel) -> Script {
   }
 
   for index, move in set.moves {
-    script.first_takes.push(u16(script.takes.size))
+    first_strike = u16(script.strikes.size)
     for spent in 0..=move.strikes.size {
-      script.add_take(reel, u8(index), u8(spent), move.cancels_into)
+      added = Take {
+        ..script.add_take(reel, u8(index), u8(spent), move.cancels_into),
+        first_strike,
+      }
+
+      if spent == 0 { script.starts.push(added) } else { script.strikes.push(added) }
     }
   }
 
   script
 }
 
-pub fn Script.take_of(self, move: MoveId, spent: u8) -> Take {
-  @takes[Int(@first_takes[move]) + spent]
+pub fn Script.start(self, move: MoveId) -> Take { @starts[move] }
+
+// Returns the take that carries on from this one once a strike has connected.
+pub fn Script.after(self, current: Take, strike: u8) -> Take {
+  @strikes[Int(current.first_strike) + strike]
 }
 
 // Returns a row that has the boxes of a fighter who isn't making a move, and that doesn't travel.
@@ -99,7 +110,7 @@ fn count_rows(cels: [Cel]) -> Int {
   rows
 }
 
-fn Script.add_take(edit self, reel: Reel, move: MoveId, spent: u8, cancels_into: u8) {
+fn Script.add_take(edit self, reel: Reel, move: MoveId, spent: u8, cancels_into: u8) -> Take {
   var start: u32 = 0, cancel_end = 0
   for index, cel in reel.cels_of(move) {
     if spent < takes_with(cel) {
@@ -117,8 +128,8 @@ fn Script.add_take(edit self, reel: Reel, move: MoveId, spent: u8, cancels_into:
         action: :performing(progress),
         travel: cel.travel,
         lets_retreat: if cel.phase == :recovery { 0xff } else { 0 },
-        reach: if is_live { front(cel.hit) } else { no_boxes },
-        extent: front(cel.hurt),
+        reach: if is_live { front(reel.hit_boxes(cel)) } else { no_boxes },
+        extent: front(reel.hurt_boxes(cel)),
       }
 
       for frame in start..cel.end {
@@ -131,12 +142,12 @@ fn Script.add_take(edit self, reel: Reel, move: MoveId, spent: u8, cancels_into:
     start = cel.end
   }
 
-  @takes.push(Take {
+  Take {
     origin: i32(@rows.size - start),
     last: u16(@rows.size - 1),
     cancels_into,
     cancel_end: u16(cancel_end),
-  })
+  }
 }
 
 fn front(boxes: [Rect]) -> i16 {
