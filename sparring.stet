@@ -7,7 +7,7 @@ pub module
 import ./engine/contact
 import ./engine/frame as state
 import ./engine/move_table
-import ./engine/ring { Ring }
+import ./engine/ring { Ring, Scripts }
 import ./joystick { Input }
 import ./moves { Rect }
 
@@ -26,10 +26,10 @@ pub type Impact = state.Impact
 pub type ImpactKind = state.ImpactKind
 
 // A copy of a Bout is a snapshot, which can be played on by itself.
-pub type Bout { pub readonly frame: Frame, ring: Ring }
+pub type Bout { pub readonly frame: Frame, scripts: Scripts, ring: Ring }
 
 pub fn Bout.new(left: MoveTable, right: MoveTable, stage: Stage) -> Bout {
-  Bout { frame: Frame(stage), ring: Ring(left, right, stage) }
+  Bout { frame: Frame(stage), scripts: Scripts(left, right), ring: Ring(left, right, stage) }
 }
 
 // Plays one frame. Left and right on both sticks are as on the screen.
@@ -37,7 +37,7 @@ pub inline fn Bout.step(edit self, left: Input, right: Input) -> Frame {
   claim never allocates
   claim @frame == result
 
-  _ = @ring.advance(left, right, edit @frame)
+  _ = @ring.advance(left, right, @scripts, edit @frame)
   @frame
 }
 
@@ -58,7 +58,7 @@ pub fn Bout.play(edit self, left: [Input], right: [Input]) -> List<Frame> fails 
   for at, input in left {
     // Each frame is finished in its place in the list, and @frame only catches up when it must.
     frames.push(@frame)
-    if @ring.advance(input, right[at], edit frames[at]) { @frame = frames[at] }
+    if @ring.advance(input, right[at], @scripts, edit frames[at]) { @frame = frames[at] }
   }
 
   if frames.last() is some(last) { @frame = last }

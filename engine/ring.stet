@@ -5,11 +5,11 @@ import hint
 import ../joystick { Input }
 import ./contact
 import ./fight
-import ./frame { Action, Fighter, Frame, Stage, Stun }
+import ./frame { Action, Fighter, Frame, Stage }
 import ./lookback { any_move }
 import ./move_table { MoveTable }
 import ./player { Player }
-import ./script { Row, RowNumber, Take }
+import ./script { Row, RowNumber, Script, Take }
 import ./timeline { Position, Timeline, stretch }
 
 pub type Ring {
@@ -24,6 +24,14 @@ pub type Ring {
   time: Timeline,
 }
 
+// These are kept outside the Ring, so that a loop which changes it can still look them up just
+// once.
+pub type Scripts { left: Frozen<Script>, right: Frozen<Script> }
+
+pub fn Scripts.new(left: MoveTable, right: MoveTable) -> Scripts {
+  Scripts { left: left.script, right: right.script }
+}
+
 type Room = Int where 0 <= it <= 3 * 65535
 
 pub type Actor {
@@ -33,8 +41,11 @@ pub type Actor {
   stop: RowNumber = 0,
   // Whether it's free and nothing is waiting, so that only a new press can start a move.
   is_idle: Bool = true,
-  is_stunned: Bool = false,
-  stun: Stun = Stun { is_blocking: false, stance: :standing, frames_left: 0, push: 0 },
+  // A stun's rows are in the other fighter's script. It shows the one that's `stun_left` after
+  // `stun_row`, or for a crouching guard, `crouch_offset` further on.
+  stun_left: u8 = 0,
+  stun_row: RowNumber = 0,
+  crouch_offset: u16 = 0,
   current: Take = no_take,
   pub readonly player: Player,
 }
@@ -70,6 +81,7 @@ pub inline fn Ring.advance(
   edit self,
   left_input: Input,
   right_input: Input,
+  scripts: Scripts,
   edit frame: Frame,
 ) -> Bool {
   at = @time.at - 1
@@ -101,17 +113,16 @@ pub inline fn Ring.advance(
     }
   }
 
-  left = @left.player.moves.script.rows[@left.act(left_stick, @time)]
+  (left_rows, left_row) = @left.act(left_stick, @time, scripts.left, scripts.right)
+  left = left_rows[left_row]
   frame.left.action = left.action
-  right = @right.player.moves.script.rows[@right.act(right_stick, @time)]
+  (right_rows, right_row) = @right.act(right_stick, @time, scripts.right, scripts.left)
+  right = right_rows[right_row]
   frame.right.action = right.action
 
   var left_room = Int(@left.room) + left.travel - (left.retreat & right.lets_retreat)
   var right_room = Int(@right.room) + right.travel - (right.retreat & left.lets_retreat)
-  reach = max(Int(left.reach) + right.extent, Int(right.reach) + left.extent)
-  if @left.is_stunned { left_room -= @left.show_stun(edit frame.left.action) }
-  if @right.is_stunned { right_room -= @right.show_stun(edit frame.right.action) }
-
+  reach = Int(left.reach) + right.reach
   var distance = @width - left_room - right_room
   if left_room < 0 or right_room < 0 or distance < 0 {
     (left_room, right_room) = fight.separate(left_room, right_room, @width)
@@ -160,8 +171,8 @@ fn Ring.exchange_strikes(edit self, edit frame: Frame) -> Bool {
   contact.exchange_strikes(edit frame, @left.player.moves, @right.player.moves)
   if frame.left.landed is none and frame.right.landed is none { return false }
   (@pause, @alarm) = (u16(frame.freeze_left) + 1, stretch)
-  @left.take_up(frame.left.action)
-  @right.take_up(frame.right.action)
+  @left.take_up(frame.left.action, @right.player.moves.script)
+  @right.take_up(frame.right.action, @left.player.moves.script)
   true
 }
 
@@ -170,39 +181,34 @@ fn Actor.follow(edit self, time: Timeline) {
 }
 
 // Goes on to the next row, and returns it.
-inline fn Actor.act(edit self, input: Input, time: Timeline) -> RowNumber {
-  var row = @row
-  if row < @stop {
-    row += 1
-  } else if @is_idle and not @player.is_press(time.at, input) {
-    return input & 15
-  } else if @stun.frames_left > 0 {
-    @stun.frames_left -= 1
-    if @stun.is_blocking {
-      @stun.stance = if input & 3 == joystick.down { :crouching } else { :standing }
-    }
+inline fn Actor.act(
+  edit self,
+  input: Input,
+  time: Timeline,
+  own: Script,
+  other: Script,
+) -> ([Row], Size) {
+  from own, other
 
-    return script.still_row(@stun.stance)
+  if @row < @stop {
+    @row += 1
+    (own.rows, @row)
+  } else if @is_idle and not @player.is_press(time.at, input) {
+    (own.rows, input & 15)
+  } else if @stun_left > 0 {
+    @stun_left -= 1
+    (other.rows, Int(@stun_row) + @stun_left + Int(input & 3 == joystick.down) * @crouch_offset)
   } else {
     hint.cold_path()
     @decide(input, time)
-    return @row
+    (own.rows, @row)
   }
-
-  @row = row
-  row
-}
-
-inline fn Actor.show_stun(self, edit action: Action) -> u8 {
-  action = :stunned(@stun)
-  @stun.push
 }
 
 // Chooses the next row of a fighter who can act, or who can cancel its move.
 fn Actor.decide(edit self, input: Input, time: Timeline) {
   hint.no_inline()
   is_free = @row >= @current.last
-  @is_stunned = false
   if @is_idle { @player.skip_to(time.at) }
   if @player.take_move(time, if is_free { any_move } else { @current.cancels_into }) is some(move) {
     @begin(@player.moves.script.start(move), 0)
@@ -220,13 +226,15 @@ fn Actor.begin(edit self, next: Take, frame: u32) {
 }
 
 // Carries on from what an impact has left the fighter doing.
-fn Actor.take_up(edit self, action: Action) {
+fn Actor.take_up(edit self, action: Action, other: Script) {
   match action {
     :performing(progress) => {
       @begin(@player.moves.script.after(@current, progress.strike), progress.frame)
     }
-    :stunned(stun) =>
-      (@stop, @is_idle, @is_stunned, @current, @stun) = (0, false, true, no_take, stun)
+    :stunned(stun) => {
+      (@stop, @is_idle, @current, @stun_left) = (0, false, no_take, stun.frames_left)
+      (@stun_row, @crouch_offset) = other.stun(stun)
+    }
     :ready(_) | :guarding(_) => panic("a fighter in an impact has struck or been struck")
   }
 }

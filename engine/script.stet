@@ -5,9 +5,9 @@
 // from each strike's first contact frame, which a fighter switches to when that strike connects.
 
 import ../joystick
-import ../moves { MoveSet, Rect }
+import ../moves { MoveSet, Rect, Strike }
 import ./contact
-import ./frame { Action, Progress, Stance }
+import ./frame { Action, Progress, Stance, Stun }
 import ./move_table { Cel, MoveId, Reel }
 
 // A fighter with more rows than this has no script, and plays by the plain rules.
@@ -22,13 +22,14 @@ pub data Row {
   retreat: u8 = 0,
   // It's 0 in a windup or a contact, and otherwise 0xff, as a mask for the other's `retreat`.
   lets_retreat: u8 = 0xff,
-  // The front of its furthest box that can still connect, and of its furthest that can be hit.
-  reach: i16 = no_boxes,
-  extent: i16,
+  // Two fighters can't touch unless the distance is less than the sum of their rows' reaches.
+  reach: i32,
 }
 
-// Adding any other box's front to this gives less than any distance.
-const no_boxes = i16.min_value()
+// A reach is the front of the furthest box that can still connect, plus this. With no such strike,
+// it's the front of the furthest box that can be hit, less this. So two fighters who aren't
+// striking are out of reach on any stage.
+const striking: i32 = 1 << 20
 
 pub data Take {
   // The row of the move's frame 0, even if the take begins later.
@@ -41,18 +42,26 @@ pub data Take {
   first_strike: u16 = 0,
 }
 
+// There are four runs of `frames` rows: standing and crouching in hit stun, and then in block stun.
+// Each goes by how many frames are left.
+type Stuns { first: RowNumber = 0, frames: u16 = 0 }
+
 // The first 16 rows are those of a free fighter, for each position of the stick.
 pub type Script {
   pub readonly rows: List<Row> = [],
   // The takes from the start of each move, and from each of their strikes.
   starts: List<Take> = [],
   strikes: List<Take> = [],
+  // For each push, where the stuns that its strikes cause begin.
+  stuns: List<Stuns> = [],
 }
 
 // Returns a script with no rows if there would be too many.
 pub fn Script.new(set: MoveSet, reel: Reel) -> Script {
   var script = Script {}, rows = 16
   for move in 0..set.moves.size { rows += count_rows(reel.cels_of(u8(move))) }
+  stuns = stuns_of(set)
+  rows += stuns.sum(of_push => 4 * Int(of_push.frames))
   if rows > max_rows { return script }
 
   script.rows.reserve_exact(rows)
@@ -60,6 +69,7 @@ pub fn Script.new(set: MoveSet, reel: Reel) -> Script {
     script.rows.push(free_row(set, joystick.direction(u8(stick))))
   }
 
+  for push, of_push in stuns { script.add_stuns(u8(push), of_push.frames) }
   for index, move in set.moves {
     first_strike = u16(script.strikes.size)
     for spent in 0..=move.strikes.size {
@@ -82,9 +92,41 @@ pub fn Script.after(self, current: Take, strike: u8) -> Take {
   @strikes[Int(current.first_strike) + strike]
 }
 
-// Returns a row that has the boxes of a fighter who isn't making a move, and that doesn't travel.
-pub fn still_row(stance: Stance) -> RowNumber {
-  if stance == :crouching { joystick.down } else { 0 }
+// Returns the last row of a stun that one of this fighter's strikes has caused, and how much
+// further on its crouching rows are, if the other fighter can switch to that.
+pub fn Script.stun(self, stun: Stun) -> (RowNumber, u16) {
+  Stuns { first, frames } = @stuns[stun.push]
+  run = if stun.is_blocking { 2 } else { Int(stun.stance) }
+  (u16(first + run * frames), if stun.is_blocking { frames } else { 0 })
+}
+
+fn stuns_of(set: MoveSet) -> List<Stuns> {
+  var stuns = List<Stuns>()
+  for move in set.moves {
+    for Strike { effect, .. } in move.strikes {
+      stuns.grow_to(Int(effect.push) + 1, Stuns {})
+      edit frames = stuns[effect.push].frames
+      frames = max(frames, u16(max(effect.hit_stun, effect.block_stun)) + 1)
+    }
+  }
+
+  stuns
+}
+
+fn Script.add_stuns(edit self, push: u8, frames: u16) {
+  @stuns.push(Stuns { first: u16(@rows.size), frames })
+  for is_blocking in [false, true] {
+    for stance in Stance.all {
+      for left in 0..frames {
+        // The stunned fighter's boxes aren't known here, so any strike may reach it.
+        @rows.push(Row {
+          action: :stunned(Stun { is_blocking, stance, frames_left: u8(left), push }),
+          travel: -i16(push),
+          reach: i32(i16.max_value()) - striking,
+        })
+      }
+    }
+  }
 }
 
 fn free_row(set: MoveSet, direction: joystick.Direction) -> Row {
@@ -93,7 +135,7 @@ fn free_row(set: MoveSet, direction: joystick.Direction) -> Row {
     action: if direction.is_back { :guarding(stance) } else { :ready(stance) },
     travel: if direction.is_forward and not direction.is_down { set.walk_forward } else { 0 },
     retreat: if direction.is_back and not direction.is_down { set.walk_back } else { 0 },
-    extent: front(if direction.is_down { set.crouching } else { set.standing }),
+    reach: front(if direction.is_down { set.crouching } else { set.standing }) - striking,
   }
 }
 
@@ -128,8 +170,11 @@ fn Script.add_take(edit self, reel: Reel, move: MoveId, spent: u8, cancels_into:
         action: :performing(progress),
         travel: cel.travel,
         lets_retreat: if cel.phase == :recovery { 0xff } else { 0 },
-        reach: if is_live { front(reel.hit_boxes(cel)) } else { no_boxes },
-        extent: front(reel.hurt_boxes(cel)),
+        reach: if is_live {
+          front(reel.hit_boxes(cel)) + striking
+        } else {
+          front(reel.hurt_boxes(cel)) - striking
+        },
       }
 
       for frame in start..cel.end {
@@ -150,8 +195,8 @@ fn Script.add_take(edit self, reel: Reel, move: MoveId, spent: u8, cancels_into:
   }
 }
 
-fn front(boxes: [Rect]) -> i16 {
-  var furthest = no_boxes
+fn front(boxes: [Rect]) -> i32 {
+  var furthest = i16.min_value()
   for box in boxes { furthest = max(furthest, box.front) }
   furthest
 }
