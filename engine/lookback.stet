@@ -1,7 +1,7 @@
-// Matches gestures that end with a button, by looking back from the frame of a press. It costs
-// nothing on other frames, or for a press that lapses before the fighter can act.
+// Matches gestures by looking back from the frame on which one might end. It costs nothing on other
+// frames, or for an input that lapses before the fighter can act.
 //
-// A set of frames is a row of bits, where bit n stands for n frames before the press. The steps are
+// A set of frames is a row of bits, where bit n stands for n frames before that one. The steps are
 // taken last to first, and each is tried on all frames at once:
 //
 //   where the later step began            0 0 0 0 0 0 1 0
@@ -30,7 +30,7 @@ const most_steps = 12
 // How many inputs a match may read.
 pub const window = longest_gesture + 64
 
-// Whether a gesture ends with a button, and is short enough.
+// Whether a gesture is short enough, and ends with a press or a turn.
 pub fn can_match(gesture: [Step]) -> Bool {
   last = gesture[gesture.size - 1]
   var frames = Int(last.hold)
@@ -40,16 +40,34 @@ pub fn can_match(gesture: [Step]) -> Bool {
     frames += step_frames
   }
 
-  last.buttons != 0
+  (last.buttons != 0 or ends_with_turn(gesture))
     and last.hold <= longest_step
     and frames <= longest_gesture
     and gesture.size <= most_steps
 }
 
+// Whether the stick has to move to make the last step, as in a dash. Such a gesture may match on
+// several frames in a row, but the first of them is the one on which the stick moved.
+fn ends_with_turn(gesture: [Step]) -> Bool {
+  [.., before, last] = gesture else return false
+  last.hold == 1 and before.directions & last.directions == 0
+}
+
 // A gesture's position when they're in order of priority, with the winner first.
 pub type Rank = Size
 
-pub type Lookback { finishes: List<Finishes>, gestures: List<Gesture>, links: List<Link> }
+pub type Lookback {
+  finishes: List<Finishes> = [],
+  gestures: List<Gesture> = [],
+  links: List<Link> = [],
+  // The positions of the stick that can end a gesture with no button, and for each position, those
+  // that a turn from it can.
+  bare_ends: Sticks = 0,
+  turns: [Sticks; 16] = [0; 16],
+}
+
+// A bit for each position of the stick.
+type Sticks = u16
 
 // Which of 64 gestures can end with each stick, each set of held buttons and each set of presses.
 type Finishes {
@@ -85,7 +103,7 @@ type Shift = u8 where it < 64
 // Takes the moves whose gestures it can match.
 pub fn Lookback.new(moves: [Move]) -> Lookback {
   ranked = moves.sorted_indexes((one, other) => one.priority > other.priority)
-  var lookback = Lookback { finishes: [], gestures: [], links: [] }
+  var lookback = Lookback {}
   for index in ranked {
     if can_match(moves[index].gesture) { lookback.add(u8(index), moves[index]) }
   }
@@ -100,11 +118,23 @@ fn Lookback.add(edit self, id: MoveId, move: Move) {
   @finishes.grow_to(rank / 64 + 1, Finishes {})
   edit finishes = @finishes[rank / 64]
   bit = u64(1) << (rank % 64)
+  var sticks: Sticks = 0
   for set in 0..16 {
     buttons = u8(set) << 4
-    if points_in(u8(set), last.directions) { finishes.by_stick[set] |= bit }
+    if points_in(u8(set), last.directions) {
+      finishes.by_stick[set] |= bit
+      sticks |= u16(1) << set
+    }
+
     if buttons & last.buttons == last.buttons { finishes.by_held[set] |= bit }
-    if buttons & last.buttons != 0 { finishes.by_pressed[set] |= bit }
+    if buttons & last.buttons != 0 or last.buttons == 0 { finishes.by_pressed[set] |= bit }
+  }
+
+  if last.buttons == 0 {
+    @bare_ends |= sticks
+    for from in 0..16 {
+      if (sticks >> from) & 1 == 0 { @turns[from] |= sticks }
+    }
   }
 
   // The earlier frames of the last step's hold are like a step of their own.
@@ -142,6 +172,21 @@ fn Link.new(step: Step, within: u8) -> Link {
 
 fn points_in(input: Input, directions: Directions) -> Bool {
   (directions >> Int(joystick.direction(input))) & 1 == 1
+}
+
+pub inline fn is_press(input: Input, before: Input) -> Bool { input & ~before >= joystick.a }
+
+// Whether some gesture has no button in its last step.
+pub fn Lookback.has_turns(self) -> Bool { @bare_ends != 0 }
+
+// Whether any gesture can end with this input.
+pub inline fn Lookback.may_end(self, input: Input, before: Input) -> Bool {
+  is_press(input, before) | ((@bare_ends >> (input & 15)) & 1 == 1)
+}
+
+// Whether one can end with this input, given that none ended with the one before.
+pub inline fn Lookback.may_newly_end(self, input: Input, before: Input) -> Bool {
+  is_press(input, before) | ((@turns[before & 15] >> (input & 15)) & 1 == 1)
 }
 
 pub fn Lookback.size(self) -> Size { @gestures.size }

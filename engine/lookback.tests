@@ -66,7 +66,7 @@ test "looking back agrees with a plain search" (seed: u32) {
   var rng = random.new(seed), moves = List<Move>(), history = List<Input>()
   while moves.size < 12 {
     steps =
-      List.filled_by(rng.below(7), _ => random_step(edit rng, 0.2)) + [random_step(edit rng, 1.0)]
+      List.filled_by(rng.below(7), _ => random_step(edit rng, 0.2)) + [random_step(edit rng, 0.5)]
     if can_match(steps) { moves.push(move_with(steps)) }
   }
 

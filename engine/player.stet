@@ -10,7 +10,7 @@ import ../joystick { Input }
 import ./fight { Intent }
 import ./frame { Action }
 import ./gestures { Recognizer }
-import ./lookback { Groups, any_move, window }
+import ./lookback { Groups, Lookback, any_move, window }
 import ./move_table { MoveId, MoveTable }
 import ./requests { Requests }
 import ./timeline { Position, Timeline, stretch }
@@ -30,9 +30,8 @@ pub fn Player.new(moves: MoveTable) -> Player {
 
 pub inline fn Player.record(edit self, at: Size, input: Input) { @inputs[at] = input }
 
-pub inline fn Player.is_press(self, at: Position, input: Input) -> Bool {
-  input & ~@inputs[at + 1] >= joystick.a
-}
+// Returns the input of the frame before this one.
+pub inline fn Player.input_before(self, at: Position) -> Input { @inputs[at + 1] }
 
 // Takes it as known that nothing was pressed between the last call of `take_move` and this frame.
 pub inline fn Player.skip_to(edit self, at: Position) { @heard = min(@heard, at + 1) }
@@ -47,7 +46,7 @@ pub fn Player.follow(edit self, time: Timeline) -> Bool {
 
 // Makes room for another stretch of inputs.
 pub fn Player.rewind(edit self, time: Timeline) {
-  @hear_presses(time)
+  @hear_inputs(time)
   @inputs.copy_items(time.at, stretch, window)
   @heard = stretch
 }
@@ -70,7 +69,7 @@ pub inline fn Player.take_move(edit self, time: Timeline, groups: Groups) -> Mov
   if @requests.is_empty(time.clock()) {
     table = @moves.lookback
     var best = table.size()
-    each_press(@inputs, @heard, @moves.set.buffer, time, (at, _) => {
+    each_ending(table, @inputs, @heard, @moves.set.buffer, time, (at, _) => {
       best = table.find(@inputs[at..at + window], time.played(at), groups, 0, best)
     })
 
@@ -85,14 +84,14 @@ pub inline fn Player.take_move(edit self, time: Timeline, groups: Groups) -> Mov
 
 fn Player.take_request(edit self, time: Timeline, groups: Groups) -> MoveId? {
   hint.no_inline()
-  @hear_presses(time)
+  @hear_inputs(time)
   @requests.take_best(time.clock(), @moves.set.moves, groups)
 }
 
 // Asks for every move whose gesture was completed by a press that's still waiting.
-fn Player.hear_presses(edit self, time: Timeline) {
+fn Player.hear_inputs(edit self, time: Timeline) {
   table = @moves.lookback
-  each_press(@inputs, @heard, @moves.set.buffer, time, (at, last_chance) => {
+  each_ending(table, @inputs, @heard, @moves.set.buffer, time, (at, last_chance) => {
     var from = 0
     loop {
       rank = table.find(@inputs[at..at + window], time.played(at), any_move, from, table.size())
@@ -107,7 +106,8 @@ fn Player.hear_presses(edit self, time: Timeline) {
 
 // Calls `found` with the position of each press that hasn't been heard and hasn't lapsed, and the
 // last time on the clock at which it counts.
-inline fn each_press(
+inline fn each_ending(
+  table: Lookback,
   inputs: [Input; stretch + window],
   heard: Position,
   buffer: u8,
@@ -116,7 +116,7 @@ inline fn each_press(
 ) {
   var frames_left = Int(buffer)
   for at in time.at..heard {
-    if inputs[at] & ~inputs[at + 1] >= joystick.a { found(at, time.clock() + frames_left) }
+    if table.may_end(inputs[at], inputs[at + 1]) { found(at, time.clock() + frames_left) }
     frames_left -= Int(not time.was_frozen(at + 1))
     if frames_left < 0 { return }
   }

@@ -39,8 +39,7 @@ pub type Actor {
   row: RowNumber = 0,
   // The fighter goes on to the next row without a thought, until it's on this one.
   stop: RowNumber = 0,
-  // Whether it's free and nothing is waiting, so that only a new press can start a move.
-  is_idle: Bool = true,
+  alertness: Alertness = :not_idle,
   // A stun's rows are in the other fighter's script. It shows the one that's `stun_left` after
   // `stun_row`, or for a crouching guard, `crouch_offset` further on.
   stun_left: u8 = 0,
@@ -49,6 +48,9 @@ pub type Actor {
   current: Take = no_take,
   pub readonly player: Player,
 }
+
+// What could start a move, for a fighter who is free and has nothing waiting.
+type Alertness = not_idle | press | press_or_turn
 
 const no_take = Take { origin: 0, last: 0 }
 
@@ -177,7 +179,7 @@ fn Ring.exchange_strikes(edit self, edit frame: Frame) -> Bool {
 }
 
 fn Actor.follow(edit self, time: Timeline) {
-  if @player.follow(time) { @is_idle = false }
+  if @player.follow(time) { @alertness = :not_idle }
 }
 
 // Goes on to the next row, and returns it.
@@ -193,11 +195,14 @@ inline fn Actor.act(
   if @row < @stop {
     @row += 1
     (own.rows, @row)
-  } else if @is_idle and not @player.is_press(time.at, input) {
+  } else if @alertness == :press and not lookback.is_press(input, @player.input_before(time.at)) {
     (own.rows, input & 15)
   } else if @stun_left > 0 {
     @stun_left -= 1
     (other.rows, Int(@stun_row) + @stun_left + Int(input & 3 == joystick.down) * @crouch_offset)
+  } else if @alertness == :press_or_turn
+      and not @player.moves.lookback.may_newly_end(input, @player.input_before(time.at)) {
+    (own.rows, input & 15)
   } else {
     hint.cold_path()
     @decide(input, time)
@@ -209,11 +214,12 @@ inline fn Actor.act(
 fn Actor.decide(edit self, input: Input, time: Timeline) {
   hint.no_inline()
   is_free = @row >= @current.last
-  if @is_idle { @player.skip_to(time.at) }
+  if @alertness != :not_idle { @player.skip_to(time.at) }
   if @player.take_move(time, if is_free { any_move } else { @current.cancels_into }) is some(move) {
     @begin(@player.moves.script.start(move), 0)
   } else if is_free {
-    (@row, @stop, @is_idle, @current) = (input & 15, 0, true, no_take)
+    (@row, @stop, @current) = (input & 15, 0, no_take)
+    @alertness = if @player.moves.lookback.has_turns() { :press_or_turn } else { :press }
   } else {
     @row += 1
     if @row >= @current.cancel_end { @stop = @current.last }
@@ -221,7 +227,7 @@ fn Actor.decide(edit self, input: Input, time: Timeline) {
 }
 
 fn Actor.begin(edit self, next: Take, frame: u32) {
-  (@row, @is_idle, @current) = (u16(Int(next.origin) + frame), false, next)
+  (@row, @alertness, @current) = (u16(Int(next.origin) + frame), :not_idle, next)
   @stop = if @row < next.cancel_end { 0 } else { next.last }
 }
 
@@ -232,7 +238,7 @@ fn Actor.take_up(edit self, action: Action, other: Script) {
       @begin(@player.moves.script.after(@current, progress.strike), progress.frame)
     }
     :stunned(stun) => {
-      (@stop, @is_idle, @current, @stun_left) = (0, false, no_take, stun.frames_left)
+      (@stop, @alertness, @current, @stun_left) = (0, :not_idle, no_take, stun.frames_left)
       (@stun_row, @crouch_offset) = other.stun(stun)
     }
     :ready(_) | :guarding(_) => panic("a fighter in an impact has struck or been struck")

@@ -92,6 +92,23 @@ test "a team's recorded bouts match the plain ones" (seed: u32) {
   compare(edit rng, sets, Stage { distance: 120, left_room: 200, right_room: 200 }, lefts, rights)
 }
 
+test "bouts with dashes match the plain ones" (seed: u32) {
+  var rng = random.new(seed)
+  var sets = List.filled_by(2, _ => random_bouts.move_set(edit rng))
+  for edit set in sets {
+    for edit move in set.moves {
+      if rng.chance(0.3) { continue }
+      (toward, within) = (u16(rng.below(512)), u8(rng.between(1, 9)))
+      away = u16(rng.below(512)) & ~toward
+      move.gesture = [toward, away, toward].map(directions => Step { directions, within })
+    }
+  }
+
+  (lefts, rights) = (random_bouts.history(edit rng, 2500), random_bouts.history(edit rng, 2500))
+  stage = random_bouts.stage(edit rng)
+  compare(edit rng, (sets[0], sets[1]), stage, lefts, rights)
+}
+
 test "small and busy bouts match the plain ones" (seed: u32) {
   var rng = random.new(seed)
   sets = (random_bouts.move_set(edit rng), random_bouts.move_set(edit rng))
