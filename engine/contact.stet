@@ -98,14 +98,16 @@ fn find_blow(
 }
 
 fn any_touch(hits: [Rect], hurts: [Rect], distance: Int) -> Bool {
-  hits.any(hit => hurts.any(hurt => touches(hit, hurt, distance)))
+  // Counting the hurt boxes takes fewer unpredictable branches than stopping at the first.
+  hits.any(hit => hurts.count(hurt => touches(hit, hurt, distance)) > 0)
 }
 
 // The boxes belong to fighters who face each other, so their reaches add up.
 fn touches(hit: Rect, hurt: Rect, distance: Int) -> Bool {
-  Int(hit.back) + Int(hurt.back) < distance < Int(hit.front) + Int(hurt.front)
-    and hit.bottom < hurt.top
-    and hurt.bottom < hit.top
+  (Int(hit.back) + Int(hurt.back) < distance)
+    & (distance < Int(hit.front) + Int(hurt.front))
+    & (hit.bottom < hurt.top)
+    & (hurt.bottom < hit.top)
 }
 
 fn kind_of_impact(target: Action, height: Height) -> ImpactKind {

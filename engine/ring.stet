@@ -211,7 +211,7 @@ inline fn Actor.act(
 }
 
 // Chooses the next row of a fighter who can act, or who can cancel its move.
-fn Actor.decide(edit self, input: Input, time: Timeline) {
+simd fn Actor.decide(edit self, input: Input, time: Timeline) {
   hint.no_inline()
   is_free = @row >= @current.last
   if @alertness != :not_idle { @player.skip_to(time.at) }
