@@ -44,7 +44,10 @@ pub fn text(attacker: MoveTable, defender: MoveTable, trials: [Trial]) -> Text {
 
 fn cells_of(attacker: MoveTable, defender: MoveTable, trials: [Trial]) -> Cells {
   var cells = Cells {}
-  cells.bounds.reserve(trials.size * columns)
+  cells.bounds.reserve_exact(trials.size * columns)
+
+  // This is a guess, which saves each core from keeping a freed buffer of every smaller size.
+  cells.text.reserve(trials.size * (32 + 16 * defender.set.moves.size))
   for trial in trials {
     cells.add((edit out) => out.add(attacker.set.moves[trial.attack].name))
     cells.add((edit out) => out.add_int(trial.distance))

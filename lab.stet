@@ -8,7 +8,7 @@ pub module
 
 import parallel
 import ./engine/fight { Intent }
-import ./engine/races { Opening, Races }
+import ./engine/races { Races, clash }
 import ./joystick { Direction }
 import ./sparring { Frame, MoveId, MoveTable, Stage }
 
@@ -94,29 +94,44 @@ pub fn trial(attacker: MoveTable, attack: MoveId, defender: MoveTable, stage: St
 
 type Rig { attacker: read MoveTable, defender: read MoveTable, attack: MoveId }
 
+// A frame on which the defender can start a move while the attack is under way.
+type Opening { at: Int, is_punish: Bool }
+
 // Tries the attack on each stage.
 fn Rig.trials(self, stages: [Stage]) -> List<Trial> {
-  var trials = List<Trial>(), openings = List<List<Opening>>()
-  for stage in stages {
-    var frames = @play_out(stage, guards: [])
+  var side_by_side = Races.of(@attacker, @attack, @defender, stages.size)
+  var trials = List<Trial>(), frames = List<Frame>(), entered = List<Size>()
+  trials.reserve_exact(stages.size)
+  for index, stage in stages {
+    @play_out(stage, [], edit frames)
     unguarded = @ending(frames)
 
     // The defender only guards against a hit, so an attack that misses plays the same both ways.
-    if unguarded is not none { frames = @play_out(stage, guards: [:back, :down_back]) }
-    guarded = @ending(frames)
+    if unguarded is not none { @play_out(stage, [:back, :down_back], edit frames) }
+    openings = @openings(frames)
     var answers = List<Answer>()
     answers.reserve_exact(@defender.set.moves.size)
-    trials.push(Trial { attack: @attack, distance: stage.distance, unguarded, guarded, answers })
-    openings.push(@openings(frames))
+    if edit side_by_side is some(lanes)
+        and openings.all(opening => lanes.is_clear_of_walls(frames[opening.at])) {
+      for Opening { at, is_punish } in openings { lanes.enter(index, frames[at], at, is_punish) }
+      entered.push(index)
+    } else {
+      for move in 0..@defender.set.moves.size { answers.push(@answer(u8(move), frames, openings)) }
+    }
+
+    trials.push(Trial {
+      attack: @attack,
+      distance: stage.distance,
+      unguarded,
+      guarded: @ending(frames),
+      answers,
+    })
   }
 
-  var side_by_side = Races.of(@attacker, @attack, openings)
-  for index in 0..@defender.set.moves.size {
-    move = u8(index)
-    if edit side_by_side is some(lanes) and lanes.run(@defender, move) {
-      for stage, edit found in trials { found.answers.push(lanes.answer(stage, move)) }
-    } else {
-      for stage, edit found in trials { found.answers.push(@answer(move, openings[stage])) }
+  if not entered.is_empty() and edit side_by_side is some(lanes) {
+    for move in 0..@defender.set.moves.size {
+      lanes.run(@defender, u8(move))
+      for index in entered { trials[index].answers.push(lanes.answer(index, u8(move))) }
     }
   }
 
@@ -129,14 +144,15 @@ fn Rig.next(self, frame: Frame, at: Int, defense: Intent) -> Frame {
   fight.next_frame(frame, @attacker, @defender, attack, defense)
 }
 
-// Returns the state before each frame, up to the first on which both fighters can act again.
-fn Rig.play_out(self, stage: Stage, guards: [Direction]) -> List<Frame> {
-  var frames: List<Frame> = [Frame(stage)]
+// Sets `frames` to the state before each frame, up to the first on which both can act again.
+fn Rig.play_out(self, stage: Stage, guards: [Direction], edit frames: List<Frame>) {
+  frames.clear()
+  frames.push(Frame(stage))
   loop {
     at = frames.size - 1
     frame = @defend(frames[at], at, guards)
     frames.push(frame)
-    if @can_attacker_act(frame) and @can_defender_act(frame) { return frames }
+    if @can_attacker_act(frame) and @can_defender_act(frame) { return }
   }
 }
 
@@ -181,21 +197,17 @@ fn Rig.openings(self, frames: [Frame]) -> List<Opening> {
     :performing(progress) = attacker.action else break
     if not @can_defender_act(frames[at]) { continue }
     is_spent = progress.phase == :recovery or progress.spent == strikes
-    openings.push(Opening {
-      at,
-      before: frames[at],
-      is_punish: is_spent and attacker.landed is none,
-    })
+    openings.push(Opening { at, is_punish: is_spent and attacker.landed is none })
   }
 
   openings
 }
 
 // Plays the races one by one, for when they can't be run side by side.
-fn Rig.answer(self, move: MoveId, openings: [Opening]) -> Answer {
-  var answer = Answer { move, together: @race(openings[0].before, 0, move) }
-  for Opening { at, before, is_punish } in openings {
-    if @race(before, at, move) != :answer_wins { continue }
+fn Rig.answer(self, move: MoveId, frames: [Frame], openings: [Opening]) -> Answer {
+  var answer = Answer { move, together: @race(frames[0], 0, move) }
+  for Opening { at, is_punish } in openings {
+    if @race(frames[at], at, move) != :answer_wins { continue }
     if is_punish { answer.punishes.push(at) } else { answer.interrupts.push(at) }
   }
 
@@ -209,5 +221,5 @@ fn Rig.race(self, before: Frame, start: Int, move: MoveId) -> Clash {
     frame = fight.next_frame(frame, @attacker, @defender, Intent {}, Intent {})
   }
 
-  races.clash(frame.left.landed?.kind == :counter_hit, frame.right.landed?.kind == :counter_hit)
+  clash(frame.left.landed?.kind == :counter_hit, frame.right.landed?.kind == :counter_hit)
 }

@@ -22,7 +22,13 @@ pub type MoveTable {
 }
 
 // The poses of all the moves, end to end, and their boxes.
-internal data Reel { cels: List<Cel> = [], first_cels: List<u32> = [], boxes: List<Rect> = [] }
+internal data Reel {
+  cels: List<Cel> = [],
+  first_cels: List<u32> = [],
+  boxes: List<Rect> = [],
+  // The furthest that any move travels, adding forward and back.
+  most_travel: Int = 0,
+}
 
 internal data Cel {
   phase: Phase,
@@ -77,7 +83,8 @@ internal inline fn Reel.hit_boxes(self, cel: Cel) -> [Rect] {
 }
 
 fn Reel.add(edit self, move: Move) {
-  @first_cels.push(u32(@cels.size))
+  first = @cels.size
+  @first_cels.push(u32(first))
   for index, strike in move.strikes {
     for pose in strike.windup { @add_cel(:windup, index, pose, [], strike.effect) }
     for contact in strike.contact {
@@ -88,6 +95,14 @@ fn Reel.add(edit self, move: Move) {
   nothing = Effect { damage: 0, freeze: 0, hit_stun: 0, block_stun: 0 }
   for pose in move.recovery { @add_cel(:recovery, move.strikes.size, pose, [], nothing) }
   @cels[@cels.size - 1].ends_move = true
+
+  var travel = 0, start: u32 = 0
+  for cel in @cels[first..] {
+    travel += Int(cel.travel).abs() * (cel.end - start)
+    start = cel.end
+  }
+
+  @most_travel = max(@most_travel, travel)
 }
 
 fn Reel.add_cel(edit self, phase: Phase, strike: Size, pose: Pose, hit: [Rect], effect: Effect) {

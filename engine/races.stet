@@ -10,11 +10,7 @@ import masks
 import ../lab { Answer, Clash }
 import ../moves { Rect }
 import ./frame { Frame }
-import ./move_table { Cel, MoveId, MoveTable, Reel }
-
-// A frame on which the defender can start a move while the attack is under way. Frame 0 is always
-// one.
-pub data Opening { at: Int, before: Frame, is_punish: Bool }
+import ./move_table { MoveId, MoveTable, Reel }
 
 const lanes = 16
 
@@ -39,8 +35,8 @@ pub type Races {
   // so on.
   heats: List<Heat>,
   entries: List<Entries>,
-  // How close either fighter comes to a wall at any opening.
-  least_room: Int,
+  // A bound on how far a race can take either fighter toward a wall.
+  wall_margin: Int,
   // This is scratch space, for the zones of one pose of an answer.
   zones: List<Zone> = [],
 }
@@ -54,7 +50,6 @@ type Attack {
   traveled: [Travel; padded_frames + 1] = [0; padded_frames + 1],
   strike: [i32; padded_frames] = [0; padded_frames],
   groups: List<Group> = [],
-  wall_margin: Int,
 }
 
 // The boxes of `lanes` frames in a row.
@@ -99,36 +94,46 @@ type Entries {
   at: [u32; lanes] = [0; lanes],
 }
 
-// Takes the openings of each stage. Returns none if the attack is too long.
-pub fn Races.of(moves: MoveTable, move: MoveId, stages: [List<Opening>]) -> Races? {
-  attack = try Attack.of(moves.reel, move)
-  var heats = List.filled(attack.groups.size * stages.size, Heat {})
-  var entries = List.filled(heats.size, Entries {}), least_room = Int.max_value()
-  for stage, openings in stages {
-    for Opening { at, before, is_punish } in openings {
-      (frame, spent) = if before.left.action is :performing(progress) {
-        (Int(progress.frame) + 1, progress.spent)
-      } else {
-        (0, u8(0))
-      }
+// Returns none if the attack is too long.
+pub fn Races.of(attacker: MoveTable, move: MoveId, defender: MoveTable, stages: Size) -> Races? {
+  attack = try Attack.of(attacker.reel, move)
+  heats = attack.groups.size * stages
+  Races {
+    attack,
+    stages,
+    heats: List.filled(heats, Heat {}),
+    entries: List.filled(heats, Entries {}),
 
-      (index, lane) = (frame / lanes * stages.size + stage, frame % lanes)
-      (heats[index].gap[lane], heats[index].spent[lane]) = (i32(before.distance), spent)
-      edit entry = entries[index]
-      entry.at[lane] = u32(at)
-      if is_punish { entry.punishes |= u16(1) << lane } else { entry.interrupts |= u16(1) << lane }
-      least_room = min(least_room, min(before.left.room, before.right.room))
-    }
+    // Giving way on a frame costs each fighter no more than the two have just traveled.
+    wall_margin: attacker.reel.most_travel + defender.reel.most_travel,
+  }
+}
+
+// Whether no wall can affect a race that begins after this frame.
+pub fn Races.is_clear_of_walls(self, before: Frame) -> Bool {
+  min(before.left.room, before.right.room) >= @wall_margin
+}
+
+// Adds an opening, which is clear of the walls. A stage's first is frame 0.
+pub fn Races.enter(edit self, stage: Size, before: Frame, at: Size, is_punish: Bool) {
+  (frame, spent) = if before.left.action is :performing(progress) {
+    (Int(progress.frame) + 1, progress.spent)
+  } else {
+    (0, u8(0))
   }
 
-  Races { attack, stages: stages.size, heats, entries, least_room }
+  (index, lane) = (frame / lanes * @stages + stage, frame % lanes)
+  (@heats[index].gap[lane], @heats[index].spent[lane]) = (i32(before.distance), spent)
+  edit entry = @entries[index]
+  entry.at[lane] = u32(at)
+  if is_punish { entry.punishes |= u16(1) << lane } else { entry.interrupts |= u16(1) << lane }
 }
 
 fn Attack.of(reel: Reel, move: MoveId) -> Attack? {
   cels = reel.cels_of(move)
   frames = Int(cels[cels.size - 1].end)
   if frames > max_frames { return none }
-  var attack = Attack { frames, wall_margin: wall_margin(cels) }, start = 0
+  var attack = Attack { frames }, start = 0
   attack.groups.grow_to(frames.ceil_div(lanes), Group {})
   for cel in cels {
     for frame in start..Int(cel.end) {
@@ -154,30 +159,15 @@ fn add_boxes(edit slots: List<Boxes>, lane: Size, rects: [Rect]) {
   }
 }
 
-// Returns a bound on how far a move can take either fighter toward a wall. Giving way on a frame
-// costs each of them no more than the two have just traveled.
-fn wall_margin(cels: [Cel]) -> Int {
-  var margin = 0, start = 0
-  for cel in cels {
-    margin += Int(cel.travel).abs() * (cel.end - start)
-    start = cel.end
-  }
-
-  margin
-}
-
-// Runs all the races of one answer. Returns false, and runs none, if a wall could affect them.
-pub fn Races.run(edit self, moves: MoveTable, move: MoveId) -> Bool {
-  cels = moves.reel.cels_of(move)
-  if @least_room < @attack.wall_margin + wall_margin(cels) { return false }
-  run_heats(@attack, moves.reel, cels, edit @heats, edit @entries, @stages, edit @zones)
-  true
+// Runs all the races of one answer.
+pub fn Races.run(edit self, defender: MoveTable, move: MoveId) {
+  run_heats(@attack, defender.reel, move, edit @heats, edit @entries, @stages, edit @zones)
 }
 
 simd fn run_heats(
   attack: Attack,
   reel: Reel,
-  cels: [Cel],
+  move: MoveId,
   edit heats: [Heat],
   edit entries: [Entries],
   stages: Size,
@@ -189,6 +179,8 @@ simd fn run_heats(
     for k in 0..lanes { heat.answer_lands[k] = out_of_range }
     for k in 0..lanes { heat.attack_lands[k] = out_of_range }
   }
+
+  cels = reel.cels_of(move)
 
   // Once the answer has no strike to come, only the race from frame 0 is of any interest.
   striking_frames = Int(cels.last_where(cel => cel.phase == :contact)?.end else 0)
