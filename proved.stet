@@ -16,14 +16,26 @@ pub fn swapped_bout_is_mirrored(
   swapped_stage = Stage { ..stage, left_room: stage.right_room, right_room: stage.left_room }
   var bout = Bout(one, two, stage), swapped = Bout(two, one, swapped_stage)
   for (left, right) in inputs {
-    // The left player's stick is mirrored twice on its way to the right side.
-    prove mirror(mirror(left)) == left by bits
     if swapped.step(mirror(right), mirror(left)) != bout.step(left, right).mirrored() {
       return false
     }
   }
 
   true
+}
+
+// The same for one frame of the plain rules.
+pub fn swapped_frame_is_mirrored(
+  frame: Frame,
+  one: MoveTable,
+  two: MoveTable,
+  left: Intent,
+  right: Intent,
+) -> Bool {
+  claim result
+
+  fight.next_frame(frame.mirrored(), two, one, right, left)
+    == fight.next_frame(frame, one, two, left, right).mirrored()
 }
 
 // Plays on from any frame until the left fighter starts another move, and returns the strikes that

@@ -1,4 +1,5 @@
-// Matches all of a fighter's gestures at once, by the Shift-And method with bounded gaps.
+// Matches many gestures at once, a frame at a time, by the Shift-And method with bounded gaps. It
+// can follow any gesture, and a bout uses it for those that lookback.stet can't match.
 //
 // The gestures lie end to end in a long row of bits. A bit is set if the latest input fits its
 // gesture up to that point, so a frame shifts the row by one and masks it with the bits that accept

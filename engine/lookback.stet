@@ -244,6 +244,7 @@ inline fn has_steps(links: [Link], inputs: [Input], played: Int, next: Frames) -
   begins.trailing_zeros() < played
 }
 
+// allow(may-not-terminate): each call skips at least one of a gesture's `longest_gesture` frames
 simd fn has_older_steps(links: [Link], inputs: [Input], played: Int, next: Frames) -> Bool {
   hint.no_inline()
   skipped = next.trailing_zeros()

@@ -1,9 +1,9 @@
 // Turns one player's joystick into the moves that their fighter starts. It's the same on both
 // sides, as it always sees the stick of a fighter who faces right.
 //
-// Most frames only record the input. A press isn't looked at until the fighter can act on it, and
-// by then most have lapsed. The gestures that can't be matched that way are followed on every
-// frame.
+// Most frames only record the input. It isn't looked at until the fighter can act on it, and by
+// then most have lapsed. The few gestures that can't be matched by looking back are followed on
+// every frame.
 
 import hint
 import ../joystick { Input }
@@ -17,7 +17,8 @@ import ./timeline { Position, Timeline, stretch }
 
 pub type Player {
   pub readonly moves: MoveTable,
-  // The presses at this position and earlier have been used, have lapsed or are in `requests`.
+  // The gestures that ended at this position or earlier were used, have lapsed or are in
+  // `requests`.
   heard: Position = stretch,
   recognizer: Recognizer,
   requests: Requests,
@@ -33,7 +34,7 @@ pub inline fn Player.record(edit self, at: Size, input: Input) { @inputs[at] = i
 // Returns the input of the frame before this one.
 pub inline fn Player.input_before(self, at: Position) -> Input { @inputs[at + 1] }
 
-// Takes it as known that nothing was pressed between the last call of `take_move` and this frame.
+// Takes it as known that no gesture ended between the last call of `take_move` and this frame.
 pub inline fn Player.skip_to(edit self, at: Position) { @heard = min(@heard, at + 1) }
 
 // Matches the gestures that have to be followed on every frame, frozen or not. Returns whether any
@@ -88,7 +89,7 @@ fn Player.take_request(edit self, time: Timeline, groups: Groups) -> MoveId? {
   @requests.take_best(time.clock(), @moves.set.moves, groups)
 }
 
-// Asks for every move whose gesture was completed by a press that's still waiting.
+// Asks for every move whose gesture was completed by an input that's still waiting.
 fn Player.hear_inputs(edit self, time: Timeline) {
   table = @moves.lookback
   each_ending(table, @inputs, @heard, @moves.set.buffer, time, (at, last_chance) => {
@@ -104,8 +105,8 @@ fn Player.hear_inputs(edit self, time: Timeline) {
   @heard = time.at
 }
 
-// Calls `found` with the position of each press that hasn't been heard and hasn't lapsed, and the
-// last time on the clock at which it counts.
+// Calls `found` with the position of each input that may end a gesture, and that hasn't been heard
+// or lapsed, and with the last time on the clock at which it counts.
 inline fn each_ending(
   table: Lookback,
   inputs: [Input; stretch + window],

@@ -1,5 +1,8 @@
 // Plays a bout from its fighters' scripts. It gives the same frames as the rules in fight.stet, but
 // an ordinary frame only steps each fighter to a row, and moves them.
+//
+// `advance` is written for the machine code that it becomes, so time any change to it. For one, an
+// action is only copied in one piece if it's read straight from `rows[index]`.
 
 import hint
 import ../joystick { Input }
@@ -13,9 +16,10 @@ import ./script { Row, RowNumber, Script, Take }
 import ./timeline { Position, Timeline, stretch }
 
 pub type Ring {
-  // Frames at this position or a lower one need `attend`.
+  // A frame at this position or a lower one isn't ordinary. During a pause, that's every frame.
   alarm: Position,
-  usual_alarm: Position,
+  // The same for frames that need `attend`. It's usually only the last one of a stretch.
+  attend_at: Position,
   // After an impact, this counts down the frozen frames and the one that follows them.
   pause: u16 = 0,
   width: Room,
@@ -34,6 +38,7 @@ pub fn Scripts.new(left: MoveTable, right: MoveTable) -> Scripts {
 
 type Room = Int where 0 <= it <= 3 * 65535
 
+// Where one fighter is in its script.
 pub type Actor {
   room: Room,
   row: RowNumber = 0,
@@ -67,7 +72,7 @@ pub fn Ring.new(left: MoveTable, right: MoveTable, stage: Stage) -> Ring {
   alarm = if is_usual { 1 } else { stretch }
   Ring {
     alarm,
-    usual_alarm: alarm,
+    attend_at: alarm,
     width: Frame(stage).width(),
     left: Actor { room: stage.left_room, player: Player(left) },
     right: Actor { room: stage.right_room, player: Player(right) },
@@ -93,10 +98,11 @@ pub inline fn Ring.advance(
 
   var is_eventful = false
   if at > @alarm {
+    // Moving in each branch saves this one from testing that the position is in range.
     @time.move_to(at)
   } else {
     @time.move_to(at)
-    if at <= @usual_alarm {
+    if at <= @attend_at {
       hint.cold_path()
       if @attend(edit frame) { return true }
     }
@@ -111,7 +117,7 @@ pub inline fn Ring.advance(
       }
 
       (frame.is_frozen, frame.freeze_left, is_eventful) = (false, 0, true)
-      @alarm = @usual_alarm
+      @alarm = @attend_at
     }
   }
 
@@ -153,7 +159,11 @@ fn Ring.attend(edit self, edit frame: Frame) -> Bool {
   }
 
   if has_script(@left.player.moves) and has_script(@right.player.moves) { return false }
+  @play_plainly(edit frame)
+  true
+}
 
+fn Ring.play_plainly(edit self, edit frame: Frame) {
   var left = fight.Intent {}, right = fight.Intent {}
   if frame.freeze_left > 0 {
     @time.count_as_frozen()
@@ -163,7 +173,6 @@ fn Ring.attend(edit self, edit frame: Frame) -> Bool {
   }
 
   frame = fight.next_frame(frame, @left.player.moves, @right.player.moves, left, right)
-  true
 }
 
 // Returns whether either strike connected.
@@ -182,7 +191,7 @@ fn Actor.follow(edit self, time: Timeline) {
   if @player.follow(time) { @alertness = :not_idle }
 }
 
-// Goes on to the next row, and returns it.
+// Goes on to the next row, and returns its script's rows and its place among them.
 inline fn Actor.act(
   edit self,
   input: Input,

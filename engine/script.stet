@@ -1,6 +1,8 @@
 // Everything that a fighter can show, unrolled into a row for each frame, so that playing a move is
 // just going on to the next row.
 //
+// A stun's rows are in the script of the fighter who caused it, which knows how far it pushes.
+//
 // A move's rows say which strikes are spent. So it has several *takes*: one from its start, and one
 // from each strike's first contact frame, which a fighter switches to when that strike connects.
 
@@ -35,7 +37,7 @@ pub data Take {
   // The row of the move's frame 0, even if the take begins later.
   origin: i32,
   last: RowNumber,
-  // The groups that can cancel it, on the frame after any row before `cancel_end`.
+  // These groups can cancel it on the frame after it has shown a row before `cancel_end`.
   cancels_into: u8 = 0,
   cancel_end: RowNumber = 0,
   // Where the takes for the move's strikes begin.

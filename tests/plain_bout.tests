@@ -6,7 +6,7 @@ import ../bench/team
 import ../engine/fight { Intent }
 import ../engine/gestures { Patterns, Recognizer }
 import ../joystick { Input, mirror }
-import ../moves { MoveSet, Step }
+import ../moves { Move, MoveSet, Pose, Step }
 import ../sparring { Action, Bout, Frame, MoveTable, Stage }
 import ./random_bouts
 
@@ -115,6 +115,21 @@ test "small and busy bouts match the plain ones" (seed: u32) {
   (lefts, rights) = (random_bouts.history(edit rng, 2500), random_bouts.history(edit rng, 2500))
   stage = random_bouts.stage(edit rng)
   compare(edit rng, sets, stage, lefts, rights)
+}
+
+test "bouts match the plain ones on both sides of the largest script" (seed: u32) {
+  var rng = random.new(seed)
+  var sets = List.filled_by(2, _ => random_bouts.move_set(edit rng))
+
+  // No stick can start this move. It comes first, so that the others have the highest rows.
+  recovery = List.filled(255, Pose { frames: 255, hurt: [] })
+  filler = Move { name: "", gesture: [Step { directions: 0, buttons: joystick.a }], recovery }
+  edit large = sets[rng.below(2)]
+  large.moves.insert(0, filler)
+  large.moves[0].recovery[0].frames = u8(rng.between(1, 255))
+  (lefts, rights) = (random_bouts.history(edit rng, 1200), random_bouts.history(edit rng, 1200))
+  stage = random_bouts.stage(edit rng)
+  compare(edit rng, (sets[0], sets[1]), stage, lefts, rights)
 }
 
 // Gives a fighter up to 150 moves, with long gestures, and sometimes long freezes or a long buffer.
