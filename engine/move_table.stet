@@ -28,6 +28,8 @@ internal data Reel {
   boxes: List<Rect> = [],
   // The furthest that any move travels, adding forward and back.
   most_travel: Int = 0,
+  // The most hurt boxes or hit boxes that any pose has.
+  most_boxes: u8 = 0,
 }
 
 internal data Cel {
@@ -118,6 +120,7 @@ fn Reel.add_cel(edit self, phase: Phase, strike: Size, pose: Pose, hit: [Rect], 
     effect,
   })
 
+  @most_boxes = max(@most_boxes, u8(max(pose.hurt.size, hit.size)))
   @boxes.extend(pose.hurt)
   @boxes.extend(hit)
 }

@@ -17,6 +17,9 @@ const lanes = 16
 // A longer attack is raced by the plain rules.
 const max_frames = 256
 
+// So are poses with more pairs of boxes than this, since each pair might need a zone.
+const max_box_pairs = 1024
+
 // Lanes may be read from any frame of the attack, and so run on past its end.
 const padded_frames = max_frames + lanes
 
@@ -94,8 +97,9 @@ type Entries {
   at: [u32; lanes] = [0; lanes],
 }
 
-// Returns none if the attack is too long.
+// Returns none if the attack is too long, or the poses have too many boxes.
 pub fn Races.of(attacker: MoveTable, move: MoveId, defender: MoveTable, stages: Size) -> Races? {
+  if Int(attacker.reel.most_boxes) * defender.reel.most_boxes > max_box_pairs { return none }
   attack = try Attack.of(attacker.reel, move)
   heats = attack.groups.size * stages
   Races {
@@ -209,34 +213,8 @@ simd fn run_heats(
         most_closed[group] = most
         for index, zone in zones[..threats] {
           if masks.bitmask_x16(k => zone.far[now + k] > 0) == 0 { continue }
-
-          // These are shifted so that they apply to a gap that hasn't closed.
-          var near = [i32(0); lanes], far = [i32(0); lanes], strike = [i32(0); lanes]
-          for k in 0..lanes {
-            (near[k], far[k]) = (zone.near[now + k] + closed[k], zone.far[now + k] + closed[k])
-            strike[k] = attack.strike[now + k]
-          }
-
-          time = i32(frame)
-          if index < hits {
-            for edit heat in heats[group * stages..][..stages] {
-              for k in 0..lanes {
-                gap = after_giving_way(heat.gap[k], most[k])
-                lands = (near[k] <= gap) & (gap < far[k])
-                heat.answer_lands[k] =
-                  min(heat.answer_lands[k], if lands { time } else { out_of_range })
-              }
-            }
-          } else {
-            for edit heat in heats[group * stages..][..stages] {
-              for k in 0..lanes {
-                gap = after_giving_way(heat.gap[k], most[k])
-                lands = (near[k] <= gap) & (gap < far[k]) & (strike[k] >= heat.spent[k])
-                heat.attack_lands[k] =
-                  min(heat.attack_lands[k], if lands { time } else { out_of_range })
-              }
-            }
-          }
+          edit group_heats = heats[group * stages..][..stages]
+          note_landings(edit group_heats, attack, zone, index < hits, i32(frame), now, closed, most)
         }
       }
     }
@@ -246,6 +224,44 @@ simd fn run_heats(
 
   for index, heat in heats {
     entries[index].wins = masks.bitmask_x16(k => heat.answer_lands[k] < heat.attack_lands[k])
+  }
+}
+
+// Notes the races in which the gap is in this zone, on frame `time` of the answer. The first lane
+// is then on frame `now` of the attack.
+inline fn note_landings(
+  edit heats: [Heat],
+  attack: Attack,
+  zone: Zone,
+  is_by_answer: Bool,
+  time: i32,
+  now: FrameNumber,
+  closed: [Closed; lanes],
+  most_closed: [Closed; lanes],
+) {
+  // These are shifted so that they apply to a gap that hasn't closed.
+  var near = [i32(0); lanes], far = [i32(0); lanes], strike = [i32(0); lanes]
+  for k in 0..lanes {
+    (near[k], far[k]) = (zone.near[now + k] + closed[k], zone.far[now + k] + closed[k])
+    strike[k] = attack.strike[now + k]
+  }
+
+  if is_by_answer {
+    for edit heat in heats {
+      for k in 0..lanes {
+        gap = after_giving_way(heat.gap[k], most_closed[k])
+        lands = (near[k] <= gap) & (gap < far[k])
+        heat.answer_lands[k] = min(heat.answer_lands[k], if lands { time } else { out_of_range })
+      }
+    }
+  } else {
+    for edit heat in heats {
+      for k in 0..lanes {
+        gap = after_giving_way(heat.gap[k], most_closed[k])
+        lands = (near[k] <= gap) & (gap < far[k]) & (strike[k] >= heat.spent[k])
+        heat.attack_lands[k] = min(heat.attack_lands[k], if lands { time } else { out_of_range })
+      }
+    }
   }
 }
 

@@ -121,12 +121,15 @@ test "bouts match the plain ones on both sides of the largest script" (seed: u32
   var rng = random.new(seed)
   var sets = List.filled_by(2, _ => random_bouts.move_set(edit rng))
 
-  // No stick can start this move. It comes first, so that the others have the highest rows.
-  recovery = List.filled(255, Pose { frames: 255, hurt: [] })
-  filler = Move { name: "", gesture: [Step { directions: 0, buttons: joystick.a }], recovery }
+  // No stick can start these moves. They come first, so that the others have the highest rows, and
+  // about half the time they leave too few.
   edit large = sets[rng.below(2)]
-  large.moves.insert(0, filler)
-  large.moves[0].recovery[0].frames = u8(rng.between(1, 255))
+  for (poses, frames) in [(255, 255), (2, rng.between(1, 255))] {
+    recovery = List.filled(poses, Pose { frames: u8(frames), hurt: [] })
+    gesture = [Step { directions: 0, buttons: joystick.a }]
+    large.moves.insert(0, Move { name: "", gesture, recovery })
+  }
+
   (lefts, rights) = (random_bouts.history(edit rng, 1200), random_bouts.history(edit rng, 1200))
   stage = random_bouts.stage(edit rng)
   compare(edit rng, (sets[0], sets[1]), stage, lefts, rights)

@@ -6,6 +6,7 @@ import ../bench/team
 import ../engine/fight { Intent }
 import ../joystick { Direction }
 import ../lab { Answer, Clash, Ending, Trial }
+import ../moves { Rect }
 import ../sparring { Frame, MoveId, MoveTable, Stage }
 import ./random_bouts
 
@@ -165,6 +166,31 @@ test "a trial near a wall matches the plain one" (seed: u32) {
   }
 
   expect lab.trial(attacker, 0, defender, stage) == trial(attacker, 0, defender, stage)
+}
+
+test "a survey of poses with many boxes matches the plain one" (seed: u32) {
+  var rng = random.new(seed)
+  var sets = List.filled_by(2, _ => random_bouts.move_set(edit rng))
+  for edit set in sets {
+    set.moves.truncate(2)
+    for edit move in set.moves {
+      move.recovery[0].hurt = slivers(edit rng)
+      for edit strike in move.strikes { strike.contact[0].hit = slivers(edit rng) }
+    }
+  }
+
+  compare_surveys(MoveTable(sets[0]), MoveTable(sets[1]), [
+    u16(rng.below(300)),
+    u16(rng.below(300)),
+  ])
+}
+
+// Thin boxes that are far apart, and so leave many holes between the distances that they reach.
+fn slivers(edit rng: random.Rng) -> List<Rect> {
+  List.filled_by(rng.between(1, 40), _ => {
+    back = i16(rng.below(300))
+    Rect { back, front: back + 1, bottom: 0, top: 9 }
+  })
 }
 
 // Two moves with boxes as large as the format allows, fast travel, and often about 256 frames.
