@@ -11,7 +11,6 @@
 //
 // The gesture matches if any bit is left after its first step.
 
-import hint
 import masks
 import ../joystick { Input }
 import ../moves { Buttons, Directions, Move, Step }
@@ -232,7 +231,7 @@ inline fn has_steps(links: [Link], inputs: [Input], played: Int, next: Frames) -
   for index, link in links {
     // The oldest frames are followed in a row of their own.
     if begins & link.too_far != 0 {
-      hint.cold_path()
+      // allow(may-not-terminate): each call skips at least one frame of a gesture of limited length
       if has_older_steps(links[index..], inputs, played, begins & link.too_far) { return true }
       begins &= ~link.too_far
     }
@@ -244,9 +243,7 @@ inline fn has_steps(links: [Link], inputs: [Input], played: Int, next: Frames) -
   begins.trailing_zeros() < played
 }
 
-// allow(may-not-terminate): each call skips at least one of a gesture's `longest_gesture` frames
 simd fn has_older_steps(links: [Link], inputs: [Input], played: Int, next: Frames) -> Bool {
-  hint.no_inline()
   skipped = next.trailing_zeros()
   has_steps(links, inputs[skipped..], played - skipped, next >> skipped)
 }

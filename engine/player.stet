@@ -5,7 +5,6 @@
 // then most have lapsed. The few gestures that can't be matched by looking back are followed on
 // every frame.
 
-import hint
 import ../joystick { Input }
 import ./fight { Intent }
 import ./frame { Action }
@@ -84,7 +83,6 @@ pub inline fn Player.take_move(edit self, time: Timeline, groups: Groups) -> Mov
 }
 
 fn Player.take_request(edit self, time: Timeline, groups: Groups) -> MoveId? {
-  hint.no_inline()
   @hear_inputs(time)
   @requests.take_best(time.clock(), @moves.set.moves, groups)
 }

@@ -5,7 +5,6 @@
 // was at the opening, less how far both have traveled, plus what they've given way. And two poses
 // touch if that gap is in a *zone*, which is worked out once for all the openings and stages.
 
-import hint
 import masks
 import ../lab { Answer, Clash }
 import ../moves { Rect }
@@ -335,17 +334,12 @@ inline fn store_zone(
   far: [Reach; lanes],
 ) {
   if index == used {
-    if index == zones.size { add_zone(edit zones) }
+    if index == zones.size { zones.push(Zone {}) }
     for other in 0..groups { zones[index].set(other, [out_of_range; lanes], [0; lanes]) }
     used += 1
   }
 
   zones[index].set(group, near, far)
-}
-
-fn add_zone(edit zones: List<Zone>) {
-  hint.no_inline()
-  zones.push(Zone {})
 }
 
 inline fn Zone.set(edit self, group: Size, near: [Reach; lanes], far: [Reach; lanes]) {

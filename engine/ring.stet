@@ -4,7 +4,6 @@
 // `advance` is written for the machine code that it becomes, so time any change to it. For one, an
 // action is only copied in one piece if it's read straight from `rows[index]`.
 
-import hint
 import ../joystick { Input }
 import ./contact
 import ./fight
@@ -103,7 +102,6 @@ pub inline fn Ring.advance(
   } else {
     @time.move_to(at)
     if at <= @attend_at {
-      hint.cold_path()
       if @attend(edit frame) { return true }
     }
 
@@ -139,17 +137,13 @@ pub inline fn Ring.advance(
 
   (@left.room, @right.room) = (left_room, right_room)
   (frame.left.room, frame.right.room, frame.distance) = (left_room, right_room, distance)
-  if distance < reach {
-    hint.cold_path()
-    return @exchange_strikes(edit frame) | is_eventful
-  }
+  if distance < reach { return @exchange_strikes(edit frame) | is_eventful }
 
   is_eventful
 }
 
 // Does what most frames don't need. Returns true if it has played the frame too.
 fn Ring.attend(edit self, edit frame: Frame) -> Bool {
-  hint.no_inline()
   @left.follow(@time)
   @right.follow(@time)
   if @time.at == 1 {
@@ -177,7 +171,6 @@ fn Ring.play_plainly(edit self, edit frame: Frame) {
 
 // Returns whether either strike connected.
 fn Ring.exchange_strikes(edit self, edit frame: Frame) -> Bool {
-  hint.no_inline()
   (frame.left.landed, frame.right.landed) = (none, none)
   contact.exchange_strikes(edit frame, @left.player.moves, @right.player.moves)
   if frame.left.landed is none and frame.right.landed is none { return false }
@@ -213,7 +206,6 @@ inline fn Actor.act(
       and not @player.moves.lookback.may_newly_end(input, @player.input_before(time.at)) {
     (own.rows, input & 15)
   } else {
-    hint.cold_path()
     @decide(input, time)
     (own.rows, @row)
   }
@@ -221,7 +213,6 @@ inline fn Actor.act(
 
 // Chooses the next row of a fighter who can act, or who can cancel its move.
 simd fn Actor.decide(edit self, input: Input, time: Timeline) {
-  hint.no_inline()
   is_free = @row >= @current.last
   if @alertness != :not_idle { @player.skip_to(time.at) }
   if @player.take_move(time, if is_free { any_move } else { @current.cancels_into }) is some(move) {
