@@ -65,26 +65,33 @@ punch         70  misses    misses  yes   -            -
 `stet run demo/main.stet` plays and charts two fuller fighters, with motion and charge gestures, and a cancel entered during a freeze. NOTES.md has the finer rules.
 
 ## Speed
-`stet build bench/main.stet -o tmp/bench && tmp/bench` times one core, with random and very busy joysticks. On a shared Xeon:
+`stet build bench/balance_pass.stet -o tmp/pass && tmp/pass` times a team's balance pass over four fighters of 60 moves. On four cores of a shared Xeon it takes about half a second, or up to twice that when the machine is busy, and 16 MB:
 
-| Moves for each fighter | Frames a second | Every pair at 10 distances |
-|-|-|-|
-| 5 | 9 million | 3 ms |
-| 50 | 7 million | 0.25 s |
-| 255 | 3 million | 7 s |
+| Part | Time |
+|-|-|
+| Surveys of 16 pairings at 10 distances | 35 ms |
+| Their charts | 6 ms |
+| 18 million frames by `play` | 210 ms, or 85 million frames a second |
+| 18 million frames by `step` | 175 ms, or 100 million frames a second |
 
-A frame's time, and a table's memory, grow with the total of its gestures' holds and time limits. With all of those at the format's limits, a table takes about 230 MB, and a frame takes milliseconds.
+A bout uses one core. A large survey or chart uses them all, and with `STET_CORES=1` the pass's surveys take about 110 ms and its peak is 11 MB. bench/main.stet has random and very busy joysticks, which run at 20 to 30 million frames a second with 255 moves a side.
+
+Some tables get the same answers by slower ways:
+- A gesture is followed on every frame if it has over 12 steps, if it can take over 192 frames, if a hold and the next step's time limit add up to over 63, or if it ends with neither a button nor a turn of the stick. One such gesture makes a bout about two and a half times slower. A frame's time, and a table's memory, then grow with the total of their holds and time limits. With all of those at the format's limits, a table takes about 230 MB, and a frame takes milliseconds.
+- A bout follows the plain rules if a fighter's moves and stuns unroll to over 65,536 rows. The benchmark's fighters have about a tenth of that.
+- The lab plays its races one by one near a wall, for an attack of over 256 frames, and for poses of more than about 32 boxes.
 
 ## What's proved
-These cover the calls that return.
-- Swapping the players and mirroring their inputs mirrors every frame of a bout, for any tables, stage and histories (proved.stet).
-- Until a fighter starts another move, none of its strikes connects twice (proved.stet).
-- Once the fighters have moved, each strike that hasn't connected yet lands exactly when it touches the other fighter's boxes, whatever the other's strike does on that frame. It then stuns, and does its damage unless it's blocked. Which boxes a fighter is showing, and which guard blocks what, are only tested.
-- Of the moves that are waiting and can start, the one that's chosen has the highest priority, and one is chosen if there is any. A frozen frame drops none that's waiting. Recognizing the gestures, in a freeze or not, and when a move can start, are only tested.
+These cover the calls that return. The *plain rules* are those of engine/fight.stet, which take one frame to the next. Bouts and the lab usually get their results by faster ways, and that those agree with the plain rules is only tested.
+- By the plain rules, swapping the fighters and what they want to do mirrors the next frame, for any tables and frame (proved.stet).
+- By the plain rules, until a fighter starts another move, none of its strikes connects twice (proved.stet).
+- When the strikes of a frame are settled, each that hasn't connected yet lands exactly when it touches the other fighter's boxes, whatever the other's strike does. It then stuns, and does its damage unless it's blocked. Which boxes and damage a pose has, which guard blocks what, and that a bout only skips this when the fighters are out of reach, are only tested.
 - No bytes can make `unpack` panic, and `Bout.step` never allocates.
 
 ## What's only tested
-- The gesture matcher is compared with a plain search of the history, and whole bouts are compared with a slow model, frame by frame, on random tables.
-- The lab's counters are compared with those found by playing real bouts with joysticks. Its advantages and its chart have examples worked by hand.
+- Swapping the players and mirroring their inputs mirrors every frame of a bout.
+- Priority decides among the gestures that are waiting, and a freeze drops none. The choice among those that were stored in engine/requests.stet is proved, but most are chosen without being stored.
+- Both gesture matchers are compared with a plain search of the history. Whole bouts are compared with the plain rules and with a slow model, frame by frame, on random tables.
+- Surveys and charts are compared with plain versions, and the lab's counters with those found by playing real bouts with joysticks. Its advantages and its chart have examples worked by hand.
 - Unpacking undoes packing, and a damaged table is refused with the place of the fault.
 - Indexes and sums outside packed.stet and joystick.stet are checked at run time where the compiler can't prove them. test/largest.stet takes the format's limits to their largest values.

@@ -1,4 +1,4 @@
-// Times bouts and surveys on one core, with the demo's fighters and with larger move sets.
+// Times bouts with very busy joysticks, and surveys, with the demo's fighters and larger move sets.
 
 import random
 import ../demo/roster
