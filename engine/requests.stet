@@ -65,6 +65,7 @@ pub fn Requests.take_best(edit self, clock: Size, moves: [Move], groups: Groups)
       best_priority == -1
     }
 
+    // The best so far outranks every other move that has been looked at.
     invariant every other in 0..index {
       if @has(other, clock) and is_in(moves[other], groups) {
         best is some(move) and ranks_first(moves, move, other)
