@@ -144,6 +144,25 @@ test "a gesture can begin before a freeze and end in it" {
   expect starts(move_list, near, 0, inputs) == if at == 4 { "jab@0 high@7" } else { "jab@0 low@7" }
 }
 
+test "a second strike reaches a stunned fighter whose boxes are far forward" {
+  front = each(i16(0), 101, 32767)
+  var set = move_set([move("one-two", a, [strike(0, 1), strike(1, 1)], 1)])
+  set.standing[0].front = front
+  var bout = Bout(MoveTable(set), MoveTable(set), Stage { distance: u16(front) + 39 })
+  _ = bout.play(presses([(0, a)]), presses([]))
+  expect bout.frame.right.damage == 20
+}
+
+test "a stun pushes by the whole of its push on each frame" {
+  push = each(u8(1), 127, 128, 255)
+  var shove = jab()
+  shove.strikes[0].effect.push = push
+  moves = MoveTable(move_set([shove]))
+  var bout = Bout(moves, moves, Stage { ..near, right_room: 5000 })
+  _ = bout.play(presses([(0, a)]), presses([]))
+  expect bout.frame.right.room == 5000 - 9 * Int(push)
+}
+
 test "boxes are given where they are on the stage" {
   moves = MoveTable(move_set([jab()]))
   var bout = Bout(moves, moves, Stage { distance: 20, left_room: 100 })

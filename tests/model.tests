@@ -4,7 +4,7 @@
 import random
 import ../joystick { Input }
 import ../moves { MoveSet, Rect, Strike }
-import ../sparring { Bout, Fighter, MoveTable, Side }
+import ../sparring { Bout, Fighter, MoveTable, Side, Stage }
 import ./plain_gestures
 import ./random_bouts
 
@@ -184,25 +184,12 @@ fn summary(fighter: Fighter, x: Int) -> Text {
   "x {x} damage {fighter.damage} {doing}"
 }
 
-test "a bout agrees with the model on every frame" (seed: u32) {
-  var rng = random.new(seed)
-  (stage, frames) = (random_bouts.stage(edit rng), 300)
+fn compare(edit rng: random.Rng, sets: (MoveSet, MoveSet), stage: Stage, frames: Size) {
   left_x = Int(stage.left_room)
   right_x = left_x + stage.distance
-  var one = Doll {
-    set: random_bouts.move_set(edit rng),
-    history: random_bouts.history(edit rng, frames),
-    facing: 1,
-    x: left_x,
-  }
-
-  var two = Doll {
-    set: random_bouts.move_set(edit rng),
-    history: random_bouts.history(edit rng, frames),
-    facing: -1,
-    x: right_x,
-  }
-
+  (lefts, rights) = (random_bouts.history(edit rng, frames), random_bouts.history(edit rng, frames))
+  var one = Doll { set: sets.0, history: lefts, facing: 1, x: left_x }
+  var two = Doll { set: sets.1, history: rights, facing: -1, x: right_x }
   var bout = Bout(MoveTable(one.set), MoveTable(two.set), stage), freeze = 0
 
   for at, frame in bout.play(one.history, two.history) {
@@ -218,4 +205,17 @@ test "a bout agrees with the model on every frame" (seed: u32) {
     expect summary(frame.left, frame.x(:left)) == one.summary()
     expect summary(frame.right, frame.x(:right)) == two.summary()
   }
+}
+
+test "a bout agrees with the model on every frame" (seed: u32) {
+  var rng = random.new(seed)
+  stage = random_bouts.stage(edit rng)
+  sets = (random_bouts.move_set(edit rng), random_bouts.move_set(edit rng))
+  compare(edit rng, sets, stage, 300)
+}
+
+test "a bout agrees with the model when its numbers are large" (seed: u32) {
+  var rng = random.new(seed)
+  (one, two, stage) = random_bouts.wide_match(edit rng)
+  compare(edit rng, (one, two), stage, 400)
 }

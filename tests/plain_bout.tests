@@ -117,6 +117,13 @@ test "small and busy bouts match the plain ones" (seed: u32) {
   compare(edit rng, sets, stage, lefts, rights)
 }
 
+test "bouts with numbers of every size match the plain ones" (seed: u32) {
+  var rng = random.new(seed)
+  (one, two, stage) = random_bouts.wide_match(edit rng)
+  (lefts, rights) = (random_bouts.history(edit rng, 2500), random_bouts.history(edit rng, 2500))
+  compare(edit rng, (one, two), stage, lefts, rights)
+}
+
 test "bouts match the plain ones on both sides of the largest script" (seed: u32) {
   var rng = random.new(seed)
   var sets = List.filled_by(2, _ => random_bouts.move_set(edit rng))
