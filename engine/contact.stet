@@ -1,6 +1,6 @@
 // Finds the strikes that connect on a frame, and applies what they do.
 
-import ../moves { Effect, Height, Rect }
+import ../moves { Effect, Height, Rect, Strike }
 import ./frame { Action, Fighter, Frame, Impact, ImpactKind, Progress, Stance, Stun }
 import ./move_table { MoveTable }
 
@@ -13,8 +13,12 @@ pub fn exchange_strikes(edit frame: Frame, left_table: MoveTable, right_table: M
   proved require frame.left.landed is none and frame.right.landed is none
 
   // Each strike counts whatever the other one does, and nothing else does any damage.
-  claim has_counted(old frame, frame, left_table, right_table)
-  claim has_counted((old frame).mirrored(), frame.mirrored(), right_table, left_table)
+  spec is_possible =
+    left_table.allows((old frame).left.action) and right_table.allows((old frame).right.action)
+  claim if is_possible { has_counted(old frame, frame, left_table, right_table) }
+  claim if is_possible {
+    has_counted((old frame).mirrored(), frame.mirrored(), right_table, left_table)
+  }
 
   by_left =
     find_blow(left_table, frame.left.action, right_table, frame.right.action, frame.distance)
@@ -27,32 +31,65 @@ pub fn exchange_strikes(edit frame: Frame, left_table: MoveTable, right_table: M
   frame.freeze_left = max(by_left?.effect.freeze else 0, by_right?.effect.freeze else 0)
 }
 
-// Whether the left fighter's strike landed just if it should have, and had its effect.
+// Whether the left fighter's strike landed just if it should have, and did what the designer said.
+// It reads the boxes and the effect from the move sets, and not from the reels' copies.
 spec fn has_counted(
   before: Frame,
   after: Frame,
   moves: MoveTable,
   target_moves: MoveTable,
 ) -> Bool {
+  require moves.allows(before.left.action) and target_moves.allows(before.right.action)
+
   damage = after.right.damage - before.right.damage
   had_no_effect = after.left.landed is none and damage == 0
   :performing(progress) = before.left.action else return had_no_effect
   if progress.phase != :contact or progress.strike < progress.spent { return had_no_effect }
 
-  hits = hit_boxes(moves, before.left.action)
-  hurts = hurt_boxes(target_moves, before.right.action)
-  is_touching = any hit in hits {
-    any hurt in hurts { overlap(hit, hurt, before.distance) }
+  Strike { contact, effect, .. } = moves.set.moves[progress.move].strikes[progress.strike]
+  is_touching = any hit in contact[moves.reel.cels[progress.cel].pose].hit {
+    any hurt in designed_hurt_boxes(target_moves, before.right.action) {
+      overlap(hit, hurt, before.distance)
+    }
   }
 
   if not is_touching { return had_no_effect }
 
-  effect = moves.reel.cels[progress.cel].effect
+  is_blocked = is_guarding_against(before.right.action, effect.height)
   after.left.landed is some(impact)
-    and impact.strike == progress.strike
-    and after.right.action is :stunned(_)
+    and (impact.move, impact.strike) == (progress.move, progress.strike)
+    and (impact.kind == :blocked) == is_blocked
+    and after.right.action is :stunned(stun)
+    and stun.frames_left == (if is_blocked { effect.block_stun } else { effect.hit_stun })
+    and (stun.is_blocking, stun.push) == (is_blocked, effect.push)
     and after.freeze_left >= effect.freeze
-    and damage == if impact.kind == :blocked { 0 } else { effect.damage }
+    and damage == if is_blocked { 0 } else { effect.damage }
+}
+
+spec fn designed_hurt_boxes(moves: MoveTable, action: Action) -> [Rect] {
+  require moves.allows(action)
+
+  match action {
+    :ready(:crouching) | :guarding(:crouching) | :stunned(Stun { stance: :crouching, .. }) =>
+      moves.set.crouching
+    :ready(_) | :guarding(_) | :stunned(_) => moves.set.standing
+    :performing(progress) => {
+      (move, pose) = (moves.set.moves[progress.move], moves.reel.cels[progress.cel].pose)
+      match progress.phase {
+        :windup => move.strikes[progress.strike].windup[pose].hurt
+        :contact => move.strikes[progress.strike].contact[pose].pose.hurt
+        :recovery => move.recovery[pose].hurt
+      }
+    }
+  }
+}
+
+spec fn is_guarding_against(action: Action, height: Height) -> Bool {
+  match action {
+    :guarding(stance) | :stunned(Stun { is_blocking: true, stance, .. }) => height != :unblockable
+      and height != if stance == :standing { :low } else { :overhead }
+    else => false
+  }
 }
 
 // Whether two boxes share some area, with the second one's owner facing the first one's.

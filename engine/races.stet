@@ -9,7 +9,8 @@ import masks
 import ../lab { Answer, Clash }
 import ../moves { Rect }
 import ./frame { Frame }
-import ./move_table { MoveId, MoveTable, Reel }
+import ./move_table { MoveId, MoveTable }
+import ./reel { Reel }
 
 const lanes = 16
 

@@ -10,7 +10,8 @@ import ../joystick
 import ../moves { MoveSet, Rect, Strike }
 import ./contact
 import ./frame { Action, Progress, Stance, Stun }
-import ./move_table { Cel, MoveId, Reel }
+import ./move_table { MoveId }
+import ./reel { Cel, Reel }
 
 // A fighter with more rows than this has no script, and plays by the plain rules.
 const max_rows = 65_536
