@@ -20,9 +20,10 @@ pub type MoveTable {
   internal lookback: Frozen<Lookback>,
   internal patterns: Frozen<Patterns>,
   internal readonly reel: Frozen<Reel>,
-  internal script: Frozen<Script>,
+  internal readonly script: Frozen<Script>,
 }
   claim @reel.lays_out(@set.moves)
+  claim @script.rows.is_empty() or @script.unrolls(@set, @reel)
 
 pub fn MoveTable.new(take set: MoveSet) -> MoveTable {
   claim identical(result.set.value, set)

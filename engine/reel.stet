@@ -103,8 +103,18 @@ internal spec fn Reel.has(self, progress: Progress) -> Bool {
     and progress.spent <= cel.strike + Int(cel.phase == :contact)
 }
 
-internal fn Reel.cels_of(self, move: MoveId) -> [Cel] {
-  @cels[@first_cels[move]..(@first_cels.get(Int(move) + 1) else u32(@cels.size))]
+internal fn Reel.cels_of(self, move: MoveId) -> [Cel] { @cels[@first_cels[move]..@end_of(move)] }
+
+// Returns the position after a move's last cel.
+internal fn Reel.end_of(self, move: MoveId) -> Size {
+  claim if move < @first_cels.size {
+    @first_cels[move] < result <= @cels.size and every index, cel in @cels {
+      (cel.move == move) == (@first_cels[move] <= index < result)
+        and (cel.move == move and cel.ends_move) == (index == result - 1)
+    }
+  }
+
+  if move < @first_cels.size - 1 { @first_cels[Int(move) + 1] } else { @cels.size }
 }
 
 internal inline fn Reel.hurt_boxes(self, cel: Cel) -> [Rect] {

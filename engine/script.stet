@@ -6,8 +6,10 @@
 // A move's rows say which strikes are spent. So it has several *takes*: one from its start, and one
 // from each strike's first contact frame, which a fighter switches to when that strike connects.
 
-import ../joystick
-import ../moves { MoveSet, Rect, Strike }
+part proofs/script
+
+import ../joystick { Input }
+import ../moves { Effect, Move, MoveSet, Rect, Strike }
 import ./contact
 import ./frame { Action, Progress, Stance, Stun }
 import ./move_table { MoveId }
@@ -61,6 +63,9 @@ pub type Script {
 
 // Returns a script with no rows if there would be too many.
 pub fn Script.new(set: MoveSet, reel: Reel) -> Script {
+  proved require reel.lays_out(set.moves)
+  claim result.rows.is_empty() or result.unrolls(set, reel)
+
   var script = Script {}, rows = 16
   for move in 0..set.moves.size { rows += count_rows(reel.cels_of(u8(move))) }
   stuns = stuns_of(set)
@@ -69,23 +74,39 @@ pub fn Script.new(set: MoveSet, reel: Reel) -> Script {
 
   script.rows.reserve_exact(rows)
   for stick in 0..16 {
-    script.rows.push(free_row(set, joystick.direction(u8(stick))))
+    invariant script.rows.size == stick
+    invariant every done in 0..stick { script.rows[done] == free_row(set, u8(done)) }
+
+    script.rows.push(free_row(set, u8(stick)))
   }
 
-  for push, of_push in stuns { script.add_stuns(u8(push), of_push.frames) }
-  for index, move in set.moves {
-    first_strike = u16(script.strikes.size)
-    for spent in 0..=move.strikes.size {
-      added = Take {
-        ..script.add_take(reel, u8(index), u8(spent), move.cancels_into),
-        first_strike,
-      }
+  for push, of_push in stuns {
+    invariant has_free_rows(script.rows, set) and has_stun_rows(script.rows, script.stuns)
+    invariant script.stuns.size == push
+    invariant every done in 0..push { script.stuns[done].frames == stuns[done].frames }
 
-      if spent == 0 { script.starts.push(added) } else { script.strikes.push(added) }
-    }
+    script.add_stuns(u8(push), of_push.frames)
+  }
+
+  prove covers_strikes(script.stuns, set)
+  for move in 0..set.moves.size {
+    invariant has_free_rows(script.rows, set) and has_stun_rows(script.rows, script.stuns)
+    invariant script.starts.size == move and script.has_takes(set, reel)
+
+    script.add_move(set, reel, u8(move))
   }
 
   script
+}
+
+// Whether the script has the row for all that this fighter can do, and for each stun that it can
+// cause.
+pub spec fn Script.unrolls(self, set: MoveSet, reel: Reel) -> Bool {
+  has_free_rows(@rows, set)
+    and has_stun_rows(@rows, @stuns)
+    and covers_strikes(@stuns, set)
+    and @starts.size == set.moves.size
+    and @has_takes(set, reel)
 }
 
 pub fn Script.start(self, move: MoveId) -> Take { @starts[move] }
@@ -104,9 +125,21 @@ pub fn Script.stun(self, stun: Stun) -> (RowNumber, u16) {
 }
 
 fn stuns_of(set: MoveSet) -> List<Stuns> {
+  claim covers_strikes(result, set)
+
   var stuns = List<Stuns>()
-  for move in set.moves {
-    for Strike { effect, .. } in move.strikes {
+  for index, move in set.moves {
+    invariant every done in 0..index {
+      every strike in set.moves[done].strikes { covers(stuns, strike.effect) }
+    }
+
+    for number, Strike { effect, .. } in move.strikes {
+      invariant every done in 0..index {
+        every strike in set.moves[done].strikes { covers(stuns, strike.effect) }
+      }
+
+      invariant every done in 0..number { covers(stuns, move.strikes[done].effect) }
+
       stuns.grow_to(Int(effect.push) + 1, Stuns {})
       edit frames = stuns[effect.push].frames
       frames = max(frames, u16(max(effect.hit_stun, effect.block_stun)) + 1)
@@ -117,22 +150,38 @@ fn stuns_of(set: MoveSet) -> List<Stuns> {
 }
 
 fn Script.add_stuns(edit self, push: u8, frames: u16) {
-  @stuns.push(Stuns { first: u16(@rows.size), frames })
-  for is_blocking in [false, true] {
-    for stance in Stance.all {
-      for left in 0..frames {
-        // The stunned fighter's boxes aren't known here, so any strike may reach it.
-        @rows.push(Row {
-          action: :stunned(Stun { is_blocking, stance, frames_left: u8(left), push }),
-          travel: -i16(push),
-          reach: i32(i16.max_value()) - striking,
-        })
-      }
+  proved require @stuns.size == push and has_stun_rows(@rows, @stuns)
+  claim has_stun_rows(@rows, @stuns) and (old @rows).is_prefix_of(@rows)
+  claim @stuns.size == push + 1 and @stuns[..push] == old @stuns and @stuns[push].frames == frames
+
+  first = u16(@rows.size)
+  @stuns.push(Stuns { first, frames })
+  add_run(edit @rows, false, :standing, push, frames)
+  add_run(edit @rows, false, :crouching, push, frames)
+  add_run(edit @rows, true, :standing, push, frames)
+  add_run(edit @rows, true, :crouching, push, frames)
+}
+
+fn add_run(edit rows: List<Row>, is_blocking: Bool, stance: Stance, push: u8, frames: u16) {
+  claim rows.size == old rows.size + frames and (old rows).is_prefix_of(rows)
+  claim every frames_left: u8 {
+    if frames_left < frames {
+      rows[old rows.size + frames_left] == stun_row(Stun { is_blocking, stance, frames_left, push })
     }
+  }
+
+  for left in 0..frames {
+    rows.push(stun_row(Stun { is_blocking, stance, frames_left: u8(left), push }))
   }
 }
 
-fn free_row(set: MoveSet, direction: joystick.Direction) -> Row {
+// The stunned fighter's boxes aren't known here, so any strike may reach it.
+pub fn stun_row(stun: Stun) -> Row {
+  Row { action: :stunned(stun), travel: -i16(stun.push), reach: i32(i16.max_value()) - striking }
+}
+
+pub fn free_row(set: MoveSet, stick: Input) -> Row {
+  direction = joystick.direction(stick)
   stance: Stance = if direction.is_down { :crouching } else { :standing }
   Row {
     action: if direction.is_back { :guarding(stance) } else { :ready(stance) },
@@ -142,63 +191,125 @@ fn free_row(set: MoveSet, direction: joystick.Direction) -> Row {
   }
 }
 
+pub fn move_row(reel: Reel, progress: Progress) -> Row {
+  cel = reel.cels[progress.cel]
+  Row {
+    action: :performing(progress),
+    travel: cel.travel,
+    lets_retreat: if cel.phase == :recovery { 0xff } else { 0 },
+    reach: if contact.is_live(progress) {
+      front(reel.hit_boxes(cel)) + striking
+    } else {
+      front(reel.hurt_boxes(cel)) - striking
+    },
+  }
+}
+
 // Returns how many of a move's takes have this pose. They're the first ones.
 fn takes_with(cel: Cel) -> Int { Int(cel.strike) + 1 + Int(cel.phase == :contact) }
 
-fn count_rows(cels: [Cel]) -> Int {
-  var rows = 0, start = 0
-  for cel in cels {
-    rows += takes_with(cel) * (cel.end - start)
-    start = cel.end
-  }
+fn count_rows(cels: [Cel]) -> Int { cels.sum(cel => takes_with(cel) * (cel.end - cel.start)) }
 
-  rows
+fn Script.add_move(edit self, set: MoveSet, reel: Reel, move: MoveId) {
+  proved require reel.lays_out(set.moves) and move < set.moves.size
+  proved require @starts.size == move and @has_takes(set, reel)
+  claim @starts.size == move + 1 and @has_takes(set, reel)
+  claim (old @rows).is_prefix_of(@rows)
+
+  (first_strike, cancels_into) = (u16(@strikes.size), set.moves[move].cancels_into)
+  @starts.push(add_take(edit @rows, reel, move, 0, cancels_into, first_strike))
+  for strike in 0..set.moves[move].strikes.size {
+    invariant (old @rows).is_prefix_of(@rows) and (old @strikes).is_prefix_of(@strikes)
+    invariant @strikes.size == first_strike + strike
+    invariant every spent in 0..=strike { @has_take(set, reel, move, spent) }
+
+    @strikes.push(add_take(edit @rows, reel, move, u8(strike + 1), cancels_into, first_strike))
+  }
 }
 
-fn Script.add_take(edit self, reel: Reel, move: MoveId, spent: u8, cancels_into: u8) -> Take {
-  var start: u32 = 0, cancel_end = 0
-  for index, cel in reel.cels_of(move) {
-    if spent < takes_with(cel) {
-      progress = Progress {
-        move,
-        frame: 0,
-        phase: cel.phase,
-        strike: cel.strike,
-        spent,
-        cel: reel.first_cels[move] + u32(index),
-      }
+fn add_take(
+  edit rows: List<Row>,
+  reel: Reel,
+  move: MoveId,
+  spent: u8,
+  cancels_into: u8,
+  first_strike: u16,
+) -> Take {
+  proved require move < reel.first_cels.size
+  proved require spent <= reel.cels[reel.end_of(move) - 1].strike
+  claim (old rows).is_prefix_of(rows) and result.plays(rows, reel, move, spent)
+  claim result.cancels_into == cancels_into and result.first_strike == first_strike
 
-      is_live = contact.is_live(progress)
-      row = Row {
-        action: :performing(progress),
-        travel: cel.travel,
-        lets_retreat: if cel.phase == :recovery { 0xff } else { 0 },
-        reach: if is_live {
-          front(reel.hit_boxes(cel)) + striking
-        } else {
-          front(reel.hurt_boxes(cel)) - striking
-        },
-      }
+  // The take skips the cels before the contact of its last spent strike.
+  end = reel.end_of(move)
+  var first = Int(reel.first_cels[move])
+  while spent >= takes_with(reel.cels[first]) {
+    invariant reel.first_cels[move] <= first < end
+    invariant every index in reel.first_cels[move]..first { spent >= takes_with(reel.cels[index]) }
 
-      for frame in start..cel.end {
-        @rows.push(Row { ..row, action: :performing(Progress { ..progress, frame }) })
-      }
+    first += 1
+  }
 
-      if cel.phase == :contact and not is_live and cancels_into != 0 { cancel_end = @rows.size }
+  origin = rows.size - reel.cels[first].start
+  var cancel_end = 0
+  for index in first..end {
+    invariant (old rows).is_prefix_of(rows)
+    invariant rows.size
+      == origin + if index == end { reel.cels[end - 1].end } else { reel.cels[index].start }
+    invariant cancel_end <= rows.size
+    invariant if index < end and can_cancel(reel.cels[index], spent, cancels_into) {
+      index == first or cancel_end == rows.size
     }
 
-    start = cel.end
+    invariant every progress: Progress {
+      if reel.has(progress) and progress.spent == spent and first <= progress.cel < index {
+        at = origin + progress.frame
+        0 <= at < rows.size
+          and rows[at] == move_row(reel, progress)
+          and (at < cancel_end) == can_cancel(reel.cels[progress.cel], spent, cancels_into)
+      }
+    }
+
+    cel = reel.cels[index]
+    add_cel(edit rows, reel, u32(index), spent)
+    if can_cancel(cel, spent, cancels_into) { cancel_end = rows.size }
   }
 
   Take {
-    origin: i32(@rows.size - start),
-    last: u16(@rows.size - 1),
+    origin: i32(origin),
+    last: u16(rows.size - 1),
     cancels_into,
     cancel_end: u16(cancel_end),
+    first_strike,
+  }
+}
+
+fn can_cancel(cel: Cel, spent: u8, cancels_into: u8) -> Bool {
+  cel.phase == :contact and cel.strike < spent and cancels_into != 0
+}
+
+fn add_cel(edit rows: List<Row>, reel: Reel, index: u32, spent: u8) {
+  proved require index < reel.cels.size
+  claim (old rows).is_prefix_of(rows)
+  claim rows.size == old rows.size + reel.cels[index].end - reel.cels[index].start
+  claim every progress: Progress {
+    if reel.has(progress) and progress.spent == spent and progress.cel == index {
+      rows[old rows.size + progress.frame - reel.cels[index].start] == move_row(reel, progress)
+    }
+  }
+
+  Cel { move, phase, strike, start, end, .. } = reel.cels[index]
+  progress = Progress { move, frame: start, phase, strike, spent, cel: index }
+  row = move_row(reel, progress)
+  for frame in start..end {
+    rows.push(Row { ..row, action: :performing(Progress { ..progress, frame }) })
   }
 }
 
 fn front(boxes: [Rect]) -> i32 {
+  claim i16.min_value() <= result <= i16.max_value()
+  claim every box in boxes { box.front <= result }
+
   var furthest = i16.min_value()
   for box in boxes { furthest = max(furthest, box.front) }
   furthest
