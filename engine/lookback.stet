@@ -11,10 +11,14 @@
 //
 // The gesture matches if any bit is left after its first step.
 
+part proofs/links, proofs/lookback
+
 import masks
 import ../joystick { Input }
-import ../moves { Buttons, Directions, Move, Step }
+import ../moves { Buttons, Directions, Many, Move, Step }
+import ./history { ends_on, input_on, looks_back }
 import ./move_table { MoveId }
+import ./requests { ranks_first }
 
 // A set of frames in a row of 64.
 type Frames = u64
@@ -31,9 +35,13 @@ pub const window = longest_gesture + 64
 
 // Whether a gesture is short enough, and ends with a press or a turn.
 pub fn can_match(gesture: [Step]) -> Bool {
+  claim if result { is_within_limits(gesture) }
+
   last = gesture[gesture.size - 1]
   var frames = Int(last.hold)
   for at in 1..gesture.size {
+    invariant every done in 1..at { gesture[done - 1].hold + gesture[done].within < 64 }
+
     step_frames = Int(gesture[at - 1].hold) + gesture[at].within - 1
     if step_frames > longest_step { return false }
     frames += step_frames
@@ -64,6 +72,9 @@ pub type Lookback {
   bare_ends: Sticks = 0,
   turns: [Sticks; 16] = [0; 16],
 }
+  claim has_finishes(@finishes, @gestures)
+  claim every gesture in @gestures { has_links(gesture, @links) }
+  claim every gesture in @gestures { has_ends(gesture.steps, @bare_ends, @turns) }
 
 // A bit for each position of the stick.
 type Sticks = u16
@@ -75,7 +86,13 @@ type Finishes {
   by_pressed: [u64; 16] = [0; 16],
 }
 
-type Gesture { move: MoveId, groups: Groups, first_link: u16, end_link: u16 }
+type Gesture {
+  move: MoveId,
+  groups: Groups,
+  first_link: u16,
+  end_link: u16,
+  steps: ProofOnly<List<Step>>,
+}
 
 // A move's groups, and one more that every move is in.
 pub type Groups = u16
@@ -96,58 +113,153 @@ type Link {
   // The frames from which this step would run off the end of the row.
   too_far: Frames,
 }
+  claim @within >= 1 and @hold >= 1 and @within + @hold < 64
+  claim every pass in 0..4 {
+    @spreads[pass] == min(2 << pass, @within) - min(1 << pass, @within)
+  }
+  claim @is_unusual or (@within <= 16 and @hold == 1 and @buttons == 0)
+  claim every age in 0..64 { has_bit(@too_far, age) == (age + @within + @hold >= 64) }
 
 type Shift = u8 where it < 64
 
 // Takes the moves whose gestures it can match.
 pub fn Lookback.new(moves: [Move]) -> Lookback {
+  claim result.ranks(moves)
+
   ranked = moves.sorted_indexes((one, other) => one.priority > other.priority)
+  prove every later in 0..ranked.size {
+    every earlier in 0..later { not ranks_first(moves, ranked[later], ranked[earlier]) }
+  }
+
   var lookback = Lookback {}
-  for index in ranked {
+  for at, index in ranked {
+    invariant lookback.is_sorted(moves)
+    invariant every done in 0..at {
+      if can_match(moves[ranked[done]].gesture) { lookback.has(ranked[done]) }
+    }
+
+    invariant every gesture in lookback.gestures {
+      every later in at..ranked.size { not ranks_first(moves, ranked[later], gesture.move) }
+    }
+
     if can_match(moves[index].gesture) { lookback.add(u8(index), moves[index]) }
   }
 
+  prove every move in 0..moves.size { ranked.has(move) }
   lookback
 }
 
+// Whether it has just the moves that it can match, with the designer's winner first.
+pub spec fn Lookback.ranks(self, moves: [Move]) -> Bool {
+  @is_sorted(moves) and every move in 0..moves.size {
+    if can_match(moves[move].gesture) { @has(move) }
+  }
+}
+
 fn Lookback.add(edit self, id: MoveId, move: Move) {
+  proved require is_within_limits(move.gesture)
+  claim @gestures.size == old @gestures.size + 1 and (old @gestures).is_prefix_of(@gestures)
+  claim @gestures[@gestures.size - 1].is_of(id, move)
+
   steps = move.gesture
   last = steps[steps.size - 1]
   rank = @gestures.size
   @finishes.grow_to(rank / 64 + 1, Finishes {})
-  edit finishes = @finishes[rank / 64]
-  bit = u64(1) << (rank % 64)
-  var sticks: Sticks = 0
+  @finishes[rank / 64].add(rank % 64, last)
+  if last.buttons == 0 { add_ends(edit @bare_ends, edit @turns, last.directions) }
+
+  first_link = u16(@links.size)
+  add_links(edit @links, steps)
+  @gestures.push(Gesture {
+    move: id,
+    groups: any_move | move.groups,
+    first_link,
+    end_link: u16(@links.size),
+    steps: proof_only(steps),
+  })
+
+  prove every gesture in old @gestures {
+    @links[gesture.first_link..gesture.end_link]
+      == (old @links)[gesture.first_link..gesture.end_link]
+  }
+}
+
+fn Finishes.add(edit self, index: Int, last: Step) {
+  require 0 <= index < 64
+  claim every set in 0..16 { @adds(old self, set, index, last) }
+
+  bit = u64(1) << index
   for set in 0..16 {
+    invariant every done in 0..set { @adds(old self, done, index, last) }
+    invariant every later in set..16 {
+      @by_stick[later] == old @by_stick[later]
+        and @by_held[later] == old @by_held[later]
+        and @by_pressed[later] == old @by_pressed[later]
+    }
+
     buttons = u8(set) << 4
-    if points_in(u8(set), last.directions) {
-      finishes.by_stick[set] |= bit
-      sticks |= u16(1) << set
-    }
+    if points_in(u8(set), last.directions) { @by_stick[set] |= bit }
+    if buttons & last.buttons == last.buttons { @by_held[set] |= bit }
+    if buttons & last.buttons != 0 or last.buttons == 0 { @by_pressed[set] |= bit }
+  }
+}
 
-    if buttons & last.buttons == last.buttons { finishes.by_held[set] |= bit }
-    if buttons & last.buttons != 0 or last.buttons == 0 { finishes.by_pressed[set] |= bit }
+// Notes the positions of the stick that end a gesture with no button.
+fn add_ends(edit bare_ends: Sticks, edit turns: [Sticks; 16], directions: Directions) {
+  claim covers_ends(directions, bare_ends, turns)
+  claim every other: Directions {
+    if covers_ends(other, old bare_ends, old turns) { covers_ends(other, bare_ends, turns) }
   }
 
-  if last.buttons == 0 {
-    @bare_ends |= sticks
-    for from in 0..16 {
-      if (sticks >> from) & 1 == 0 { @turns[from] |= sticks }
+  var sticks: Sticks = 0
+  for stick in 0..16 {
+    invariant every other in 0..16 {
+      has_stick(sticks, other) == (other < stick and history.points_in(u8(other), directions))
     }
+
+    if points_in(u8(stick), directions) { sticks |= u16(1) << stick }
   }
+
+  bare_ends |= sticks
+  for from in 0..16 {
+    invariant every other in 0..16 {
+      turns[other]
+        == if other < from and not has_stick(sticks, other) {
+          (old turns)[other] | sticks
+        } else {
+          (old turns)[other]
+        }
+    }
+
+    if (sticks >> from) & 1 == 0 { turns[from] |= sticks }
+  }
+}
+
+fn add_links(edit links: List<Link>, steps: [Step]) {
+  proved require is_within_limits(steps)
+  claim (old links).is_prefix_of(links) and are_links_of(links[old links.size..], steps)
 
   // The earlier frames of the last step's hold are like a step of their own.
-  first_link = u16(@links.size)
+  last = steps[steps.size - 1]
   if last.hold > 1 {
-    @links.push(Link(Step { ..last, buttons: 0, hold: last.hold - 1 }, 1))
+    links.push(Link(Step { ..last, buttons: 0, hold: last.hold - 1 }, 1))
   }
 
-  for at in reverse 1..steps.size { @links.push(Link(steps[at - 1], steps[at].within)) }
-  groups = any_move | move.groups
-  @gestures.push(Gesture { move: id, groups, first_link, end_link: u16(@links.size) })
+  spec start = links
+  for at in reverse 1..steps.size {
+    invariant start.is_prefix_of(links) and links.size == start.size + steps.size - at
+    invariant every done in at..steps.size {
+      links[start.size + steps.size - 1 - done].is_of(steps[done - 1], steps[done].within)
+    }
+
+    links.push(Link(steps[at - 1], steps[at].within))
+  }
 }
 
 fn Link.new(step: Step, within: u8) -> Link {
+  require within >= 1 and Int(within) + step.hold < 64
+  claim result.is_of(step, within)
+
   var accepts = [u8(0); 16], spreads: [Shift; 4] = [0; 4], covered: u8 = 1
   for stick in 0..16 {
     accepts[stick] = if points_in(u8(stick), step.directions) { 0xff } else { 0 }
@@ -158,6 +270,7 @@ fn Link.new(step: Step, within: u8) -> Link {
     covered += spread
   }
 
+  prove every input: Input { joystick.direction(input & 15) == joystick.direction(input) }
   Link {
     accepts,
     spreads,
@@ -193,8 +306,8 @@ pub fn Lookback.size(self) -> Size { @gestures.size }
 pub fn Lookback.move(self, rank: Rank) -> MoveId { @gestures[rank].move }
 
 // Returns the first gesture in `from..to` that's in one of the groups and ends on the frame of
-// `inputs[0]`, or `to` if there's none. The inputs go back in time, and those after the first
-// `played` are zeros from before the bout began.
+// `inputs[0]`, or `to` if there's none. The inputs go back in time through the first `played` of
+// `past`, and after those are zeros from before the bout began.
 pub simd fn Lookback.find(
   self,
   inputs: [Input],
@@ -202,76 +315,227 @@ pub simd fn Lookback.find(
   groups: Groups,
   from: Rank,
   to: Rank,
+  past: ProofOnly<List<Input>>,
 ) -> Rank {
   require inputs.size == window
+  spec is_valid = looks_back(inputs, past, played) and from <= to <= @size()
+  claim if is_valid { from <= result <= to }
+  claim if is_valid and result < to { @is_match(result, groups, past, played - 1) }
+  claim if is_valid {
+    every rank in from..result { not @is_match(rank, groups, past, played - 1) }
+  }
 
   (input, pressed) = (inputs[0], inputs[0] & ~inputs[1])
   for word, finishes in @finishes {
+    invariant if is_valid {
+      every rank in from..min(64 * word, to) { not @is_match(rank, groups, past, played - 1) }
+    }
+
     var candidates = finishes.by_stick[input & 15]
       & finishes.by_held[input >> 4]
       & finishes.by_pressed[pressed >> 4]
+    proof finds_candidates(self, word, inputs[0], inputs[1])
     while candidates != 0 {
+      invariant every bit in 0..64 {
+        if has_bit(candidates, bit) { @may_finish(64 * word + bit, inputs[0], inputs[1]) }
+      }
+
+      invariant if is_valid {
+        every rank in from..min(64 * word + 64, to) {
+          if @is_match(rank, groups, past, played - 1) {
+            rank >= 64 * word and has_bit(candidates, rank - 64 * word)
+          }
+        }
+      }
+
       rank = 64 * word + masks.first_set_bit(candidates)
       candidates = masks.clear_first_set_bit(candidates)
       if rank >= to { return to }
       gesture = @gestures[rank]
       if rank < from or gesture.groups & groups == 0 { continue }
-      if has_steps(@links[gesture.first_link..gesture.end_link], inputs, played, 1) { return rank }
+      links = @links[gesture.first_link..gesture.end_link]
+      proof links_make_the_gesture(links, gesture.steps, past, played)
+      if has_steps(links, inputs, played, 1, past) { return rank }
     }
   }
 
   to
 }
 
+// Whether a gesture is in one of the groups, and ends on this frame.
+pub spec fn Lookback.is_match(self, rank: Int, groups: Groups, past: [Input], frame: Int) -> Bool {
+  0 <= rank < @gestures.size
+    and @gestures[rank].groups & groups != 0
+    and ends_on(@gestures[rank].steps, past, frame)
+}
+
 // Whether these steps were made before one that began on any of the frames in `next`.
-inline fn has_steps(links: [Link], inputs: [Input], played: Int, next: Frames) -> Bool {
+inline fn has_steps(
+  links: [Link],
+  inputs: [Input],
+  played: Int,
+  next: Frames,
+  past: ProofOnly<List<Input>>,
+) -> Bool {
   require inputs.size >= 64
+  proved require next != 0
+  claim if looks_back(inputs, past, played) { result == precede_any(links, past, played, next) }
 
   var begins = next
   for index, link in links {
+    invariant begins != 0
+    invariant if looks_back(inputs, past, played) {
+      precede_any(links, past, played, next) == precede_any(links[index..], past, played, begins)
+    }
+
     // The oldest frames are followed in a row of their own.
     if begins & link.too_far != 0 {
+      proof splits(links[index..], past, played, begins, link.too_far)
+
       // allow(may-not-terminate): each call skips at least one frame of a gesture of limited length
-      if has_older_steps(links[index..], inputs, played, begins & link.too_far) { return true }
+      if has_older_steps(links[index..], inputs, played, begins & link.too_far, past) {
+        return true
+      }
+
       begins &= ~link.too_far
     }
 
-    begins = link.before(begins, inputs)
+    spec later = begins
+    begins = link.before(begins, inputs, played, past)
+    proof if looks_back(inputs, past, played) {
+      takes_a_link(links[index..], past, played, later, begins)
+    }
+
+    prove links[index..][1..] == links[index + 1..]
     if begins == 0 { return false }
   }
 
   begins.trailing_zeros() < played
 }
 
-simd fn has_older_steps(links: [Link], inputs: [Input], played: Int, next: Frames) -> Bool {
+simd fn has_older_steps(
+  links: [Link],
+  inputs: [Input],
+  played: Int,
+  next: Frames,
+  past: ProofOnly<List<Input>>,
+) -> Bool {
+  proved require next != 0
+  claim if looks_back(inputs, past, played) { result == precede_any(links, past, played, next) }
+
   skipped = next.trailing_zeros()
-  has_steps(links, inputs[skipped..], played - skipped, next >> skipped)
+  proof skips(links, past, played, next, skipped)
+  has_steps(links, inputs[skipped..], played - skipped, next >> skipped, past)
 }
 
 // Takes the frames on which the next step began, and returns those on which this one did.
-inline fn Link.before(self, next: Frames, inputs: [Input]) -> Frames {
+inline fn Link.before(
+  self,
+  next: Frames,
+  inputs: [Input],
+  played: Int,
+  past: ProofOnly<List<Input>>,
+) -> Frames {
   require inputs.size >= 64
+  proved require @has_room(next)
+  claim if looks_back(inputs, past, played) { @gives(next, result, past, played) }
 
-  var accepted = [u8(0); 64], ends = next <<% 1
-  accepts = @accepts
-  for k in 0..64 { accepted[k] = accepts[inputs[k] & 15] }
-  pointing = masks.bitmask_x64(k => accepted[k] >= 0x80)
-  for spread in @spreads { ends |= ends <<% spread }
+  pointing = @pointing(inputs)
+  var ends = @spread(next)
   if not @is_unusual { return ends & pointing }
 
-  for covered in 16..Int(@within) by 16 { ends |= ends <<% min(16, @within - covered) }
-  if @buttons != 0 {
-    held = masks.bitmask_x64(k => inputs[k] & @buttons == @buttons)
-    ends &= held & ~(held >> 1)
+  ends = @spread_further(ends, proof_only(next))
+  if @buttons != 0 { ends &= presses(inputs, @buttons) }
+  runs = runs_of(pointing, @hold)
+  proof if looks_back(inputs, past, played) {
+    prove every age in 0..64 - @hold {
+      has_bit(runs, age)
+        == every frame in played - age - @hold..played - age { @suits(input_on(past, frame)) }
+    }
+
+    prove every age in 0..64 {
+      has_bit(ends & runs, age)
+        == (is_near(next, age, @within) and @is_made(past, played - 1 - age))
+    }
   }
+
+  prove every age in 0..64 {
+    has_bit((ends & runs) <<% (@hold - 1), age)
+      == (age >= @hold - 1 and has_bit(ends & runs, age - @hold + 1))
+  }
+
+  (ends & runs) <<% (@hold - 1)
+}
+
+// Returns the frames on which the stick suits this step.
+inline fn Link.pointing(self, inputs: [Input]) -> Frames {
+  require inputs.size >= 64
+  claim every age in 0..64 { has_bit(result, age) == @suits(inputs[age]) }
+
+  var accepted = [u8(0); 64]
+  accepts = @accepts
+  for k in 0..64 { accepted[k] = accepts[inputs[k] & 15] }
+  masks.bitmask_x64(k => accepted[k] >= 0x80)
+}
+
+// Returns the frames on which this step could end, as far as the first 16 of the time limit.
+inline fn Link.spread(self, next: Frames) -> Frames {
+  claim is_spread(result, next, min(@within, 16))
+
+  var ends = next <<% 1
+  for pass, spread in @spreads {
+    invariant is_spread(ends, next, min(1 << pass, @within))
+
+    proof spreads_further(ends, next, min(1 << pass, @within), spread)
+    ends |= ends <<% spread
+  }
+
+  ends
+}
+
+inline fn Link.spread_further(self, take ends: Frames, next: ProofOnly<Frames>) -> Frames {
+  proved require is_spread(ends, next, min(@within, 16))
+  claim is_spread(result, next, @within)
+
+  var covered = 16
+  while covered < @within {
+    invariant covered >= 16 and is_spread(ends, next, min(covered, @within))
+
+    proof spreads_further(ends, next, covered, min(16, @within - covered))
+    ends |= ends <<% min(16, @within - covered)
+    covered += 16
+  }
+
+  ends
+}
+
+// Returns the frames on which the last of these buttons went down.
+inline fn presses(inputs: [Input], buttons: Buttons) -> Frames {
+  require inputs.size >= 64
+  claim every age in 0..63 {
+    has_bit(result, age)
+      == (inputs[age] & buttons == buttons and inputs[age + 1] & buttons != buttons)
+  }
+
+  held = masks.bitmask_x64(k => inputs[k] & buttons == buttons)
+  held & ~(held >> 1)
+}
+
+// Returns the frames that end a run of `hold` frames in `pointing`.
+inline fn runs_of(pointing: Frames, hold: Shift) -> Frames {
+  proved require hold >= 1
+  claim has_runs(result, pointing, hold)
 
   // Each pass doubles the length of the runs that are known to point the right way.
   var runs = pointing, length = 1
-  while length < @hold {
-    more = min(length, @hold - length)
+  while length < hold {
+    invariant 1 <= length <= hold and has_runs(runs, pointing, length)
+
+    more = min(length, hold - length)
+    proof runs_further(runs, pointing, length, more)
     runs &= runs >> more
     length += more
   }
 
-  (ends & runs) <<% (@hold - 1)
+  runs
 }

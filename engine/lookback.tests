@@ -13,7 +13,7 @@ fn matches(moves: [Move], history: [Input]) -> List<Int> {
   inputs = (history.reversed() + List.filled(window, u8(0)))[..window].list()
   var found = List<Int>(), from = 0
   loop {
-    rank = table.find(inputs, history.size, any_move, from, table.size())
+    rank = table.find(inputs, history.size, any_move, from, table.size(), proof_only(history))
     if rank == table.size() { return found }
     found.push(table.move(rank))
     from = rank + 1

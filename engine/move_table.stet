@@ -17,11 +17,12 @@ pub type Phase = windup | contact | recovery
 pub type MoveTable {
   pub readonly set: Frozen<MoveSet>,
   // Each gesture is in one of these two.
-  internal lookback: Frozen<Lookback>,
+  internal readonly lookback: Frozen<Lookback>,
   internal patterns: Frozen<Patterns>,
   internal readonly reel: Frozen<Reel>,
   internal readonly script: Frozen<Script>,
 }
+  claim @lookback.ranks(@set.moves)
   claim @reel.lays_out(@set.moves)
   claim @script.rows.is_empty() or @script.unrolls(@set, @reel)
 

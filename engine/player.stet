@@ -22,13 +22,17 @@ pub type Player {
   recognizer: Recognizer,
   requests: Requests,
   inputs: [Input; stretch + window] = [0; stretch + window],
+  history: ProofOnly<List<Input>> = proof_only([]),
 }
 
 pub fn Player.new(moves: MoveTable) -> Player {
   Player { moves, recognizer: Recognizer(moves.patterns), requests: Requests(moves.set.moves.size) }
 }
 
-pub inline fn Player.record(edit self, at: Size, input: Input) { @inputs[at] = input }
+pub inline fn Player.record(edit self, at: Size, input: Input) {
+  @inputs[at] = input
+  @history = proof_only(@history + [input])
+}
 
 // Returns the input of the frame before this one.
 pub inline fn Player.input_before(self, at: Position) -> Input { @inputs[at + 1] }
@@ -70,7 +74,7 @@ pub inline fn Player.take_move(edit self, time: Timeline, groups: Groups) -> Mov
     table = @moves.lookback
     var best = table.size()
     each_ending(table, @inputs, @heard, @moves.set.buffer, time, (at, _) => {
-      best = table.find(@inputs[at..at + window], time.played(at), groups, 0, best)
+      best = table.find(@inputs[at..at + window], time.played(at), groups, 0, best, @history)
     })
 
     if best < table.size() or groups == any_move {
@@ -93,7 +97,14 @@ fn Player.hear_inputs(edit self, time: Timeline) {
   each_ending(table, @inputs, @heard, @moves.set.buffer, time, (at, last_chance) => {
     var from = 0
     loop {
-      rank = table.find(@inputs[at..at + window], time.played(at), any_move, from, table.size())
+      rank = table.find(
+        @inputs[at..at + window],
+        time.played(at),
+        any_move,
+        from,
+        table.size(),
+        @history,
+      )
       if rank == table.size() { break }
       @requests.add(table.move(rank), last_chance)
       from = rank + 1

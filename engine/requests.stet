@@ -18,7 +18,7 @@ pub spec fn Requests.has(self, move: Int, clock: Int) -> Bool {
 }
 
 // Whether the designer ranks one move at least as high as another.
-spec fn ranks_first(moves: [Move], one: Int, other: Int) -> Bool {
+pub spec fn ranks_first(moves: [Move], one: Int, other: Int) -> Bool {
   moves[one].priority > moves[other].priority
     or (moves[one].priority == moves[other].priority and one <= other)
 }

@@ -1,0 +1,128 @@
+// Why a row of bits finds the frames on which a step was made.
+
+part of lookback
+
+// Whether a link is this step, followed by one that has this time limit.
+spec fn Link.is_of(self, step: Step, within: Int) -> Bool {
+  @within == within
+    and (@hold, @buttons) == (step.hold, step.buttons)
+    and every input: Input { @suits(input) == history.points_in(input, step.directions) }
+}
+
+spec fn Link.suits(self, input: Input) -> Bool { @accepts[input & 15] >= 0x80 }
+
+spec fn Link.is_made(self, past: [Input], end: Int) -> Bool {
+  opaque
+
+  (every frame in end - @hold + 1..=end { @suits(input_on(past, frame)) })
+    and (@buttons == 0 or history.is_pressed(@buttons, past, end))
+}
+
+// Whether these steps, of which the latest is first, were made in time for one that began on this
+// frame.
+spec fn precede(links: [Link], past: [Input], begin: Int) -> Bool {
+  link = links.first() else return begin >= 0
+  any end in begin - link.within..begin {
+    link.is_made(past, end) and precede(links[1..], past, end - link.hold + 1)
+  }
+}
+
+// The same, for one that began on any frame in a row whose bit 0 is the last of those played.
+spec fn precede_any(links: [Link], past: [Input], played: Int, row: Frames) -> Bool {
+  opaque
+
+  any age in 0..64 { has_bit(row, age) and precede(links, past, played - 1 - age) }
+}
+
+// Whether a row has a bit from 1 to `frames` below this one.
+spec fn is_near(row: Frames, age: Int, frames: Int) -> Bool {
+  any later in 0..64 { age - frames <= later < age and has_bit(row, later) }
+}
+
+spec fn is_spread(ends: Frames, next: Frames, frames: Int) -> Bool {
+  opaque
+
+  every age in 0..64 { has_bit(ends, age) == is_near(next, age, frames) }
+}
+
+proof fn spreads_further(ends: Frames, next: Frames, frames: Int, more: Int) {
+  require is_spread(ends, next, frames) and 0 <= more <= frames and more < 64
+  claim is_spread(ends | (ends <<% more), next, frames + more)
+
+  prove every age in 0..64 {
+    has_bit(ends | (ends <<% more), age)
+      == (has_bit(ends, age) or (age >= more and has_bit(ends, age - more)))
+  }
+}
+
+// Whether each bit says that it and the next `length - 1` are all set in `pointing`.
+spec fn has_runs(runs: Frames, pointing: Frames, length: Int) -> Bool {
+  opaque
+
+  every age in 0..64 {
+    has_bit(runs, age)
+      == (age + length <= 64 and every older in age..age + length { has_bit(pointing, older) })
+  }
+}
+
+proof fn runs_further(runs: Frames, pointing: Frames, length: Int, more: Int) {
+  require has_runs(runs, pointing, length) and 0 <= more <= length and more < 64
+  claim has_runs(runs & (runs >> more), pointing, length + more)
+
+  prove every age in 0..64 {
+    has_bit(runs & (runs >> more), age)
+      == (has_bit(runs, age) and age + more < 64 and has_bit(runs, age + more))
+  }
+}
+
+// Whether `begins` has just the frames on which the link began, in time for a frame in `next`.
+spec fn Link.gives(self, next: Frames, begins: Frames, past: [Input], played: Int) -> Bool {
+  opaque
+
+  every age in 0..64 {
+    has_bit(begins, age)
+      == (is_near(next, age - @hold + 1, @within) and @is_made(past, played - 2 - age + @hold))
+  }
+}
+
+spec fn Link.has_room(self, next: Frames) -> Bool {
+  every age in 0..64 {
+    if has_bit(next, age) { age + @within + @hold < 64 }
+  }
+}
+
+proof fn takes_a_link(links: [Link], past: [Input], played: Int, next: Frames, begins: Frames) {
+  require links.size > 0 and links[0].has_room(next) and links[0].gives(next, begins, past, played)
+  claim precede_any(links, past, played, next) == precede_any(links[1..], past, played, begins)
+
+  link = links[0]
+  prove every age in 0..64 {
+    if has_bit(next, age) {
+      every end in played - 1 - age - link.within..played - 1 - age {
+        if link.is_made(past, end) { has_bit(begins, played - 2 - end + link.hold) }
+      }
+    }
+  }
+}
+
+proof fn splits(links: [Link], past: [Input], played: Int, row: Frames, mask: Frames) {
+  claim precede_any(links, past, played, row)
+    == (precede_any(links, past, played, row & mask)
+      or precede_any(links, past, played, row & ~mask))
+
+  prove every age in 0..64 {
+    has_bit(row, age) == (has_bit(row & mask, age) or has_bit(row & ~mask, age))
+  }
+}
+
+proof fn skips(links: [Link], past: [Input], played: Int, row: Frames, skipped: Int) {
+  require 0 <= skipped < 64 and every age in 0..skipped { not has_bit(row, age) }
+  claim precede_any(links, past, played, row)
+    == precede_any(links, past, played - skipped, row >> skipped)
+
+  prove every age in 0..64 {
+    has_bit(row >> skipped, age) == (age + skipped < 64 and has_bit(row, age + skipped))
+  }
+
+  prove every age in skipped..64 { has_bit(row, age) == has_bit(row >> skipped, age - skipped) }
+}
