@@ -119,22 +119,35 @@ pub fn Recognizer.new(patterns: Patterns) -> Recognizer {
   Recognizer { rows: List.filled(patterns.blocks.size, no_bits), previous: 0 }
 }
 
-// Takes the next input of a fighter who faces right, and calls `found` with the position of each
-// move whose gesture it completes, in no particular order.
-pub inline fn Recognizer.feed(edit self, patterns: Patterns, input: Input, found: fn(Int)) {
+// Whether each move's gesture was just completed.
+pub type Matches = [Bool; 256]
+
+// Takes the next input of a fighter who faces right. Returns none if it completes no gesture.
+pub inline fn Recognizer.feed(edit self, patterns: Patterns, input: Input) -> Matches? {
   has_match = advance(edit @rows, patterns.blocks, input, @previous)
   @previous = input
-  if not has_match { return }
+  if has_match { @matches(patterns) } else { none }
+}
 
+// This is `feed` in a form that claims can call.
+pub fn Recognizer.fed(take self, patterns: Patterns, input: Input) -> (Recognizer, Matches?) {
+  found = @feed(patterns, input)
+  (self, found)
+}
+
+fn Recognizer.matches(self, patterns: Patterns) -> Matches {
+  var matches: Matches = [false; 256]
   for index, block in patterns.blocks {
     for lane in 0..lanes {
       var complete = @rows[index][lane] & block.ends[lane]
       while complete != 0 {
-        found(block.moves[lane][complete.trailing_zeros()])
+        matches[block.moves[lane][complete.trailing_zeros()]] = true
         complete &= complete - 1
       }
     }
   }
+
+  matches
 }
 
 // Moves the rows on by a frame, and returns whether that completed any gesture.

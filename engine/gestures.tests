@@ -12,10 +12,13 @@ fn matches(moves: [Move], history: [Input]) -> List<(Int, Int)> {
   patterns = Patterns(moves, _ => true)
   var recognizer = Recognizer(patterns), found = List<(Int, Int)>()
   for frame, input in history {
-    recognizer.feed(patterns, input, move => found.push((frame, move)))
+    completed = recognizer.feed(patterns, input) else continue
+    for move, is_complete in completed {
+      if is_complete { found.push((frame, move)) }
+    }
   }
 
-  found.sorted()
+  found
 }
 
 fn frames_matched(gesture: [Step], history: [Input]) -> List<Int> {

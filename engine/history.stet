@@ -49,3 +49,36 @@ pub spec fn input_on(history: [Input], frame: Int) -> Input {
 pub spec fn looks_back(inputs: [Input], history: [Input], played: Int) -> Bool {
   every age in 0..inputs.size { inputs[age] == input_on(history, played - 1 - age) }
 }
+
+// A later input doesn't change whether a gesture was made.
+pub proof fn past_is_fixed(steps: [Step], history: [Input], input: Input, frame: Int) {
+  require frame < history.size
+  claim ends_on(steps, history + [input], frame) == ends_on(steps, history, frame)
+
+  if steps.last() is some(last) {
+    earlier_steps_are_fixed(steps, steps.size - 1, history, input, frame - last.hold + 1)
+  }
+}
+
+proof fn earlier_steps_are_fixed(
+  steps: [Step],
+  next: Int,
+  history: [Input],
+  input: Input,
+  begin: Int,
+) {
+  require begin <= history.size
+  decreases next
+  claim leads_up(steps, next, history + [input], begin) == leads_up(steps, next, history, begin)
+
+  if 0 < next < steps.size {
+    step = steps[next - 1]
+    prove every end in begin - steps[next].within..begin {
+      is_made(step, history + [input], end) == is_made(step, history, end)
+        and leads_up(steps, next - 1, history + [input], end - step.hold + 1)
+          == leads_up(steps, next - 1, history, end - step.hold + 1)
+    } by {
+      earlier_steps_are_fixed(steps, next - 1, history, input, end - step.hold + 1)
+    }
+  }
+}

@@ -364,9 +364,7 @@ pub simd fn Lookback.find(
 
 // Whether a gesture is in one of the groups, and ends on this frame.
 pub spec fn Lookback.is_match(self, rank: Int, groups: Groups, past: [Input], frame: Int) -> Bool {
-  0 <= rank < @gestures.size
-    and @gestures[rank].groups & groups != 0
-    and ends_on(@gestures[rank].steps, past, frame)
+  @ends(rank, past, frame) and @gestures[rank].groups & groups != 0
 }
 
 // Whether these steps were made before one that began on any of the frames in `next`.

@@ -2,6 +2,7 @@
 // counts the frames that aren't frozen, so no request ages in a freeze.
 
 import ../moves { Move }
+import ./gestures { Matches }
 import ./lookback { Groups, any_move }
 import ./move_table { MoveId }
 
@@ -23,11 +24,14 @@ pub spec fn ranks_first(moves: [Move], one: Int, other: Int) -> Bool {
     or (moves[one].priority == moves[other].priority and one <= other)
 }
 
-fn is_in(move: Move, groups: Groups) -> Bool { (any_move | move.groups) & groups != 0 }
+pub fn is_in(move: Move, groups: Groups) -> Bool { (any_move | move.groups) & groups != 0 }
+
+pub spec fn Requests.size(self) -> Int { @last_chances.size }
 
 pub fn Requests.new(moves: Size) -> Requests { Requests { last_chances: List.filled(moves, -1) } }
 
 pub fn Requests.add(edit self, move: Size, last_chance: Int) {
+  claim @size() == (old self).size()
   claim every other: Int {
     every clock: Int {
       @has(other, clock)
@@ -36,6 +40,22 @@ pub fn Requests.add(edit self, move: Size, last_chance: Int) {
   }
 
   @last_chances[move] = max(@last_chances[move], last_chance)
+  @last = max(@last, last_chance)
+}
+
+pub fn Requests.add_all(edit self, matches: Matches, last_chance: Int) {
+  claim @size() == (old self).size()
+  claim every move in 0..@size() {
+    every clock: Int {
+      @has(move, clock)
+        == ((matches.get(move) == true and clock <= last_chance) or (old self).has(move, clock))
+    }
+  }
+
+  for move, edit latest in @last_chances {
+    latest = max(latest, if matches[move] { last_chance } else { latest })
+  }
+
   @last = max(@last, last_chance)
 }
 
@@ -50,6 +70,15 @@ pub fn Requests.take_best(edit self, clock: Size, moves: [Move], groups: Groups)
   claim every other in 0..moves.size {
     if (old self).has(other, clock) and is_in(moves[other], groups) {
       result is some(move) and ranks_first(moves, move, other)
+    }
+  }
+
+  claim @size() == (old self).size()
+  claim every move in 0..moves.size {
+    every later: Int {
+      if later >= 0 {
+        @has(move, later) == (result is none and (old self).has(move, later))
+      }
     }
   }
 

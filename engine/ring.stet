@@ -90,18 +90,14 @@ pub inline fn Ring.advance(
   scripts: Scripts,
   edit frame: Frame,
 ) -> Bool {
-  at = @time.at - 1
+  @time.tick()
   (left_stick, right_stick) = (left_input, mirrored[right_input])
-  @left.player.record(at, left_stick)
-  @right.player.record(at, right_stick)
+  @left.player.record(@time, left_stick)
+  @right.player.record(@time, right_stick)
 
   var is_eventful = false
-  if at > @alarm {
-    // Moving in each branch saves this one from testing that the position is in range.
-    @time.move_to(at)
-  } else {
-    @time.move_to(at)
-    if at <= @attend_at {
+  if @time.at <= @alarm {
+    if @time.at <= @attend_at {
       if @attend(edit frame) { return true }
     }
 
@@ -214,7 +210,7 @@ inline fn Actor.act(
 // Chooses the next row of a fighter who can act, or who can cancel its move.
 simd fn Actor.decide(edit self, input: Input, time: Timeline) {
   is_free = @row >= @current.last
-  if @alertness != :not_idle { @player.skip_to(time.at) }
+  if @alertness != :not_idle { @player.skip_to(time) }
   if @player.take_move(time, if is_free { any_move } else { @current.cancels_into }) is some(move) {
     @begin(@player.moves.script.start(move), 0)
   } else if is_free {

@@ -27,7 +27,12 @@ fn Player.new(moves: MoveTable) -> Player {
 
 fn Player.play(edit self, input: Input, action: Action, is_frozen: Bool) -> Intent {
   deadline = @clock + 1 + @moves.set.buffer
-  @recognizer.feed(@patterns, input, move => @deadlines[move] = deadline)
+  if @recognizer.feed(@patterns, input) is some(matches) {
+    for move, edit latest in @deadlines {
+      if matches[move] { latest = deadline }
+    }
+  }
+
   if is_frozen { return Intent {} }
 
   var best: u8? = none, best_priority = -1

@@ -209,3 +209,55 @@ spec fn covers_ends(directions: Directions, bare_ends: Sticks, turns: [Sticks; 1
 spec fn has_stick(sticks: Sticks, stick: Int) -> Bool {
   0 <= stick < 16 and (sticks >> stick) & 1 == 1
 }
+
+// The quick tests of an input never hide a gesture.
+pub proof fn Lookback.ends_only_so(self, past: [Input], frame: Int) {
+  spec input = input_on(past, frame)
+  spec before = input_on(past, frame - 1)
+  claim every rank in 0..@size() {
+    if @ends(rank, past, frame) {
+      @may_end(input, before)
+        and (@has_turns() or is_press(input, before))
+        and (@ends(rank, past, frame - 1) or @may_newly_end(input, before))
+    }
+  } by {
+    ends_with_press_or_turn(self, @gestures[rank], past, frame)
+  }
+}
+
+pub spec fn Lookback.ends(self, rank: Int, past: [Input], frame: Int) -> Bool {
+  0 <= rank < @gestures.size and ends_on(@gestures[rank].steps, past, frame)
+}
+
+proof fn ends_with_press_or_turn(table: Lookback, gesture: Gesture, past: [Input], frame: Int) {
+  require is_within_limits(gesture.steps) and has_ends(gesture.steps, table.bare_ends, table.turns)
+
+  spec input = input_on(past, frame)
+  spec before = input_on(past, frame - 1)
+  claim if ends_on(gesture.steps, past, frame) {
+    table.may_end(input, before)
+      and (table.has_turns() or is_press(input, before))
+      and (ends_on(gesture.steps, past, frame - 1) or table.may_newly_end(input, before))
+  }
+
+  steps = gesture.steps
+  last = steps[steps.size - 1]
+  if ends_on(steps, past, frame) {
+    prove finishes(last, input, before)
+    if last.buttons != 0 {
+      prove is_press(input, before)
+    } else {
+      stick_decides(input, last.directions)
+      stick_decides(before, last.directions)
+      prove has_stick(table.bare_ends, input & 15)
+      if history.points_in(before, last.directions) {
+        // The step before can't have ended on that frame, so it was in time for that one too.
+        prove not history.points_in(before, steps[steps.size - 2].directions)
+        prove not history.is_made(steps[steps.size - 2], past, frame - 1)
+        prove history.leads_up(steps, steps.size - 1, past, frame - 1)
+      } else {
+        prove has_stick(table.turns[before & 15], input & 15)
+      }
+    }
+  }
+}
