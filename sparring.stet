@@ -7,6 +7,7 @@ pub module
 import ./engine/contact
 import ./engine/frame as state
 import ./engine/move_table
+import ./engine/plain_bout { PlainBout }
 import ./engine/ring { Ring, Scripts }
 import ./joystick { Input }
 import ./moves { Rect }
@@ -27,15 +28,22 @@ pub type ImpactKind = state.ImpactKind
 
 // A copy of a Bout is a snapshot, which can be played on by itself.
 pub type Bout { pub readonly frame: Frame, scripts: Scripts, ring: Ring }
+  claim @ring.is_sound(@scripts) and @frame == @ring.plain().frame
+
+// The bout that this one stands for, which is played with none of its shortcuts.
+internal spec fn Bout.plain(self) -> PlainBout { @ring.plain() }
 
 pub fn Bout.new(left: MoveTable, right: MoveTable, stage: Stage) -> Bout {
+  claim identical(result.plain(), PlainBout.new(left, right, stage))
+
   Bout { frame: Frame(stage), scripts: Scripts(left, right), ring: Ring(left, right, stage) }
 }
 
 // Plays one frame. Left and right on both sticks are as on the screen.
 pub inline fn Bout.step(edit self, left: Input, right: Input) -> Frame {
   claim never allocates
-  claim @frame == result
+  claim identical(@plain(), (old self).plain().next(left, right))
+  claim result == @plain().frame and @frame == result
 
   _ = @ring.advance(left, right, @scripts, edit @frame)
   @frame
@@ -56,6 +64,9 @@ pub fn Bout.play(edit self, left: [Input], right: [Input]) -> List<Frame> fails 
   var frames = List<Frame>()
   frames.reserve_exact(left.size)
   for at, input in left {
+    invariant @ring.is_sound(@scripts) and @ring.is_recent(@frame) and frames.size == at
+    invariant (frames.last() else @frame) == @ring.plain().frame
+
     // Each frame is finished in its place in the list, and @frame only catches up when it must.
     frames.push(@frame)
     if @ring.advance(input, right[at], @scripts, edit frames[at]) { @frame = frames[at] }

@@ -20,6 +20,17 @@ pub fn exchange_strikes(edit frame: Frame, left_table: MoveTable, right_table: M
     has_counted((old frame).mirrored(), frame.mirrored(), right_table, left_table)
   }
 
+  claim if is_possible { is_settled(old frame, frame, left_table, right_table) }
+  claim if is_possible {
+    is_settled((old frame).mirrored(), frame.mirrored(), right_table, left_table)
+  }
+
+  // Fighters who are out of reach are left as they are.
+  spec actions = ((old frame).left.action, (old frame).right.action)
+  claim frame == old frame
+    or may_land(left_table, actions.0, right_table, actions.1, frame.distance)
+    or may_land(right_table, actions.1, left_table, actions.0, frame.distance)
+
   by_left =
     find_blow(left_table, frame.left.action, right_table, frame.right.action, frame.distance)
   by_right =
@@ -29,6 +40,14 @@ pub fn exchange_strikes(edit frame: Frame, left_table: MoveTable, right_table: M
   settle(edit frame.left, dealt: by_left, taken: by_right)
   settle(edit frame.right, dealt: by_right, taken: by_left)
   frame.freeze_left = max(by_left?.effect.freeze else 0, by_right?.effect.freeze else 0)
+}
+
+// This is `exchange_strikes` in a form that claims can call.
+pub fn exchanged(take frame: Frame, left_table: MoveTable, right_table: MoveTable) -> Frame {
+  proved require frame.left.landed is none and frame.right.landed is none
+
+  exchange_strikes(edit frame, left_table, right_table)
+  frame
 }
 
 // Whether the left fighter's strike landed just if it should have, and did what the designer said.
@@ -64,6 +83,55 @@ spec fn has_counted(
     and (stun.is_blocking, stun.push) == (is_blocked, effect.push)
     and after.freeze_left >= effect.freeze
     and damage == if is_blocked { 0 } else { effect.damage }
+}
+
+// Whether the left fighter is as it was if no strike landed, and has otherwise struck or been
+// struck.
+pub spec fn is_settled(
+  before: Frame,
+  after: Frame,
+  moves: MoveTable,
+  other_moves: MoveTable,
+) -> Bool {
+  if after.left.landed is none and after.right.landed is none { return after == before }
+  (after.left.room, after.distance, after.is_frozen)
+      == (before.left.room, before.distance, before.is_frozen)
+    and moves.allows(after.left.action)
+    and follows_impact(before.left.action, after.left.action, other_moves)
+}
+
+// Whether a fighter has spent the strike that it had out, or is stunned by one of the other's.
+pub spec fn follows_impact(was: Action, action: Action, other_moves: MoveTable) -> Bool {
+  match action {
+    :performing(progress) => was is :performing(before)
+      and before.phase == :contact
+      and progress.spent == before.strike + 1
+      and progress == Progress { ..before, spent: progress.spent }
+    :stunned(stun) => any move in other_moves.set.moves {
+      any strike in move.strikes { can_cause(strike.effect, stun) }
+    }
+    :ready(_) | :guarding(_) => false
+  }
+}
+
+spec fn can_cause(effect: Effect, stun: Stun) -> Bool {
+  stun.push == effect.push
+    and (stun.frames_left == effect.hit_stun or stun.frames_left == effect.block_stun)
+}
+
+// Whether a fighter has a strike out that reaches as far as the other's boxes.
+pub spec fn may_land(
+  moves: MoveTable,
+  action: Action,
+  target_moves: MoveTable,
+  target: Action,
+  distance: Int,
+) -> Bool {
+  opaque
+
+  action is :performing(progress) and is_live(progress) and any hit in hit_boxes(moves, action) {
+    any hurt in hurt_boxes(target_moves, target) { distance < hit.front + hurt.front }
+  }
 }
 
 spec fn designed_hurt_boxes(moves: MoveTable, action: Action) -> [Rect] {

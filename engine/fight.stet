@@ -20,10 +20,21 @@ pub fn next_frame(
   left_intent: Intent,
   right_intent: Intent,
 ) -> Frame {
+  claim if is_possible(frame, left_table, right_table) {
+    is_possible(result, left_table, right_table) and result.width() == frame.width()
+  }
+
   if frame.freeze_left > 0 { return frozen(frame) }
-  var moved = move_fighters(frame, left_table, right_table, left_intent, right_intent)
-  contact.exchange_strikes(edit moved, left_table, right_table)
-  moved
+  moved = move_fighters(frame, left_table, right_table, left_intent, right_intent)
+  contact.exchanged(moved, left_table, right_table)
+}
+
+// Whether both fighters are on the stage, and are doing what their tables allow.
+pub spec fn is_possible(frame: Frame, left_table: MoveTable, right_table: MoveTable) -> Bool {
+  left_table.allows(frame.left.action)
+    and right_table.allows(frame.right.action)
+    and min(min(frame.left.room, frame.right.room), frame.distance) >= 0
+    and frame.left.room + frame.distance + frame.right.room <= 3 * 65535
 }
 
 fn frozen(frame: Frame) -> Frame {
@@ -36,7 +47,7 @@ fn frozen(frame: Frame) -> Frame {
   }
 }
 
-fn move_fighters(
+pub fn move_fighters(
   frame: Frame,
   left_table: MoveTable,
   right_table: MoveTable,
@@ -85,7 +96,9 @@ pub fn can_start(moves: MoveTable, action: Action, move: Move) -> Bool {
   is_free(moves, action) or cancel_groups(moves, action) & move.groups != 0
 }
 
-fn next_action(moves: MoveTable, action: Action, intent: Intent) -> Action {
+pub fn next_action(moves: MoveTable, action: Action, intent: Intent) -> Action {
+  claim if moves.allows(action) { moves.allows(result) }
+
   if intent.move is some(move) and can_start(moves, action, moves.set.moves[move]) {
     return :performing(begin(moves, move))
   }
@@ -106,12 +119,21 @@ fn wear_off(stun: Stun, wanted: Stance) -> Stun {
 }
 
 fn begin(moves: MoveTable, move: MoveId) -> Progress {
+  claim moves.reel.has(result) and (result.move, result.frame, result.spent) == (move, 0, 0)
+
   index = moves.reel.first_cels[move]
   cel = moves.reel.cels[index]
   Progress { move, frame: 0, phase: cel.phase, strike: cel.strike, cel: index }
 }
 
 fn advance(moves: MoveTable, progress: Progress) -> Progress {
+  claim if moves.reel.has(progress) and not is_free(moves, :performing(progress)) {
+    moves.reel.has(result)
+  }
+
+  claim (result.move, result.frame, result.spent)
+    == (progress.move, progress.frame + 1, progress.spent)
+
   frame = progress.frame + 1
   if frame < moves.reel.cels[progress.cel].end { return Progress { ..progress, frame } }
   cel = moves.reel.cels[progress.cel + 1]
@@ -119,7 +141,7 @@ fn advance(moves: MoveTable, progress: Progress) -> Progress {
 }
 
 // Returns how far a fighter tries to move forward on this frame.
-fn travel(moves: MoveTable, action: Action, direction: Direction, opponent: Action) -> Int {
+pub fn travel(moves: MoveTable, action: Action, direction: Direction, opponent: Action) -> Int {
   match action {
     :ready(:standing) => if direction.is_forward { Int(moves.set.walk_forward) } else { 0 }
 
@@ -131,7 +153,7 @@ fn travel(moves: MoveTable, action: Action, direction: Direction, opponent: Acti
   }
 }
 
-fn is_attacking(action: Action) -> Bool {
+pub fn is_attacking(action: Action) -> Bool {
   action is :performing(progress) and progress.phase != :recovery
 }
 

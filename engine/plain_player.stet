@@ -4,10 +4,13 @@
 // Times are on a clock that counts the frames that aren't frozen, so no request ages in a freeze.
 
 import ../joystick { Input }
+import ./fight { Intent }
+import ./frame { Action }
 import ./gestures { Recognizer }
 import ./history { ends_on }
 import ./lookback { Groups, can_match }
 import ./move_table { MoveId, MoveTable }
+import ./player { open_groups }
 import ./requests { is_in, ranks_first }
 
 pub spec data PlainPlayer {
@@ -59,8 +62,7 @@ pub spec fn is_entered(moves: MoveTable, move: Int, history: [Input], frame: Int
 
 pub spec fn PlainPlayer.follow(self, moves: MoveTable, clock: Int) -> PlainPlayer {
   if moves.patterns.is_empty() { return self }
-  (recognizer, found) =
-    @recognizer.fed(moves.patterns, history.input_on(@history, @history.size - 1))
+  (recognizer, found) = @recognizer.fed(moves.patterns, @latest())
   last_chances = range_list(0, @last_chances.size).map(move => {
     if found is some(matches) and matches.get(move) == true {
       clock + moves.set.buffer
@@ -108,6 +110,16 @@ pub spec fn PlainPlayer.best(
 pub spec fn PlainPlayer.choice(self, moves: MoveTable, groups: Groups, clock: Int) -> MoveId? {
   @best(moves, groups, clock, moves.set.moves.size)
 }
+
+// Returns what a fighter who has just shown this action wants on a frame that isn't frozen.
+pub spec fn PlainPlayer.intent(self, moves: MoveTable, action: Action, clock: Int) -> Intent {
+  Intent {
+    direction: joystick.direction(@latest()),
+    move: @choice(moves, open_groups(moves, action), clock),
+  }
+}
+
+pub spec fn PlainPlayer.latest(self) -> Input { history.input_on(@history, @history.size - 1) }
 
 // Starting a move drops every gesture that's waiting.
 pub spec fn PlainPlayer.after(self, choice: MoveId?) -> PlainPlayer {

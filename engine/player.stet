@@ -65,7 +65,7 @@ pub spec fn Player.is_listening(self, time: Timeline) -> Bool {
 pub inline fn Player.record(edit self, time: Timeline, input: Input) {
   proved require @is_a_frame_behind(time) and time.is_undecided()
   claim identical(@plain, (old @plain).look_back(@moves, input, time.clock()))
-  claim @is_listening(time) and input_on(@plain.history, @plain.history.size - 1) == input
+  claim @is_listening(time) and @plain.latest() == input
   claim if (old self).is_idle(time.clock()) { @was_idle(time.clock()) }
 
   proof records(@moves, @requests, @plain, @times, @times.played(@heard), input, time.clock())
@@ -96,7 +96,7 @@ pub fn Player.follow(edit self, time: Timeline) -> Bool {
   (clock, buffer) = (time.clock(), @moves.set.buffer)
   if not @moves.patterns.is_empty() {
     spec before = old self
-    prove @inputs[time.at] == input_on(@plain.history, @plain.history.size - 1)
+    prove @inputs[time.at] == @plain.latest()
     found = @recognizer.feed(@moves.patterns, @inputs[time.at])
     prove identical((@recognizer, found), before.recognizer.fed(@moves.patterns, @inputs[time.at]))
     if found is some(matches) { @requests.add_all(matches, clock + buffer) }
@@ -127,8 +127,7 @@ pub spec fn Player.is_rewound(self, time: Timeline) -> Bool {
 // Returns what a fighter who has just shown this action does on a frame that isn't frozen.
 pub fn Player.intent(edit self, time: Timeline, action: Action) -> Intent {
   proved require @is_listening(time) and @moves.allows(action)
-  claim result.move == (old @plain).choice(@moves, open_groups(@moves, action), time.clock())
-  claim result.direction == joystick.direction(input_on(@plain.history, @plain.history.size - 1))
+  claim result == (old @plain).intent(@moves, action, time.clock())
   claim identical(@plain, (old @plain).after(result.move)) and @is_in_step(time)
 
   groups = open_groups(@moves, action)

@@ -11,8 +11,9 @@ part proofs/script
 import ../joystick { Input }
 import ../moves { Effect, Move, MoveSet, Rect, Strike }
 import ./contact
+import ./fight
 import ./frame { Action, Progress, Stance, Stun }
-import ./move_table { MoveId }
+import ./move_table { MoveId, MoveTable }
 import ./reel { Cel, Reel }
 
 // A fighter with more rows than this has no script, and plays by the plain rules.
@@ -119,6 +120,8 @@ pub fn Script.after(self, current: Take, strike: u8) -> Take {
 // Returns the last row of a stun that one of this fighter's strikes has caused, and how much
 // further on its crouching rows are, if the other fighter can switch to that.
 pub fn Script.stun(self, stun: Stun) -> (RowNumber, u16) {
+  claim if @has_stun(stun) { @has_stun_at(stun, result.0, result.1) }
+
   Stuns { first, frames } = @stuns[stun.push]
   run = if stun.is_blocking { 2 } else { Int(stun.stance) }
   (u16(first + run * frames), if stun.is_blocking { frames } else { 0 })

@@ -269,7 +269,7 @@ proof fn hears(
 pub proof fn Player.stays_idle(self, time: Timeline) {
   require @is_listening(time) and @was_idle(time.clock())
 
-  spec input = input_on(@plain.history, @plain.history.size - 1)
+  spec input = @plain.latest()
   spec before = @input_before(time.at)
   claim if not @moves.lookback.may_newly_end(input, before) { @is_idle(time.clock()) }
   claim if not @moves.lookback.has_turns() and not lookback.is_press(input, before) {

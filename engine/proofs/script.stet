@@ -82,3 +82,104 @@ proof fn stuns_are_kept(stuns: [Stuns], rows: [Row], more: [Row]) {
 
   claim has_stun_rows(more, stuns)
 }
+
+// The take that a fighter is on when its move has got this far.
+pub spec fn Script.is_take_of(self, found: Take, progress: Progress) -> Bool {
+  progress.move < @starts.size
+    and if progress.spent == 0 {
+      found == @starts[progress.move]
+    } else {
+      @strikes.get(@starts[progress.move].first_strike + progress.spent - 1) == found
+    }
+}
+
+pub proof fn has_move_row(moves: MoveTable, found: Take, progress: Progress) {
+  require not moves.script.rows.is_empty()
+  require moves.reel.has(progress) and moves.script.is_take_of(found, progress)
+
+  spec at = found.origin + progress.frame
+  spec action = Action.performing(progress)
+  claim 0 <= at <= found.last < moves.script.rows.size
+  claim moves.script.rows[at] == move_row(moves.reel, progress)
+  claim (at == found.last) == fight.is_free(moves, action)
+  claim (if at < found.cancel_end { found.cancels_into } else { 0 })
+    == fight.cancel_groups(moves, action)
+  claim at >= found.cancel_end or found.cancels_into != 0
+
+  prove moves.script.has_take(moves.set, moves.reel, progress.move, progress.spent)
+  prove found.plays(moves.script.rows, moves.reel, progress.move, progress.spent)
+}
+
+pub proof fn has_take_after(moves: MoveTable, current: Take, progress: Progress) {
+  require not moves.script.rows.is_empty() and progress.phase == :contact
+  require moves.reel.has(progress) and moves.script.is_take_of(current, progress)
+  claim progress.strike < 255 and moves.script.has_after(current, progress.strike)
+  claim moves.script.is_take_of(moves.script.after(current, progress.strike), Progress {
+    ..progress,
+    spent: progress.strike + 1,
+  })
+
+  prove moves.script.has_take(moves.set, moves.reel, progress.move, progress.spent)
+  prove moves.script.has_take(moves.set, moves.reel, progress.move, progress.strike + 1)
+}
+
+pub spec fn Script.has_after(self, current: Take, strike: u8) -> Bool {
+  current.first_strike + strike < @strikes.size
+}
+
+pub spec fn Script.has_stun(self, stun: Stun) -> Bool {
+  stun.push < @stuns.size and stun.frames_left < @stuns[stun.push].frames
+}
+
+// Whether a stun's last row and its offset for a crouch are these.
+pub spec fn Script.has_stun_at(self, stun: Stun, row: Int, crouch_offset: Int) -> Bool {
+  if not @has_stun(stun) { return false }
+  (runs, stance) = (@stuns[stun.push], if stun.is_blocking { Stance.standing } else { stun.stance })
+  row == row_of_stun(runs, Stun { ..stun, stance, frames_left: 0 })
+    and crouch_offset == if stun.is_blocking { runs.frames } else { 0 }
+}
+
+pub proof fn has_stun_row(moves: MoveTable, stun: Stun, row: Int, crouch_offset: Int) {
+  require not moves.script.rows.is_empty() and moves.script.has_stun_at(stun, row, crouch_offset)
+
+  spec at = row + stun.frames_left + if stun.stance == :crouching { crouch_offset } else { 0 }
+  claim 0 <= at < moves.script.rows.size and moves.script.rows[at] == stun_row(stun)
+}
+
+// The row that shows an action, for a fighter whose stick is here.
+pub spec fn row_of(moves: MoveTable, action: Action, input: Input) -> Row {
+  match action {
+    :performing(progress) => move_row(moves.reel, progress)
+    :stunned(stun) => stun_row(stun)
+    :ready(_) | :guarding(_) => free_row(moves.set, input & 15)
+  }
+}
+
+// Whether a row moves a fighter as the plain rules do, and reaches as far as its boxes.
+pub spec fn Row.shows(
+  self,
+  moves: MoveTable,
+  action: Action,
+  direction: joystick.Direction,
+) -> Bool {
+  opaque
+
+  @action == action
+    and moves.allows(action)
+    and @lets_retreat == (if fight.is_attacking(action) { 0 } else { 0xff })
+    and (every opponent: Action {
+      fight.travel(moves, action, direction, opponent)
+        == @travel - if fight.is_attacking(opponent) { 0 } else { @retreat }
+    })
+    and (every box in contact.hurt_boxes(moves, action) { box.front - striking <= @reach })
+    and if action is :performing(progress) and contact.is_live(progress) {
+      every box in contact.hit_boxes(moves, action) { box.front + striking <= @reach }
+    }
+}
+
+pub proof fn row_shows(moves: MoveTable, action: Action, input: Input) {
+  require moves.allows(action) and row_of(moves, action, input).action == action
+  claim row_of(moves, action, input).shows(moves, action, joystick.direction(input))
+
+  prove joystick.direction(input & 15) == joystick.direction(input)
+}
