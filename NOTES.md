@@ -26,6 +26,7 @@ SPEC.md is a brief, so these were decided here. The owner may want them otherwis
 - A move can be canceled from when a strike connects, even if it's blocked, until the frame after that strike's last contact frame.
 - Holding back guards, and holding down as well guards low. A standing guard walks backward, except while the other fighter is in a windup or a contact.
 - A fighter in block stun goes on guarding, and can switch between high and low. A block does no damage.
+- A fighter's damage adds up, and stops at the largest Int.
 - A hit ends the victim's move and leaves it standing. A new stun replaces the one before.
 - An impact freezes both fighters, from the next frame. When two strikes land together, the longer freeze is used.
 - Fighters who would overlap each give way by half, rounded up, unless one is against its wall. Pushback that a wall stops is lost.

@@ -93,6 +93,13 @@ pub fn trial(attacker: MoveTable, attack: MoveId, defender: MoveTable, stage: St
 }
 
 type Rig { attacker: read MoveTable, defender: read MoveTable, attack: MoveId }
+  claim @attack < @attacker.set.moves.size
+
+spec fn Rig.allows(self, frame: Frame) -> Bool { fight.is_possible(frame, @attacker, @defender) }
+
+spec fn Rig.allows_all(self, frames: [Frame]) -> Bool {
+  frames.size > 0 and every frame in frames { @allows(frame) }
+}
 
 // A frame on which the defender can start a move while the attack is under way.
 type Opening { at: Int, is_punish: Bool }
@@ -140,15 +147,23 @@ fn Rig.trials(self, stages: [Stage]) -> List<Trial> {
 
 // Plays frame number `at`. The attacker makes its move on frame 0, and nothing after it.
 fn Rig.next(self, frame: Frame, at: Int, defense: Intent) -> Frame {
+  proved require @allows(frame) and defense.is_for(@defender)
+  claim @allows(result)
+
   attack = Intent { move: if at == 0 { @attack } else { none } }
   fight.next_frame(frame, @attacker, @defender, attack, defense)
 }
 
 // Sets `frames` to the state before each frame, up to the first on which both can act again.
 fn Rig.play_out(self, stage: Stage, guards: [Direction], edit frames: List<Frame>) {
+  claim @allows_all(frames)
+  claim @can_attacker_act(frames[frames.size - 1]) and @can_defender_act(frames[frames.size - 1])
+
   frames.clear()
   frames.push(Frame(stage))
   loop {
+    invariant @allows_all(frames)
+
     at = frames.size - 1
     frame = @defend(frames[at], at, guards)
     frames.push(frame)
@@ -158,6 +173,9 @@ fn Rig.play_out(self, stage: Stage, guards: [Direction], edit frames: List<Frame
 
 // The defender only guards on a frame where that saves it, since holding back would walk it away.
 fn Rig.defend(self, frame: Frame, at: Int, guards: [Direction]) -> Frame {
+  proved require @allows(frame)
+  claim @allows(result)
+
   unguarded = @next(frame, at, Intent {})
   if unguarded.left.landed?.kind != :hit { return unguarded }
   for direction in guards {
@@ -169,14 +187,22 @@ fn Rig.defend(self, frame: Frame, at: Int, guards: [Direction]) -> Frame {
 }
 
 fn Rig.can_attacker_act(self, before: Frame) -> Bool {
+  proved require @allows(before)
+
   before.freeze_left == 0 and fight.is_free(@attacker, before.left.action)
 }
 
 fn Rig.can_defender_act(self, before: Frame) -> Bool {
+  proved require @allows(before)
+
   before.freeze_left == 0 and fight.is_free(@defender, before.right.action)
 }
 
 fn Rig.ending(self, frames: [Frame]) -> Ending? {
+  proved require @allows_all(frames)
+  proved require @can_attacker_act(frames[frames.size - 1])
+    and @can_defender_act(frames[frames.size - 1])
+
   impact = try frames.find_last_where(frame => frame.left.landed is not none)
   after = frames[impact..]
   attacker_wait =
@@ -190,6 +216,9 @@ fn Rig.ending(self, frames: [Frame]) -> Ending? {
 }
 
 fn Rig.openings(self, frames: [Frame]) -> List<Opening> {
+  proved require @allows_all(frames)
+  claim every opening in result { 0 <= opening.at < frames.size }
+
   strikes = @attacker.set.moves[@attack].strikes.size
   var openings = List<Opening>()
   for at in 0..frames.size - 1 {
@@ -205,6 +234,9 @@ fn Rig.openings(self, frames: [Frame]) -> List<Opening> {
 
 // Plays the races one by one, for when they can't be run side by side.
 fn Rig.answer(self, move: MoveId, frames: [Frame], openings: [Opening]) -> Answer {
+  proved require @allows_all(frames) and move < @defender.set.moves.size
+  proved require every opening in openings { 0 <= opening.at < frames.size }
+
   var answer = Answer { move, together: @race(frames[0], 0, move) }
   for Opening { at, is_punish } in openings {
     if @race(frames[at], at, move) != :answer_wins { continue }
@@ -216,8 +248,12 @@ fn Rig.answer(self, move: MoveId, frames: [Frame], openings: [Opening]) -> Answe
 
 // Starts the answer on frame `start`, and plays until one of the moves is hit or ends.
 fn Rig.race(self, before: Frame, start: Int, move: MoveId) -> Clash {
+  proved require @allows(before) and move < @defender.set.moves.size
+
   var frame = @next(before, start, Intent { move })
   while frame.left.action is :performing(_) and frame.right.action is :performing(_) {
+    invariant @allows(frame)
+
     frame = fight.next_frame(frame, @attacker, @defender, Intent {}, Intent {})
   }
 

@@ -32,6 +32,7 @@ pub fn swapped_frame_is_mirrored(
   left: Intent,
   right: Intent,
 ) -> Bool {
+  proved require fight.is_possible(frame, one, two) and left.is_for(one) and right.is_for(two)
   claim result
 
   fight.next_frame(frame.mirrored(), two, one, right, left)
@@ -46,12 +47,15 @@ pub fn strikes_landed(
   two: MoveTable,
   intents: [(Intent, Intent)],
 ) -> List<u8> {
+  proved require fight.is_possible(start, one, two)
+  proved require every pair in intents { pair.0.is_for(one) and pair.1.is_for(two) }
   claim every i in 0..result.size {
     every j in 0..i { result[j] < result[i] }
   }
 
   var frame = start, landed = List<u8>()
   for at, (left, right) in intents {
+    invariant fight.is_possible(frame, one, two)
     invariant if frame.left.action is :performing(progress) {
       every strike in landed { strike < progress.spent }
     }

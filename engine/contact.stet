@@ -1,5 +1,7 @@
 // Finds the strikes that connect on a frame, and applies what they do.
 
+must only panic explicitly
+
 import ../moves { Effect, Height, Rect, Strike }
 import ./frame { Action, Fighter, Frame, Impact, ImpactKind, Progress, Stance, Stun }
 import ./move_table { MoveTable }
@@ -11,19 +13,13 @@ data Blow { impact: Impact, effect: Effect }
 // since a fighter who had already been stunned would lose its own strike.
 pub fn exchange_strikes(edit frame: Frame, left_table: MoveTable, right_table: MoveTable) {
   proved require frame.left.landed is none and frame.right.landed is none
+  proved require left_table.allows(frame.left.action) and right_table.allows(frame.right.action)
 
   // Each strike counts whatever the other one does, and nothing else does any damage.
-  spec is_possible =
-    left_table.allows((old frame).left.action) and right_table.allows((old frame).right.action)
-  claim if is_possible { has_counted(old frame, frame, left_table, right_table) }
-  claim if is_possible {
-    has_counted((old frame).mirrored(), frame.mirrored(), right_table, left_table)
-  }
-
-  claim if is_possible { is_settled(old frame, frame, left_table, right_table) }
-  claim if is_possible {
-    is_settled((old frame).mirrored(), frame.mirrored(), right_table, left_table)
-  }
+  claim has_counted(old frame, frame, left_table, right_table)
+  claim has_counted((old frame).mirrored(), frame.mirrored(), right_table, left_table)
+  claim is_settled(old frame, frame, left_table, right_table)
+  claim is_settled((old frame).mirrored(), frame.mirrored(), right_table, left_table)
 
   // Fighters who are out of reach are left as they are.
   spec actions = ((old frame).left.action, (old frame).right.action)
@@ -45,6 +41,7 @@ pub fn exchange_strikes(edit frame: Frame, left_table: MoveTable, right_table: M
 // This is `exchange_strikes` in a form that claims can call.
 pub fn exchanged(take frame: Frame, left_table: MoveTable, right_table: MoveTable) -> Frame {
   proved require frame.left.landed is none and frame.right.landed is none
+  proved require left_table.allows(frame.left.action) and right_table.allows(frame.right.action)
 
   exchange_strikes(edit frame, left_table, right_table)
   frame
@@ -60,8 +57,7 @@ spec fn has_counted(
 ) -> Bool {
   require moves.allows(before.left.action) and target_moves.allows(before.right.action)
 
-  damage = after.right.damage - before.right.damage
-  had_no_effect = after.left.landed is none and damage == 0
+  had_no_effect = after.left.landed is none and after.right.damage == before.right.damage
   :performing(progress) = before.left.action else return had_no_effect
   if progress.phase != :contact or progress.strike < progress.spent { return had_no_effect }
 
@@ -75,6 +71,7 @@ spec fn has_counted(
   if not is_touching { return had_no_effect }
 
   is_blocked = is_guarding_against(before.right.action, effect.height)
+  damage = if is_blocked { 0 } else { effect.damage }
   after.left.landed is some(impact)
     and (impact.move, impact.strike) == (progress.move, progress.strike)
     and (impact.kind == :blocked) == is_blocked
@@ -82,7 +79,7 @@ spec fn has_counted(
     and stun.frames_left == (if is_blocked { effect.block_stun } else { effect.hit_stun })
     and (stun.is_blocking, stun.push) == (is_blocked, effect.push)
     and after.freeze_left >= effect.freeze
-    and damage == if is_blocked { 0 } else { effect.damage }
+    and after.right.damage == min(before.right.damage + damage, Int.max_value())
 }
 
 // Whether the left fighter is as it was if no strike landed, and has otherwise struck or been
@@ -129,6 +126,8 @@ pub spec fn may_land(
 ) -> Bool {
   opaque
 
+  require moves.allows(action) and target_moves.allows(target)
+
   action is :performing(progress) and is_live(progress) and any hit in hit_boxes(moves, action) {
     any hurt in hurt_boxes(target_moves, target) { distance < hit.front + hurt.front }
   }
@@ -172,11 +171,15 @@ pub fn is_live(progress: Progress) -> Bool {
 }
 
 pub fn hurt_boxes(moves: MoveTable, action: Action) -> [Rect] {
+  proved require moves.allows(action)
+
   if action is :performing(progress) { return moves.reel.hurt_boxes(moves.reel.cels[progress.cel]) }
   if stance_of(action) == :crouching { moves.set.crouching } else { moves.set.standing }
 }
 
 pub fn hit_boxes(moves: MoveTable, action: Action) -> [Rect] {
+  proved require moves.allows(action)
+
   if action is :performing(progress) {
     moves.reel.hit_boxes(moves.reel.cels[progress.cel])
   } else {
@@ -191,6 +194,8 @@ fn find_blow(
   target: Action,
   distance: Int,
 ) -> Blow? {
+  proved require moves.allows(action) and target_moves.allows(target)
+
   :performing(progress) = action else return none
   if not is_live(progress) { return none }
   if not any_touch(hit_boxes(moves, action), hurt_boxes(target_moves, target), distance) {
@@ -241,6 +246,10 @@ fn stance_of(action: Action) -> Stance {
 }
 
 fn settle(edit fighter: Fighter, dealt: Blow?, taken: Blow?) {
+  proved require if dealt is not none and fighter.action is :performing(progress) {
+    progress.strike < 255
+  }
+
   if dealt is some(blow) {
     fighter.landed = blow.impact
     if edit fighter.action is :performing(progress) { progress.spent = progress.strike + 1 }
@@ -251,6 +260,8 @@ fn settle(edit fighter: Fighter, dealt: Blow?, taken: Blow?) {
     frames_left = if is_blocking { effect.block_stun } else { effect.hit_stun }
     stance = stance_of(fighter.action)
     fighter.action = :stunned(Stun { is_blocking, stance, frames_left, push: effect.push })
-    if not is_blocking { fighter.damage += effect.damage }
+    if not is_blocking {
+      fighter.damage = fighter.damage.saturating_add(effect.damage)
+    }
   }
 }

@@ -4,6 +4,8 @@
 // A frame has stages, and both fighters finish each stage before either begins the next. Neither
 // sees what the other did in the same stage, so it doesn't matter who is worked out first.
 
+must only panic explicitly
+
 import ../joystick { Direction }
 import ../moves { Move }
 import ./contact
@@ -13,6 +15,10 @@ import ./move_table { MoveId, MoveTable }
 // What a fighter wants to do on one frame. The move is ignored if the fighter can't start it.
 pub data Intent { direction: Direction = :neutral, move: MoveId? = none }
 
+pub spec fn Intent.is_for(self, moves: MoveTable) -> Bool {
+  if @move is some(move) { move < moves.set.moves.size }
+}
+
 pub fn next_frame(
   frame: Frame,
   left_table: MoveTable,
@@ -20,9 +26,10 @@ pub fn next_frame(
   left_intent: Intent,
   right_intent: Intent,
 ) -> Frame {
-  claim if is_possible(frame, left_table, right_table) {
-    is_possible(result, left_table, right_table) and result.width() == frame.width()
-  }
+  proved require is_possible(frame, left_table, right_table)
+  proved require left_intent.is_for(left_table) and right_intent.is_for(right_table)
+  claim never panics
+  claim is_possible(result, left_table, right_table) and result.width() == frame.width()
 
   if frame.freeze_left > 0 { return frozen(frame) }
   moved = move_fighters(frame, left_table, right_table, left_intent, right_intent)
@@ -38,6 +45,8 @@ pub spec fn is_possible(frame: Frame, left_table: MoveTable, right_table: MoveTa
 }
 
 fn frozen(frame: Frame) -> Frame {
+  proved require frame.freeze_left > 0
+
   Frame {
     ..frame,
     left: Fighter { ..frame.left, landed: none },
@@ -54,6 +63,9 @@ pub fn move_fighters(
   left_intent: Intent,
   right_intent: Intent,
 ) -> Frame {
+  proved require is_possible(frame, left_table, right_table)
+  proved require left_intent.is_for(left_table) and right_intent.is_for(right_table)
+
   left_action = next_action(left_table, frame.left.action, left_intent)
   right_action = next_action(right_table, frame.right.action, right_intent)
 
@@ -74,6 +86,8 @@ pub fn move_fighters(
 // Whether a fighter who has just shown this action can do as it likes on the next frame that
 // isn't frozen.
 pub fn is_free(moves: MoveTable, action: Action) -> Bool {
+  proved require moves.allows(action)
+
   match action {
     :ready(_) | :guarding(_) => true
     :stunned(stun) => stun.frames_left == 0
@@ -87,17 +101,22 @@ pub fn is_free(moves: MoveTable, action: Action) -> Bool {
 // Returns the groups of moves that can cut this action short. A cancel is open from when a strike
 // connects to the end of its contact frames, and so through the whole of its freeze.
 pub fn cancel_groups(moves: MoveTable, action: Action) -> u8 {
+  proved require moves.allows(action)
+
   :performing(progress) = action else return 0
   if progress.phase != :contact or contact.is_live(progress) { return 0 }
   moves.set.moves[progress.move].cancels_into
 }
 
 pub fn can_start(moves: MoveTable, action: Action, move: Move) -> Bool {
+  proved require moves.allows(action)
+
   is_free(moves, action) or cancel_groups(moves, action) & move.groups != 0
 }
 
 pub fn next_action(moves: MoveTable, action: Action, intent: Intent) -> Action {
-  claim if moves.allows(action) { moves.allows(result) }
+  proved require moves.allows(action) and intent.is_for(moves)
+  claim moves.allows(result)
 
   if intent.move is some(move) and can_start(moves, action, moves.set.moves[move]) {
     return :performing(begin(moves, move))
@@ -114,11 +133,14 @@ pub fn next_action(moves: MoveTable, action: Action, intent: Intent) -> Action {
 
 // A fighter who is blocking can switch between a high and a low guard.
 fn wear_off(stun: Stun, wanted: Stance) -> Stun {
+  proved require stun.frames_left > 0
+
   stance = if stun.is_blocking { wanted } else { stun.stance }
   Stun { ..stun, stance, frames_left: stun.frames_left - 1 }
 }
 
 fn begin(moves: MoveTable, move: MoveId) -> Progress {
+  proved require move < moves.set.moves.size
   claim moves.reel.has(result) and (result.move, result.frame, result.spent) == (move, 0, 0)
 
   index = moves.reel.first_cels[move]
@@ -127,10 +149,8 @@ fn begin(moves: MoveTable, move: MoveId) -> Progress {
 }
 
 fn advance(moves: MoveTable, progress: Progress) -> Progress {
-  claim if moves.reel.has(progress) and not is_free(moves, :performing(progress)) {
-    moves.reel.has(result)
-  }
-
+  proved require moves.reel.has(progress) and not is_free(moves, :performing(progress))
+  claim moves.reel.has(result)
   claim (result.move, result.frame, result.spent)
     == (progress.move, progress.frame + 1, progress.spent)
 
@@ -142,6 +162,8 @@ fn advance(moves: MoveTable, progress: Progress) -> Progress {
 
 // Returns how far a fighter tries to move forward on this frame.
 pub fn travel(moves: MoveTable, action: Action, direction: Direction, opponent: Action) -> Int {
+  proved require moves.allows(action)
+
   match action {
     :ready(:standing) => if direction.is_forward { Int(moves.set.walk_forward) } else { 0 }
 
@@ -161,6 +183,7 @@ pub fn is_attacking(action: Action) -> Bool {
 // that would overlap both give way by the same amount, unless one is against its wall.
 pub fn separate(left_wanted: Int, right_wanted: Int, width: Int) -> (Int, Int) {
   require width >= 0
+  proved require max(left_wanted, max(right_wanted, width)) < 1 << 32
 
   claim result.0 >= 0 and result.1 >= 0 and result.0 + result.1 <= width
 

@@ -147,6 +147,13 @@ test "a strike that's one frame sooner stops the other" {
   expect frames[19].left.damage == 0 and frames[19].right.damage == 10
 }
 
+test "damage stops at the largest Int" {
+  moves = MoveTable(move_set([move("instant", a, [strike(0, 1)], 1)]))
+  var frame = Frame(near)
+  frame.right.damage = Int.max_value() - 9
+  expect next_frame(frame, moves, moves, attack, idle).right.damage == Int.max_value()
+}
+
 test "a pose with no boxes can't be hit" {
   dodge = Move { ..jab(), strikes: [], recovery: [Pose { frames: 4, hurt: [] }] }
   frames = run(jab(), dodge, near, [attack, idle], [attack, idle], 6)

@@ -24,7 +24,7 @@ pub data Fighter {
   // How far the fighter is from the wall behind it.
   room: Int,
   action: Action = :ready(:standing),
-  // All the damage that it has taken. Sparring has no knockouts.
+  // All the damage that it has taken. Sparring has no knockouts, so it stops at the largest Int.
   damage: Int = 0,
   // The fighter's own strike, if one connected on this frame.
   landed: Impact? = none,

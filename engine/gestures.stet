@@ -115,6 +115,10 @@ fn button_set(input: Input) -> Int { input >> 4 }
 // How far one player has got with each gesture. Use it with the Patterns that it was made for.
 pub type Recognizer { rows: List<Lanes>, previous: Input }
 
+pub spec fn Recognizer.is_for(self, patterns: Patterns) -> Bool {
+  @rows.size == patterns.blocks.size
+}
+
 pub fn Recognizer.new(patterns: Patterns) -> Recognizer {
   Recognizer { rows: List.filled(patterns.blocks.size, no_bits), previous: 0 }
 }
@@ -124,6 +128,9 @@ pub type Matches = [Bool; 256]
 
 // Takes the next input of a fighter who faces right. Returns none if it completes no gesture.
 pub inline fn Recognizer.feed(edit self, patterns: Patterns, input: Input) -> Matches? {
+  proved require @is_for(patterns)
+  claim @is_for(patterns)
+
   has_match = advance(edit @rows, patterns.blocks, input, @previous)
   @previous = input
   if has_match { @matches(patterns) } else { none }
@@ -131,16 +138,24 @@ pub inline fn Recognizer.feed(edit self, patterns: Patterns, input: Input) -> Ma
 
 // This is `feed` in a form that claims can call.
 pub fn Recognizer.fed(take self, patterns: Patterns, input: Input) -> (Recognizer, Matches?) {
+  proved require @is_for(patterns)
+  claim never panics
+  claim terminates
+
   found = @feed(patterns, input)
   (self, found)
 }
 
 fn Recognizer.matches(self, patterns: Patterns) -> Matches {
+  proved require @is_for(patterns)
+
   var matches: Matches = [false; 256]
   for index, block in patterns.blocks {
     for lane in 0..lanes {
       var complete = @rows[index][lane] & block.ends[lane]
       while complete != 0 {
+        decreases complete
+
         matches[block.moves[lane][complete.trailing_zeros()]] = true
         complete &= complete - 1
       }

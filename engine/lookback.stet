@@ -35,11 +35,13 @@ pub const window = longest_gesture + 64
 
 // Whether a gesture is short enough, and ends with a press or a turn.
 pub fn can_match(gesture: [Step]) -> Bool {
+  claim never panics
   claim if result { is_within_limits(gesture) }
 
-  last = gesture[gesture.size - 1]
+  last = gesture.last() else return false
   var frames = Int(last.hold)
   for at in 1..gesture.size {
+    invariant 0 <= frames <= 255 * at
     invariant every done in 1..at { gesture[done - 1].hold + gesture[done].within < 64 }
 
     step_frames = Int(gesture[at - 1].hold) + gesture[at].within - 1

@@ -32,8 +32,15 @@ pub spec fn PlainBout.new(
   }
 }
 
+pub spec fn PlainBout.is_possible(self) -> Bool {
+  fight.is_possible(@frame, @left_moves, @right_moves)
+}
+
 // Plays one frame. Left and right on both sticks are as on the screen.
 pub spec fn PlainBout.next(self, left: Input, right: Input) -> PlainBout {
+  require @is_possible()
+  claim result.is_possible()
+
   @listen(left, right).act()
 }
 
@@ -48,6 +55,9 @@ pub spec fn PlainBout.listen(self, left: Input, right: Input) -> PlainBout {
 // A freeze stops the fighters and the clock, and leaves the players' requests as they are.
 pub spec fn PlainBout.act(self) -> PlainBout {
   opaque
+
+  require @is_possible()
+  claim result.is_possible()
 
   if @frame.freeze_left > 0 {
     return PlainBout {

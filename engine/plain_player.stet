@@ -4,6 +4,7 @@
 // Times are on a clock that counts the frames that aren't frozen, so no request ages in a freeze.
 
 import ../joystick { Input }
+import ../moves { Move }
 import ./fight { Intent }
 import ./frame { Action }
 import ./gestures { Recognizer }
@@ -61,7 +62,7 @@ pub spec fn is_entered(moves: MoveTable, move: Int, history: [Input], frame: Int
 }
 
 pub spec fn PlainPlayer.follow(self, moves: MoveTable, clock: Int) -> PlainPlayer {
-  if moves.patterns.is_empty() { return self }
+  if moves.patterns.is_empty() or not @recognizer.is_for(moves.patterns) { return self }
   (recognizer, found) = @recognizer.fed(moves.patterns, @latest())
   last_chances = range_list(0, @last_chances.size).map(move => {
     if found is some(matches) and matches.get(move) == true {
@@ -113,6 +114,9 @@ pub spec fn PlainPlayer.choice(self, moves: MoveTable, groups: Groups, clock: In
 
 // Returns what a fighter who has just shown this action wants on a frame that isn't frozen.
 pub spec fn PlainPlayer.intent(self, moves: MoveTable, action: Action, clock: Int) -> Intent {
+  require moves.allows(action)
+  claim result.is_for(moves)
+
   Intent {
     direction: joystick.direction(@latest()),
     move: @choice(moves, open_groups(moves, action), clock),
@@ -128,4 +132,18 @@ pub spec fn PlainPlayer.after(self, choice: MoveId?) -> PlainPlayer {
   } else {
     PlainPlayer { ..self, last_chances: @last_chances.map(_ => -1) }
   }
+}
+
+// A move is in the groups that are open just when the plain rules let it start.
+pub proof fn groups_are_right(moves: MoveTable, action: Action) {
+  require moves.allows(action)
+  claim every move in moves.set.moves {
+    is_in(move, open_groups(moves, action)) == fight.can_start(moves, action, move)
+  } by {
+    is_in_groups(move, fight.cancel_groups(moves, action))
+  }
+}
+
+proof fn is_in_groups(move: Move, groups: u8) {
+  claim is_in(move, lookback.any_move) and is_in(move, groups) == (groups & move.groups != 0)
 }

@@ -30,7 +30,7 @@ pub type Player {
   pub readonly plain: ProofOnly<PlainPlayer>,
   times: ProofOnly<Times> = proof_only(Times { clocks: [], earlier: 0 }),
 }
-  claim identical(@recognizer, @plain.recognizer)
+  claim identical(@recognizer, @plain.recognizer) and @recognizer.is_for(@moves.patterns)
   claim has_inputs(@inputs, @plain.history, @times) and @times.at() <= @heard
   claim has_requests(@moves, @requests, @plain, @times, @times.played(@heard))
 
@@ -137,6 +137,8 @@ pub fn Player.intent(edit self, time: Timeline, action: Action) -> Intent {
 
 // Returns the groups of the moves that can follow this action.
 pub fn open_groups(moves: MoveTable, action: Action) -> Groups {
+  proved require moves.allows(action)
+
   if fight.is_free(moves, action) { any_move } else { u16(fight.cancel_groups(moves, action)) }
 }
 

@@ -99,6 +99,8 @@ type Entries {
 
 // Returns none if the attack is too long, or the poses have too many boxes.
 pub fn Races.of(attacker: MoveTable, move: MoveId, defender: MoveTable, stages: Size) -> Races? {
+  proved require move < attacker.set.moves.size
+
   if Int(attacker.reel.most_boxes) * defender.reel.most_boxes > max_box_pairs { return none }
   attack = try Attack.of(attacker.reel, move)
   heats = attack.groups.size * stages
@@ -134,6 +136,8 @@ pub fn Races.enter(edit self, stage: Size, before: Frame, at: Size, is_punish: B
 }
 
 fn Attack.of(reel: Reel, move: MoveId) -> Attack? {
+  proved require move < reel.first_cels.size
+
   cels = reel.cels_of(move)
   frames = Int(cels[cels.size - 1].end)
   if frames > max_frames { return none }
@@ -165,6 +169,8 @@ fn add_boxes(edit slots: List<Boxes>, lane: Size, rects: [Rect]) {
 
 // Runs all the races of one answer.
 pub fn Races.run(edit self, defender: MoveTable, move: MoveId) {
+  proved require move < defender.set.moves.size
+
   run_heats(@attack, defender.reel, move, edit @heats, edit @entries, @stages, edit @zones)
 }
 
@@ -178,6 +184,7 @@ simd fn run_heats(
   edit zones: List<Zone>,
 ) {
   require entries.size == heats.size
+  proved require move < reel.first_cels.size
 
   for edit heat in heats {
     for k in 0..lanes { heat.answer_lands[k] = out_of_range }

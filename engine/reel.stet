@@ -1,5 +1,7 @@
 // The poses of all of a fighter's moves, end to end, and their boxes. A pose in a reel is a *cel*.
 
+must only panic explicitly
+
 import ../moves { Effect, Many, Move, Pose, Rect }
 import ./frame { Progress }
 import ./move_table { MoveId, Phase }
@@ -14,6 +16,7 @@ internal type Reel {
   internal readonly most_boxes: u8,
 }
   claim is_in_order(@cels, @first_cels, @boxes.size)
+  claim 0 <= @most_travel < 1 << 42
   claim @cels.last()?.ends_move != false
 
 internal data Cel {
@@ -103,7 +106,11 @@ internal spec fn Reel.has(self, progress: Progress) -> Bool {
     and progress.spent <= cel.strike + Int(cel.phase == :contact)
 }
 
-internal fn Reel.cels_of(self, move: MoveId) -> [Cel] { @cels[@first_cels[move]..@end_of(move)] }
+internal fn Reel.cels_of(self, move: MoveId) -> [Cel] {
+  proved require move < @first_cels.size
+
+  @cels[@first_cels[move]..@end_of(move)]
+}
 
 // Returns the position after a move's last cel.
 internal fn Reel.end_of(self, move: MoveId) -> Size {
@@ -118,11 +125,19 @@ internal fn Reel.end_of(self, move: MoveId) -> Size {
 }
 
 internal inline fn Reel.hurt_boxes(self, cel: Cel) -> [Rect] {
+  proved require @has_boxes(cel)
+
   @boxes[cel.first_box..][..cel.hurts]
 }
 
 internal inline fn Reel.hit_boxes(self, cel: Cel) -> [Rect] {
+  proved require @has_boxes(cel)
+
   @boxes[cel.first_box + cel.hurts..][..cel.hits]
+}
+
+internal spec fn Reel.has_boxes(self, cel: Cel) -> Bool {
+  cel.first_box + cel.hurts + cel.hits <= @boxes.size
 }
 
 // A number that rises through a move's poses, with room for the most that each phase can have.
@@ -180,8 +195,13 @@ spec fn is_before(one: Cel, other: Cel) -> Bool {
 }
 
 fn most_travel(cels: [Cel]) -> Int {
+  proved require every cel in cels { cel.start < cel.end <= cel.start + 255 }
+  claim 0 <= result <= 128 * 255 * cels.size
+
   var most = 0, travel = 0
-  for cel in cels {
+  for index, cel in cels {
+    invariant 0 <= travel <= most <= 128 * 255 * index
+
     if cel.start == 0 { travel = 0 }
     travel += Int(cel.travel).abs() * (cel.end - cel.start)
     most = max(most, travel)

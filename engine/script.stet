@@ -195,6 +195,8 @@ pub fn free_row(set: MoveSet, stick: Input) -> Row {
 }
 
 pub fn move_row(reel: Reel, progress: Progress) -> Row {
+  proved require progress.cel < reel.cels.size
+
   cel = reel.cels[progress.cel]
   Row {
     action: :performing(progress),

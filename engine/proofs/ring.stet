@@ -144,6 +144,8 @@ spec fn Actor.has_acted(
   other: MoveTable,
   row: Row,
 ) -> Bool {
+  require before.player.moves.allows(was)
+
   moves = before.player.moves
   intent = before.player.plain.intent(moves, was, time.clock())
   action = fight.next_action(moves, was, intent)
@@ -195,6 +197,8 @@ proof fn choice_can_start(plain: PlainPlayer, moves: MoveTable, was: Action, clo
   }
 
   claim if player.open_groups(moves, was) == 0 { choice is none }
+
+  plain_player.groups_are_right(moves, was)
 }
 
 // A fighter who is at the place for an action is on its row.
@@ -230,6 +234,8 @@ proof fn reads_the_stick(input: Input) {
 
 // Whether the fighters are as the plain rules leave them before they settle strikes.
 spec fn Ring.has_moved(self, before: Ring, frame: Frame) -> Bool {
+  require before.is_placed()
+
   (left_moves, right_moves) = (before.left.player.moves, before.right.player.moves)
   left = before.left.player.plain.intent(left_moves, before.shown.left.action, @time.clock())
   right = before.right.player.plain.intent(right_moves, before.shown.right.action, @time.clock())

@@ -148,6 +148,8 @@ pub proof fn has_stun_row(moves: MoveTable, stun: Stun, row: Int, crouch_offset:
 
 // The row that shows an action, for a fighter whose stick is here.
 pub spec fn row_of(moves: MoveTable, action: Action, input: Input) -> Row {
+  require moves.allows(action)
+
   match action {
     :performing(progress) => move_row(moves.reel, progress)
     :stunned(stun) => stun_row(stun)
