@@ -11,11 +11,14 @@ pub fn swapped_bout_is_mirrored(
   stage: Stage,
   inputs: [(Input, Input)],
 ) -> Bool {
-  tested claim result
+  claim result
 
   swapped_stage = Stage { ..stage, left_room: stage.right_room, right_room: stage.left_room }
   var bout = Bout(one, two, stage), swapped = Bout(two, one, swapped_stage)
   for (left, right) in inputs {
+    invariant identical(swapped.plain(), bout.plain().swapped())
+
+    proof bout.plain().mirrors(left, right)
     if swapped.step(mirror(right), mirror(left)) != bout.step(left, right).mirrored() {
       return false
     }
@@ -24,19 +27,31 @@ pub fn swapped_bout_is_mirrored(
   true
 }
 
-// The same for one frame of the plain rules.
-pub fn swapped_frame_is_mirrored(
-  frame: Frame,
+// The same for whole histories.
+pub fn swapped_histories_are_mirrored(
   one: MoveTable,
   two: MoveTable,
-  left: Intent,
-  right: Intent,
+  stage: Stage,
+  inputs: [(Input, Input)],
 ) -> Bool {
-  proved require fight.is_possible(frame, one, two) and left.is_for(one) and right.is_for(two)
-  claim result
+  claim succeeds and result
 
-  fight.next_frame(frame.mirrored(), two, one, right, left)
-    == fight.next_frame(frame, one, two, left, right).mirrored()
+  swapped_stage = Stage { ..stage, left_room: stage.right_room, right_room: stage.left_room }
+  var bout = Bout(one, two, stage), swapped = Bout(two, one, swapped_stage)
+  (lefts, rights) = (inputs.map(pair => pair.0), inputs.map(pair => pair.1))
+  (new_lefts, new_rights) = (rights.map(input => mirror(input)), lefts.map(input => mirror(input)))
+  prove every frames in 0..=inputs.size {
+    identical(
+      swapped.plain().after(new_lefts, new_rights, frames),
+      bout.plain().after(lefts, rights, frames).swapped(),
+    )
+  } by {
+    if frames > 0 {
+      bout.plain().after(lefts, rights, frames - 1).mirrors(lefts[frames - 1], rights[frames - 1])
+    }
+  }
+
+  swapped.play(new_lefts, new_rights) == bout.play(lefts, rights).map(frame => frame.mirrored())
 }
 
 // Plays on from any frame until the left fighter starts another move, and returns the strikes that

@@ -60,12 +60,22 @@ UnevenHistories is Shown {
 
 // Plays a frame for each pair of inputs, and returns them all.
 pub fn Bout.play(edit self, left: [Input], right: [Input]) -> List<Frame> fails UnevenHistories {
+  spec start = (old self).plain()
+  claim fails == (left.size != right.size)
+  claim identical(@plain(), if fails { start } else { start.after(left, right, left.size) })
+  claim if succeeds {
+    result.size == left.size
+      and every at, frame in result { frame == start.after(left, right, at + 1).frame }
+  }
+
   if left.size != right.size { fail UnevenHistories { left: left.size, right: right.size } }
   var frames = List<Frame>()
   frames.reserve_exact(left.size)
   for at, input in left {
     invariant @ring.is_sound(@scripts) and @ring.is_recent(@frame) and frames.size == at
     invariant (frames.last() else @frame) == @ring.plain().frame
+    invariant identical(@ring.plain(), start.after(left, right, at))
+    invariant every done in 0..at { frames[done] == start.after(left, right, done + 1).frame }
 
     // Each frame is finished in its place in the list, and @frame only catches up when it must.
     frames.push(@frame)
