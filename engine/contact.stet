@@ -49,7 +49,7 @@ pub fn exchanged(take frame: Frame, left_table: MoveTable, right_table: MoveTabl
 
 // Whether the left fighter's strike landed just if it should have, and did what the designer said.
 // It reads the boxes and the effect from the move sets, and not from the reels' copies.
-spec fn has_counted(
+pub spec fn has_counted(
   before: Frame,
   after: Frame,
   moves: MoveTable,

@@ -44,8 +44,12 @@ type Block {
 
 // Takes the moves whose gestures are wanted.
 pub fn Patterns.new(moves: [Move], is_wanted: fn([Step]) -> Bool) -> Patterns {
+  claim result.is_empty() or any move in moves { is_wanted(move.gesture) }
+
   var layout = Layout {}
   for index, move in moves {
+    invariant layout.blocks.is_empty() or any done in 0..index { is_wanted(moves[done].gesture) }
+
     if is_wanted(move.gesture) { layout.add_gesture(move.gesture, u8(index)) }
   }
 

@@ -18,11 +18,12 @@ pub type MoveTable {
   pub readonly set: Frozen<MoveSet>,
   // Each gesture is in one of these two.
   internal readonly lookback: Frozen<Lookback>,
-  internal patterns: Frozen<Patterns>,
+  internal readonly patterns: Frozen<Patterns>,
   internal readonly reel: Frozen<Reel>,
   internal readonly script: Frozen<Script>,
 }
   claim @lookback.ranks(@set.moves)
+  claim @patterns.is_empty() or any move in @set.moves { not lookback.can_match(move.gesture) }
   claim @reel.lays_out(@set.moves)
   claim @script.rows.is_empty() or @script.unrolls(@set, @reel)
 

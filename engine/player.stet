@@ -31,6 +31,7 @@ pub type Player {
   times: ProofOnly<Times> = proof_only(Times { clocks: [], earlier: 0 }),
 }
   claim identical(@recognizer, @plain.recognizer) and @recognizer.is_for(@moves.patterns)
+  claim @plain.last_chances.size == @moves.set.moves.size
   claim has_inputs(@inputs, @plain.history, @times) and @times.at() <= @heard
   claim has_requests(@moves, @requests, @plain, @times, @times.played(@heard))
 
