@@ -16,8 +16,10 @@
 // That carry makes each word of a row wait for the one before it. So the gestures are shared among
 // four rows, which a vector unit works through side by side, one in each lane.
 
+must only panic explicitly
+
 import ../joystick { Input }
-import ../moves { Buttons, Directions, Move, Step, any_direction }
+import ../moves { Buttons, Directions, Frames, Move, OneOrMore, Step, any_direction }
 
 const lanes = 4
 
@@ -44,10 +46,12 @@ type Block {
 
 // Takes the moves whose gestures are wanted.
 pub fn Patterns.new(moves: [Move], is_wanted: fn([Step]) -> Bool) -> Patterns {
+  proved require moves.size <= 255
   claim result.is_empty() or any move in moves { is_wanted(move.gesture) }
 
   var layout = Layout {}
   for index, move in moves {
+    invariant layout.is_within(index * longest_gesture)
     invariant layout.blocks.is_empty() or any done in 0..index { is_wanted(moves[done].gesture) }
 
     if is_wanted(move.gesture) { layout.add_gesture(move.gesture, u8(index)) }
@@ -61,10 +65,34 @@ pub fn Patterns.is_empty(self) -> Bool { @blocks.is_empty() }
 // The blocks as they're being built, and the size of each row in bits.
 type Layout { blocks: List<Block> = [], sizes: [Size; lanes] = [0; lanes] }
 
-fn Layout.add_gesture(edit self, steps: [Step], move: u8) {
+type Lane = Int where 0 <= it < lanes
+
+// The most bits that a step and a gesture can take.
+const longest_step = 2 * 255
+const longest_gesture = 255 * longest_step
+
+// Whether there are blocks for every row, and none has more than this many bits.
+spec fn Layout.is_within(self, bits: Int) -> Bool {
+  every size in @sizes { size <= bits and size <= 64 * @blocks.size }
+}
+
+// Whether one row has had this many bits added, and the others none.
+spec fn Layout.extends(self, before: Layout, lane: Int, bits: Int) -> Bool {
+  @is_within(1 << 33) and every other in 0..lanes {
+    @sizes[other] == before.sizes[other] + if other == lane { bits } else { 0 }
+  }
+}
+
+fn Layout.add_gesture(edit self, steps: OneOrMore<Step>, move: u8) {
+  proved require @is_within(move * longest_gesture)
+  claim @is_within((move + 1) * longest_gesture)
+
   lane = @sizes.find_min_by(size => size) else panic("there's at least one lane")
   first = @sizes[lane]
   for index, step in steps {
+    invariant @extends(old self, lane, @sizes[lane] - first)
+    invariant first + index <= @sizes[lane] <= first + index * longest_step
+
     if index > 0 { @add_window(lane, step.within) }
     @add_bits(lane, step.hold - 1, step.directions, 0)
     @add_bits(lane, 1, step.directions, step.buttons)
@@ -76,7 +104,10 @@ fn Layout.add_gesture(edit self, steps: [Step], move: u8) {
   @blocks[last / 64].moves[lane][last % 64] = move
 }
 
-fn Layout.add_window(edit self, lane: Size, frames: Size) {
+fn Layout.add_window(edit self, lane: Lane, frames: Frames) {
+  proved require @is_within(1 << 32) and @sizes[lane] > 0
+  claim @extends(old self, lane, frames)
+
   @add_bits(lane, frames - 1, any_direction, 0)
   @mark_last(lane, frames, (edit block, bits) => block.windows[lane] |= bits)
 
@@ -86,7 +117,10 @@ fn Layout.add_window(edit self, lane: Size, frames: Size) {
 }
 
 // Adds bits that each accept one frame with these directions and buttons.
-fn Layout.add_bits(edit self, lane: Size, count: Size, directions: Directions, buttons: Buttons) {
+fn Layout.add_bits(edit self, lane: Lane, count: u8, directions: Directions, buttons: Buttons) {
+  proved require @is_within((1 << 32) + 255)
+  claim @extends(old self, lane, count)
+
   @sizes[lane] += count
   @blocks.grow_to(@sizes[lane].ceil_div(64), Block {})
   needed = button_set(buttons)
@@ -103,10 +137,15 @@ fn Layout.add_bits(edit self, lane: Size, count: Size, directions: Directions, b
 }
 
 // Calls `change` for each block that has some of a row's last `count` bits, with a mask of those.
-fn Layout.mark_last(edit self, lane: Size, count: Size, change: fn(edit Block, u64)) {
+fn Layout.mark_last(edit self, lane: Lane, count: u8, change: fn(edit Block, u64)) {
+  proved require count <= @sizes[lane] <= 64 * @blocks.size
+  claim @blocks.size == old @blocks.size
+
   end = @sizes[lane]
   var at = end - count
   while at < end {
+    invariant at >= 0 and @blocks.size == old @blocks.size
+
     width = min(end - at, 64 - at % 64)
     change(edit @blocks[at / 64], (u64.max_value() >> (64 - width)) << (at % 64))
     at += width

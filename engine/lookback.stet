@@ -11,6 +11,8 @@
 //
 // The gesture matches if any bit is left after its first step.
 
+must only panic explicitly
+
 part proofs/links, proofs/lookback
 
 import masks
@@ -41,7 +43,7 @@ pub fn can_match(gesture: [Step]) -> Bool {
   last = gesture.last() else return false
   var frames = Int(last.hold)
   for at in 1..gesture.size {
-    invariant 0 <= frames <= 255 * at
+    invariant 0 <= frames <= 255 * at and frames == last.hold + span_of(gesture, at - 1)
     invariant every done in 1..at { gesture[done - 1].hold + gesture[done].within < 64 }
 
     step_frames = Int(gesture[at - 1].hold) + gesture[at].within - 1
@@ -74,7 +76,7 @@ pub type Lookback {
   bare_ends: Sticks = 0,
   turns: [Sticks; 16] = [0; 16],
 }
-  claim has_finishes(@finishes, @gestures)
+  claim has_finishes(@finishes, @gestures) and @links.size <= most_steps * @gestures.size
   claim every gesture in @gestures { has_links(gesture, @links) }
   claim every gesture in @gestures { has_ends(gesture.steps, @bare_ends, @turns) }
 
@@ -126,6 +128,7 @@ type Shift = u8 where it < 64
 
 // Takes the moves whose gestures it can match.
 pub fn Lookback.new(moves: [Move]) -> Lookback {
+  proved require moves.size <= 255
   claim result.ranks(moves)
 
   ranked = moves.sorted_indexes((one, other) => one.priority > other.priority)
@@ -135,7 +138,7 @@ pub fn Lookback.new(moves: [Move]) -> Lookback {
 
   var lookback = Lookback {}
   for at, index in ranked {
-    invariant lookback.is_sorted(moves)
+    invariant lookback.is_sorted(moves) and lookback.size() <= at
     invariant every done in 0..at {
       if can_match(moves[ranked[done]].gesture) { lookback.has(ranked[done]) }
     }
@@ -159,7 +162,7 @@ pub spec fn Lookback.ranks(self, moves: [Move]) -> Bool {
 }
 
 fn Lookback.add(edit self, id: MoveId, move: Move) {
-  proved require is_within_limits(move.gesture)
+  proved require is_within_limits(move.gesture) and @size() < 255
   claim @gestures.size == old @gestures.size + 1 and (old @gestures).is_prefix_of(@gestures)
   claim @gestures[@gestures.size - 1].is_of(id, move)
 
@@ -240,6 +243,7 @@ fn add_ends(edit bare_ends: Sticks, edit turns: [Sticks; 16], directions: Direct
 fn add_links(edit links: List<Link>, steps: [Step]) {
   proved require is_within_limits(steps)
   claim (old links).is_prefix_of(links) and are_links_of(links[old links.size..], steps)
+  claim links.size <= old links.size + most_steps
 
   // The earlier frames of the last step's hold are like a step of their own.
   last = steps[steps.size - 1]
@@ -305,7 +309,11 @@ pub inline fn Lookback.may_newly_end(self, input: Input, before: Input) -> Bool 
 
 pub fn Lookback.size(self) -> Size { @gestures.size }
 
-pub fn Lookback.move(self, rank: Rank) -> MoveId { @gestures[rank].move }
+pub fn Lookback.move(self, rank: Rank) -> MoveId {
+  proved require rank < @size()
+
+  @gestures[rank].move
+}
 
 // Returns the first gesture in `from..to` that's in one of the groups and ends on the frame of
 // `inputs[0]`, or `to` if there's none. The inputs go back in time through the first `played` of
@@ -357,6 +365,7 @@ pub simd fn Lookback.find(
       if rank < from or gesture.groups & groups == 0 { continue }
       links = @links[gesture.first_link..gesture.end_link]
       proof links_make_the_gesture(links, gesture.steps, past, played)
+      proof fits_the_window(links, gesture.steps)
       if has_steps(links, inputs, played, 1, past) { return rank }
     }
   }
@@ -379,11 +388,13 @@ inline fn has_steps(
 ) -> Bool {
   require inputs.size >= 64
   proved require next != 0
+    and stays_in(links, next, inputs.size)
+    and -window <= played - inputs.size
   claim if looks_back(inputs, past, played) { result == precede_any(links, past, played, next) }
 
   var begins = next
   for index, link in links {
-    invariant begins != 0
+    invariant begins != 0 and stays_in(links[index..], begins, inputs.size)
     invariant if looks_back(inputs, past, played) {
       precede_any(links, past, played, next) == precede_any(links[index..], past, played, begins)
     }
@@ -407,6 +418,7 @@ inline fn has_steps(
     }
 
     prove links[index..][1..] == links[index + 1..]
+    proof stays_after_link(links[index..], later, begins, inputs.size)
     if begins == 0 { return false }
   }
 
@@ -421,10 +433,14 @@ simd fn has_older_steps(
   past: ProofOnly<List<Input>>,
 ) -> Bool {
   proved require next != 0
+    and stays_in(links, next, inputs.size)
+    and -window <= played - inputs.size
   claim if looks_back(inputs, past, played) { result == precede_any(links, past, played, next) }
 
   skipped = next.trailing_zeros()
   proof skips(links, past, played, next, skipped)
+  prove has_bit(next, skipped)
+  proof stays_after_skip(links, next, skipped, inputs.size)
   has_steps(links, inputs[skipped..], played - skipped, next >> skipped, past)
 }
 
@@ -438,6 +454,7 @@ inline fn Link.before(
 ) -> Frames {
   require inputs.size >= 64
   proved require @has_room(next)
+  claim @moves_back(next, result)
   claim if looks_back(inputs, past, played) { @gives(next, result, past, played) }
 
   pointing = @pointing(inputs)

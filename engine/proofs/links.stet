@@ -126,3 +126,38 @@ proof fn skips(links: [Link], past: [Input], played: Int, row: Frames, skipped: 
 
   prove every age in skipped..64 { has_bit(row, age) == has_bit(row >> skipped, age - skipped) }
 }
+
+// How many frames further back these steps can take a match.
+spec fn span(links: [Link]) -> Int {
+  claim result >= 0
+
+  link = links.first() else return 0
+  link.within + link.hold - 1 + span(links[1..])
+}
+
+// Whether there are inputs for a whole row from the oldest frame that a match can get to.
+spec fn stays_in(links: [Link], row: Frames, inputs: Int) -> Bool {
+  every age in 0..64 {
+    if has_bit(row, age) { age + span(links) + 64 <= inputs }
+  }
+}
+
+spec fn Link.moves_back(self, next: Frames, begins: Frames) -> Bool {
+  every age in 0..64 {
+    if has_bit(begins, age) { is_near(next, age - @hold + 1, @within) }
+  }
+}
+
+proof fn stays_after_link(links: [Link], next: Frames, begins: Frames, inputs: Int) {
+  require links.size > 0 and stays_in(links, next, inputs) and links[0].moves_back(next, begins)
+  claim stays_in(links[1..], begins, inputs)
+}
+
+proof fn stays_after_skip(links: [Link], row: Frames, skipped: Int, inputs: Int) {
+  require 0 <= skipped < 64 and stays_in(links, row, inputs)
+  claim stays_in(links, row >> skipped, inputs - skipped)
+
+  prove every age in 0..64 {
+    has_bit(row >> skipped, age) == (age + skipped < 64 and has_bit(row, age + skipped))
+  }
+}

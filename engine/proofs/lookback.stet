@@ -5,11 +5,45 @@ part of lookback
 spec fn is_within_limits(steps: [Step]) -> Bool {
   last = steps.last() else return false
   last.hold < 63
+    and steps.size <= most_steps
+    and last.hold + span_of(steps, steps.size - 1) + 63 <= window
     and (every at in 1..steps.size { steps[at - 1].hold + steps[at].within < 64 })
     and (last.buttons != 0
       or (steps.size > 1
         and last.hold == 1
         and steps[steps.size - 2].directions & last.directions == 0))
+}
+
+// The most frames that the steps before `steps[next]` can take, with the waits after them.
+spec fn span_of(steps: [Step], next: Int) -> Int {
+  decreases next
+
+  if not (0 < next < steps.size) { return 0 }
+  steps[next - 1].hold + steps[next].within - 1 + span_of(steps, next - 1)
+}
+
+proof fn spans_agree(links: [Link], steps: [Step], next: Int) {
+  require 0 <= next < steps.size and links.size == next
+  require every at in 1..=next { links[next - at].is_of(steps[at - 1], steps[at].within) }
+  decreases next
+  claim span(links) == span_of(steps, next)
+
+  if next > 0 {
+    prove links[0].is_of(steps[next - 1], steps[next].within)
+    spans_agree(links[1..], steps, next - 1)
+  }
+}
+
+// No match of a gesture that `can_match` accepts reads past the window.
+proof fn fits_the_window(links: [Link], steps: [Step]) {
+  require is_within_limits(steps) and are_links_of(links, steps)
+  claim stays_in(links, 1, window)
+
+  spans_agree(
+    if steps[steps.size - 1].hold == 1 { links } else { links[1..] },
+    steps,
+    steps.size - 1,
+  )
 }
 
 spec fn Gesture.is_of(self, id: Int, move: Move) -> Bool {

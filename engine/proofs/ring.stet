@@ -73,7 +73,7 @@ spec fn Ring.agrees_with_shown(self) -> Bool {
 spec fn Ring.is_placed(self) -> Bool {
   (left, right) = (@left.player.moves, @right.player.moves)
   fight.is_possible(@shown, left, right)
-    and @shown.width() == @width
+    and @shown.left.room + @shown.distance + @shown.right.room == @width
     and if @has_scripts() {
       (@left.room, @right.room) == (@shown.left.room, @shown.right.room)
         and @left.shows(@shown.left.action, right)
