@@ -9,6 +9,7 @@ import ./engine/frame as state
 import ./engine/move_table
 import ./engine/plain_bout { PlainBout }
 import ./engine/ring { Ring, Scripts }
+import ./engine/timeline
 import ./joystick { Input }
 import ./moves { Rect }
 
@@ -34,6 +35,7 @@ pub type Bout { pub readonly frame: Frame, scripts: Scripts, ring: Ring }
 internal spec fn Bout.plain(self) -> PlainBout { @ring.plain() }
 
 pub fn Bout.new(left: MoveTable, right: MoveTable, stage: Stage) -> Bout {
+  claim never panics
   claim identical(result.plain(), PlainBout.new(left, right, stage))
 
   Bout { frame: Frame(stage), scripts: Scripts(left, right), ring: Ring(left, right, stage) }
@@ -42,6 +44,7 @@ pub fn Bout.new(left: MoveTable, right: MoveTable, stage: Stage) -> Bout {
 // Plays one frame. Left and right on both sticks are as on the screen.
 pub inline fn Bout.step(edit self, left: Input, right: Input) -> Frame {
   claim never allocates
+  claim never panics except [timeline.too_many_frames, "deep recursion"]
   claim identical(@plain(), (old self).plain().next(left, right))
   claim result == @plain().frame and @frame == result
 
@@ -61,6 +64,7 @@ UnevenHistories is Shown {
 // Plays a frame for each pair of inputs, and returns them all.
 pub fn Bout.play(edit self, left: [Input], right: [Input]) -> List<Frame> fails UnevenHistories {
   spec start = (old self).plain()
+  claim never panics except [timeline.too_many_frames, "deep recursion"]
   claim fails == (left.size != right.size)
   claim identical(@plain(), if fails { start } else { start.after(left, right, left.size) })
   claim if succeeds {
@@ -91,11 +95,15 @@ pub data Area { left: Int, right: Int, bottom: Int, top: Int }
 
 // Returns where a fighter can be hit on the current frame.
 pub fn Bout.hurt_boxes(self, side: Side) -> List<Area> {
+  claim never panics
+
   @on_stage(side, contact.hurt_boxes(@moves(side), @frame.fighter(side).action))
 }
 
 // Returns the boxes of the strike that a fighter is showing, whether or not it has connected.
 pub fn Bout.hit_boxes(self, side: Side) -> List<Area> {
+  claim never panics
+
   @on_stage(side, contact.hit_boxes(@moves(side), @frame.fighter(side).action))
 }
 

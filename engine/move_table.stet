@@ -1,5 +1,7 @@
 // A move set, laid out so that a frame needs only a few lookups.
 
+must only panic explicitly
+
 import ../moves { MoveSet }
 import ../packed
 import ./frame { Action }
@@ -28,6 +30,7 @@ pub type MoveTable {
   claim @script.rows.is_empty() or @script.unrolls(@set, @reel)
 
 pub fn MoveTable.new(take set: MoveSet) -> MoveTable {
+  claim never panics
   claim identical(result.set.value, set)
 
   reel = Reel(set.moves)
@@ -42,6 +45,8 @@ pub fn MoveTable.new(take set: MoveSet) -> MoveTable {
 
 // Reads a packed move table.
 pub fn MoveTable.load(bytes: [u8]) -> MoveTable fails packed.Damaged {
+  claim never panics
+
   MoveTable(packed.unpack(bytes))
 }
 

@@ -5,6 +5,8 @@
 // then most have lapsed. The few gestures that can't be matched by looking back are followed on
 // every frame.
 
+must only panic explicitly
+
 part proofs/player
 
 import ../joystick { Input }
@@ -42,7 +44,7 @@ pub fn Player.new(moves: MoveTable) -> Player {
   Player {
     moves,
     recognizer: Recognizer(moves.patterns),
-    requests: Requests(moves.set.moves.size),
+    requests: Requests(u8(moves.set.moves.size)),
     plain: proof_only(PlainPlayer.new(moves)),
   }
 }

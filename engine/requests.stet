@@ -1,6 +1,8 @@
 // The moves that a player has asked for and that haven't started yet. Times are on a clock that
 // counts the frames that aren't frozen, so no request ages in a freeze.
 
+must only panic explicitly
+
 import ../moves { Move }
 import ./gestures { Matches }
 import ./lookback { Groups, any_move }
@@ -12,6 +14,7 @@ pub type Requests {
   // The last of those, which saves looking at any of them on most frames.
   last: Int = -1,
 }
+  claim @last_chances.size <= 255
   claim every last_chance in @last_chances { last_chance <= @last }
 
 pub spec fn Requests.has(self, move: Int, clock: Int) -> Bool {
@@ -28,9 +31,10 @@ pub fn is_in(move: Move, groups: Groups) -> Bool { (any_move | move.groups) & gr
 
 pub spec fn Requests.size(self) -> Int { @last_chances.size }
 
-pub fn Requests.new(moves: Size) -> Requests { Requests { last_chances: List.filled(moves, -1) } }
+pub fn Requests.new(moves: u8) -> Requests { Requests { last_chances: List.filled(moves, -1) } }
 
 pub fn Requests.add(edit self, move: Size, last_chance: Int) {
+  proved require move < @size()
   claim @size() == (old self).size()
   claim every other: Int {
     every clock: Int {

@@ -4,6 +4,8 @@
 // `advance` is written for the machine code that it becomes, so time any change to it. For one, an
 // action is only copied in one piece if it's read straight from `rows[index]`.
 
+must only panic explicitly
+
 part proofs/ring
 
 import ../joystick { Input }
@@ -408,6 +410,10 @@ simd fn Actor.decide(
   prove is_free == fight.is_free(@player.moves, known.0)
     and groups == player.open_groups(@player.moves, known.0)
   if @player.take_move(time, groups) is some(move) {
+    proof if action is :performing(progress) {
+      script.has_move_row(moves, moves.script.start(move), progress)
+    }
+
     @begin(@player.moves.script.start(move), 0)
   } else if is_free {
     (@row, @stop, @current) = (input & 15, 0, no_take)
@@ -421,6 +427,8 @@ simd fn Actor.decide(
 }
 
 fn Actor.begin(edit self, next: Take, frame: u32) {
+  proved require 0 <= next.origin + frame <= next.last
+
   (@row, @alertness, @current) = (u16(Int(next.origin) + frame), :not_idle, next)
   @stop = if @row < next.cancel_end { 0 } else { next.last }
 }
@@ -434,7 +442,9 @@ fn Actor.take_up(edit self, action: Action, other: MoveTable, was: ProofOnly<Act
   match action {
     :performing(progress) => {
       proof if was is :performing(before) { script.has_take_after(@player.moves, @current, before) }
-      @begin(@player.moves.script.after(@current, progress.strike), progress.frame)
+      next = @player.moves.script.after(@current, progress.strike)
+      proof script.has_move_row(@player.moves, next, progress)
+      @begin(next, progress.frame)
     }
     :stunned(stun) => {
       (@stop, @alertness, @current, @stun_left) = (0, :not_idle, no_take, stun.frames_left)

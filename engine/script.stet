@@ -6,6 +6,8 @@
 // A move's rows say which strikes are spent. So it has several *takes*: one from its start, and one
 // from each strike's first contact frame, which a fighter switches to when that strike connects.
 
+must only panic explicitly
+
 part proofs/script
 
 import ../joystick { Input }
@@ -17,7 +19,7 @@ import ./move_table { MoveId, MoveTable }
 import ./reel { Cel, Reel }
 
 // A fighter with more rows than this has no script, and plays by the plain rules.
-const max_rows = 65_536
+const max_rows = 65_535
 
 pub type RowNumber = u16
 
@@ -50,7 +52,9 @@ pub data Take {
 
 // There are four runs of `frames` rows: standing and crouching in hit stun, and then in block stun.
 // Each goes by how many frames are left.
-type Stuns { first: RowNumber = 0, frames: u16 = 0 }
+type Stuns { first: RowNumber = 0, frames: RunLength = 0 }
+
+type RunLength = u16 where it <= 256
 
 // The first 16 rows are those of a free fighter, for each position of the stick.
 pub type Script {
@@ -68,7 +72,12 @@ pub fn Script.new(set: MoveSet, reel: Reel) -> Script {
   claim result.rows.is_empty() or result.unrolls(set, reel)
 
   var script = Script {}, rows = 16
-  for move in 0..set.moves.size { rows += count_rows(reel.cels_of(u8(move))) }
+  for move in 0..set.moves.size {
+    invariant rows == 16 + rows_of_moves(reel, move) and rows <= 16 + (move << 48)
+
+    rows += count_rows(reel, u8(move))
+  }
+
   stuns = stuns_of(set)
   rows += stuns.sum(of_push => 4 * Int(of_push.frames))
   if rows > max_rows { return script }
@@ -83,7 +92,8 @@ pub fn Script.new(set: MoveSet, reel: Reel) -> Script {
 
   for push, of_push in stuns {
     invariant has_free_rows(script.rows, set) and has_stun_rows(script.rows, script.stuns)
-    invariant script.stuns.size == push
+    invariant script.stuns.size == push and script.has_room_for_stuns()
+    invariant script.rows.size == 16 + stuns[..push].sum(done => 4 * Int(done.frames))
     invariant every done in 0..push { script.stuns[done].frames == stuns[done].frames }
 
     script.add_stuns(u8(push), of_push.frames)
@@ -93,7 +103,11 @@ pub fn Script.new(set: MoveSet, reel: Reel) -> Script {
   for move in 0..set.moves.size {
     invariant has_free_rows(script.rows, set) and has_stun_rows(script.rows, script.stuns)
     invariant script.starts.size == move and script.has_takes(set, reel)
+    invariant script.strikes.size <= 255 * move
+    invariant script.rows.size
+      == rows - rows_of_moves(reel, set.moves.size) + rows_of_moves(reel, move)
 
+    proof more_moves_take_more_rows(reel, move + 1, set.moves.size)
     script.add_move(set, reel, u8(move))
   }
 
@@ -103,24 +117,33 @@ pub fn Script.new(set: MoveSet, reel: Reel) -> Script {
 // Whether the script has the row for all that this fighter can do, and for each stun that it can
 // cause.
 pub spec fn Script.unrolls(self, set: MoveSet, reel: Reel) -> Bool {
-  has_free_rows(@rows, set)
+  @rows.size <= max_rows
+    and has_free_rows(@rows, set)
     and has_stun_rows(@rows, @stuns)
+    and @has_room_for_stuns()
     and covers_strikes(@stuns, set)
     and @starts.size == set.moves.size
     and @has_takes(set, reel)
 }
 
-pub fn Script.start(self, move: MoveId) -> Take { @starts[move] }
+pub fn Script.start(self, move: MoveId) -> Take {
+  proved require @has_start(move)
+
+  @starts[move]
+}
 
 // Returns the take that carries on from this one once a strike has connected.
 pub fn Script.after(self, current: Take, strike: u8) -> Take {
+  proved require @has_after(current, strike)
+
   @strikes[Int(current.first_strike) + strike]
 }
 
 // Returns the last row of a stun that one of this fighter's strikes has caused, and how much
 // further on its crouching rows are, if the other fighter can switch to that.
 pub fn Script.stun(self, stun: Stun) -> (RowNumber, u16) {
-  claim if @has_stun(stun) { @has_stun_at(stun, result.0, result.1) }
+  proved require @has_stun(stun) and @has_room_for_stuns()
+  claim @has_stun_at(stun, result.0, result.1)
 
   Stuns { first, frames } = @stuns[stun.push]
   run = if stun.is_blocking { 2 } else { Int(stun.stance) }
@@ -128,15 +151,17 @@ pub fn Script.stun(self, stun: Stun) -> (RowNumber, u16) {
 }
 
 fn stuns_of(set: MoveSet) -> List<Stuns> {
-  claim covers_strikes(result, set)
+  claim covers_strikes(result, set) and result.size <= 256
 
   var stuns = List<Stuns>()
   for index, move in set.moves {
+    invariant stuns.size <= 256
     invariant every done in 0..index {
       every strike in set.moves[done].strikes { covers(stuns, strike.effect) }
     }
 
     for number, Strike { effect, .. } in move.strikes {
+      invariant stuns.size <= 256
       invariant every done in 0..index {
         every strike in set.moves[done].strikes { covers(stuns, strike.effect) }
       }
@@ -152,8 +177,10 @@ fn stuns_of(set: MoveSet) -> List<Stuns> {
   stuns
 }
 
-fn Script.add_stuns(edit self, push: u8, frames: u16) {
+fn Script.add_stuns(edit self, push: u8, frames: RunLength) {
   proved require @stuns.size == push and has_stun_rows(@rows, @stuns)
+  proved require @has_room_for_stuns() and @rows.size + 4 * frames <= max_rows
+  claim @has_room_for_stuns() and @rows.size == old @rows.size + 4 * frames
   claim has_stun_rows(@rows, @stuns) and (old @rows).is_prefix_of(@rows)
   claim @stuns.size == push + 1 and @stuns[..push] == old @stuns and @stuns[push].frames == frames
 
@@ -165,7 +192,7 @@ fn Script.add_stuns(edit self, push: u8, frames: u16) {
   add_run(edit @rows, true, :crouching, push, frames)
 }
 
-fn add_run(edit rows: List<Row>, is_blocking: Bool, stance: Stance, push: u8, frames: u16) {
+fn add_run(edit rows: List<Row>, is_blocking: Bool, stance: Stance, push: u8, frames: RunLength) {
   claim rows.size == old rows.size + frames and (old rows).is_prefix_of(rows)
   claim every frames_left: u8 {
     if frames_left < frames {
@@ -213,19 +240,39 @@ pub fn move_row(reel: Reel, progress: Progress) -> Row {
 // Returns how many of a move's takes have this pose. They're the first ones.
 fn takes_with(cel: Cel) -> Int { Int(cel.strike) + 1 + Int(cel.phase == :contact) }
 
-fn count_rows(cels: [Cel]) -> Int { cels.sum(cel => takes_with(cel) * (cel.end - cel.start)) }
+fn count_rows(reel: Reel, move: MoveId) -> Int {
+  proved require move < reel.first_cels.size
+  claim result == rows_of_move(reel, move, all_takes) and result < 1 << 48
+
+  first = reel.first_cels[move]
+  var rows = 0
+  for index in first..reel.end_of(move) {
+    invariant rows == rows_of_cels(reel, first, index, all_takes) and rows <= 256 * 255 * index
+
+    cel = reel.cels[index]
+    rows += takes_with(cel) * (cel.end - cel.start)
+  }
+
+  rows
+}
 
 fn Script.add_move(edit self, set: MoveSet, reel: Reel, move: MoveId) {
   proved require reel.lays_out(set.moves) and move < set.moves.size
   proved require @starts.size == move and @has_takes(set, reel)
+  proved require @strikes.size <= 255 * move
+    and @rows.size + rows_of_move(reel, move, all_takes) <= max_rows
   claim @starts.size == move + 1 and @has_takes(set, reel)
+  claim @strikes.size <= 255 * (move + 1)
+    and @rows.size == old @rows.size + rows_of_move(reel, move, all_takes)
   claim (old @rows).is_prefix_of(@rows)
 
   (first_strike, cancels_into) = (u16(@strikes.size), set.moves[move].cancels_into)
+  proof counts_takes(set, reel, move)
   @starts.push(add_take(edit @rows, reel, move, 0, cancels_into, first_strike))
   for strike in 0..set.moves[move].strikes.size {
     invariant (old @rows).is_prefix_of(@rows) and (old @strikes).is_prefix_of(@strikes)
     invariant @strikes.size == first_strike + strike
+    invariant @rows.size == old @rows.size + rows_of_move(reel, move, strike + 1)
     invariant every spent in 0..=strike { @has_take(set, reel, move, spent) }
 
     @strikes.push(add_take(edit @rows, reel, move, u8(strike + 1), cancels_into, first_strike))
@@ -242,6 +289,9 @@ fn add_take(
 ) -> Take {
   proved require move < reel.first_cels.size
   proved require spent <= reel.cels[reel.end_of(move) - 1].strike
+  spec added = rows_of_move(reel, move, spent + 1) - rows_of_move(reel, move, spent)
+  proved require rows.size + added <= max_rows
+  claim rows.size == old rows.size + added
   claim (old rows).is_prefix_of(rows) and result.plays(rows, reel, move, spent)
   claim result.cancels_into == cancels_into and result.first_strike == first_strike
 
@@ -249,7 +299,7 @@ fn add_take(
   end = reel.end_of(move)
   var first = Int(reel.first_cels[move])
   while spent >= takes_with(reel.cels[first]) {
-    invariant reel.first_cels[move] <= first < end
+    invariant reel.first_cels[move] <= first < end and rows_of_take(reel, move, first, spent) == 0
     invariant every index in reel.first_cels[move]..first { spent >= takes_with(reel.cels[index]) }
 
     first += 1
@@ -261,7 +311,8 @@ fn add_take(
     invariant (old rows).is_prefix_of(rows)
     invariant rows.size
       == origin + if index == end { reel.cels[end - 1].end } else { reel.cels[index].start }
-    invariant cancel_end <= rows.size
+    invariant rows.size == old rows.size + rows_of_take(reel, move, index, spent)
+    invariant 0 <= cancel_end <= rows.size
     invariant if index < end and can_cancel(reel.cels[index], spent, cancels_into) {
       index == first or cancel_end == rows.size
     }

@@ -3,16 +3,22 @@
 // Inputs are written from the end of a buffer toward its start, so that those before any frame are
 // in one piece. When it's full, the last few are moved back to the end.
 
+must only panic explicitly
+
 // How many frames are played between those moves.
 pub const stretch = 1024
 
 pub type Position = Int where 1 <= it <= stretch
 
+// Half of a Size, which leaves room to add to it. At 100 million frames a second, it lasts 11
+// years.
+type Count = Int where 0 <= it <= 1 << 55
+
 pub type Timeline {
   // The position of the current frame.
   pub readonly at: Position = stretch,
   // How many frames were played before this stretch, and how many have been frozen in all.
-  pub readonly earlier: Size = 0,
+  pub readonly earlier: Count = 0,
   frozen: Int = 0,
   was_frozen: [Bool; stretch + 1] = [false; stretch + 1],
   // What the clock said on each frame so far.
@@ -70,7 +76,9 @@ pub fn Timeline.rewind(edit self) {
   proved require @is_undecided()
   claim @at == stretch and @earlier == @clocks.size and @is_undecided()
 
-  @earlier = @played(@at)
+  @earlier = Count.of(@played(@at)) else too_many_frames()
   @at = stretch
   @was_frozen.fill(false)
 }
+
+pub fn too_many_frames() -> never { panic("a bout can't go on for over 2^55 frames") }

@@ -83,6 +83,86 @@ proof fn stuns_are_kept(stuns: [Stuns], rows: [Row], more: [Row]) {
   claim has_stun_rows(more, stuns)
 }
 
+// How many rows the first `takes` takes have for the cels in `from..to`.
+spec fn rows_of_cels(reel: Reel, from: Int, to: Int, takes: Int) -> Int {
+  decreases to
+  claim if takes >= 0 { result >= 0 }
+  claim if takes == 0 { result == 0 }
+
+  if not (0 <= from < to <= reel.cels.size) { return 0 }
+  cel = reel.cels[to - 1]
+  rows_of_cels(reel, from, to - 1, takes) + min(takes, takes_with(cel)) * (cel.end - cel.start)
+}
+
+const all_takes = 256
+
+spec fn rows_of_move(reel: Reel, move: MoveId, takes: Int) -> Int {
+  if move >= reel.first_cels.size { return 0 }
+  rows_of_cels(reel, reel.first_cels[move], reel.end_of(move), takes)
+}
+
+// How many rows one take has before a cel.
+spec fn rows_of_take(reel: Reel, move: MoveId, to: Int, spent: Int) -> Int {
+  require move < reel.first_cels.size
+
+  from = reel.first_cels[move]
+  rows_of_cels(reel, from, to, spent + 1) - rows_of_cels(reel, from, to, spent)
+}
+
+spec fn rows_of_moves(reel: Reel, moves: Int) -> Int {
+  decreases moves
+  claim result >= 0
+
+  if not (0 < moves <= 255) { return 0 }
+  rows_of_moves(reel, moves - 1) + rows_of_move(reel, u8(moves - 1), all_takes)
+}
+
+proof fn more_moves_take_more_rows(reel: Reel, fewer: Int, more: Int) {
+  require 0 <= fewer <= more <= 255
+  decreases more
+  claim rows_of_moves(reel, fewer) <= rows_of_moves(reel, more)
+
+  if fewer < more { more_moves_take_more_rows(reel, fewer, more - 1) }
+}
+
+proof fn more_takes_take_more_rows(reel: Reel, from: Int, to: Int, takes: Int) {
+  require 0 <= from <= to <= reel.cels.size and 0 <= takes <= all_takes
+  decreases to
+
+  spec all = rows_of_cels(reel, from, to, all_takes)
+  claim rows_of_cels(reel, from, to, takes) <= all
+  claim if every index in from..to { takes_with(reel.cels[index]) <= takes } {
+    rows_of_cels(reel, from, to, takes) == all
+  }
+
+  if from < to { more_takes_take_more_rows(reel, from, to - 1, takes) }
+}
+
+// A move has one more take than it has strikes.
+proof fn counts_takes(set: MoveSet, reel: Reel, move: MoveId) {
+  require reel.lays_out(set.moves) and move < set.moves.size
+
+  spec all = rows_of_move(reel, move, all_takes)
+  claim every takes in 0..=all_takes { rows_of_move(reel, move, takes) <= all } by {
+    more_takes_take_more_rows(reel, reel.first_cels[move], reel.end_of(move), takes)
+  }
+
+  claim rows_of_move(reel, move, set.moves[move].strikes.size + 1) == all by {
+    more_takes_take_more_rows(
+      reel,
+      reel.first_cels[move],
+      reel.end_of(move),
+      set.moves[move].strikes.size + 1,
+    )
+  }
+}
+
+pub spec fn Script.has_start(self, move: MoveId) -> Bool { move < @starts.size }
+
+pub spec fn Script.has_room_for_stuns(self) -> Bool {
+  every runs in @stuns { runs.first + 4 * runs.frames <= max_rows }
+}
+
 // The take that a fighter is on when its move has got this far.
 pub spec fn Script.is_take_of(self, found: Take, progress: Progress) -> Bool {
   progress.move < @starts.size
