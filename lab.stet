@@ -61,12 +61,16 @@ pub fn Answer.last_chance(self) -> Int? { @punishes.last() else @interrupts.last
 // The trials of one move are together, in the order of the distances. A large survey uses all
 // cores.
 pub fn survey(attacker: MoveTable, defender: MoveTable, distances: [u16]) -> List<Trial> {
+  claim never panics
+  claim terminates
+
   stages = distances.map(distance => {
     Stage { distance, left_room: u16.max_value(), right_room: u16.max_value() }
   })
 
   attacks = attacker.set.moves.size
-  by_attack = if attacks * defender.set.moves.size * stages.size < answers_worth_sharing {
+  answers = i128(attacks * defender.set.moves.size) * stages.size
+  by_attack = if answers < answers_worth_sharing {
     List.filled_by(attacks, attack => Rig { attacker, defender, attack: u8(attack) }.trials(stages))
   } else {
     parallel.filled_by(
@@ -87,6 +91,8 @@ const answers_worth_sharing = 2000
 // Tries one attack. The attacker is on the left, so a `right_room` of 0 corners the defender.
 pub fn trial(attacker: MoveTable, attack: MoveId, defender: MoveTable, stage: Stage) -> Trial {
   require attack < attacker.set.moves.size
+  claim never panics
+  claim terminates
 
   var trials = Rig { attacker, defender, attack }.trials([stage])
   trials.remove(0)
@@ -97,8 +103,66 @@ type Rig { attacker: read MoveTable, defender: read MoveTable, attack: MoveId }
 
 spec fn Rig.allows(self, frame: Frame) -> Bool { fight.is_possible(frame, @attacker, @defender) }
 
+// Whether this can be the state before frame number `at`. No freeze takes over 255 frames.
+spec fn Rig.allows_at(self, frame: Frame, at: Int) -> Bool {
+  @allows(frame)
+    and (at > 0 or (frame.left.action is :ready(_) and frame.freeze_left == 0))
+    and if frame.left.action is :performing(progress) {
+      progress.move == @attack and at + frame.freeze_left <= 256 * (progress.frame + 1)
+    }
+}
+
+// Whether the attacker has to have been busy for its attack to be under way on the next frame.
+spec fn Rig.carries_on(self, before: Frame, after: Frame) -> Bool {
+  if after.left.action is :performing(_)
+      and before.left.action is :performing(progress)
+      and before.freeze_left == 0 {
+    progress.frame + 1 < races.frames_of(@attacker, @attack)
+  }
+}
+
+// How many frames of the attack are still to come, counting this one.
+spec fn Rig.attack_left(self, frame: Frame) -> Int {
+  if frame.left.action is :performing(progress) {
+    max(races.frames_of(@attacker, @attack) - progress.frame, 1)
+  } else {
+    0
+  }
+}
+
+// Whether a frame after the first has brought the attack, or else a freeze or a stun, nearer its
+// end.
+spec fn Rig.gets_on(self, before: Frame, after: Frame) -> Bool {
+  if before.freeze_left > 0 {
+    return (after.left.action, after.right.action) == (before.left.action, before.right.action)
+      and after.freeze_left < before.freeze_left
+  }
+
+  before.left.action is not :performing(_) or @attack_left(after) < @attack_left(before)
+}
+
+spec fn is_one_sided(frame: Frame) -> Bool {
+  frame.left.action is not :stunned(_) and frame.right.action is not :performing(_)
+}
+
+spec fn stun_left(frame: Frame) -> Int {
+  if frame.right.action is :stunned(stun) { stun.frames_left } else { 0 }
+}
+
+// Whether a defender who makes no move is left alone once the attack is over.
+spec fn is_winding_down(before: Frame, after: Frame, at: Int) -> Bool {
+  is_one_sided(after)
+    and if at > 0 and before.freeze_left == 0 and before.left.action is not :performing(_) {
+      after.left.action is not :performing(_)
+        and after.freeze_left == 0
+        and stun_left(after) == max(stun_left(before) - 1, 0)
+    }
+}
+
 spec fn Rig.allows_all(self, frames: [Frame]) -> Bool {
-  frames.size > 0 and every frame in frames { @allows(frame) }
+  frames.size > 0
+    and (every at, frame in frames { @allows_at(frame, at) })
+    and every at in 1..frames.size { @carries_on(frames[at - 1], frames[at]) }
 }
 
 // A frame on which the defender can start a move while the attack is under way.
@@ -106,10 +170,16 @@ type Opening { at: Int, is_punish: Bool }
 
 // Tries the attack on each stage.
 fn Rig.trials(self, stages: [Stage]) -> List<Trial> {
+  claim result.size == stages.size
+
+  spec length = races.frames_of(@attacker, @attack)
   var side_by_side = Races.of(@attacker, @attack, @defender, stages.size)
   var trials = List<Trial>(), frames = List<Frame>(), entered = List<Size>()
   trials.reserve_exact(stages.size)
   for index, stage in stages {
+    invariant trials.size == index and every done in entered { done < index }
+    invariant if side_by_side is some(lanes) { lanes.is_for(length, stages.size) }
+
     @play_out(stage, [], edit frames)
     unguarded = @ending(frames)
 
@@ -120,7 +190,12 @@ fn Rig.trials(self, stages: [Stage]) -> List<Trial> {
     answers.reserve_exact(@defender.set.moves.size)
     if edit side_by_side is some(lanes)
         and openings.all(opening => lanes.is_clear_of_walls(frames[opening.at])) {
-      for Opening { at, is_punish } in openings { lanes.enter(index, frames[at], at, is_punish) }
+      for Opening { at, is_punish } in openings {
+        invariant lanes.is_for(length, stages.size)
+
+        lanes.enter(index, frames[at], at, is_punish)
+      }
+
       entered.push(index)
     } else {
       for move in 0..@defender.set.moves.size { answers.push(@answer(u8(move), frames, openings)) }
@@ -147,8 +222,9 @@ fn Rig.trials(self, stages: [Stage]) -> List<Trial> {
 
 // Plays frame number `at`. The attacker makes its move on frame 0, and nothing after it.
 fn Rig.next(self, frame: Frame, at: Int, defense: Intent) -> Frame {
-  proved require @allows(frame) and defense.is_for(@defender)
-  claim @allows(result)
+  proved require at >= 0 and @allows_at(frame, at) and defense.is_for(@defender)
+  claim @allows_at(result, at + 1) and @carries_on(frame, result) and @gets_on(frame, result)
+  claim if defense.move is none and is_one_sided(frame) { is_winding_down(frame, result, at) }
 
   attack = Intent { move: if at == 0 { @attack } else { none } }
   fight.next_frame(frame, @attacker, @defender, attack, defense)
@@ -162,7 +238,10 @@ fn Rig.play_out(self, stage: Stage, guards: [Direction], edit frames: List<Frame
   frames.clear()
   frames.push(Frame(stage))
   loop {
-    invariant @allows_all(frames)
+    spec last = frames[frames.size - 1]
+
+    invariant @allows_all(frames) and is_one_sided(last)
+    decreases (Int(frames.size == 1), @attack_left(last), last.freeze_left + stun_left(last))
 
     at = frames.size - 1
     frame = @defend(frames[at], at, guards)
@@ -173,8 +252,9 @@ fn Rig.play_out(self, stage: Stage, guards: [Direction], edit frames: List<Frame
 
 // The defender only guards on a frame where that saves it, since holding back would walk it away.
 fn Rig.defend(self, frame: Frame, at: Int, guards: [Direction]) -> Frame {
-  proved require @allows(frame)
-  claim @allows(result)
+  proved require at >= 0 and @allows_at(frame, at) and is_one_sided(frame)
+  claim @allows_at(result, at + 1) and @carries_on(frame, result) and @gets_on(frame, result)
+  claim is_winding_down(frame, result, at)
 
   unguarded = @next(frame, at, Intent {})
   if unguarded.left.landed?.kind != :hit { return unguarded }
@@ -217,7 +297,11 @@ fn Rig.ending(self, frames: [Frame]) -> Ending? {
 
 fn Rig.openings(self, frames: [Frame]) -> List<Opening> {
   proved require @allows_all(frames)
-  claim every opening in result { 0 <= opening.at < frames.size }
+  claim every opening in result {
+    0 <= opening.at < frames.size - 1
+      and frames[opening.at].freeze_left == 0
+      and frames[opening.at + 1].left.action is :performing(_)
+  }
 
   strikes = @attacker.set.moves[@attack].strikes.size
   var openings = List<Opening>()
@@ -248,13 +332,17 @@ fn Rig.answer(self, move: MoveId, frames: [Frame], openings: [Opening]) -> Answe
 
 // Starts the answer on frame `start`, and plays until one of the moves is hit or ends.
 fn Rig.race(self, before: Frame, start: Int, move: MoveId) -> Clash {
-  proved require @allows(before) and move < @defender.set.moves.size
+  proved require 0 <= start <= 1 << 48
+    and @allows_at(before, start)
+    and move < @defender.set.moves.size
 
   var frame = @next(before, start, Intent { move })
+  var at = start + 1
   while frame.left.action is :performing(_) and frame.right.action is :performing(_) {
-    invariant @allows(frame)
+    invariant at > 0 and @allows_at(frame, at)
+    decreases (@attack_left(frame), frame.freeze_left)
 
-    frame = fight.next_frame(frame, @attacker, @defender, Intent {}, Intent {})
+    (frame, at) = (@next(frame, at, Intent {}), at + 1)
   }
 
   clash(frame.left.landed?.kind == :counter_hit, frame.right.landed?.kind == :counter_hit)

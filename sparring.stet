@@ -45,6 +45,7 @@ pub fn Bout.new(left: MoveTable, right: MoveTable, stage: Stage) -> Bout {
 pub inline fn Bout.step(edit self, left: Input, right: Input) -> Frame {
   claim never allocates
   claim never panics except [timeline.too_many_frames, "deep recursion"]
+  claim terminates
   claim identical(@plain(), (old self).plain().next(left, right))
   claim result == @plain().frame and @frame == result
 
@@ -65,6 +66,7 @@ UnevenHistories is Shown {
 pub fn Bout.play(edit self, left: [Input], right: [Input]) -> List<Frame> fails UnevenHistories {
   spec start = (old self).plain()
   claim never panics except [timeline.too_many_frames, "deep recursion"]
+  claim terminates
   claim fails == (left.size != right.size)
   claim identical(@plain(), if fails { start } else { start.after(left, right, left.size) })
   claim if succeeds {

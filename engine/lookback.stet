@@ -390,6 +390,7 @@ inline fn has_steps(
   proved require next != 0
     and stays_in(links, next, inputs.size)
     and -window <= played - inputs.size
+  decreases (inputs.size, 1)
   claim if looks_back(inputs, past, played) { result == precede_any(links, past, played, next) }
 
   var begins = next
@@ -403,7 +404,6 @@ inline fn has_steps(
     if begins & link.too_far != 0 {
       proof splits(links[index..], past, played, begins, link.too_far)
 
-      // allow(may-not-terminate): each call skips at least one frame of a gesture of limited length
       if has_older_steps(links[index..], inputs, played, begins & link.too_far, past) {
         return true
       }
@@ -433,8 +433,11 @@ simd fn has_older_steps(
   past: ProofOnly<List<Input>>,
 ) -> Bool {
   proved require next != 0
+    and not has_bit(next, 0)
     and stays_in(links, next, inputs.size)
     and -window <= played - inputs.size
+  decreases (inputs.size, 0)
+  claim terminates
   claim if looks_back(inputs, past, played) { result == precede_any(links, past, played, next) }
 
   skipped = next.trailing_zeros()

@@ -5,6 +5,8 @@
 // was at the opening, less how far both have traveled, plus what they've given way. And two poses
 // touch if that gap is in a *zone*, which is worked out once for all the openings and stages.
 
+must only panic explicitly
+
 import masks
 import ../lab { Answer, Clash }
 import ../moves { Rect }
@@ -43,6 +45,18 @@ pub type Races {
   // This is scratch space, for the zones of one pose of an answer.
   zones: List<Zone> = [],
 }
+  claim @attack.is_sound()
+    and @heats.size == @attack.groups.size * @stages
+    and @entries.size == @heats.size
+
+// Whether it has room for an attack of this length, on this many stages.
+pub spec fn Races.is_for(self, frames: Int, stages: Int) -> Bool {
+  @attack.frames == frames and frames <= max_frames and @stages == stages
+}
+
+pub spec fn Races.has_stage(self, stage: Int) -> Bool { stage < @stages }
+
+pub spec fn Races.frames(self) -> Int { @attack.frames }
 
 // The attack, frame by frame.
 type Attack {
@@ -53,6 +67,10 @@ type Attack {
   traveled: [Travel; padded_frames + 1] = [0; padded_frames + 1],
   strike: [i32; padded_frames] = [0; padded_frames],
   groups: List<Group> = [],
+}
+
+spec fn Attack.is_sound(self) -> Bool {
+  1 <= @frames <= max_frames and @groups.size == (@frames + lanes - 1) / lanes
 }
 
 // The boxes of `lanes` frames in a row.
@@ -97,9 +115,16 @@ type Entries {
   at: [u32; lanes] = [0; lanes],
 }
 
+pub spec fn frames_of(moves: MoveTable, move: MoveId) -> Int {
+  require move < moves.set.moves.size
+
+  moves.reel.frames_of(move)
+}
+
 // Returns none if the attack is too long, or the poses have too many boxes.
 pub fn Races.of(attacker: MoveTable, move: MoveId, defender: MoveTable, stages: Size) -> Races? {
-  proved require move < attacker.set.moves.size
+  proved require move < attacker.set.moves.size and stages <= 1 << 48
+  claim if result is some(races) { races.is_for(attacker.reel.frames_of(move), stages) }
 
   if Int(attacker.reel.most_boxes) * defender.reel.most_boxes > max_box_pairs { return none }
   attack = try Attack.of(attacker.reel, move)
@@ -122,6 +147,9 @@ pub fn Races.is_clear_of_walls(self, before: Frame) -> Bool {
 
 // Adds an opening, which is clear of the walls. A stage's first is frame 0.
 pub fn Races.enter(edit self, stage: Size, before: Frame, at: Size, is_punish: Bool) {
+  proved require @has_stage(stage) and 0 <= before.distance <= 3 * 65535 and at < 1 << 32
+  proved require if before.left.action is :performing(progress) { progress.frame + 1 < @frames() }
+
   (frame, spent) = if before.left.action is :performing(progress) {
     (Int(progress.frame) + 1, progress.spent)
   } else {
@@ -137,14 +165,19 @@ pub fn Races.enter(edit self, stage: Size, before: Frame, at: Size, is_punish: B
 
 fn Attack.of(reel: Reel, move: MoveId) -> Attack? {
   proved require move < reel.first_cels.size
+  claim if result is some(attack) { attack.is_sound() and attack.frames == reel.frames_of(move) }
 
   cels = reel.cels_of(move)
   frames = Int(cels[cels.size - 1].end)
   if frames > max_frames { return none }
-  var attack = Attack { frames }, start = 0
+  var attack = Attack { frames }
   attack.groups.grow_to(frames.ceil_div(lanes), Group {})
   for cel in cels {
-    for frame in start..Int(cel.end) {
+    invariant attack.frames == frames and attack.is_sound() and attack.is_within_travel()
+
+    for frame in Int(cel.start)..Int(cel.end) {
+      invariant attack.frames == frames and attack.is_sound() and attack.is_within_travel()
+
       attack.traveled[frame + 1] = attack.traveled[frame] + cel.travel
       attack.strike[frame] = cel.strike
       add_boxes(edit attack.groups[frame / lanes].hurt, frame % lanes, reel.hurt_boxes(cel))
@@ -152,13 +185,18 @@ fn Attack.of(reel: Reel, move: MoveId) -> Attack? {
     }
 
     if cel.phase == :contact { attack.striking_frames = cel.end }
-    start = cel.end
   }
 
   attack
 }
 
+spec fn Attack.is_within_travel(self) -> Bool {
+  every frame, travel in @traveled { -128 * frame <= travel <= 128 * frame }
+}
+
 fn add_boxes(edit slots: List<Boxes>, lane: Size, rects: [Rect]) {
+  require lane < lanes
+
   slots.grow_to(rects.size, Boxes {})
   for index, rect in rects {
     edit boxes = slots[index]
@@ -185,6 +223,7 @@ simd fn run_heats(
 ) {
   require entries.size == heats.size
   proved require move < reel.first_cels.size
+  proved require attack.is_sound() and heats.size == attack.groups.size * stages
 
   for edit heat in heats {
     for k in 0..lanes { heat.answer_lands[k] = out_of_range }
@@ -200,12 +239,17 @@ simd fn run_heats(
   // The most that the fighters have closed by so far, in each race.
   var most_closed: [[Closed; lanes]; max_frames / lanes] = [[0; lanes]; max_frames / lanes]
   var start = 0, traveled: Travel = 0
-  for cel in cels {
+  for at, cel in cels {
+    invariant start == if at == 0 { 0 } else { cels[at - 1].end }
+    invariant -128 * start <= traveled <= 128 * start
+
     if start >= frames { break }
     hits = add_zones(edit zones, 0, reel.hit_boxes(cel), attack, start, group => group.hurt[..])
     threats =
       add_zones(edit zones, hits, reel.hurt_boxes(cel), attack, start, group => group.hit[..])
     for frame in start..min(Int(cel.end), frames) {
+      invariant -128 * frame <= traveled <= 128 * frame
+
       traveled += cel.travel
       groups = if frame < striking_frames { (attack.frames - frame).ceil_div(lanes) } else { 1 }
       for group in 0..groups {
@@ -292,16 +336,25 @@ inline fn add_zones(
   from: Size,
   boxes_of: fn(Group) -> [Boxes],
 ) -> Size {
+  proved require start <= zones.size and attack.is_sound()
+  claim start <= result <= zones.size
+
   var end = start
   if rects.is_empty() { return end }
   for group in from / lanes..attack.groups.size {
+    invariant start <= end <= zones.size
+
     slots = boxes_of(attack.groups[group])
     if slots.is_empty() { continue }
     var index = start
     var near: [Reach; lanes] = [out_of_range; lanes]
     var far: [Reach; lanes] = [0; lanes]
     for rect in rects {
+      invariant start <= index <= end <= zones.size
+
       for boxes in slots {
+        invariant start <= index <= end <= zones.size
+
         var next_near: [Reach; lanes] = [0; lanes], next_far: [Reach; lanes] = [0; lanes]
         for k in 0..lanes {
           reach = boxes.front[k] + rect.front
@@ -341,6 +394,9 @@ inline fn store_zone(
   near: [Reach; lanes],
   far: [Reach; lanes],
 ) {
+  proved require index <= used <= zones.size and group < groups <= max_frames / lanes
+  claim max(index + 1, old used) <= used <= zones.size
+
   if index == used {
     if index == zones.size { zones.push(Zone {}) }
     for other in 0..groups { zones[index].set(other, [out_of_range; lanes], [0; lanes]) }
@@ -351,6 +407,8 @@ inline fn store_zone(
 }
 
 inline fn Zone.set(edit self, group: Size, near: [Reach; lanes], far: [Reach; lanes]) {
+  proved require group < max_frames / lanes
+
   first: FrameNumber = group * lanes
   for k in 0..lanes { @near[first + k] = near[k] }
   for k in 0..lanes { @far[first + k] = far[k] }
@@ -358,6 +416,8 @@ inline fn Zone.set(edit self, group: Size, near: [Reach; lanes], far: [Reach; la
 
 // Returns what the last run found on one stage.
 pub inline fn Races.answer(self, stage: Size, move: MoveId) -> Answer {
+  require stage < @stages
+
   (attack_lands, answer_lands) = (@heats[stage].attack_lands[0], @heats[stage].answer_lands[0])
   decided = min(attack_lands, answer_lands)
   var interrupts = 0, punishes = 0
@@ -380,6 +440,8 @@ pub inline fn Races.answer(self, stage: Size, move: MoveId) -> Answer {
 
 // Returns the times of the `count` openings of one kind from which the answer won.
 inline fn Races.wins(self, stage: Size, count: Size, of_kind: fn(Entries) -> u16) -> List<Int> {
+  require stage < @stages
+
   var frames = List<Int>()
   if count == 0 { return frames }
   frames.reserve_exact(count)
@@ -387,6 +449,8 @@ inline fn Races.wins(self, stage: Size, count: Size, of_kind: fn(Entries) -> u16
     entry = @entries[index]
     var won = u64(entry.wins & of_kind(entry))
     while won != 0 {
+      invariant won < 1 << lanes
+
       frames.push(entry.at[masks.first_set_bit(won)])
       won = masks.clear_first_set_bit(won)
     }

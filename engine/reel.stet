@@ -108,8 +108,17 @@ internal spec fn Reel.has(self, progress: Progress) -> Bool {
 
 internal fn Reel.cels_of(self, move: MoveId) -> [Cel] {
   proved require move < @first_cels.size
+  claim result.size > 0 and result[0].start == 0 and result[result.size - 1].end == @frames_of(move)
+  claim every index in 1..result.size { result[index].start == result[index - 1].end }
+  claim every cel in result { cel.start < cel.end <= @frames_of(move) and @has_boxes(cel) }
 
   @cels[@first_cels[move]..@end_of(move)]
+}
+
+internal spec fn Reel.frames_of(self, move: MoveId) -> Int {
+  require move < @first_cels.size
+
+  @cels[@end_of(move) - 1].end
 }
 
 // Returns the position after a move's last cel.
