@@ -166,8 +166,10 @@ pub fn Recognizer.new(patterns: Patterns) -> Recognizer {
   Recognizer { rows: List.filled(patterns.blocks.size, no_bits), previous: 0 }
 }
 
-// Whether each move's gesture was just completed.
-pub type Matches = [Bool; 256]
+// A bit for each move whose gesture was just completed.
+pub data Matches { words: [u64; 4] = [0; 4] }
+
+pub fn Matches.has(self, move: u8) -> Bool { (@words[move / 64] >> (move % 64)) & 1 == 1 }
 
 // Takes the next input of a fighter who faces right. Returns none if it completes no gesture.
 pub inline fn Recognizer.feed(edit self, patterns: Patterns, input: Input) -> Matches? {
@@ -189,17 +191,18 @@ pub fn Recognizer.fed(take self, patterns: Patterns, input: Input) -> (Recognize
   (self, found)
 }
 
-fn Recognizer.matches(self, patterns: Patterns) -> Matches {
+inline fn Recognizer.matches(self, patterns: Patterns) -> Matches {
   proved require @is_for(patterns)
 
-  var matches: Matches = [false; 256]
+  var matches = Matches {}
   for index, block in patterns.blocks {
     for lane in 0..lanes {
       var complete = @rows[index][lane] & block.ends[lane]
       while complete != 0 {
         decreases complete
 
-        matches[block.moves[lane][complete.trailing_zeros()]] = true
+        move = block.moves[lane][complete.trailing_zeros()]
+        matches.words[move / 64] |= u64(1) << (move % 64)
         complete &= complete - 1
       }
     }

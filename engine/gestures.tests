@@ -13,8 +13,8 @@ fn matches(moves: [Move], history: [Input]) -> List<(Int, Int)> {
   var recognizer = Recognizer(patterns), found = List<(Int, Int)>()
   for frame, input in history {
     completed = recognizer.feed(patterns, input) else continue
-    for move, is_complete in completed {
-      if is_complete { found.push((frame, move)) }
+    for move in 0..256 {
+      if completed.has(u8(move)) { found.push((frame, move)) }
     }
   }
 

@@ -404,6 +404,7 @@ inline fn has_steps(
     if begins & link.too_far != 0 {
       proof splits(links[index..], past, played, begins, link.too_far)
 
+      // allow(may-not-terminate): has_older_steps claims that it ends, which `stet prove` shows
       if has_older_steps(links[index..], inputs, played, begins & link.too_far, past) {
         return true
       }

@@ -65,7 +65,7 @@ pub spec fn PlainPlayer.follow(self, moves: MoveTable, clock: Int) -> PlainPlaye
   if moves.patterns.is_empty() or not @recognizer.is_for(moves.patterns) { return self }
   (recognizer, found) = @recognizer.fed(moves.patterns, @latest())
   last_chances = range_list(0, @last_chances.size).map(move => {
-    if found is some(matches) and matches.get(move) == true {
+    if found is some(matches) and move < 256 and matches.has(u8(move)) {
       clock + moves.set.buffer
     } else {
       @last_chances[move]

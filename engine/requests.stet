@@ -3,6 +3,7 @@
 
 must only panic explicitly
 
+import masks
 import ../moves { Move }
 import ./gestures { Matches }
 import ./lookback { Groups, any_move }
@@ -47,20 +48,43 @@ pub fn Requests.add(edit self, move: Size, last_chance: Int) {
   @last = max(@last, last_chance)
 }
 
-pub fn Requests.add_all(edit self, matches: Matches, last_chance: Int) {
-  claim @size() == (old self).size()
-  claim every move in 0..@size() {
-    every clock: Int {
-      @has(move, clock)
-        == ((matches.get(move) == true and clock <= last_chance) or (old self).has(move, clock))
+pub inline fn Requests.add_all(edit self, matches: Matches, last_chance: Int) {
+  claim @has_added(old self, matches, 256, last_chance)
+
+  for word, bits in matches.words {
+    invariant @has_added(old self, matches, 64 * word, last_chance)
+
+    var left = bits
+    loop {
+      spec next = masks.first_set_bit(left)
+
+      invariant @has_added(old self, matches, 64 * word + next, last_chance)
+      invariant every bit in 0..64 { has_bit(left, bit) == (bit >= next and has_bit(bits, bit)) }
+      decreases left
+
+      move = 64 * word + masks.first_set_bit(left)
+      if left == 0 or move >= @last_chances.size { break }
+      @add(move, last_chance)
+      left = masks.clear_first_set_bit(left)
     }
   }
+}
 
-  for move, edit latest in @last_chances {
-    latest = max(latest, if matches[move] { last_chance } else { latest })
+// Whether the matches before the move `end` have been added.
+spec fn Requests.has_added(
+  self,
+  before: Requests,
+  matches: Matches,
+  end: Int,
+  last_chance: Int,
+) -> Bool {
+  @size() == before.size() and every move in 0..@size() {
+    every clock: Int {
+      @has(move, clock)
+        == ((move < end and matches.has(u8(move)) and clock <= last_chance)
+          or before.has(move, clock))
+    }
   }
-
-  @last = max(@last, last_chance)
 }
 
 pub fn Requests.is_empty(self, clock: Int) -> Bool { @last < clock }

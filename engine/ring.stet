@@ -115,10 +115,12 @@ pub inline fn Ring.advance(
 
   spec listened = @plain().listen(left_input, right_input)
   (left_stick, right_stick) = (left_input, mirror(right_input))
-  @record(left_stick, right_stick, scripts)
-
   var is_eventful = false
-  if @time.at <= @alarm {
+  if @time.at - 1 > @alarm {
+    // Recording in each branch saves this one from testing that the position is in range.
+    @record(left_stick, right_stick, scripts)
+  } else {
+    @record(left_stick, right_stick, scripts)
     if @time.at <= @attend_at {
       if @attend(scripts, edit frame) { return true }
     }

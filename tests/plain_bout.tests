@@ -29,7 +29,7 @@ fn Player.play(edit self, input: Input, action: Action, is_frozen: Bool) -> Inte
   deadline = @clock + 1 + @moves.set.buffer
   if @recognizer.feed(@patterns, input) is some(matches) {
     for move, edit latest in @deadlines {
-      if matches[move] { latest = deadline }
+      if matches.has(u8(move)) { latest = deadline }
     }
   }
 
