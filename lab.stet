@@ -240,7 +240,6 @@ fn Rig.play_out(self, stage: Stage, guards: [Direction], edit frames: List<Frame
   loop {
     spec last = frames[frames.size - 1]
 
-    invariant @allows_all(frames) and is_one_sided(last)
     decreases (Int(frames.size == 1), @attack_left(last), last.freeze_left + stun_left(last))
 
     at = frames.size - 1
@@ -339,7 +338,6 @@ fn Rig.race(self, before: Frame, start: Int, move: MoveId) -> Clash {
   var frame = @next(before, start, Intent { move })
   var at = start + 1
   while frame.left.action is :performing(_) and frame.right.action is :performing(_) {
-    invariant at > 0 and @allows_at(frame, at)
     decreases (@attack_left(frame), frame.freeze_left)
 
     (frame, at) = (@next(frame, at, Intent {}), at + 1)

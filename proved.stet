@@ -99,10 +99,6 @@ pub fn strikes_landed(
   spec var landed = List<Landing>()
   spec var moves_started = 0
   for (left, right) in inputs {
-    invariant every later in 0..landed.size {
-      every earlier in 0..later { landed[earlier] != landed[later] }
-    }
-
     invariant every landing in landed {
       landing.moves_started < moves_started
         or (landing.moves_started == moves_started

@@ -78,10 +78,10 @@ pub fn Bout.play(edit self, left: [Input], right: [Input]) -> List<Frame> fails 
   var frames = List<Frame>()
   frames.reserve_exact(left.size)
   for at, input in left {
-    invariant @ring.is_sound(@scripts) and @ring.is_recent(@frame) and frames.size == at
-    invariant (frames.last() else @frame) == @ring.plain().frame
     invariant identical(@ring.plain(), start.after(left, right, at))
-    invariant every done in 0..at { frames[done] == start.after(left, right, done + 1).frame }
+
+    // @frame may be behind, but only in what the next frame writes again.
+    invariant @ring.is_recent(@frame)
 
     // Each frame is finished in its place in the list, and @frame only catches up when it must.
     frames.push(@frame)

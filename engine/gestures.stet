@@ -51,9 +51,6 @@ pub fn Patterns.new(moves: [Move], is_wanted: fn([Step]) -> Bool) -> Patterns {
 
   var layout = Layout {}
   for index, move in moves {
-    invariant layout.is_within(index * longest_gesture)
-    invariant layout.blocks.is_empty() or any done in 0..index { is_wanted(moves[done].gesture) }
-
     if is_wanted(move.gesture) { layout.add_gesture(move.gesture, u8(index)) }
   }
 
@@ -90,7 +87,6 @@ fn Layout.add_gesture(edit self, steps: OneOrMore<Step>, move: u8) {
   lane = @sizes.find_min_by(size => size) else panic("there's at least one lane")
   first = @sizes[lane]
   for index, step in steps {
-    invariant @extends(old self, lane, @sizes[lane] - first)
     invariant first + index <= @sizes[lane] <= first + index * longest_step
 
     if index > 0 { @add_window(lane, step.within) }
@@ -144,8 +140,6 @@ fn Layout.mark_last(edit self, lane: Lane, count: u8, change: fn(edit Block, u64
   end = @sizes[lane]
   var at = end - count
   while at < end {
-    invariant at >= 0 and @blocks.size == old @blocks.size
-
     width = min(end - at, 64 - at % 64)
     change(edit @blocks[at / 64], (u64.max_value() >> (64 - width)) << (at % 64))
     at += width

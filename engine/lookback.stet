@@ -132,9 +132,6 @@ pub fn Lookback.new(moves: [Move]) -> Lookback {
   claim result.ranks(moves)
 
   ranked = moves.sorted_indexes((one, other) => one.priority > other.priority)
-  prove every later in 0..ranked.size {
-    every earlier in 0..later { not ranks_first(moves, ranked[later], ranked[earlier]) }
-  }
 
   var lookback = Lookback {}
   for at, index in ranked {
@@ -150,7 +147,6 @@ pub fn Lookback.new(moves: [Move]) -> Lookback {
     if can_match(moves[index].gesture) { lookback.add(u8(index), moves[index]) }
   }
 
-  prove every move in 0..moves.size { ranked.has(move) }
   lookback
 }
 
@@ -182,11 +178,6 @@ fn Lookback.add(edit self, id: MoveId, move: Move) {
     end_link: u16(@links.size),
     steps: proof_only(steps),
   })
-
-  prove every gesture in old @gestures {
-    @links[gesture.first_link..gesture.end_link]
-      == (old @links)[gesture.first_link..gesture.end_link]
-  }
 }
 
 fn Finishes.add(edit self, index: Int, last: Step) {
@@ -195,13 +186,6 @@ fn Finishes.add(edit self, index: Int, last: Step) {
 
   bit = u64(1) << index
   for set in 0..16 {
-    invariant every done in 0..set { @adds(old self, done, index, last) }
-    invariant every later in set..16 {
-      @by_stick[later] == old @by_stick[later]
-        and @by_held[later] == old @by_held[later]
-        and @by_pressed[later] == old @by_pressed[later]
-    }
-
     buttons = u8(set) << 4
     if points_in(u8(set), last.directions) { @by_stick[set] |= bit }
     if buttons & last.buttons == last.buttons { @by_held[set] |= bit }
@@ -418,8 +402,6 @@ inline fn has_steps(
       takes_a_link(links[index..], past, played, later, begins)
     }
 
-    prove links[index..][1..] == links[index + 1..]
-    proof stays_after_link(links[index..], later, begins, inputs.size)
     if begins == 0 { return false }
   }
 
@@ -442,9 +424,6 @@ simd fn has_older_steps(
   claim if looks_back(inputs, past, played) { result == precede_any(links, past, played, next) }
 
   skipped = next.trailing_zeros()
-  proof skips(links, past, played, next, skipped)
-  prove has_bit(next, skipped)
-  proof stays_after_skip(links, next, skipped, inputs.size)
   has_steps(links, inputs[skipped..], played - skipped, next >> skipped, past)
 }
 
@@ -480,11 +459,6 @@ inline fn Link.before(
     }
   }
 
-  prove every age in 0..64 {
-    has_bit((ends & runs) <<% (@hold - 1), age)
-      == (age >= @hold - 1 and has_bit(ends & runs, age - @hold + 1))
-  }
-
   (ends & runs) <<% (@hold - 1)
 }
 
@@ -507,7 +481,6 @@ inline fn Link.spread(self, next: Frames) -> Frames {
   for pass, spread in @spreads {
     invariant is_spread(ends, next, min(1 << pass, @within))
 
-    proof spreads_further(ends, next, min(1 << pass, @within), spread)
     ends |= ends <<% spread
   }
 
@@ -520,9 +493,6 @@ inline fn Link.spread_further(self, take ends: Frames, next: ProofOnly<Frames>) 
 
   var covered = 16
   while covered < @within {
-    invariant covered >= 16 and is_spread(ends, next, min(covered, @within))
-
-    proof spreads_further(ends, next, covered, min(16, @within - covered))
     ends |= ends <<% min(16, @within - covered)
     covered += 16
   }
@@ -550,10 +520,7 @@ inline fn runs_of(pointing: Frames, hold: Shift) -> Frames {
   // Each pass doubles the length of the runs that are known to point the right way.
   var runs = pointing, length = 1
   while length < hold {
-    invariant 1 <= length <= hold and has_runs(runs, pointing, length)
-
     more = min(length, hold - length)
-    proof runs_further(runs, pointing, length, more)
     runs &= runs >> more
     length += more
   }

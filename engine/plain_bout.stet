@@ -110,7 +110,6 @@ pub proof fn PlainBout.mirrors(self, left: Input, right: Input) {
 
   // The left player's stick is mirrored twice on its way to the right side.
   prove mirror(mirror(left)) == left by bits
-  prove identical(@swapped().listen(mirror(right), mirror(left)), @listen(left, right).swapped())
 
   @listen(left, right).acts_alike()
 }

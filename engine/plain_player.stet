@@ -4,7 +4,6 @@
 // Times are on a clock that counts the frames that aren't frozen, so no request ages in a freeze.
 
 import ../joystick { Input }
-import ../moves { Move }
 import ./fight { Intent }
 import ./frame { Action }
 import ./gestures { Recognizer }
@@ -139,11 +138,5 @@ pub proof fn groups_are_right(moves: MoveTable, action: Action) {
   require moves.allows(action)
   claim every move in moves.set.moves {
     is_in(move, open_groups(moves, action)) == fight.can_start(moves, action, move)
-  } by {
-    is_in_groups(move, fight.cancel_groups(moves, action))
   }
-}
-
-proof fn is_in_groups(move: Move, groups: u8) {
-  claim is_in(move, lookback.any_move) and is_in(move, groups) == (groups & move.groups != 0)
 }

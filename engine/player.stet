@@ -85,7 +85,6 @@ pub inline fn Player.skip_to(edit self, time: Timeline) {
   proved require @is_listening(time) and @was_idle(time.clock())
   claim @is_listening(time)
 
-  proof skips(@moves, @requests, @plain, @times, @times.played(@heard))
   @heard = min(@heard, time.at + 1)
 }
 
@@ -120,7 +119,6 @@ pub fn Player.rewind(edit self, time: Timeline) {
   @inputs.copy_items(time.at, stretch, window)
   @heard = stretch
   @times = proof_only(Times { ..@times, earlier: time.played(time.at) })
-  prove has_inputs(@inputs, @plain.history, @times)
 }
 
 pub spec fn Player.is_rewound(self, time: Timeline) -> Bool {
@@ -159,7 +157,6 @@ pub inline fn Player.take_move(edit self, time: Timeline, groups: Groups) -> Mov
       proof if best is none { finds_nothing(@moves, @plain, time.clock()) }
       @heard = time.at
       @plain = proof_only(@plain.after(best))
-      prove has_requests(@moves, @requests, @plain, @times, @times.played(@heard))
       return best
     }
   }
@@ -167,6 +164,7 @@ pub inline fn Player.take_move(edit self, time: Timeline, groups: Groups) -> Mov
   @take_request(time, groups)
 }
 
+// Returns the best move whose gesture was completed by an input that's still waiting.
 inline fn Player.best_unheard(self, time: Timeline, groups: Groups) -> MoveId? {
   proved require @is_listening(time) and @requests.is_empty(time.clock())
   claim result == @plain.choice(@moves, groups, time.clock())
@@ -177,18 +175,13 @@ inline fn Player.best_unheard(self, time: Timeline, groups: Groups) -> MoveId? {
   var best = table.size(), frames_left = Int(@moves.set.buffer)
   for at in time.at..@heard {
     invariant oldest == time.played(at) and best <= table.size() and frames_left >= 0
-    invariant at < @heard or oldest == time.played(@heard)
     invariant if at < @heard {
       time.clocks[oldest - 1] + @moves.set.buffer == time.clock() + frames_left
     }
 
-    invariant every frame in oldest..time.clocks.size {
-      time.clocks[frame] + @moves.set.buffer >= time.clock()
-    }
-
+    // The gestures from `oldest` on all still count, and `best` is the first rank among them.
     invariant is_best_since(@moves, best, groups, past, oldest)
 
-    spec before = best
     proof sees_window(self, time, at)
     proof table.ends_only_so(past, oldest - 1)
     if table.may_end(@inputs[at], @inputs[at + 1]) {
@@ -196,7 +189,6 @@ inline fn Player.best_unheard(self, time: Timeline, groups: Groups) -> MoveId? {
     }
 
     spec oldest -= 1
-    prove is_best_since(@moves, best, groups, past, oldest)
     frames_left -= Int(not time.was_frozen(at + 1))
     if frames_left < 0 { break }
   }
@@ -218,13 +210,8 @@ fn Player.take_request(edit self, time: Timeline, groups: Groups) -> MoveId? {
   claim if result is none and groups == any_move { @is_idle(time.clock()) }
 
   @hear_inputs(time)
-  prove every move in 0..@moves.set.moves.size {
-    @requests.has(move, time.clock()) == @plain.is_waiting(move, time.clock())
-  }
 
   best = @requests.take_best(time.clock(), @moves.set.moves, groups)
-  prove best == @plain.choice(@moves, groups, time.clock())
-  proof if best is none and groups == any_move { finds_nothing(@moves, @plain, time.clock()) }
   @plain = proof_only(@plain.after(best))
   best
 }

@@ -176,8 +176,6 @@ fn Attack.of(reel: Reel, move: MoveId) -> Attack? {
     invariant attack.frames == frames and attack.is_sound() and attack.is_within_travel()
 
     for frame in Int(cel.start)..Int(cel.end) {
-      invariant attack.frames == frames and attack.is_sound() and attack.is_within_travel()
-
       attack.traveled[frame + 1] = attack.traveled[frame] + cel.travel
       attack.strike[frame] = cel.strike
       add_boxes(edit attack.groups[frame / lanes].hurt, frame % lanes, reel.hurt_boxes(cel))
@@ -353,8 +351,6 @@ inline fn add_zones(
       invariant start <= index <= end <= zones.size
 
       for boxes in slots {
-        invariant start <= index <= end <= zones.size
-
         var next_near: [Reach; lanes] = [0; lanes], next_far: [Reach; lanes] = [0; lanes]
         for k in 0..lanes {
           reach = boxes.front[k] + rect.front

@@ -43,11 +43,7 @@ internal fn Reel.new(moves: Many<Move>) -> Reel {
   claim result.lays_out(moves)
 
   var draft = Draft {}
-  for move in 0..moves.size {
-    invariant draft.is_sound(moves) and draft.has_finished(move)
-
-    draft.add(moves, u8(move))
-  }
+  for move in 0..moves.size { draft.add(moves, u8(move)) }
 
   Draft { cels, first_cels, boxes } = take draft
   var reel = Reel {
@@ -249,23 +245,12 @@ fn Draft.add(edit self, moves: Many<Move>, id: MoveId) {
 
   move = moves[id]
   for index, strike in move.strikes {
-    invariant @is_sound(moves) and @is_ready_for(id, place(:windup, index, 0))
+    for pose in 0..strike.windup.size { @add_cel(moves, id, :windup, u8(index), u8(pose)) }
 
-    for pose in 0..strike.windup.size {
-      invariant @is_sound(moves) and @is_ready_for(id, place(:windup, index, pose))
-
-      @add_cel(moves, id, :windup, u8(index), u8(pose))
-    }
-
-    for pose in 0..strike.contact.size {
-      invariant @is_sound(moves) and @is_ready_for(id, place(:contact, index, pose))
-
-      @add_cel(moves, id, :contact, u8(index), u8(pose))
-    }
+    for pose in 0..strike.contact.size { @add_cel(moves, id, :contact, u8(index), u8(pose)) }
   }
 
   for pose in 0..move.recovery.size {
-    invariant @is_sound(moves)
     invariant if pose == move.recovery.size {
       @has_finished(id + 1)
     } else {
@@ -302,16 +287,10 @@ fn Draft.add_cel(edit self, moves: Many<Move>, id: MoveId, phase: Phase, strike:
     effect: if phase == :recovery { no_effect } else { move.strikes[strike].effect },
   }
 
-  spec before = old self
   if start == 0 { @first_cels.push(u32(@cels.size)) }
   @cels.push(cel)
   @boxes.extend(pose.hurt)
   @boxes.extend(hit)
-  prove is_copy(cel, @boxes, moves)
-  prove every earlier in before.cels { is_copy(earlier, @boxes, moves) }
-  prove every earlier in before.cels { is_before(earlier, cel) }
-  prove is_in_bounds(cel, before.cels.size, @boxes.size)
-  prove is_in_order(@cels, @first_cels, @boxes.size)
 }
 
 const no_effect = Effect { damage: 0, freeze: 0, hit_stun: 0, block_stun: 0 }

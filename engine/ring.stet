@@ -69,7 +69,7 @@ const no_take = Take { origin: 0, last: 0 }
 const mirrored: [Input; 256] = mirror_table()
 
 inline fn mirror(input: Input) -> Input {
-  claim result == joystick.mirror(input) by { cases input }
+  claim result == joystick.mirror(input)
 
   mirrored[input]
 }
@@ -139,7 +139,6 @@ pub inline fn Ring.advance(
   }
 
   prove identical(@plain_at(@time.clock()), listened)
-  prove @left.player.plain.latest() == left_stick and @right.player.plain.latest() == right_stick
   @fight(left_stick, right_stick, scripts, edit frame) | is_eventful
 }
 
@@ -290,7 +289,6 @@ fn Ring.attend(edit self, scripts: Scripts, edit frame: Frame) -> Bool {
     @time.rewind()
   }
 
-  prove @is_listening(scripts) and identical(@plain_at(@time.clock()), followed)
   if has_script(@left.player.moves) and has_script(@right.player.moves) { return false }
   @play_plainly(scripts, edit frame)
   true
@@ -366,7 +364,6 @@ inline fn Actor.act(
   proof if @alertness != :not_idle { @player.stays_idle(time) }
   if @row < @stop {
     proof if action is :performing(progress) { script.has_move_row(moves, @current, progress) }
-    proof if known.0 is :performing(progress) { script.has_move_row(moves, @current, progress) }
     @row += 1
     proof is_on_row(self, action, input, known.1)
     (own.rows, @row)
@@ -379,7 +376,6 @@ inline fn Actor.act(
     (other.rows, Int(@stun_row) + @stun_left + Int(input & 3 == joystick.down) * @crouch_offset)
   } else if @alertness == :press_or_turn
       and not @player.moves.lookback.may_newly_end(input, @player.input_before(time.at)) {
-    proof is_on_row(self, action, input, known.1)
     (own.rows, input & 15)
   } else {
     @decide(input, time, known)

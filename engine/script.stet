@@ -91,19 +91,14 @@ pub fn Script.new(set: MoveSet, reel: Reel) -> Script {
   }
 
   for push, of_push in stuns {
-    invariant has_free_rows(script.rows, set) and has_stun_rows(script.rows, script.stuns)
-    invariant script.stuns.size == push and script.has_room_for_stuns()
     invariant script.rows.size == 16 + stuns[..push].sum(done => 4 * Int(done.frames))
     invariant every done in 0..push { script.stuns[done].frames == stuns[done].frames }
 
     script.add_stuns(u8(push), of_push.frames)
   }
 
-  prove covers_strikes(script.stuns, set)
   for move in 0..set.moves.size {
     invariant has_free_rows(script.rows, set) and has_stun_rows(script.rows, script.stuns)
-    invariant script.starts.size == move and script.has_takes(set, reel)
-    invariant script.strikes.size <= 255 * move
     invariant script.rows.size
       == rows - rows_of_moves(reel, set.moves.size) + rows_of_moves(reel, move)
 
@@ -154,20 +149,8 @@ fn stuns_of(set: MoveSet) -> List<Stuns> {
   claim covers_strikes(result, set) and result.size <= 256
 
   var stuns = List<Stuns>()
-  for index, move in set.moves {
-    invariant stuns.size <= 256
-    invariant every done in 0..index {
-      every strike in set.moves[done].strikes { covers(stuns, strike.effect) }
-    }
-
-    for number, Strike { effect, .. } in move.strikes {
-      invariant stuns.size <= 256
-      invariant every done in 0..index {
-        every strike in set.moves[done].strikes { covers(stuns, strike.effect) }
-      }
-
-      invariant every done in 0..number { covers(stuns, move.strikes[done].effect) }
-
+  for move in set.moves {
+    for Strike { effect, .. } in move.strikes {
       stuns.grow_to(Int(effect.push) + 1, Stuns {})
       edit frames = stuns[effect.push].frames
       frames = max(frames, u16(max(effect.hit_stun, effect.block_stun)) + 1)

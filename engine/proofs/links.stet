@@ -45,16 +45,6 @@ spec fn is_spread(ends: Frames, next: Frames, frames: Int) -> Bool {
   every age in 0..64 { has_bit(ends, age) == is_near(next, age, frames) }
 }
 
-proof fn spreads_further(ends: Frames, next: Frames, frames: Int, more: Int) {
-  require is_spread(ends, next, frames) and 0 <= more <= frames and more < 64
-  claim is_spread(ends | (ends <<% more), next, frames + more)
-
-  prove every age in 0..64 {
-    has_bit(ends | (ends <<% more), age)
-      == (has_bit(ends, age) or (age >= more and has_bit(ends, age - more)))
-  }
-}
-
 // Whether each bit says that it and the next `length - 1` are all set in `pointing`.
 spec fn has_runs(runs: Frames, pointing: Frames, length: Int) -> Bool {
   opaque
@@ -62,16 +52,6 @@ spec fn has_runs(runs: Frames, pointing: Frames, length: Int) -> Bool {
   every age in 0..64 {
     has_bit(runs, age)
       == (age + length <= 64 and every older in age..age + length { has_bit(pointing, older) })
-  }
-}
-
-proof fn runs_further(runs: Frames, pointing: Frames, length: Int, more: Int) {
-  require has_runs(runs, pointing, length) and 0 <= more <= length and more < 64
-  claim has_runs(runs & (runs >> more), pointing, length + more)
-
-  prove every age in 0..64 {
-    has_bit(runs & (runs >> more), age)
-      == (has_bit(runs, age) and age + more < 64 and has_bit(runs, age + more))
   }
 }
 
@@ -94,37 +74,12 @@ spec fn Link.has_room(self, next: Frames) -> Bool {
 proof fn takes_a_link(links: [Link], past: [Input], played: Int, next: Frames, begins: Frames) {
   require links.size > 0 and links[0].has_room(next) and links[0].gives(next, begins, past, played)
   claim precede_any(links, past, played, next) == precede_any(links[1..], past, played, begins)
-
-  link = links[0]
-  prove every age in 0..64 {
-    if has_bit(next, age) {
-      every end in played - 1 - age - link.within..played - 1 - age {
-        if link.is_made(past, end) { has_bit(begins, played - 2 - end + link.hold) }
-      }
-    }
-  }
 }
 
 proof fn splits(links: [Link], past: [Input], played: Int, row: Frames, mask: Frames) {
   claim precede_any(links, past, played, row)
     == (precede_any(links, past, played, row & mask)
       or precede_any(links, past, played, row & ~mask))
-
-  prove every age in 0..64 {
-    has_bit(row, age) == (has_bit(row & mask, age) or has_bit(row & ~mask, age))
-  }
-}
-
-proof fn skips(links: [Link], past: [Input], played: Int, row: Frames, skipped: Int) {
-  require 0 <= skipped < 64 and every age in 0..skipped { not has_bit(row, age) }
-  claim precede_any(links, past, played, row)
-    == precede_any(links, past, played - skipped, row >> skipped)
-
-  prove every age in 0..64 {
-    has_bit(row >> skipped, age) == (age + skipped < 64 and has_bit(row, age + skipped))
-  }
-
-  prove every age in skipped..64 { has_bit(row, age) == has_bit(row >> skipped, age - skipped) }
 }
 
 // How many frames further back these steps can take a match.
@@ -145,19 +100,5 @@ spec fn stays_in(links: [Link], row: Frames, inputs: Int) -> Bool {
 spec fn Link.moves_back(self, next: Frames, begins: Frames) -> Bool {
   every age in 0..64 {
     if has_bit(begins, age) { is_near(next, age - @hold + 1, @within) }
-  }
-}
-
-proof fn stays_after_link(links: [Link], next: Frames, begins: Frames, inputs: Int) {
-  require links.size > 0 and stays_in(links, next, inputs) and links[0].moves_back(next, begins)
-  claim stays_in(links[1..], begins, inputs)
-}
-
-proof fn stays_after_skip(links: [Link], row: Frames, skipped: Int, inputs: Int) {
-  require 0 <= skipped < 64 and stays_in(links, row, inputs)
-  claim stays_in(links, row >> skipped, inputs - skipped)
-
-  prove every age in 0..64 {
-    has_bit(row >> skipped, age) == (age + skipped < 64 and has_bit(row, age + skipped))
   }
 }

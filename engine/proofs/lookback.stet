@@ -28,10 +28,7 @@ proof fn spans_agree(links: [Link], steps: [Step], next: Int) {
   decreases next
   claim span(links) == span_of(steps, next)
 
-  if next > 0 {
-    prove links[0].is_of(steps[next - 1], steps[next].within)
-    spans_agree(links[1..], steps, next - 1)
-  }
+  if next > 0 { spans_agree(links[1..], steps, next - 1) }
 }
 
 // No match of a gesture that `can_match` accepts reads past the window.
@@ -124,8 +121,6 @@ spec fn finishes(last: Step, input: Input, before: Input) -> Bool {
 
 proof fn stick_decides(input: Input, directions: u16) {
   claim history.points_in(input & 15, directions) == history.points_in(input, directions)
-
-  prove joystick.direction(input & 15) == joystick.direction(input)
 }
 
 proof fn bits_finish(last: Step, input: Input, before: Input) {
@@ -135,12 +130,6 @@ proof fn bits_finish(last: Step, input: Input, before: Input) {
       and bits_of(last, (input & ~before) >> 4).2)
 
   stick_decides(input, last.directions)
-  prove (u8(16 * (input >> 4)) & last.buttons == last.buttons)
-    == (input & last.buttons == last.buttons) by bits
-  prove if input & last.buttons == last.buttons {
-    (u8(16 * ((input & ~before) >> 4)) & last.buttons != 0)
-      == (before & last.buttons != last.buttons)
-  } by bits
 }
 
 proof fn finds_candidates(table: Lookback, word: Int, input: Input, before: Input) {
@@ -188,7 +177,6 @@ proof fn links_lead_up(links: [Link], steps: [Step], next: Int, past: [Input], b
 
   if next > 0 {
     step = steps[next - 1]
-    prove links[0].is_of(step, steps[next].within)
     prove every end in begin - steps[next].within..begin {
       links[0].is_made(past, end) == history.is_made(step, past, end)
         and precede(links[1..], past, end - step.hold + 1)
@@ -207,19 +195,12 @@ proof fn links_make_the_gesture(links: [Link], steps: [Step], past: [Input], pla
     == (finishes(last, input_on(past, played - 1), input_on(past, played - 2))
       and precede_any(links, past, played, 1))
 
-  prove precede_any(links, past, played, 1) == precede(links, past, played - 1) by {
-    prove has_bit(1, 0)
-  }
+  prove precede_any(links, past, played, 1) == precede(links, past, played - 1)
 
   if last.hold == 1 {
     links_lead_up(links, steps, steps.size - 1, past, played - 1)
   } else {
     links_lead_up(links[1..], steps, steps.size - 1, past, played - last.hold)
-    prove precede(links, past, played - 1)
-      == (links[0].is_made(past, played - 2) and precede(links[1..], past, played - last.hold))
-    prove history.is_made(last, past, played - 1)
-      == (links[0].is_made(past, played - 2)
-        and finishes(last, input_on(past, played - 1), input_on(past, played - 2)))
   }
 }
 
@@ -276,22 +257,11 @@ proof fn ends_with_press_or_turn(table: Lookback, gesture: Gesture, past: [Input
 
   steps = gesture.steps
   last = steps[steps.size - 1]
-  if ends_on(steps, past, frame) {
-    prove finishes(last, input, before)
-    if last.buttons != 0 {
-      prove is_press(input, before)
-    } else {
-      stick_decides(input, last.directions)
-      stick_decides(before, last.directions)
-      prove has_stick(table.bare_ends, input & 15)
-      if history.points_in(before, last.directions) {
-        // The step before can't have ended on that frame, so it was in time for that one too.
-        prove not history.points_in(before, steps[steps.size - 2].directions)
-        prove not history.is_made(steps[steps.size - 2], past, frame - 1)
-        prove history.leads_up(steps, steps.size - 1, past, frame - 1)
-      } else {
-        prove has_stick(table.turns[before & 15], input & 15)
-      }
+  if ends_on(steps, past, frame) and last.buttons == 0 {
+    stick_decides(input, last.directions)
+    if history.points_in(before, last.directions) {
+      // The step before can't have ended on that frame, so it was in time for that one too.
+      prove not history.points_in(before, steps[steps.size - 2].directions)
     }
   }
 }

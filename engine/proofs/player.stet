@@ -117,29 +117,11 @@ proof fn records(
   } by {
     history.past_is_fixed(moves.set.moves[move].gesture, plain.history, input, frame)
   }
-
-  prove every move in 0..moves.set.moves.size {
-    every later: Int {
-      counts_since(moves, move, next.history, times.clocks + [clock], heard, later)
-        == (counts_since(moves, move, plain.history, times.clocks, heard, later)
-          or (is_entered(moves, move, next.history, plain.history.size)
-            and clock + moves.set.buffer >= later))
-    }
-  }
-}
-
-proof fn skips(moves: MoveTable, stored: Requests, plain: PlainPlayer, times: Times, heard: Int) {
-  require has_requests(moves, stored, plain, times, heard) and was_idle(moves, plain, times.now())
-  require 0 <= heard <= plain.history.size and plain.history.size == times.clocks.size
-  claim has_requests(moves, stored, plain, times, max(heard, plain.history.size - 1))
 }
 
 proof fn finds_nothing(moves: MoveTable, plain: PlainPlayer, clock: Int) {
   require plain.choice(moves, any_move, clock) is none and has_heard(moves, plain, clock)
   claim is_idle(moves, plain, clock)
-
-  prove every move in moves.set.moves { requests.is_in(move, any_move) }
-  prove every move in 0..moves.set.moves.size { not plain.offers(moves, move, any_move, clock) }
 }
 
 proof fn sees_window(player: Player, time: Timeline, at: Int) {
@@ -222,15 +204,6 @@ proof fn chooses(
     plain.offers(moves, table.move(rank), groups, now)
       == any frame in oldest..past.size { table.is_match(rank, groups, past, frame) }
   }
-
-  prove every move in 0..moves.set.moves.size {
-    if plain.is_waiting(move, now) {
-      any rank in 0..table.size() { table.move(rank) == move }
-    }
-  }
-
-  prove if best < table.size() { plain.offers(moves, table.move(best), groups, now) }
-  prove every rank in 0..best { not plain.offers(moves, table.move(rank), groups, now) }
 }
 
 // Whether the requests have gained just the gestures that end on the frame `oldest` or later.
@@ -279,6 +252,4 @@ pub proof fn Player.stays_idle(self, time: Timeline) {
   frame = @plain.history.size - 1
   sees_window(self, time, time.at)
   @moves.lookback.ends_only_so(@plain.history, frame)
-  ranks_are_moves(@moves, @plain.history, frame)
-  ranks_are_moves(@moves, @plain.history, frame - 1)
 }

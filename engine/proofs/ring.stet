@@ -220,10 +220,13 @@ proof fn is_on_row(actor: Actor, action: Action, input: Input, other: MoveTable)
   claim at < rows.size and rows[at].shows(moves, action, joystick.direction(input))
 
   if action is :performing(progress) { script.has_move_row(moves, actor.current, progress) }
+
+  // A stun's row is in the other fighter's script.
   if action is :stunned(stun) {
     script.has_stun_row(other, stun, actor.stun_row, actor.crouch_offset)
   }
 
+  // Each kind of row moves and reaches as the plain rules say.
   script.row_shows(moves, action, input)
 }
 

@@ -187,7 +187,6 @@ pub proof fn has_move_row(moves: MoveTable, found: Take, progress: Progress) {
   claim at >= found.cancel_end or found.cancels_into != 0
 
   prove moves.script.has_take(moves.set, moves.reel, progress.move, progress.spent)
-  prove found.plays(moves.script.rows, moves.reel, progress.move, progress.spent)
 }
 
 pub proof fn has_take_after(moves: MoveTable, current: Take, progress: Progress) {
@@ -198,9 +197,6 @@ pub proof fn has_take_after(moves: MoveTable, current: Take, progress: Progress)
     ..progress,
     spent: progress.strike + 1,
   })
-
-  prove moves.script.has_take(moves.set, moves.reel, progress.move, progress.spent)
-  prove moves.script.has_take(moves.set, moves.reel, progress.move, progress.strike + 1)
 }
 
 pub spec fn Script.has_after(self, current: Take, strike: u8) -> Bool {
@@ -262,6 +258,4 @@ pub spec fn Row.shows(
 pub proof fn row_shows(moves: MoveTable, action: Action, input: Input) {
   require moves.allows(action) and row_of(moves, action, input).action == action
   claim row_of(moves, action, input).shows(moves, action, joystick.direction(input))
-
-  prove joystick.direction(input & 15) == joystick.direction(input)
 }
