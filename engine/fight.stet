@@ -1,5 +1,6 @@
 // The rules that take a bout from one frame to the next. ring.stet and races.stet are faster ways
-// to get the same results, and have to be changed along with these.
+// to get the same results, and have to be changed along with these. A proof fails if the first
+// differs, but only tests compare the second.
 //
 // A frame has stages, and both fighters finish each stage before either begins the next. Neither
 // sees what the other did in the same stage, so it doesn't matter who is worked out first.

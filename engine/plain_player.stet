@@ -60,6 +60,8 @@ pub spec fn is_entered(moves: MoveTable, move: Int, history: [Input], frame: Int
     and ends_on(moves.set.moves[move].gesture, history, frame)
 }
 
+// Asks for the moves that the frame-by-frame matcher reports. A real player's is always the one for
+// its table.
 pub spec fn PlainPlayer.follow(self, moves: MoveTable, clock: Int) -> PlainPlayer {
   if moves.patterns.is_empty() or not @recognizer.is_for(moves.patterns) { return self }
   (recognizer, found) = @recognizer.fed(moves.patterns, @latest())

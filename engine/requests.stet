@@ -48,6 +48,7 @@ pub fn Requests.add(edit self, move: Size, last_chance: Int) {
   @last = max(@last, last_chance)
 }
 
+// Asks for each of the table's moves that has matched.
 pub inline fn Requests.add_all(edit self, matches: Matches, last_chance: Int) {
   claim @has_added(old self, matches, 256, last_chance)
 

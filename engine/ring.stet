@@ -3,6 +3,9 @@
 //
 // `advance` is written for the machine code that it becomes, so time any change to it. For one, an
 // action is only copied in one piece if it's read straight from `rows[index]`.
+//
+// Each stage claims its part of a frame of the bout in plain_bout.stet. The words in those claims
+// are defined in proofs/ring.stet. Some stages only take `scripts` for their claims' sake.
 
 must only panic explicitly
 
