@@ -39,6 +39,7 @@ pub const window = longest_gesture + 64
 pub fn can_match(gesture: [Step]) -> Bool {
   claim never panics
   claim if result { is_within_limits(gesture) }
+  claim if is_ordinary(gesture) { result }
 
   last = gesture.last() else return false
   var frames = Int(last.hold)
@@ -55,6 +56,20 @@ pub fn can_match(gesture: [Step]) -> Bool {
     and last.hold <= longest_step
     and frames <= longest_gesture
     and gesture.size <= most_steps
+}
+
+// The gestures for which README.md says that recognition is proved. The numbers are written out, so
+// that a change to the limits can't shrink that unnoticed.
+spec fn is_ordinary(gesture: [Step]) -> Bool {
+  last = gesture.last() else return false
+  gesture.size <= 12
+    and last.hold <= 62
+    and last.hold + span_of(gesture, gesture.size - 1) <= 192
+    and (every at in 1..gesture.size { gesture[at - 1].hold + gesture[at].within <= 63 })
+    and (last.buttons != 0
+      or (gesture.size > 1
+        and last.hold == 1
+        and gesture[gesture.size - 2].directions & last.directions == 0))
 }
 
 // Whether the stick has to move to make the last step, as in a dash. Such a gesture may match on
