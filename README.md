@@ -77,21 +77,26 @@ punch         70  misses    misses  yes   -            -
 A bout uses one core. A large survey or chart uses them all, and with `STET_CORES=1` the pass's surveys take about 110 ms and its peak is 11 MB. bench/main.stet has random and very busy joysticks, which run at 20 to 30 million frames a second with 255 moves a side.
 
 Some tables get the same answers by slower ways:
-- A gesture is followed on every frame if it has over 12 steps, if it can take over 192 frames, if a hold and the next step's time limit add up to over 63, or if it ends with neither a button nor a turn of the stick. One such gesture makes a bout about two and a half times slower. A frame's time, and a table's memory, then grow with the total of their holds and time limits. With all of those at the format's limits, a table takes about 230 MB, and a frame takes milliseconds.
-- A bout follows the plain rules if a fighter's moves and stuns unroll to over 65,536 rows. The benchmark's fighters have about a tenth of that.
+- A gesture is followed on every frame if it has over 12 steps, if it can take over 192 frames, if a hold and the next step's time limit add up to over 63, if its last hold is over 62, or if it ends with neither a button nor a turn of the stick. A turn is a step of one frame that shares no direction with the step before. One such gesture makes a bout about two and a half times slower. A frame's time, and a table's memory, then grow with the total of their holds and time limits. With all of those at the format's limits, a table takes about 230 MB, and a frame takes milliseconds.
+- A bout follows the plain rules if a fighter's moves and stuns unroll to over 65,535 rows. The benchmark's fighters have about a tenth of that.
 - The lab plays its races one by one near a wall, for an attack of over 256 frames, and for poses of more than about 32 boxes.
 
 ## What's proved
-These cover the calls that return. The *plain rules* are those of engine/fight.stet, which take one frame to the next. Bouts and the lab usually get their results by faster ways, and that those agree with the plain rules is only tested.
-- By the plain rules, swapping the fighters and what they want to do mirrors the next frame, for any tables and frame (proved.stet).
-- By the plain rules, until a fighter starts another move, none of its strikes connects twice (proved.stet).
-- When the strikes of a frame are settled, each that hasn't connected yet lands exactly when it touches the other fighter's boxes, whatever the other's strike does. It then stuns, and does its damage unless it's blocked. Which boxes and damage a pose has, which guard blocks what, and that a bout only skips this when the fighters are out of reach, are only tested.
-- No bytes can make `unpack` panic, and `Bout.step` never allocates.
+These hold for any tables, stage and inputs, of the `Bout` that a game runs. The *plain rules* are those of engine/fight.stet, which take one frame to the next. Most of the laws are in proved.stet.
+- **A bout follows the plain rules.** `Bout.step` and `Bout.play` return exactly the frames of the bout in engine/plain_bout.stet, which applies those rules on every frame, with no shortcuts.
+- **Neither side has an edge.** Swapping the players and mirroring their inputs mirrors every frame, by `step` or by `play`.
+- **A strike connects at most once** each time that its move is started.
+- **Simultaneous strikes both count.** On each frame that isn't frozen, a strike that hasn't connected yet lands exactly when its boxes touch the other fighter's, whatever the other's strike does. It's blocked exactly when it meets the right guard. Its boxes, stun, push and damage are those of the designer's move, and the freeze is at least as long as its own.
+- **Priority decides.** The move that starts is the highest ranked of those that are waiting and can start. If there is one, it does start, though it may be hit out of its first frame.
+- **A freeze drops no waiting gesture,** and ages none. One that's completed during a freeze waits too.
+- **A gesture waits exactly when its steps were made,** in order and in time, and then for the table's `buffer`, or until a move starts. engine/history.stet says what making the steps means. This leaves out the gestures that are followed on every frame (see Speed). In a table that has one, every other gesture is still proved to be recognized, but not that the second matcher reports nothing false.
+- **No table crashes a bout or the lab.** No bytes can make `unpack` or `MoveTable.load` panic. Nor can any table make `Bout.new`, `step`, `play`, `hurt_boxes`, `hit_boxes`, `lab.survey` or `lab.trial` panic, and `step`, `play` and the lab always end. This leaves out a bout of over 2^55 frames, a `trial` of a move that isn't in the table, and running out of memory, or of stack in the gesture matcher's shallow recursion.
+- `Bout.step` never allocates, and `Bout.play` refuses two histories exactly when their lengths differ.
 
 ## What's only tested
-- Swapping the players and mirroring their inputs mirrors every frame of a bout.
-- Priority decides among the gestures that are waiting, and a freeze drops none. The choice among those that were stored in engine/requests.stet is proved, but most are chosen without being stored.
-- Both gesture matchers are compared with a plain search of the history. Whole bouts are compared with the plain rules and with a slow model, frame by frame, on random tables.
-- Surveys and charts are compared with plain versions, and the lab's counters with those found by playing real bouts with joysticks. Its advantages and its chart have examples worked by hand.
-- Unpacking undoes packing, and a damaged table is refused with the place of the fault.
-- Indexes and sums outside packed.stet and joystick.stet are checked at run time where the compiler can't prove them. test/largest.stet takes the format's limits to their largest values.
+- That the plain rules are the ones in NOTES.md: walking, walls, how long a stun lasts, when a move can be canceled, and which direction a stick points in. So is that a move goes through all of its poses, since the proof only shows that each pose it has is one of the designer's. Whole bouts are compared with a slow model that shares none of their code, on random tables whose numbers go up to the format's limits.
+- What the frame-by-frame matcher finds. Both matchers are compared with a plain search of the history, and long gestures are entered slowly in real bouts, on both sides of each limit.
+- That the lab tells the truth. All that's in a trial is compared with what's found by playing real bouts with joysticks: its advantages, `together`, and the frames of each interrupt and punish. That's done near the walls and far from them. Surveys are also compared with a plain version.
+- The chart, which is compared with a plain version, and has examples worked by hand. Its indexes and sums are checked at run time, and it may panic if it's given trials of other tables.
+- Where `hurt_boxes` and `hit_boxes` put a box on the stage.
+- That unpacking undoes packing, and that a damaged table is refused with the place of the fault. test/largest.stet takes the format's limits to their largest values.
