@@ -174,6 +174,58 @@ test "a trial with numbers of every size finds just what real bouts do" (seed: u
   compare(lab.trial(attacker, 0, defender, stage), attacker, defender, stage)
 }
 
+// Whether a defender who holds this stick takes no hit, ducks no strike, and can then punish.
+fn is_punished_from(stick: Input, take bout: Bout, attack: u8) -> Bool {
+  (attacker, defender) = (copy bout.moves(:left), copy bout.moves(:right))
+  move = attacker.set.moves[attack]
+  var press = input_for(attacker, attack), unfrozen = 0
+  var blocked = Set<u8>(), in_reach = Set<u8>()
+  while unfrozen < striking_frames(move) and not blocked.has(u8(move.strikes.size - 1)) {
+    var standing = copy bout
+    if standing.step(press, right).left.landed is some(impact) { in_reach.add(impact.strike) }
+    frame = bout.step(press, stick)
+    if frame.left.landed is some(impact) {
+      if impact.kind != :blocked { return false }
+      blocked.add(impact.strike)
+    }
+
+    (press, unfrozen) = (0, unfrozen + Int(not frame.is_frozen))
+  }
+
+  if not blocked.has_all(in_reach) { return false }
+
+  // It lets go of the stick, which would walk it away.
+  while press != 0 or is_performing(bout.frame.left) {
+    for answer in 0..defender.set.moves.size {
+      if is_in_time(bout, press, input_for(defender, answer)) { return true }
+    }
+
+    _ = bout.step(press, 0)
+    press = 0
+  }
+
+  false
+}
+
+test "no defender who holds a guard, high or low, can punish a safe move" (seed: u32) {
+  var rng = random.new(seed)
+  attacker = one_button_table(random_bouts.move_set(edit rng))
+
+  // Either stance may be the one that reaches further.
+  var set = random_bouts.move_set(edit rng)
+  for edit box in set.standing { box.front += i16(rng.below(4)) }
+  for edit box in set.crouching { box.front += i16(rng.below(4)) }
+  defender = one_button_table(set)
+
+  for found in lab.survey(attacker, defender, List.filled_by(16, distance => u16(distance))) {
+    if not found.is_safe() { continue }
+    stage = Stage { distance: found.distance, left_room: 65535, right_room: 65535 }
+    for stick in [right, right | down] {
+      expect not is_punished_from(stick, Bout(attacker, defender, stage), found.attack)
+    }
+  }
+}
+
 // The tests above would show little if their trials were all alike.
 test "random trials have each kind of clash, counter and advantage" {
   trials = List.filled_by(60, seed => seed).flat_map(seed => {
