@@ -31,5 +31,6 @@ SPEC.md is a brief, so these were decided here. The owner may want them otherwis
 - An impact freezes both fighters, from the next frame. When two strikes land together, the longer freeze is used.
 - Fighters who would overlap each give way by half, rounded up, unless one is against its wall. Pushback that a wall stops is lost.
 - Two histories of different lengths are refused.
+- The lab's defender holds one guard, standing or low, and only leaves it on a frame where it would be hit. A trial is for the standing guard, unless only the low one can punish, and does so without ducking a strike.
 - In the lab, a trade isn't a counter, and nor is a hit that lands after the attack has ended.
 - A packed table has no checksum, so damage that leaves it valid isn't noticed.

@@ -53,6 +53,8 @@ punch         70  misses    misses  yes   -            -
 ```
 "On hit" and "on guard" are how many frames sooner than the defender the attacker can act again. The numbers after a counter are the frames on which it can start and be in time, where the attack starts on frame 0 and frozen frames count. So a blocked punch can be punished by one that starts on frame 22 or 23.
 
+A row is for a defender who stands, and only crouches to avoid a hit. If a move is safe against that but not against a low guard, which can block sooner, the row is for the low guard and "on guard" says "crouching".
+
 | Module | What it has |
 |-|-|
 | sparring | `MoveTable`, and `Bout`, with `step` for one frame, `play` for two histories, and boxes to draw. engine/frame.stet describes a `Frame`. |
@@ -74,7 +76,7 @@ punch         70  misses    misses  yes   -            -
 | 18 million frames by `play` | 210 ms, or 85 million frames a second |
 | 18 million frames by `step` | 175 ms, or 100 million frames a second |
 
-A bout uses one core. A large survey or chart uses them all, and with `STET_CORES=1` the pass's surveys take about 110 ms and its peak is 11 MB. bench/main.stet has random and very busy joysticks, which run at 20 to 30 million frames a second with 255 moves a side.
+A bout uses one core. A large survey or chart uses them all, and with `STET_CORES=1` the pass's surveys take about 120 ms and its peak is 11 MB. bench/main.stet has random and very busy joysticks, which run at 20 to 30 million frames a second with 255 moves a side.
 
 Some tables get the same answers by slower ways:
 - A gesture is followed on every frame if it has over 12 steps, if it can take over 192 frames, if a hold and the next step's time limit add up to over 63, if its last hold is over 62, or if it ends with neither a button nor a turn of the stick. A turn is a step of one frame that shares no direction with the step before. One such gesture makes a bout about two and a half times slower. A frame's time, and a table's memory, then grow with the total of their holds and time limits. With all of those at the format's limits, a table takes about 230 MB, and a frame takes milliseconds.
@@ -96,7 +98,7 @@ These hold for any tables, stage and inputs, of the `Bout` that a game runs. The
 ## What's only tested
 - That the plain rules are the ones in NOTES.md: walking, walls, how long a stun lasts, when a move can be canceled, and which direction a stick points in. So is that a move goes through all of its poses, since the proof only shows that each pose it has is one of the designer's. Whole bouts are compared with a slow model that shares none of their code, on random tables whose numbers go up to the format's limits.
 - What the frame-by-frame matcher finds. Both matchers are compared with a plain search of the history, and long gestures are entered slowly in real bouts, on both sides of each limit.
-- That the lab tells the truth. All that's in a trial is compared with what's found by playing real bouts with joysticks: its advantages, `together`, and the frames of each interrupt and punish. That's done near the walls and far from them. Surveys are also compared with a plain version.
+- That the lab tells the truth. All that's in a trial is compared with what's found by playing real bouts with joysticks: its advantages, `together`, and the frames of each interrupt and punish. That's done near the walls and far from them. Defenders who just hold a guard, high or low, also try to punish each safe move. Surveys are compared with a plain version too.
 - The chart, which is compared with a plain version, and has examples worked by hand. Its indexes and sums are checked at run time, and it may panic if it's given trials of other tables.
 - Where `hurt_boxes` and `hit_boxes` put a box on the stage.
 - That unpacking undoes packing, and that a damaged table is refused with the place of the fault. test/largest.stet takes the format's limits to their largest values.

@@ -58,6 +58,8 @@ fn cells_of(attacker: MoveTable, defender: MoveTable, trials: [Trial]) -> Cells 
       } else {
         add_advantage(edit out, trial.guarded)
       }
+
+      if trial.guard == :crouching { out.add(" crouching") }
     })
 
     cells.add((edit out) => out.add(if trial.is_safe() { "yes" } else { "no" }))

@@ -11,6 +11,17 @@ expect runs([4]) == "4"
 expect runs([0, 1, 2, 7, 9, 10]) == "0-2/7/9-10"
 expect runs([99, 100, 101, 1000]) == "99-101/1000"
 
+test "a chart says when it takes a low guard to punish a move" {
+  jab = move("jab", a, [strike(2, 3)], 4)
+  var slide = move("slide", b, [strike(2, 4)], 7), leaning = move_set([jab])
+  (slide.strikes[0].contact[0].pose.travel, leaning.crouching[0].front) = (5, 10)
+  (attacker, defender) = (MoveTable(move_set([slide])), MoveTable(leaning))
+  expect text(attacker, defender, lab.survey(attacker, defender, [50])).lines() == [
+    "attack  distance  on hit      on guard  safe  punished by  interrupted by",
+    "slide         50      +1  -4 crouching  no    jab 13-14    -",
+  ]
+}
+
 test "a chart has a line for each trial" {
   jab = move("jab", a, [strike(2, 3)], 4)
   var throw = move("throw", b, [strike(5, 1)], 14)

@@ -10,12 +10,15 @@ import parallel
 import ./engine/fight { Intent }
 import ./engine/races { Races, clash }
 import ./joystick { Direction }
-import ./sparring { Frame, MoveId, MoveTable, Stage }
+import ./sparring { Frame, Impact, MoveId, MoveTable, Stage, Stance }
 
 // What's known of one attack at one distance.
 pub data Trial {
   attack: MoveId,
   distance: u16,
+  // The guard that `guarded` and `answers` are for, which the defender only leaves to avoid a hit.
+  // It's the low one if that's the only one from which the attack can be punished.
+  guard: Stance = :standing,
   // How it ends against a defender who does nothing, and against one who stands its ground and
   // picks the right guard for each strike. Each is none if the attack misses.
   unguarded: Ending?,
@@ -168,8 +171,64 @@ spec fn Rig.allows_all(self, frames: [Frame]) -> Bool {
 // A frame on which the defender can start a move while the attack is under way.
 type Opening { at: Int, is_punish: Bool }
 
-// Tries the attack on each stage.
+// Tries the attack on each stage. A low guard may meet a strike sooner or further away than a
+// standing one does, so the attack is only safe if it's safe against both.
 fn Rig.trials(self, stages: [Stage]) -> List<Trial> {
+  claim result.size == stages.size
+
+  var trials = @trials_against(:standing, stages), frames = List<Frame>()
+  for index, stage in stages {
+    invariant trials.size == stages.size
+
+    if not trials[index].is_safe() { continue }
+    @play_out(stage, sticks_for(:standing), edit frames)
+    standing_impacts = impacts(frames)
+    @play_out(stage, sticks_for(:crouching), edit frames)
+    if impacts(frames) == standing_impacts or @has_ducked(frames) { continue }
+    for low in take @trials_against(:crouching, [stage]) {
+      if not low.is_safe() { trials[index] = low }
+    }
+  }
+
+  trials
+}
+
+// Where a defender can point its stick, in the order that it prefers. A standing one only holds
+// back when it has to, since that would walk it away.
+fn sticks_for(guard: Stance) -> [Direction] {
+  claim result.size > 0
+
+  if guard == :standing { standing_sticks } else { low_sticks }
+}
+
+const standing_sticks: List<Direction> = [:neutral, :back, :down_back]
+const low_sticks: List<Direction> = [:down_back, :back]
+
+// Returns the attack's impacts and their times, which settle where both fighters are on each frame.
+fn impacts(frames: [Frame]) -> List<(Int, Impact)> {
+  var found = List<(Int, Impact)>()
+  for at, frame in frames {
+    if frame.left.landed is some(impact) { found.push((at, impact)) }
+  }
+
+  found
+}
+
+// Whether a strike never connected that would have if the defender had stood up.
+fn Rig.has_ducked(self, frames: [Frame]) -> Bool {
+  proved require @allows_all(frames)
+
+  var has_connected = [false; 256]
+  for (_, impact) in impacts(frames) { has_connected[impact.strike] = true }
+  for at, frame in frames {
+    standing = @next(frame, at, Intent {})
+    if standing.left.landed is some(impact) and not has_connected[impact.strike] { return true }
+  }
+
+  false
+}
+
+fn Rig.trials_against(self, guard: Stance, stages: [Stage]) -> List<Trial> {
   claim result.size == stages.size
 
   spec length = races.frames_of(@attacker, @attack)
@@ -180,11 +239,14 @@ fn Rig.trials(self, stages: [Stage]) -> List<Trial> {
     invariant trials.size == index and every done in entered { done < index }
     invariant if side_by_side is some(lanes) { lanes.is_for(length, stages.size) }
 
-    @play_out(stage, [], edit frames)
+    @play_out(stage, [:neutral], edit frames)
     unguarded = @ending(frames)
 
-    // The defender only guards against a hit, so an attack that misses plays the same both ways.
-    if unguarded is not none { @play_out(stage, [:back, :down_back], edit frames) }
+    // An attack that misses a fighter who does nothing plays the same against a standing guard.
+    if unguarded is not none or guard == :crouching {
+      @play_out(stage, sticks_for(guard), edit frames)
+    }
+
     openings = @openings(frames)
     var answers = List<Answer>()
     answers.reserve_exact(@defender.set.moves.size)
@@ -204,6 +266,7 @@ fn Rig.trials(self, stages: [Stage]) -> List<Trial> {
     trials.push(Trial {
       attack: @attack,
       distance: stage.distance,
+      guard,
       unguarded,
       guarded: @ending(frames),
       answers,
@@ -231,7 +294,8 @@ fn Rig.next(self, frame: Frame, at: Int, defense: Intent) -> Frame {
 }
 
 // Sets `frames` to the state before each frame, up to the first on which both can act again.
-fn Rig.play_out(self, stage: Stage, guards: [Direction], edit frames: List<Frame>) {
+fn Rig.play_out(self, stage: Stage, sticks: [Direction], edit frames: List<Frame>) {
+  proved require sticks.size > 0
   claim @allows_all(frames)
   claim @can_attacker_act(frames[frames.size - 1]) and @can_defender_act(frames[frames.size - 1])
 
@@ -243,26 +307,26 @@ fn Rig.play_out(self, stage: Stage, guards: [Direction], edit frames: List<Frame
     decreases (Int(frames.size == 1), @attack_left(last), last.freeze_left + stun_left(last))
 
     at = frames.size - 1
-    frame = @defend(frames[at], at, guards)
+    frame = @defend(frames[at], at, sticks)
     frames.push(frame)
     if @can_attacker_act(frame) and @can_defender_act(frame) { return }
   }
 }
 
-// The defender only guards on a frame where that saves it, since holding back would walk it away.
-fn Rig.defend(self, frame: Frame, at: Int, guards: [Direction]) -> Frame {
-  proved require at >= 0 and @allows_at(frame, at) and is_one_sided(frame)
+// The defender uses the first of its sticks, unless it would be hit and a later one saves it.
+fn Rig.defend(self, frame: Frame, at: Int, sticks: [Direction]) -> Frame {
+  proved require at >= 0 and @allows_at(frame, at) and is_one_sided(frame) and sticks.size > 0
   claim @allows_at(result, at + 1) and @carries_on(frame, result) and @gets_on(frame, result)
   claim is_winding_down(frame, result, at)
 
-  unguarded = @next(frame, at, Intent {})
-  if unguarded.left.landed?.kind != :hit { return unguarded }
-  for direction in guards {
-    guarded = @next(frame, at, Intent { direction })
-    if guarded.left.landed?.kind != :hit { return guarded }
+  usual = @next(frame, at, Intent { direction: sticks[0] })
+  if usual.left.landed?.kind != :hit { return usual }
+  for direction in sticks[1..] {
+    saved = @next(frame, at, Intent { direction })
+    if saved.left.landed?.kind != :hit { return saved }
   }
 
-  unguarded
+  usual
 }
 
 fn Rig.can_attacker_act(self, before: Frame) -> Bool {

@@ -85,6 +85,14 @@ test "a move that's punished after a low guard blocks it early isn't safe" {
 
   found = trial(attacker, 0, defender, Stage { distance: 50 })
   expect not found.is_safe() and found.answers[0].punishes == [13, 14]
+  expect found.guard == :crouching and found.guarded == Ending { is_blocked: true, advantage: -4 }
+}
+
+test "a high strike that's safe on a standing guard is safe, though it could be ducked" {
+  var high = jab()
+  high.strikes[0].contact[0].hit = [moves.Rect { back: 0, front: 40, bottom: 70, top: 80 }]
+  found = against(high, jab(), 20)
+  expect found.is_safe() and found.guard == :standing
 }
 
 test "a gap between strikes is open to an interrupt, but isn't a punish" {

@@ -5,7 +5,7 @@ import random { Rng }
 import ../joystick { Input, down, right }
 import ../lab { Answer, Clash, Ending, Trial }
 import ../moves { Move, MoveSet, Pose, Step }
-import ../sparring { Bout, Fighter, ImpactKind, MoveTable, Side, Stage }
+import ../sparring { Bout, Fighter, ImpactKind, MoveTable, Side, Stage, Stance }
 import ./random_bouts
 
 fn button(move: Int) -> Input { joystick.a << move }
@@ -53,17 +53,19 @@ fn together(take bout: Bout, attack: Input, answer: Input) -> Clash {
   if attack_wins { :attack_wins } else if answer_wins { :answer_wins } else { :neither }
 }
 
-// Returns the first of these sticks that avoids a hit, or else a neutral one.
+// Returns the first of these sticks that avoids a hit, or else the first of all.
 fn best_defense(bout: Bout, attack: Input, sticks: [Input]) -> Input {
   for stick in sticks {
     var attempt = copy bout
     if attempt.step(attack, stick).left.landed?.kind != :hit { return stick }
   }
 
-  0
+  sticks[0]
 }
 
-const guards: [Input; 3] = [0, right, right | down]
+fn guards(guard: Stance) -> List<Input> {
+  if guard == :standing { [0, right, right | down] } else { [right | down, right] }
+}
 
 // Whether a fighter who pushed up on the next frame would start its probe.
 fn can_act(take bout: Bout, side: Side) -> Bool {
@@ -105,8 +107,38 @@ fn striking_frames(move: Move) -> Int {
   })
 }
 
+// Whether a low guard lets a strike pass over it that standing up would have met.
+fn ducks(take bout: Bout, attack: Input) -> Bool {
+  var press = attack, connected = Set<u8>(), in_reach = Set<u8>()
+  while press != 0 or is_performing(bout.frame.left) {
+    var standing = copy bout
+    if standing.step(press, right).left.landed is some(impact) { in_reach.add(impact.strike) }
+    frame = bout.step(press, best_defense(bout, press, guards(:crouching)))
+    if frame.left.landed is some(impact) { connected.add(impact.strike) }
+    press = 0
+  }
+
+  not connected.has_all(in_reach)
+}
+
 // Finds all that the lab does, by trying it.
 fn played_trial(attacker: MoveTable, attack: u8, defender: MoveTable, stage: Stage) -> Trial {
+  standing = played_against(:standing, attacker, attack, defender, stage)
+  if not standing.is_safe() or ducks(Bout(attacker, defender, stage), input_for(attacker, attack)) {
+    return standing
+  }
+
+  low = played_against(:crouching, attacker, attack, defender, stage)
+  if low.is_safe() { standing } else { low }
+}
+
+fn played_against(
+  guard: Stance,
+  attacker: MoveTable,
+  attack: u8,
+  defender: MoveTable,
+  stage: Stage,
+) -> Trial {
   (start, move) = (Bout(attacker, defender, stage), attacker.set.moves[attack])
   first_press = input_for(attacker, attack)
   var answers = List.filled_by(defender.set.moves.size, answer => {
@@ -123,7 +155,7 @@ fn played_trial(attacker: MoveTable, attack: u8, defender: MoveTable, stage: Sta
       if has_strike_to_come { answer.interrupts.push(at) } else { answer.punishes.push(at) }
     }
 
-    frame = bout.step(press, best_defense(bout, press, guards))
+    frame = bout.step(press, best_defense(bout, press, guards(guard)))
     if frame.left.landed is some(impact) {
       has_last_landed = impact.strike == move.strikes.size - 1
     }
@@ -134,8 +166,9 @@ fn played_trial(attacker: MoveTable, attack: u8, defender: MoveTable, stage: Sta
   Trial {
     attack,
     distance: stage.distance,
-    unguarded: ending(start, first_press, []),
-    guarded: ending(start, first_press, guards),
+    guard,
+    unguarded: ending(start, first_press, [0]),
+    guarded: ending(start, first_press, guards(guard)),
     answers,
   }
 }
@@ -207,23 +240,43 @@ fn is_punished_from(stick: Input, take bout: Bout, attack: u8) -> Bool {
   false
 }
 
-test "no defender who holds a guard, high or low, can punish a safe move" (seed: u32) {
+// Either of the defender's stances may be the one that reaches further.
+fn leaning_tables(seed: Int) -> (MoveTable, MoveTable) {
   var rng = random.new(seed)
   attacker = one_button_table(random_bouts.move_set(edit rng))
-
-  // Either stance may be the one that reaches further.
   var set = random_bouts.move_set(edit rng)
   for edit box in set.standing { box.front += i16(rng.below(4)) }
   for edit box in set.crouching { box.front += i16(rng.below(4)) }
-  defender = one_button_table(set)
+  (attacker, one_button_table(set))
+}
 
-  for found in lab.survey(attacker, defender, List.filled_by(16, distance => u16(distance))) {
+const every_distance = List.filled_by(16, distance => u16(distance))
+
+test "no defender who holds a guard, high or low, can punish a safe move" (seed: u32) {
+  (attacker, defender) = leaning_tables(seed)
+  for found in lab.survey(attacker, defender, every_distance) {
     if not found.is_safe() { continue }
     stage = Stage { distance: found.distance, left_room: 65535, right_room: 65535 }
     for stick in [right, right | down] {
       expect not is_punished_from(stick, Bout(attacker, defender, stage), found.attack)
     }
   }
+}
+
+// Few trials come down to the low guard, so this picks out those in which it's tried.
+test "a trial of the low guard finds just what real bouts do" {
+  var lows = 0
+  for seed in 0..100 {
+    (attacker, defender) = leaning_tables(seed)
+    for found in lab.survey(attacker, defender, every_distance) {
+      if found.guard == :standing and not found.is_safe() { continue }
+      stage = Stage { distance: found.distance, left_room: 65535, right_room: 65535 }
+      compare(found, attacker, defender, stage)
+      lows += Int(found.guard == :crouching)
+    }
+  }
+
+  expect lows >= 10
 }
 
 // The tests above would show little if their trials were all alike.

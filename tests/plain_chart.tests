@@ -13,11 +13,12 @@ fn text(attacker: MoveTable, defender: MoveTable, trials: [Trial]) -> Text {
     ["attack", "distance", "on hit", "on guard", "safe", "punished by", "interrupted by"],
   ]
   for trial in trials {
+    on_guard = if trial.guarded?.is_blocked == false { "hits" } else { advantage(trial.guarded) }
     rows.push([
       attacker.set.moves[trial.attack].name,
       "{trial.distance}",
       advantage(trial.unguarded),
-      if trial.guarded?.is_blocked == false { "hits" } else { advantage(trial.guarded) },
+      if trial.guard == :crouching { "{on_guard} crouching" } else { on_guard },
       if trial.is_safe() { "yes" } else { "no" },
       counters(defender, trial.answers, answer => answer.punishes),
       counters(defender, trial.answers, answer => answer.interrupts),

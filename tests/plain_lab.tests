@@ -1,4 +1,4 @@
-// The lab as it was before it was tuned, which the real one has to match exactly. It plays each
+// The lab with none of its shortcuts, which the real one has to match exactly. It plays each
 // answer from each opening a frame at a time, by the plain rules.
 
 import random
@@ -7,24 +7,37 @@ import ../engine/fight { Intent }
 import ../joystick { Direction }
 import ../lab { Answer, Clash, Ending, Trial }
 import ../moves { Rect }
-import ../sparring { Frame, MoveId, MoveTable, Stage }
+import ../sparring { Frame, MoveId, MoveTable, Stage, Stance }
 import ./random_bouts
 
 // Tries one attack. The attacker is on the left, so a `right_room` of 0 corners the defender.
 fn trial(attacker: MoveTable, attack: MoveId, defender: MoveTable, stage: Stage) -> Trial {
   rig = Rig { attacker, defender, attack }
-  guarded = rig.play_out(stage, guards: [:back, :down_back])
-  openings = rig.openings(guarded)
+  standing = rig.trial(stage, :standing, rig.play_out(stage, :neutral, [:back, :down_back]))
+  crouched = rig.play_out(stage, :down_back, [:back])
+  if not standing.is_safe() or rig.has_ducked(crouched) { return standing }
+  low = rig.trial(stage, :crouching, crouched)
+  if low.is_safe() { standing } else { low }
+}
+
+fn Rig.trial(self, stage: Stage, guard: Stance, guarded: [Frame]) -> Trial {
+  openings = @openings(guarded)
   Trial {
-    attack,
+    attack: @attack,
     distance: stage.distance,
-    unguarded: rig.ending(rig.play_out(stage, guards: [])),
-    guarded: rig.ending(guarded),
-    answers: List.filled_by(
-      defender.set.moves.size,
-      move => rig.answer(u8(move), guarded, openings),
-    ),
+    guard,
+    unguarded: @ending(@play_out(stage, :neutral, [])),
+    guarded: @ending(guarded),
+    answers: List.filled_by(@defender.set.moves.size, move => @answer(u8(move), guarded, openings)),
   }
+}
+
+fn Rig.has_ducked(self, frames: [Frame]) -> Bool {
+  connected = frames.filter_map(frame => frame.left.landed?.strike)
+  in_reach = List
+    .filled_by(frames.size, at => @next(frames[at], at, Intent { direction: :back }))
+    .filter_map(frame => frame.left.landed?.strike)
+  in_reach.any(strike => not connected.has(strike))
 }
 
 type Rig { attacker: read MoveTable, defender: read MoveTable, attack: MoveId }
@@ -39,26 +52,26 @@ fn Rig.next(self, frame: Frame, at: Int, defense: Intent) -> Frame {
 }
 
 // Returns the state before each frame, up to the first on which both fighters can act again.
-fn Rig.play_out(self, stage: Stage, guards: [Direction]) -> List<Frame> {
+fn Rig.play_out(self, stage: Stage, usual: Direction, guards: [Direction]) -> List<Frame> {
   var frames: List<Frame> = [Frame(stage)]
   loop {
     at = frames.size - 1
-    frame = @defend(frames[at], at, guards)
+    frame = @defend(frames[at], at, usual, guards)
     frames.push(frame)
     if @can_attacker_act(frame) and @can_defender_act(frame) { return frames }
   }
 }
 
-// The defender only guards on a frame where that saves it, since holding back would walk it away.
-fn Rig.defend(self, frame: Frame, at: Int, guards: [Direction]) -> Frame {
-  unguarded = @next(frame, at, Intent {})
-  if unguarded.left.landed?.kind != :hit { return unguarded }
+// The defender only changes its stick on a frame where that saves it.
+fn Rig.defend(self, frame: Frame, at: Int, usual: Direction, guards: [Direction]) -> Frame {
+  unchanged = @next(frame, at, Intent { direction: usual })
+  if unchanged.left.landed?.kind != :hit { return unchanged }
   for direction in guards {
     guarded = @next(frame, at, Intent { direction })
     if guarded.left.landed?.kind != :hit { return guarded }
   }
 
-  unguarded
+  unchanged
 }
 
 fn Rig.can_attacker_act(self, before: Frame) -> Bool {
