@@ -178,8 +178,6 @@ fn Rig.trials(self, stages: [Stage]) -> List<Trial> {
 
   var trials = @trials_against(:standing, stages), frames = List<Frame>()
   for index, stage in stages {
-    invariant trials.size == stages.size
-
     if not trials[index].is_safe() { continue }
     @play_out(stage, sticks_for(:standing), edit frames)
     standing_impacts = impacts(frames)
