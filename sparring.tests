@@ -75,6 +75,14 @@ test "a gesture waits for the length of the buffer" {
   expect starts([jab()], far, 0, [a, 0, 0, 0, 0, 0, 0, 0, a]) == "jab@0"
 }
 
+test "a held direction goes on completing a gesture, until its time limit is up" {
+  (forward, within) = (Step { directions: any_of([:forward]) }, each(u8(1), 8))
+  gesture = [forward, Step { directions: any_of([:neutral]) }, Step { ..forward, within }]
+  dash = Move { ..move("dash", a, [], 10), gesture }
+  double_tap = [right, 0] + List.filled(38, right)
+  expect starts([dash], far, 3, double_tap) == if within == 1 { "dash@2" } else { "dash@2 dash@12" }
+}
+
 test "priority also decides between gestures that are waiting" {
   move_list = [jab(), ranked("low", b, 1), ranked("high", c, 2)]
   expect starts(move_list, far, 20, [a, b, c]) == "jab@0 high@9"
