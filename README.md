@@ -53,7 +53,7 @@ punch         70  misses    misses  yes   -            -
 ```
 "On hit" and "on guard" are how many frames sooner than the defender the attacker can act again. The numbers after a counter are the frames on which it can start and be in time, where the attack starts on frame 0 and frozen frames count. So a blocked punch can be punished by one that starts on frame 22 or 23.
 
-A row is for a defender who stands, and only crouches to avoid a hit. If a move is safe against that but not against a low guard, which can block sooner, the row is for the low guard and "on guard" says "crouching".
+"Safe" doesn't allow for ducking, so a high strike that's safe on guard may still be ducked and punished. A row is for a defender who stands, and only crouches to avoid a hit. If a move is safe against that but not against a low guard, which can block sooner, the row is for the low guard and "on guard" says "crouching".
 
 | Module | What it has |
 |-|-|
@@ -81,7 +81,7 @@ A bout uses one core. A large survey or chart uses them all, and with `STET_CORE
 Some tables get the same answers by slower ways:
 - A gesture is followed on every frame if it has over 12 steps, if it can take over 192 frames, if a hold and the next step's time limit add up to over 63, if its last hold is over 62, or if it ends with neither a button nor a turn of the stick. A turn is a step of one frame that shares no direction with the step before. One such gesture makes a bout about two and a half times slower. A frame's time, and a table's memory, then grow with the total of their holds and time limits. With all of those at the format's limits, a table takes about 230 MB, and a frame takes milliseconds.
 - A bout follows the plain rules if a fighter's moves and stuns unroll to over 65,535 rows. The benchmark's fighters have about a tenth of that.
-- The lab plays its races one by one near a wall, for an attack of over 256 frames, and for poses of more than about 32 boxes.
+- The lab plays its races one by one near a wall, for an attack of over 256 frames, and for poses of more than about 32 boxes. That's about 50 times slower, and grows with the square of the moves' length: a survey of 60 moves that each last 550 frames takes 15 seconds at 10 distances.
 
 ## What's proved
 These hold for any tables, stage and inputs, of the `Bout` that a game runs. The *plain rules* are those of engine/fight.stet, which take one frame to the next. Most of the laws are in proved.stet.
@@ -99,6 +99,6 @@ These hold for any tables, stage and inputs, of the `Bout` that a game runs. The
 - That the plain rules are the ones in NOTES.md: walking, walls, how long a stun lasts, when a move can be canceled, and which direction a stick points in. So is that a move goes through all of its poses, since the proof only shows that each pose it has is one of the designer's. Whole bouts are compared with a slow model that shares none of their code, on random tables whose numbers go up to the format's limits.
 - What the frame-by-frame matcher finds. Both matchers are compared with a plain search of the history, and long gestures are entered slowly in real bouts, on both sides of each limit.
 - That the lab tells the truth. All that's in a trial is compared with what's found by playing real bouts with joysticks: its advantages, `together`, and the frames of each interrupt and punish. That's done near the walls and far from them. Defenders who just hold a guard, high or low, also try to punish each safe move. Surveys are compared with a plain version too.
-- The chart, which is compared with a plain version, and has examples worked by hand. Its indexes and sums are checked at run time, and it may panic if it's given trials of other tables.
+- The chart, which is compared with a plain version, and has examples worked by hand. Its indexes and sums are checked at run time, but it can't tell if it's given trials of other tables, or the two tables the wrong way round. It then prints the wrong names, or panics.
 - Where `hurt_boxes` and `hit_boxes` put a box on the stage.
 - That unpacking undoes packing, and that a damaged table is refused with the place of the fault. test/largest.stet takes the format's limits to their largest values.

@@ -26,7 +26,7 @@ must not panic
 const magic = "SPAR"
 const version: u8 = 1
 
-// The offset is where the field or the box that's at fault begins.
+// The offset is where the field, the step or the box that's at fault begins.
 pub data Damaged { offset: Size, problem: Problem }
 
 pub table Problem | message: Str {
