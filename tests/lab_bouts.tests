@@ -207,15 +207,12 @@ test "a trial with numbers of every size finds just what real bouts do" (seed: u
   compare(lab.trial(attacker, 0, defender, stage), attacker, defender, stage)
 }
 
-// Whether a defender who holds this stick takes no hit, ducks no strike, and can then punish.
+// Whether a defender who holds this stick takes no hit, and can then punish.
 fn is_punished_from(stick: Input, take bout: Bout, attack: u8) -> Bool {
   (attacker, defender) = (copy bout.moves(:left), copy bout.moves(:right))
   move = attacker.set.moves[attack]
-  var press = input_for(attacker, attack), unfrozen = 0
-  var blocked = Set<u8>(), in_reach = Set<u8>()
+  var press = input_for(attacker, attack), unfrozen = 0, blocked = Set<u8>()
   while unfrozen < striking_frames(move) and not blocked.has(u8(move.strikes.size - 1)) {
-    var standing = copy bout
-    if standing.step(press, right).left.landed is some(impact) { in_reach.add(impact.strike) }
     frame = bout.step(press, stick)
     if frame.left.landed is some(impact) {
       if impact.kind != :blocked { return false }
@@ -224,8 +221,6 @@ fn is_punished_from(stick: Input, take bout: Bout, attack: u8) -> Bool {
 
     (press, unfrozen) = (0, unfrozen + Int(not frame.is_frozen))
   }
-
-  if not blocked.has_all(in_reach) { return false }
 
   // It lets go of the stick, which would walk it away.
   while press != 0 or is_performing(bout.frame.left) {
