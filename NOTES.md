@@ -4,7 +4,6 @@
 SPEC.md is a brief, so these were decided here. The owner may want them otherwise.
 - **Can fighters jump or change sides?** No. They move along one line and never pass each other. A pose can lift its boxes off the floor, but there are no jumps, projectiles or knockouts.
 - **What is a safe move?** One that no answer can hit once its last strike has been blocked or has missed. A safe move may still have counters that beat it by starting earlier. The defender stands its ground and guards until it answers, so the lab doesn't try walking in or a string of moves, and the attacker doesn't cancel.
-- **Is a move safe if it can be ducked and punished?** Yes, if a standing guard blocks it. The lab's defender only ducks a strike that would otherwise hit it, such as a high throw, which is then charted as a miss. But holding a low guard is enough to duck, and of the benchmark's safe trials about one in six can be punished that way. The alternative is to call those unsafe. Nor does the defender switch guards just to time a block, which punishes about one in 2,000.
 - **Does "in time" include entering the gesture?** No. The lab gives the frames on which an answer has to start, and assumes that its gesture was entered by then. So it also lists a move that can't be entered at all, because a step has no directions or a higher priority has the same gesture. Such a table isn't refused.
 - **Can one double tap dash twice?** Yes. A last step with no button is made again on each frame that the stick stays there, until its time limit is up. With the default limit of 8 and a buffer of 3, a dash of 10 frames or fewer starts twice. Giving that step `within: 1` prevents it. The alternative is for a move to use up the inputs that started it.
 - **How long does an input made during a freeze last?** It counts as made on the first frame after the freeze, and then waits as long as any other. So a defender's input lapses if the stun outlasts the buffer.
@@ -33,6 +32,7 @@ SPEC.md is a brief, so these were decided here. The owner may want them otherwis
 - An impact freezes both fighters, from the next frame. When two strikes land together, the longer freeze is used.
 - Fighters who would overlap each give way by half, rounded up, unless one is against its wall. Pushback that a wall stops is lost.
 - Two histories of different lengths are refused.
-- The lab's defender holds one guard, standing or low, and only leaves it on a frame where it would be hit. A trial is for the standing guard, unless only the low one can punish, and does so without ducking a strike.
+- The lab's defender holds one guard, standing or low, and only leaves it on a frame where it would be hit. So it ducks a high throw, which is charted as a miss.
+- An attack is safe only if neither guard can punish it, whether or not a strike is ducked. A trial is for the standing guard, unless only the low one can punish.
 - In the lab, a trade isn't a counter, and nor is a hit that lands after the attack has ended.
 - A packed table has no checksum, so damage that leaves it valid isn't noticed.

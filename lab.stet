@@ -171,8 +171,8 @@ spec fn Rig.allows_all(self, frames: [Frame]) -> Bool {
 // A frame on which the defender can start a move while the attack is under way.
 type Opening { at: Int, is_punish: Bool }
 
-// Tries the attack on each stage. A low guard may meet a strike sooner or further away than a
-// standing one does, so the attack is only safe if it's safe against both.
+// Tries the attack on each stage. A low guard may duck a strike, or meet it sooner or further away
+// than a standing one does, so the attack is only safe if it's safe against both.
 fn Rig.trials(self, stages: [Stage]) -> List<Trial> {
   claim result.size == stages.size
 
@@ -182,7 +182,7 @@ fn Rig.trials(self, stages: [Stage]) -> List<Trial> {
     @play_out(stage, sticks_for(:standing), edit frames)
     standing_impacts = impacts(frames)
     @play_out(stage, sticks_for(:crouching), edit frames)
-    if impacts(frames) == standing_impacts or @has_ducked(frames) { continue }
+    if impacts(frames) == standing_impacts { continue }
     for low in take @trials_against(:crouching, [stage]) {
       if not low.is_safe() { trials[index] = low }
     }
@@ -210,20 +210,6 @@ fn impacts(frames: [Frame]) -> List<(Int, Impact)> {
   }
 
   found
-}
-
-// Whether a strike never connected that would have if the defender had stood up.
-fn Rig.has_ducked(self, frames: [Frame]) -> Bool {
-  proved require @allows_all(frames)
-
-  var has_connected = [false; 256]
-  for (_, impact) in impacts(frames) { has_connected[impact.strike] = true }
-  for at, frame in frames {
-    standing = @next(frame, at, Intent {})
-    if standing.left.landed is some(impact) and not has_connected[impact.strike] { return true }
-  }
-
-  false
 }
 
 fn Rig.trials_against(self, guard: Stance, stages: [Stage]) -> List<Trial> {

@@ -88,11 +88,24 @@ test "a move that's punished after a low guard blocks it early isn't safe" {
   expect found.guard == :crouching and found.guarded == Ending { is_blocked: true, advantage: -4 }
 }
 
-test "a high strike that's safe on a standing guard is safe, though it could be ducked" {
-  var high = jab()
+// It passes over a crouching fighter.
+fn high_jab(recovery: u8) -> Move {
+  var high = move("high jab", a, [strike(2, 3)], recovery)
   high.strikes[0].contact[0].hit = [moves.Rect { back: 0, front: 40, bottom: 70, top: 80 }]
-  found = against(high, jab(), 20)
-  expect found.is_safe() and found.guard == :standing
+  high
+}
+
+test "a high strike is only safe if it recovers before one who ducked it can hit back" {
+  quick = against(high_jab(2), jab(), 20)
+  expect quick.is_safe() and quick.guard == :standing
+
+  slow = against(high_jab(4), jab(), 20)
+  expect slow.answers[0].punishes == [5, 6] and slow.guard == :crouching and slow.guarded is none
+}
+
+test "a move that both guards can punish is tried against the standing one" {
+  found = against(high_jab(7), jab(), 20)
+  expect found.answers[0].punishes == [13] and found.guard == :standing
 }
 
 test "a gap between strikes is open to an interrupt, but isn't a punish" {

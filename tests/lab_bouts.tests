@@ -107,27 +107,10 @@ fn striking_frames(move: Move) -> Int {
   })
 }
 
-// Whether a low guard lets a strike pass over it that standing up would have met.
-fn ducks(take bout: Bout, attack: Input) -> Bool {
-  var press = attack, connected = Set<u8>(), in_reach = Set<u8>()
-  while press != 0 or is_performing(bout.frame.left) {
-    var standing = copy bout
-    if standing.step(press, right).left.landed is some(impact) { in_reach.add(impact.strike) }
-    frame = bout.step(press, best_defense(bout, press, guards(:crouching)))
-    if frame.left.landed is some(impact) { connected.add(impact.strike) }
-    press = 0
-  }
-
-  not connected.has_all(in_reach)
-}
-
 // Finds all that the lab does, by trying it.
 fn played_trial(attacker: MoveTable, attack: u8, defender: MoveTable, stage: Stage) -> Trial {
   standing = played_against(:standing, attacker, attack, defender, stage)
-  if not standing.is_safe() or ducks(Bout(attacker, defender, stage), input_for(attacker, attack)) {
-    return standing
-  }
-
+  if not standing.is_safe() { return standing }
   low = played_against(:crouching, attacker, attack, defender, stage)
   if low.is_safe() { standing } else { low }
 }

@@ -14,10 +14,8 @@ import ./random_bouts
 fn trial(attacker: MoveTable, attack: MoveId, defender: MoveTable, stage: Stage) -> Trial {
   rig = Rig { attacker, defender, attack }
   standing = rig.trial(stage, :standing, rig.play_out(stage, :neutral, [:back, :down_back]))
-  crouched = rig.play_out(stage, :down_back, [:back])
-  if not standing.is_safe() or rig.has_ducked(crouched) { return standing }
-  low = rig.trial(stage, :crouching, crouched)
-  if low.is_safe() { standing } else { low }
+  low = rig.trial(stage, :crouching, rig.play_out(stage, :down_back, [:back]))
+  if standing.is_safe() and not low.is_safe() { low } else { standing }
 }
 
 fn Rig.trial(self, stage: Stage, guard: Stance, guarded: [Frame]) -> Trial {
@@ -30,14 +28,6 @@ fn Rig.trial(self, stage: Stage, guard: Stance, guarded: [Frame]) -> Trial {
     guarded: @ending(guarded),
     answers: List.filled_by(@defender.set.moves.size, move => @answer(u8(move), guarded, openings)),
   }
-}
-
-fn Rig.has_ducked(self, frames: [Frame]) -> Bool {
-  connected = frames.filter_map(frame => frame.left.landed?.strike)
-  in_reach = List
-    .filled_by(frames.size, at => @next(frames[at], at, Intent { direction: :back }))
-    .filter_map(frame => frame.left.landed?.strike)
-  in_reach.any(strike => not connected.has(strike))
 }
 
 type Rig { attacker: read MoveTable, defender: read MoveTable, attack: MoveId }
