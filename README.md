@@ -53,7 +53,7 @@ punch         70  misses    misses  yes   -            -
 ```
 "On hit" and "on guard" are how many frames sooner than the defender the attacker can act again. The numbers after a counter are the frames on which it can start and be in time, where the attack starts on frame 0 and frozen frames count. So a blocked punch can be punished by one that starts on frame 22 or 23.
 
-A move is "safe" only if neither a standing guard nor a low one can punish it. A row is for a defender who stands, and only crouches to avoid a hit. If only the low guard can punish the move, by ducking it or blocking it sooner, the row is for that guard and "on guard" says "crouching".
+A move is "safe" only if neither a standing guard nor a low one can punish it. A row is for a defender who stands, and only crouches to avoid a hit. If only the low guard can punish the move, by ducking it or blocking it sooner, the row is for that guard, and "on guard" gives both figures with the standing one first, as in "+2, misses crouching". A `Trial` has them as `guarded_standing` and `guarded`.
 
 | Module | What it has |
 |-|-|

@@ -53,13 +53,12 @@ fn cells_of(attacker: MoveTable, defender: MoveTable, trials: [Trial]) -> Cells 
     cells.add((edit out) => out.add_int(trial.distance))
     cells.add((edit out) => add_advantage(edit out, trial.unguarded))
     cells.add((edit out) => {
-      if trial.guarded?.is_blocked == false {
-        out.add("hits")
-      } else {
-        add_advantage(edit out, trial.guarded)
+      add_on_guard(edit out, trial.guarded_standing)
+      if trial.guard == :crouching {
+        out.add(", ")
+        add_on_guard(edit out, trial.guarded)
+        out.add(" crouching")
       }
-
-      if trial.guard == :crouching { out.add(" crouching") }
     })
 
     cells.add((edit out) => out.add(if trial.is_safe() { "yes" } else { "no" }))
@@ -118,6 +117,10 @@ fn lined_up(blocks: [Cells]) -> Text {
   }
 
   out
+}
+
+fn add_on_guard(edit out: Text, ending: Ending?) {
+  if ending?.is_blocked == false { out.add("hits") } else { add_advantage(edit out, ending) }
 }
 
 fn add_advantage(edit out: Text, ending: Ending?) {

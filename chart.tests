@@ -17,9 +17,23 @@ test "a chart says when it takes a low guard to punish a move" {
   (slide.strikes[0].contact[0].pose.travel, leaning.crouching[0].front) = (5, 10)
   (attacker, defender) = (MoveTable(move_set([slide])), MoveTable(leaning))
   expect text(attacker, defender, lab.survey(attacker, defender, [50])).lines() == [
-    "attack  distance  on hit      on guard  safe  punished by  interrupted by",
-    "slide         50      +1  -4 crouching  no    jab 13-14    -",
+    "attack  distance  on hit          on guard  safe  punished by  interrupted by",
+    "slide         50      +1  -2, -4 crouching  no    jab 13-14    -",
   ]
+}
+
+test "both guards' figures are written in the same way" {
+  moves = MoveTable(move_set([move("jab", a, [strike(2, 3)], 4)]))
+  figures: List<(Ending?, Text)> = [
+    (none, "misses"),
+    (Ending { is_blocked: false, advantage: 1 }, "hits"),
+    (Ending { is_blocked: true, advantage: 1 }, "+1"),
+  ]
+
+  (standing, low) = (figures[each(0..3)], figures[each(0..3)])
+  var trials = lab.survey(moves, moves, [20])
+  trials[0] = Trial { ..trials[0], guard: :crouching, guarded_standing: standing.0, guarded: low.0 }
+  expect text(moves, moves, trials).contains("  {standing.1}, {low.1} crouching  ")
 }
 
 test "a chart has a line for each trial" {

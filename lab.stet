@@ -23,6 +23,8 @@ pub data Trial {
   // picks the right guard for each strike. Each is none if the attack misses.
   unguarded: Ending?,
   guarded: Ending?,
+  // How it ends against the standing guard, whichever one the trial is for.
+  guarded_standing: Ending?,
   // There's one for each of the defender's moves, in order.
   answers: List<Answer>,
 }
@@ -184,7 +186,8 @@ fn Rig.trials(self, stages: [Stage]) -> List<Trial> {
     @play_out(stage, sticks_for(:crouching), edit frames)
     if impacts(frames) == standing_impacts { continue }
     for low in take @trials_against(:crouching, [stage]) {
-      if not low.is_safe() { trials[index] = low }
+      if low.is_safe() { continue }
+      trials[index] = Trial { ..low, guarded_standing: trials[index].guarded }
     }
   }
 
@@ -212,6 +215,7 @@ fn impacts(frames: [Frame]) -> List<(Int, Impact)> {
   found
 }
 
+// Tries one guard alone, so it's for the caller to set a low trial's `guarded_standing`.
 fn Rig.trials_against(self, guard: Stance, stages: [Stage]) -> List<Trial> {
   claim result.size == stages.size
 
@@ -247,12 +251,14 @@ fn Rig.trials_against(self, guard: Stance, stages: [Stage]) -> List<Trial> {
       for move in 0..@defender.set.moves.size { answers.push(@answer(u8(move), frames, openings)) }
     }
 
+    guarded = @ending(frames)
     trials.push(Trial {
       attack: @attack,
       distance: stage.distance,
       guard,
       unguarded,
-      guarded: @ending(frames),
+      guarded,
+      guarded_standing: guarded,
       answers,
     })
   }

@@ -86,6 +86,7 @@ test "a move that's punished after a low guard blocks it early isn't safe" {
   found = trial(attacker, 0, defender, Stage { distance: 50 })
   expect not found.is_safe() and found.answers[0].punishes == [13, 14]
   expect found.guard == :crouching and found.guarded == Ending { is_blocked: true, advantage: -4 }
+  expect found.guarded_standing == Ending { is_blocked: true, advantage: -2 }
 }
 
 // It passes over a crouching fighter.

@@ -36,6 +36,7 @@ test "a high jab that a low guard ducks and punishes isn't safe" {
   frames = bout.play(holding(0, 9, [(0, a)]), holding(right | down, 9, [(6, right | down | a)]))
   expect frames[8].right.landed?.kind == :counter_hit
 
-  expect row(high_jabber(), "jab", boxer(), 30)[2..] == ["no", "jab 5-9, one-two 5-6", "jab 0"]
+  expect row(high_jabber(), "jab", boxer(), 30)
+    == ["+5", "+2, misses crouching", "no", "jab 5-9, one-two 5-6", "jab 0"]
   expect row(high_jabber(), "jab", boxer(), 80) == ["misses", "misses", "yes", "-", "-"]
 }

@@ -152,6 +152,7 @@ fn played_against(
     guard,
     unguarded: ending(start, first_press, [0]),
     guarded: ending(start, first_press, guards(guard)),
+    guarded_standing: ending(start, first_press, guards(:standing)),
     answers,
   }
 }

@@ -13,12 +13,16 @@ fn text(attacker: MoveTable, defender: MoveTable, trials: [Trial]) -> Text {
     ["attack", "distance", "on hit", "on guard", "safe", "punished by", "interrupted by"],
   ]
   for trial in trials {
-    on_guard = if trial.guarded?.is_blocked == false { "hits" } else { advantage(trial.guarded) }
+    (standing, low) = (on_guard(trial.guarded_standing), on_guard(trial.guarded))
     rows.push([
       attacker.set.moves[trial.attack].name,
       "{trial.distance}",
       advantage(trial.unguarded),
-      if trial.guard == :crouching { "{on_guard} crouching" } else { on_guard },
+      if trial.guard == :crouching {
+        "{standing}, {low} crouching"
+      } else {
+        on_guard(trial.guarded)
+      },
       if trial.is_safe() { "yes" } else { "no" },
       counters(defender, trial.answers, answer => answer.punishes),
       counters(defender, trial.answers, answer => answer.interrupts),
@@ -26,6 +30,10 @@ fn text(attacker: MoveTable, defender: MoveTable, trials: [Trial]) -> Text {
   }
 
   unicode.format_table(rows, [:left, :right, :right, :right])
+}
+
+fn on_guard(ending: Ending?) -> Text {
+  if ending?.is_blocked == false { "hits" } else { advantage(ending) }
 }
 
 fn advantage(ending: Ending?) -> Text {

@@ -26,6 +26,7 @@ fn Rig.trial(self, stage: Stage, guard: Stance, guarded: [Frame]) -> Trial {
     guard,
     unguarded: @ending(@play_out(stage, :neutral, [])),
     guarded: @ending(guarded),
+    guarded_standing: @ending(@play_out(stage, :neutral, [:back, :down_back])),
     answers: List.filled_by(@defender.set.moves.size, move => @answer(u8(move), guarded, openings)),
   }
 }
