@@ -2,9 +2,10 @@
 
 import ../chart
 import ../demo/roster { boxer, karateka }
-import ../joystick { Input, a, down, right }
+import ../joystick { Input, a, down, left, right }
 import ../lab
-import ../moves { MoveSet }
+import ../moves { Move, MoveSet }
+import ../packed
 import ../sparring { Bout, MoveTable, Stage }
 
 // Returns the cells of an attack's row, from "on hit" to "interrupted by".
@@ -39,4 +40,69 @@ test "a high jab that a low guard ducks and punishes isn't safe" {
   expect row(high_jabber(), "jab", boxer(), 30)
     == ["+5", "+2, misses crouching", "no", "jab 5-9, one-two 5-6", "jab 0"]
   expect row(high_jabber(), "jab", boxer(), 80) == ["misses", "misses", "yes", "-", "-"]
+}
+
+// Its rush ends with A, and no longer outranks its jab.
+fn boxer_with_low_rush() -> MoveSet {
+  var set = boxer()
+  set.moves[3].priority = 0
+  set
+}
+
+test "a rush that comes out as a jab is no counter" {
+  set = boxer_with_low_rush()
+  var bout = Bout(MoveTable(karateka()), MoveTable(set), Stage { distance: 80 })
+  frames = bout.play(holding(0, 41, []), holding(right, 41, [(40, left | a)]))
+  expect frames[40].right.action is :performing(progress) and set.moves[progress.move].name == "jab"
+
+  expect row(karateka(), "sweep", set, 80) == ["-5", "-13", "yes", "-", "-"]
+  expect row(karateka(), "sweep", set, 30)[3] == "jab 34-44, one-two 34-41"
+  expect row(karateka(), "rising fist", set, 80) == ["misses", "misses", "yes", "-", "-"]
+}
+
+test "a hidden move is still tried as an attack" {
+  distance = each(u16(30), 80)
+  expect row(boxer_with_low_rush(), "rush", karateka(), distance)
+    == row(boxer(), "rush", karateka(), distance)
+}
+
+test "a move with a step that has no directions loads, and is no counter" {
+  var set = boxer()
+  set.moves[3].gesture[0].directions = 0
+  expect MoveTable.load(packed.pack(set)).find("rush") == 3
+  expect row(karateka(), "sweep", set, 80)[2] == "yes"
+}
+
+// Its fifth move is a faster jab on the same button, which the jab cancels into.
+fn boxer_with_follow_up() -> MoveSet {
+  var set = boxer()
+  jab = set.moves[0]
+  var follow_up = Move { ..jab, name: "follow-up", groups: jab.cancels_into, cancels_into: 0 }
+  follow_up.strikes[0].windup[0].frames = 1
+  set.moves.push(follow_up)
+  set
+}
+
+test "a follow-up that only a cancel reaches is no counter, but keeps its place" {
+  expect row(karateka(), "kick", boxer_with_follow_up(), 30)[3..]
+    == ["jab 36", "jab 0-6, one-two 0-3"]
+
+  (attacker, defender) = (MoveTable(karateka()), MoveTable(boxer_with_follow_up()))
+  answers = lab.trial(attacker, 1, defender, Stage { distance: 30 }).answers
+  expect answers.size == 5 and answers[4] == lab.Answer { move: 4, together: :answer_wins }
+}
+
+test "a cancel still reaches a hidden move" {
+  var bout = Bout(MoveTable(boxer_with_follow_up()), MoveTable(karateka()), Stage { distance: 30 })
+  frames = bout.play(holding(0, 12, [(0, a), (5, a)]), holding(0, 12, []))
+  expect frames[11].left.action is :performing(progress)
+    and (progress.move, progress.frame) == (4, 0)
+}
+
+test "every move of the unchanged fighters is a counter to something" {
+  (one, two) = (MoveTable(karateka()), MoveTable(boxer()))
+  for (attacker, defender) in [(one, two), (two, one)] {
+    counters = lab.survey(attacker, defender, [30]).flat_map(trial => trial.counters())
+    expect Set.of(counters.map(answer => answer.move)).size == defender.set.moves.size
+  }
 }
