@@ -4,7 +4,7 @@
 SPEC.md is a brief, so these were decided here. The owner may want them otherwise.
 - **Can fighters jump or change sides?** No. They move along one line and never pass each other. A pose can lift its boxes off the floor, but there are no jumps, projectiles or knockouts.
 - **What is a safe move?** One that no answer can hit once its last strike has been blocked or has missed. A safe move may still have counters that beat it by starting earlier. The defender stands its ground and guards until it answers, so the lab doesn't try walking in or a string of moves, and the attacker doesn't cancel.
-- **Does "in time" include entering the gesture?** No. The lab gives the frames on which an answer has to start, and assumes that its gesture was entered by then. So it also lists a move that can't be entered at all, because a step has no directions or a higher priority has the same gesture. Such a table isn't refused.
+- **Does "in time" include entering the gesture?** No. The lab gives the frames on which an answer has to start, and assumes that its gesture was entered by then.
 - **Can one double tap dash twice?** Yes. A last step with no button is made again on each frame that the stick stays there, until its time limit is up. With the default limit of 8 and a buffer of 3, a dash of 10 frames or fewer starts twice. Giving that step `within: 1` prevents it. The alternative is for a move to use up the inputs that started it.
 - **How long does an input made during a freeze last?** It counts as made on the first frame after the freeze, and then waits as long as any other. So a defender's input lapses if the stun outlasts the buffer.
 

@@ -1,6 +1,7 @@
 // Plays every move of one fighter against every move of another, started on every frame, to find
 // which attacks are safe and which answers come in time. It uses the same rules as a Bout, but
-// starts moves directly, as if their gestures had been entered in time.
+// starts moves directly, as if their gestures had been entered in time. So it has to leave out the
+// hidden moves, which no guarding player can start.
 //
 // Times count from the attack's first frame, which is 0, and include frozen frames.
 
@@ -8,6 +9,7 @@ pub module
 
 import parallel
 import ./engine/fight { Intent }
+import ./engine/hidden { is_hidden }
 import ./engine/races { Races, clash }
 import ./joystick { Direction }
 import ./sparring { Frame, Impact, MoveId, MoveTable, Stage, Stance }
@@ -43,7 +45,8 @@ pub data Answer {
   // What happens if both moves start on frame 0.
   together: Clash,
   // The frames on which it can start and be in time, in order. An interrupt starts while the attack
-  // still has a strike to come, and a punish starts after that.
+  // still has a strike to come, and a punish starts after that. A hidden move has neither: one of
+  // its steps has no directions, or a move that outranks it matches the end of its gesture.
   interrupts: List<Int> = [],
   punishes: List<Int> = [],
 }
@@ -267,6 +270,13 @@ fn Rig.trials_against(self, guard: Stance, stages: [Stage]) -> List<Trial> {
     for move in 0..@defender.set.moves.size {
       lanes.run(@defender, u8(move))
       for index in entered { trials[index].answers.push(lanes.answer(index, u8(move))) }
+    }
+  }
+
+  for move in 0..@defender.set.moves.size {
+    if not is_hidden(@defender, u8(move)) { continue }
+    for edit trial in trials {
+      trial.answers[move] = Answer { move: u8(move), together: trial.answers[move].together }
     }
   }
 

@@ -6,6 +6,7 @@ import ../moves { MoveSet }
 import ../packed
 import ./frame { Action }
 import ./gestures { Patterns }
+import ./hidden
 import ./lookback { Lookback }
 import ./reel { Reel }
 import ./script { Script }
@@ -23,11 +24,14 @@ pub type MoveTable {
   internal readonly patterns: Frozen<Patterns>,
   internal readonly reel: Frozen<Reel>,
   internal readonly script: Frozen<Script>,
+  // Whether each move is hidden. Only the lab asks, but it asks for every answer of every trial.
+  internal readonly hidden: Frozen<List<Bool>>,
 }
   claim @lookback.ranks(@set.moves)
   claim @patterns.is_empty() or any move in @set.moves { not lookback.can_match(move.gesture) }
   claim @reel.lays_out(@set.moves)
   claim @script.rows.is_empty() or @script.unrolls(@set, @reel)
+  claim @hidden.size == @set.moves.size
 
 pub fn MoveTable.new(take set: MoveSet) -> MoveTable {
   claim never panics
@@ -38,6 +42,7 @@ pub fn MoveTable.new(take set: MoveSet) -> MoveTable {
     lookback: Frozen.of(Lookback(set.moves)),
     patterns: Frozen.of(Patterns(set.moves, gesture => not lookback.can_match(gesture))),
     script: Frozen.of(Script(set, reel)),
+    hidden: Frozen.of(hidden.find_all(set.moves)),
     reel: Frozen.of(reel),
     set: Frozen.of(set),
   }

@@ -6,7 +6,7 @@ import ../bench/team
 import ../engine/fight { Intent }
 import ../joystick { Direction }
 import ../lab { Answer, Clash, Ending, Trial }
-import ../moves { Rect }
+import ../moves { Move, Rect, Step }
 import ../sparring { Frame, MoveId, MoveTable, Stage, Stance }
 import ./random_bouts
 
@@ -102,12 +102,34 @@ fn Rig.openings(self, frames: [Frame]) -> List<Opening> {
 
 fn Rig.answer(self, move: MoveId, frames: [Frame], openings: [Opening]) -> Answer {
   var answer = Answer { move, together: @race(frames[0], 0, move) }
+  if is_hidden(@defender.set.moves, move) { return answer }
   for Opening { at, is_punish } in openings {
     if @race(frames[at], at, move) != :answer_wins { continue }
     if is_punish { answer.punishes.push(at) } else { answer.interrupts.push(at) }
   }
 
   answer
+}
+
+fn is_hidden(set: [Move], move: Int) -> Bool {
+  ranking = List.filled_by(set.size, index => index).sorted_by(index => -Int(set[index].priority))
+  above = ranking[..ranking.find(move) else panic("every move has a rank")]
+  steps = set[move].gesture
+  steps.any(step => allowed(step).is_empty())
+    or above.any(other => is_ending_of(set[other].gesture, steps))
+}
+
+fn is_ending_of(outranking: [Step], steps: [Step]) -> Bool {
+  last = outranking.last() else return true
+  step = steps.last() else return false
+  allowed(last).has_all(allowed(step))
+    and (last.buttons, last.hold) == (step.buttons, step.hold)
+    and (outranking.size == 1 or last.within == step.within)
+    and is_ending_of(outranking[..outranking.size - 1], steps[..steps.size - 1])
+}
+
+fn allowed(step: Step) -> Set<Direction> {
+  Set.of(Direction.all.filter(direction => step.directions & moves.any_of([direction]) != 0))
 }
 
 // Starts the answer on frame `start`, and plays until one of the moves is hit or ends.
