@@ -94,13 +94,14 @@ These hold for any tables, stage and inputs, of the `Bout` that a game runs. The
 - **Priority decides.** The move that starts is the highest ranked of those that are waiting and can start. If there is one, it does start, though it may be hit out of its first frame.
 - **A freeze drops no waiting gesture,** and ages none. One that's completed during a freeze waits too.
 - **A gesture waits exactly when its steps were made,** in order and in time, and then for the table's `buffer`, or until a move starts. engine/history.stet says what making the steps means. This leaves out the gestures that are followed on every frame (see Speed). In a table that has one, every other gesture is still proved to be recognized, but not that the second matcher reports nothing false.
+- **A move that's taken for hidden is never listed as a counter,** by `lab.survey` or `lab.trial`. And it really is shut out: any inputs that make its gesture also make, on the same frame, that of a move which outranks it. Finding all of the hidden moves is only tested.
 - **No table crashes a bout or the lab.** No bytes can make `unpack` or `MoveTable.load` panic. Nor can any table make `Bout.new`, `step`, `play`, `hurt_boxes`, `hit_boxes`, `lab.survey` or `lab.trial` panic, and `step`, `play` and the lab always end. This leaves out a bout of over 2^55 frames, a `trial` of a move that isn't in the table, and running out of memory, or of stack in the gesture matcher's shallow recursion.
 - `Bout.step` never allocates, and `Bout.play` refuses two histories exactly when their lengths differ.
 
 ## What's only tested
 - That the plain rules are the ones in NOTES.md: walking, walls, how long a stun lasts, when a move can be canceled, and which direction a stick points in. So is that a move goes through all of its poses, since the proof only shows that each pose it has is one of the designer's. Whole bouts are compared with a slow model that shares none of their code, on random tables whose numbers go up to the format's limits.
 - What the frame-by-frame matcher finds. Both matchers are compared with a plain search of the history, and long gestures are entered slowly in real bouts, on both sides of each limit.
-- That the lab tells the truth. All that's in a trial is compared with what's found by playing real bouts with joysticks: its advantages, `together`, and the frames of each interrupt and punish. That's done near the walls and far from them. Defenders who just hold a guard, high or low, also try to punish each safe move. Surveys are compared with a plain version too.
+- That the lab tells the truth. All that's in a trial is compared with what's found by playing real bouts with joysticks: its advantages, `together`, and the frames of each interrupt and punish. That's done near the walls and far from them. Defenders who just hold a guard, high or low, also try to punish each safe move that they block or duck. The counters are compared with the moves that a guarding player gets by trying every run of three inputs. Surveys are compared with a plain version too.
 - The chart, which is compared with a plain version, and has examples worked by hand. Its indexes and sums are checked at run time, but it can't tell if it's given trials of other tables, or the two tables the wrong way round. It then prints the wrong names, or panics.
 - Where `hurt_boxes` and `hit_boxes` put a box on the stage.
 - That unpacking undoes packing, and that a damaged table is refused with the place of the fault. test/largest.stet takes the format's limits to their largest values.

@@ -71,6 +71,7 @@ pub fn Answer.last_chance(self) -> Int? { @punishes.last() else @interrupts.last
 pub fn survey(attacker: MoveTable, defender: MoveTable, distances: [u16]) -> List<Trial> {
   claim never panics
   claim terminates
+  claim every trial in result { has_no_hidden_counter(trial, defender) }
 
   stages = distances.map(distance => {
     Stage { distance, left_room: u16.max_value(), right_room: u16.max_value() }
@@ -101,6 +102,7 @@ pub fn trial(attacker: MoveTable, attack: MoveId, defender: MoveTable, stage: St
   require attack < attacker.set.moves.size
   claim never panics
   claim terminates
+  claim has_no_hidden_counter(result, defender)
 
   var trials = Rig { attacker, defender, attack }.trials([stage])
   trials.remove(0)
@@ -180,6 +182,7 @@ type Opening { at: Int, is_punish: Bool }
 // than a standing one does, so the attack is only safe if it's safe against both.
 fn Rig.trials(self, stages: [Stage]) -> List<Trial> {
   claim result.size == stages.size
+  claim every trial in result { has_no_hidden_counter(trial, @defender) }
 
   var trials = @trials_against(:standing, stages), frames = List<Frame>()
   for index, stage in stages {
@@ -221,6 +224,7 @@ fn impacts(frames: [Frame]) -> List<(Int, Impact)> {
 // Tries one guard alone, so it's for the caller to set a low trial's `guarded_standing`.
 fn Rig.trials_against(self, guard: Stance, stages: [Stage]) -> List<Trial> {
   claim result.size == stages.size
+  claim every trial in result { has_no_hidden_counter(trial, @defender) }
 
   spec length = races.frames_of(@attacker, @attack)
   var side_by_side = Races.of(@attacker, @attack, @defender, stages.size)
@@ -239,6 +243,10 @@ fn Rig.trials_against(self, guard: Stance, stages: [Stage]) -> List<Trial> {
     }
 
     openings = @openings(frames)
+    prove every opening in openings {
+      0 <= opening.at < min(frames.size, 1 << 32) or side_by_side is none
+    }
+
     var answers = List<Answer>()
     answers.reserve_exact(@defender.set.moves.size)
     if edit side_by_side is some(lanes)
@@ -268,19 +276,31 @@ fn Rig.trials_against(self, guard: Stance, stages: [Stage]) -> List<Trial> {
 
   if not entered.is_empty() and edit side_by_side is some(lanes) {
     for move in 0..@defender.set.moves.size {
+      invariant lanes.is_for(length, stages.size)
+
       lanes.run(@defender, u8(move))
       for index in entered { trials[index].answers.push(lanes.answer(index, u8(move))) }
     }
   }
 
-  for move in 0..@defender.set.moves.size {
-    if not is_hidden(@defender, u8(move)) { continue }
-    for edit trial in trials {
-      trial.answers[move] = Answer { move: u8(move), together: trial.answers[move].together }
+  for edit trial in trials { drop_hidden_counters(edit trial, @defender) }
+  trials
+}
+
+fn drop_hidden_counters(edit trial: Trial, defender: MoveTable) {
+  claim has_no_hidden_counter(trial, defender)
+
+  for edit answer in trial.answers {
+    if is_hidden(defender, answer.move) { (answer.interrupts, answer.punishes) = ([], []) }
+  }
+}
+
+spec fn has_no_hidden_counter(trial: Trial, defender: MoveTable) -> Bool {
+  every answer in trial.answers {
+    if is_hidden(defender, answer.move) {
+      answer.interrupts.is_empty() and answer.punishes.is_empty()
     }
   }
-
-  trials
 }
 
 // Plays frame number `at`. The attacker makes its move on frame 0, and nothing after it.

@@ -4,20 +4,31 @@
 
 must only panic explicitly
 
-import ../moves { Move, Step }
+part proofs/hidden
+
+import ../joystick { Input }
+import ../moves { Many, Move, Step }
+import ./history { ends_on, input_on, is_made, leads_up, points_in }
 import ./move_table { MoveId, MoveTable }
+import ./requests { ranks_first }
 
-pub fn is_hidden(moves: MoveTable, move: MoveId) -> Bool {
-  proved require move < moves.set.moves.size
-
-  moves.hidden[move]
-}
+pub fn is_hidden(moves: MoveTable, move: MoveId) -> Bool { moves.hidden[move] }
 
 // Returns whether each move is hidden.
-pub fn find_all(moves: [Move]) -> List<Bool> {
-  claim result.size == moves.size
+pub fn find_all(moves: Many<Move>) -> [Bool; 256] {
+  claim are_shut_out(result, moves)
 
-  List.filled_by(moves.size, move => is_shut_out(moves, move))
+  var found = [false; 256]
+  for move in 0..moves.size { found[move] = is_shut_out(moves, move) }
+  found
+}
+
+pub spec fn are_shut_out(hidden: [Bool; 256], moves: [Move]) -> Bool {
+  opaque
+
+  every move in 0..256 {
+    hidden[move] == (move < moves.size and is_shut_out(moves, move))
+  }
 }
 
 fn is_shut_out(moves: [Move], move: Size) -> Bool {

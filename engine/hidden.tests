@@ -9,21 +9,23 @@ fn ranked(priority: u8, gesture: [Step]) -> Move {
   Move { name: "", gesture, priority, recovery: [Pose { frames: 1, hurt: [] }] }
 }
 
+fn hidden_in(moves: [Move]) -> List<Bool> { copy find_all(moves)[..moves.size] }
+
 fn hides(outranking: [Step], gesture: [Step]) -> Bool {
-  find_all([ranked(0, gesture), ranked(1, outranking)])[0]
+  hidden_in([ranked(0, gesture), ranked(1, outranking)])[0]
 }
 
 test "a step with no directions hides its move, wherever it is" {
   var gesture: List<Step> = [down, down, punch]
   gesture[each(0..3)].directions = 0
-  expect find_all([ranked(255, gesture)]) == [true]
+  expect hidden_in([ranked(255, gesture)]) == [true]
 }
 
 test "the lower priority is hidden, or in a tie the later move" {
-  expect find_all([ranked(0, [punch]), ranked(1, [punch])]) == [true, false]
-  expect find_all([ranked(1, [punch]), ranked(1, [punch])]) == [false, true]
-  expect find_all([ranked(0, [punch]), ranked(1, [down, punch])]) == [false, false]
-  expect find_all([]) == []
+  expect hidden_in([ranked(0, [punch]), ranked(1, [punch])]) == [true, false]
+  expect hidden_in([ranked(1, [punch]), ranked(1, [punch])]) == [false, true]
+  expect hidden_in([ranked(0, [punch]), ranked(1, [down, punch])]) == [false, false]
+  expect hidden_in([]) == []
 }
 
 test "only a gesture's last steps can be matched" {

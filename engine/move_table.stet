@@ -25,13 +25,13 @@ pub type MoveTable {
   internal readonly reel: Frozen<Reel>,
   internal readonly script: Frozen<Script>,
   // Whether each move is hidden. Only the lab asks, but it asks for every answer of every trial.
-  internal readonly hidden: Frozen<List<Bool>>,
+  internal readonly hidden: Frozen<[Bool; 256]>,
 }
   claim @lookback.ranks(@set.moves)
   claim @patterns.is_empty() or any move in @set.moves { not lookback.can_match(move.gesture) }
   claim @reel.lays_out(@set.moves)
   claim @script.rows.is_empty() or @script.unrolls(@set, @reel)
-  claim @hidden.size == @set.moves.size
+  claim hidden.are_shut_out(@hidden, @set.moves)
 
 pub fn MoveTable.new(take set: MoveSet) -> MoveTable {
   claim never panics
