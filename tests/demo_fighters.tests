@@ -106,3 +106,23 @@ test "every move of the unchanged fighters is a counter to something" {
     expect Set.of(counters.map(answer => answer.move)).size == defender.set.moves.size
   }
 }
+
+fn jabber() -> MoveTable { MoveTable(MoveSet { ..boxer(), moves: [boxer().moves[0]] }) }
+
+// It steps back by 40 and then kicks, unless a wall holds it in a jab's reach.
+fn swayer() -> MoveTable {
+  var sway = Move { ..karateka().moves[1], name: "sway" }
+  (sway.strikes[0].windup[0].frames, sway.strikes[0].windup[0].travel) = (4, -10)
+  MoveTable(MoveSet { ..karateka(), moves: [sway] })
+}
+
+test "a defender with its back to the wall can't sway away from a jab" {
+  found = lab.trial(jabber(), 0, swayer(), Stage { distance: 50, left_room: 1000, right_room: 0 })
+  expect found.answers[0].together == :attack_wins and found.answers[0].interrupts == []
+}
+
+test "an attacker with its back to the wall can't sway away from a jab" {
+  found = lab.trial(swayer(), 0, jabber(), Stage { distance: 50, left_room: 0, right_room: 1000 })
+  expect found.answers
+    == [lab.Answer { move: 0, together: :answer_wins, interrupts: [0, 1], punishes: [31] }]
+}

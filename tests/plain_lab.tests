@@ -194,6 +194,33 @@ test "a trial near a wall matches the plain one" (seed: u32) {
   expect lab.trial(attacker, 0, defender, stage) == trial(attacker, 0, defender, stage)
 }
 
+// Every pose of its moves travels this far.
+fn steady_table(edit rng: random.Rng, travel: i8) -> MoveTable {
+  var set = random_bouts.move_set(edit rng)
+  for edit move in set.moves {
+    for edit pose in move.recovery { pose.travel = travel }
+    for edit strike in move.strikes {
+      for edit pose in strike.windup { pose.travel = travel }
+      for edit contact in strike.contact { contact.pose.travel = travel }
+    }
+  }
+
+  MoveTable(set)
+}
+
+// When both travel, either one's share of the margin from the wall is usually enough for the two.
+test "a trial near a wall matches the plain one when only one fighter travels" (seed: u32) {
+  var rng = random.new(seed)
+  (still, moving) = (steady_table(edit rng, 0), steady_table(edit rng, i8(rng.between(-4, 4))))
+  stage = random_bouts.stage(edit rng)
+  for (attacker, defender) in [(still, moving), (moving, still)] {
+    for attack in 0..attacker.set.moves.size {
+      expect lab.trial(attacker, u8(attack), defender, stage)
+        == trial(attacker, u8(attack), defender, stage)
+    }
+  }
+}
+
 test "a survey of poses with many boxes matches the plain one" (seed: u32) {
   var rng = random.new(seed)
   var sets = List.filled_by(2, _ => random_bouts.move_set(edit rng))
