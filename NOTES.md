@@ -1,12 +1,8 @@
 # Notes
 
 ## Open questions
-SPEC.md is a brief, so these were decided here. The owner may want them otherwise.
-- **Can fighters jump or change sides?** No. They move along one line and never pass each other. A pose can lift its boxes off the floor, but there are no jumps, projectiles or knockouts.
-- **What is a safe move?** One that no answer can hit once its last strike has been blocked or has missed. A safe move may still have counters that beat it by starting earlier. The defender stands its ground and guards until it answers, so the lab doesn't try walking in or a string of moves, and the attacker doesn't cancel.
-- **Does "in time" include entering the gesture?** No. The lab gives the frames on which an answer has to start, and assumes that its gesture was entered by then.
-- **Can one double tap dash twice?** Yes. A last step with no button is made again on each frame that the stick stays there, until its time limit is up. With the default limit of 8 and a buffer of 3, a dash of 10 frames or fewer starts twice. Giving that step `within: 1` prevents it. The alternative is for a move to use up the inputs that started it.
-- **How long does an input made during a freeze last?** It counts as made on the first frame after the freeze, and then waits as long as any other. So a defender's input lapses if the stun outlasts the buffer.
+- **Is a move unsafe if it's punished by a defender who lets it hit?** It was decided here that it isn't. The lab's defender leaves its guard on a frame where that avoids a hit. One who keeps it, and so takes a low strike standing or an overhead crouching, can punish about one safe trial in 1,000 for fighters like the benchmark's. Trying that would take more than the low guard's trials, and a row would have to say that the punish costs a hit.
+- **Does holding the standing guard include the walk backward?** It was decided here that it doesn't, as with walking in. Holding back through an attack's recovery walks the defender away, which could only help an answer that misses up close and hits from further off.
 
 ## Rules that must always hold
 1. Neither side has an edge: swapping the players and mirroring their inputs mirrors the bout exactly.
@@ -14,13 +10,18 @@ SPEC.md is a brief, so these were decided here. The owner may want them otherwis
 3. When two strikes land on the same frame, both count.
 4. When several gestures match, I get the move that the designer ranked highest, even if I entered them during a freeze.
 5. A gesture is recognized exactly when I made its steps, in order and in time.
-6. The table tells the truth: a counter that it lists works in a real bout, and no move of a guarding defender can punish one that it calls safe. The open questions say what that leaves out.
+6. The table tells the truth: a counter that it lists works in a real bout, and no move of a defender who holds either guard, standing or low, can punish an attack that it calls safe. "The lab" below says what's tried.
 7. A move table that makes no sense is refused, and never crashes the game.
+8. A hidden move is never listed as a counter, and a move that a guarding player can enter is never taken for hidden. README.md says which moves are hidden.
 
 ## Other rules
+### Bouts and tables
+- Fighters move along one line and never pass each other. A pose can lift its boxes off the floor, but there are no jumps, projectiles or knockouts.
 - Opposite directions on one stick cancel out. Up does nothing, except in gestures.
 - Each step of a gesture takes a frame of its own, so a button that goes with the last direction belongs in that step.
 - A gesture's time limits count every frame, frozen or not. A recognized gesture then waits for the table's `buffer`, which doesn't count frozen frames.
+- An input made during a freeze counts as made on the first frame after it, and then waits as long as any other. So a defender's input lapses if the stun outlasts the buffer.
+- A held direction goes on completing a gesture. A last step with no button is made again on each frame that the stick stays there, until its time limit is up.
 - A tie in priority goes to the move that's earlier in the table. A move that can't start doesn't hold back one of lower priority that can.
 - Starting a move drops all other waiting gestures. Being hit doesn't.
 - A move shows its first frame on the frame that it's chosen, and the next can start on the frame after its last.
@@ -32,7 +33,14 @@ SPEC.md is a brief, so these were decided here. The owner may want them otherwis
 - An impact freezes both fighters, from the next frame. When two strikes land together, the longer freeze is used.
 - Fighters who would overlap each give way by half, rounded up, unless one is against its wall. Pushback that a wall stops is lost.
 - Two histories of different lengths are refused.
+- A packed table has no checksum, so damage that leaves it valid isn't noticed.
+
+### The lab
+- A move is safe if no answer can hit it once its last strike has been blocked or has missed. It may still have counters that beat it by starting earlier.
 - The lab's defender holds one guard, standing or low, and only leaves it on a frame where it would be hit. So it ducks a high throw, which is charted as a miss.
 - An attack is safe only if neither guard can punish it, whether or not a strike is ducked. A trial is for the standing guard, unless only the low one can punish.
-- In the lab, a trade isn't a counter, and nor is a hit that lands after the attack has ended.
-- A packed table has no checksum, so damage that leaves it valid isn't noticed.
+- A defender who switches guards only to time a block isn't tried.
+- The defender stands its ground until it answers, so the lab doesn't try walking, in or away, or a string of moves. The attacker doesn't cancel.
+- No time is allowed for entering a gesture. The lab gives the frames on which an answer has to start, and assumes that its gesture was entered by then.
+- A trade isn't a counter, and nor is a hit that lands after the attack has ended.
+- The packed format, the arguments of `chart.text` and the time that very long attacks take are settled. README.md says where the last two can surprise.

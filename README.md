@@ -53,7 +53,7 @@ punch         70  misses    misses  yes   -            -
 ```
 "On hit" and "on guard" are how many frames sooner than the defender the attacker can act again. The numbers after a counter are the frames on which it can start and be in time, where the attack starts on frame 0 and frozen frames count. So a blocked punch can be punished by one that starts on frame 22 or 23.
 
-A move is "safe" only if neither a standing guard nor a low one can punish it. A row is for a defender who stands, and only crouches to avoid a hit. If only the low guard can punish the move, by ducking it or blocking it sooner, the row is for that guard, and "on guard" gives both figures with the standing one first, as in "+2, misses crouching". A `Trial` has them as `guarded_standing` and `guarded`.
+A move is "safe" only if neither a standing guard nor a low one can punish it. A row is for the standing guard. But if only the low guard can punish the move, by ducking it or blocking it sooner, the row is for that guard, and "on guard" gives both figures with the standing one first, as in "+2, misses crouching". A `Trial` has them as `guarded_standing` and `guarded`. Either defender leaves its guard only to avoid a hit, so one who switches guards just to time a block isn't tried, and nor is one who takes a hit that it could have avoided.
 
 A *hidden* move is one that a guarding player can't enter, so it's never a counter and makes nothing unsafe. A move is hidden if one of its steps has no directions, or if a move that outranks it has a gesture which matches its last steps, one for one. Two steps match if the outranking one allows the same directions or more, and they have the same buttons, hold and time limit. The outranking gesture's first time limit doesn't count. So a jab on A hides a charge that ends with A, unless the charge outranks it. A hidden move's table still loads, it's still tried as an attack, a cancel can still reach it, and it keeps its place in a trial's `answers`, with its `together`. Other gestures that can't be entered aren't noticed, such as one whose directions are shared out between two moves that outrank it.
 
@@ -67,6 +67,17 @@ A *hidden* move is one that a guarding player can't enter, so it's never a count
 | chart | The lab's findings as text. |
 
 `stet run demo/main.stet` plays and charts two fuller fighters, with motion and charge gestures, and a cancel entered during a freeze. NOTES.md has the finer rules.
+
+## A double tap that dashes once
+A direction that's held goes on completing a gesture until its last step's time limit is up, so a short dash can start twice. Give that step `within: 1`:
+```stet
+const double_tap: List<Step> = [
+  Step { directions: moves.any_of([:forward]) },
+  Step { directions: moves.any_of([:neutral]) },
+  Step { directions: moves.any_of([:forward]), within: 1 },
+]
+```
+The second tap then only counts on the frame after the stick was neutral.
 
 ## Speed
 `stet build bench/balance_pass.stet -o tmp/pass && tmp/pass` times a team's balance pass over four fighters of 60 moves. On four cores of a shared Xeon it takes about half a second, or up to twice that when the machine is busy, and 16 MB:
