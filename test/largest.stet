@@ -14,6 +14,7 @@ const widest = Stage { distance: 65533, left_room: 65535, right_room: 65535 }
 fn main() {
   most_moves()
   longest_gestures()
+  most_hidden_moves()
   longest_move()
 }
 
@@ -59,6 +60,21 @@ fn longest_gestures() {
   all = loaded(List.filled(max_count, long_move))
   var crowded = Bout(all, all, widest)
   check(crowded.play(List.filled(100, right), List.filled(100, left)).size == 100, "it plays")
+}
+
+// Any two of the gestures match up to their last steps, and those come in pairs.
+fn most_hidden_moves() {
+  pose = Pose { frames: 1, hurt: [huge] }
+  strike = Strike { windup: [], contact: [ContactPose { pose, hit: [huge] }], effect: hardest }
+  defender = loaded(List.filled_by(max_count, index => {
+    last = Step { buttons: a, within: u8(1 + index / 2) }
+    gesture = List.filled(max_count - 1, Step { within: 1 }) + [last]
+    Move { ..quick_move(), gesture, strikes: [strike] }
+  }))
+
+  attacker = loaded([Move { ..quick_move(), recovery: [pose] }])
+  counters = lab.trial(attacker, 0, defender, widest).counters().map(answer => Int(answer.move))
+  check(counters == List.filled_by(128, pair => 2 * pair), "the second of each pair is hidden")
 }
 
 fn longest_move() {
