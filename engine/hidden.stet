@@ -8,7 +8,7 @@ part proofs/hidden
 
 import ../joystick { Input }
 import ../moves { Many, Move, Step }
-import ./history { ends_on, input_on, is_made, leads_up, points_in }
+import ./history { ends_on, is_made, leads_up }
 import ./move_table { MoveId, MoveTable }
 import ./requests { ranks_first }
 

@@ -16,7 +16,6 @@ pub proof fn is_always_outranked(moves: MoveTable, move: MoveId, history: [Input
       }
     }
 
-  prove move < set.size and is_shut_out(set, move) by { unfold are_shut_out(moves.hidden, set) }
   spec gesture = set[move].gesture
   spec begin = frame - gesture[gesture.size - 1].hold + 1
   if ends_on(gesture, history, frame) {
@@ -26,12 +25,6 @@ pub proof fn is_always_outranked(moves: MoveTable, move: MoveId, history: [Input
       if matches_end(set[other].gesture, gesture) { ends_on(set[other].gesture, history, frame) }
     } by {
       if matches_end(set[other].gesture, gesture) {
-        is_made_too(
-          set[other].gesture[set[other].gesture.size - 1],
-          gesture[gesture.size - 1],
-          history,
-          frame,
-        )
         leads_up_too(set[other].gesture, gesture, set[other].gesture.size - 1, history, begin)
       }
     }
@@ -53,15 +46,12 @@ proof fn made_steps_have_directions(steps: [Step], next: Int, history: [Input], 
       }
     } by {
       made_steps_have_directions(steps, next - 1, history, end - step.hold + 1)
-      made_step_has_directions(step, history, end)
     }
   }
 }
 
 proof fn made_step_has_directions(step: Step, history: [Input], end: Int) {
   claim if is_made(step, history, end) { step.directions != 0 }
-
-  prove if is_made(step, history, end) { points_in(input_on(history, end), step.directions) }
 }
 
 proof fn leads_up_too(
@@ -85,17 +75,7 @@ proof fn leads_up_too(
         is_made(wide, history, end) and leads_up(outranking, next - 1, history, end - wide.hold + 1)
       }
     } by {
-      is_made_too(wide, step, history, end)
       leads_up_too(outranking, gesture, next - 1, history, end - step.hold + 1)
     }
   }
-}
-
-proof fn is_made_too(wide: Step, step: Step, history: [Input], end: Int) {
-  require covers(wide, step)
-  claim if is_made(step, history, end) { is_made(wide, history, end) }
-
-  prove every bit in 0..9 {
-    if (step.directions >> bit) & 1 == 1 { (wide.directions >> bit) & 1 == 1 }
-  } by bits
 }
