@@ -109,6 +109,13 @@ test "a move that both guards can punish is tried against the standing one" {
   expect found.answers[0].punishes == [13] and found.guard == :standing
 }
 
+test "the low guard is tried when only a hidden move could punish from the standing one" {
+  defender = MoveTable(move_set([move("slow jab", a, [strike(3, 3)], 4), jab()]))
+  found = trial(MoveTable(move_set([high_jab(7)])), 0, defender, Stage { distance: 20 })
+  expect found.guard == :crouching
+  expect found.answers[0].punishes == [5, 6, 7, 8] and found.answers[1].punishes == []
+}
+
 test "a gap between strikes is open to an interrupt, but isn't a punish" {
   found = against(move("one-two", a, [strike(0, 1), strike(9, 1)], 1), jab(), 20)
   expect found.answers[0].interrupts == [11] and found.is_safe()
