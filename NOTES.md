@@ -1,8 +1,7 @@
 # Notes
 
 ## Open questions
-- **Is a move unsafe if it's punished by a defender who lets it hit?** It was decided here that it isn't. The lab's defender leaves its guard on a frame where that avoids a hit. One who keeps it, and so takes a low strike standing or an overhead crouching, can punish about one safe trial in 1,000 for fighters like the benchmark's. Trying that would take more than the low guard's trials, and a row would have to say that the punish costs a hit.
-- **Does holding the standing guard include the walk backward?** It was decided here that it doesn't, as with walking in. Holding back through an attack's recovery walks the defender away, which could only help an answer that misses up close and hits from further off.
+There are none.
 
 ## Rules that must always hold
 1. Neither side has an edge: swapping the players and mirroring their inputs mirrors the bout exactly.
@@ -13,6 +12,8 @@
 6. The table tells the truth: a counter that it lists works in a real bout, and no move of a defender who holds either guard, standing or low, can punish an attack that it calls safe. "The lab" below says what's tried.
 7. A move table that makes no sense is refused, and never crashes the game.
 8. A hidden move is never listed as a counter, and a move that a guarding player can enter is never taken for hidden. README.md says which moves are hidden.
+9. A listed combo works in a real bout: started on its frames, it does its damage, whatever the victim enters after the first hit.
+10. No combo within the limit does more damage than the one listed.
 
 ## Other rules
 ### Bouts and tables
@@ -39,8 +40,21 @@
 - A move is safe if no answer can hit it once its last strike has been blocked or has missed. It may still have counters that beat it by starting earlier.
 - The lab's defender holds one guard, standing or low, and only leaves it on a frame where it would be hit. So it ducks a high throw, which is charted as a miss.
 - An attack is safe only if neither guard can punish it, whether or not a strike is ducked. A trial is for the standing guard, unless only the low one can punish.
+- The lab's defender takes no hit that it could avoid. So a move is safe even if one who lets it hit could punish it.
+- The lab's defender doesn't walk backward, though holding back through a recovery would do that in a bout.
 - A defender who switches guards only to time a block isn't tried.
-- The defender stands its ground until it answers, so the lab doesn't try walking, in or away, or a string of moves. The attacker doesn't cancel.
+- The defender stands its ground until it answers, so a trial doesn't try walking in, or a string of moves. In a trial, the attacker doesn't cancel.
 - No time is allowed for entering a gesture. The lab gives the frames on which an answer has to start, and assumes that its gesture was entered by then.
 - A trade isn't a counter, and nor is a hit that lands after the attack has ended.
 - The packed format, the arguments of `chart.text` and the time that very long attacks take are settled. README.md says where the last two can surprise.
+
+### Combos
+- A combo is a run of one fighter's moves, from its first hit until the victim can act. A hit on the first frame that the victim can act, or later, doesn't count, even from a move that's already under way.
+- Each of its moves has to land a hit that counts, the last one too. A hit that does no damage is still a hit.
+- The next move starts after that hit, by a cancel or on any frame when the fighter can act. The fighter may wait, but never walks, and no time is allowed for entering a gesture.
+- A hidden move can only follow by a cancel, and not even then if one of its steps has no directions, or if the same cancel allows a move that hides it. It's still tried as the attack.
+- The limit is from 1 to 16 moves, and any other is refused.
+- The best combo does the most damage within the limit. A tie goes to fewer moves. Then, at the first move where they differ, the earlier start wins, and then the earlier place in the table.
+- An attack's reward is the best combo that begins with it on frame 0, against a defender who stands and does nothing. There's none if it misses.
+- Its risk is the defender's best combo that begins with any punish that its trial lists, on any of that punish's frames, from the trial's guard. There's none exactly when the trial is safe.
+- A reward or a risk says whether any combo that begins that way, the best or not, has more moves than the limit.
