@@ -14,6 +14,24 @@ import ./requests { ranks_first }
 
 pub fn is_hidden(moves: MoveTable, move: MoveId) -> Bool { moves.hidden[move] }
 
+// Returns the groups that a cancel mustn't allow if it's to reach this move. Each has a move that
+// hides it, which would start in its place.
+pub fn hiding_groups(moves: MoveTable, move: MoveId) -> u8 {
+  proved require move < moves.set.moves.size
+
+  if not is_hidden(moves, move) { return 0 }
+  gesture = moves.set.moves[move].gesture
+  if gesture.any(step => step.directions == 0) { return u8.max_value() }
+  var groups: u8 = 0
+  for index, other in moves.set.moves {
+    if outranks(moves.set.moves, index, move) and matches_end(other.gesture, gesture) {
+      groups |= other.groups
+    }
+  }
+
+  groups
+}
+
 // Returns whether each move is hidden.
 pub fn find_all(moves: Many<Move>) -> [Bool; 256] {
   claim are_shut_out(result, moves)

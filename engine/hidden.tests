@@ -1,5 +1,6 @@
 import ../joystick { a, b }
 import ../moves { Pose, any_of }
+import ../tests/fixtures { move_set }
 
 const down = Step { directions: any_of([:down]) }
 const any_down = Step { directions: any_of([:down_back, :down, :down_forward]) }
@@ -48,4 +49,16 @@ test "so do the time limits, apart from the outranking gesture's first" {
   expect not hides([down, late_punch], [down, punch])
   expect not hides([down, punch], [down, late_punch])
   expect hides([late_down, punch], [any_down, down, punch]) and hides([punch], [down, late_punch])
+}
+
+test "a cancel can't reach a move through the groups of those that hide it" {
+  moves = MoveTable(move_set([
+    Move { ..ranked(2, [punch]), groups: 1 },
+    Move { ..ranked(1, [punch]), groups: 2 },
+    Move { ..ranked(0, [down, punch]), groups: 4 },
+    Move { ..ranked(3, [down]), groups: 8 },
+    Move { ..ranked(9, [Step { directions: 0 }]), groups: 16 },
+  ]))
+
+  expect List.filled_by(5, move => hiding_groups(moves, u8(move))) == [0, 1, 3, 0, 255]
 }
