@@ -1,0 +1,54 @@
+// Finds what an attack can win and what it can cost, as the best combo that each fighter gets.
+//
+// A combo is a run of one fighter's moves, from its first hit until the victim can act. Each move
+// has to land a hit, and the next starts after that, by a cancel or on any frame when the fighter
+// can act. The fighter may wait, but never walks. As in the lab, no time is allowed for entering a
+// gesture, and times count from the attack's first frame and include frozen frames.
+
+pub module
+
+import ./engine/fight { Intent }
+import ./engine/search { Search }
+import ./sparring { Frame, MoveId, MoveTable, Stage }
+
+pub type Combo = search.Combo
+pub type Link = search.Link
+
+// What's at stake in one attack at one distance. The best combo does the most damage within the
+// limit. A tie goes to fewer moves, and then, at the first move where they differ, to the earlier
+// start and then the earlier place in the table.
+pub data Stakes {
+  attack: MoveId,
+  distance: u16,
+  // The best combo that begins with the attack, against a defender who stands and does nothing.
+  // It's none if the attack misses.
+  reward: Combo?,
+}
+
+// The most moves that a caller can ask for in a combo.
+pub const max_limit = 16
+
+pub data BadLimit { limit: Int }
+
+BadLimit is Shown {
+  fn text(self) -> Text {
+    "a combo's limit has to be from 1 to {max_limit} moves, not {@limit}"
+  }
+}
+
+// Tries one attack, with combos of up to `limit` moves. The attacker is on the left, so a
+// `right_room` of 0 corners the defender.
+pub fn stakes(
+  attacker: MoveTable,
+  attack: MoveId,
+  defender: MoveTable,
+  stage: Stage,
+  limit: Int,
+) -> Stakes fails BadLimit {
+  require attack < attacker.set.moves.size
+
+  if not (1 <= limit <= max_limit) { fail BadLimit { limit } }
+  var rewards = Search(attacker, defender)
+  first = fight.next_frame(Frame(stage), attacker, defender, Intent { move: attack }, Intent {})
+  Stakes { attack, distance: stage.distance, reward: rewards.best_combo(attack, first, 0, limit) }
+}

@@ -1,0 +1,77 @@
+import ./joystick { a, b, c }
+import ./moves { Move }
+import ./tests/fixtures { move, move_set, strike }
+
+// It lands on its frame 2, and its fighter is free 3 frames before the victim. Every strike here
+// does 10 damage, freezes for 4 frames and stuns for 9.
+fn jab() -> Move { move("jab", a, [strike(2, 3)], 4) }
+
+// Nothing can follow it.
+fn finisher(windup: u8, damage: u16) -> Move {
+  var finish = move("finisher", b, [strike(windup, 1)], 30)
+  finish.strikes[0].effect.damage = damage
+  finish
+}
+
+// Returns the reward of the first of these moves.
+fn reward(take moves: List<Move>, limit: Int, distance: u16 = 20) -> Combo? {
+  fighter = MoveTable(move_set(moves))
+  stakes(fighter, 0, fighter, Stage { distance }, limit).reward
+}
+
+// Returns each move of that reward, and its start.
+fn route(take moves: List<Move>, limit: Int) -> List<(Int, Int)> {
+  combo = reward(moves, limit) else panic("the attack lands")
+  combo.links.map(link => (Int(link.move), link.start))
+}
+
+test "a jab that links into itself goes on to the limit, and one that misses has no reward" {
+  limit = each(1, 2, 16)
+  links = List.filled_by(limit, index => Link { move: 0, start: 13 * index })
+  expect reward([jab()], limit) == Combo { damage: 10 * limit, links, has_longer: true }
+  expect reward([jab()], limit, distance: 40) is none
+}
+
+test "a limit has to be from 1 to 16" {
+  limit = each(Int.min_value(), -1, 0, 17)
+  expect reward([jab()], limit) fails BadLimit { limit }
+}
+
+test "a hit on the first frame that the victim can act doesn't count" {
+  expect route([jab(), finisher(2, 50)], 2) == [(0, 0), (1, 13)]
+  expect route([jab(), finisher(3, 50)], 2) == [(0, 0), (0, 13)]
+}
+
+test "a longer combo is noticed even if it isn't the best" {
+  expect reward([jab(), finisher(2, 50)], 2) is some(Combo { damage: 60, has_longer: true, .. })
+}
+
+test "a tie goes to fewer moves, then the earlier start, and then the earlier move" {
+  expect route([jab(), finisher(1, 50), finisher(2, 50)], 2) == [(0, 0), (1, 13)]
+
+  opener = Move { ..jab(), cancels_into: 1 }
+  canceled_into = Move { ..finisher(2, 50), gesture: [moves.Step { buttons: c }], groups: 1 }
+  expect route([opener, finisher(2, 50), canceled_into], 2) == [(0, 0), (2, 7)]
+
+  var harmless = opener
+  harmless.strikes[0].effect.damage = 0
+  expect route([harmless, canceled_into], 8) == [(0, 0), (1, 7)]
+  expect reward([harmless], 8)
+    == Combo { damage: 0, links: [Link { move: 0, start: 0 }], has_longer: true }
+}
+
+test "a cancel can wait for a later strike" {
+  double = Move { ..move("double", a, [strike(1, 1), strike(1, 1)], 30), cancels_into: 1 }
+  links: List<Link> = [Link { move: 0, start: 0 }, Link { move: 1, start: 12, is_cancel: true }]
+  expect reward([double, Move { ..finisher(2, 50), groups: 1 }], 2)
+    == Combo { damage: 70, links, has_longer: false }
+}
+
+test "the fighter waits for the victim to slide into reach" {
+  var shove = jab(), lob = finisher(0, 50)
+  shove.strikes[0].effect.push = 10
+
+  // The victim's back is 120 away on frame 13, and 140 on frame 15.
+  lob.strikes[0].contact[0].hit[0] = moves.Rect { back: 135, front: 150, bottom: 0, top: 10 }
+  expect route([shove, lob], 2) == [(0, 0), (1, 15)]
+}
