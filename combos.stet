@@ -8,7 +8,8 @@
 pub module
 
 import ./engine/fight { Intent }
-import ./engine/search { Search }
+import ./engine/search { Search, Start }
+import ./lab
 import ./sparring { Frame, MoveId, MoveTable, Stage }
 
 pub type Combo = search.Combo
@@ -23,6 +24,9 @@ pub data Stakes {
   // The best combo that begins with the attack, against a defender who stands and does nothing.
   // It's none if the attack misses.
   reward: Combo?,
+  // The defender's best combo that begins with any punish in the attack's trial, from that trial's
+  // guard. It's none if the trial is safe.
+  risk: Combo?,
 }
 
 // The most moves that a caller can ask for in a combo.
@@ -48,7 +52,13 @@ pub fn stakes(
   require attack < attacker.set.moves.size
 
   if not (1 <= limit <= max_limit) { fail BadLimit { limit } }
-  var rewards = Search(attacker, defender)
+  var rewards = Search(attacker, defender), risks = Search(defender, attacker)
   first = fight.next_frame(Frame(stage), attacker, defender, Intent { move: attack }, Intent {})
-  Stakes { attack, distance: stage.distance, reward: rewards.best_combo(attack, first, 0, limit) }
+  trial = lab.trial(attacker, attack, defender, stage)
+  Stakes {
+    attack,
+    distance: stage.distance,
+    reward: rewards.best_combo([Start { move: attack, at: 0, frame: first }], limit),
+    risk: risks.best_combo(lab.punish_starts(attacker, defender, stage, trial), limit),
+  }
 }

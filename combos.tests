@@ -1,6 +1,6 @@
 import ./joystick { a, b, c }
 import ./moves { Move }
-import ./tests/fixtures { move, move_set, strike }
+import ./tests/fixtures { move, move_set, pose, strike }
 
 // It lands on its frame 2, and its fighter is free 3 frames before the victim. Every strike here
 // does 10 damage, freezes for 4 frames and stuns for 9.
@@ -74,4 +74,38 @@ test "the fighter waits for the victim to slide into reach" {
   // The victim's back is 120 away on frame 13, and 140 on frame 15.
   lob.strikes[0].contact[0].hit[0] = moves.Rect { back: 135, front: 150, bottom: 0, top: 10 }
   expect route([shove, lob], 2) == [(0, 0), (1, 15)]
+}
+
+// Returns the risk of a kick that can be punished from frame 16 on, and is over after frame 22.
+fn kick_risk(take moves: List<Move>, limit: Int) -> Combo? {
+  kicker = MoveTable(move_set([move("kick", a, [strike(5, 1)], 13)]))
+  stakes(kicker, 0, MoveTable(move_set(moves)), Stage { distance: 20 }, limit).risk
+}
+
+test "the risk is the best combo from any punish, and a safe attack has none" {
+  expect kick_risk([finisher(7, 50)], 8) is none
+  expect kick_risk([finisher(6, 50)], 8)
+    == Combo { damage: 50, links: [Link { move: 0, start: 16 }], has_longer: false }
+  expect kick_risk([finisher(6, 50), jab()], 2)
+    == Combo { damage: 50, links: [Link { move: 0, start: 16 }], has_longer: true }
+  expect kick_risk([finisher(2, 50), jab()], 2)?.links
+    == [Link { move: 1, start: 16 }, Link { move: 0, start: 29 }]
+}
+
+test "a later punish is the risk if it does more, and a tie goes to the earlier one" {
+  // The kicker steps back by 10 on each frame from 17 on, and so out of a jab's reach.
+  var kick = move("kick", a, [strike(5, 1)], 7)
+  kick.recovery.push(pose(6, travel: -10))
+  var lob = finisher(0, each(u16(10), 11))
+  lob.strikes[0].contact[0].hit[0] = moves.Rect { back: 85, front: 100, bottom: 0, top: 10 }
+
+  (kicker, defender) =
+    (MoveTable(move_set([kick])), MoveTable(move_set([lob, move("poke", c, [strike(0, 1)], 30)])))
+  expected = if lob.strikes[0].effect.damage > 10 {
+    Link { move: 0, start: 20 }
+  } else {
+    Link { move: 1, start: 16 }
+  }
+
+  expect stakes(kicker, 0, defender, Stage { distance: 20 }, 8).risk?.links == [expected]
 }

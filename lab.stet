@@ -11,6 +11,7 @@ import parallel
 import ./engine/fight { Intent }
 import ./engine/hidden { is_hidden }
 import ./engine/races { Races, clash }
+import ./engine/search { Start }
 import ./joystick { Direction }
 import ./sparring { Frame, Impact, MoveId, MoveTable, Stage, Stance }
 
@@ -106,6 +107,26 @@ pub fn trial(attacker: MoveTable, attack: MoveId, defender: MoveTable, stage: St
 
   var trials = Rig { attacker, defender, attack }.trials([stage])
   trials.remove(0)
+}
+
+// Returns the first frame of each punish that a trial on this stage lists, mirrored so that the
+// defender is on the left.
+internal fn punish_starts(
+  attacker: MoveTable,
+  defender: MoveTable,
+  stage: Stage,
+  found: Trial,
+) -> List<Start> {
+  rig = Rig { attacker, defender, attack: found.attack }
+  var frames = List<Frame>(), starts = List<Start>()
+  rig.play_out(stage, sticks_for(found.guard), edit frames)
+  for Answer { move, punishes, .. } in found.answers {
+    for at in punishes {
+      starts.push(Start { move, at, frame: rig.next(frames[at], at, Intent { move }).mirrored() })
+    }
+  }
+
+  starts
 }
 
 type Rig { attacker: read MoveTable, defender: read MoveTable, attack: MoveId }

@@ -22,6 +22,10 @@ pub data Combo {
   has_longer: Bool,
 }
 
+// The first frame of a combo's first move, and that frame's number. The victim has taken no damage,
+// and does nothing new from here on.
+pub data Start { move: MoveId, at: Int, frame: Frame }
+
 // What's been found of one fighter's combos against one victim.
 pub type Search {
   fighter: read MoveTable,
@@ -61,11 +65,14 @@ pub fn Search.new(fighter: MoveTable, victim: MoveTable) -> Search {
   Search { fighter, victim, hiding_groups, known: Map() }
 }
 
-// Returns the best combo that begins with a move, or none if that misses. `first` is the move's
-// first frame, which is frame number `start`. The victim does nothing new after it.
-pub fn Search.best_combo(edit self, move: MoveId, first: Frame, start: Int, limit: Int) -> Combo? {
-  found = @play_on(move, false, first, limit)
-  var route = try found.best, links = List<Link>(), at = start
+// Returns the best combo that begins in any of these ways, or none if they all miss.
+pub fn Search.best_combo(edit self, starts: [Start], limit: Int) -> Combo? {
+  var found = Finding {}, at = 0
+  for start in starts.sorted_by(start => (start.at, start.move)) {
+    if found.add(@play_on(start.move, false, start.frame, limit)) { at = start.at }
+  }
+
+  var route = try found.best, links = List<Link>()
   damage = route.damage
   loop {
     links.push(Link { move: route.move, start: at, is_cancel: route.is_cancel })
@@ -139,11 +146,7 @@ fn Search.go_on_from(
     move = u8(index)
     if not @can_follow(move, groups) { continue }
     first = fight.next_frame(before, @fighter, @victim, Intent { move }, Intent {})
-    tried = @play_on(move, groups != any_move, first, moves_left)
-    found.has_longer = found.has_longer or tried.has_longer
-    if tried.best is some(route) and not (found.best is some(best) and not route.beats(best)) {
-      found.best = route
-    }
+    _ = found.add(@play_on(move, groups != any_move, first, moves_left))
   }
 
   @known[opening] = found
@@ -161,6 +164,15 @@ fn Search.wait(self, frame: Frame) -> Frame {
 
 // Whether the victim has been hit, and can act on the next frame that isn't frozen.
 fn has_recovered(victim: Fighter) -> Bool { victim.action is :stunned(Stun { frames_left: 0, .. }) }
+
+// Takes in another way to go on, and returns whether that's the best so far.
+fn Finding.add(edit self, other: Finding) -> Bool {
+  @has_longer = @has_longer or other.has_longer
+  route = other.best else return false
+  if @best is some(best) and not route.beats(best) { return false }
+  @best = route
+  true
+}
 
 // Routes are tried in order of their starts and then of the table, so in a tie the first is kept.
 fn Route.beats(self, other: Route) -> Bool {
