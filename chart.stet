@@ -1,9 +1,10 @@
-// Writes the lab's findings as a table for a designer to read.
+// Writes the lab's findings, and the combos that go with them, as tables for a designer to read.
 
 pub module
 
 import parallel
 import unicode
+import ./combos { Combo, Stakes }
 import ./lab { Answer, Ending, Trial }
 import ./sparring { MoveTable }
 
@@ -176,4 +177,41 @@ inline fn add_frame(edit out: Text, frame: Int) {
   } else {
     out.add_int(frame)
   }
+}
+
+// Returns a line for each attack's reward and risk, which have to have been found with these two
+// tables.
+pub fn combos_text(attacker: MoveTable, defender: MoveTable, found: [Stakes]) -> Text {
+  var rows: List<List<Text>> = [["attack", "distance", "reward", "combo", "risk", "punish"]]
+  for Stakes { attack, distance, reward, risk } in found {
+    rows.push([
+      attacker.set.moves[attack].name,
+      "{distance}",
+      damage_text(reward),
+      links_text(attacker, reward),
+      damage_text(risk),
+      links_text(defender, risk),
+    ])
+  }
+
+  unicode.format_table(rows, [:left, :right, :right, :left, :right])
+}
+
+fn damage_text(found: Combo?) -> Text {
+  combo = found else return "-"
+  if combo.has_longer { "{combo.damage}+" } else { "{combo.damage}" }
+}
+
+fn links_text(fighter: MoveTable, found: Combo?) -> Text {
+  combo = found else return "-"
+  var out = ""
+  for index, link in combo.links {
+    if index > 0 {
+      out.add(if link.is_cancel { " > " } else { ", " })
+    }
+
+    out.add("{fighter.set.moves[link.move].name} {link.start}")
+  }
+
+  out
 }

@@ -1,4 +1,5 @@
 import ./joystick { a, b }
+import ./moves { Move }
 import ./tests/fixtures { move, move_set, strike }
 
 fn runs(frames: [Int]) -> Text {
@@ -48,4 +49,22 @@ test "a chart has a line for each trial" {
     "throw         20      -5      hits  no    jab 19-21    jab 0-2",
     "throw         50  misses    misses  yes   -            -",
   ]
+}
+
+test "the chart of combos has a line for each attack at each distance" {
+  jab = Move { ..move("jab", a, [strike(2, 3)], 4), cancels_into: 1 }
+  var throw = Move { ..move("thröw", b, [strike(5, 1)], 14), groups: 1 }
+  throw.strikes[0].effect.damage = 100
+  attacker = MoveTable(move_set([jab, throw]))
+  defender = MoveTable(move_set([Move { ..jab, name: "poke" }]))
+  expect combos_text(attacker, defender, combos.survey(attacker, defender, [20, 50], 3)).lines()
+    == [
+      "attack  distance  reward  combo                     risk  punish",
+      "jab           20    120+  jab 0, jab 13 > thröw 20     -  -",
+      "jab           50       -  -                            -  -",
+      "thröw         20     100  thröw 0                    30+  poke 16, poke 29, poke 42",
+      "thröw         50       -  -                            -  -",
+    ]
+
+  expect combos_text(attacker, defender, []) == "attack  distance  reward  combo  risk  punish\n"
 }

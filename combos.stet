@@ -40,8 +40,28 @@ BadLimit is Shown {
   }
 }
 
-// Tries one attack, with combos of up to `limit` moves. The attacker is on the left, so a
-// `right_room` of 0 corners the defender.
+// Tries each of the attacker's moves at each distance, with combos of up to `limit` moves. The
+// results are in the order of `lab.survey`. The attacker is on the left, so a `right_room` of 0
+// corners the defender. By default, the walls are as far away as they can be.
+pub fn survey(
+  attacker: MoveTable,
+  defender: MoveTable,
+  distances: [u16],
+  limit: Int,
+  left_room: u16 = u16.max_value(),
+  right_room: u16 = u16.max_value(),
+) -> List<Stakes> fails BadLimit {
+  var pairing = Pairing(attacker, defender, limit), found = List<Stakes>()
+  for attack in 0..attacker.set.moves.size {
+    for distance in distances {
+      found.push(pairing.stakes(u8(attack), Stage { distance, left_room, right_room }))
+    }
+  }
+
+  found
+}
+
+// Tries one attack on any stage. A survey is faster than doing this for each.
 pub fn stakes(
   attacker: MoveTable,
   attack: MoveId,
@@ -51,14 +71,32 @@ pub fn stakes(
 ) -> Stakes fails BadLimit {
   require attack < attacker.set.moves.size
 
+  var pairing = Pairing(attacker, defender, limit)
+  pairing.stakes(attack, stage)
+}
+
+// Its searches keep what they find from one attack to the next.
+type Pairing {
+  attacker: read MoveTable,
+  defender: read MoveTable,
+  limit: Int,
+  rewards: Search,
+  risks: Search,
+}
+
+fn Pairing.new(attacker: MoveTable, defender: MoveTable, limit: Int) -> Pairing fails BadLimit {
   if not (1 <= limit <= max_limit) { fail BadLimit { limit } }
-  var rewards = Search(attacker, defender), risks = Search(defender, attacker)
-  first = fight.next_frame(Frame(stage), attacker, defender, Intent { move: attack }, Intent {})
-  trial = lab.trial(attacker, attack, defender, stage)
+  (rewards, risks) = (Search(attacker, defender), Search(defender, attacker))
+  Pairing { attacker, defender, limit, rewards, risks }
+}
+
+fn Pairing.stakes(edit self, attack: MoveId, stage: Stage) -> Stakes {
+  first = fight.next_frame(Frame(stage), @attacker, @defender, Intent { move: attack }, Intent {})
+  trial = lab.trial(@attacker, attack, @defender, stage)
   Stakes {
     attack,
     distance: stage.distance,
-    reward: rewards.best_combo([Start { move: attack, at: 0, frame: first }], limit),
-    risk: risks.best_combo(lab.punish_starts(attacker, defender, stage, trial), limit),
+    reward: @rewards.best_combo([Start { move: attack, at: 0, frame: first }], @limit),
+    risk: @risks.best_combo(lab.punish_starts(@attacker, @defender, stage, trial), @limit),
   }
 }

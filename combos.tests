@@ -35,6 +35,9 @@ test "a jab that links into itself goes on to the limit, and one that misses has
 test "a limit has to be from 1 to 16" {
   limit = each(Int.min_value(), -1, 0, 17)
   expect reward([jab()], limit) fails BadLimit { limit }
+
+  nobody = MoveTable(move_set([]))
+  expect survey(nobody, nobody, [], limit) fails BadLimit { limit }
 }
 
 test "a hit on the first frame that the victim can act doesn't count" {

@@ -1,6 +1,8 @@
-// Plays a short bout between the sample fighters, and then charts their moves against each other.
+// Plays a short bout between the sample fighters, and then charts their moves and their combos
+// against each other.
 
 import ../chart
+import ../combos
 import ../joystick { Input, a, down, right }
 import ../lab
 import ../packed
@@ -24,6 +26,14 @@ fn main() {
     Console.print("\n{attacker.set.name} attacks, and {defender.set.name} answers")
     trials = lab.survey(attacker, defender, [30, 80])
     Console.print(chart.text(attacker, defender, trials).trim_end())
+  }
+
+  for (attacker, defender) in [(karateka, boxer), (boxer, karateka)] {
+    for (place, right_room) in [("in the open", u16.max_value()), ("cornered", 0)] {
+      Console.print("\n{attacker.set.name} attacks, and {defender.set.name} is {place}")
+      found = combos.survey(attacker, defender, [30, 80], limit: 8, right_room: right_room)
+      Console.print(chart.combos_text(attacker, defender, found).trim_end())
+    }
   }
 }
 
