@@ -17,14 +17,14 @@ fn row(attacker: MoveSet, attack: Str, defender: MoveSet, distance: u16) -> List
 }
 
 // Returns a history that holds one input, apart from the frames that are given another.
-fn holding(held: Input, frames: Size, others: [(Int, Input)]) -> List<Input> {
+pub fn holding(held: Input, frames: Size, others: [(Int, Input)]) -> List<Input> {
   var inputs = List.filled(frames, held)
   for (at, input) in others { inputs[at] = input }
   inputs
 }
 
 // Its jab passes over a crouching Boxer.
-fn high_jabber() -> MoveSet {
+pub fn high_jabber() -> MoveSet {
   var set = karateka()
   edit contact = set.moves[0].strikes[0].contact[0]
   (contact.hit[0].bottom, contact.hit[0].top) = (130, 155)
@@ -43,7 +43,7 @@ test "a high jab that a low guard ducks and punishes isn't safe" {
 }
 
 // Its rush ends with A, and no longer outranks its jab.
-fn boxer_with_low_rush() -> MoveSet {
+pub fn boxer_with_low_rush() -> MoveSet {
   var set = boxer()
   set.moves[3].priority = 0
   set
@@ -74,7 +74,7 @@ test "a move with a step that has no directions loads, and is no counter" {
 }
 
 // Its fifth move is a faster jab on the same button, which the jab cancels into.
-fn boxer_with_follow_up() -> MoveSet {
+pub fn boxer_with_follow_up() -> MoveSet {
   var set = boxer()
   jab = set.moves[0]
   var follow_up = Move { ..jab, name: "follow-up", groups: jab.cancels_into, cancels_into: 0 }

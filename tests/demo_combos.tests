@@ -1,0 +1,124 @@
+// The combos of the demo's fighters, with the small changes that a designer might make to them.
+
+import ../chart
+import ../combos { BadLimit }
+import ../demo/roster { boxer, karateka }
+import ../joystick { a, down, right }
+import ../moves { MoveSet }
+import ../sparring { Bout, MoveTable, Stage }
+import ./demo_fighters { boxer_with_follow_up, boxer_with_low_rush, high_jabber, holding }
+
+// Returns an attack's cells: its reward, combo, risk and punish.
+fn row(
+  attacker: MoveSet,
+  attack: Str,
+  defender: MoveSet,
+  stage: Stage = Stage { distance: 30 },
+  limit: Int = 8,
+) -> List<Text> {
+  (one, two) = (MoveTable(attacker), MoveTable(defender))
+  index = one.find(attack) else panic("it's one of the attacker's moves")
+  found = combos.survey(one, two, [stage.distance], limit, stage.left_room, stage.right_room)
+  expect found[index] == combos.stakes(one, index, two, stage, limit)
+
+  line = copy chart.combos_text(one, two, found).lines()[Int(index) + 1]
+  line.split_text("  ").filter(cell => not cell.is_empty()).map(cell => copy cell.trim())[2..]
+}
+
+const far = Stage { distance: 80 }
+
+test "the rewards and risks in the open" {
+  expect row(karateka(), "jab", boxer()) == ["180", "jab 0, jab 20, jab 40 > palm 52", "-", "-"]
+  expect row(karateka(), "jab", boxer(), far) == ["-", "-", "-", "-"]
+  expect row(karateka(), "kick", boxer())
+    == ["210", "kick 0, jab 39 > palm 51", "150", "jab 36, jab 56 > rush 67"]
+  expect row(boxer(), "hammer", karateka())
+    == ["360", "hammer 0, one-two 43, jab 95, jab 115 > rush 126", "-", "-"]
+
+  // The sweep and the palm tie with the kick.
+  expect row(boxer(), "hammer", karateka(), far) == ["-", "-", "90", "kick 21"]
+}
+
+test "a reward keeps to the limit, and says if a combo is longer" {
+  expect row(karateka(), "jab", boxer(), limit: 1)[..2] == ["30+", "jab 0"]
+  expect row(karateka(), "jab", boxer(), limit: 3)[..2] == ["150+", "jab 0, jab 20 > palm 32"]
+  expect row(karateka(), "jab", boxer(), limit: 4)[0] == "180"
+}
+
+test "so does a risk" {
+  expect row(karateka(), "rising fist", boxer(), limit: 1)[2..] == ["120+", "one-two 31"]
+  expect row(karateka(), "rising fist", boxer(), limit: 3)[2..]
+    == ["240+", "one-two 31, jab 83 > rush 94"]
+  expect row(karateka(), "rising fist", boxer())[2..]
+    == ["330", "hammer 31, one-two 74, jab 126 > rush 137"]
+}
+
+test "a limit of 0 or 17 is refused" {
+  limit = each(0, 17)
+  expect row(karateka(), "jab", boxer(), limit: limit) fails BadLimit { limit }
+}
+
+test "a jab repeats forever on a fighter with its back to the wall" {
+  cornered = Stage { distance: 30, left_room: 1000, right_room: 0 }
+  expect row(karateka(), "jab", boxer(), cornered)[..2]
+    == ["300+", "jab 0, jab 20, jab 40, jab 60, jab 80, jab 100, jab 120 > palm 132"]
+  expect row(karateka(), "jab", boxer(), cornered, limit: 16)[0] == "540+"
+  expect row(karateka(), "kick", boxer(), cornered)[2..]
+    == ["180", "jab 36, jab 56, jab 76 > rush 87"]
+
+  expect row(karateka(), "kick", boxer(), Stage { distance: 30, left_room: 0, right_room: 1000 })
+    == [
+      "210",
+      "kick 0, jab 39 > palm 51",
+      "300+",
+      "jab 36, jab 56, jab 76, jab 96, jab 116, jab 136, jab 156 > rush 167",
+    ]
+}
+
+test "the jab's combo works in a bout, though the victim holds back" {
+  presses =
+    holding(0, 120, [(0, a), (20, a), (40, a), (46, down), (47, down | right), (48, right | a)])
+  var bout = Bout(MoveTable(karateka()), MoveTable(boxer()), Stage { distance: 30 })
+  frames = bout.play(presses, holding(0, 4, []) + holding(right, 116, []))
+  hits = List.filled_by(120, at => at).filter(at => frames[at].left.landed?.kind == :hit)
+  expect hits == [3, 23, 43, 60] and bout.frame.right.damage == 180
+}
+
+test "a move's second strike only counts if the victim is still stunned" {
+  var set = boxer()
+  set.moves[1].strikes[0].effect.hit_stun = 7
+  expect row(set, "one-two", karateka())[..2] == ["30", "one-two 0"]
+  set.moves[1].strikes[0].effect.hit_stun = 8
+  expect row(set, "one-two", karateka())[..2] == ["270", "one-two 0, jab 52, jab 72 > rush 83"]
+}
+
+test "a hidden move follows by a cancel, unless that allows the move that hides it" {
+  var set = boxer_with_low_rush()
+  expect row(set, "jab", karateka())[..2] == ["180", "jab 0, jab 20, jab 40 > rush 51"]
+  expect row(karateka(), "sweep", set, far)[2..] == ["-", "-"]
+
+  set.moves[0].groups = set.moves[0].cancels_into
+  expect row(set, "jab", karateka(), limit: 3)[..2] == ["90+", "jab 0 > jab 11 > jab 22"]
+  set.moves[3].priority = 1
+  expect row(set, "jab", karateka(), limit: 3)[..2] == ["150+", "jab 0 > jab 11 > rush 22"]
+}
+
+test "a move with a step that has no directions never follows, but is still an attack" {
+  var set = boxer()
+  set.moves[3].gesture[0].directions = 0
+  expect row(set, "jab", karateka())[..2] == ["90", "jab 0, jab 20, jab 40"]
+  expect row(set, "rush", karateka()) == row(boxer(), "rush", karateka())
+}
+
+test "a hidden follow-up only follows by a cancel, and is still an attack" {
+  var set = boxer_with_follow_up()
+  set.moves[4].strikes[0].effect.damage = 100
+  expect row(set, "jab", karateka(), limit: 3)[..2] == ["160+", "jab 0 > follow-up 11, jab 30"]
+  expect row(set, "follow-up", karateka(), limit: 3)[..2]
+    == ["230+", "follow-up 0, jab 19 > follow-up 30"]
+}
+
+test "a jab that only the low guard punishes has that guard's risk" {
+  expect row(high_jabber(), "jab", boxer())
+    == ["180", "jab 0, jab 20, jab 40 > palm 52", "270", "one-two 5, jab 57, jab 77 > rush 88"]
+}
