@@ -54,7 +54,7 @@ fn together(take bout: Bout, attack: Input, answer: Input) -> Clash {
 }
 
 // Returns the first of these sticks that avoids a hit, or else the first of all.
-fn best_defense(bout: Bout, attack: Input, sticks: [Input]) -> Input {
+pub fn best_defense(bout: Bout, attack: Input, sticks: [Input]) -> Input {
   for stick in sticks {
     var attempt = copy bout
     if attempt.step(attack, stick).left.landed?.kind != :hit { return stick }
@@ -63,7 +63,7 @@ fn best_defense(bout: Bout, attack: Input, sticks: [Input]) -> Input {
   sticks[0]
 }
 
-fn guards(guard: Stance) -> List<Input> {
+pub fn guards(guard: Stance) -> List<Input> {
   if guard == :standing { [0, right, right | down] } else { [right | down, right] }
 }
 
