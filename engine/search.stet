@@ -2,8 +2,10 @@
 // could start. It uses the rules in fight.stet, with the fighter on the left.
 //
 // Once the victim has been hit, what can follow depends on little but its stun and where the two
-// stand. Many combos lead to the same *opening*, so each opening is only searched once.
+// stand. Many combos lead to the same *situation*, so each one is only searched once. One whose
+// search never reached a wall also stands for every place that's far enough from that wall.
 
+import ../moves { Move }
 import ./fight { Intent }
 import ./frame { Fighter, Frame, Stun }
 import ./hidden
@@ -32,28 +34,47 @@ pub type Search {
   victim: read MoveTable,
   // For each move, the groups of those that hide it.
   hiding_groups: List<u8>,
-  known: Map<Opening, Finding>,
+  // For each move, how many frames come before it can hit, or none if it has no strikes.
+  windups: List<Int?>,
+  known: Map<Situation, Known>,
 }
 
-// A frame on which the fighter can start a move in these groups, and the victim can't act.
-data Opening {
-  groups: Groups,
-  stun: Stun,
+// The victim is always standing, since it was either making a move or doing nothing.
+type Point =
+  // The first hit of a move, on this frame of it. That settles the victim's stun.
+  | hit(MoveId, u32)
+  // The fighter can start a move in these groups, and the victim can't act.
+  | opening(Groups, Stun)
+
+data Situation {
+  point: Point,
   distance: Int,
-  fighter_room: Int,
-  victim_room: Int,
+  // Each is none if the search never reached that wall.
+  fighter_room: Int?,
+  victim_room: Int?,
+  // This counts the move that has hit, or that's about to start.
   moves_left: Int,
 }
 
 // The best way to go on from some frame, if there's one within the limit.
-data Finding { best: Frozen<Route>? = none, has_longer: Bool = false }
+data Finding {
+  best: Frozen<Route>? = none,
+  has_longer: Bool = false,
+  // The least room that each had, on any frame that was tried.
+  least: Rooms,
+}
+
+// A finding that can be moved. `used` is how far each fighter went toward its wall.
+data Known { best: Frozen<Route>?, has_longer: Bool, used: Rooms }
+
+data Rooms { fighter: Int, victim: Int }
 
 // A move and the rest of a combo, whose next move starts `delay` frames after this one.
 data Route {
   move: MoveId,
-  is_cancel: Bool,
   damage: Int,
-  length: Int,
+  length: Int = 1,
+  is_canceled: Bool = false,
   delay: Int = 0,
   rest: Frozen<Route>? = none,
 }
@@ -62,94 +83,135 @@ pub fn Search.new(fighter: MoveTable, victim: MoveTable) -> Search {
   hiding_groups =
     List.filled_by(fighter.set.moves.size, move => { hidden.hiding_groups(fighter, u8(move)) })
 
-  Search { fighter, victim, hiding_groups, known: Map() }
+  Search { fighter, victim, hiding_groups, windups: fighter.set.moves.map(windup), known: Map() }
+}
+
+fn windup(move: Move) -> Int? {
+  (try move.strikes.first()).windup.sum(pose => Int(pose.frames))
 }
 
 // Returns the best combo that begins in any of these ways, or none if they all miss.
 pub fn Search.best_combo(edit self, starts: [Start], limit: Int) -> Combo? {
-  var found = Finding {}, at = 0
+  var found = Finding { least: rooms_in((try starts.first()).frame) }, at = 0
   for start in starts.sorted_by(start => (start.at, start.move)) {
-    if found.add(@play_on(start.move, false, start.frame, limit)) { at = start.at }
+    if found.add(@play_to_hit(start.frame, limit)) { at = start.at }
   }
 
-  var route = try found.best, links = List<Link>()
+  var route = try found.best, links = List<Link>(), is_cancel = false
   damage = route.damage
   loop {
-    links.push(Link { move: route.move, start: at, is_cancel: route.is_cancel })
-    at += route.delay
+    links.push(Link { move: route.move, start: at, is_cancel })
+    (at, is_cancel) = (at + route.delay, route.is_canceled)
     route = route.rest else return Combo { damage, links, has_longer: found.has_longer }
   }
 }
 
-// Plays a move on from its first frame, and tries every opening that it leads to. `moves_left`
-// counts this move, so if it's 0, the only question is whether the move lands.
-fn Search.play_on(
-  edit self,
-  move: MoveId,
-  is_cancel: Bool,
-  first: Frame,
-  moves_left: Int,
-) -> Finding {
-  var frame = first, delay = 1
-  while frame.left.landed is none {
-    if has_recovered(frame.right) or fight.is_free(@fighter, frame.left.action) {
-      return Finding {}
+// Plays a move on from its first frame, and goes on from its first hit. If no moves are left, the
+// only question is whether it lands.
+fn Search.play_to_hit(edit self, first: Frame, moves_left: Int) -> Finding {
+  var frame = first, least = rooms_in(first)
+  while frame.left.action is :performing(progress) and progress.phase != :recovery {
+    if frame.left.landed is not none {
+      if moves_left == 0 { return Finding { has_longer: true, least } }
+      found = @find(frame, :hit(progress.move, progress.frame), moves_left)
+      return Finding { ..found, least: least.lower(found.least) }
     }
 
-    (frame, delay) = (@wait(frame), delay + 1)
+    if frame.right.action is :stunned(Stun { frames_left: 0, .. }) { break }
+    frame = @play(frame, none)
+    least = least.lower(rooms_in(frame))
   }
 
-  if moves_left == 0 { return Finding { has_longer: true } }
-  var best = Route { move, is_cancel, damage: 0, length: 1 }, has_longer = false
-  while frame.right.action is :stunned(stun) and stun.frames_left > 0 {
-    groups = open_groups(@fighter, frame.left.action)
-    if frame.freeze_left == 0 and groups != 0 {
-      next = @go_on_from(frame, groups, stun, moves_left - 1)
-      has_longer = has_longer or next.has_longer
-      if next.best is some(rest) {
-        damage = frame.right.damage + rest.damage
-        route = Route { move, is_cancel, damage, length: rest.length + 1, delay, rest }
-        if route.beats(best) { best = route }
-      }
-    }
-
-    (frame, delay) = (@wait(frame), delay + 1)
-  }
-
-  alone = Route { move, is_cancel, damage: frame.right.damage, length: 1 }
-  Finding { best: Frozen.of(if alone.beats(best) { alone } else { best }), has_longer }
+  Finding { least }
 }
 
-// Tries each move that can start on the frame after this one.
-fn Search.go_on_from(
+// Searches a situation, unless that's been done with each wall either where it is now, or out of
+// reach both then and now.
+fn Search.find(edit self, frame: Frame, point: Point, moves_left: Int) -> Finding {
+  rooms = rooms_in(frame)
+  anywhere = Situation {
+    point,
+    distance: frame.distance,
+    fighter_room: none,
+    victim_room: none,
+    moves_left,
+  }
+
+  for fighter_room in [none, some(rooms.fighter)] {
+    for victim_room in [none, some(rooms.victim)] {
+      known = @known.get(Situation { ..anywhere, fighter_room, victim_room }) else continue
+      least = rooms.less(known.used)
+      if rooms.where_reached(least) == (fighter_room, victim_room) {
+        return Finding { best: known.best, has_longer: known.has_longer, least }
+      }
+    }
+  }
+
+  found = match point {
+    :hit(move, at) => @try_openings(frame, move, at, moves_left)
+    :opening(groups, stun) => @try_moves(frame, groups, stun, moves_left)
+  }
+
+  (fighter_room, victim_room) = rooms.where_reached(found.least)
+  @known[Situation { ..anywhere, fighter_room, victim_room }] = Known {
+    best: found.best,
+    has_longer: found.has_longer,
+    used: rooms.less(found.least),
+  }
+
+  found
+}
+
+// Plays on from a move's first hit, on its frame `at`, until the victim can act. Tries going on
+// from each opening on the way, and stopping.
+fn Search.try_openings(edit self, hit: Frame, move: MoveId, at: u32, moves_left: Int) -> Finding {
+  var frame = hit, delay = Int(at), found = Finding { least: rooms_in(hit) }
+  while frame.right.action is :stunned(stun) and stun.frames_left > 0 {
+    delay += Int(frame.freeze_left) + 1
+    groups = open_groups(@fighter, frame.left.action)
+    if groups != 0 {
+      next = @find(frame, :opening(groups, stun), moves_left - 1)
+      best = next.best.map(rest => {
+        Frozen.of(Route {
+          move,
+          damage: frame.right.damage + rest.damage,
+          length: rest.length + 1,
+          is_canceled: groups != any_move,
+          delay,
+          rest,
+        })
+      })
+
+      _ = found.add(Finding { ..next, best })
+    }
+
+    frame = @play(frame, none)
+    found.least = found.least.lower(rooms_in(frame))
+  }
+
+  _ = found.add(Finding { ..found, best: Frozen.of(Route { move, damage: frame.right.damage }) })
+  found
+}
+
+// Tries each move that can start after this frame, and could hit before the stun is over.
+fn Search.try_moves(
   edit self,
   frame: Frame,
   groups: Groups,
   stun: Stun,
   moves_left: Int,
 ) -> Finding {
-  opening = Opening {
-    groups,
-    stun,
-    distance: frame.distance,
-    fighter_room: frame.left.room,
-    victim_room: frame.right.room,
-    moves_left,
-  }
-
-  if @known.get(opening) is some(found) { return found }
-
   // A route's damage counts from its own first move.
   before = Frame { ..frame, right: Fighter { ..frame.right, damage: 0 } }
-  var found = Finding {}
+  var found = Finding { least: rooms_in(frame) }
   for index in 0..@fighter.set.moves.size {
     move = u8(index)
-    if not @can_follow(move, groups) { continue }
-    first = fight.next_frame(before, @fighter, @victim, Intent { move }, Intent {})
-    _ = found.add(@play_on(move, groups != any_move, first, moves_left))
+    is_in_time = @windups[move] is some(frames) and frames < stun.frames_left
+    if not is_in_time or not @can_follow(move, groups) { continue }
+    _ = found.add(@play_to_hit(@play(before, move), moves_left))
+    if moves_left == 0 and found.has_longer { break }
   }
 
-  @known[opening] = found
   found
 }
 
@@ -158,23 +220,38 @@ fn Search.can_follow(self, move: MoveId, groups: Groups) -> Bool {
   groups & @fighter.set.moves[move].groups != 0 and groups & @hiding_groups[move] == 0
 }
 
-fn Search.wait(self, frame: Frame) -> Frame {
-  fight.next_frame(frame, @fighter, @victim, Intent {}, Intent {})
+// Returns the next frame that isn't frozen, on which the fighter starts this move, if any.
+fn Search.play(self, frame: Frame, move: MoveId?) -> Frame {
+  thawed = Frame { ..frame, freeze_left: 0 }
+  fight.next_frame(thawed, @fighter, @victim, Intent { move }, Intent {})
 }
 
-// Whether the victim has been hit, and can act on the next frame that isn't frozen.
-fn has_recovered(victim: Fighter) -> Bool { victim.action is :stunned(Stun { frames_left: 0, .. }) }
-
-// Takes in another way to go on, and returns whether that's the best so far.
+// Takes in another way to go on, and returns whether that's the best so far. The ways come in order
+// of their starts and then of the table, so in a tie the first is kept.
 fn Finding.add(edit self, other: Finding) -> Bool {
-  @has_longer = @has_longer or other.has_longer
+  (@has_longer, @least) = (@has_longer or other.has_longer, @least.lower(other.least))
   route = other.best else return false
   if @best is some(best) and not route.beats(best) { return false }
   @best = route
   true
 }
 
-// Routes are tried in order of their starts and then of the table, so in a tie the first is kept.
 fn Route.beats(self, other: Route) -> Bool {
   @damage > other.damage or (@damage == other.damage and @length < other.length)
+}
+
+fn rooms_in(frame: Frame) -> Rooms { Rooms { fighter: frame.left.room, victim: frame.right.room } }
+
+fn Rooms.lower(self, other: Rooms) -> Rooms {
+  Rooms { fighter: min(@fighter, other.fighter), victim: min(@victim, other.victim) }
+}
+
+fn Rooms.less(self, other: Rooms) -> Rooms {
+  Rooms { fighter: @fighter - other.fighter, victim: @victim - other.victim }
+}
+
+// Returns the rooms that mattered to a search which came down to `least`. A wall has no effect on a
+// frame that leaves its fighter any room.
+fn Rooms.where_reached(self, least: Rooms) -> (Int?, Int?) {
+  (if least.fighter > 0 { none } else { @fighter }, if least.victim > 0 { none } else { @victim })
 }

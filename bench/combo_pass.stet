@@ -1,0 +1,41 @@
+// Times the combos of the balance pass's 16 pairings, at its 10 distances. The arguments are the
+// limit, and the room behind the attacker and the defender. Without them, it's a limit of 8 in the
+// open.
+//
+// The digest on standard output covers the answers, so that two builds can be compared.
+
+import random
+import ../chart
+import ../combos
+import ../sparring { MoveTable }
+import ./team
+
+const distances: List<u16> = [0, 20, 40, 60, 80, 100, 120, 140, 160, 180]
+
+fn main() {
+  numbers = Env.args().map(argument => argument.to_int() else panic("each argument is a number"))
+  limit = numbers.get(0) else 8
+  (left_room, right_room) = (u16(numbers.get(1) else 65535), u16(numbers.get(2) else 65535))
+
+  // The recordings aren't used, but making them leaves the same fighters as the balance pass has.
+  var rng = random.new(1)
+  tables = ["Aiko", "Bruno", "Chen", "Dara"].map(name => {
+    set = team.fighter(edit rng, name)
+    for _ in 0..2 { _ = team.recording(edit rng, set, 200_000) }
+    MoveTable(set)
+  })
+
+  var digest: u64 = 0
+  for attacker in tables {
+    for defender in tables {
+      start = Clock.monotonic()
+      found = combos.survey(attacker, defender, distances, limit, left_room, right_room)
+      text = chart.combos_text(attacker, defender, found)
+      time = Clock.monotonic() - start
+      Log.line("{attacker.set.name} attacks {defender.set.name}: {time.ms()} ms")
+      for byte in text.bytes { digest = (digest ^ u64(byte)) *% 0x100_0000_01b3 }
+    }
+  }
+
+  Console.print("digest {digest.hex(16)}")
+}
