@@ -29,8 +29,13 @@ pub data Stakes {
   risk: Combo?,
 }
 
+spec fn Stakes.keeps_to(self, limit: Int) -> Bool {
+  (if @reward is some(combo) { 1 <= combo.links.size <= limit })
+    and if @risk is some(combo) { 1 <= combo.links.size <= limit }
+}
+
 // The most moves that a caller can ask for in a combo.
-pub const max_limit = 16
+pub const max_limit = search.max_limit
 
 pub data BadLimit { limit: Int }
 
@@ -51,14 +56,21 @@ pub fn survey(
   left_room: u16 = u16.max_value(),
   right_room: u16 = u16.max_value(),
 ) -> List<Stakes> fails BadLimit {
-  var pairing = Pairing(attacker, defender, limit), found = List<Stakes>()
+  claim never panics except ["deep recursion"]
+  claim terminates
+  claim fails == not (1 <= limit <= 16)
+  claim if succeeds {
+    every found in result { found.keeps_to(limit) }
+  }
+
+  var pairing = Pairing(attacker, defender, limit), all = List<Stakes>()
   for attack in 0..attacker.set.moves.size {
     for distance in distances {
-      found.push(pairing.stakes(u8(attack), Stage { distance, left_room, right_room }))
+      all.push(pairing.stakes(u8(attack), Stage { distance, left_room, right_room }))
     }
   }
 
-  found
+  all
 }
 
 // Tries one attack on any stage. A survey is faster than doing this for each.
@@ -70,33 +82,36 @@ pub fn stakes(
   limit: Int,
 ) -> Stakes fails BadLimit {
   require attack < attacker.set.moves.size
+  claim never panics except ["deep recursion"]
+  claim terminates
+  claim fails == not (1 <= limit <= 16)
+  claim if succeeds { result.keeps_to(limit) }
 
   var pairing = Pairing(attacker, defender, limit)
   pairing.stakes(attack, stage)
 }
 
 // Its searches keep what they find from one attack to the next.
-type Pairing {
-  attacker: read MoveTable,
-  defender: read MoveTable,
-  limit: Int,
-  rewards: Search,
-  risks: Search,
-}
+type Pairing { limit: Int, rewards: Search, risks: Search }
+  claim 1 <= @limit <= max_limit
+  claim identical((@rewards.fighter, @rewards.victim), (@risks.victim, @risks.fighter))
 
 fn Pairing.new(attacker: MoveTable, defender: MoveTable, limit: Int) -> Pairing fails BadLimit {
   if not (1 <= limit <= max_limit) { fail BadLimit { limit } }
-  (rewards, risks) = (Search(attacker, defender), Search(defender, attacker))
-  Pairing { attacker, defender, limit, rewards, risks }
+  Pairing { limit, rewards: Search(attacker, defender), risks: Search(defender, attacker) }
 }
 
 fn Pairing.stakes(edit self, attack: MoveId, stage: Stage) -> Stakes {
-  first = fight.next_frame(Frame(stage), @attacker, @defender, Intent { move: attack }, Intent {})
-  trial = lab.trial(@attacker, attack, @defender, stage)
+  proved require attack < @rewards.fighter.set.moves.size
+  claim result.keeps_to(@limit) and identical(@rewards.fighter, old @rewards.fighter)
+
+  (attacker, defender) = (@rewards.fighter, @rewards.victim)
+  first = fight.next_frame(Frame(stage), attacker, defender, Intent { move: attack }, Intent {})
+  punishes = lab.punish_starts(attacker, attack, defender, stage)
   Stakes {
     attack,
     distance: stage.distance,
-    reward: @rewards.best_combo([Start { move: attack, at: 0, frame: first }], @limit),
-    risk: @risks.best_combo(lab.punish_starts(@attacker, @defender, stage, trial), @limit),
+    reward: @rewards.best_combo([Start { at: 0, frame: first }], @limit),
+    risk: @risks.best_combo(punishes, @limit),
   }
 }

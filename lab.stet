@@ -103,26 +103,31 @@ pub fn trial(attacker: MoveTable, attack: MoveId, defender: MoveTable, stage: St
   require attack < attacker.set.moves.size
   claim never panics
   claim terminates
-  claim has_no_hidden_counter(result, defender)
+  claim has_no_hidden_counter(result, defender) and has_real_moves(result, defender)
 
   var trials = Rig { attacker, defender, attack }.trials([stage])
   trials.remove(0)
 }
 
-// Returns the first frame of each punish that a trial on this stage lists, mirrored so that the
-// defender is on the left.
+// Returns the first frame of each punish that an attack's trial lists, in order of time and then of
+// the table. They're mirrored, so that the defender is on the left.
 internal fn punish_starts(
   attacker: MoveTable,
+  attack: MoveId,
   defender: MoveTable,
   stage: Stage,
-  found: Trial,
 ) -> List<Start> {
-  rig = Rig { attacker, defender, attack: found.attack }
+  proved require attack < attacker.set.moves.size
+  claim every start in result { start.is_for(defender, attacker) }
+
+  found = trial(attacker, attack, defender, stage)
+  rig = Rig { attacker, defender, attack }
   var frames = List<Frame>(), starts = List<Start>()
   rig.play_out(stage, sticks_for(found.guard), edit frames)
-  for Answer { move, punishes, .. } in found.answers {
-    for at in punishes {
-      starts.push(Start { move, at, frame: rig.next(frames[at], at, Intent { move }).mirrored() })
+  for Opening { at, .. } in rig.openings(frames) {
+    for Answer { move, punishes, .. } in found.answers {
+      if not punishes.has(at) { continue }
+      starts.push(Start { at, frame: rig.next(frames[at], at, Intent { move }).mirrored() })
     }
   }
 
@@ -204,6 +209,7 @@ type Opening { at: Int, is_punish: Bool }
 fn Rig.trials(self, stages: [Stage]) -> List<Trial> {
   claim result.size == stages.size
   claim every trial in result { has_no_hidden_counter(trial, @defender) }
+  claim every trial in result { has_real_moves(trial, @defender) }
 
   var trials = @trials_against(:standing, stages), frames = List<Frame>()
   for index, stage in stages {
@@ -246,6 +252,7 @@ fn impacts(frames: [Frame]) -> List<(Int, Impact)> {
 fn Rig.trials_against(self, guard: Stance, stages: [Stage]) -> List<Trial> {
   claim result.size == stages.size
   claim every trial in result { has_no_hidden_counter(trial, @defender) }
+  claim every trial in result { has_real_moves(trial, @defender) }
 
   spec length = races.frames_of(@attacker, @attack)
   var side_by_side = Races.of(@attacker, @attack, @defender, stages.size)
@@ -254,6 +261,7 @@ fn Rig.trials_against(self, guard: Stance, stages: [Stage]) -> List<Trial> {
   for index, stage in stages {
     invariant trials.size == index and every done in entered { done < index }
     invariant if side_by_side is some(lanes) { lanes.is_for(length, stages.size) }
+    invariant every trial in trials { has_real_moves(trial, @defender) }
 
     @play_out(stage, [:neutral], edit frames)
     unguarded = @ending(frames)
@@ -298,9 +306,14 @@ fn Rig.trials_against(self, guard: Stance, stages: [Stage]) -> List<Trial> {
   if not entered.is_empty() and edit side_by_side is some(lanes) {
     for move in 0..@defender.set.moves.size {
       invariant lanes.is_for(length, stages.size)
+      invariant every trial in trials { has_real_moves(trial, @defender) }
 
       lanes.run(@defender, u8(move))
-      for index in entered { trials[index].answers.push(lanes.answer(index, u8(move))) }
+      for index in entered {
+        invariant every trial in trials { has_real_moves(trial, @defender) }
+
+        trials[index].answers.push(lanes.answer(index, u8(move)))
+      }
     }
   }
 
@@ -309,7 +322,8 @@ fn Rig.trials_against(self, guard: Stance, stages: [Stage]) -> List<Trial> {
 }
 
 fn drop_hidden_counters(edit trial: Trial, defender: MoveTable) {
-  claim has_no_hidden_counter(trial, defender)
+  proved require has_real_moves(trial, defender)
+  claim has_no_hidden_counter(trial, defender) and has_real_moves(trial, defender)
 
   for edit answer in trial.answers {
     if is_hidden(defender, answer.move) { (answer.interrupts, answer.punishes) = ([], []) }
@@ -322,6 +336,10 @@ spec fn has_no_hidden_counter(trial: Trial, defender: MoveTable) -> Bool {
       answer.interrupts.is_empty() and answer.punishes.is_empty()
     }
   }
+}
+
+spec fn has_real_moves(trial: Trial, defender: MoveTable) -> Bool {
+  every answer in trial.answers { answer.move < defender.set.moves.size }
 }
 
 // Plays frame number `at`. The attacker makes its move on frame 0, and nothing after it.

@@ -7,7 +7,7 @@
 
 import ../moves { Move }
 import ./fight { Intent }
-import ./frame { Fighter, Frame, Stun }
+import ./frame { Frame, Stun }
 import ./hidden
 import ./lookback { Groups, any_move }
 import ./move_table { MoveId, MoveTable }
@@ -24,20 +24,35 @@ pub data Combo {
   has_longer: Bool,
 }
 
-// The first frame of a combo's first move, and that frame's number. The victim has taken no damage,
-// and does nothing new from here on.
-pub data Start { move: MoveId, at: Int, frame: Frame }
+// The first frame of a combo's first move, and that frame's number. The victim does nothing new
+// from here on.
+pub data Start { at: Int, frame: Frame }
+
+pub spec fn Start.is_for(self, fighter: MoveTable, victim: MoveTable) -> Bool {
+  0 <= @at <= 1 << 56 and fight.is_possible(@frame, fighter, victim)
+}
+
+pub const max_limit = 16
 
 // What's been found of one fighter's combos against one victim.
 pub type Search {
-  fighter: read MoveTable,
-  victim: read MoveTable,
+  pub readonly fighter: read MoveTable,
+  pub readonly victim: read MoveTable,
   // For each move, the groups of those that hide it.
   hiding_groups: List<u8>,
   // For each move, how many frames come before it can hit, or none if it has no strikes.
   windups: List<Int?>,
   known: Map<Situation, Known>,
 }
+  claim @hiding_groups.size == @fighter.set.moves.size and @windups.size == @fighter.set.moves.size
+  claim every situation, known in @known {
+    fits(known.best, situation.moves_left)
+      and 0 <= known.used.fighter <= (situation.fighter_room else widest)
+      and 0 <= known.used.victim <= (situation.victim_room else widest)
+  }
+  claim every method { identical((@fighter, @victim), (old @fighter, old @victim)) }
+
+spec fn Search.allows(self, frame: Frame) -> Bool { fight.is_possible(frame, @fighter, @victim) }
 
 // The victim is always standing, since it was either making a move or doing nothing.
 type Point =
@@ -70,7 +85,7 @@ data Known { best: Frozen<Route>?, has_longer: Bool, used: Rooms }
 data Rooms { fighter: Int, victim: Int }
 
 // A move and the rest of a combo, whose next move starts `delay` frames after this one.
-data Route {
+type Route {
   move: MoveId,
   damage: Int,
   length: Int = 1,
@@ -78,6 +93,20 @@ data Route {
   delay: Int = 0,
   rest: Frozen<Route>? = none,
 }
+  claim @length == 1 + (@rest?.length else 0) and @length >= 1
+  claim 0 <= @damage <= @length * (1 << 58) and 0 <= @delay <= 1 << 51
+
+spec fn fits(best: Frozen<Route>?, moves_left: Int) -> Bool {
+  if best is some(route) { route.length <= moves_left }
+}
+
+spec fn Finding.is_from(self, frame: Frame, moves_left: Int) -> Bool {
+  fits(@best, moves_left)
+    and 0 <= @least.fighter <= frame.left.room
+    and 0 <= @least.victim <= frame.right.room
+}
+
+const widest = 3 * 65535
 
 pub fn Search.new(fighter: MoveTable, victim: MoveTable) -> Search {
   hiding_groups =
@@ -90,16 +119,24 @@ fn windup(move: Move) -> Int? {
   (try move.strikes.first()).windup.sum(pose => Int(pose.frames))
 }
 
-// Returns the best combo that begins in any of these ways, or none if they all miss.
+// Returns the best combo that begins in any of these ways, or none if they all miss. They have to
+// be in order of time, and then of the table.
 pub fn Search.best_combo(edit self, starts: [Start], limit: Int) -> Combo? {
+  proved require 1 <= limit <= max_limit
+  proved require every start in starts { start.is_for(@fighter, @victim) }
+  claim if result is some(combo) { 1 <= combo.links.size <= limit }
+
   var found = Finding { least: rooms_in((try starts.first()).frame) }, at = 0
-  for start in starts.sorted_by(start => (start.at, start.move)) {
+  for start in starts {
     if found.add(@play_to_hit(start.frame, limit)) { at = start.at }
   }
 
   var route = try found.best, links = List<Link>(), is_cancel = false
   damage = route.damage
   loop {
+    invariant links.size + route.length <= limit and 0 <= at <= (1 << 56) + links.size * (1 << 51)
+    decreases route.length
+
     links.push(Link { move: route.move, start: at, is_cancel })
     (at, is_cancel) = (at + route.delay, route.is_canceled)
     route = route.rest else return Combo { damage, links, has_longer: found.has_longer }
@@ -109,8 +146,14 @@ pub fn Search.best_combo(edit self, starts: [Start], limit: Int) -> Combo? {
 // Plays a move on from its first frame, and goes on from its first hit. If no moves are left, the
 // only question is whether it lands.
 fn Search.play_to_hit(edit self, first: Frame, moves_left: Int) -> Finding {
+  proved require @allows(first) and 0 <= moves_left <= max_limit
+  decreases (moves_left, 2)
+  claim result.is_from(first, moves_left)
+
   var frame = first, least = rooms_in(first)
   while frame.left.action is :performing(progress) and progress.phase != :recovery {
+    decreases @time_left(frame)
+
     if frame.left.landed is not none {
       if moves_left == 0 { return Finding { has_longer: true, least } }
       found = @find(frame, :hit(progress.move, progress.frame), moves_left)
@@ -127,7 +170,12 @@ fn Search.play_to_hit(edit self, first: Frame, moves_left: Int) -> Finding {
 
 // Searches a situation, unless that's been done with each wall either where it is now, or out of
 // reach both then and now.
+// allow(deep-input): it goes four calls deeper for each move, and there are at most 17.
 fn Search.find(edit self, frame: Frame, point: Point, moves_left: Int) -> Finding {
+  proved require @allows(frame) and Int(point is :hit(_, _)) <= moves_left <= max_limit
+  decreases (moves_left, if point is :hit(_, _) { 1 } else { 4 })
+  claim result.is_from(frame, moves_left)
+
   rooms = rooms_in(frame)
   anywhere = Situation {
     point,
@@ -165,8 +213,21 @@ fn Search.find(edit self, frame: Frame, point: Point, moves_left: Int) -> Findin
 // Plays on from a move's first hit, on its frame `at`, until the victim can act. Tries going on
 // from each opening on the way, and stopping.
 fn Search.try_openings(edit self, hit: Frame, move: MoveId, at: u32, moves_left: Int) -> Finding {
-  var frame = hit, delay = Int(at), found = Finding { least: rooms_in(hit) }
+  proved require @allows(hit) and 1 <= moves_left <= max_limit
+  decreases (moves_left, 0)
+  claim terminates
+  claim result.is_from(hit, moves_left)
+
+  var frame = hit
+  var delay = Int(at)
+  var damage = @damage_on(hit)
+  var found = Finding { least: rooms_in(hit) }
   while frame.right.action is :stunned(stun) and stun.frames_left > 0 {
+    spec played = @time_left(hit) - @time_left(frame)
+
+    invariant 0 <= delay <= at + 256 * played and 0 <= damage <= 65535 * (played + 1)
+    decreases @time_left(frame)
+
     delay += Int(frame.freeze_left) + 1
     groups = open_groups(@fighter, frame.left.action)
     if groups != 0 {
@@ -174,7 +235,7 @@ fn Search.try_openings(edit self, hit: Frame, move: MoveId, at: u32, moves_left:
       best = next.best.map(rest => {
         Frozen.of(Route {
           move,
-          damage: frame.right.damage + rest.damage,
+          damage: damage + rest.damage,
           length: rest.length + 1,
           is_canceled: groups != any_move,
           delay,
@@ -186,10 +247,11 @@ fn Search.try_openings(edit self, hit: Frame, move: MoveId, at: u32, moves_left:
     }
 
     frame = @play(frame, none)
+    damage += @damage_on(frame)
     found.least = found.least.lower(rooms_in(frame))
   }
 
-  _ = found.add(Finding { ..found, best: Frozen.of(Route { move, damage: frame.right.damage }) })
+  _ = found.add(Finding { ..found, best: Frozen.of(Route { move, damage }) })
   found
 }
 
@@ -201,14 +263,16 @@ fn Search.try_moves(
   stun: Stun,
   moves_left: Int,
 ) -> Finding {
-  // A route's damage counts from its own first move.
-  before = Frame { ..frame, right: Fighter { ..frame.right, damage: 0 } }
+  proved require @allows(frame) and 0 <= moves_left <= max_limit
+  decreases (moves_left, 3)
+  claim result.is_from(frame, moves_left)
+
   var found = Finding { least: rooms_in(frame) }
   for index in 0..@fighter.set.moves.size {
     move = u8(index)
     is_in_time = @windups[move] is some(frames) and frames < stun.frames_left
     if not is_in_time or not @can_follow(move, groups) { continue }
-    _ = found.add(@play_to_hit(@play(before, move), moves_left))
+    _ = found.add(@play_to_hit(@play(frame, move), moves_left))
     if moves_left == 0 and found.has_longer { break }
   }
 
@@ -216,14 +280,41 @@ fn Search.try_moves(
 }
 
 fn Search.can_follow(self, move: MoveId, groups: Groups) -> Bool {
+  proved require move < @fighter.set.moves.size
+
   if groups == any_move { return not hidden.is_hidden(@fighter, move) }
   groups & @fighter.set.moves[move].groups != 0 and groups & @hiding_groups[move] == 0
 }
 
 // Returns the next frame that isn't frozen, on which the fighter starts this move, if any.
 fn Search.play(self, frame: Frame, move: MoveId?) -> Frame {
+  proved require @allows(frame) and Intent { move }.is_for(@fighter)
+  claim @allows(result)
+  claim if move is none and @time_left(frame) > 0 { @time_left(result) < @time_left(frame) }
+
   thawed = Frame { ..frame, freeze_left: 0 }
   fight.next_frame(thawed, @fighter, @victim, Intent { move }, Intent {})
+}
+
+// Each frame of a move can start a new stun, and none lasts 256 frames.
+spec fn Search.time_left(self, frame: Frame) -> Int {
+  require @allows(frame)
+  claim 0 <= result < 1 << 41
+
+  stun_left = if frame.right.action is :stunned(stun) { Int(stun.frames_left) } else { 0 }
+  :performing(progress) = frame.left.action else return stun_left
+  256 * ((1 << 32) - progress.frame) + stun_left
+}
+
+// Returns the damage that the fighter did on this frame. The victim never blocks.
+fn Search.damage_on(self, frame: Frame) -> Int {
+  proved require @allows(frame)
+
+  if frame.left.landed is not none and frame.left.action is :performing(progress) {
+    @fighter.reel.cels[progress.cel].effect.damage
+  } else {
+    0
+  }
 }
 
 // Takes in another way to go on, and returns whether that's the best so far. The ways come in order

@@ -40,7 +40,7 @@ fn rewards(edit search: Search, stage: Stage, limit: Int) -> List<Combo?> {
   var found = List<Combo?>()
   for index in 0..search.fighter.set.moves.size {
     attack = u8(index)
-    start = Start { move: attack, at: 0, frame: search.play(Frame(stage), attack) }
+    start = Start { at: 0, frame: search.play(Frame(stage), attack) }
     found.push(search.best_combo([start], limit))
   }
 
