@@ -9,7 +9,7 @@ import ./engine/plain_bout { PlainBout }
 import ./engine/plain_player
 import ./engine/requests { ranks_first }
 import ./joystick { Input, mirror }
-import ./sparring { Bout, Frame, MoveTable, Side, Stage }
+import ./sparring { Action, Bout, Frame, MoveTable, Side, Stage }
 
 // Swapping the players and mirroring their inputs mirrors every frame of the bout.
 pub fn swapped_bout_is_mirrored(
@@ -269,4 +269,44 @@ pub proof fn gestures_are_heard(bout: Bout, side: Side, left: Input, right: Inpu
       }
     }
   }
+}
+
+// Plays two bouts on from the same point, until the victim of a hit can act. The fighter's stick is
+// the same in both, and whatever the victim enters in each, so is every frame.
+pub fn stunned_victim_is_helpless(bout: Bout, side: Side, inputs: [(Input, Input, Input)]) -> Bool {
+  claim result
+
+  var one = copy bout, two = copy bout
+  for (own, victim_in_one, victim_in_two) in inputs {
+    invariant differ_only_in_victim(seen_by(side, one), seen_by(side, two))
+
+    victim = if side == :left { one.frame.right } else { one.frame.left }
+    if not is_in_hit_stun(victim.action, one.frame.freeze_left) { break }
+    (left_one, right_one) = if side == :left { (own, victim_in_one) } else { (victim_in_one, own) }
+    (left_two, right_two) = if side == :left { (own, victim_in_two) } else { (victim_in_two, own) }
+    proof acts_without_victim(
+      heard_by(side, one, left_one, right_one),
+      heard_by(side, two, left_two, right_two),
+    )
+    if step(edit one, side, left_one, right_one) != step(edit two, side, left_two, right_two) {
+      return false
+    }
+  }
+
+  true
+}
+
+// Whether a fighter has been hit, and can't act on the next frame.
+fn is_in_hit_stun(action: Action, freeze_left: u8) -> Bool {
+  action is :stunned(stun) and not stun.is_blocking and (stun.frames_left > 0 or freeze_left > 0)
+}
+
+spec fn differ_only_in_victim(one: PlainBout, two: PlainBout) -> Bool {
+  identical(PlainBout { ..one, right: two.right }, two)
+}
+
+proof fn acts_without_victim(one: PlainBout, two: PlainBout) {
+  require one.is_possible() and differ_only_in_victim(one, two)
+  require is_in_hit_stun(one.frame.right.action, one.frame.freeze_left)
+  claim differ_only_in_victim(one.act(), two.act())
 }

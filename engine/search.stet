@@ -7,7 +7,7 @@
 
 import ../moves { Move }
 import ./fight { Intent }
-import ./frame { Frame, Stun }
+import ./frame { Fighter, Frame, Stun }
 import ./hidden
 import ./lookback { Groups, any_move }
 import ./move_table { MoveId, MoveTable }
@@ -345,4 +345,23 @@ fn Rooms.less(self, other: Rooms) -> Rooms {
 // frame that leaves its fighter any room.
 fn Rooms.where_reached(self, least: Rooms) -> (Int?, Int?) {
   (if least.fighter > 0 { none } else { @fighter }, if least.victim > 0 { none } else { @victim })
+}
+
+// This is why a finding can be moved. A wall that's `further` away, or nearer if that's negative,
+// makes no difference to a frame that leaves its fighter some room both times. By the mirror, the
+// same goes for the other wall.
+pub proof fn Search.far_wall_has_no_effect(self, frame: Frame, move: MoveId?, further: Int) {
+  require @allows(frame) and Intent { move }.is_for(@fighter)
+  require -widest <= further <= widest and @allows(with_more_room(frame, further))
+
+  spec after = @play(frame, move)
+  claim if min(after.right.room, after.right.room + further) > 0 {
+    @play(with_more_room(frame, further), move) == with_more_room(after, further)
+  }
+}
+
+spec fn with_more_room(frame: Frame, more: Int) -> Frame {
+  require 0 <= frame.right.room <= widest and -widest <= more <= widest
+
+  Frame { ..frame, right: Fighter { ..frame.right, room: frame.right.room + more } }
 }
