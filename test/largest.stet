@@ -1,6 +1,7 @@
 // Takes each of the format's limits to its largest value, and packs, loads, plays and surveys the
 // result. They aren't all taken together, as that table would be 100 GB.
 
+import ../combos
 import ../joystick { a, left, right }
 import ../lab
 import ../moves { ContactPose, Effect, Move, MoveSet, Pose, Rect, Step, Strike, any_of, max_count }
@@ -16,6 +17,8 @@ fn main() {
   longest_gestures()
   most_hidden_moves()
   longest_move()
+  longest_combo()
+  most_combos()
 }
 
 // Every move has the most boxes, and only the last pair of them touch.
@@ -91,6 +94,41 @@ fn longest_move() {
   while bout.step(if frames == 0 { a } else { 0 }, 0).left.action is :performing(_) { frames += 1 }
   check(frames == 255 * 255 * 511 + 255 * 255, "the move takes its frames and its freezes")
   check(bout.frame.right.damage == 255 * 65535, "each strike connects once")
+}
+
+// Each of its 16 moves lands the most strikes, and is canceled after the last.
+fn longest_combo() {
+  flurry = Move {
+    ..quick_move(),
+    groups: 1,
+    cancels_into: 1,
+    strikes: List.filled(max_count, sure_strike()),
+  }
+
+  moves = loaded([flurry])
+  combo = combos.stakes(moves, 0, moves, widest, combos.max_limit).reward else panic("it lands")
+  check(combo.damage == 16 * 255 * 65535 and combo.has_longer, "every strike counts")
+  check(combo.links[15].start == 15 * 255 * 256, "each strike takes its frame and its freeze")
+}
+
+// Any move can follow any other, by a cancel or on any frame of the longest stun. The last does the
+// most damage.
+fn most_combos() {
+  moves = loaded(List.filled_by(max_count, index => {
+    var strike = sure_strike()
+    strike.effect.damage = u16(index)
+    gesture: List<Step> = [Step {}, Step { buttons: a, within: u8(1 + index) }]
+    Move { ..quick_move(), gesture, groups: 1, cancels_into: 1, strikes: [strike] }
+  }))
+
+  found = combos.survey(moves, moves, [0, widest.distance], combos.max_limit)
+  check(found.all(row => row.reward?.damage == Int(row.attack) + 15 * 254), "the last move repeats")
+}
+
+// It never misses, since it leaves the victim where it is.
+fn sure_strike() -> Strike {
+  contact = ContactPose { pose: Pose { frames: 1, hurt: [huge] }, hit: [huge] }
+  Strike { windup: [], contact: [contact], effect: Effect { ..hardest, push: 0 } }
 }
 
 fn quick_move() -> Move {
