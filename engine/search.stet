@@ -347,21 +347,29 @@ fn Rooms.where_reached(self, least: Rooms) -> (Int?, Int?) {
   (if least.fighter > 0 { none } else { @fighter }, if least.victim > 0 { none } else { @victim })
 }
 
-// This is why a finding can be moved. A wall that's `further` away, or nearer if that's negative,
-// makes no difference to a frame that leaves its fighter some room both times. By the mirror, the
-// same goes for the other wall.
-pub proof fn Search.far_wall_has_no_effect(self, frame: Frame, move: MoveId?, further: Int) {
+// This is why a finding can be moved. Putting a wall further away, or nearer, makes no difference
+// to a frame that leaves its fighter some room both times.
+pub proof fn Search.far_wall_has_no_effect(self, frame: Frame, move: MoveId?, further: Rooms) {
   require @allows(frame) and Intent { move }.is_for(@fighter)
-  require -widest <= further <= widest and @allows(with_more_room(frame, further))
+  require further.is_in_range() and @allows(with_more_room(frame, further))
 
   spec after = @play(frame, move)
-  claim if min(after.right.room, after.right.room + further) > 0 {
+  claim if (further.fighter == 0 or after.left.room + min(further.fighter, 0) > 0)
+      and (further.victim == 0 or after.right.room + min(further.victim, 0) > 0) {
     @play(with_more_room(frame, further), move) == with_more_room(after, further)
   }
 }
 
-spec fn with_more_room(frame: Frame, more: Int) -> Frame {
-  require 0 <= frame.right.room <= widest and -widest <= more <= widest
+spec fn Rooms.is_in_range(self) -> Bool {
+  -widest <= @fighter <= widest and -widest <= @victim <= widest
+}
 
-  Frame { ..frame, right: Fighter { ..frame.right, room: frame.right.room + more } }
+spec fn with_more_room(frame: Frame, more: Rooms) -> Frame {
+  require rooms_in(frame).is_in_range() and more.is_in_range()
+
+  Frame {
+    ..frame,
+    left: Fighter { ..frame.left, room: frame.left.room + more.fighter },
+    right: Fighter { ..frame.right, room: frame.right.room + more.victim },
+  }
 }
