@@ -1,5 +1,5 @@
 # sparring
-A two-player sparring machine for tuning a martial arts game's moves one frame at a time. It takes packed move tables and both players' joystick histories, recognizes gestures, plays the moves and returns each frame's state. Its lab tries every pair of moves, on every frame that an answer could start, to chart the safe moves and their counters.
+A two-player sparring machine for tuning a martial arts game's moves one frame at a time. It takes packed move tables and both players' joystick histories, recognizes gestures, plays the moves and returns each frame's state. Its lab tries every pair of moves, on every frame that an answer could start, to chart the safe moves and their counters. It also finds each attack's best combo, and what its punish costs.
 
 Add it to a program with `stet add DIR dojo/sparring`, where DIR is this folder.
 
@@ -64,9 +64,30 @@ A *hidden* move is one that a guarding player can't enter, so it's never a count
 | moves | What a designer writes: gestures, priorities, cancels, poses, boxes and strikes. |
 | packed | `pack` and `unpack`. The format is at the top of packed.stet. It has a byte for each count, so a fighter has at most 255 moves. |
 | lab | `survey` for every attack at chosen distances, and `trial` for one, as in a corner. `Trial.counters(reaction)` allows for a player's reaction time. |
-| chart | The lab's findings as text. |
+| combos | Each attack's reward and risk, by `survey` for every attack at chosen distances, or `stakes` for one. |
+| chart | The lab's findings as text, by `text`, and the combos by `combos_text`. |
 
-`stet run demo/main.stet` plays and charts two fuller fighters, with motion and charge gestures, and a cancel entered during a freeze. NOTES.md has the finer rules.
+`stet run demo/main.stet` plays and charts two fuller fighters, with motion and charge gestures, and a cancel entered during a freeze. It charts their combos too, in the open and cornered. NOTES.md has the finer rules.
+
+## Combos
+With `import dojo/sparring/combos`, this charts the demo's fighters at a distance of 30, with combos of up to 4 moves and the defender's back to the wall:
+```stet
+found = combos.survey(karateka, boxer, [30], limit: 4, left_room: 1000, right_room: 0)
+Console.print(chart.combos_text(karateka, boxer, found))
+```
+```text
+attack       distance  reward  combo                             risk  punish
+jab                30    180+  jab 0, jab 20, jab 40 > palm 52      -  -
+kick               30    240+  kick 0, jab 39, jab 59 > palm 71   180  jab 36, jab 56, jab 76 > rush 87
+sweep              30      90  sweep 0                            270  one-two 34, jab 86, jab 106 > rush 117
+palm               30      90  palm 0                            270+  one-two 35, jab 87, jab 107 > rush 118
+rising fist        30      90  rising fist 0                     330+  hammer 31, one-two 74, jab 126 > rush 137
+```
+The *reward* is the damage of the best combo that begins with the attack, against a defender who stands and does nothing. The *risk* is that of the defender's best combo that begins with any punish in the attack's trial. Each move has the frame that it starts on, counted as in a trial, and " > " comes before a cancel. A "+" says that some combo which begins that way has more moves than the limit, which is how to spot a loop. An attack that misses has no reward, and a safe one has no risk.
+
+A combo lasts from its first hit until the victim can act, and each move has to land a hit in that time. The fighter may wait, but never walks, and no time is allowed for entering a gesture. So a listed combo may ask for a charge that there's no time to hold. A hidden move only follows by a cancel that allows no move which hides it, and one with a step that has no directions never follows. NOTES.md says how ties are settled.
+
+The limit is from 1 to 16, and any other fails with `BadLimit`. `left_room` is behind the attacker and `right_room` behind the defender, and if they're left out, the walls are as far away as they can be. Like `chart.text`, `chart.combos_text` has to be given the tables that were surveyed, the same way round.
 
 ## A double tap that dashes once
 A direction that's held goes on completing a gesture until its last step's time limit is up, so a short dash can start twice. Give that step `within: 1`:
@@ -96,6 +117,20 @@ Some tables get the same answers by slower ways:
 - A bout follows the plain rules if a fighter's moves and stuns unroll to over 65,535 rows. The benchmark's fighters have about a tenth of that.
 - The lab plays its races one by one near a wall, for an attack of over 256 frames, and for poses of more than about 32 boxes. That's about 50 times slower, and grows with the square of the moves' length: a survey of 60 moves that each last 550 frames takes 15 seconds at 10 distances.
 
+### Combos
+`stet build bench/combo_pass.stet -o tmp/combos && tmp/combos 8 1000 0` times the combos of the same 16 pairings at their 10 distances. Its arguments are the limit, and the room behind the attacker and the defender. The search uses one core.
+
+| Stage | Limit | One pairing | Peak memory |
+|-|-|-|-|
+| In the open, or with 1,000 behind each | 8 | 0.2 to 0.9 s | 25 MB |
+| The defender cornered, and 1,000 behind the attacker | 8 | 0.7 to 1.1 s | 28 MB |
+| The attacker cornered, and 1,000 behind the defender | 8 | 1 to 17 s | 300 MB |
+| 300 behind each | 8 | 2 s to over 2 minutes | 1.3 GB |
+| In the open | 16 | 0.2 to 1.7 s | 46 MB |
+| Either one cornered, and 1,000 behind the other | 16 | 1 to 47 s | 550 MB |
+
+What's slow is a wall that a combo can carry the victim to, but that it doesn't start against. Each distance from that wall is then searched by itself, and kept until the survey ends. That's so for an attacker who has stepped out of its corner, and a higher limit brings further walls into reach. Longer stuns and more moves are slower too: fighters of 255 moves take about 12 s in the open with a limit of 16, and 15 s with the defender cornered and a limit of 8. A risk also needs the attack's trial, so what slows the lab slows this. Nothing bounds the time or the memory, so try a low limit first on a table with very long stuns and reaches.
+
 ## What's proved
 These hold for any tables, stage and inputs, of the `Bout` that a game runs. The *plain rules* are those of engine/fight.stet, which take one frame to the next. Most of the laws are in proved.stet.
 - **A bout follows the plain rules.** `Bout.step` and `Bout.play` return exactly the frames of the bout in engine/plain_bout.stet, which applies those rules on every frame, with no shortcuts.
@@ -107,12 +142,16 @@ These hold for any tables, stage and inputs, of the `Bout` that a game runs. The
 - **A gesture waits exactly when its steps were made,** in order and in time, and then for the table's `buffer`, or until a move starts. engine/history.stet says what making the steps means. This leaves out the gestures that are followed on every frame (see Speed). In a table that has one, every other gesture is still proved to be recognized, but not that the second matcher reports nothing false.
 - **A move that's taken for hidden is never listed as a counter,** by `lab.survey` or `lab.trial`. And it really is shut out: any inputs that make its gesture also make, on the same frame, that of a move which outranks it. Finding all of the hidden moves is only tested.
 - **No table crashes a bout or the lab.** No bytes can make `unpack` or `MoveTable.load` panic. Nor can any table make `Bout.new`, `step`, `play`, `hurt_boxes`, `hit_boxes`, `lab.survey` or `lab.trial` panic, and `step`, `play` and the lab always end. This leaves out a bout of over 2^55 frames, a `trial` of a move that isn't in the table, and running out of memory, or of stack in the gesture matcher's shallow recursion.
+- **The victim of a hit is helpless.** Until it can act, every frame of a bout is the same whatever it enters.
+- **No table crashes the search for combos.** `combos.survey` and `combos.stakes` always end and never panic, and refuse a limit exactly when it isn't from 1 to 16. A listed combo has from one move up to the limit. This leaves out the `stakes` of a move that isn't in the table, and running out of memory, or of stack in a recursion that's about 70 calls deep. That the combo works, and is the best, is only tested.
 - `Bout.step` never allocates, and `Bout.play` refuses two histories exactly when their lengths differ.
 
 ## What's only tested
 - That the plain rules are the ones in NOTES.md: walking, walls, how long a stun lasts, when a move can be canceled, and which direction a stick points in. So is that a move goes through all of its poses, since the proof only shows that each pose it has is one of the designer's. Whole bouts are compared with a slow model that shares none of their code, on random tables whose numbers go up to the format's limits.
 - What the frame-by-frame matcher finds. Both matchers are compared with a plain search of the history, and long gestures are entered slowly in real bouts, on both sides of each limit.
 - That the lab tells the truth. All that's in a trial is compared with what's found by playing real bouts with joysticks: its advantages, `together`, and the frames of each interrupt and punish. That's done near the walls and far from them. Defenders who just hold a guard, high or low, also try to punish each safe move that they block or duck. The counters are compared with the moves that a guarding player gets by trying every run of three inputs. Surveys are compared with a plain version too.
-- The chart, which is compared with a plain version, and has examples worked by hand. Its indexes and sums are checked at run time, but it can't tell if it's given trials of other tables, or the two tables the wrong way round. It then prints the wrong names, or panics.
+- That a listed combo works, that none within the limit does more, and the rest of a reward and a risk: their ties, their "+", which hidden moves can follow, and when there's none. On random tables, they're compared with what's found by trying every stick on every frame of real bouts, with limits up to 4, near the walls and far from them. Each of those combos is then replayed while its victim enters random inputs. Higher limits have examples. The search reuses what it found further from a wall. It's proved that a wall makes no difference to a frame that doesn't reach it, but the reuse is tested, against a new search as a wall closes in.
+- The chart of combos, which has examples.
+- The first chart, which is compared with a plain version, and has examples worked by hand. Its indexes and sums are checked at run time, but it can't tell if it's given trials of other tables, or the two tables the wrong way round. It then prints the wrong names, or panics.
 - Where `hurt_boxes` and `hit_boxes` put a box on the stage.
 - That unpacking undoes packing, and that a damaged table is refused with the place of the fault. test/largest.stet takes the format's limits to their largest values.
