@@ -1,7 +1,9 @@
 # Notes
 
 ## Open questions
-There are none.
+A trial with a choice of moves was asked to be what I'd get if the defender's table had only those moves. In two cases that would break a rule below, so the rule was kept.
+- **Should an attack be called safe if only a move that I didn't choose can punish it?** It was decided here that it shouldn't, by rule 6. Against just the Boxer's hammer, the Karateka's kick at 30 is charted "no", with "-" under "punished by", since the jab still punishes it. A "yes" would need rule 6 to cover only the chosen moves, and nothing in a chart shows that there was a choice.
+- **Should a chosen move be a counter if it's hidden by one that I didn't choose?** It was decided here that it shouldn't, by rules 6 and 8. In a real bout, its gesture still starts the other move.
 
 ## Rules that must always hold
 1. Neither side has an edge: swapping the players and mirroring their inputs mirrors the bout exactly.
@@ -14,6 +16,8 @@ There are none.
 8. A hidden move is never listed as a counter, and a move that a guarding player can enter is never taken for hidden. README.md says which moves are hidden.
 9. A listed combo works in a real bout: started on its frames, it does its damage, whatever the victim enters after the first hit.
 10. No combo within the limit does more damage than the one listed.
+11. A move that I didn't choose is never listed as a counter.
+12. Choosing all of the moves gives just what I get with no choice.
 
 ## Other rules
 ### Bouts and tables
@@ -39,7 +43,7 @@ There are none.
 ### The lab
 - A move is safe if no answer can hit it once its last strike has been blocked or has missed. It may still have counters that beat it by starting earlier.
 - The lab's defender holds one guard, standing or low, and only leaves it on a frame where it would be hit. So it ducks a high throw, which is charted as a miss.
-- An attack is safe only if neither guard can punish it, whether or not a strike is ducked. A trial is for the standing guard, unless only the low one can punish.
+- An attack is safe only if neither guard can punish it, whether or not a strike is ducked. A trial is for the standing guard, unless only the low one has a punish to list.
 - The lab's defender takes no hit that it could avoid. So a move is safe even if one who lets it hit could punish it.
 - The lab's defender doesn't walk backward, though holding back through a recovery would do that in a bout.
 - A defender who switches guards only to time a block isn't tried.
@@ -47,6 +51,12 @@ There are none.
 - No time is allowed for entering a gesture. The lab gives the frames on which an answer has to start, and assumes that its gesture was entered by then.
 - A trade isn't a counter, and nor is a hit that lands after the attack has ended.
 - The packed format, the arguments of `chart.text` and the time that very long attacks take are settled. README.md says where the last two can surprise.
+
+### A choice of moves
+- A survey or a trial can be given a choice of the defender's moves, by their places in its table. Combos take no choice.
+- Each trial is then what I'd get if the table had only those moves, its guard included. But the whole table decides whether the attack is safe, and which moves are hidden.
+- A trial has one answer for each chosen move, in the table's order, with its place in the whole table. A move that's given twice counts once.
+- An empty choice is refused, even for a table with no moves. So is a place that isn't in the table, and the message gives the first such place. Both are refused even if there's no attack or distance to try.
 
 ### Combos
 - A combo is a run of one fighter's moves, from its first hit until the victim can act. A hit on the first frame that the victim can act, or later, doesn't count, even from a move that's already under way.
