@@ -20,7 +20,7 @@ pub data Trial {
   attack: MoveId,
   distance: u16,
   // The guard that `guarded` and `answers` are for, which the defender only leaves to avoid a hit.
-  // It's the low one if that's the only one from which the attack can be punished.
+  // It's the low one if that's the only one from which an answer can punish the attack.
   guard: Stance = :standing,
   // How it ends against a defender who does nothing, and against one who stands its ground and
   // picks the right guard for each strike. Each is none if the attack misses.
@@ -28,8 +28,10 @@ pub data Trial {
   guarded: Ending?,
   // How it ends against the standing guard, whichever one the trial is for.
   guarded_standing: Ending?,
-  // There's one for each of the defender's moves, in order.
+  // There's one for each of the defender's moves, or each that was chosen, in the table's order.
   answers: List<Answer>,
+  // Whether no answer punishes the attack, but a move that wasn't chosen does, from either guard.
+  is_punished_only_by_unchosen: Bool = false,
 }
 
 pub data Ending {
@@ -55,8 +57,11 @@ pub data Answer {
 // Which move hits the other while both are under way.
 pub type Clash = answer_wins | attack_wins | trade | neither
 
-// Whether the attacker has nothing to fear once its strikes have been blocked or have missed.
-pub fn Trial.is_safe(self) -> Bool { @answers.all(answer => answer.punishes.is_empty()) }
+// Whether the attacker has nothing to fear once its strikes have been blocked or have missed. That
+// goes for all of the defender's moves, chosen or not.
+pub fn Trial.is_safe(self) -> Bool { not @lists_punish() and not @is_punished_only_by_unchosen }
+
+fn Trial.lists_punish(self) -> Bool { @answers.any(answer => not answer.punishes.is_empty()) }
 
 // Returns the answers that a defender who needs `reaction` frames can still make in time.
 pub fn Trial.counters(self, reaction: Int = 0) -> List<Answer> {
@@ -107,6 +112,46 @@ pub fn trial(attacker: MoveTable, attack: MoveId, defender: MoveTable, stage: St
 
   var trials = Rig { attacker, defender, attack }.trials([stage])
   trials.remove(0)
+}
+
+// Tries one attack against just the defender's moves that are at the places in `choice`. The other
+// moves still count toward whether it's safe, and still hide the moves that they outrank.
+pub fn trial_chosen(
+  attacker: MoveTable,
+  attack: MoveId,
+  defender: MoveTable,
+  stage: Stage,
+  choice: [Int],
+) -> Trial fails BadChoice {
+  require attack < attacker.set.moves.size
+
+  var trials = Rig { attacker, defender, attack }.trials([stage], Chosen(defender, choice))
+  trials.remove(0)
+}
+
+pub type BadChoice = empty | no_such_place(Int)
+
+BadChoice is Shown {
+  fn text(self) -> Text {
+    match self {
+      :empty => "a choice needs at least one of the defender's moves"
+      :no_such_place(place) => "the defender's table has no move in place {place}"
+    }
+  }
+}
+
+// Whether each of the defender's moves was chosen.
+type Chosen { moves: [Bool; 256] }
+
+fn Chosen.new(defender: MoveTable, choice: [Int]) -> Chosen fails BadChoice {
+  if choice.is_empty() { fail :empty }
+  var moves = [false; 256]
+  for place in choice {
+    if not (0 <= place < defender.set.moves.size) { fail :no_such_place(place) }
+    moves[place] = true
+  }
+
+  Chosen { moves }
 }
 
 // Returns the first frame of each punish that an attack's trial lists, in order of time and then of
@@ -205,26 +250,38 @@ spec fn Rig.allows_all(self, frames: [Frame]) -> Bool {
 type Opening { at: Int, is_punish: Bool }
 
 // Tries the attack on each stage. A low guard may duck a strike, or meet it sooner or further away
-// than a standing one does, so the attack is only safe if it's safe against both.
-fn Rig.trials(self, stages: [Stage]) -> List<Trial> {
+// than a standing one does, so the attack is only safe if it's safe against both. For the same
+// verdict with a choice, every move is tried, and the unchosen ones' answers are then dropped.
+fn Rig.trials(self, stages: [Stage], chosen: Chosen? = none) -> List<Trial> {
   claim result.size == stages.size
   claim every trial in result { has_no_hidden_counter(trial, @defender) }
   claim every trial in result { has_real_moves(trial, @defender) }
 
   var trials = @trials_against(:standing, stages), frames = List<Frame>()
   for index, stage in stages {
-    if not trials[index].is_safe() { continue }
+    drop_unchosen(edit trials[index], chosen)
+    if trials[index].lists_punish() { continue }
     @play_out(stage, sticks_for(:standing), edit frames)
     standing_impacts = impacts(frames)
     @play_out(stage, sticks_for(:crouching), edit frames)
     if impacts(frames) == standing_impacts { continue }
-    for low in take @trials_against(:crouching, [stage]) {
-      if low.is_safe() { continue }
+    var low = @trials_against(:crouching, [stage]).remove(0)
+    drop_unchosen(edit low, chosen)
+    if low.lists_punish() {
       trials[index] = Trial { ..low, guarded_standing: trials[index].guarded }
+    } else if not low.is_safe() {
+      trials[index].is_punished_only_by_unchosen = true
     }
   }
 
   trials
+}
+
+fn drop_unchosen(edit trial: Trial, chosen: Chosen?) {
+  Chosen { moves } = chosen else return
+  is_punished = trial.lists_punish()
+  trial.answers.retain(answer => moves[answer.move])
+  trial.is_punished_only_by_unchosen = is_punished and not trial.lists_punish()
 }
 
 // Where a defender can point its stick, in the order that it prefers. A standing one only holds

@@ -8,12 +8,16 @@ import ../moves { Move, MoveSet }
 import ../packed
 import ../sparring { Bout, MoveTable, Stage }
 
-// Returns the cells of an attack's row, from "on hit" to "interrupted by".
+// Returns the cells of a trial's row, from "on hit" to "interrupted by".
+pub fn cells(attacker: MoveTable, defender: MoveTable, trial: lab.Trial) -> List<Text> {
+  line = copy chart.text(attacker, defender, [trial]).lines()[1]
+  line.split_text("  ").filter(cell => not cell.is_empty()).map(cell => copy cell.trim())[2..]
+}
+
 fn row(attacker: MoveSet, attack: Str, defender: MoveSet, distance: u16) -> List<Text> {
   (one, two) = (MoveTable(attacker), MoveTable(defender))
   index = one.find(attack) else panic("it's one of the attacker's moves")
-  line = copy chart.text(one, two, lab.survey(one, two, [distance])).lines()[Int(index) + 1]
-  line.split_text("  ").filter(cell => not cell.is_empty()).map(cell => copy cell.trim())[2..]
+  cells(one, two, lab.survey(one, two, [distance])[index])
 }
 
 // Returns a history that holds one input, apart from the frames that are given another.

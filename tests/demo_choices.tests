@@ -1,0 +1,94 @@
+// The demo's fighters, charted against a choice of the defender's moves.
+
+import ../demo/roster { boxer, karateka }
+import ../joystick { a, down, left, right }
+import ../lab { Answer }
+import ../moves { MoveSet }
+import ../sparring { Bout, MoveTable, Stage }
+import ./demo_fighters { boxer_with_low_rush, cells, high_jabber, holding }
+
+// The places of the Boxer's moves.
+const jab = 0
+const one_two = 1
+const hammer = 2
+const rush = 3
+
+fn in_the_open(distance: u16) -> Stage { Stage { distance, left_room: 65535, right_room: 65535 } }
+
+fn row(
+  attacker: MoveSet,
+  attack: Str,
+  defender: MoveSet,
+  choice: [Int],
+  stage: Stage = in_the_open(30),
+) -> List<Text> {
+  (one, two) = (MoveTable(attacker), MoveTable(defender))
+  index = one.find(attack) else panic("it's one of the attacker's moves")
+  cells(one, two, lab.trial_chosen(one, index, two, stage, choice))
+}
+
+test "a trial has one answer for each chosen move, in the table's order" {
+  choice = [3, 1, 3]
+  found = lab.trial_chosen(MoveTable(karateka()), 2, MoveTable(boxer()), in_the_open(30), choice)
+  expect found.answers.map(answer => (answer.move, answer.together))
+    == [(1, :answer_wins), (3, :attack_wins)]
+  expect row(karateka(), "sweep", boxer(), choice)[3..]
+    == ["one-two 34-41, rush 34-36", "one-two 0-1"]
+  expect row(karateka(), "sweep", boxer(), choice, in_the_open(80))[3..] == ["rush 34-36", "-"]
+}
+
+test "a chosen move punishes the palm only from the corner" {
+  expect row(karateka(), "palm", boxer(), [one_two], in_the_open(80))
+    == ["+2", "-6", "yes", "-", "one-two 0-2"]
+
+  cornered = Stage { distance: 80, left_room: 1000, right_room: 0 }
+  expect row(karateka(), "palm", boxer(), [one_two], cornered)
+    == ["+2", "-6", "no", "one-two 35", "one-two 0-2"]
+}
+
+// Its kick passes over a crouching Boxer.
+fn high_kicker() -> MoveSet {
+  var set = karateka()
+  edit contact = set.moves[1].strikes[0].contact[0]
+  (contact.hit[0].bottom, contact.hit[0].top) = (130, 155)
+  contact.pose.hurt[1] = contact.hit[0]
+  set
+}
+
+test "the chosen moves decide which guard a row is for" {
+  expect row(high_kicker(), "kick", boxer(), [jab, one_two, hammer, rush])
+    == ["+5", "-3", "no", "jab 36", "jab 0-6, one-two 0-3"]
+  expect row(high_kicker(), "kick", boxer(), [one_two])
+    == ["+5", "-3, misses crouching", "no", "one-two 12-21", "one-two 0-3"]
+}
+
+test "an attack that only an unchosen move punishes isn't safe" {
+  var bout = Bout(MoveTable(karateka()), MoveTable(boxer()), in_the_open(30))
+  frames = bout.play(holding(0, 39, [(0, joystick.b)]), holding(right, 39, [(36, a)]))
+  expect frames[9].left.landed?.kind == :blocked and frames[38].right.landed?.kind == :counter_hit
+
+  expect row(karateka(), "kick", boxer(), [hammer]) == ["+5", "-3", "no", "-", "-"]
+}
+
+test "nor is one that an unchosen move punishes only from the low guard" {
+  expect row(high_jabber(), "jab", boxer(), [hammer]) == ["+5", "+2", "no", "-", "-"]
+}
+
+test "a chosen move that an unchosen one hides is no counter" {
+  (attacker, defender) = (MoveTable(karateka()), MoveTable(boxer_with_low_rush()))
+  found = lab.trial_chosen(attacker, 2, defender, in_the_open(80), [rush])
+  expect found.answers == [Answer { move: 3, together: :attack_wins }] and found.is_safe()
+}
+
+test "a trial refuses an empty choice, and the first place that isn't in the table" {
+  expect row(karateka(), "jab", boxer(), []) fails :empty
+
+  place = each(4, -1, 255, 256, Int.min_value(), Int.max_value())
+  expect row(karateka(), "jab", boxer(), [0, place, 9]) fails :no_such_place(found)
+    and found == place
+}
+
+test "a refusal says what's wrong" {
+  expect "{lab.BadChoice.empty}" == "a choice needs at least one of the defender's moves"
+  expect "{lab.BadChoice.no_such_place(4)}" == "the defender's table has no move in place 4"
+}
