@@ -79,6 +79,28 @@ pub fn survey(attacker: MoveTable, defender: MoveTable, distances: [u16]) -> Lis
   claim terminates
   claim every trial in result { has_no_hidden_counter(trial, defender) }
 
+  all_trials(attacker, defender, distances, none)
+}
+
+// This is `survey` against just the defender's moves that are at the places in `choice`. The other
+// moves still count toward whether an attack is safe, and still hide the moves that they outrank.
+pub fn survey_chosen(
+  attacker: MoveTable,
+  defender: MoveTable,
+  distances: [u16],
+  choice: [Int],
+) -> List<Trial> fails BadChoice {
+  all_trials(attacker, defender, distances, Chosen(defender, choice))
+}
+
+fn all_trials(
+  attacker: MoveTable,
+  defender: MoveTable,
+  distances: [u16],
+  chosen: Chosen?,
+) -> List<Trial> {
+  claim every trial in result { has_no_hidden_counter(trial, defender) }
+
   stages = distances.map(distance => {
     Stage { distance, left_room: u16.max_value(), right_room: u16.max_value() }
   })
@@ -86,11 +108,14 @@ pub fn survey(attacker: MoveTable, defender: MoveTable, distances: [u16]) -> Lis
   attacks = attacker.set.moves.size
   answers = i128(attacks * defender.set.moves.size) * stages.size
   by_attack = if answers < answers_worth_sharing {
-    List.filled_by(attacks, attack => Rig { attacker, defender, attack: u8(attack) }.trials(stages))
+    List.filled_by(
+      attacks,
+      attack => Rig { attacker, defender, attack: u8(attack) }.trials(stages, chosen),
+    )
   } else {
     parallel.filled_by(
       attacks,
-      attack => Rig { attacker, defender, attack: u8(attack) }.trials(stages),
+      attack => Rig { attacker, defender, attack: u8(attack) }.trials(stages, chosen),
     )
   }
 
@@ -110,12 +135,11 @@ pub fn trial(attacker: MoveTable, attack: MoveId, defender: MoveTable, stage: St
   claim terminates
   claim has_no_hidden_counter(result, defender) and has_real_moves(result, defender)
 
-  var trials = Rig { attacker, defender, attack }.trials([stage])
+  var trials = Rig { attacker, defender, attack }.trials([stage], none)
   trials.remove(0)
 }
 
-// Tries one attack against just the defender's moves that are at the places in `choice`. The other
-// moves still count toward whether it's safe, and still hide the moves that they outrank.
+// This is `trial` against a choice of the defender's moves, as in `survey_chosen`.
 pub fn trial_chosen(
   attacker: MoveTable,
   attack: MoveId,
@@ -252,7 +276,7 @@ type Opening { at: Int, is_punish: Bool }
 // Tries the attack on each stage. A low guard may duck a strike, or meet it sooner or further away
 // than a standing one does, so the attack is only safe if it's safe against both. For the same
 // verdict with a choice, every move is tried, and the unchosen ones' answers are then dropped.
-fn Rig.trials(self, stages: [Stage], chosen: Chosen? = none) -> List<Trial> {
+fn Rig.trials(self, stages: [Stage], chosen: Chosen?) -> List<Trial> {
   claim result.size == stages.size
   claim every trial in result { has_no_hidden_counter(trial, @defender) }
   claim every trial in result { has_real_moves(trial, @defender) }

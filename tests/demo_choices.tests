@@ -27,6 +27,28 @@ fn row(
   cells(one, two, lab.trial_chosen(one, index, two, stage, choice))
 }
 
+fn rows(attacker: MoveSet, defender: MoveSet, distance: u16, choice: [Int]) -> List<List<Text>> {
+  (one, two) = (MoveTable(attacker), MoveTable(defender))
+  lab.survey_chosen(one, two, [distance], choice).map(trial => cells(one, two, trial))
+}
+
+test "a survey tries every attack against the jab and the rush" {
+  expect rows(karateka(), boxer(), 30, [jab, rush]) == [
+    ["+5", "+2", "yes", "-", "jab 0"],
+    ["+5", "-3", "no", "jab 36", "jab 0-6"],
+    ["-5", "-13", "no", "jab 34-44, rush 34-36", "jab 0-4"],
+    ["+2", "-6", "no", "jab 35-38", "jab 0-5"],
+    ["-13", "-21", "no", "jab 31-49, rush 31-41", "-"],
+  ]
+}
+
+test "a survey tries every attack against the sweep" {
+  found = rows(boxer(), karateka(), 80, [2])
+  expect found.size == 4 and found[jab] == ["misses", "misses", "no", "sweep 4", "sweep 0-3"]
+  expect found[hammer][3..] == ["sweep 21-23", "sweep 0-20"]
+  expect found[rush][3..] == ["sweep 37-38", "sweep 0-2"]
+}
+
 test "a trial has one answer for each chosen move, in the table's order" {
   choice = [3, 1, 3]
   found = lab.trial_chosen(MoveTable(karateka()), 2, MoveTable(boxer()), in_the_open(30), choice)
@@ -86,6 +108,19 @@ test "a trial refuses an empty choice, and the first place that isn't in the tab
   place = each(4, -1, 255, 256, Int.min_value(), Int.max_value())
   expect row(karateka(), "jab", boxer(), [0, place, 9]) fails :no_such_place(found)
     and found == place
+}
+
+test "a survey refuses them too, even with nothing to try" {
+  (one, two) = (MoveTable(karateka()), MoveTable(boxer()))
+  distances = List.filled(each(0, 1), u16(30))
+  expect lab.survey_chosen(one, two, distances, []) fails :empty
+  expect lab.survey_chosen(one, two, distances, [0, 4]) fails :no_such_place(4)
+  expect lab.survey_chosen(
+    one,
+    MoveTable(MoveSet { ..boxer(), moves: [] }),
+    distances,
+    [],
+  ) fails :empty
 }
 
 test "a refusal says what's wrong" {
