@@ -47,6 +47,9 @@ fn most_moves() {
     found.answers.count(answer => answer.together == :trade) == max_count,
     "every answer trades",
   )
+
+  twice_over = List.filled_by(2 * max_count, index => 254 - index / 2)
+  check(lab.trial_chosen(moves, 254, moves, widest, twice_over) == found, "all can be chosen")
 }
 
 fn longest_gestures() {
@@ -78,6 +81,9 @@ fn most_hidden_moves() {
   attacker = loaded([Move { ..quick_move(), recovery: [pose] }])
   counters = lab.trial(attacker, 0, defender, widest).counters().map(answer => Int(answer.move))
   check(counters == List.filled_by(128, pair => 2 * pair), "the second of each pair is hidden")
+
+  chosen = lab.survey_chosen(attacker, defender, [widest.distance], [254, 253])[0]
+  check(chosen.counters().map(answer => answer.move) == [254], "an unchosen move hides its pair")
 }
 
 fn longest_move() {

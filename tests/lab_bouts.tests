@@ -242,6 +242,18 @@ test "no defender who holds a guard, high or low, can punish a safe move" (seed:
   }
 }
 
+test "nor can one punish a move that's called safe with a choice of moves" (seed: u32) {
+  (attacker, defender) = leaning_tables(seed)
+  choice = [Int(seed) % defender.set.moves.size]
+  for found in lab.survey_chosen(attacker, defender, every_distance, choice) {
+    if not found.is_safe() { continue }
+    stage = Stage { distance: found.distance, left_room: 65535, right_room: 65535 }
+    for stick in [right, right | down] {
+      expect not is_punished_from(stick, Bout(attacker, defender, stage), found.attack)
+    }
+  }
+}
+
 // Few trials come down to the low guard, so this picks out those in which it's tried.
 test "a trial of the low guard finds just what real bouts do" {
   var lows = 0

@@ -6,7 +6,7 @@ import ../bench/team
 import ../engine/fight { Intent }
 import ../joystick { Direction }
 import ../lab { Answer, Clash, Ending, Trial }
-import ../moves { Move, Rect, Step }
+import ../moves { Move, MoveSet, Rect, Step }
 import ../sparring { Frame, MoveId, MoveTable, Stage, Stance }
 import ./random_bouts
 
@@ -270,4 +270,86 @@ test "a survey of long moves and huge boxes matches the plain one" (seed: u32) {
   var rng = random.new(seed)
   (attacker, defender) = (large_table(edit rng), large_table(edit rng))
   compare_surveys(attacker, defender, [u16(rng.below(300)), u16(rng.below(65536))])
+}
+
+// Tries an attack against a table that has only the chosen moves. The whole table still says which
+// of them are hidden, and whether the attack is safe.
+fn trial_chosen(
+  attacker: MoveTable,
+  attack: MoveId,
+  defender: MoveTable,
+  stage: Stage,
+  choice: [Int],
+) -> Trial {
+  places = Set.of(choice).keys().sorted()
+  kept = places.map(place => {
+    var move = copy defender.set.moves[place]
+    if is_hidden(defender.set.moves, place) { move.gesture[0].directions = 0 }
+    move
+  })
+
+  var found =
+    trial(attacker, attack, MoveTable(MoveSet { ..defender.set.value, moves: kept }), stage)
+  for edit answer in found.answers { answer.move = u8(places[answer.move]) }
+  found.is_punished_only_by_unchosen =
+    found.is_safe() and not trial(attacker, attack, defender, stage).is_safe()
+  found
+}
+
+fn compare_chosen(
+  attacker: MoveTable,
+  defender: MoveTable,
+  distances: [u16],
+  choice: [Int],
+) -> List<Trial> {
+  found = lab.survey_chosen(attacker, defender, distances, choice)
+  expect found.size == attacker.set.moves.size * distances.size
+  for index, row in found {
+    distance = distances[index % distances.size]
+    stage = Stage { distance, left_room: 65535, right_room: 65535 }
+    expect row == trial_chosen(attacker, u8(index / distances.size), defender, stage, choice)
+  }
+
+  found
+}
+
+test "a survey with a choice matches the plain one of just those moves" (seed: u32) {
+  var rng = random.new(seed)
+  (attacker, defender) = (small_table(edit rng), small_table(edit rng))
+  choice = random_bouts.choice(edit rng, defender.set.moves.size)
+  _ = compare_chosen(attacker, defender, List.filled_by(4, _ => u16(rng.below(20))), choice)
+}
+
+test "a survey with a choice that's shared among cores matches the plain one" {
+  var rng = random.new(1)
+  (attacker, defender) = (team.fighter(edit rng, "one", 25), team.fighter(edit rng, "two", 25))
+  found = compare_chosen(MoveTable(attacker), MoveTable(defender), [0, 45, 90, 135], [24, 3, 10])
+
+  // It would show little if its trials were all alike.
+  expect found.any(row => row.is_safe()) and found.any(row => row.guard == :crouching)
+  expect found.any(row => row.is_punished_only_by_unchosen)
+}
+
+test "a trial with a choice near a wall matches the plain one" (seed: u32) {
+  var rng = random.new(seed)
+  (attacker, defender) = (small_table(edit rng), small_table(edit rng))
+  choice = random_bouts.choice(edit rng, defender.set.moves.size)
+  stage = random_bouts.stage(edit rng)
+  for attack in 0..attacker.set.moves.size {
+    expect lab.trial_chosen(attacker, u8(attack), defender, stage, choice)
+      == trial_chosen(attacker, u8(attack), defender, stage, choice)
+  }
+}
+
+test "choosing all of the moves is the same as making no choice" (seed: u32) {
+  var rng = random.new(seed)
+  (attacker, defender) = (small_table(edit rng), small_table(edit rng))
+  var all = List.filled_by(defender.set.moves.size, place => place)
+  all += random_bouts.choice(edit rng, all.size)
+  rng.shuffle(edit all)
+  (distances, stage) = (List.filled_by(16, distance => u16(distance)), random_bouts.stage(edit rng))
+  expect lab.survey_chosen(attacker, defender, distances, all)
+    == lab.survey(attacker, defender, distances)
+  expect lab.trial_chosen(attacker, 0, defender, stage, all)
+    == lab.trial(attacker, 0, defender, stage)
 }

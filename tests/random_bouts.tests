@@ -28,6 +28,11 @@ pub fn stage(edit rng: Rng) -> Stage {
   }
 }
 
+// Returns some places in a table of this size, in any order and perhaps more than once.
+pub fn choice(edit rng: Rng, moves: Size) -> List<Int> {
+  List.filled_by(rng.between(1, moves), _ => rng.below(moves))
+}
+
 // Returns two fighters and a stage of about one size, which may be as large as the format allows.
 pub fn wide_match(edit rng: Rng) -> (MoveSet, MoveSet, Stage) {
   size = [40, 400, 4000, 32767][rng.below(4)]
