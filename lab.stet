@@ -304,7 +304,9 @@ fn Rig.trials(self, stages: [Stage], chosen: Chosen?) -> List<Trial> {
 fn drop_unchosen(edit trial: Trial, chosen: Chosen?) {
   Chosen { moves } = chosen else return
   is_punished = trial.lists_punish()
-  trial.answers.retain(answer => moves[answer.move])
+
+  // `retain` would keep room for the whole table in every trial.
+  trial.answers = trial.answers.filter(answer => moves[answer.move])
   trial.is_punished_only_by_unchosen = is_punished and not trial.lists_punish()
 }
 
