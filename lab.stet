@@ -90,6 +90,15 @@ pub fn survey_chosen(
   distances: [u16],
   choice: [Int],
 ) -> List<Trial> fails BadChoice {
+  claim never panics
+  claim terminates
+  claim fails == not is_choice_from(defender, choice)
+  claim if succeeds {
+    every trial in result {
+      has_no_hidden_counter(trial, defender) and keeps_to(trial, choice)
+    }
+  }
+
   all_trials(attacker, defender, distances, Chosen(defender, choice))
 }
 
@@ -100,6 +109,7 @@ fn all_trials(
   chosen: Chosen?,
 ) -> List<Trial> {
   claim every trial in result { has_no_hidden_counter(trial, defender) }
+  claim every trial in result { has_only(trial, chosen) }
 
   stages = distances.map(distance => {
     Stage { distance, left_room: u16.max_value(), right_room: u16.max_value() }
@@ -148,6 +158,12 @@ pub fn trial_chosen(
   choice: [Int],
 ) -> Trial fails BadChoice {
   require attack < attacker.set.moves.size
+  claim never panics
+  claim terminates
+  claim fails == not is_choice_from(defender, choice)
+  claim if succeeds {
+    has_no_hidden_counter(result, defender) and keeps_to(result, choice)
+  }
 
   var trials = Rig { attacker, defender, attack }.trials([stage], Chosen(defender, choice))
   trials.remove(0)
@@ -164,13 +180,28 @@ BadChoice is Shown {
   }
 }
 
+spec fn is_choice_from(defender: MoveTable, choice: [Int]) -> Bool {
+  choice.size > 0 and every place in choice { 0 <= place < defender.set.moves.size }
+}
+
+spec fn keeps_to(trial: Trial, choice: [Int]) -> Bool {
+  every answer in trial.answers { choice.has(Int(answer.move)) }
+}
+
 // Whether each of the defender's moves was chosen.
 type Chosen { moves: [Bool; 256] }
 
 fn Chosen.new(defender: MoveTable, choice: [Int]) -> Chosen fails BadChoice {
+  claim fails == not is_choice_from(defender, choice)
+  claim if succeeds {
+    every move in 0..256 { result.moves[move] == choice.has(move) }
+  }
+
   if choice.is_empty() { fail :empty }
   var moves = [false; 256]
-  for place in choice {
+  for at, place in choice {
+    invariant every move in 0..256 { moves[move] == choice[..at].has(move) }
+
     if not (0 <= place < defender.set.moves.size) { fail :no_such_place(place) }
     moves[place] = true
   }
@@ -278,11 +309,14 @@ type Opening { at: Int, is_punish: Bool }
 // verdict with a choice, every move is tried, and the unchosen ones' answers are then dropped.
 fn Rig.trials(self, stages: [Stage], chosen: Chosen?) -> List<Trial> {
   claim result.size == stages.size
+  claim every trial in result { has_only(trial, chosen) }
   claim every trial in result { has_no_hidden_counter(trial, @defender) }
   claim every trial in result { has_real_moves(trial, @defender) }
 
   var trials = @trials_against(:standing, stages), frames = List<Frame>()
   for index, stage in stages {
+    invariant every done in 0..index { has_only(trials[done], chosen) }
+
     drop_unchosen(edit trials[index], chosen)
     if trials[index].lists_punish() { continue }
     @play_out(stage, sticks_for(:standing), edit frames)
@@ -418,6 +452,12 @@ spec fn has_no_hidden_counter(trial: Trial, defender: MoveTable) -> Bool {
     if is_hidden(defender, answer.move) {
       answer.interrupts.is_empty() and answer.punishes.is_empty()
     }
+  }
+}
+
+spec fn has_only(trial: Trial, chosen: Chosen?) -> Bool {
+  if chosen is some(Chosen { moves }) {
+    every answer in trial.answers { moves[answer.move] }
   }
 }
 
