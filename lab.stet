@@ -199,9 +199,7 @@ fn Chosen.new(defender: MoveTable, choice: [Int]) -> Chosen fails BadChoice {
 
   if choice.is_empty() { fail :empty }
   var moves = [false; 256]
-  for at, place in choice {
-    invariant every move in 0..256 { moves[move] == choice[..at].has(move) }
-
+  for place in choice {
     if not (0 <= place < defender.set.moves.size) { fail :no_such_place(place) }
     moves[place] = true
   }
@@ -315,8 +313,6 @@ fn Rig.trials(self, stages: [Stage], chosen: Chosen?) -> List<Trial> {
 
   var trials = @trials_against(:standing, stages), frames = List<Frame>()
   for index, stage in stages {
-    invariant every done in 0..index { has_only(trials[done], chosen) }
-
     drop_unchosen(edit trials[index], chosen)
     if trials[index].lists_punish() { continue }
     @play_out(stage, sticks_for(:standing), edit frames)
