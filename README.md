@@ -63,11 +63,33 @@ A *hidden* move is one that a guarding player can't enter, so it's never a count
 | joystick | An input is a byte, with bits for four directions and four buttons. |
 | moves | What a designer writes: gestures, priorities, cancels, poses, boxes and strikes. |
 | packed | `pack` and `unpack`. The format is at the top of packed.stet. It has a byte for each count, so a fighter has at most 255 moves. |
-| lab | `survey` for every attack at chosen distances, and `trial` for one, as in a corner. `Trial.counters(reaction)` allows for a player's reaction time. |
+| lab | `survey` for every attack at chosen distances, and `trial` for one, as in a corner. `survey_chosen` and `trial_chosen` take a choice of the defender's moves. `Trial.counters(reaction)` allows for a player's reaction time. |
 | combos | Each attack's reward and risk, by `survey` for every attack at chosen distances, or `stakes` for one. |
 | chart | The lab's findings as text, by `text`, and the combos by `combos_text`. |
 
 `stet run demo/main.stet` plays and charts two fuller fighters, with motion and charge gestures, and a cancel entered during a freeze. It charts their combos too, in the open and cornered. NOTES.md has the finer rules.
+
+## Choosing the defender's moves
+To see what just a few moves counter, give their places in the defender's table, which count from 0. This charts the demo's Karateka against the Boxer's one-two and rush:
+```stet
+trials = lab.survey_chosen(karateka, boxer, [30], choice: [1, 3])
+Console.print(chart.text(karateka, boxer, trials))
+```
+```text
+attack       distance  on hit  on guard  safe  punished by                interrupted by
+jab                30      +5        +2  yes   -                          -
+kick               30      +5        -3  no    -                          one-two 0-3
+sweep              30      -5       -13  no    one-two 34-41, rush 34-36  one-two 0-1
+palm               30      +2        -6  no    one-two 35                 one-two 0-2
+rising fist        30     -13       -21  no    one-two 31-46, rush 31-41  -
+```
+`lab.trial_chosen(attacker, attack, defender, stage, choice)` tries one attack on any stage. A trial has one answer for each chosen move, in the table's order, and a move that's given twice counts once. Each answer keeps its place in the whole table, so chart it with that table. An empty choice, or a place that isn't in the table, fails with `BadChoice`. Combos take no choice.
+
+Each row is what you'd get if the table had only those moves, so it's for the low guard if they can only punish from that one. But the whole table still decides two things, so that the chart holds in a real bout:
+- **Whether an attack is safe.** The kick above has "no" with nothing under "punished by", because the Boxer's jab punishes it. Such a trial has `is_punished_only_by_unchosen` set.
+- **Which moves are hidden.** A chosen move that an unchosen one hides is still no counter.
+
+Every move is still tried, so a choice saves no time. With 2 of 60 moves, a survey takes about a quarter longer, since more of its trials need the low guard.
 
 ## Combos
 With `import dojo/sparring/combos`, this charts the demo's fighters at a distance of 30, with combos of up to 4 moves and the defender's back to the wall:
@@ -140,8 +162,9 @@ These hold for any tables, stage and inputs, of the `Bout` that a game runs. The
 - **Priority decides.** The move that starts is the highest ranked of those that are waiting and can start. If there is one, it does start, though it may be hit out of its first frame.
 - **A freeze drops no waiting gesture,** and ages none. One that's completed during a freeze waits too.
 - **A gesture waits exactly when its steps were made,** in order and in time, and then for the table's `buffer`, or until a move starts. engine/history.stet says what making the steps means. This leaves out the gestures that are followed on every frame (see Speed). In a table that has one, every other gesture is still proved to be recognized, but not that the second matcher reports nothing false.
-- **A move that's taken for hidden is never listed as a counter,** by `lab.survey` or `lab.trial`. And it really is shut out: any inputs that make its gesture also make, on the same frame, that of a move which outranks it. Finding all of the hidden moves is only tested.
-- **No table crashes a bout or the lab.** No bytes can make `unpack` or `MoveTable.load` panic. Nor can any table make `Bout.new`, `step`, `play`, `hurt_boxes`, `hit_boxes`, `lab.survey` or `lab.trial` panic, and `step`, `play` and the lab always end. This leaves out a bout of over 2^55 frames, a `trial` of a move that isn't in the table, and running out of memory, or of stack in the gesture matcher's shallow recursion.
+- **A move that's taken for hidden is never listed as a counter,** by `lab.survey` or `lab.trial`, with a choice or without. And it really is shut out: any inputs that make its gesture also make, on the same frame, that of a move which outranks it. Finding all of the hidden moves is only tested.
+- **A move that wasn't chosen is never listed as a counter,** by `lab.survey_chosen` or `lab.trial_chosen`, since it has no answer in their trials. They refuse a choice exactly when it's empty or has a place that isn't in the table. That each chosen move has its answer is only tested.
+- **No table crashes a bout or the lab.** No bytes can make `unpack` or `MoveTable.load` panic. Nor can any table make `Bout.new`, `step`, `play`, `hurt_boxes`, `hit_boxes`, `lab.survey` or `lab.trial` panic, with any choice or none, and `step`, `play` and the lab always end. This leaves out a bout of over 2^55 frames, a `trial` of a move that isn't in the table, and running out of memory, or of stack in the gesture matcher's shallow recursion.
 - **The victim of a hit is helpless.** Until it can act, every frame of a bout is the same whatever it enters.
 - **No table crashes the search for combos.** `combos.survey` and `combos.stakes` always end and never panic, and refuse a limit exactly when it isn't from 1 to 16. A listed combo has from one move up to the limit. This leaves out the `stakes` of a move that isn't in the table, and running out of memory, or of stack in a recursion that's about 70 calls deep. That the combo works, and is the best, is only tested.
 - `Bout.step` never allocates, and `Bout.play` refuses two histories exactly when their lengths differ.
@@ -150,6 +173,7 @@ These hold for any tables, stage and inputs, of the `Bout` that a game runs. The
 - That the plain rules are the ones in NOTES.md: walking, walls, how long a stun lasts, when a move can be canceled, and which direction a stick points in. So is that a move goes through all of its poses, since the proof only shows that each pose it has is one of the designer's. Whole bouts are compared with a slow model that shares none of their code, on random tables whose numbers go up to the format's limits.
 - What the frame-by-frame matcher finds. Both matchers are compared with a plain search of the history, and long gestures are entered slowly in real bouts, on both sides of each limit.
 - That the lab tells the truth. All that's in a trial is compared with what's found by playing real bouts with joysticks: its advantages, `together`, and the frames of each interrupt and punish. That's done near the walls and far from them. Defenders who just hold a guard, high or low, also try to punish each safe move that they block or duck. The counters are compared with the moves that a guarding player gets by trying every run of three inputs. Surveys are compared with a plain version too.
+- The rest of a trial with a choice. It's compared with the plain version's trial of a table that has only those moves, where the whole table says what's safe and hidden. Defenders in real bouts try all of their moves on each attack that it calls safe. Choosing all of the moves is compared with making no choice.
 - That a listed combo works, that none within the limit does more, and the rest of a reward and a risk: their ties, their "+", which hidden moves can follow, and when there's none. On random tables, they're compared with what's found by trying every stick on every frame of real bouts, with limits up to 4, near the walls and far from them. Each of those combos is then replayed while its victim enters random inputs. Higher limits have examples. The search reuses what it found further from a wall. It's proved that a wall makes no difference to a frame that doesn't reach it, but the reuse is tested, against a new search as a wall closes in.
 - The chart of combos, which has examples.
 - The first chart, which is compared with a plain version, and has examples worked by hand. Its indexes and sums are checked at run time, but it can't tell if it's given trials of other tables, or the two tables the wrong way round. It then prints the wrong names, or panics.
