@@ -154,24 +154,35 @@ Some tables get the same answers by slower ways:
 What's slow is a wall that a combo can carry the victim to, but that it doesn't start against. Each distance from that wall is then searched by itself, and kept until the survey ends. That's so for an attacker who has stepped out of its corner, and a higher limit brings further walls into reach. Longer stuns and more moves are slower too: fighters of 255 moves take about 12 s in the open with a limit of 16, and 15 s with the defender cornered and a limit of 8. A risk also needs the attack's trial, so what slows the lab slows this. Nothing bounds the time or the memory, so try a low limit first on a table with very long stuns and reaches.
 
 ## What's proved
-These hold for any tables, stage and inputs, of the `Bout` that a game runs. The *plain rules* are those of engine/fight.stet, which take one frame to the next. Most of the laws are in proved.stet.
-- **A bout follows the plain rules.** `Bout.step` and `Bout.play` return exactly the frames of the bout in engine/plain_bout.stet, which applies those rules on every frame, with no shortcuts.
+These hold for any tables, stage and inputs. Most of the claims about bouts are in proved.stet.
+
+### Bouts
+- **A bout follows the plain rules.** The *plain rules*, in engine/fight.stet, take one frame to the next. `Bout.step` and `Bout.play` take shortcuts, but return exactly the frames of engine/plain_bout.stet, which takes none. That those rules are the ones in NOTES.md is only tested, apart from what's listed here.
 - **Neither side has an edge.** Swapping the players and mirroring their inputs mirrors every frame, by `step` or by `play`.
 - **A strike connects at most once** each time that its move is started.
-- **Simultaneous strikes both count.** On each frame that isn't frozen, a strike that hasn't connected yet lands exactly when its boxes touch the other fighter's, whatever the other's strike does. It's blocked exactly when it meets the right guard. Its boxes, stun, push and damage are those of the designer's move, and the freeze is at least as long as its own.
-- **Priority decides.** The move that starts is the highest ranked of those that are waiting and can start. If there is one, it does start, though it may be hit out of its first frame.
-- **A freeze drops no waiting gesture,** and ages none. One that's completed during a freeze waits too.
-- **A gesture waits exactly when its steps were made,** in order and in time, and then for the table's `buffer`, or until a move starts. engine/history.stet says what making the steps means. This leaves out the gestures that are followed on every frame (see Speed). In a table that has one, every other gesture is still proved to be recognized, but not that the second matcher reports nothing false.
-- **A move that's taken for hidden is never listed as a counter,** by `lab.survey` or `lab.trial`, with a choice or without. And it really is shut out: any inputs that make its gesture also make, on the same frame, that of a move which outranks it. Finding all of the hidden moves is only tested.
-- **A move that wasn't chosen is never listed as a counter,** by `lab.survey_chosen` or `lab.trial_chosen`, since it has no answer in their trials. They refuse a choice exactly when it's empty or has a place that isn't in the table. That each chosen move has its answer is only tested.
-- **No table crashes a bout or the lab.** No bytes can make `unpack` or `MoveTable.load` panic. Nor can any table make `Bout.new`, `step`, `play`, `hurt_boxes`, `hit_boxes`, `lab.survey` or `lab.trial` panic, with any choice or none, and `step`, `play` and the lab always end. This leaves out a bout of over 2^55 frames, a `trial` of a move that isn't in the table, and running out of memory, or of stack in the gesture matcher's shallow recursion.
-- **The victim of a hit is helpless.** Until it can act, every frame of a bout is the same whatever it enters.
-- **No table crashes the search for combos.** `combos.survey` and `combos.stakes` always end and never panic, and refuse a limit exactly when it isn't from 1 to 16. A listed combo has from one move up to the limit. This leaves out the `stakes` of a move that isn't in the table, and running out of memory, or of stack in a recursion that's about 70 calls deep. That the combo works, and is the best, is only tested.
+- **Simultaneous strikes both count.** On each frame that isn't frozen, a strike that hasn't connected yet lands exactly when its boxes touch the other fighter's, whatever the other's strike does. It's blocked exactly when it meets the right guard. Its boxes, stun, push and damage are the designer's, and the freeze lasts at least as long as the designer asked.
+- **A gesture is recognized exactly when its steps were made,** in order and in time, as engine/history.stet defines that. It then *waits* for the table's `buffer`, or until a move starts. Less is proved of a table with a gesture that's followed on every frame (see Speed): its other gestures are recognized whenever they're made. Recognizing that one, and that none in the table is recognized by mistake, are only tested.
+- **A freeze loses no gesture.** One that's waiting, or is completed during the freeze, uses up none of its buffer until the freeze is over.
+- **Priority decides.** Of the moves whose gestures are waiting and that can start, the highest ranked one starts, though it may be hit on its first frame.
+- **The victim of a hit is helpless.** Until its stun is over, every frame is the same whatever it enters.
 - `Bout.step` never allocates, and `Bout.play` refuses two histories exactly when their lengths differ.
+
+### The lab and combos
+Their main findings are only tested: that a safe move is safe, that a counter or a combo works, and that a combo is the best. This much is proved:
+- **A move that the lab finds to be hidden is never listed as a counter,** with a choice or without. Any inputs that make its gesture also make, on the same frame, the gesture of a move that outranks it. That the lab finds every hidden move is only tested.
+- **A move that wasn't chosen is never listed as a counter.** A choice is refused exactly when it's empty or has a place that isn't in the table. That each chosen move gets its answer is only tested.
+- **A listed combo keeps to the limit,** and has at least one move. A limit is refused exactly when it isn't from 1 to 16.
+
+### Crashes
+- **No bytes make `unpack` or `MoveTable.load` panic.**
+- **No table crashes a bout, the lab or the search for combos.** That covers `Bout.new`, `step`, `play`, `hurt_boxes` and `hit_boxes`, the lab's surveys and trials, and `combos.survey` and `combos.stakes`. It doesn't cover the charts.
+- **`step`, `play`, the lab and the search always end,** though that can take a long time (see Speed).
+
+These leave out running out of memory or stack, trying an attack that isn't in the table, and a bout of over 2^55 frames. Little stack is needed: the gesture matcher's recursion is shallow, and the search's is about 70 calls deep.
 
 ## What's only tested
 - That the plain rules are the ones in NOTES.md: walking, walls, how long a stun lasts, when a move can be canceled, and which direction a stick points in. So is that a move goes through all of its poses, since the proof only shows that each pose it has is one of the designer's. Whole bouts are compared with a slow model that shares none of their code, on random tables whose numbers go up to the format's limits.
-- What the frame-by-frame matcher finds. Both matchers are compared with a plain search of the history, and long gestures are entered slowly in real bouts, on both sides of each limit.
+- Recognizing the gestures that are followed on every frame. Gestures of both kinds are compared with a plain search of the history, and long gestures are entered slowly in real bouts, on both sides of each limit.
 - That the lab tells the truth. All that's in a trial is compared with what's found by playing real bouts with joysticks: its advantages, `together`, and the frames of each interrupt and punish. That's done near the walls and far from them. Defenders who just hold a guard, high or low, also try to punish each safe move that they block or duck. The counters are compared with the moves that a guarding player gets by trying every run of three inputs. Surveys are compared with a plain version too.
 - The rest of a trial with a choice. It's compared with the plain version's trial of a table that has only those moves, where the whole table says what's safe and hidden. Defenders in real bouts try all of their moves on each attack that it calls safe. Choosing all of the moves is compared with making no choice.
 - That a listed combo works, that none within the limit does more, and the rest of a reward and a risk: their ties, their "+", which hidden moves can follow, and when there's none. On random tables, they're compared with what's found by trying every stick on every frame of real bouts, with limits up to 4, near the walls and far from them. Each of those combos is then replayed while its victim enters random inputs. Higher limits have examples. The search reuses what it found further from a wall. It's proved that a wall makes no difference to a frame that doesn't reach it, but the reuse is tested, against a new search as a wall closes in.
