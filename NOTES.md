@@ -18,6 +18,7 @@ A trial with a choice of moves was asked to be what I'd get if the defender's ta
 10. No combo within the limit does more damage than the one listed.
 11. A move that I didn't choose is never listed as a counter.
 12. Choosing all of the moves gives just what I get with no choice.
+13. A program that uses any part of the package can be released.
 
 ## Other rules
 ### Bouts and tables

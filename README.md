@@ -1,7 +1,7 @@
 # sparring
 A two-player sparring machine for tuning a martial arts game's moves one frame at a time. It takes packed move tables and both players' joystick histories, recognizes gestures, plays the moves and returns each frame's state. Its lab tries every pair of moves, on every frame that an answer could start, to chart the safe moves and their counters. It also finds each attack's best combo, and what its punish costs.
 
-Add it to a program with `stet add DIR dojo/sparring`, where DIR is this folder.
+Add it to a program with `stet add DIR dojo/sparring`, where DIR is this folder. The program's first `stet prove` or `stet release` takes about half a minute, since it proves some of the package's claims again.
 
 ```stet
 import dojo/sparring { Bout, MoveTable, Stage }
@@ -190,3 +190,4 @@ These leave out running out of memory or stack, trying an attack that isn't in t
 - The first chart, which is compared with a plain version, and has examples worked by hand. Its indexes and sums are checked at run time, but it can't tell if it's given trials of other tables, or the two tables the wrong way round. It then prints the wrong names, or panics.
 - Where `hurt_boxes` and `hit_boxes` put a box on the stage.
 - That unpacking undoes packing, and that a damaged table is refused with the place of the fault. test/largest.stet takes the format's limits to their largest values.
+- That a program which uses the package can be released. test/release_example.sh releases the first example above, and slow/release_each_part.sh releases a program for each public function, and one that calls them all.

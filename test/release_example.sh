@@ -14,4 +14,6 @@ first_block() {
 first_block stet > src/main.stet
 release_game
 out/main > "$scratch/printed"
-first_block text | diff - "$scratch/printed"
+
+# The chart ends its last line, so printing it leaves an empty one.
+{ first_block text; echo; } | diff - "$scratch/printed"
