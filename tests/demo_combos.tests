@@ -3,8 +3,8 @@
 import ../chart
 import ../combos { BadLimit }
 import ../demo/roster { boxer, karateka }
-import ../joystick { a, down, right }
-import ../moves { MoveSet }
+import ../joystick { a, d, down, right }
+import ../moves { Move, MoveSet, Pose, Step }
 import ../sparring { Bout, MoveTable, Stage }
 import ./demo_fighters { boxer_with_follow_up, boxer_with_low_rush, high_jabber, holding }
 
@@ -121,4 +121,54 @@ test "a hidden follow-up only follows by a cancel, and is still an attack" {
 test "a jab that only the low guard punishes has that guard's risk" {
   expect row(high_jabber(), "jab", boxer())
     == ["180", "jab 0, jab 20, jab 40 > palm 52", "270", "one-two 5, jab 57, jab 77 > rush 88"]
+}
+
+// Its sixth move is a dash, which its jab cancels into.
+fn dasher() -> MoveSet {
+  var set = karateka()
+  set.moves.push(Move {
+    name: "dash",
+    gesture: [Step { buttons: d }],
+    groups: set.moves[0].cancels_into,
+    recovery: [Pose { frames: 4, travel: 4, hurt: set.standing }],
+  })
+
+  set
+}
+
+test "a loop through a dash gets a +" {
+  presses = List.filled(100, holding(0, 16, [(0, a), (12, d)])).flat_map(lap => lap)
+  stage = Stage { distance: 30, right_room: 65535 }
+  var bout = Bout(MoveTable(dasher()), MoveTable(boxer()), stage)
+  _ = bout.play(presses, holding(0, 4, []) + holding(right, presses.size - 4, []))
+  expect bout.frame.right.damage == 100 * 30
+
+  expect row(dasher(), "jab", boxer(), limit: 16)[0] == "390+"
+}
+
+test "a dash is listed, and counts toward the limit and in ties" {
+  expect row(dasher(), "jab", boxer(), limit: each(4, 5))[..2]
+    == ["180+", "jab 0, jab 20, jab 40 > palm 52"]
+  expect row(dasher(), "jab", boxer(), limit: 6)[..2]
+    == ["210+", "jab 0 > dash 12, jab 16, jab 36, jab 56 > palm 68"]
+}
+
+test "a dash has no reward of its own" { expect row(dasher(), "dash", boxer())[..2] == ["-", "-"] }
+
+test "a dash that no cancel reaches is too slow for the jab's loop" {
+  var set = dasher()
+  set.moves[5].groups = 0
+  expect row(set, "jab", boxer(), limit: 16)[0] == "180"
+}
+
+test "a dash is never last, but a hit after it is noticed past the limit" {
+  set = MoveSet { ..dasher(), moves: [dasher().moves[0], dasher().moves[5]] }
+  stage = Stage { distance: 55 }
+  expect row(set, "jab", boxer(), stage, limit: each(1, 2))[..2] == ["30+", "jab 0"]
+  expect row(set, "jab", boxer(), stage, limit: 3)[..2] == ["60+", "jab 0 > dash 12, jab 16"]
+}
+
+test "a risk can have a dash" {
+  expect row(boxer(), "one-two", dasher(), limit: 5)[2..]
+    == ["180+", "jab 48 > dash 60, jab 64, jab 84 > palm 96"]
 }
