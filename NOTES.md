@@ -15,7 +15,7 @@ A trial with a choice of moves was asked to be what I'd get if the defender's ta
 7. A move table that makes no sense is refused, and never crashes the game.
 8. A hidden move is never listed as a counter, and a move that a guarding player can enter is never taken for hidden. README.md says which moves are hidden.
 9. A listed combo works in a real bout: started on its frames, it does its damage, whatever the victim enters after the first hit.
-10. No combo within the limit does more damage than the one listed.
+10. No combo within the limit does more damage than the one listed, with dashes or without.
 11. A move that I didn't choose is never listed as a counter.
 12. Choosing all of the moves gives just what I get with no choice.
 13. A program that uses any part of the package can be released.
@@ -61,8 +61,9 @@ A trial with a choice of moves was asked to be what I'd get if the defender's ta
 
 ### Combos
 - A combo is a run of one fighter's moves, from its first hit until the victim can act. A hit on the first frame that the victim can act, or later, doesn't count, even from a move that's already under way.
-- Each of its moves has to land a hit that counts, the last one too. A hit that does no damage is still a hit.
+- Each of its moves that has strikes has to land a hit that counts, the last one too. A hit that does no damage is still a hit.
 - The next move starts after that hit, by a cancel or on any frame when the fighter can act. The fighter may wait, but never walks, and no time is allowed for entering a gesture.
+- A *dash*, which is any move with no strikes, may come between two moves that hit. It's never first or last, and never follows another. It starts as any next move does, counts toward the limit and in ties, and is listed like the others. The move after it starts on any frame when the fighter can act.
 - A hidden move can only follow by a cancel, and not even then if one of its steps has no directions, or if the same cancel allows a move that hides it. It's still tried as the attack.
 - The limit is from 1 to 16 moves, and any other is refused.
 - The best combo does the most damage within the limit. A tie goes to fewer moves. Then, at the first move where they differ, the earlier start wins, and then the earlier place in the table.

@@ -5,8 +5,9 @@ import random { Rng }
 import ../combos { Combo, Link, Stakes }
 import ../joystick { Input, down, left, mirror, right, up }
 import ../lab
-import ../moves { MoveSet, Step, any_of }
+import ../moves { Move, MoveSet, Pose, Step, any_of }
 import ../sparring { Bout, Fighter, Frame, MoveId, MoveTable, Side, Stage }
+import ./fixtures { pose }
 import ./lab_bouts { best_defense, guards }
 import ./random_bouts
 
@@ -78,33 +79,40 @@ fn best_of(outlooks: [Outlook]) -> Outlook {
   Outlook { best, has_longer: outlooks.any(outlook => outlook.has_longer) }
 }
 
-// With these gestures, a bout's latest frame is all of its state.
-type Explorer { side: Side, known: Map<(Frame, Bool, Int), Outlook> = Map() }
+// The latest move of a combo. A dash is any move that has no strikes.
+type Latest = yet_to_hit | has_hit | dash
 
-// `spare` is how many more moves can start, and is -1 once a combo is over the limit.
-fn Explorer.explore(edit self, bout: Bout, had_landed: Bool, spare: Int) -> Outlook {
+fn is_dash(moves: MoveTable, link: Link) -> Bool { moves.set.moves[link.move].strikes.is_empty() }
+
+// With these gestures, a bout's latest frame is all of its state.
+type Explorer { side: Side, known: Map<(Frame, Latest, Int), Outlook> = Map() }
+
+// `spare` is how many more moves can start, and is negative once a combo is over the limit.
+fn Explorer.explore(edit self, bout: Bout, was: Latest, spare: Int) -> Outlook {
   (fighter, victim) = (bout.frame.fighter(@side), bout.frame.fighter(other(@side)))
-  has_landed = had_landed or fighter.landed is not none
-  if has_landed and spare < 0 { return Outlook { has_longer: true } }
-  if has_landed and has_recovered(victim) { return Outlook { best: (victim.damage, []) } }
-  if not has_landed and (has_recovered(victim) or fighter.action is not :performing(_)) {
+  latest: Latest = if fighter.landed is none { was } else { :has_hit }
+  if latest == :has_hit and spare < 0 { return Outlook { has_longer: true } }
+  if latest == :has_hit and has_recovered(victim) { return Outlook { best: (victim.damage, []) } }
+  if has_recovered(victim) or (latest == :yet_to_hit and fighter.action is not :performing(_)) {
     return Outlook {}
   }
 
-  if @known.get((bout.frame, has_landed, spare)) is some(known) { return known }
+  if @known.get((bout.frame, latest, spare)) is some(known) { return known }
   var waiting = copy bout
   _ = play(edit waiting, @side, 0)
-  var outlooks: List<Outlook> = [@explore(waiting, has_landed, spare).preceded(1, [])]
-  if has_landed {
+  var outlooks: List<Outlook> = [@explore(waiting, latest, spare).preceded(1, [])]
+  if latest != :yet_to_hit {
     for stick in sticks {
       var next = copy bout
       link = started(bout.frame, play(edit next, @side, stick), @side, 0) else continue
-      outlooks.push(@explore(next, false, spare - 1).preceded(1, [link]))
+      begun: Latest = if is_dash(bout.moves(@side), link) { :dash } else { :yet_to_hit }
+      if latest == :dash and begun == :dash { continue }
+      outlooks.push(@explore(next, begun, spare - 1).preceded(1, [link]))
     }
   }
 
   outlook = best_of(outlooks)
-  @known[(bout.frame, has_landed, spare)] = outlook
+  @known[(bout.frame, latest, spare)] = outlook
   outlook
 }
 
@@ -112,7 +120,7 @@ fn Explorer.explore(edit self, bout: Bout, had_landed: Bool, spare: Int) -> Outl
 fn played_combo(side: Side, openers: [(Link, Bout)], limit: Int) -> Combo? {
   var explorer = Explorer { side }
   outlook = best_of(openers.map(((link, bout)) => {
-    explorer.explore(bout, false, limit - 1).preceded(link.start + 1, [link])
+    explorer.explore(bout, :yet_to_hit, limit - 1).preceded(link.start + 1, [link])
   }))
 
   (damage, links) = try outlook.best
@@ -184,9 +192,40 @@ fn small_tables(edit rng: Rng) -> (MoveTable, MoveTable) {
   (stick_table(edit rng, one), stick_table(edit rng, two))
 }
 
+// Its strikes push the victim out of reach, and it has one or two quick dashes to follow with.
+fn dashing_table(edit rng: Rng) -> MoveTable {
+  var set = random_bouts.move_set(edit rng)
+  set.moves.truncate(3)
+  for edit move in set.moves {
+    for edit strike in move.strikes { strike.effect.push = u8(rng.between(1, 2)) }
+  }
+
+  for _ in 0..rng.between(1, 2) {
+    recovery: List<Pose> = [pose(u8(rng.between(1, 3)), travel: i8(rng.between(-3, 12)))]
+    dash = Move { name: "", gesture: [Step {}], groups: u8(rng.below(4)), recovery }
+    set.moves.insert(rng.between(0, set.moves.size), dash)
+  }
+
+  stick_table(edit rng, set)
+}
+
+fn dashing_tables(edit rng: Rng) -> (MoveTable, MoveTable) {
+  (dashing_table(edit rng), dashing_table(edit rng))
+}
+
 test "a survey finds just the combos that real bouts do" (seed: u32) {
   var rng = random.new(seed)
   tables = small_tables(edit rng)
+  compare_survey(edit rng, tables)
+}
+
+test "so does a survey of fighters who need their dashes" (seed: u32) {
+  var rng = random.new(seed)
+  tables = dashing_tables(edit rng)
+  compare_survey(edit rng, tables)
+}
+
+fn compare_survey(edit rng: Rng, tables: (MoveTable, MoveTable)) {
   limit = rng.between(1, 4)
 
   // A wall may be behind a fighter, a few moves away, or out of reach.
@@ -222,5 +261,27 @@ test "random combos have links, cancels and loops, and some end" {
     expect listed.count(combo => combo.links[1..].any(link => not link.is_cancel)) >= 10
     expect listed.count(combo => combo.has_longer) >= 10
     expect listed.count(combo => not combo.has_longer and combo.links.size > 1) >= 3
+  }
+}
+
+test "random combos have dashes, by a cancel and without" {
+  var in_rewards = List<Link>(), in_risks = List<Link>()
+  for seed in 0..200 {
+    var rng = random.new(seed)
+    (attacker, defender) = dashing_tables(edit rng)
+    for Stakes { reward, risk, .. } in combos.survey(attacker, defender, [u16(rng.below(12))], 3) {
+      if reward is some(combo) {
+        in_rewards += combo.links.filter(link => is_dash(attacker, link))
+      }
+
+      if risk is some(combo) {
+        in_risks += combo.links.filter(link => is_dash(defender, link))
+      }
+    }
+  }
+
+  for dashes in [in_rewards, in_risks] {
+    expect dashes.count(link => link.is_cancel) >= 10
+    expect dashes.count(link => not link.is_cancel) >= 10
   }
 }
