@@ -4,6 +4,9 @@
 // has to land a hit, and the next starts after that, by a cancel or on any frame when the fighter
 // can act. The fighter may wait, but never walks. As in the lab, no time is allowed for entering a
 // gesture, and times count from the attack's first frame and include frozen frames.
+//
+// The exception is a dash, which is any move with no strikes. One may come between two moves that
+// hit, and it counts as a move.
 
 pub module
 

@@ -1,4 +1,4 @@
-import ./joystick { a, b, c }
+import ./joystick { a, b, c, d }
 import ./moves { Move }
 import ./tests/fixtures { move, move_set, pose, strike }
 
@@ -77,6 +77,38 @@ test "the fighter waits for the victim to slide into reach" {
   // The victim's back is 120 away on frame 13, and 140 on frame 15.
   lob.strikes[0].contact[0].hit[0] = moves.Rect { back: 135, front: 150, bottom: 0, top: 10 }
   expect route([shove, lob], 2) == [(0, 0), (1, 15)]
+}
+
+// It lands on frame 0, and its fighter is free from frame 6. The victim can act on frame 14.
+fn poke() -> Move { move("poke", a, [strike(0, 1)], 1) }
+
+fn dash(frames: u8, travel: i8) -> Move {
+  Move { ..move("dash", d, [], 1), recovery: [pose(frames, travel)] }
+}
+
+// It only hits a victim that has some of its body from `back` to `front`.
+fn ranged_finisher(back: i16, front: i16) -> Move {
+  var finish = finisher(0, 50)
+  finish.strikes[0].contact[0].hit[0] = moves.Rect { back, front, bottom: 0, top: 10 }
+  finish
+}
+
+test "the hit after a dash has to land before the victim can act" {
+  expect route([poke(), dash(7, 2), ranged_finisher(0, 10)], 3) == [(0, 0), (1, 6), (2, 13)]
+  expect route([poke(), dash(8, 2), ranged_finisher(0, 10)], 3) == [(0, 0), (0, 6), (0, 12)]
+}
+
+test "a dash never follows another" {
+  moves: List<Move> = [poke(), dash(1, 8), ranged_finisher(0, 10)]
+  expect route(moves, 4) == [(0, 0), (0, 6), (0, 12), (0, 18)]
+  expect route(moves, 5) == [(0, 0), (1, 6), (0, 7), (1, 13), (2, 14)]
+}
+
+test "the fighter may wait after a dash" {
+  var shove = Move { ..poke(), cancels_into: 1, recovery: [pose(30)] }
+  shove.strikes[0].effect.push = 10
+  feint = Move { ..dash(1, 0), groups: 1 }
+  expect route([shove, feint, ranged_finisher(105, 120)], 3) == [(0, 0), (1, 5), (2, 10)]
 }
 
 // Returns the risk of a kick that can be punished from frame 16 on, and is over after frame 22.

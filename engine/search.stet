@@ -40,7 +40,8 @@ pub type Search {
   pub readonly victim: read MoveTable,
   // For each move, the groups of those that hide it.
   hiding_groups: List<u8>,
-  // For each move, how many frames come before it can hit, or none if it has no strikes.
+  // For each move, how many frames come before it can hit, or none for a *dash*, which is any move
+  // that has no strikes.
   windups: List<Int?>,
   known: Map<Situation, Known>,
 }
@@ -60,6 +61,8 @@ type Point =
   | hit(MoveId, u32)
   // The fighter can start a move in these groups, and the victim can't act.
   | opening(Groups, Stun)
+  // The fighter has finished a dash, so it can start any move but another dash.
+  | after_dash(Stun)
 
 data Situation {
   point: Point,
@@ -170,10 +173,17 @@ fn Search.play_to_hit(edit self, first: Frame, moves_left: Int) -> Finding {
 
 // Searches a situation, unless that's been done with each wall either where it is now, or out of
 // reach both then and now.
-// allow(deep-input): it goes four calls deeper for each move, and there are at most 17.
+// allow(deep-input): it goes up to four calls deeper for each move, and there are at most 18.
 fn Search.find(edit self, frame: Frame, point: Point, moves_left: Int) -> Finding {
   proved require @allows(frame) and Int(point is :hit(_, _)) <= moves_left <= max_limit
-  decreases (moves_left, if point is :hit(_, _) { 1 } else { 4 })
+  decreases (
+    moves_left,
+    match point {
+      :hit(_, _) => 1
+      :after_dash(_) => 4
+      :opening(_, _) => 7
+    },
+  )
   claim result.is_from(frame, moves_left)
 
   rooms = rooms_in(frame)
@@ -197,7 +207,8 @@ fn Search.find(edit self, frame: Frame, point: Point, moves_left: Int) -> Findin
 
   found = match point {
     :hit(move, at) => @try_openings(frame, move, at, moves_left)
-    :opening(groups, stun) => @try_moves(frame, groups, stun, moves_left)
+    :opening(groups, stun) => @try_moves(frame, groups, stun, moves_left, may_dash: true)
+    :after_dash(stun) => @try_moves(frame, any_move, stun, moves_left, may_dash: false)
   }
 
   (fighter_room, victim_room) = rooms.where_reached(found.least)
@@ -255,25 +266,63 @@ fn Search.try_openings(edit self, hit: Frame, move: MoveId, at: u32, moves_left:
   found
 }
 
-// Tries each move that can start after this frame, and could hit before the stun is over.
+// Tries each move that can start after this frame, if it's a dash that's allowed, or could hit
+// before the stun is over.
 fn Search.try_moves(
   edit self,
   frame: Frame,
   groups: Groups,
   stun: Stun,
   moves_left: Int,
+  may_dash: Bool,
 ) -> Finding {
   proved require @allows(frame) and 0 <= moves_left <= max_limit
-  decreases (moves_left, 3)
+  decreases (moves_left, if may_dash { 6 } else { 3 })
   claim result.is_from(frame, moves_left)
 
   var found = Finding { least: rooms_in(frame) }
   for index in 0..@fighter.set.moves.size {
     move = u8(index)
-    is_in_time = @windups[move] is some(frames) and frames < stun.frames_left
-    if not is_in_time or not @can_follow(move, groups) { continue }
-    _ = found.add(@play_to_hit(@play(frame, move), moves_left))
+    next = match @windups[move] {
+      some(frames) if frames < stun.frames_left and @can_follow(move, groups) =>
+        @play_to_hit(@play(frame, move), moves_left)
+      none if may_dash and @can_follow(move, groups) =>
+        @play_dash(@play(frame, move), move, moves_left)
+      else => continue
+    }
+
+    _ = found.add(next)
     if moves_left == 0 and found.has_longer { break }
+  }
+
+  found
+}
+
+// Plays on from a dash's first frame until the victim can act, and tries going on from each frame
+// that leaves the fighter free. A combo can't stop here, so even a dash that's past the limit only
+// makes a longer one if a hit follows it.
+fn Search.play_dash(edit self, first: Frame, move: MoveId, moves_left: Int) -> Finding {
+  proved require @allows(first) and 0 <= moves_left <= max_limit
+  decreases (moves_left, 5)
+  claim result.is_from(first, moves_left)
+
+  var frame = first, delay = 0, found = Finding { least: rooms_in(first) }
+  while frame.right.action is :stunned(stun) and stun.frames_left > 0 {
+    invariant 0 <= delay <= @time_left(first) - @time_left(frame)
+    decreases @time_left(frame)
+
+    delay += 1
+    if fight.is_free(@fighter, frame.left.action) {
+      next = @find(frame, :after_dash(stun), max(moves_left - 1, 0))
+      best = next.best.map(rest => {
+        Frozen.of(Route { move, damage: rest.damage, length: rest.length + 1, delay, rest })
+      })
+
+      _ = found.add(Finding { ..next, best })
+    }
+
+    frame = @play(frame, none)
+    found.least = found.least.lower(rooms_in(frame))
   }
 
   found

@@ -1,13 +1,13 @@
 import random { Rng }
 import ../joystick
-import ../moves { Pose, Rect }
+import ../moves { Pose, Rect, Step, any_of }
 import ../tests/fixtures { move, move_set, pose, strike }
 import ./frame { Stage }
 
 const thin_body = Rect { back: -1, front: 0, bottom: 0, top: 100 }
 
 // Its moves sway both ways, and each strike only hits at a few distances. So a wall that stops
-// either fighter, even for a moment, often changes what lands.
+// either fighter, even for a moment, often changes what lands. Half of them have a dash too.
 fn swayer(edit rng: Rng) -> MoveTable {
   var set = move_set(List.filled_by(4, index => {
     strikes = List.filled_by(rng.between(1, 2), _ => {
@@ -29,6 +29,11 @@ fn swayer(edit rng: Rng) -> MoveTable {
       recovery: sways(edit rng),
     }
   }))
+
+  if rng.chance(0.5) {
+    gesture: List<Step> = [Step { directions: any_of([:up]) }]
+    set.moves.push(Move { name: "", gesture, groups: u8(rng.below(2)), recovery: sways(edit rng) })
+  }
 
   set.standing = [thin_body]
   MoveTable(set)

@@ -7,7 +7,7 @@ import ../joystick { Input, down, left, mirror, right, up }
 import ../lab
 import ../moves { Move, MoveSet, Pose, Step, any_of }
 import ../sparring { Bout, Fighter, Frame, MoveId, MoveTable, Side, Stage }
-import ./fixtures { pose }
+import ./fixtures { body, pose }
 import ./lab_bouts { best_defense, guards }
 import ./random_bouts
 
@@ -192,12 +192,17 @@ fn small_tables(edit rng: Rng) -> (MoveTable, MoveTable) {
   (stick_table(edit rng, one), stick_table(edit rng, two))
 }
 
-// Its strikes push the victim out of reach, and it has one or two quick dashes to follow with.
+// Its strikes push the victim out of reach, but often leave time for one of its quick dashes.
 fn dashing_table(edit rng: Rng) -> MoveTable {
   var set = random_bouts.move_set(edit rng)
+  set.standing = [body]
   set.moves.truncate(3)
   for edit move in set.moves {
-    for edit strike in move.strikes { strike.effect.push = u8(rng.between(1, 2)) }
+    move.strikes.truncate(1)
+    move.recovery.truncate(1)
+    for edit strike in move.strikes {
+      (strike.effect.push, strike.effect.hit_stun) = (u8(rng.between(1, 2)), 7)
+    }
   }
 
   for _ in 0..rng.between(1, 2) {
@@ -266,7 +271,7 @@ test "random combos have links, cancels and loops, and some end" {
 
 test "random combos have dashes, by a cancel and without" {
   var in_rewards = List<Link>(), in_risks = List<Link>()
-  for seed in 0..200 {
+  for seed in 0..400 {
     var rng = random.new(seed)
     (attacker, defender) = dashing_tables(edit rng)
     for Stakes { reward, risk, .. } in combos.survey(attacker, defender, [u16(rng.below(12))], 3) {
