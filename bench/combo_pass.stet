@@ -1,12 +1,13 @@
 // Times the combos of the balance pass's 16 pairings, at its 10 distances. The arguments are the
-// limit, and the room behind the attacker and the defender. Without them, it's a limit of 8 in the
-// open.
+// limit, the room behind the attacker and the defender, and how many dashes to give each fighter.
+// Without them, it's a limit of 8 in the open, with no dashes.
 //
 // The digest on standard output covers the answers, so that two builds can be compared.
 
 import random
 import ../chart
 import ../combos
+import ../moves { Move, MoveSet, Pose, Step, any_of }
 import ../sparring { MoveTable }
 import ./team
 
@@ -16,12 +17,14 @@ fn main() {
   numbers = Env.args().map(argument => argument.to_int() else panic("each argument is a number"))
   limit = numbers.get(0) else 8
   (left_room, right_room) = (u16(numbers.get(1) else 65535), u16(numbers.get(2) else 65535))
+  dashes = numbers.get(3) else 0
 
   // The recordings aren't used, but making them leaves the same fighters as the balance pass has.
   var rng = random.new(1)
   tables = ["Aiko", "Bruno", "Chen", "Dara"].map(name => {
-    set = team.fighter(edit rng, name)
+    var set = team.fighter(edit rng, name)
     for _ in 0..2 { _ = team.recording(edit rng, set, 200_000) }
+    for index in 0..dashes { set.moves.push(dash(set, index)) }
     MoveTable(set)
   })
 
@@ -38,4 +41,22 @@ fn main() {
   }
 
   Console.print("digest {digest.hex(16)}")
+}
+
+// They go forward and back by turns, and any cancel reaches them.
+fn dash(set: MoveSet, index: Int) -> Move {
+  is_forward = index % 2 == 0
+  tap = Step {
+    directions: any_of([if is_forward { :forward } else { :back }]),
+    hold: u8(1 + index / 2),
+  }
+
+  Move {
+    name: "dash {index}",
+    gesture: [tap, Step { directions: any_of([:neutral]) }, tap],
+    groups: u8.max_value(),
+    recovery: [
+      Pose { frames: u8(8 + index), travel: if is_forward { 6 } else { -5 }, hurt: set.standing },
+    ],
+  }
 }

@@ -19,6 +19,7 @@ fn main() {
   longest_move()
   longest_combo()
   most_combos()
+  most_dashes()
 }
 
 // Every move has the most boxes, and only the last pair of them touch.
@@ -129,6 +130,24 @@ fn most_combos() {
 
   found = combos.survey(moves, moves, [0, widest.distance], combos.max_limit)
   check(found.all(row => row.reward?.damage == Int(row.attack) + 15 * 254), "the last move repeats")
+}
+
+// Its one strike outlasts the longest stun, unless it's canceled by any of the other moves. Those
+// are dashes of every length that leaves time to strike again.
+fn most_dashes() {
+  moves = loaded(List.filled_by(max_count, index => {
+    gesture: List<Step> = [Step {}, Step { buttons: a, within: u8(1 + index) }]
+    move = Move { name: "", gesture, recovery: [Pose { frames: u8(255 - index), hurt: [] }] }
+    if index == 0 {
+      Move { ..move, cancels_into: 1, strikes: [sure_strike()] }
+    } else {
+      Move { ..move, groups: 1 }
+    }
+  }))
+
+  combo = combos.stakes(moves, 0, moves, widest, combos.max_limit).reward else panic("it lands")
+  check(combo.damage == 8 * 65535 and combo.has_longer, "every other move hits")
+  check(combo.links.size == 15 and combo.links[13].move == 1, "a tie goes to the first dash")
 }
 
 // It never misses, since it leaves the victim where it is.
