@@ -1,11 +1,11 @@
 // The demo's fighters, charted against a choice of the defender's moves.
 
 import ../demo/roster { boxer, karateka }
-import ../joystick { a, down, left, right }
+import ../joystick { a, b, down, left, right }
 import ../lab { Answer }
 import ../moves { MoveSet }
 import ../sparring { Bout, MoveTable, Stage }
-import ./demo_fighters { boxer_with_low_rush, cells, high_jabber, holding }
+import ./demo_fighters { boxer_with_low_rush, boxer_with_rush_on, cells, high_jabber, holding }
 
 // The places of the Boxer's moves.
 const jab = 0
@@ -100,6 +100,11 @@ test "a chosen move that an unchosen one hides is no counter" {
   (attacker, defender) = (MoveTable(karateka()), MoveTable(boxer_with_low_rush()))
   found = lab.trial_chosen(attacker, 2, defender, in_the_open(80), [rush])
   expect found.answers == [Answer { move: 3, together: :attack_wins }] and found.is_safe()
+}
+
+test "nor is one whose buttons are taken by two unchosen moves" {
+  expect row(karateka(), "sweep", boxer_with_rush_on(a | b), [rush], in_the_open(80))
+    == ["-5", "-13", "yes", "-", "-"]
 }
 
 test "a trial refuses an empty choice, and the first place that isn't in the table" {

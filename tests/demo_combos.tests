@@ -3,10 +3,12 @@
 import ../chart
 import ../combos { BadLimit }
 import ../demo/roster { boxer, karateka }
-import ../joystick { a, d, down, right }
+import ../joystick { a, b, c, d, down, right }
 import ../moves { Move, MoveSet, Pose, Step }
 import ../sparring { Bout, MoveTable, Stage }
-import ./demo_fighters { boxer_with_follow_up, boxer_with_low_rush, high_jabber, holding }
+import ./demo_fighters {
+  boxer_with_follow_up, boxer_with_low_rush, boxer_with_rush_on, high_jabber, holding,
+}
 
 // Returns an attack's cells: its reward, combo, risk and punish.
 fn row(
@@ -101,6 +103,20 @@ test "a hidden move follows by a cancel, unless that allows the move that hides 
   expect row(set, "jab", karateka(), limit: 3)[..2] == ["90+", "jab 0 > jab 11 > jab 22"]
   set.moves[3].priority = 1
   expect row(set, "jab", karateka(), limit: 3)[..2] == ["150+", "jab 0 > jab 11 > rush 22"]
+}
+
+test "a rush whose buttons each start another move is no risk" {
+  set = boxer_with_rush_on(each(a | b, a | b | c))
+  expect row(karateka(), "sweep", set, far)[2..] == ["-", "-"]
+}
+
+test "a cancel reaches it, unless the moves that the cancel allows take all of its buttons" {
+  var set = boxer_with_rush_on(a | c)
+  special = set.moves[0].cancels_into
+  set.moves[0].groups = special
+  expect row(set, "jab", karateka(), limit: 2)[..2] == ["120+", "jab 0 > rush 11"]
+  set.moves[2].groups = special
+  expect row(set, "jab", karateka(), limit: 2)[..2] == ["60+", "jab 0 > jab 11"]
 }
 
 test "a move with a step that has no directions never follows, but is still an attack" {

@@ -2,9 +2,9 @@
 
 import ../chart
 import ../demo/roster { boxer, karateka }
-import ../joystick { Input, a, down, left, right }
+import ../joystick { Input, a, b, c, d, down, left, right }
 import ../lab
-import ../moves { Move, MoveSet }
+import ../moves { Buttons, Move, MoveSet, Step }
 import ../packed
 import ../sparring { Bout, MoveTable, Stage }
 
@@ -64,9 +64,34 @@ test "a rush that comes out as a jab is no counter" {
   expect row(karateka(), "rising fist", set, 80) == ["misses", "misses", "yes", "-", "-"]
 }
 
+// Its rush is one press of these buttons.
+pub fn boxer_with_rush_on(buttons: Buttons, priority: u8 = 0) -> MoveSet {
+  var set = boxer()
+  (set.moves[3].gesture, set.moves[3].priority) = ([Step { buttons }], priority)
+  set
+}
+
+test "a rush whose buttons each start another move is no counter" {
+  set = boxer_with_rush_on(each(a | b, a | b | c))
+  expect row(karateka(), "sweep", set, 80) == ["-5", "-13", "yes", "-", "-"]
+}
+
+test "it's still a counter if it has a button of its own, or outranks those moves" {
+  set = each(boxer_with_rush_on(a | d), boxer_with_rush_on(a | b, priority: 1))
+  expect row(karateka(), "sweep", set, 80)[2..4] == ["no", "rush 34-36"]
+}
+
+test "a Boxer who holds A through the block gets the rush on A+D by pressing D" {
+  defender = MoveTable(boxer_with_rush_on(a | d))
+  var bout = Bout(MoveTable(karateka()), defender, Stage { distance: 80 })
+  guard = holding(right | down, 10, []) + holding(right | down | a, 24, [])
+  frames = bout.play(holding(0, 45, [(0, down | b)]), guard + holding(0, 11, [(0, a | d)]))
+  expect frames[44].right.landed is some(impact) and (impact.move, impact.kind) == (3, :counter_hit)
+}
+
 test "a hidden move is still tried as an attack" {
   distance = each(u16(30), 80)
-  expect row(boxer_with_low_rush(), "rush", karateka(), distance)
+  expect row(each(boxer_with_low_rush(), boxer_with_rush_on(a | b)), "rush", karateka(), distance)
     == row(boxer(), "rush", karateka(), distance)
 }
 
