@@ -64,7 +64,7 @@ A trial with a choice of moves was asked to be what I'd get if the defender's ta
 - Each of its moves that has strikes has to land a hit that counts, the last one too. A hit that does no damage is still a hit.
 - The next move starts after that hit, by a cancel or on any frame when the fighter can act. The fighter may wait, but never walks, and no time is allowed for entering a gesture.
 - A *dash*, which is any move with no strikes, may come between two moves that hit. It's never first or last, and never follows another. It starts as any next move does, counts toward the limit and in ties, and is listed like the others. The move after it starts on any frame when the fighter can act.
-- A hidden move can only follow by a cancel, and not even then if one of its steps has no directions, or if the same cancel allows a move that hides it. It's still tried as the attack.
+- A hidden move can only follow by a cancel, and not even then if one of its steps has no directions, or if the moves that the same cancel allows are enough to hide it. It's still tried as the attack.
 - The limit is from 1 to 16 moves, and any other is refused.
 - The best combo does the most damage within the limit. A tie goes to fewer moves. Then, at the first move where they differ, the earlier start wins, and then the earlier place in the table.
 - An attack's reward is the best combo that begins with it on frame 0, against a defender who stands and does nothing. There's none if it misses.

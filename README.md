@@ -55,7 +55,11 @@ punch         70  misses    misses  yes   -            -
 
 A move is "safe" only if neither a standing guard nor a low one can punish it. A row is for the standing guard. But if only the low guard can punish the move, by ducking it or blocking it sooner, the row is for that guard, and "on guard" gives both figures with the standing one first, as in "+2, misses crouching". A `Trial` has them as `guarded_standing` and `guarded`. Either defender leaves its guard only to avoid a hit, so one who switches guards just to time a block isn't tried, and nor is one who takes a hit that it could have avoided.
 
-A *hidden* move is one that a guarding player can't enter, so it's never a counter and makes nothing unsafe. A move is hidden if one of its steps has no directions, or if a move that outranks it has a gesture which matches its last steps, one for one. Two steps match if the outranking one allows the same directions or more, and they have the same buttons, hold and time limit. The outranking gesture's first time limit doesn't count. So a jab on A hides a charge that ends with A, unless the charge outranks it. A hidden move's table still loads, it's still tried as an attack, a cancel can still reach it, and it keeps its place in a trial's `answers`, with its `together`. Other gestures that can't be entered aren't noticed, such as one whose directions are shared out between two moves that outrank it.
+A *hidden* move is one that a guarding player can't enter, so it's never a counter and makes nothing unsafe. A move is hidden if one of its steps has no directions, or if a move that outranks it has a gesture which matches its last steps, one for one. Two steps match if the outranking one allows the same directions or more, and they have the same buttons, hold and time limit. The outranking gesture's first time limit doesn't count. So a jab on A hides a charge that ends with A, unless the charge outranks it.
+
+A move is also hidden if its last step has buttons, and each of them is *taken*. An outranking move takes the buttons of its own last step, if they're all among those and its gesture otherwise matches. So a jab on A and a one-two on B together hide a rush on A+B, since whichever button comes last, one of them starts.
+
+A hidden move's table still loads, it's still tried as an attack, a cancel can still reach it, and it keeps its place in a trial's `answers`, with its `together`. Other gestures that can't be entered aren't noticed, such as one whose directions are shared out between two moves that outrank it.
 
 | Module | What it has |
 |-|-|
@@ -107,7 +111,7 @@ rising fist        30      90  rising fist 0                     330+  hammer 31
 ```
 The *reward* is the damage of the best combo that begins with the attack, against a defender who stands and does nothing. The *risk* is that of the defender's best combo that begins with any punish in the attack's trial. Each move has the frame that it starts on, counted as in a trial, and " > " comes before a cancel. A "+" says that some combo which begins that way has more moves than the limit, which is how to spot a loop. An attack that misses has no reward, and a safe one has no risk.
 
-A combo lasts from its first hit until the victim can act, and each move has to land a hit in that time. The fighter may wait, but never walks, and no time is allowed for entering a gesture. So a listed combo may ask for a charge that there's no time to hold. A hidden move only follows by a cancel that allows no move which hides it, and one with a step that has no directions never follows. NOTES.md says how ties are settled.
+A combo lasts from its first hit until the victim can act, and each move has to land a hit in that time. The fighter may wait, but never walks, and no time is allowed for entering a gesture. So a listed combo may ask for a charge that there's no time to hold. A hidden move only follows by a cancel, and not if the moves which that cancel allows are enough to hide it, as by taking all of its buttons. One with a step that has no directions never follows. NOTES.md says how ties are settled.
 
 The limit is from 1 to 16, and any other fails with `BadLimit`. `left_room` is behind the attacker and `right_room` behind the defender, and if they're left out, the walls are as far away as they can be. Like `chart.text`, `chart.combos_text` has to be given the tables that were surveyed, the same way round.
 

@@ -1,17 +1,22 @@
 // Compares the counters that the lab lists with the moves that a guarding player can really get,
-// which are found by trying every short run of inputs in a bout.
+// which are found by trying every short run of inputs in a bout. Does the same for a combo's
+// cancels.
 
 import random { Rng }
-import ../joystick { Input, a, b, down, left, right }
+import ../combos
+import ../joystick { Input, a, b, down, left, right, up }
 import ../lab
 import ../moves { Directions, Move, Step, any_direction, any_of }
 import ../sparring { Bout, MoveId, MoveTable, Stage }
 import ./fixtures { move, move_set, strike }
+import ./plain_lab
 
 const stage = Stage { distance: 20 }
 
 // The defender can act again on this frame.
 const first_free_frame = 7
+
+const sticks: List<Input> = [0, down, down | left]
 
 // It lands on frame 0, and any jab is in time to punish it.
 fn blunder() -> MoveTable {
@@ -50,7 +55,7 @@ fn try_inputs(bout: Bout, frames: Int, edit started: Set<MoveId>) {
     return
   }
 
-  for stick in [0, down, down | left] {
+  for stick in sticks {
     for buttons in [0, a, b, a | b] {
       var next = copy bout
       _ = next.step(0, stick | buttons)
@@ -106,5 +111,89 @@ fn any_gesture(edit rng: Rng) -> List<Step> {
 test "a move that a guarding player can enter is a counter, whatever its gesture" (seed: u32) {
   var rng = random.new(seed)
   defender = jabber(edit rng, any_gesture)
+  expect listed(defender).has_all(entered(defender))
+}
+
+// A motion of one or two steps that ends with any of the buttons together.
+fn chord(edit rng: Rng) -> List<Step> {
+  var steps = motion(edit rng)
+  steps.truncate(if rng.chance(0.7) { 1 } else { 2 })
+  edit last = steps[steps.size - 1]
+  last.buttons = 0
+  for _ in 0..[1, 1, 2, 5][rng.below(4)] { last.buttons |= a << rng.below(4) }
+  steps
+}
+
+// Takes a bout after its frame 0, and returns each move that the right fighter can start on
+// `first_free_frame`. It holds any buttons until then, and then any others.
+fn entered_by_chords(start: Bout) -> Set<MoveId> {
+  var found = Set<MoveId>()
+  all_chords = List.filled_by(16, buttons => u8(buttons) << 4)
+  for held in all_chords {
+    for first_stick in sticks {
+      var bout = copy start
+      for _ in 1..first_free_frame - 1 { _ = bout.step(0, held) }
+      _ = bout.step(0, first_stick | held)
+      for input in sticks.flat_map(stick => all_chords.map(buttons => stick | buttons)) {
+        var next = copy bout
+        if next.step(0, input).right.action is :performing(progress) and progress.frame == 0 {
+          _ = found.add(progress.move)
+        }
+      }
+    }
+  }
+
+  found
+}
+
+test "with several buttons, the counters are still just those that can be entered" (seed: u32) {
+  var rng = random.new(seed)
+  defender = jabber(edit rng, chord)
+  var bout = Bout(blunder(), defender, stage)
+  _ = bout.step(a, right)
+  expect listed(defender) == entered_by_chords(bout)
+}
+
+test "a combo cancels into just the moves that a player can enter" (seed: u32) {
+  var rng = random.new(seed)
+  var set = copy jabber(edit rng, chord).set.value
+  for edit jab in set.moves {
+    (jab.groups, jab.strikes[0].effect.damage) = (u8(rng.below(8)), 0)
+  }
+
+  // Nothing can follow it but a cancel, on `first_free_frame`.
+  opener = u8(set.moves.size)
+  set.moves.push(Move {
+    ..move("opener", a, [strike(first_free_frame - 1, 1)], 30),
+    gesture: [Step { directions: any_of([:up]) }],
+    cancels_into: u8(rng.below(8)),
+  })
+
+  set.moves[opener].strikes[0].effect.freeze = 0
+
+  // A move is in the best combo if it's the only one that adds any damage, and can follow.
+  followers = List.filled_by(opener, index => u8(index)).filter(follower => {
+    var favoring = copy set
+    favoring.moves[follower].strikes[0].effect.damage = 1
+    combos.stakes(MoveTable(favoring), opener, blunder(), stage, 2).reward?.links.size == 2
+  })
+
+  var bout = Bout(blunder(), MoveTable(set), stage)
+  _ = bout.step(0, up)
+  expect Set.of(followers) == entered_by_chords(bout)
+}
+
+fn any_chord(edit rng: Rng) -> List<Step> {
+  var steps = any_gesture(edit rng)
+  steps[steps.size - 1].buttons = [0, a, b, a | b][rng.below(4)]
+  steps
+}
+
+test "where gestures nearly match, the rule hides the same moves as its plain version" (seed: u32) {
+  var rng = random.new(seed)
+  defender = jabber(edit rng, any_chord)
+  all = List.filled_by(defender.set.moves.size, index => u8(index))
+  expect listed(defender)
+    == Set.of(all.filter(id => not plain_lab.is_hidden(defender.set.moves, id)))
   expect listed(defender).has_all(entered(defender))
 }

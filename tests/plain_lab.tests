@@ -4,7 +4,7 @@
 import random
 import ../bench/team
 import ../engine/fight { Intent }
-import ../joystick { Direction }
+import ../joystick { Direction, Input, a, b, c, d }
 import ../lab { Answer, Clash, Ending, Trial }
 import ../moves { Move, MoveSet, Rect, Step }
 import ../sparring { Frame, MoveId, MoveTable, Stage, Stance }
@@ -111,12 +111,26 @@ fn Rig.answer(self, move: MoveId, frames: [Frame], openings: [Opening]) -> Answe
   answer
 }
 
-fn is_hidden(set: [Move], move: Int) -> Bool {
+pub fn is_hidden(set: [Move], move: Int) -> Bool {
   ranking = List.filled_by(set.size, index => index).sorted_by(index => -Int(set[index].priority))
   above = ranking[..ranking.find(move) else panic("every move has a rank")]
   steps = set[move].gesture
+  needed = last_buttons(steps)
+  taken = Set.of(above.flat_map(other => buttons_taken(set[other].gesture, steps)))
   steps.any(step => allowed(step).is_empty())
     or above.any(other => is_ending_of(set[other].gesture, steps))
+    or (not needed.is_empty() and taken.has_all(needed))
+}
+
+fn buttons_taken(outranking: [Step], steps: [Step]) -> List<Input> {
+  var otherwise = copy outranking
+  otherwise[otherwise.size - 1].buttons = steps[steps.size - 1].buttons
+  own = last_buttons(outranking)
+  if last_buttons(steps).has_all(own) and is_ending_of(otherwise, steps) { own.keys() } else { [] }
+}
+
+fn last_buttons(steps: [Step]) -> Set<Input> {
+  Set.of([a, b, c, d].filter(button => steps[steps.size - 1].buttons & button != 0))
 }
 
 fn is_ending_of(outranking: [Step], steps: [Step]) -> Bool {
