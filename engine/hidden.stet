@@ -1,32 +1,48 @@
 // Finds the *hidden* moves, which a fighter who is free to act can never start. Either the gesture
 // can't be made, or making it also makes one that outranks it. A cancel may still reach the second
 // kind, since the move that outranks it may not be in the cancel's groups.
+//
+// Which move that is can depend on the button that goes down last, so each button is tried in turn.
 
 must only panic explicitly
 
 part proofs/hidden
 
-import ../joystick { Input }
-import ../moves { Many, Move, Step }
-import ./history { ends_on, is_made, leads_up }
+import arrays
+import ../joystick { Input, a, b, c, d }
+import ../moves { Buttons, Many, Move, OneOrMore, Step }
+import ./history { ends_on, input_on, is_made, leads_up }
+import ./lookback { Groups }
 import ./move_table { MoveId, MoveTable }
 import ./requests { ranks_first }
 
+const each_button: [Input; 4] = [a, b, c, d]
+
 pub fn is_hidden(moves: MoveTable, move: MoveId) -> Bool { moves.hidden[move] }
 
-// Returns the groups that a cancel mustn't allow if it's to reach this move. Each has a move that
-// hides it, which would start in its place.
-pub fn hiding_groups(moves: MoveTable, move: MoveId) -> u8 {
+// For each button, the groups of the moves that would start in one move's place.
+pub type HidingGroups { by_button: [u8; 4] }
+
+pub fn HidingGroups.new(moves: MoveTable, move: MoveId) -> HidingGroups {
   proved require move < moves.set.moves.size
 
-  if not is_hidden(moves, move) { return 0 }
-  gesture = moves.set.moves[move].gesture
-  if gesture.any(step => step.directions == 0) { return u8.max_value() }
+  set = moves.set.moves
+  if not is_hidden(moves, move) { return HidingGroups { by_button: [0; 4] } }
+  if is_impossible(set[move].gesture) { return HidingGroups { by_button: [u8.max_value(); 4] } }
+  HidingGroups { by_button: arrays.map(each_button, button => groups_taking(set, move, button)) }
+}
+
+// Whether a cancel into these groups can't reach the move, whichever button goes down last.
+pub fn HidingGroups.shut_out(self, groups: Groups) -> Bool {
+  @by_button.all(hiding => hiding & groups != 0)
+}
+
+fn groups_taking(moves: [Move], move: Size, button: Input) -> u8 {
+  proved require move < moves.size
+
   var groups: u8 = 0
-  for index, other in moves.set.moves {
-    if outranks(moves.set.moves, index, move) and matches_end(other.gesture, gesture) {
-      groups |= other.groups
-    }
+  for other in 0..moves.size {
+    if takes(moves, other, move, button) { groups |= moves[other].groups }
   }
 
   groups
@@ -51,15 +67,39 @@ pub spec fn are_shut_out(hidden: [Bool; 256], moves: [Move]) -> Bool {
 
 fn is_shut_out(moves: [Move], move: Size) -> Bool {
   proved require move < moves.size
+  claim if result and not is_impossible(moves[move].gesture) {
+    every button in each_button { is_taken(moves, move, button) }
+  }
 
-  gesture = moves[move].gesture
-  if gesture.any(step => step.directions == 0) { return true }
+  is_impossible(moves[move].gesture) or each_button.all(button => is_taken(moves, move, button))
+}
+
+fn is_impossible(gesture: [Step]) -> Bool { gesture.any(step => step.directions == 0) }
+
+fn is_taken(moves: [Move], move: Size, button: Input) -> Bool {
+  proved require move < moves.size
+
   for other in 0..moves.size {
-    if outranks(moves, other, move) and matches_end(moves[other].gesture, gesture) { return true }
+    if takes(moves, other, move, button) { return true }
   }
 
   false
 }
+
+// Whether `other` starts in a move's place when this button goes down last. If the move doesn't end
+// with that button, `other` needn't either. So one that ends with none is hidden by a single move.
+fn takes(moves: [Move], other: Size, move: Size, button: Input) -> Bool {
+  proved require other < moves.size and move < moves.size
+
+  (outranking, gesture) = (moves[other].gesture, moves[move].gesture)
+  outranks(moves, other, move)
+    and are_among(button & last_buttons(gesture), last_buttons(outranking))
+    and matches_end(outranking, gesture)
+}
+
+fn last_buttons(gesture: OneOrMore<Step>) -> Buttons { gesture[gesture.size - 1].buttons }
+
+fn are_among(buttons: Input, others: Input) -> Bool { buttons & ~others == 0 }
 
 fn outranks(moves: [Move], one: Size, other: Size) -> Bool {
   proved require one < moves.size and other < moves.size
@@ -69,12 +109,13 @@ fn outranks(moves: [Move], one: Size, other: Size) -> Bool {
 }
 
 // Whether a gesture matches the last steps of another, one for one. Its first step can begin at any
-// time, so that one's time limit doesn't count.
+// time, so that one's time limit doesn't count. Its last step can have just some of the buttons.
 fn matches_end(outranking: [Step], gesture: [Step]) -> Bool {
   if outranking.size > gesture.size { return false }
   for index, wide in outranking {
     step = gesture[gesture.size - outranking.size + index]
     if not covers(wide, step) or (index > 0 and wide.within != step.within) { return false }
+    if index < outranking.size - 1 and wide.buttons != step.buttons { return false }
   }
 
   true
@@ -82,6 +123,6 @@ fn matches_end(outranking: [Step], gesture: [Step]) -> Bool {
 
 fn covers(wide: Step, step: Step) -> Bool {
   step.directions & ~wide.directions == 0
-    and wide.buttons == step.buttons
+    and are_among(wide.buttons, step.buttons)
     and wide.hold == step.hold
 }

@@ -1,4 +1,3 @@
-import ../joystick { a, b }
 import ../moves { Pose, any_of }
 import ../tests/fixtures { move_set }
 
@@ -14,6 +13,11 @@ fn hidden_in(moves: [Move]) -> List<Bool> { copy find_all(moves)[..moves.size] }
 
 fn hides(outranking: [Step], gesture: [Step]) -> Bool {
   hidden_in([ranked(0, gesture), ranked(1, outranking)])[0]
+}
+
+fn are_taken(outranking: [Input], buttons: Input) -> Bool {
+  others = outranking.map(pressed => ranked(1, [Step { buttons: pressed }]))
+  hidden_in([ranked(0, [Step { buttons }])] + others)[0]
 }
 
 test "a step with no directions hides its move, wherever it is" {
@@ -39,7 +43,28 @@ test "the outranking step has to allow the same directions or more" {
   expect hides([any_down, punch], [down, punch]) and not hides([down, punch], [any_down, punch])
 }
 
-test "the buttons and the hold have to be the same" {
+test "a move is hidden if each of its last buttons is taken" {
+  expect are_taken([a, b], a | b) and are_taken([a | b, c], a | b | c)
+  expect are_taken([a | b, b | c, d], a | b | c | d)
+  expect not are_taken([a, b], a | b | d) and not are_taken([a, 0], a | b)
+}
+
+test "a move takes no button if it needs one more" { expect not are_taken([a, b | c], a | b) }
+
+test "nor does one that's outranked, or whose gesture doesn't otherwise match" {
+  (kick, both) = (Step { buttons: b }, Step { buttons: a | b })
+  other = each(
+    ranked(0, [kick]),
+    ranked(1, [Step { ..down, buttons: b }]),
+    ranked(1, [Step { ..kick, hold: 2 }]),
+    ranked(1, [punch, kick]),
+  )
+
+  expect not hidden_in([ranked(0, [both, both]), ranked(1, [punch]), other])[0]
+  expect hidden_in([ranked(0, [both, both]), ranked(1, [punch]), ranked(1, [both, kick])])[0]
+}
+
+test "for one move to hide another, the buttons and the hold have to be the same" {
   other = each(Step { buttons: a | b }, Step { buttons: 0 }, Step { buttons: a, hold: 2 })
   expect not hides([other], [punch]) and not hides([punch], [other])
 }
@@ -60,5 +85,17 @@ test "a cancel can't reach a move through the groups of those that hide it" {
     Move { ..ranked(9, [Step { directions: 0 }]), groups: 16 },
   ]))
 
-  expect List.filled_by(5, move => hiding_groups(moves, u8(move))) == [0, 1, 3, 0, 255]
+  expect List.filled_by(5, move => HidingGroups(moves, u8(move)).by_button)
+    == [[0; 4], [1; 4], [3; 4], [0; 4], [255; 4]]
+}
+
+test "it has to allow moves that take all of the buttons" {
+  moves = MoveTable(move_set([
+    Move { ..ranked(1, [punch]), groups: 1 | 4 },
+    Move { ..ranked(1, [Step { buttons: b }]), groups: 2 | 4 },
+    ranked(0, [Step { buttons: a | b }]),
+  ]))
+
+  groups = u16(each(0..8))
+  expect HidingGroups(moves, 2).shut_out(groups) == (groups >= 3)
 }

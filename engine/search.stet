@@ -8,7 +8,7 @@
 import ../moves { Move }
 import ./fight { Intent }
 import ./frame { Fighter, Frame, Stun }
-import ./hidden
+import ./hidden { HidingGroups }
 import ./lookback { Groups, any_move }
 import ./move_table { MoveId, MoveTable }
 import ./player { open_groups }
@@ -39,7 +39,7 @@ pub type Search {
   pub readonly fighter: read MoveTable,
   pub readonly victim: read MoveTable,
   // For each move, the groups of those that hide it.
-  hiding_groups: List<u8>,
+  hiding_groups: List<HidingGroups>,
   // For each move, how many frames come before it can hit, or none for a *dash*, which is any move
   // that has no strikes.
   windups: List<Int?>,
@@ -112,8 +112,7 @@ spec fn Finding.is_from(self, frame: Frame, moves_left: Int) -> Bool {
 const widest = 3 * 65535
 
 pub fn Search.new(fighter: MoveTable, victim: MoveTable) -> Search {
-  hiding_groups =
-    List.filled_by(fighter.set.moves.size, move => { hidden.hiding_groups(fighter, u8(move)) })
+  hiding_groups = List.filled_by(fighter.set.moves.size, move => HidingGroups(fighter, u8(move)))
 
   Search { fighter, victim, hiding_groups, windups: fighter.set.moves.map(windup), known: Map() }
 }
@@ -332,7 +331,7 @@ fn Search.can_follow(self, move: MoveId, groups: Groups) -> Bool {
   proved require move < @fighter.set.moves.size
 
   if groups == any_move { return not hidden.is_hidden(@fighter, move) }
-  groups & @fighter.set.moves[move].groups != 0 and groups & @hiding_groups[move] == 0
+  groups & @fighter.set.moves[move].groups != 0 and not @hiding_groups[move].shut_out(groups)
 }
 
 // Returns the next frame that isn't frozen, on which the fighter starts this move, if any.

@@ -2,7 +2,7 @@
 // result. They aren't all taken together, as that table would be 100 GB.
 
 import ../combos
-import ../joystick { a, left, right }
+import ../joystick { a, b, c, d, left, right }
 import ../lab
 import ../moves { ContactPose, Effect, Move, MoveSet, Pose, Rect, Step, Strike, any_of, max_count }
 import ../packed
@@ -16,6 +16,7 @@ fn main() {
   most_moves()
   longest_gestures()
   most_hidden_moves()
+  most_taken_buttons()
   longest_move()
   longest_combo()
   most_combos()
@@ -85,6 +86,21 @@ fn most_hidden_moves() {
 
   chosen = lab.survey_chosen(attacker, defender, [widest.distance], [254, 253])[0]
   check(chosen.counters().map(answer => answer.move) == [254], "an unchosen move hides its pair")
+}
+
+// The gestures differ only in their last steps. Of each five, four end with a button each, and the
+// fifth with them all.
+fn most_taken_buttons() {
+  moves = loaded(List.filled_by(max_count, index => {
+    last = Step { buttons: [a, b, c, d, a | b | c | d][index % 5], within: u8(1 + index / 5) }
+    gesture = List.filled(max_count - 1, Step { within: 1 }) + [last]
+    var strike = sure_strike()
+    strike.effect.damage = u16(index)
+    Move { ..quick_move(), gesture, groups: 1, cancels_into: 1, strikes: [strike] }
+  }))
+
+  combo = combos.stakes(moves, 0, moves, widest, 2).reward
+  check(combo?.damage == 253, "the last move can't follow, since its buttons are all taken")
 }
 
 fn longest_move() {

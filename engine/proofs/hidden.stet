@@ -21,13 +21,32 @@ pub proof fn is_always_outranked(moves: MoveTable, move: MoveId, history: [Input
   if ends_on(gesture, history, frame) {
     made_steps_have_directions(gesture, gesture.size - 1, history, begin)
     made_step_has_directions(gesture[gesture.size - 1], history, frame)
+    (buttons, before) = (last_buttons(gesture), input_on(history, frame - 1))
+    button = last_down(buttons, before)
+    prove is_shut_out(set, move)
+    prove not is_impossible(gesture)
+    prove each_button.has(button)
+    prove is_taken(set, move, button)
     prove every other in 0..set.size {
-      if matches_end(set[other].gesture, gesture) { ends_on(set[other].gesture, history, frame) }
+      if takes(set, other, move, button) { ends_on(set[other].gesture, history, frame) }
     } by {
       if matches_end(set[other].gesture, gesture) {
+        completes_fewer_too(buttons, last_buttons(set[other].gesture), before)
         leads_up_too(set[other].gesture, gesture, set[other].gesture.size - 1, history, begin)
       }
     }
+  }
+}
+
+// Returns one of the buttons that wasn't held on the frame before, or A if there's none.
+spec fn last_down(buttons: Input, before: Input) -> Input {
+  each_button.first_where(button => buttons & ~before & button != 0) else a
+}
+
+// The button that completes a press also completes any part of that press which has it.
+proof fn completes_fewer_too(buttons: Buttons, fewer: Buttons, before: Input) {
+  claim if before & buttons != buttons and are_among(last_down(buttons, before) & buttons, fewer) {
+    before & fewer != fewer
   }
 }
 
