@@ -23,9 +23,6 @@ pub proof fn is_always_outranked(moves: MoveTable, move: MoveId, history: [Input
     made_step_has_directions(gesture[gesture.size - 1], history, frame)
     (buttons, before) = (last_buttons(gesture), input_on(history, frame - 1))
     button = last_down(buttons, before)
-    prove is_shut_out(set, move)
-    prove not is_impossible(gesture)
-    prove each_button.has(button)
     prove is_taken(set, move, button)
     prove every other in 0..set.size {
       if takes(set, other, move, button) { ends_on(set[other].gesture, history, frame) }
