@@ -1,9 +1,7 @@
 # Notes
 
 ## Open questions
-A trial with a choice of moves was asked to be what I'd get if the defender's table had only those moves. In two cases that would break a rule below, so the rule was kept.
-- **Should an attack be called safe if only a move that I didn't choose can punish it?** It was decided here that it shouldn't, by rule 6. Against just the Boxer's hammer, the Karateka's kick at 30 is charted "no", with "-" under "punished by", since the jab still punishes it. A "yes" would need rule 6 to cover only the chosen moves, and nothing in a chart shows that there was a choice.
-- **Should a chosen move be a counter if it's hidden by one that I didn't choose?** It was decided here that it shouldn't, by rules 6 and 8. In a real bout, its gesture still starts the other move.
+None.
 
 ## Rules that must always hold
 1. Neither side has an edge: swapping the players and mirroring their inputs mirrors the bout exactly.
@@ -46,8 +44,9 @@ A trial with a choice of moves was asked to be what I'd get if the defender's ta
 - The lab's defender holds one guard, standing or low, and only leaves it on a frame where it would be hit. So it ducks a high throw, which is charted as a miss.
 - An attack is safe only if neither guard can punish it, whether or not a strike is ducked. A trial is for the standing guard, unless only the low one has a punish to list.
 - The lab's defender takes no hit that it could avoid. So a move is safe even if one who lets it hit could punish it.
-- The lab's defender doesn't walk backward, though holding back through a recovery would do that in a bout.
-- A defender who switches guards only to time a block isn't tried.
+- The lab's defender doesn't walk backward, though holding back through a recovery would do that in a bout. So an answer that only hits from further away can punish a safe move.
+- A defender who changes guards between strikes isn't tried, unless that avoids a hit.
+- A trial's interrupts are only those of its own guard.
 - The defender stands its ground until it answers, so a trial doesn't try walking in, or a string of moves. In a trial, the attacker doesn't cancel.
 - No time is allowed for entering a gesture. The lab gives the frames on which an answer has to start, and assumes that its gesture was entered by then.
 - A trade isn't a counter, and nor is a hit that lands after the attack has ended.
@@ -56,6 +55,7 @@ A trial with a choice of moves was asked to be what I'd get if the defender's ta
 ### A choice of moves
 - A survey or a trial can be given a choice of the defender's moves, by their places in its table. Combos take no choice.
 - Each trial is then what I'd get if the table had only those moves, its guard included. But the whole table decides whether the attack is safe, and which moves are hidden.
+- So an attack that only a move that I didn't choose can punish is charted "no", with "-" under "punished by". And a chosen move is no counter if it's hidden by moves that I didn't choose.
 - A trial has one answer for each chosen move, in the table's order, with its place in the whole table. A move that's given twice counts once.
 - An empty choice is refused, even for a table with no moves. So is a place that isn't in the table, and the message gives the first such place. Both are refused even if there's no attack or distance to try.
 

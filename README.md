@@ -53,7 +53,9 @@ punch         70  misses    misses  yes   -            -
 ```
 "On hit" and "on guard" are how many frames sooner than the defender the attacker can act again. The numbers after a counter are the frames on which it can start and be in time, where the attack starts on frame 0 and frozen frames count. So a blocked punch can be punished by one that starts on frame 22 or 23.
 
-A move is "safe" only if neither a standing guard nor a low one can punish it. A row is for the standing guard. But if only the low guard can punish the move, by ducking it or blocking it sooner, the row is for that guard, and "on guard" gives both figures with the standing one first, as in "+2, misses crouching". A `Trial` has them as `guarded_standing` and `guarded`. Either defender leaves its guard only to avoid a hit, so one who switches guards just to time a block isn't tried, and nor is one who takes a hit that it could have avoided.
+A move is "safe" only if neither a standing guard nor a low one can punish it. A row is for the standing guard. But if only the low guard can punish the move, by ducking it or blocking it sooner, the row is for that guard, and "on guard" gives both figures with the standing one first, as in "+2, misses crouching". A `Trial` has them as `guarded_standing` and `guarded`. A row's interrupts are only those of its own guard, so the other guard may have more.
+
+"Safe" only covers the defenders that the lab tries. They don't walk backward, so an answer that only hits from further away can punish a "safe" move. Nor do they change guards between strikes, except to avoid a hit, or take a hit that they could have avoided.
 
 A *hidden* move is one that a guarding player can't enter, so it's never a counter and makes nothing unsafe. A move is hidden if one of its steps has no directions, or if a move that outranks it has a gesture which matches its last steps, one for one. Two steps match if the outranking one allows the same directions or more, and they have the same buttons, hold and time limit. The outranking gesture's first time limit doesn't count. So a jab on A hides a charge that ends with A, unless the charge outranks it.
 
@@ -109,11 +111,13 @@ sweep              30      90  sweep 0                            270  one-two 3
 palm               30      90  palm 0                            270+  one-two 35, jab 87, jab 107 > rush 118
 rising fist        30      90  rising fist 0                     330+  hammer 31, one-two 74, jab 126 > rush 137
 ```
-The *reward* is the damage of the best combo that begins with the attack, against a defender who stands and does nothing. The *risk* is that of the defender's best combo that begins with any punish in the attack's trial. Each move has the frame that it starts on, counted as in a trial, and " > " comes before a cancel. A "+" says that some combo which begins that way has more moves than the limit, which is how to spot a loop. An attack that misses has no reward, and a safe one has no risk.
+The *reward* is the damage of the best combo that begins with the attack, against a defender who stands and does nothing. The *risk* is that of the defender's best combo that begins with any punish in the attack's trial. Each move has the frame that it starts on, counted as in a trial, and " > " comes before a cancel. A "+" says that some combo which begins that way has more moves than the limit, which is how to spot a loop. It misses a loop that needs walking, a strike that misses, or two dashes in a row. An attack that misses has no reward, and a safe one has no risk.
 
-A combo lasts from its first hit until the victim can act, and each move has to land a hit in that time. The fighter may wait, but never walks, and no time is allowed for entering a gesture. So a listed combo may ask for a charge that there's no time to hold. A hidden move only follows by a cancel, and not if the moves which that cancel allows are enough to hide it, as by taking all of its buttons. One with a step that has no directions never follows. NOTES.md says how ties are settled.
+A combo lasts from its first hit until the victim can act, and each move that has strikes has to land a hit in that time. The fighter may wait, but never walks, and no time is allowed for entering a gesture. So a listed combo may ask for a gesture that there's no time to enter, such as a charge. A hidden move only follows by a cancel, and not if the moves which that cancel allows are enough to hide it, as by taking all of its buttons. One with a step that has no directions never follows. NOTES.md says how ties are settled.
 
-The limit is from 1 to 16, and any other fails with `BadLimit`. `left_room` is behind the attacker and `right_room` behind the defender, and if they're left out, the walls are as far away as they can be. Like `chart.text`, `chart.combos_text` has to be given the tables that were surveyed, the same way round.
+A *dash*, which is any move with no strikes, may come between two moves that hit, as in "jab 0 > dash 12, jab 16". It's never first or last, and never follows another dash. It starts as any next move does, and counts toward the limit and in ties. The move after it starts on any frame when the fighter can act.
+
+The limit is from 1 to 16, and any other fails with `BadLimit`. A high one can be slow: with 16, and 1,000 behind each fighter, one of the benchmark's pairings took up to 76 seconds (see Speed). `left_room` is behind the attacker and `right_room` behind the defender, and if they're left out, the walls are as far away as they can be. Like `chart.text`, `chart.combos_text` has to be given the tables that were surveyed, the same way round.
 
 ## A double tap that dashes once
 A direction that's held goes on completing a gesture until its last step's time limit is up, so a short dash can start twice. Give that step `within: 1`:
@@ -144,7 +148,7 @@ Some tables get the same answers by slower ways:
 - The lab plays its races one by one near a wall, for an attack of over 256 frames, and for poses of more than about 32 boxes. That's about 50 times slower, and grows with the square of the moves' length: a survey of 60 moves that each last 550 frames takes 15 seconds at 10 distances.
 
 ### Combos
-`stet build bench/combo_pass.stet -o tmp/combos && tmp/combos 8 1000 0` times the combos of the same 16 pairings at their 10 distances. Its arguments are the limit, and the room behind the attacker and the defender. The search uses one core.
+`stet build bench/combo_pass.stet -o tmp/combos && tmp/combos 8 1000 0` times the combos of the same 16 pairings at their 10 distances. Its arguments are the limit, the room behind the attacker and the defender, and how many dashes to give each fighter, which is none if it's left out. The search uses one core.
 
 | Stage | Limit | One pairing | Peak memory |
 |-|-|-|-|
@@ -154,8 +158,12 @@ Some tables get the same answers by slower ways:
 | 300 behind each | 8 | 2 s to over 2 minutes | 1.3 GB |
 | In the open | 16 | 0.2 to 1.7 s | 46 MB |
 | Either one cornered, and 1,000 behind the other | 16 | 1 to 47 s | 550 MB |
+| 1,000 behind each | 16 | up to 76 s | 900 MB |
+| In the open, with a dash each way | 8 | 0.4 to 1.7 s | 44 MB |
+| The same | 16 | 0.8 to 3.5 s | 87 MB |
+| The defender cornered, and 1,000 behind the attacker, with a dash each way | 8 | 3 to 12 s | 200 MB |
 
-What's slow is a wall that a combo can carry the victim to, but that it doesn't start against. Each distance from that wall is then searched by itself, and kept until the survey ends. That's so for an attacker who has stepped out of its corner, and a higher limit brings further walls into reach. Longer stuns and more moves are slower too: fighters of 255 moves take about 12 s in the open with a limit of 16, and 15 s with the defender cornered and a limit of 8. A risk also needs the attack's trial, so what slows the lab slows this. Nothing bounds the time or the memory, so try a low limit first on a table with very long stuns and reaches.
+What's slow is a wall that a combo can carry the victim to, but that it doesn't start against. Each distance from that wall is then searched by itself, and kept until the survey ends. That's so for an attacker who has stepped out of its corner. Dashes lead to more such distances, and a higher limit brings further walls into reach. With a dash each way, a limit of 16 and a wall within 1,000, a pairing can take over 100 s. Longer stuns and more moves are slower too: fighters of 255 moves take about 12 s in the open with a limit of 16, and 15 s with the defender cornered and a limit of 8. A risk also needs the attack's trial, so what slows the lab slows this. Nothing bounds the time or the memory, so try a low limit first on a table with very long stuns and reaches.
 
 ## What's proved
 These hold for any tables, stage and inputs. Most of the claims about bouts are in proved.stet.
@@ -187,9 +195,9 @@ These leave out running out of memory or stack, trying an attack that isn't in t
 ## What's only tested
 - That the plain rules are the ones in NOTES.md: walking, walls, how long a stun lasts, when a move can be canceled, and which direction a stick points in. So is that a move goes through all of its poses, since the proof only shows that each pose it has is one of the designer's. Whole bouts are compared with a slow model that shares none of their code, on random tables whose numbers go up to the format's limits.
 - Recognizing the gestures that are followed on every frame. Gestures of both kinds are compared with a plain search of the history, and long gestures are entered slowly in real bouts, on both sides of each limit.
-- That the lab tells the truth. All that's in a trial is compared with what's found by playing real bouts with joysticks: its advantages, `together`, and the frames of each interrupt and punish. That's done near the walls and far from them. Defenders who just hold a guard, high or low, also try to punish each safe move that they block or duck. The counters are compared with the moves that a guarding player gets by trying every run of three inputs. Surveys are compared with a plain version too.
+- That the lab tells the truth. All that's in a trial is compared with what's found by playing real bouts with joysticks: its advantages, `together`, and the frames of each interrupt and punish. That's done near the walls and far from them. Defenders who just hold a guard, high or low, also try to punish each safe move that they block or duck. The counters are compared with the moves that a guarding player gets by trying every run of three inputs, and every change of its four buttons. Surveys are compared with a plain version too.
 - The rest of a trial with a choice. It's compared with the plain version's trial of a table that has only those moves, where the whole table says what's safe and hidden. Defenders in real bouts try all of their moves on each attack that it calls safe. Choosing all of the moves is compared with making no choice.
-- That a listed combo works, that none within the limit does more, and the rest of a reward and a risk: their ties, their "+", which hidden moves can follow, and when there's none. On random tables, they're compared with what's found by trying every stick on every frame of real bouts, with limits up to 4, near the walls and far from them. Each of those combos is then replayed while its victim enters random inputs. Higher limits have examples. The search reuses what it found further from a wall. It's proved that a wall makes no difference to a frame that doesn't reach it, but the reuse is tested, against a new search as a wall closes in.
+- That a listed combo works, that none within the limit does more, and the rest of a reward and a risk: their dashes, their ties, their "+", which hidden moves can follow, and when there's none. On random tables, they're compared with what's found by trying every stick on every frame of real bouts, with limits up to 4, near the walls and far from them. Each of those combos is then replayed while its victim enters random inputs. Cancels into gestures of several buttons are compared with real bouts too. Higher limits have examples. The search reuses what it found further from a wall. It's proved that a wall makes no difference to a frame that doesn't reach it, but the reuse is tested, against a new search as a wall closes in.
 - The chart of combos, which has examples.
 - The first chart, which is compared with a plain version, and has examples worked by hand. Its indexes and sums are checked at run time, but it can't tell if it's given trials of other tables, or the two tables the wrong way round. It then prints the wrong names, or panics.
 - Where `hurt_boxes` and `hit_boxes` put a box on the stage.
