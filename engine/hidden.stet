@@ -8,7 +8,6 @@ must only panic explicitly
 
 part proofs/hidden
 
-import arrays
 import ../joystick { Input, a, b, c, d }
 import ../moves { Buttons, Many, Move, OneOrMore, Step }
 import ./history { ends_on, input_on, is_made, leads_up }
@@ -29,23 +28,19 @@ pub fn HidingGroups.new(moves: MoveTable, move: MoveId) -> HidingGroups {
   set = moves.set.moves
   if not is_hidden(moves, move) { return HidingGroups { by_button: [0; 4] } }
   if is_impossible(set[move].gesture) { return HidingGroups { by_button: [u8.max_value(); 4] } }
-  HidingGroups { by_button: arrays.map(each_button, button => groups_taking(set, move, button)) }
+  var by_button = [u8(0); 4]
+  for other in 0..set.size {
+    for index, button in each_button {
+      if takes(set, other, move, button) { by_button[index] |= set[other].groups }
+    }
+  }
+
+  HidingGroups { by_button }
 }
 
 // Whether a cancel into these groups can't reach the move, whichever button goes down last.
 pub fn HidingGroups.shut_out(self, groups: Groups) -> Bool {
   @by_button.all(hiding => hiding & groups != 0)
-}
-
-fn groups_taking(moves: [Move], move: Size, button: Input) -> u8 {
-  proved require move < moves.size
-
-  var groups: u8 = 0
-  for other in 0..moves.size {
-    if takes(moves, other, move, button) { groups |= moves[other].groups }
-  }
-
-  groups
 }
 
 // Returns whether each move is hidden.
