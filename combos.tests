@@ -40,6 +40,10 @@ test "a limit has to be from 1 to 16" {
   expect survey(nobody, nobody, [], limit) fails BadLimit { limit }
 }
 
+test "a refused limit says what's allowed" {
+  expect "{BadLimit { limit: 17 }}" == "a combo's limit has to be from 1 to 16 moves, not 17"
+}
+
 test "a hit on the first frame that the victim can act doesn't count" {
   expect route([jab(), finisher(2, 50)], 2) == [(0, 0), (1, 13)]
   expect route([jab(), finisher(3, 50)], 2) == [(0, 0), (0, 13)]

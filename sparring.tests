@@ -43,6 +43,13 @@ test "histories of different lengths are refused" {
   expect bout.frame == Frame(far)
 }
 
+test "refused histories say how long each is" {
+  moves = MoveTable(move_set([]))
+  var bout = Bout(moves, moves, far)
+  expect bout.play([0, 0], [0]) fails refusal
+    and "{refusal}" == "the left history has 2 frames, and the right one has 1"
+}
+
 test "forward is toward the other fighter" {
   gesture = [
     Step { directions: any_of([:down]) },

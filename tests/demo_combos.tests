@@ -4,10 +4,11 @@ import ../chart
 import ../combos { BadLimit }
 import ../demo/roster { boxer, karateka }
 import ../joystick { a, b, c, d, down, right }
+import ../lab
 import ../moves { Move, MoveSet, Pose, Step }
 import ../sparring { Bout, MoveTable, Stage }
 import ./demo_fighters {
-  boxer_with_follow_up, boxer_with_low_rush, boxer_with_rush_on, high_jabber, holding,
+  boxer_with_follow_up, boxer_with_low_rush, boxer_with_rush_on, cells, high_jabber, holding,
 }
 
 // Returns an attack's cells: its reward, combo, risk and punish.
@@ -187,4 +188,43 @@ test "a dash is never last, but a hit after it is noticed past the limit" {
 test "a risk can have a dash" {
   expect row(boxer(), "one-two", dasher(), limit: 5)[2..]
     == ["180+", "jab 48 > dash 60, jab 64, jab 84 > palm 96"]
+}
+
+const open = Stage { distance: 30, left_room: 65535, right_room: 65535 }
+
+test "a dash can be punished" {
+  (one, two) = (MoveTable(dasher()), MoveTable(boxer()))
+  expect cells(one, two, lab.survey(one, two, [30])[5])
+    == ["misses", "misses", "no", "jab 0-1", "-"]
+  expect row(dasher(), "dash", boxer(), open, limit: 4)
+    == ["-", "-", "180+", "jab 0, jab 20, jab 40 > rush 51"]
+}
+
+test "a cancel reaches a hidden dash, unless it allows the jab that hides it" {
+  var set = dasher()
+  set.moves[5].gesture = [Step { buttons: a }]
+  expect row(set, "jab", boxer(), open, limit: 6)[..2]
+    == ["210+", "jab 0 > dash 12, jab 16, jab 36, jab 56 > palm 68"]
+
+  set.moves[0].groups = set.moves[0].cancels_into
+  expect row(set, "jab", boxer(), open, limit: 16)[..2]
+    == ["330", "jab 0 > jab 12 > jab 24 > jab 36 > jab 48 > jab 60 > jab 72 > jab 84 > palm 96"]
+}
+
+// The lunge ends up as far from the Boxer as the jab does, but further from its own wall. So its
+// search mustn't reuse the jab's, in which the wall cut the sway's step back short.
+test "a wall counts even if a dash only touches it partway" {
+  var set = dasher()
+  jab = set.moves[0]
+  var lunge = Move { ..jab, name: "lunge" }
+  lunge.strikes[0].windup[0].travel = 5
+  back = Pose { frames: 2, travel: -10, hurt: set.standing }
+  sway = Move { ..set.moves[5], name: "sway", recovery: [back, Pose { ..back, travel: 10 }] }
+  set.moves = [jab, lunge, sway]
+
+  (one, two) = (MoveTable(set), MoveTable(boxer()))
+  found = combos.survey(one, two, [55, 70], limit: 3, left_room: 15)
+  lines = chart.combos_text(one, two, found).lines().map(line => copy line)
+  expect lines[1].starts_with("jab           55      60  jab 0 > sway 12, jab 16  ")
+  expect lines[4].starts_with("lunge         70      30  lunge 0  ")
 }

@@ -6,7 +6,7 @@ import ../joystick { Input, a, b, c, d, down, left, right }
 import ../lab
 import ../moves { Buttons, Move, MoveSet, Step }
 import ../packed
-import ../sparring { Bout, MoveTable, Stage }
+import ../sparring { Bout, Impact, MoveTable, Stage }
 
 // Returns the cells of a trial's row, from "on hit" to "interrupted by".
 pub fn cells(attacker: MoveTable, defender: MoveTable, trial: lab.Trial) -> List<Text> {
@@ -154,4 +154,26 @@ test "an attacker with its back to the wall can't sway away from a jab" {
   found = lab.trial(swayer(), 0, jabber(), Stage { distance: 50, left_room: 0, right_room: 1000 })
   expect found.answers
     == [lab.Answer { move: 0, together: :answer_wins, interrupts: [0, 1], punishes: [31] }]
+}
+
+test "a blocked strike can be canceled" {
+  stage = Stage { distance: 30, left_room: 65535, right_room: 65535 }
+  var bout = Bout(MoveTable(karateka()), MoveTable(boxer()), stage)
+  jab_into_palm = holding(0, 60, [(0, a), (5, down), (6, down | right), (7, right | a)])
+  frames = bout.play(jab_into_palm, holding(right, 60, []))
+  expect frames[3].left.landed == Impact { move: 0, strike: 0, kind: :blocked }
+  expect frames[12].left.action is :performing(palm) and (palm.move, palm.frame) == (3, 0)
+  expect frames[20].left.landed == Impact { move: 3, strike: 0, kind: :blocked }
+  expect bout.frame.right.damage == 0
+}
+
+test "a survey keeps its distances as they were given" {
+  (one, two) = (MoveTable(karateka()), MoveTable(boxer()))
+  kicks = lab.survey(one, two, [80, 30, 80]).filter(trial => trial.attack == 1)
+  expect kicks.map(trial => trial.distance) == [80, 30, 80]
+  expect kicks.map(trial => cells(one, two, trial)) == [
+    ["+5", "-3", "yes", "-", "-"],
+    ["+5", "-3", "no", "jab 36", "jab 0-6, one-two 0-3"],
+    ["+5", "-3", "yes", "-", "-"],
+  ]
 }
