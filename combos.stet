@@ -11,8 +11,9 @@
 pub module
 
 import ./engine/fight { Intent }
+import ./engine/rig { Opening, Rig, sticks_for }
 import ./engine/search { Search, Start }
-import ./lab
+import ./lab { Answer }
 import ./sparring { Frame, MoveId, MoveTable, Stage }
 
 pub type Combo = search.Combo
@@ -110,11 +111,36 @@ fn Pairing.stakes(edit self, attack: MoveId, stage: Stage) -> Stakes {
 
   (attacker, defender) = (@rewards.fighter, @rewards.victim)
   first = fight.next_frame(Frame(stage), attacker, defender, Intent { move: attack }, Intent {})
-  punishes = lab.punish_starts(attacker, attack, defender, stage)
+  punishes = punish_starts(attacker, attack, defender, stage)
   Stakes {
     attack,
     distance: stage.distance,
     reward: @rewards.best_combo([Start { at: 0, frame: first }], @limit),
     risk: @risks.best_combo(punishes, @limit),
   }
+}
+
+// Returns the first frame of each punish that an attack's trial lists, in order of time and then of
+// the table. They're mirrored, so that the defender is on the left.
+fn punish_starts(
+  attacker: MoveTable,
+  attack: MoveId,
+  defender: MoveTable,
+  stage: Stage,
+) -> List<Start> {
+  proved require attack < attacker.set.moves.size
+  claim every start in result { start.is_for(defender, attacker) }
+
+  found = lab.trial(attacker, attack, defender, stage)
+  rig = Rig(attacker, attack, defender)
+  var frames = List<Frame>(), starts = List<Start>()
+  rig.play_out(stage, sticks_for(found.guard), edit frames)
+  for Opening { at, .. } in rig.openings(frames) {
+    for Answer { move, punishes, .. } in found.answers {
+      if not punishes.has(at) { continue }
+      starts.push(Start { at, frame: rig.next(frames[at], at, Intent { move }).mirrored() })
+    }
+  }
+
+  starts
 }

@@ -8,11 +8,11 @@
 must only panic explicitly
 
 import masks
-import ../lab { Answer, Clash }
 import ../moves { Rect }
 import ./frame { Frame }
 import ./move_table { MoveId, MoveTable }
 import ./reel { Reel }
+import ./trial { Answer, clash }
 
 const lanes = 16
 
@@ -453,11 +453,4 @@ inline fn Races.wins(self, stage: Size, count: Size, of_kind: fn(Entries) -> u16
   }
 
   frames
-}
-
-pub table clash(attack_landed: Bool, answer_landed: Bool) -> Clash {
-  true  | true  => :trade
-  true  | false => :attack_wins
-  false | true  => :answer_wins
-  false | false => :neither
 }

@@ -74,7 +74,7 @@ STET
 }
 
 for file in $(grep -l '^pub module' "$package"/*.stet) \
-  "$package/engine/frame.stet" "$package/engine/move_table.stet"; do
+  "$package/engine/frame.stet" "$package/engine/move_table.stet" "$package/engine/trial.stet"; do
   for name in $(sed -En 's/^pub (inline )?fn ([A-Za-z_.]+).*/\2/p' "$file"); do
     if ! echo "$calls" | grep -Eq "^($(basename "$file" .stet)\.)?$name "; then
       echo "no game calls $name" >&2
