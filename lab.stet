@@ -8,7 +8,7 @@
 pub module
 
 import parallel
-import ./engine/choice as choices { Chosen, has_only, is_choice_from, keeps_to }
+import ./engine/choice as choices { Chosen, is_choice_from, keeps_to }
 import ./engine/rig { Rig, has_no_hidden_counter, has_real_moves }
 import ./engine/trial as results
 import ./sparring { MoveId, MoveTable, Stage }
@@ -61,7 +61,9 @@ fn all_trials(
   chosen: Chosen?,
 ) -> List<Trial> {
   claim every trial in result { has_no_hidden_counter(trial, defender) }
-  claim every trial in result { has_only(trial, chosen) }
+  claim if chosen is some(choice) {
+    every trial in result { keeps_to(trial, choice.places) }
+  }
 
   stages = distances.map(distance => {
     Stage { distance, left_room: u16.max_value(), right_room: u16.max_value() }

@@ -22,14 +22,16 @@ pub spec fn keeps_to(trial: Trial, choice: [Int]) -> Bool {
   every answer in trial.answers { choice.has(Int(answer.move)) }
 }
 
-// Whether each of the defender's moves was chosen.
-pub type Chosen { moves: [Bool; 256] }
+pub type Chosen {
+  // Whether each of the defender's moves was chosen.
+  moves: [Bool; 256],
+  pub readonly places: ProofOnly<List<Int>>,
+}
+  claim every move in 0..256 { @moves[move] == @places.has(move) }
 
 pub fn Chosen.new(defender: MoveTable, choice: [Int]) -> Chosen fails BadChoice {
   claim fails == not is_choice_from(defender, choice)
-  claim if succeeds {
-    every move in 0..256 { result.moves[move] == choice.has(move) }
-  }
+  claim if succeeds { result.places == choice }
 
   if choice.is_empty() { fail :empty }
   var moves = [false; 256]
@@ -38,20 +40,14 @@ pub fn Chosen.new(defender: MoveTable, choice: [Int]) -> Chosen fails BadChoice 
     moves[place] = true
   }
 
-  Chosen { moves }
+  Chosen { moves, places: proof_only(choice) }
 }
 
 pub fn drop_unchosen(edit trial: Trial, chosen: Chosen?) {
-  Chosen { moves } = chosen else return
+  Chosen { moves, .. } = chosen else return
   is_punished = trial.lists_punish()
 
   // `retain` would keep room for the whole table in every trial.
   trial.answers = trial.answers.filter(answer => moves[answer.move])
   trial.is_punished_only_by_unchosen = is_punished and not trial.lists_punish()
-}
-
-pub spec fn has_only(trial: Trial, chosen: Chosen?) -> Bool {
-  if chosen is some(Chosen { moves }) {
-    every answer in trial.answers { moves[answer.move] }
-  }
 }

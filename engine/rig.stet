@@ -4,7 +4,7 @@
 part proofs/rig
 
 import ../joystick { Direction }
-import ./choice { Chosen, drop_unchosen, has_only }
+import ./choice { Chosen, drop_unchosen, keeps_to }
 import ./fight { Intent }
 import ./frame { Frame, Impact, Stage, Stance }
 import ./hidden { is_hidden }
@@ -33,7 +33,10 @@ pub data Opening { at: Int, is_punish: Bool }
 // verdict with a choice, every move is tried, and the unchosen ones' answers are then dropped.
 pub fn Rig.trials(self, stages: [Stage], chosen: Chosen?) -> List<Trial> {
   claim result.size == stages.size
-  claim every trial in result { has_only(trial, chosen) }
+  claim if chosen is some(choice) {
+    every trial in result { keeps_to(trial, choice.places) }
+  }
+
   claim every trial in result { has_no_hidden_counter(trial, @defender) }
   claim every trial in result { has_real_moves(trial, @defender) }
 
