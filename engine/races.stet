@@ -54,7 +54,7 @@ pub spec fn Races.is_for(self, frames: Int, stages: Int) -> Bool {
   @attack.frames == frames and frames <= max_frames and @stages == stages
 }
 
-pub spec fn Races.has_stage(self, stage: Int) -> Bool { stage < @stages }
+pub spec fn Races.stage_count(self) -> Int { @stages }
 
 pub spec fn Races.frames(self) -> Int { @attack.frames }
 
@@ -147,7 +147,7 @@ pub fn Races.is_clear_of_walls(self, before: Frame) -> Bool {
 
 // Adds an opening, which is clear of the walls. A stage's first is frame 0.
 pub fn Races.enter(edit self, stage: Size, before: Frame, at: Size, is_punish: Bool) {
-  proved require @has_stage(stage) and 0 <= before.distance <= 3 * 65535 and at < 1 << 32
+  proved require stage < @stage_count() and 0 <= before.distance <= 3 * 65535 and at < 1 << 32
   proved require if before.left.action is :performing(progress) { progress.frame + 1 < @frames() }
 
   (frame, spent) = if before.left.action is :performing(progress) {

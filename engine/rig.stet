@@ -81,7 +81,8 @@ fn impacts(frames: [Frame]) -> List<(Int, Impact)> {
   found
 }
 
-// Tries one guard alone, so it's for the caller to set a low trial's `guarded_standing`.
+// Tries one guard alone, so it's for the caller to set a low trial's `guarded_standing`. The stages
+// whose races can be run side by side are answered together, at the end.
 fn Rig.trials_against(self, guard: Stance, stages: [Stage]) -> List<Trial> {
   claim result.size == stages.size
   claim every trial in result { has_no_hidden_counter(trial, @defender) }
@@ -96,62 +97,45 @@ fn Rig.trials_against(self, guard: Stance, stages: [Stage]) -> List<Trial> {
     invariant if side_by_side is some(lanes) { lanes.is_for(length, stages.size) }
     invariant every trial in trials { has_real_moves(trial, @defender) }
 
-    @play_out(stage, [:neutral], edit frames)
-    unguarded = @ending(frames)
-
-    // An attack that misses a fighter who does nothing plays the same against a standing guard.
-    if unguarded is not none or guard == :crouching {
-      @play_out(stage, sticks_for(guard), edit frames)
-    }
-
-    openings = @openings(frames)
-    prove every opening in openings {
-      0 <= opening.at < min(frames.size, 1 << 32) or side_by_side is none
-    }
-
-    var answers = List<Answer>()
-    answers.reserve_exact(@defender.set.moves.size)
-    if edit side_by_side is some(lanes)
-        and openings.all(opening => lanes.is_clear_of_walls(frames[opening.at])) {
-      for Opening { at, is_punish } in openings {
-        invariant lanes.is_for(length, stages.size)
-
-        lanes.enter(index, frames[at], at, is_punish)
-      }
-
+    var trial = @unanswered_trial(guard, stage, edit frames)
+    if edit side_by_side is some(lanes) and @enter_races(edit lanes, index, frames) {
       entered.push(index)
     } else {
-      for move in 0..@defender.set.moves.size { answers.push(@answer(u8(move), frames, openings)) }
+      @answer_one_by_one(frames, edit trial)
     }
 
-    guarded = @ending(frames)
-    trials.push(Trial {
-      attack: @attack,
-      distance: stage.distance,
-      guard,
-      unguarded,
-      guarded,
-      guarded_standing: guarded,
-      answers,
-    })
+    trials.push(trial)
   }
 
-  if not entered.is_empty() and edit side_by_side is some(lanes) {
-    for move in 0..@defender.set.moves.size {
-      invariant lanes.is_for(length, stages.size)
-      invariant every trial in trials { has_real_moves(trial, @defender) }
-
-      lanes.run(@defender, u8(move))
-      for index in entered {
-        invariant every trial in trials { has_real_moves(trial, @defender) }
-
-        trials[index].answers.push(lanes.answer(index, u8(move)))
-      }
-    }
-  }
-
+  if edit side_by_side is some(lanes) { @answer_side_by_side(edit lanes, entered, edit trials) }
   for edit trial in trials { drop_hidden_counters(edit trial, @defender) }
   trials
+}
+
+// Returns all of a trial but its answers, and sets `frames` to how it plays out against the guard.
+fn Rig.unanswered_trial(self, guard: Stance, stage: Stage, edit frames: List<Frame>) -> Trial {
+  claim @allows_all(frames) and result.answers.is_empty()
+
+  @play_out(stage, [:neutral], edit frames)
+  unguarded = @ending(frames)
+
+  // An attack that misses a fighter who does nothing plays the same against a standing guard.
+  if unguarded is not none or guard == :crouching {
+    @play_out(stage, sticks_for(guard), edit frames)
+  }
+
+  guarded = @ending(frames)
+  var answers = List<Answer>()
+  answers.reserve_exact(@defender.set.moves.size)
+  Trial {
+    attack: @attack,
+    distance: stage.distance,
+    guard,
+    unguarded,
+    guarded,
+    guarded_standing: guarded,
+    answers,
+  }
 }
 
 fn drop_hidden_counters(edit trial: Trial, defender: MoveTable) {
@@ -259,7 +243,60 @@ pub fn Rig.openings(self, frames: [Frame]) -> List<Opening> {
   openings
 }
 
-// Plays the races one by one, for when they can't be run side by side.
+// Enters one stage's openings, to be raced side by side. If any is near a wall, it enters none and
+// returns false.
+fn Rig.enter_races(self, edit lanes: Races, stage: Size, frames: [Frame]) -> Bool {
+  spec length = races.frames_of(@attacker, @attack)
+  proved require @allows_all(frames)
+    and lanes.is_for(length, lanes.stage_count())
+    and stage < lanes.stage_count()
+  claim lanes.is_for(length, (old lanes).stage_count())
+
+  openings = @openings(frames)
+  prove every opening in openings { 0 <= opening.at < min(frames.size, 1 << 32) }
+  if not openings.all(opening => lanes.is_clear_of_walls(frames[opening.at])) { return false }
+  for Opening { at, is_punish } in openings {
+    invariant lanes.is_for(length, (old lanes).stage_count())
+
+    lanes.enter(stage, frames[at], at, is_punish)
+  }
+
+  true
+}
+
+// Answers the trials of the stages that were entered, with one run of the races for each move.
+fn Rig.answer_side_by_side(self, edit lanes: Races, entered: [Size], edit trials: [Trial]) {
+  spec length = races.frames_of(@attacker, @attack)
+  proved require lanes.is_for(length, trials.size)
+    and every stage in entered { stage < trials.size }
+  proved require every trial in trials { has_real_moves(trial, @defender) }
+  claim every trial in trials { has_real_moves(trial, @defender) }
+
+  if entered.is_empty() { return }
+  for move in 0..@defender.set.moves.size {
+    invariant lanes.is_for(length, trials.size)
+    invariant every trial in trials { has_real_moves(trial, @defender) }
+
+    lanes.run(@defender, u8(move))
+    for stage in entered {
+      invariant every trial in trials { has_real_moves(trial, @defender) }
+
+      trials[stage].answers.push(lanes.answer(stage, u8(move)))
+    }
+  }
+}
+
+// Answers a trial by the plain rules, for when its races can't be run side by side.
+fn Rig.answer_one_by_one(self, frames: [Frame], edit trial: Trial) {
+  proved require @allows_all(frames) and has_real_moves(trial, @defender)
+  claim has_real_moves(trial, @defender)
+
+  openings = @openings(frames)
+  for move in 0..@defender.set.moves.size {
+    trial.answers.push(@answer(u8(move), frames, openings))
+  }
+}
+
 fn Rig.answer(self, move: MoveId, frames: [Frame], openings: [Opening]) -> Answer {
   proved require @allows_all(frames) and move < @defender.set.moves.size
   proved require every opening in openings { 0 <= opening.at < frames.size }
