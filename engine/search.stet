@@ -4,6 +4,9 @@
 // Once the victim has been hit, what can follow depends on little but its stun and where the two
 // stand. Many combos lead to the same *situation*, so each one is only searched once. One whose
 // search never reached a wall also stands for every place that's far enough from that wall.
+//
+// The search goes on from a dash just as it does from a hit, but for two rules: a combo can't stop
+// there, and the next move can't be a dash.
 
 import ../moves { Move }
 import ./fight { Intent }
@@ -34,18 +37,22 @@ pub spec fn Start.is_for(self, fighter: MoveTable, victim: MoveTable) -> Bool {
 
 pub const max_limit = 16
 
+// An attack has strikes, and a dash is any move that has none.
+type Kind = attack | dash
+
+// What the search has to know of a move before it plays it. An attack can't hit in its `windup`.
+data Outline { kind: Kind, windup: Int = 0 }
+
 // What's been found of one fighter's combos against one victim.
 pub type Search {
   pub readonly fighter: read MoveTable,
   pub readonly victim: read MoveTable,
   // For each move, the groups of those that hide it.
   hiding_groups: List<HidingGroups>,
-  // For each move, how many frames come before it can hit, or none for a *dash*, which is any move
-  // that has no strikes.
-  windups: List<Int?>,
+  outlines: List<Outline>,
   known: Map<Situation, Known>,
 }
-  claim @hiding_groups.size == @fighter.set.moves.size and @windups.size == @fighter.set.moves.size
+  claim @hiding_groups.size == @fighter.set.moves.size and @outlines.size == @fighter.set.moves.size
   claim every situation, known in @known {
     fits(known.best, situation.moves_left)
       and 0 <= known.used.fighter <= (situation.fighter_room else widest)
@@ -59,10 +66,10 @@ spec fn Search.allows(self, frame: Frame) -> Bool { fight.is_possible(frame, @fi
 type Point =
   // The first hit of a move, on this frame of it. That settles the victim's stun.
   | hit(MoveId, u32)
-  // The fighter can start a move in these groups, and the victim can't act.
-  | opening(Groups, Stun)
-  // The fighter has finished a dash, so it can start any move but another dash.
-  | after_dash(Stun)
+  | opening(Opening)
+
+// After a move of this kind, the fighter can start one in these groups, and the victim can't act.
+data Opening { after: Kind, groups: Groups, stun: Stun }
 
 data Situation {
   point: Point,
@@ -114,11 +121,12 @@ const widest = 3 * 65535
 pub fn Search.new(fighter: MoveTable, victim: MoveTable) -> Search {
   hiding_groups = List.filled_by(fighter.set.moves.size, move => HidingGroups(fighter, u8(move)))
 
-  Search { fighter, victim, hiding_groups, windups: fighter.set.moves.map(windup), known: Map() }
+  Search { fighter, victim, hiding_groups, outlines: fighter.set.moves.map(outline), known: Map() }
 }
 
-fn windup(move: Move) -> Int? {
-  (try move.strikes.first()).windup.sum(pose => Int(pose.frames))
+fn outline(move: Move) -> Outline {
+  first = move.strikes.first() else return Outline { kind: :dash }
+  Outline { kind: :attack, windup: first.windup.sum(pose => Int(pose.frames)) }
 }
 
 // Returns the best combo that begins in any of these ways, or none if they all miss. They have to
@@ -145,11 +153,27 @@ pub fn Search.best_combo(edit self, starts: [Start], limit: Int) -> Combo? {
   }
 }
 
+type Call = find_opening | try_moves | play_to_hit | find_hit | try_openings
+
+// The rows are the calls that lead from one hit to the next, with the kind of the latest move. The
+// search ends because each call has fewer moves left than its caller, or as many and a lower rank.
+table rank(call: Call, latest: Kind) -> Int {
+  :find_opening | :attack => 7
+  :try_moves    | :attack => 6
+  // These three are skipped if no dash comes between the hits.
+  :try_openings | :dash   => 5
+  :find_opening | :dash   => 4
+  :try_moves    | :dash   => 3
+  :play_to_hit  | _       => 2
+  :find_hit     | _       => 1
+  :try_openings | :attack => 0
+}
+
 // Plays a move on from its first frame, and goes on from its first hit. If no moves are left, the
 // only question is whether it lands.
 fn Search.play_to_hit(edit self, first: Frame, moves_left: Int) -> Finding {
   proved require @allows(first) and 0 <= moves_left <= max_limit
-  decreases (moves_left, 2)
+  decreases (moves_left, rank(:play_to_hit, :attack))
   claim result.is_from(first, moves_left)
 
   var frame = first, least = rooms_in(first)
@@ -172,15 +196,15 @@ fn Search.play_to_hit(edit self, first: Frame, moves_left: Int) -> Finding {
 
 // Searches a situation, unless that's been done with each wall either where it is now, or out of
 // reach both then and now.
-// allow(deep-input): it goes up to four calls deeper for each move, and there are at most 18.
+// allow(deep-input): it goes up to five calls deeper for each move, and tries at most 18 in a row.
+// Those are the limit's 16, and then a dash and a hit, to learn whether there's a longer combo.
 fn Search.find(edit self, frame: Frame, point: Point, moves_left: Int) -> Finding {
   proved require @allows(frame) and Int(point is :hit(_, _)) <= moves_left <= max_limit
   decreases (
     moves_left,
     match point {
-      :hit(_, _) => 1
-      :after_dash(_) => 4
-      :opening(_, _) => 7
+      :hit(_, _) => rank(:find_hit, :attack)
+      :opening(opening) => rank(:find_opening, opening.after)
     },
   )
   claim result.is_from(frame, moves_left)
@@ -205,9 +229,8 @@ fn Search.find(edit self, frame: Frame, point: Point, moves_left: Int) -> Findin
   }
 
   found = match point {
-    :hit(move, at) => @try_openings(frame, move, at, moves_left)
-    :opening(groups, stun) => @try_moves(frame, groups, stun, moves_left, may_dash: true)
-    :after_dash(stun) => @try_moves(frame, any_move, stun, moves_left, may_dash: false)
+    :hit(move, at) => @try_openings(frame, :attack, move, at, moves_left)
+    :opening(opening) => @try_moves(frame, opening, moves_left)
   }
 
   (fighter_room, victim_room) = rooms.where_reached(found.least)
@@ -220,20 +243,29 @@ fn Search.find(edit self, frame: Frame, point: Point, moves_left: Int) -> Findin
   found
 }
 
-// Plays on from a move's first hit, on its frame `at`, until the victim can act. Tries going on
-// from each opening on the way, and stopping.
-fn Search.try_openings(edit self, hit: Frame, move: MoveId, at: u32, moves_left: Int) -> Finding {
-  proved require @allows(hit) and 1 <= moves_left <= max_limit
-  decreases (moves_left, 0)
+// Plays on from a move's frame `at`, which is an attack's first hit or a dash's first frame, until
+// the victim can act. Tries going on from each opening on the way, and after a hit, stopping.
+fn Search.try_openings(
+  edit self,
+  first: Frame,
+  kind: Kind,
+  move: MoveId,
+  at: u32,
+  moves_left: Int,
+) -> Finding {
+  proved require @allows(first) and Int(kind == :attack) <= moves_left <= max_limit
+  decreases (moves_left, rank(:try_openings, kind))
   claim terminates
-  claim result.is_from(hit, moves_left)
+  claim result.is_from(first, moves_left)
 
-  var frame = hit
+  // A dash is tried even when no moves are left, since a hit after it would make a longer combo.
+  moves_after = max(moves_left - 1, 0)
+  var frame = first
   var delay = Int(at)
-  var damage = @damage_on(hit)
-  var found = Finding { least: rooms_in(hit) }
+  var damage = @damage_on(first)
+  var found = Finding { least: rooms_in(first) }
   while frame.right.action is :stunned(stun) and stun.frames_left > 0 {
-    spec played = @time_left(hit) - @time_left(frame)
+    spec played = @time_left(first) - @time_left(frame)
 
     invariant 0 <= delay <= at + 256 * played and 0 <= damage <= 65535 * (played + 1)
     decreases @time_left(frame)
@@ -241,7 +273,7 @@ fn Search.try_openings(edit self, hit: Frame, move: MoveId, at: u32, moves_left:
     delay += Int(frame.freeze_left) + 1
     groups = open_groups(@fighter, frame.left.action)
     if groups != 0 {
-      next = @find(frame, :opening(groups, stun), moves_left - 1)
+      next = @find(frame, :opening(Opening { after: kind, groups, stun }), moves_after)
       best = next.best.map(rest => {
         Frozen.of(Route {
           move,
@@ -261,67 +293,38 @@ fn Search.try_openings(edit self, hit: Frame, move: MoveId, at: u32, moves_left:
     found.least = found.least.lower(rooms_in(frame))
   }
 
-  _ = found.add(Finding { ..found, best: Frozen.of(Route { move, damage }) })
-  found
-}
-
-// Tries each move that can start after this frame, if it's a dash that's allowed, or could hit
-// before the stun is over.
-fn Search.try_moves(
-  edit self,
-  frame: Frame,
-  groups: Groups,
-  stun: Stun,
-  moves_left: Int,
-  may_dash: Bool,
-) -> Finding {
-  proved require @allows(frame) and 0 <= moves_left <= max_limit
-  decreases (moves_left, if may_dash { 6 } else { 3 })
-  claim result.is_from(frame, moves_left)
-
-  var found = Finding { least: rooms_in(frame) }
-  for index in 0..@fighter.set.moves.size {
-    move = u8(index)
-    next = match @windups[move] {
-      some(frames) if frames < stun.frames_left and @can_follow(move, groups) =>
-        @play_to_hit(@play(frame, move), moves_left)
-      none if may_dash and @can_follow(move, groups) =>
-        @play_dash(@play(frame, move), move, moves_left)
-      else => continue
-    }
-
-    _ = found.add(next)
-    if moves_left == 0 and found.has_longer { break }
+  if kind == :attack {
+    _ = found.add(Finding { ..found, best: Frozen.of(Route { move, damage }) })
   }
 
   found
 }
 
-// Plays on from a dash's first frame until the victim can act, and tries going on from each frame
-// that leaves the fighter free. A combo can't stop here, so even a dash that's past the limit only
-// makes a longer one if a hit follows it.
-fn Search.play_dash(edit self, first: Frame, move: MoveId, moves_left: Int) -> Finding {
-  proved require @allows(first) and 0 <= moves_left <= max_limit
-  decreases (moves_left, 5)
-  claim result.is_from(first, moves_left)
+// Tries each move that can start after this frame: the attacks that could hit before the stun is
+// over, and the dashes, unless the last move was one.
+fn Search.try_moves(edit self, frame: Frame, opening: Opening, moves_left: Int) -> Finding {
+  proved require @allows(frame) and 0 <= moves_left <= max_limit
+  decreases (moves_left, rank(:try_moves, opening.after))
+  claim result.is_from(frame, moves_left)
 
-  var frame = first, delay = 0, found = Finding { least: rooms_in(first) }
-  while frame.right.action is :stunned(stun) and stun.frames_left > 0 {
-    invariant 0 <= delay <= @time_left(first) - @time_left(frame)
-    decreases @time_left(frame)
-
-    delay += 1
-    if fight.is_free(@fighter, frame.left.action) {
-      next = @find(frame, :after_dash(stun), max(moves_left - 1, 0))
-      best = next.best.map(rest => {
-        Frozen.of(Route { move, damage: rest.damage, length: rest.length + 1, delay, rest })
-      })
-
-      _ = found.add(Finding { ..next, best })
+  var found = Finding { least: rooms_in(frame) }
+  for index in 0..@outlines.size {
+    move = u8(index)
+    Outline { kind, windup } = @outlines[move]
+    is_worth_trying = match kind {
+      :attack => windup < opening.stun.frames_left
+      :dash => opening.after != :dash
     }
 
-    frame = @play(frame, none)
-    found.least = found.least.lower(rooms_in(frame))
+    if not is_worth_trying or not @can_follow(move, opening.groups) { continue }
+    first = @play(frame, move)
+    next = match kind {
+      :attack => @play_to_hit(first, moves_left)
+      :dash => @try_openings(first, :dash, move, 0, moves_left)
+    }
+
+    _ = found.add(next)
+    if moves_left == 0 and found.has_longer { break }
   }
 
   found
