@@ -1,8 +1,7 @@
-// Finds the *hidden* moves, which a fighter who is free to act can never start. Either the gesture
-// can't be made, or making it also makes one that outranks it. A cancel may still reach the second
-// kind, since the move that outranks it may not be in the cancel's groups.
-//
-// Which move that is can depend on the button that goes down last, so each button is tried in turn.
+// Finds the *hidden* moves, which a fighter who is free to act can never start. A move is hidden if
+// its gesture is impossible, or if each press that can finish it is *taken* by a move that outranks
+// it, and that would start in its place. A cancel may still reach the second kind, since the moves
+// that take those presses may not be in the cancel's groups.
 
 must only panic explicitly
 
@@ -16,79 +15,65 @@ import ./move_table { MoveId, MoveTable }
 import ./requests { ranks_first }
 
 const each_button: [Input; 4] = [a, b, c, d]
+const no_button: Input = 0
 
 pub fn is_hidden(moves: MoveTable, move: MoveId) -> Bool { moves.hidden[move] }
 
-// For each button, the groups of the moves that would start in one move's place.
-pub type HidingGroups { by_button: [u8; 4] }
-
-pub fn HidingGroups.new(moves: MoveTable, move: MoveId) -> HidingGroups {
-  proved require move < moves.set.moves.size
-
-  set = moves.set.moves
-  if not is_hidden(moves, move) { return HidingGroups { by_button: [0; 4] } }
-  if is_impossible(set[move].gesture) { return HidingGroups { by_button: [u8.max_value(); 4] } }
-  var by_button = [u8(0); 4]
-  for other in 0..set.size {
-    for index, button in each_button {
-      if takes(set, other, move, button) { by_button[index] |= set[other].groups }
-    }
-  }
-
-  HidingGroups { by_button }
-}
-
-// Whether a cancel into these groups can't reach the move, whichever button goes down last.
-pub fn HidingGroups.shut_out(self, groups: Groups) -> Bool {
-  @by_button.all(hiding => hiding & groups != 0)
-}
-
 // Returns whether each move is hidden.
 pub fn find_all(moves: Many<Move>) -> [Bool; 256] {
-  claim are_shut_out(result, moves)
+  claim marks_hidden(result, moves)
 
   var found = [false; 256]
-  for move in 0..moves.size { found[move] = is_shut_out(moves, move) }
+  for move in 0..moves.size { found[move] = is_hidden_among(moves, move) }
   found
 }
 
-pub spec fn are_shut_out(hidden: [Bool; 256], moves: [Move]) -> Bool {
+pub spec fn marks_hidden(marks: [Bool; 256], moves: [Move]) -> Bool {
   opaque
 
   every move in 0..256 {
-    hidden[move] == (move < moves.size and is_shut_out(moves, move))
+    marks[move] == (move < moves.size and is_hidden_among(moves, move))
   }
 }
 
-fn is_shut_out(moves: [Move], move: Size) -> Bool {
+fn is_hidden_among(moves: [Move], move: Size) -> Bool {
   proved require move < moves.size
   claim if result and not is_impossible(moves[move].gesture) {
-    every button in each_button { is_taken(moves, move, button) }
+    every press in last_presses(moves[move].gesture) { is_taken(moves, move, press) }
   }
 
-  is_impossible(moves[move].gesture) or each_button.all(button => is_taken(moves, move, button))
+  gesture = moves[move].gesture
+  is_impossible(gesture) or last_presses(gesture).all(press => is_taken(moves, move, press))
 }
 
 fn is_impossible(gesture: [Step]) -> Bool { gesture.any(step => step.directions == 0) }
 
-fn is_taken(moves: [Move], move: Size, button: Input) -> Bool {
+// Returns the presses that can finish a gesture. Any of its last buttons can be the one that goes
+// down last, and a gesture that ends with none is finished by the stick alone.
+fn last_presses(gesture: OneOrMore<Step>) -> List<Input> {
+  buttons = last_buttons(gesture)
+  if buttons == 0 { [no_button] } else { each_button.filter(button => buttons & button != 0) }
+}
+
+fn is_taken(moves: [Move], move: Size, press: Input) -> Bool {
   proved require move < moves.size
 
   for other in 0..moves.size {
-    if takes(moves, other, move, button) { return true }
+    if takes(moves, other, move, press) { return true }
   }
 
   false
 }
 
-// Whether `other` starts in a move's place when this button goes down last. If the move doesn't end
-// with that button, `other` needn't either. So one that ends with none is hidden by a single move.
-fn takes(moves: [Move], other: Size, move: Size, button: Input) -> Bool {
+// Whether `other` starts in a move's place when this press finishes the move's gesture. Its own
+// last buttons have to include that press, and none that the move's don't.
+fn takes(moves: [Move], other: Size, move: Size, press: Input) -> Bool {
   proved require other < moves.size and move < moves.size
 
   (outranking, gesture) = (moves[other].gesture, moves[move].gesture)
   outranks(moves, other, move)
-    and are_among(button & last_buttons(gesture), last_buttons(outranking))
+    and are_among(press, last_buttons(outranking))
+    and are_among(last_buttons(outranking), last_buttons(gesture))
     and matches_end(outranking, gesture)
 }
 
@@ -104,20 +89,53 @@ fn outranks(moves: [Move], one: Size, other: Size) -> Bool {
 }
 
 // Whether a gesture matches the last steps of another, one for one. Its first step can begin at any
-// time, so that one's time limit doesn't count. Its last step can have just some of the buttons.
+// time, so that one's time limit doesn't count. Its last step's buttons are left to `takes`.
 fn matches_end(outranking: [Step], gesture: [Step]) -> Bool {
   if outranking.size > gesture.size { return false }
   for index, wide in outranking {
     step = gesture[gesture.size - outranking.size + index]
-    if not covers(wide, step) or (index > 0 and wide.within != step.within) { return false }
-    if index < outranking.size - 1 and wide.buttons != step.buttons { return false }
+    matches = step.directions & ~wide.directions == 0
+      and wide.hold == step.hold
+      and (index == 0 or wide.within == step.within)
+      and (index == outranking.size - 1 or wide.buttons == step.buttons)
+    if not matches { return false }
   }
 
   true
 }
 
-fn covers(wide: Step, step: Step) -> Bool {
-  step.directions & ~wide.directions == 0
-    and are_among(wide.buttons, step.buttons)
-    and wide.hold == step.hold
+// How a move is hidden, which decides the cancels that can still reach it.
+pub type Hiding =
+  | not_hidden
+  | impossible
+  // For each press that can finish its gesture, the groups of the moves that take it.
+  | taken_by(List<u8>)
+
+pub fn hiding_of(moves: MoveTable, move: MoveId) -> Hiding {
+  proved require move < moves.set.moves.size
+
+  set = moves.set.moves
+  if not is_hidden(moves, move) { return :not_hidden }
+  if is_impossible(set[move].gesture) { return :impossible }
+  :taken_by(last_presses(set[move].gesture).map(press => groups_that_take(set, move, press)))
+}
+
+fn groups_that_take(moves: [Move], move: Size, press: Input) -> u8 {
+  proved require move < moves.size
+
+  var groups: u8 = 0
+  for other in 0..moves.size {
+    if takes(moves, other, move, press) { groups |= moves[other].groups }
+  }
+
+  groups
+}
+
+// Whether a cancel into these groups can't reach the move, whichever press finishes its gesture.
+pub fn Hiding.stops_cancel(self, into: Groups) -> Bool {
+  match self {
+    :not_hidden => false
+    :impossible => true
+    :taken_by(by_press) => by_press.all(groups => groups & into != 0)
+  }
 }

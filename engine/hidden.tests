@@ -85,8 +85,8 @@ test "a cancel can't reach a move through the groups of those that hide it" {
     Move { ..ranked(9, [Step { directions: 0 }]), groups: 16 },
   ]))
 
-  expect List.filled_by(5, move => HidingGroups(moves, u8(move)).by_button)
-    == [[0; 4], [1; 4], [3; 4], [0; 4], [255; 4]]
+  expect List.filled_by(5, move => hiding_of(moves, u8(move)))
+    == [:not_hidden, :taken_by([1]), :taken_by([3]), :not_hidden, :impossible]
 }
 
 test "it has to allow moves that take all of the buttons" {
@@ -97,5 +97,5 @@ test "it has to allow moves that take all of the buttons" {
   ]))
 
   groups = u16(each(0..8))
-  expect HidingGroups(moves, 2).shut_out(groups) == (groups >= 3)
+  expect hiding_of(moves, 2).stops_cancel(groups) == (groups >= 3)
 }

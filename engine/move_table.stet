@@ -31,7 +31,7 @@ pub type MoveTable {
   claim @patterns.is_empty() or any move in @set.moves { not lookback.can_match(move.gesture) }
   claim @reel.lays_out(@set.moves)
   claim @script.rows.is_empty() or @script.unrolls(@set, @reel)
-  claim hidden.are_shut_out(@hidden, @set.moves)
+  claim hidden.marks_hidden(@hidden, @set.moves)
 
 pub fn MoveTable.new(take set: MoveSet) -> MoveTable {
   claim never panics

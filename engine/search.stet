@@ -11,7 +11,7 @@
 import ../moves { Move }
 import ./fight { Intent }
 import ./frame { Fighter, Frame, Stun }
-import ./hidden { HidingGroups }
+import ./hidden { Hiding, hiding_of }
 import ./lookback { Groups, any_move }
 import ./move_table { MoveId, MoveTable }
 import ./player { open_groups }
@@ -47,12 +47,12 @@ data Outline { kind: Kind, windup: Int = 0 }
 pub type Search {
   pub readonly fighter: read MoveTable,
   pub readonly victim: read MoveTable,
-  // For each move, the groups of those that hide it.
-  hiding_groups: List<HidingGroups>,
+  // Each has an item for each of the fighter's moves.
+  hidings: List<Hiding>,
   outlines: List<Outline>,
   known: Map<Situation, Known>,
 }
-  claim @hiding_groups.size == @fighter.set.moves.size and @outlines.size == @fighter.set.moves.size
+  claim @hidings.size == @fighter.set.moves.size and @outlines.size == @fighter.set.moves.size
   claim every situation, known in @known {
     fits(known.best, situation.moves_left)
       and 0 <= known.used.fighter <= (situation.fighter_room else widest)
@@ -119,9 +119,9 @@ spec fn Finding.is_from(self, frame: Frame, moves_left: Int) -> Bool {
 const widest = 3 * 65535
 
 pub fn Search.new(fighter: MoveTable, victim: MoveTable) -> Search {
-  hiding_groups = List.filled_by(fighter.set.moves.size, move => HidingGroups(fighter, u8(move)))
+  hidings = List.filled_by(fighter.set.moves.size, move => hiding_of(fighter, u8(move)))
 
-  Search { fighter, victim, hiding_groups, outlines: fighter.set.moves.map(outline), known: Map() }
+  Search { fighter, victim, hidings, outlines: fighter.set.moves.map(outline), known: Map() }
 }
 
 fn outline(move: Move) -> Outline {
@@ -334,7 +334,7 @@ fn Search.can_follow(self, move: MoveId, groups: Groups) -> Bool {
   proved require move < @fighter.set.moves.size
 
   if groups == any_move { return not hidden.is_hidden(@fighter, move) }
-  groups & @fighter.set.moves[move].groups != 0 and not @hiding_groups[move].shut_out(groups)
+  groups & @fighter.set.moves[move].groups != 0 and not @hidings[move].stops_cancel(groups)
 }
 
 // Returns the next frame that isn't frozen, on which the fighter starts this move, if any.

@@ -22,12 +22,13 @@ pub proof fn is_always_outranked(moves: MoveTable, move: MoveId, history: [Input
     made_steps_have_directions(gesture, gesture.size - 1, history, begin)
     made_step_has_directions(gesture[gesture.size - 1], history, frame)
     (buttons, before) = (last_buttons(gesture), input_on(history, frame - 1))
-    button = last_down(buttons, before)
-    prove is_taken(set, move, button)
+    press = last_down(buttons, before)
+    prove last_presses(gesture).has(press)
+    prove is_taken(set, move, press)
     prove every other in 0..set.size {
-      if takes(set, other, move, button) { ends_on(set[other].gesture, history, frame) }
+      if takes(set, other, move, press) { ends_on(set[other].gesture, history, frame) }
     } by {
-      if matches_end(set[other].gesture, gesture) {
+      if takes(set, other, move, press) {
         completes_fewer_too(buttons, last_buttons(set[other].gesture), before)
         leads_up_too(set[other].gesture, gesture, set[other].gesture.size - 1, history, begin)
       }
@@ -35,14 +36,14 @@ pub proof fn is_always_outranked(moves: MoveTable, move: MoveId, history: [Input
   }
 }
 
-// Returns one of the buttons that wasn't held on the frame before, or A if there's none.
+// Returns one of the buttons that wasn't held on the frame before, if there's one.
 spec fn last_down(buttons: Input, before: Input) -> Input {
-  each_button.first_where(button => buttons & ~before & button != 0) else a
+  each_button.first_where(button => buttons & ~before & button != 0) else no_button
 }
 
 // The button that completes a press also completes any part of that press which has it.
 proof fn completes_fewer_too(buttons: Buttons, fewer: Buttons, before: Input) {
-  claim if before & buttons != buttons and are_among(last_down(buttons, before) & buttons, fewer) {
+  claim if before & buttons != buttons and are_among(last_down(buttons, before), fewer) {
     before & fewer != fewer
   }
 }
