@@ -13,7 +13,7 @@
 
 must only panic explicitly
 
-part proofs/links, proofs/lookback
+part proofs/lead_ins, proofs/lookback
 
 import masks
 import ../joystick { Input }
@@ -23,7 +23,7 @@ import ./move_table { MoveId }
 import ./requests { ranks_first }
 
 // A set of frames in a row of 64.
-type Frames = u64
+type FrameSet = u64
 
 // The most frames that one step and the wait after it, and a whole gesture, can take.
 const longest_step = 62
@@ -85,14 +85,14 @@ pub type Rank = Size
 pub type Lookback {
   finishes: List<Finishes> = [],
   gestures: List<Gesture> = [],
-  links: List<Link> = [],
+  lead_ins: List<LeadIn> = [],
   // The positions of the stick that can end a gesture with no button, and for each position, those
   // that a turn from it can.
   bare_ends: Sticks = 0,
   turns: [Sticks; 16] = [0; 16],
 }
-  claim has_finishes(@finishes, @gestures) and @links.size <= most_steps * @gestures.size
-  claim every gesture in @gestures { has_links(gesture, @links) }
+  claim has_finishes(@finishes, @gestures) and @lead_ins.size <= most_steps * @gestures.size
+  claim every gesture in @gestures { has_lead_ins(gesture, @lead_ins) }
   claim every gesture in @gestures { has_ends(gesture.steps, @bare_ends, @turns) }
 
 // A bit for each position of the stick.
@@ -108,8 +108,8 @@ type Finishes {
 type Gesture {
   move: MoveId,
   groups: Groups,
-  first_link: u16,
-  end_link: u16,
+  first_lead_in: u16,
+  end_lead_in: u16,
   steps: ProofOnly<List<Step>>,
 }
 
@@ -118,8 +118,8 @@ pub type Groups = u16
 
 pub const any_move: Groups = 0x100
 
-// A step other than the last, with the time limit of the step that follows it.
-type Link {
+// A step that leads up to a later one, with that one's time limit.
+type LeadIn {
   // 0xff for each position of the stick that suits the step.
   accepts: [u8; 16],
   // The shifts that spread a bit over the first 16 frames of the time limit.
@@ -130,7 +130,7 @@ type Link {
   // Whether it takes more than those shifts and the stick.
   is_unusual: Bool,
   // The frames from which this step would run off the end of the row.
-  too_far: Frames,
+  too_far: FrameSet,
 }
   claim @within >= 1 and @hold >= 1 and @within + @hold < 64
   claim every pass in 0..4 {
@@ -184,13 +184,13 @@ fn Lookback.add(edit self, id: MoveId, move: Move) {
   @finishes[rank / 64].add(rank % 64, last)
   if last.buttons == 0 { add_ends(edit @bare_ends, edit @turns, last.directions) }
 
-  first_link = u16(@links.size)
-  add_links(edit @links, steps)
+  first_lead_in = u16(@lead_ins.size)
+  add_lead_ins(edit @lead_ins, steps)
   @gestures.push(Gesture {
     move: id,
     groups: any_move | move.groups,
-    first_link,
-    end_link: u16(@links.size),
+    first_lead_in,
+    end_lead_in: u16(@lead_ins.size),
     steps: proof_only(steps),
   })
 }
@@ -239,29 +239,30 @@ fn add_ends(edit bare_ends: Sticks, edit turns: [Sticks; 16], directions: Direct
   }
 }
 
-fn add_links(edit links: List<Link>, steps: [Step]) {
+fn add_lead_ins(edit lead_ins: List<LeadIn>, steps: [Step]) {
   proved require is_within_limits(steps)
-  claim (old links).is_prefix_of(links) and are_links_of(links[old links.size..], steps)
-  claim links.size <= old links.size + most_steps
+  claim (old lead_ins).is_prefix_of(lead_ins)
+    and are_lead_ins_of(lead_ins[old lead_ins.size..], steps)
+  claim lead_ins.size <= old lead_ins.size + most_steps
 
   // The earlier frames of the last step's hold are like a step of their own.
   last = steps[steps.size - 1]
   if last.hold > 1 {
-    links.push(Link(Step { ..last, buttons: 0, hold: last.hold - 1 }, 1))
+    lead_ins.push(LeadIn(Step { ..last, buttons: 0, hold: last.hold - 1 }, 1))
   }
 
-  spec start = links
+  spec start = lead_ins
   for at in reverse 1..steps.size {
-    invariant start.is_prefix_of(links) and links.size == start.size + steps.size - at
+    invariant start.is_prefix_of(lead_ins) and lead_ins.size == start.size + steps.size - at
     invariant every done in at..steps.size {
-      links[start.size + steps.size - 1 - done].is_of(steps[done - 1], steps[done].within)
+      lead_ins[start.size + steps.size - 1 - done].is_of(steps[done - 1], steps[done].within)
     }
 
-    links.push(Link(steps[at - 1], steps[at].within))
+    lead_ins.push(LeadIn(steps[at - 1], steps[at].within))
   }
 }
 
-fn Link.new(step: Step, within: u8) -> Link {
+fn LeadIn.new(step: Step, within: u8) -> LeadIn {
   require within >= 1 and Int(within) + step.hold < 64
   claim result.is_of(step, within)
 
@@ -276,7 +277,7 @@ fn Link.new(step: Step, within: u8) -> Link {
   }
 
   prove every input: Input { joystick.direction(input & 15) == joystick.direction(input) }
-  Link {
+  LeadIn {
     accepts,
     spreads,
     within,
@@ -362,10 +363,10 @@ pub simd fn Lookback.find(
       if rank >= to { return to }
       gesture = @gestures[rank]
       if rank < from or gesture.groups & groups == 0 { continue }
-      links = @links[gesture.first_link..gesture.end_link]
-      proof links_make_the_gesture(links, gesture.steps, past, played)
-      proof fits_the_window(links, gesture.steps)
-      if has_steps(links, inputs, played, 1, past) { return rank }
+      lead_ins = @lead_ins[gesture.first_lead_in..gesture.end_lead_in]
+      proof lead_ins_make_the_gesture(lead_ins, gesture.steps, past, played)
+      proof fits_the_window(lead_ins, gesture.steps)
+      if has_steps(lead_ins, inputs, played, 1, past) { return rank }
     }
   }
 
@@ -379,42 +380,43 @@ pub spec fn Lookback.is_match(self, rank: Int, groups: Groups, past: [Input], fr
 
 // Whether these steps were made before one that began on any of the frames in `next`.
 inline fn has_steps(
-  links: [Link],
+  lead_ins: [LeadIn],
   inputs: [Input],
   played: Int,
-  next: Frames,
+  next: FrameSet,
   past: ProofOnly<List<Input>>,
 ) -> Bool {
   require inputs.size >= 64
   proved require next != 0
-    and stays_in(links, next, inputs.size)
+    and stays_in(lead_ins, next, inputs.size)
     and -window <= played - inputs.size
   decreases (inputs.size, 1)
-  claim if looks_back(inputs, past, played) { result == precede_any(links, past, played, next) }
+  claim if looks_back(inputs, past, played) { result == precede_any(lead_ins, past, played, next) }
 
   var begins = next
-  for index, link in links {
-    invariant begins != 0 and stays_in(links[index..], begins, inputs.size)
+  for index, lead_in in lead_ins {
+    invariant begins != 0 and stays_in(lead_ins[index..], begins, inputs.size)
     invariant if looks_back(inputs, past, played) {
-      precede_any(links, past, played, next) == precede_any(links[index..], past, played, begins)
+      precede_any(lead_ins, past, played, next)
+        == precede_any(lead_ins[index..], past, played, begins)
     }
 
     // The oldest frames are followed in a row of their own.
-    if begins & link.too_far != 0 {
-      proof splits(links[index..], past, played, begins, link.too_far)
+    if begins & lead_in.too_far != 0 {
+      proof splits(lead_ins[index..], past, played, begins, lead_in.too_far)
 
       // allow(may-not-terminate): has_older_steps claims that it ends, which `stet prove` shows
-      if has_older_steps(links[index..], inputs, played, begins & link.too_far, past) {
+      if has_older_steps(lead_ins[index..], inputs, played, begins & lead_in.too_far, past) {
         return true
       }
 
-      begins &= ~link.too_far
+      begins &= ~lead_in.too_far
     }
 
     spec later = begins
-    begins = link.before(begins, inputs, played, past)
+    begins = lead_in.before(begins, inputs, played, past)
     proof if looks_back(inputs, past, played) {
-      takes_a_link(links[index..], past, played, later, begins)
+      takes_a_lead_in(lead_ins[index..], past, played, later, begins)
     }
 
     if begins == 0 { return false }
@@ -424,32 +426,32 @@ inline fn has_steps(
 }
 
 simd fn has_older_steps(
-  links: [Link],
+  lead_ins: [LeadIn],
   inputs: [Input],
   played: Int,
-  next: Frames,
+  next: FrameSet,
   past: ProofOnly<List<Input>>,
 ) -> Bool {
   proved require next != 0
     and not has_bit(next, 0)
-    and stays_in(links, next, inputs.size)
+    and stays_in(lead_ins, next, inputs.size)
     and -window <= played - inputs.size
   decreases (inputs.size, 0)
   claim terminates
-  claim if looks_back(inputs, past, played) { result == precede_any(links, past, played, next) }
+  claim if looks_back(inputs, past, played) { result == precede_any(lead_ins, past, played, next) }
 
   skipped = next.trailing_zeros()
-  has_steps(links, inputs[skipped..], played - skipped, next >> skipped, past)
+  has_steps(lead_ins, inputs[skipped..], played - skipped, next >> skipped, past)
 }
 
 // Takes the frames on which the next step began, and returns those on which this one did.
-inline fn Link.before(
+inline fn LeadIn.before(
   self,
-  next: Frames,
+  next: FrameSet,
   inputs: [Input],
   played: Int,
   past: ProofOnly<List<Input>>,
-) -> Frames {
+) -> FrameSet {
   require inputs.size >= 64
   proved require @has_room(next)
   claim @moves_back(next, result)
@@ -478,7 +480,7 @@ inline fn Link.before(
 }
 
 // Returns the frames on which the stick suits this step.
-inline fn Link.pointing(self, inputs: [Input]) -> Frames {
+inline fn LeadIn.pointing(self, inputs: [Input]) -> FrameSet {
   require inputs.size >= 64
   claim every age in 0..64 { has_bit(result, age) == @suits(inputs[age]) }
 
@@ -489,7 +491,7 @@ inline fn Link.pointing(self, inputs: [Input]) -> Frames {
 }
 
 // Returns the frames on which this step could end, as far as the first 16 of the time limit.
-inline fn Link.spread(self, next: Frames) -> Frames {
+inline fn LeadIn.spread(self, next: FrameSet) -> FrameSet {
   claim is_spread(result, next, min(@within, 16))
 
   var ends = next <<% 1
@@ -502,7 +504,7 @@ inline fn Link.spread(self, next: Frames) -> Frames {
   ends
 }
 
-inline fn Link.spread_further(self, take ends: Frames, next: ProofOnly<Frames>) -> Frames {
+inline fn LeadIn.spread_further(self, take ends: FrameSet, next: ProofOnly<FrameSet>) -> FrameSet {
   proved require is_spread(ends, next, min(@within, 16))
   claim is_spread(result, next, @within)
 
@@ -516,7 +518,7 @@ inline fn Link.spread_further(self, take ends: Frames, next: ProofOnly<Frames>) 
 }
 
 // Returns the frames on which the last of these buttons went down.
-inline fn presses(inputs: [Input], buttons: Buttons) -> Frames {
+inline fn presses(inputs: [Input], buttons: Buttons) -> FrameSet {
   require inputs.size >= 64
   claim every age in 0..63 {
     has_bit(result, age)
@@ -528,7 +530,7 @@ inline fn presses(inputs: [Input], buttons: Buttons) -> Frames {
 }
 
 // Returns the frames that end a run of `hold` frames in `pointing`.
-inline fn runs_of(pointing: Frames, hold: Shift) -> Frames {
+inline fn runs_of(pointing: FrameSet, hold: Shift) -> FrameSet {
   proved require hold >= 1
   claim has_runs(result, pointing, hold)
 

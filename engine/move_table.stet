@@ -5,7 +5,7 @@ must only panic explicitly
 import ../moves { MoveSet }
 import ../packed
 import ./frame { Action }
-import ./gestures { Patterns }
+import ./fallback_matcher { Patterns }
 import ./hidden
 import ./lookback { Lookback }
 import ./reel { Reel }

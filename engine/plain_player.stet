@@ -6,7 +6,7 @@
 import ../joystick { Input }
 import ./fight { Intent }
 import ./frame { Action }
-import ./gestures { Recognizer }
+import ./fallback_matcher { Recognizer }
 import ./history { ends_on }
 import ./lookback { Groups, can_match }
 import ./move_table { MoveId, MoveTable }

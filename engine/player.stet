@@ -12,7 +12,7 @@ part proofs/player
 import ../joystick { Input }
 import ./fight { Intent }
 import ./frame { Action }
-import ./gestures { Recognizer }
+import ./fallback_matcher { Recognizer }
 import ./history { input_on, looks_back }
 import ./lookback { Groups, Rank, any_move, window }
 import ./move_table { MoveId, MoveTable }

@@ -5,7 +5,7 @@ must only panic explicitly
 
 import masks
 import ../moves { Move }
-import ./gestures { Matches }
+import ./fallback_matcher { Matches }
 import ./lookback { Groups, any_move }
 import ./move_table { MoveId }
 

@@ -1,4 +1,4 @@
-// The chart as it was written before it was tuned, which the real one has to match exactly.
+// A slow and obvious chart, with a Text for each cell, which the real one has to match exactly.
 
 import random
 import unicode

@@ -22,22 +22,22 @@ spec fn span_of(steps: [Step], next: Int) -> Int {
   steps[next - 1].hold + steps[next].within - 1 + span_of(steps, next - 1)
 }
 
-proof fn spans_agree(links: [Link], steps: [Step], next: Int) {
-  require 0 <= next < steps.size and links.size == next
-  require every at in 1..=next { links[next - at].is_of(steps[at - 1], steps[at].within) }
+proof fn spans_agree(lead_ins: [LeadIn], steps: [Step], next: Int) {
+  require 0 <= next < steps.size and lead_ins.size == next
+  require every at in 1..=next { lead_ins[next - at].is_of(steps[at - 1], steps[at].within) }
   decreases next
-  claim span(links) == span_of(steps, next)
+  claim span(lead_ins) == span_of(steps, next)
 
-  if next > 0 { spans_agree(links[1..], steps, next - 1) }
+  if next > 0 { spans_agree(lead_ins[1..], steps, next - 1) }
 }
 
 // No match of a gesture that `can_match` accepts reads past the window.
-proof fn fits_the_window(links: [Link], steps: [Step]) {
-  require is_within_limits(steps) and are_links_of(links, steps)
-  claim stays_in(links, 1, window)
+proof fn fits_the_window(lead_ins: [LeadIn], steps: [Step]) {
+  require is_within_limits(steps) and are_lead_ins_of(lead_ins, steps)
+  claim stays_in(lead_ins, 1, window)
 
   spans_agree(
-    if steps[steps.size - 1].hold == 1 { links } else { links[1..] },
+    if steps[steps.size - 1].hold == 1 { lead_ins } else { lead_ins[1..] },
     steps,
     steps.size - 1,
   )
@@ -152,55 +152,61 @@ proof fn finds_candidates(table: Lookback, word: Int, input: Input, before: Inpu
   }
 }
 
-spec fn has_links(gesture: Gesture, links: [Link]) -> Bool {
-  gesture.first_link <= gesture.end_link <= links.size
+spec fn has_lead_ins(gesture: Gesture, lead_ins: [LeadIn]) -> Bool {
+  gesture.first_lead_in <= gesture.end_lead_in <= lead_ins.size
     and is_within_limits(gesture.steps)
-    and are_links_of(links[gesture.first_link..gesture.end_link], gesture.steps)
+    and are_lead_ins_of(lead_ins[gesture.first_lead_in..gesture.end_lead_in], gesture.steps)
 }
 
-spec fn are_links_of(links: [Link], steps: [Step]) -> Bool {
+spec fn are_lead_ins_of(lead_ins: [LeadIn], steps: [Step]) -> Bool {
   opaque
 
   last = steps.last() else return false
-  links.size == steps.size - 1 + Int(last.hold > 1)
-    and (last.hold == 1 or links[0].is_of(Step { ..last, buttons: 0, hold: last.hold - 1 }, 1))
+  lead_ins.size == steps.size - 1 + Int(last.hold > 1)
+    and (last.hold == 1 or lead_ins[0].is_of(Step { ..last, buttons: 0, hold: last.hold - 1 }, 1))
     and every next in 1..steps.size {
-      links[links.size - next].is_of(steps[next - 1], steps[next].within)
+      lead_ins[lead_ins.size - next].is_of(steps[next - 1], steps[next].within)
     }
 }
 
-proof fn links_lead_up(links: [Link], steps: [Step], next: Int, past: [Input], begin: Int) {
-  require 0 <= next < steps.size and links.size == next
-  require every at in 1..=next { links[next - at].is_of(steps[at - 1], steps[at].within) }
+proof fn agree_with_leads_up(
+  lead_ins: [LeadIn],
+  steps: [Step],
+  next: Int,
+  past: [Input],
+  begin: Int,
+) {
+  require 0 <= next < steps.size and lead_ins.size == next
+  require every at in 1..=next { lead_ins[next - at].is_of(steps[at - 1], steps[at].within) }
   decreases next
-  claim precede(links, past, begin) == history.leads_up(steps, next, past, begin)
+  claim precede(lead_ins, past, begin) == history.leads_up(steps, next, past, begin)
 
   if next > 0 {
     step = steps[next - 1]
     prove every end in begin - steps[next].within..begin {
-      links[0].is_made(past, end) == history.is_made(step, past, end)
-        and precede(links[1..], past, end - step.hold + 1)
+      lead_ins[0].is_made(past, end) == history.is_made(step, past, end)
+        and precede(lead_ins[1..], past, end - step.hold + 1)
           == history.leads_up(steps, next - 1, past, end - step.hold + 1)
     } by {
-      links_lead_up(links[1..], steps, next - 1, past, end - step.hold + 1)
+      agree_with_leads_up(lead_ins[1..], steps, next - 1, past, end - step.hold + 1)
     }
   }
 }
 
-proof fn links_make_the_gesture(links: [Link], steps: [Step], past: [Input], played: Int) {
-  require steps.size > 0 and are_links_of(links, steps)
+proof fn lead_ins_make_the_gesture(lead_ins: [LeadIn], steps: [Step], past: [Input], played: Int) {
+  require steps.size > 0 and are_lead_ins_of(lead_ins, steps)
 
   spec last = steps[steps.size - 1]
   claim ends_on(steps, past, played - 1)
     == (finishes(last, input_on(past, played - 1), input_on(past, played - 2))
-      and precede_any(links, past, played, 1))
+      and precede_any(lead_ins, past, played, 1))
 
-  prove precede_any(links, past, played, 1) == precede(links, past, played - 1)
+  prove precede_any(lead_ins, past, played, 1) == precede(lead_ins, past, played - 1)
 
   if last.hold == 1 {
-    links_lead_up(links, steps, steps.size - 1, past, played - 1)
+    agree_with_leads_up(lead_ins, steps, steps.size - 1, past, played - 1)
   } else {
-    links_lead_up(links[1..], steps, steps.size - 1, past, played - last.hold)
+    agree_with_leads_up(lead_ins[1..], steps, steps.size - 1, past, played - last.hold)
   }
 }
 

@@ -1,5 +1,6 @@
-// Matches many gestures at once, a frame at a time, by the Shift-And method with bounded gaps. It
-// can follow any gesture, and a bout uses it for those that lookback.stet can't match.
+// The matcher that a bout falls back on, for the few gestures that lookback.stet can't match. It
+// can follow any gesture, but has to work on every frame. It matches many at once, by the Shift-And
+// method with bounded gaps.
 //
 // The gestures lie end to end in a long row of bits. A bit is set if the latest input fits its
 // gesture up to that point, so a frame shifts the row by one and masks it with the bits that accept

@@ -1,10 +1,11 @@
-// A bout as it was played before it was tuned, which the real one has to match in every field of
-// every frame. It feeds every gesture to the frame-by-frame matcher, and follows the plain rules.
+// A bout with none of its shortcuts, which the real one has to match in every field of every frame.
+// It feeds every gesture to the fallback matcher, and follows the plain rules. Unlike the claims'
+// engine/plain_bout.stet, it runs, and so also checks one matcher against the other.
 
 import random
 import ../bench/team
 import ../engine/fight { Intent }
-import ../engine/gestures { Patterns, Recognizer }
+import ../engine/fallback_matcher { Patterns, Recognizer }
 import ../joystick { Input, mirror }
 import ../moves { Move, MoveSet, Pose, Step }
 import ../sparring { Action, Bout, Frame, MoveTable, Stage }
@@ -46,7 +47,7 @@ fn Player.play(edit self, input: Input, action: Action, is_frozen: Bool) -> Inte
   Intent { direction: joystick.direction(input), move: best }
 }
 
-pub fn play(
+fn play(
   left_table: MoveTable,
   right_table: MoveTable,
   stage: Stage,
