@@ -32,6 +32,9 @@ pub fn text(attacker: MoveTable, defender: MoveTable, trials: [Trial]) -> Text {
   }
 
   blocks.insert(0, heading)
+
+  // Both ways give the same table. `lined_up` halves the chart's time, since it copies and measures
+  // no cell, but only `format_table` knows how wide a character outside printable ASCII is.
   if has_plain_names(attacker) and has_plain_names(defender) { return lined_up(blocks) }
   rows = blocks.flat_map(cells => {
     List.filled_by(
@@ -170,6 +173,8 @@ inline fn add_runs(edit out: Text, frames: [Int]) {
   }
 }
 
+// A chart is mostly frames of one or two digits, and writing those here takes about 4% less time in
+// all than calling `add_int` for each.
 inline fn add_frame(edit out: Text, frame: Int) {
   if 0 <= frame < 100 {
     if frame >= 10 { out.push(u8('0' + frame / 10)) }

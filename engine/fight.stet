@@ -10,7 +10,7 @@ must only panic explicitly
 import ../joystick { Direction }
 import ../moves { Move }
 import ./contact
-import ./frame { Action, Fighter, Frame, Progress, Stance, Stun }
+import ./frame { Action, Fighter, Frame, Progress, Stance, Stun, max_width }
 import ./move_table { MoveId, MoveTable }
 
 // What a fighter wants to do on one frame. The move is ignored if the fighter can't start it.
@@ -42,7 +42,7 @@ pub spec fn is_possible(frame: Frame, left_table: MoveTable, right_table: MoveTa
   left_table.allows(frame.left.action)
     and right_table.allows(frame.right.action)
     and min(min(frame.left.room, frame.right.room), frame.distance) >= 0
-    and frame.left.room + frame.distance + frame.right.room <= 3 * 65535
+    and frame.left.room + frame.distance + frame.right.room <= max_width
 }
 
 fn frozen(frame: Frame) -> Frame {

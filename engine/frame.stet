@@ -10,6 +10,9 @@ pub type Side = left | right
 // Where the fighters start: how far apart, and how far each is from the wall behind it.
 pub data Stage { distance: u16, left_room: u16 = 1000, right_room: u16 = 1000 }
 
+// No stage is wider than this, from wall to wall.
+pub const max_width = 3 * Int(u16.max_value())
+
 pub data Frame {
   left: Fighter,
   right: Fighter,

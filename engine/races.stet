@@ -9,7 +9,7 @@ must only panic explicitly
 
 import masks
 import ../moves { Rect }
-import ./frame { Frame }
+import ./frame { Frame, max_width }
 import ./move_table { MoveId, MoveTable }
 import ./reel { Reel }
 import ./trial { Answer, clash }
@@ -30,8 +30,7 @@ type FrameNumber = Int where 0 <= it < max_frames
 // How far one fighter has gone, in no more than `max_frames`.
 type Travel = i32 where -128 * max_frames <= it <= 128 * max_frames
 
-// No stage is wider than this.
-type Gap = i32 where 0 <= it <= 3 * 65535
+type Gap = i32 where 0 <= it <= max_width
 
 pub type Races {
   attack: Attack,
@@ -147,7 +146,7 @@ pub fn Races.is_clear_of_walls(self, before: Frame) -> Bool {
 
 // Adds an opening, which is clear of the walls. A stage's first is frame 0.
 pub fn Races.enter(edit self, stage: Size, before: Frame, at: Size, is_punish: Bool) {
-  proved require stage < @stage_count() and 0 <= before.distance <= 3 * 65535 and at < 1 << 32
+  proved require stage < @stage_count() and 0 <= before.distance <= max_width and at < 1 << 32
   proved require if before.left.action is :performing(progress) { progress.frame + 1 < @frames() }
 
   (frame, spent) = if before.left.action is :performing(progress) {

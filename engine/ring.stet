@@ -14,7 +14,7 @@ part proofs/ring
 import ../joystick { Input }
 import ./contact
 import ./fight
-import ./frame { Action, Fighter, Frame, Progress, Stage }
+import ./frame { Action, Fighter, Frame, Progress, Stage, max_width }
 import ./lookback { any_move }
 import ./move_table { MoveTable }
 import ./plain_bout { PlainBout }
@@ -46,7 +46,7 @@ pub fn Scripts.new(left: MoveTable, right: MoveTable) -> Scripts {
   Scripts { left: left.script, right: right.script }
 }
 
-type Room = Int where 0 <= it <= 3 * 65535
+type Room = Int where 0 <= it <= max_width
 
 // Where one fighter is in its script.
 pub type Actor {

@@ -10,7 +10,7 @@
 
 import ../moves { Move }
 import ./fight { Intent }
-import ./frame { Fighter, Frame, Stun }
+import ./frame { Fighter, Frame, Stun, max_width }
 import ./hidden { Hiding, hiding_of }
 import ./lookback { Groups, any_move }
 import ./move_table { MoveId, MoveTable }
@@ -55,8 +55,8 @@ pub type Search {
   claim @hidings.size == @fighter.set.moves.size and @outlines.size == @fighter.set.moves.size
   claim every situation, known in @known {
     fits(known.best, situation.moves_left)
-      and 0 <= known.used.fighter <= (situation.fighter_room else widest)
-      and 0 <= known.used.victim <= (situation.victim_room else widest)
+      and 0 <= known.used.fighter <= (situation.fighter_room else max_width)
+      and 0 <= known.used.victim <= (situation.victim_room else max_width)
   }
   claim every method { identical((@fighter, @victim), (old @fighter, old @victim)) }
 
@@ -115,8 +115,6 @@ spec fn Finding.is_from(self, frame: Frame, moves_left: Int) -> Bool {
     and 0 <= @least.fighter <= frame.left.room
     and 0 <= @least.victim <= frame.right.room
 }
-
-const widest = 3 * 65535
 
 pub fn Search.new(fighter: MoveTable, victim: MoveTable) -> Search {
   hidings = List.filled_by(fighter.set.moves.size, move => hiding_of(fighter, u8(move)))
@@ -412,7 +410,7 @@ pub proof fn Search.far_wall_has_no_effect(self, frame: Frame, move: MoveId?, fu
 }
 
 spec fn Rooms.is_in_range(self) -> Bool {
-  -widest <= @fighter <= widest and -widest <= @victim <= widest
+  -max_width <= @fighter <= max_width and -max_width <= @victim <= max_width
 }
 
 spec fn with_more_room(frame: Frame, more: Rooms) -> Frame {
