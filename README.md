@@ -140,7 +140,7 @@ The second tap then only counts on the frame after the stick was neutral.
 | 18 million frames by `play` | 210 ms, or 85 million frames a second |
 | 18 million frames by `step` | 175 ms, or 100 million frames a second |
 
-A bout uses one core. A large survey or chart uses them all, and with `STET_CORES=1` the pass's surveys take about 140 ms and its peak is 11 MB. bench/main.stet has random and very busy joysticks, which run at 20 to 30 million frames a second with 255 moves a side.
+A bout uses one core. A large survey or chart uses them all, and with `STET_CORES=1` the pass's surveys take about 140 ms and its peak is 11 MB. bench/bouts_and_surveys.stet has random and very busy joysticks, which run at 20 to 30 million frames a second with 255 moves a side.
 
 Some tables get the same answers by slower ways:
 - A gesture is followed on every frame if it has over 12 steps, if it can take over 192 frames, if a hold and the next step's time limit add up to over 63, if its last hold is over 62, or if it ends with neither a button nor a turn of the stick. A turn is a step of one frame that shares no direction with the step before. One such gesture makes a bout about two and a half times slower. A frame's time, and a table's memory, then grow with the total of their holds and time limits. With all of those at the format's limits, a table takes about 230 MB, and a frame takes milliseconds.

@@ -1,17 +1,13 @@
 // Times the combos of the balance pass's 16 pairings, at its 10 distances. The arguments are the
 // limit, the room behind the attacker and the defender, and how many dashes to give each fighter.
-// Without them, it's a limit of 8 in the open, with no dashes.
-//
-// The digest on standard output covers the answers, so that two builds can be compared.
+// Without them, it's a limit of 8 in the open, with no dashes. It prints a digest of the answers.
 
 import random
 import ../chart
 import ../combos
 import ../moves { Move, MoveSet, Pose, Step, any_of }
 import ../sparring { MoveTable }
-import ./team
-
-const distances: List<u16> = [0, 20, 40, 60, 80, 100, 120, 140, 160, 180]
+import ./pass { Digest, distances }
 
 fn main() {
   numbers = Env.args().map(argument => argument.to_int() else panic("each argument is a number"))
@@ -19,16 +15,14 @@ fn main() {
   (left_room, right_room) = (u16(numbers.get(1) else 65535), u16(numbers.get(2) else 65535))
   dashes = numbers.get(3) else 0
 
-  // The recordings aren't used, but making them leaves the same fighters as the balance pass has.
-  var rng = random.new(1)
-  tables = ["Aiko", "Bruno", "Chen", "Dara"].map(name => {
-    var set = team.fighter(edit rng, name)
-    for _ in 0..2 { _ = team.recording(edit rng, set, 200_000) }
+  var rng = random.new(pass.seed)
+  tables = pass.members(edit rng).map(member => {
+    var set = copy member.set
     for index in 0..dashes { set.moves.push(dash(set, index)) }
     MoveTable(set)
   })
 
-  var digest: u64 = 0
+  var digest = Digest {}
   for attacker in tables {
     for defender in tables {
       start = Clock.monotonic()
@@ -36,11 +30,11 @@ fn main() {
       text = chart.combos_text(attacker, defender, found)
       time = Clock.monotonic() - start
       Log.line("{attacker.set.name} attacks {defender.set.name}: {time.ms()} ms")
-      for byte in text.bytes { digest = (digest ^ u64(byte)) *% 0x100_0000_01b3 }
+      for byte in text.bytes { digest.add(byte) }
     }
   }
 
-  Console.print("digest {digest.hex(16)}")
+  digest.print()
 }
 
 // They go forward and back by turns, and any cancel reaches them.
