@@ -1,6 +1,6 @@
-import ./joystick { a, b }
+import ./joystick { b }
 import ./moves { Move }
-import ./tests/fixtures { move, move_set, strike }
+import ./tests/fixtures { jab, leaning_fighter, move, move_set, slide, strike }
 
 fn runs(frames: [Int]) -> Text {
   var out = ""
@@ -13,10 +13,7 @@ expect runs([0, 1, 2, 7, 9, 10]) == "0-2/7/9-10"
 expect runs([99, 100, 101, 1000]) == "99-101/1000"
 
 test "a chart says when it takes a low guard to punish a move" {
-  jab = move("jab", a, [strike(2, 3)], 4)
-  var slide = move("slide", b, [strike(2, 4)], 7), leaning = move_set([jab])
-  (slide.strikes[0].contact[0].pose.travel, leaning.crouching[0].front) = (5, 10)
-  (attacker, defender) = (MoveTable(move_set([slide])), MoveTable(leaning))
+  (attacker, defender) = (MoveTable(move_set([slide(:mid)])), leaning_fighter())
   expect text(attacker, defender, lab.survey(attacker, defender, [50])).lines() == [
     "attack  distance  on hit          on guard  safe  punished by  interrupted by",
     "slide         50      +1  -2, -4 crouching  no    jab 13-14    -",
@@ -24,7 +21,7 @@ test "a chart says when it takes a low guard to punish a move" {
 }
 
 test "both guards' figures are written in the same way" {
-  moves = MoveTable(move_set([move("jab", a, [strike(2, 3)], 4)]))
+  moves = MoveTable(move_set([jab()]))
   figures: List<(Ending?, Text)> = [
     (none, "misses"),
     (Ending { is_blocked: false, advantage: 1 }, "hits"),
@@ -38,10 +35,9 @@ test "both guards' figures are written in the same way" {
 }
 
 test "a chart has a line for each trial" {
-  jab = move("jab", a, [strike(2, 3)], 4)
   var throw = move("throw", b, [strike(5, 1)], 14)
   throw.strikes[0].effect.height = :unblockable
-  (attacker, defender) = (MoveTable(move_set([jab, throw])), MoveTable(move_set([jab])))
+  (attacker, defender) = (MoveTable(move_set([jab(), throw])), MoveTable(move_set([jab()])))
   expect text(attacker, defender, lab.survey(attacker, defender, [20, 50])).lines() == [
     "attack  distance  on hit  on guard  safe  punished by  interrupted by",
     "jab           20      +3         0  yes   -            -",
@@ -52,11 +48,11 @@ test "a chart has a line for each trial" {
 }
 
 test "the chart of combos has a line for each attack at each distance" {
-  jab = Move { ..move("jab", a, [strike(2, 3)], 4), cancels_into: 1 }
+  opener = Move { ..jab(), cancels_into: 1 }
   var throw = Move { ..move("thröw", b, [strike(5, 1)], 14), groups: 1 }
   throw.strikes[0].effect.damage = 100
-  attacker = MoveTable(move_set([jab, throw]))
-  defender = MoveTable(move_set([Move { ..jab, name: "poke" }]))
+  attacker = MoveTable(move_set([opener, throw]))
+  defender = MoveTable(move_set([Move { ..opener, name: "poke" }]))
   expect combos_text(attacker, defender, combos.survey(attacker, defender, [20, 50], 3)).lines()
     == [
       "attack  distance  reward  combo                     risk  punish",

@@ -1,10 +1,6 @@
 import ./joystick { a, b, c, d }
 import ./moves { Move }
-import ./tests/fixtures { move, move_set, pose, strike }
-
-// It lands on its frame 2, and its fighter is free 3 frames before the victim. Every strike here
-// does 10 damage, freezes for 4 frames and stuns for 9.
-fn jab() -> Move { move("jab", a, [strike(2, 3)], 4) }
+import ./tests/fixtures { jab, move, move_set, pose, strike }
 
 // Nothing can follow it.
 fn finisher(windup: u8, damage: u16) -> Move {

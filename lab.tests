@@ -1,11 +1,7 @@
 import ./joystick { a, b, down, right }
 import ./moves { Height, Move }
 import ./sparring { Bout }
-import ./tests/fixtures { move, move_set, pose, strike }
-
-// Its strike is out on frames 2 to 4. Every strike here freezes for 4 frames, and stuns for 9, or
-// for 6 if it's blocked.
-fn jab() -> Move { move("jab", a, [strike(2, 3)], 4) }
+import ./tests/fixtures { jab, leaning_fighter, move, move_set, pose, slide, strike }
 
 fn kick(recovery: u8) -> Move { move("kick", b, [strike(5, 1, reach: 70)], recovery) }
 
@@ -62,23 +58,8 @@ test "the defender finds the right guard for each strike" {
     == (first != :unblockable and second != :unblockable)
 }
 
-// From 50 away, it reaches a leaning fighter's low guard on frame 2, and its standing body on 4.
-fn slide() -> Move {
-  var slide = move("slide", b, [strike(2, 4)], 7)
-  slide.strikes[0].contact[0].pose.travel = 5
-  slide.strikes[0].effect.height = :low
-  slide
-}
-
-// Its crouch reaches further forward than it does standing.
-fn leaning_fighter() -> MoveTable {
-  var set = move_set([jab()])
-  set.crouching[0].front = 10
-  MoveTable(set)
-}
-
 test "a move that's punished after a low guard blocks it early isn't safe" {
-  (attacker, defender) = (MoveTable(move_set([slide()])), leaning_fighter())
+  (attacker, defender) = (MoveTable(move_set([slide(:low)])), leaning_fighter())
   var bout = Bout(attacker, defender, Stage { distance: 50 })
   frames = bout.play([b] + List.filled(15, u8(0)), List.filled(13, right | down) + [a, 0, 0])
   expect frames[2].left.landed?.kind == :blocked and frames[15].right.landed?.kind == :counter_hit

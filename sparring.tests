@@ -1,12 +1,10 @@
 import ./joystick { a, b, c, d, down, left, right }
 import ./moves { Move, Step, any_of }
 import ./packed
-import ./tests/fixtures { move, move_set, strike }
+import ./tests/fixtures { holding, jab, move, move_set, strike }
 
 const far = Stage { distance: 200 }
 const near = Stage { distance: 20 }
-
-fn jab() -> Move { move("jab", a, [strike(2, 3)], 4) }
 
 fn ranked(name: Str, button: Input, priority: u8) -> Move {
   Move { ..move(name, button, [], 3), priority }
@@ -116,12 +114,6 @@ fn jab_and_cancels() -> List<Move> {
   ]
 }
 
-fn presses(timed: [(Int, Input)]) -> List<Input> {
-  var inputs = List.filled(20, u8(0))
-  for (at, input) in timed { inputs[at] |= input }
-  inputs
-}
-
 test "a move can be canceled from its impact to the end of its contact" {
   at = each(1..13)
   expected = match at {
@@ -130,20 +122,20 @@ test "a move can be canceled from its impact to the end of its contact" {
     else => "jab@0"
   }
 
-  expect starts(jab_and_cancels(), near, 0, presses([(0, a), (at, b)])) == expected
+  expect starts(jab_and_cancels(), near, 0, holding(0, 20, [(0, a), (at, b)])) == expected
 }
 
 test "a miss can't be canceled" {
-  expect starts(jab_and_cancels(), far, 0, presses([(0, a), (each(1..9), b)])) == "jab@0"
+  expect starts(jab_and_cancels(), far, 0, holding(0, 20, [(0, a), (each(1..9), b)])) == "jab@0"
 }
 
 test "priority decides among the gestures of a freeze, in whatever order they came" {
-  inputs = presses([(0, a), (each(3..=7), b), (each(3..=7), c)])
+  inputs = holding(0, 20, [(0, a), (each(3..=7), b), (each(3..=7), c)])
   expect starts(jab_and_cancels(), near, each(0, 9), inputs) == "jab@0 high@7"
 }
 
 test "a move that can't start doesn't hide one that can" {
-  inputs = presses([(0, a), (each(3..=7), b), (each(3..=7), d)])
+  inputs = holding(0, 20, [(0, a), (each(3..=7), b), (each(3..=7), d)])
   expect starts(jab_and_cancels(), near, 0, inputs) == "jab@0 low@7"
 }
 
@@ -155,7 +147,7 @@ test "a gesture can begin before a freeze and end in it" {
   ]
 
   at = each(4, 5)
-  inputs = presses([(0, a), (1, down), (at, right | b)])
+  inputs = holding(0, 20, [(0, a), (1, down), (at, right | b)])
   expect starts(move_list, near, 0, inputs) == if at == 4 { "jab@0 high@7" } else { "jab@0 low@7" }
 }
 
@@ -164,7 +156,7 @@ test "a second strike reaches a stunned fighter whose boxes are far forward" {
   var set = move_set([move("one-two", a, [strike(0, 1), strike(1, 1)], 1)])
   set.standing[0].front = front
   var bout = Bout(MoveTable(set), MoveTable(set), Stage { distance: u16(front) + 39 })
-  _ = bout.play(presses([(0, a)]), presses([]))
+  _ = bout.play(holding(0, 20, [(0, a)]), holding(0, 20))
   expect bout.frame.right.damage == 20
 }
 
@@ -174,7 +166,7 @@ test "a stun pushes by the whole of its push on each frame" {
   shove.strikes[0].effect.push = push
   moves = MoveTable(move_set([shove]))
   var bout = Bout(moves, moves, Stage { ..near, right_room: 5000 })
-  _ = bout.play(presses([(0, a)]), presses([]))
+  _ = bout.play(holding(0, 20, [(0, a)]), holding(0, 20))
   expect bout.frame.right.room == 5000 - 9 * Int(push)
 }
 

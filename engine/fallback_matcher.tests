@@ -1,11 +1,8 @@
 import random
 import ../joystick { a, b, down, left, right }
-import ../moves { Pose, any_of }
+import ../moves { any_of }
+import ../tests/fixtures { move_with }
 import ../tests/plain_gestures
-
-fn move_with(gesture: [Step]) -> Move {
-  Move { name: "", gesture, recovery: [Pose { frames: 1, hurt: [] }] }
-}
 
 // Returns the frame and the move of each match.
 fn matches(moves: [Move], history: [Input]) -> List<(Int, Int)> {

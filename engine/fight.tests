@@ -1,13 +1,11 @@
 import ../joystick { a }
 import ../moves { Effect, Height, Move, Pose, Rect, Strike }
-import ../tests/fixtures { move, move_set, pose, strike }
+import ../tests/fixtures { jab, move, move_set, pose, strike }
 import ./frame { Impact, Stage }
 
 const idle = Intent {}
 const attack = Intent { move: 0 }
 const guard = Intent { direction: :back }
-
-fn jab() -> Move { move("jab", a, [strike(2, 3)], 4) }
 
 // Each fighter has one move, and keeps to its last intent once its list runs out.
 fn run(

@@ -1,35 +1,32 @@
-import ../moves { Pose, any_of }
-import ../tests/fixtures { move_set }
+import ../moves { any_of }
+import ../tests/fixtures { move_set, move_with }
 
 const down = Step { directions: any_of([:down]) }
 const any_down = Step { directions: any_of([:down_back, :down, :down_forward]) }
 const punch = Step { buttons: a }
 
-fn ranked(priority: u8, gesture: [Step]) -> Move {
-  Move { name: "", gesture, priority, recovery: [Pose { frames: 1, hurt: [] }] }
-}
-
 fn hidden_in(moves: [Move]) -> List<Bool> { copy find_all(moves)[..moves.size] }
 
 fn hides(outranking: [Step], gesture: [Step]) -> Bool {
-  hidden_in([ranked(0, gesture), ranked(1, outranking)])[0]
+  hidden_in([move_with(gesture), move_with(outranking, priority: 1)])[0]
 }
 
 fn are_taken(outranking: [Input], buttons: Input) -> Bool {
-  others = outranking.map(pressed => ranked(1, [Step { buttons: pressed }]))
-  hidden_in([ranked(0, [Step { buttons }])] + others)[0]
+  others = outranking.map(pressed => move_with([Step { buttons: pressed }], priority: 1))
+  hidden_in([move_with([Step { buttons }])] + others)[0]
 }
 
 test "a step with no directions hides its move, wherever it is" {
   var gesture: List<Step> = [down, down, punch]
   gesture[each(0..3)].directions = 0
-  expect hidden_in([ranked(255, gesture)]) == [true]
+  expect hidden_in([move_with(gesture, priority: 255)]) == [true]
 }
 
 test "the lower priority is hidden, or in a tie the later move" {
-  expect hidden_in([ranked(0, [punch]), ranked(1, [punch])]) == [true, false]
-  expect hidden_in([ranked(1, [punch]), ranked(1, [punch])]) == [false, true]
-  expect hidden_in([ranked(0, [punch]), ranked(1, [down, punch])]) == [false, false]
+  expect hidden_in([move_with([punch]), move_with([punch], priority: 1)]) == [true, false]
+  expect hidden_in([move_with([punch], priority: 1), move_with([punch], priority: 1)])
+    == [false, true]
+  expect hidden_in([move_with([punch]), move_with([down, punch], priority: 1)]) == [false, false]
   expect hidden_in([]) == []
 }
 
@@ -54,14 +51,18 @@ test "a move takes no button if it needs one more" { expect not are_taken([a, b 
 test "nor does one that's outranked, or whose gesture doesn't otherwise match" {
   (kick, both) = (Step { buttons: b }, Step { buttons: a | b })
   other = each(
-    ranked(0, [kick]),
-    ranked(1, [Step { ..down, buttons: b }]),
-    ranked(1, [Step { ..kick, hold: 2 }]),
-    ranked(1, [punch, kick]),
+    move_with([kick]),
+    move_with([Step { ..down, buttons: b }], priority: 1),
+    move_with([Step { ..kick, hold: 2 }], priority: 1),
+    move_with([punch, kick], priority: 1),
   )
 
-  expect not hidden_in([ranked(0, [both, both]), ranked(1, [punch]), other])[0]
-  expect hidden_in([ranked(0, [both, both]), ranked(1, [punch]), ranked(1, [both, kick])])[0]
+  expect not hidden_in([move_with([both, both]), move_with([punch], priority: 1), other])[0]
+  expect hidden_in([
+    move_with([both, both]),
+    move_with([punch], priority: 1),
+    move_with([both, kick], priority: 1),
+  ])[0]
 }
 
 test "for one move to hide another, the buttons and the hold have to be the same" {
@@ -78,11 +79,11 @@ test "so do the time limits, apart from the outranking gesture's first" {
 
 test "a cancel can't reach a move through the groups of those that hide it" {
   moves = MoveTable(move_set([
-    Move { ..ranked(2, [punch]), groups: 1 },
-    Move { ..ranked(1, [punch]), groups: 2 },
-    Move { ..ranked(0, [down, punch]), groups: 4 },
-    Move { ..ranked(3, [down]), groups: 8 },
-    Move { ..ranked(9, [Step { directions: 0 }]), groups: 16 },
+    Move { ..move_with([punch], priority: 2), groups: 1 },
+    Move { ..move_with([punch], priority: 1), groups: 2 },
+    Move { ..move_with([down, punch]), groups: 4 },
+    Move { ..move_with([down], priority: 3), groups: 8 },
+    Move { ..move_with([Step { directions: 0 }], priority: 9), groups: 16 },
   ]))
 
   expect List.filled_by(5, move => hiding_of(moves, u8(move)))
@@ -91,9 +92,9 @@ test "a cancel can't reach a move through the groups of those that hide it" {
 
 test "it has to allow moves that take all of the buttons" {
   moves = MoveTable(move_set([
-    Move { ..ranked(1, [punch]), groups: 1 | 4 },
-    Move { ..ranked(1, [Step { buttons: b }]), groups: 2 | 4 },
-    ranked(0, [Step { buttons: a | b }]),
+    Move { ..move_with([punch], priority: 1), groups: 1 | 4 },
+    Move { ..move_with([Step { buttons: b }], priority: 1), groups: 2 | 4 },
+    move_with([Step { buttons: a | b }]),
   ]))
 
   groups = u16(each(0..8))

@@ -1,11 +1,8 @@
 import random
 import ../joystick { a, down, left, right }
-import ../moves { Pose, any_of }
+import ../moves { any_of }
+import ../tests/fixtures { move_with }
 import ../tests/plain_gestures
-
-fn move_with(gesture: [Step], priority: u8 = 0) -> Move {
-  Move { name: "", gesture, priority, recovery: [Pose { frames: 1, hurt: [] }] }
-}
 
 // Returns the moves whose gestures end on the history's last frame, in order of rank.
 fn matches(moves: [Move], history: [Input]) -> List<Int> {

@@ -5,15 +5,14 @@ import ../joystick { a, b, down, left, right }
 import ../lab { Answer }
 import ../moves { MoveSet }
 import ../sparring { Bout, MoveTable, Stage }
-import ./demo_fighters { boxer_with_low_rush, boxer_with_rush_on, cells, high_jabber, holding }
+import ./demo_fighters { boxer_with_low_rush, boxer_with_rush_on, cells, high_jabber }
+import ./fixtures { holding, in_the_open }
 
 // The places of the Boxer's moves.
 const jab = 0
 const one_two = 1
 const hammer = 2
 const rush = 3
-
-fn in_the_open(distance: u16) -> Stage { Stage { distance, left_room: 65535, right_room: 65535 } }
 
 fn row(
   attacker: MoveSet,

@@ -8,8 +8,9 @@ import ../lab
 import ../moves { Move, MoveSet, Pose, Step }
 import ../sparring { Bout, MoveTable, Stage }
 import ./demo_fighters {
-  boxer_with_follow_up, boxer_with_low_rush, boxer_with_rush_on, cells, high_jabber, holding,
+  boxer_with_follow_up, boxer_with_low_rush, boxer_with_rush_on, cells, high_jabber,
 }
+import ./fixtures { holding, in_the_open }
 
 // Returns an attack's cells: its reward, combo, risk and punish.
 fn row(
@@ -82,7 +83,7 @@ test "the jab's combo works in a bout, though the victim holds back" {
   presses =
     holding(0, 120, [(0, a), (20, a), (40, a), (46, down), (47, down | right), (48, right | a)])
   var bout = Bout(MoveTable(karateka()), MoveTable(boxer()), Stage { distance: 30 })
-  frames = bout.play(presses, holding(0, 4, []) + holding(right, 116, []))
+  frames = bout.play(presses, holding(0, 4) + holding(right, 116))
   hits = List.filled_by(120, at => at).filter(at => frames[at].left.landed?.kind == :hit)
   expect hits == [3, 23, 43, 60] and bout.frame.right.damage == 180
 }
@@ -157,7 +158,7 @@ test "a loop through a dash gets a +" {
   presses = List.filled(100, holding(0, 16, [(0, a), (12, d)])).flat_map(lap => lap)
   stage = Stage { distance: 30, right_room: 65535 }
   var bout = Bout(MoveTable(dasher()), MoveTable(boxer()), stage)
-  _ = bout.play(presses, holding(0, 4, []) + holding(right, presses.size - 4, []))
+  _ = bout.play(presses, holding(0, 4) + holding(right, presses.size - 4))
   expect bout.frame.right.damage == 100 * 30
 
   expect row(dasher(), "jab", boxer(), limit: 16)[0] == "390+"
@@ -190,24 +191,22 @@ test "a risk can have a dash" {
     == ["180+", "jab 48 > dash 60, jab 64, jab 84 > palm 96"]
 }
 
-const open = Stage { distance: 30, left_room: 65535, right_room: 65535 }
-
 test "a dash can be punished" {
   (one, two) = (MoveTable(dasher()), MoveTable(boxer()))
   expect cells(one, two, lab.survey(one, two, [30])[5])
     == ["misses", "misses", "no", "jab 0-1", "-"]
-  expect row(dasher(), "dash", boxer(), open, limit: 4)
+  expect row(dasher(), "dash", boxer(), in_the_open(30), limit: 4)
     == ["-", "-", "180+", "jab 0, jab 20, jab 40 > rush 51"]
 }
 
 test "a cancel reaches a hidden dash, unless it allows the jab that hides it" {
   var set = dasher()
   set.moves[5].gesture = [Step { buttons: a }]
-  expect row(set, "jab", boxer(), open, limit: 6)[..2]
+  expect row(set, "jab", boxer(), in_the_open(30), limit: 6)[..2]
     == ["210+", "jab 0 > dash 12, jab 16, jab 36, jab 56 > palm 68"]
 
   set.moves[0].groups = set.moves[0].cancels_into
-  expect row(set, "jab", boxer(), open, limit: 16)[..2]
+  expect row(set, "jab", boxer(), in_the_open(30), limit: 16)[..2]
     == ["330", "jab 0 > jab 12 > jab 24 > jab 36 > jab 48 > jab 60 > jab 72 > jab 84 > palm 96"]
 }
 

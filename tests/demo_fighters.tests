@@ -7,6 +7,7 @@ import ../lab
 import ../moves { Buttons, Move, MoveSet, Step }
 import ../packed
 import ../sparring { Bout, Impact, MoveTable, Stage }
+import ./fixtures { holding, in_the_open }
 
 // Returns the cells of a trial's row, from "on hit" to "interrupted by".
 pub fn cells(attacker: MoveTable, defender: MoveTable, trial: lab.Trial) -> List<Text> {
@@ -18,13 +19,6 @@ fn row(attacker: MoveSet, attack: Str, defender: MoveSet, distance: u16) -> List
   (one, two) = (MoveTable(attacker), MoveTable(defender))
   index = one.find(attack) else panic("it's one of the attacker's moves")
   cells(one, two, lab.survey(one, two, [distance])[index])
-}
-
-// Returns a history that holds one input, apart from the frames that are given another.
-pub fn holding(held: Input, frames: Size, others: [(Int, Input)]) -> List<Input> {
-  var inputs = List.filled(frames, held)
-  for (at, input) in others { inputs[at] = input }
-  inputs
 }
 
 // Its jab passes over a crouching Boxer.
@@ -56,7 +50,7 @@ pub fn boxer_with_low_rush() -> MoveSet {
 test "a rush that comes out as a jab is no counter" {
   set = boxer_with_low_rush()
   var bout = Bout(MoveTable(karateka()), MoveTable(set), Stage { distance: 80 })
-  frames = bout.play(holding(0, 41, []), holding(right, 41, [(40, left | a)]))
+  frames = bout.play(holding(0, 41), holding(right, 41, [(40, left | a)]))
   expect frames[40].right.action is :performing(progress) and set.moves[progress.move].name == "jab"
 
   expect row(karateka(), "sweep", set, 80) == ["-5", "-13", "yes", "-", "-"]
@@ -84,7 +78,7 @@ test "it's still a counter if it has a button of its own, or outranks those move
 test "a Boxer who holds A through the block gets the rush on A+D by pressing D" {
   defender = MoveTable(boxer_with_rush_on(a | d))
   var bout = Bout(MoveTable(karateka()), defender, Stage { distance: 80 })
-  guard = holding(right | down, 10, []) + holding(right | down | a, 24, [])
+  guard = holding(right | down, 10) + holding(right | down | a, 24)
   frames = bout.play(holding(0, 45, [(0, down | b)]), guard + holding(0, 11, [(0, a | d)]))
   expect frames[44].right.landed is some(impact) and (impact.move, impact.kind) == (3, :counter_hit)
 }
@@ -123,7 +117,7 @@ test "a follow-up that only a cancel reaches is no counter, but keeps its place"
 
 test "a cancel still reaches a hidden move" {
   var bout = Bout(MoveTable(boxer_with_follow_up()), MoveTable(karateka()), Stage { distance: 30 })
-  frames = bout.play(holding(0, 12, [(0, a), (5, a)]), holding(0, 12, []))
+  frames = bout.play(holding(0, 12, [(0, a), (5, a)]), holding(0, 12))
   expect frames[11].left.action is :performing(progress)
     and (progress.move, progress.frame) == (4, 0)
 }
@@ -157,10 +151,10 @@ test "an attacker with its back to the wall can't sway away from a jab" {
 }
 
 test "a blocked strike can be canceled" {
-  stage = Stage { distance: 30, left_room: 65535, right_room: 65535 }
+  stage = in_the_open(30)
   var bout = Bout(MoveTable(karateka()), MoveTable(boxer()), stage)
   jab_into_palm = holding(0, 60, [(0, a), (5, down), (6, down | right), (7, right | a)])
-  frames = bout.play(jab_into_palm, holding(right, 60, []))
+  frames = bout.play(jab_into_palm, holding(right, 60))
   expect frames[3].left.landed == Impact { move: 0, strike: 0, kind: :blocked }
   expect frames[12].left.action is :performing(palm) and (palm.move, palm.frame) == (3, 0)
   expect frames[20].left.landed == Impact { move: 3, strike: 0, kind: :blocked }

@@ -8,7 +8,7 @@ import ../joystick { Input, a, b, down, left, right, up }
 import ../lab
 import ../moves { Directions, Move, Step, any_direction, any_of }
 import ../sparring { Bout, MoveId, MoveTable, Stage }
-import ./fixtures { move, move_set, strike }
+import ./fixtures { jab, move, move_set, strike }
 import ./plain_lab
 
 const stage = Stage { distance: 20 }
@@ -30,7 +30,7 @@ fn blunder() -> MoveTable {
 fn jabber(edit rng: Rng, gesture: fn(edit Rng) -> List<Step>) -> MoveTable {
   jabs = List.filled_by(rng.between(2, 8), _ => {
     steps = gesture(edit rng)
-    Move { ..move("jab", a, [strike(2, 3)], 4), gesture: steps, priority: u8(rng.below(3)) }
+    Move { ..jab(), gesture: steps, priority: u8(rng.below(3)) }
   })
 
   MoveTable(move_set(jabs, u8(rng.below(3))))
@@ -157,8 +157,8 @@ test "with several buttons, the counters are still just those that can be entere
 test "a combo cancels into just the moves that a player can enter" (seed: u32) {
   var rng = random.new(seed)
   var set = copy jabber(edit rng, chord).set.value
-  for edit jab in set.moves {
-    (jab.groups, jab.strikes[0].effect.damage) = (u8(rng.below(8)), 0)
+  for edit follower in set.moves {
+    (follower.groups, follower.strikes[0].effect.damage) = (u8(rng.below(8)), 0)
   }
 
   // Nothing can follow it but a cancel, on `first_free_frame`.

@@ -6,6 +6,7 @@ import ../joystick { Input, down, right }
 import ../lab { Answer, Clash, Ending, Trial }
 import ../moves { Move, MoveSet, Pose, Step }
 import ../sparring { Bout, Fighter, ImpactKind, MoveTable, Side, Stage, Stance }
+import ./fixtures { in_the_open }
 import ./random_bouts
 
 fn button(move: Int) -> Input { joystick.a << move }
@@ -179,7 +180,7 @@ test "a survey finds just what real bouts do" (seed: u32) {
   var rng = random.new(seed)
   (attacker, defender) = small_tables(edit rng)
   for found in lab.survey(attacker, defender, [u16(rng.below(15))]) {
-    stage = Stage { distance: found.distance, left_room: 65535, right_room: 65535 }
+    stage = in_the_open(found.distance)
     compare(found, attacker, defender, stage)
   }
 }
@@ -235,7 +236,7 @@ test "no defender who holds a guard, high or low, can punish a safe move" (seed:
   (attacker, defender) = leaning_tables(seed)
   for found in lab.survey(attacker, defender, every_distance) {
     if not found.is_safe() { continue }
-    stage = Stage { distance: found.distance, left_room: 65535, right_room: 65535 }
+    stage = in_the_open(found.distance)
     for stick in [right, right | down] {
       expect not is_punished_from(stick, Bout(attacker, defender, stage), found.attack)
     }
@@ -247,7 +248,7 @@ test "nor can one punish a move that's called safe with a choice of moves" (seed
   choice = [Int(seed) % defender.set.moves.size]
   for found in lab.survey_chosen(attacker, defender, every_distance, choice) {
     if not found.is_safe() { continue }
-    stage = Stage { distance: found.distance, left_room: 65535, right_room: 65535 }
+    stage = in_the_open(found.distance)
     for stick in [right, right | down] {
       expect not is_punished_from(stick, Bout(attacker, defender, stage), found.attack)
     }
@@ -261,7 +262,7 @@ test "a trial of the low guard finds just what real bouts do" {
     (attacker, defender) = leaning_tables(seed)
     for found in lab.survey(attacker, defender, every_distance) {
       if found.guard == :standing and not found.is_safe() { continue }
-      stage = Stage { distance: found.distance, left_room: 65535, right_room: 65535 }
+      stage = in_the_open(found.distance)
       compare(found, attacker, defender, stage)
       lows += Int(found.guard == :crouching)
     }

@@ -8,6 +8,7 @@ import ../joystick { Direction, Input, a, b, c, d }
 import ../lab { Answer, Clash, Ending, Trial }
 import ../moves { Move, MoveSet, Rect, Step }
 import ../sparring { Frame, MoveId, MoveTable, Stage, Stance }
+import ./fixtures { in_the_open }
 import ./random_bouts
 
 // Tries one attack. The attacker is on the left, so a `right_room` of 0 corners the defender.
@@ -165,12 +166,7 @@ fn compare_surveys(attacker: MoveTable, defender: MoveTable, distances: [u16]) {
   found = lab.survey(attacker, defender, distances)
   expect found.size == attacker.set.moves.size * distances.size
   for index, row in found {
-    stage = Stage {
-      distance: distances[index % distances.size],
-      left_room: 65535,
-      right_room: 65535,
-    }
-
+    stage = in_the_open(distances[index % distances.size])
     expect row == trial(attacker, u8(index / distances.size), defender, stage)
   }
 }
@@ -319,8 +315,7 @@ fn compare_chosen(
   found = lab.survey_chosen(attacker, defender, distances, choice)
   expect found.size == attacker.set.moves.size * distances.size
   for index, row in found {
-    distance = distances[index % distances.size]
-    stage = Stage { distance, left_room: 65535, right_room: 65535 }
+    stage = in_the_open(distances[index % distances.size])
     expect row == trial_chosen(attacker, u8(index / distances.size), defender, stage, choice)
   }
 
