@@ -1,11 +1,13 @@
 // The demo's fighters, charted against a choice of the defender's moves.
 
+import ../chart
 import ../demo/roster { boxer, karateka }
-import ../joystick { a, b, down, left, right }
+import ../joystick { a, b, right }
 import ../lab { Answer }
 import ../moves { MoveSet }
 import ../sparring { Bout, MoveTable, Stage }
-import ./demo_fighters { boxer_with_low_rush, boxer_with_rush_on, cells, high_jabber }
+import ./chart_rows { rows_of, trial_row }
+import ./demo_fighters { boxer_with_low_rush, boxer_with_rush_on, karateka_with_high }
 import ./fixtures { holding, in_the_open }
 
 // The places of the Boxer's moves.
@@ -14,25 +16,18 @@ const one_two = 1
 const hammer = 2
 const rush = 3
 
-fn row(
+fn survey_rows(
   attacker: MoveSet,
-  attack: Str,
   defender: MoveSet,
+  distance: u16,
   choice: [Int],
-  stage: Stage = in_the_open(30),
-) -> List<Text> {
+) -> List<List<Text>> {
   (one, two) = (MoveTable(attacker), MoveTable(defender))
-  index = one.find(attack) else panic("it's one of the attacker's moves")
-  cells(one, two, lab.trial_chosen(one, index, two, stage, choice))
-}
-
-fn rows(attacker: MoveSet, defender: MoveSet, distance: u16, choice: [Int]) -> List<List<Text>> {
-  (one, two) = (MoveTable(attacker), MoveTable(defender))
-  lab.survey_chosen(one, two, [distance], choice).map(trial => cells(one, two, trial))
+  rows_of(chart.text(one, two, lab.survey_chosen(one, two, [distance], choice)))
 }
 
 test "a survey tries every attack against the jab and the rush" {
-  expect rows(karateka(), boxer(), 30, [jab, rush]) == [
+  expect survey_rows(karateka(), boxer(), 30, [jab, rush]) == [
     ["+5", "+2", "yes", "-", "jab 0"],
     ["+5", "-3", "no", "jab 36", "jab 0-6"],
     ["-5", "-13", "no", "jab 34-44, rush 34-36", "jab 0-4"],
@@ -42,7 +37,7 @@ test "a survey tries every attack against the jab and the rush" {
 }
 
 test "a survey tries every attack against the sweep" {
-  found = rows(boxer(), karateka(), 80, [2])
+  found = survey_rows(boxer(), karateka(), 80, [2])
   expect found.size == 4 and found[jab] == ["misses", "misses", "no", "sweep 4", "sweep 0-3"]
   expect found[hammer][3..] == ["sweep 21-23", "sweep 0-20"]
   expect found[rush][3..] == ["sweep 37-38", "sweep 0-2"]
@@ -53,33 +48,26 @@ test "a trial has one answer for each chosen move, in the table's order" {
   found = lab.trial_chosen(MoveTable(karateka()), 2, MoveTable(boxer()), in_the_open(30), choice)
   expect found.answers.map(answer => (answer.move, answer.together))
     == [(1, :answer_wins), (3, :attack_wins)]
-  expect row(karateka(), "sweep", boxer(), choice)[3..]
+  expect trial_row(karateka(), "sweep", boxer(), choice: choice)[3..]
     == ["one-two 34-41, rush 34-36", "one-two 0-1"]
-  expect row(karateka(), "sweep", boxer(), choice, in_the_open(80))[3..] == ["rush 34-36", "-"]
+  expect trial_row(karateka(), "sweep", boxer(), in_the_open(80), choice: choice)[3..]
+    == ["rush 34-36", "-"]
 }
 
 test "a chosen move punishes the palm only from the corner" {
-  expect row(karateka(), "palm", boxer(), [one_two], in_the_open(80))
+  expect trial_row(karateka(), "palm", boxer(), in_the_open(80), choice: [one_two])
     == ["+2", "-6", "yes", "-", "one-two 0-2"]
 
   cornered = Stage { distance: 80, left_room: 1000, right_room: 0 }
-  expect row(karateka(), "palm", boxer(), [one_two], cornered)
+  expect trial_row(karateka(), "palm", boxer(), cornered, choice: [one_two])
     == ["+2", "-6", "no", "one-two 35", "one-two 0-2"]
 }
 
-// Its kick passes over a crouching Boxer.
-fn high_kicker() -> MoveSet {
-  var set = karateka()
-  edit contact = set.moves[1].strikes[0].contact[0]
-  (contact.hit[0].bottom, contact.hit[0].top) = (130, 155)
-  contact.pose.hurt[1] = contact.hit[0]
-  set
-}
-
 test "the chosen moves decide which guard a row is for" {
-  expect row(high_kicker(), "kick", boxer(), [jab, one_two, hammer, rush])
+  set = karateka_with_high("kick")
+  expect trial_row(set, "kick", boxer(), choice: [jab, one_two, hammer, rush])
     == ["+5", "-3", "no", "jab 36", "jab 0-6, one-two 0-3"]
-  expect row(high_kicker(), "kick", boxer(), [one_two])
+  expect trial_row(set, "kick", boxer(), choice: [one_two])
     == ["+5", "-3, misses crouching", "no", "one-two 12-21", "one-two 0-3"]
 }
 
@@ -88,11 +76,12 @@ test "an attack that only an unchosen move punishes isn't safe" {
   frames = bout.play(holding(0, 39, [(0, joystick.b)]), holding(right, 39, [(36, a)]))
   expect frames[9].left.landed?.kind == :blocked and frames[38].right.landed?.kind == :counter_hit
 
-  expect row(karateka(), "kick", boxer(), [hammer]) == ["+5", "-3", "no", "-", "-"]
+  expect trial_row(karateka(), "kick", boxer(), choice: [hammer]) == ["+5", "-3", "no", "-", "-"]
 }
 
 test "nor is one that an unchosen move punishes only from the low guard" {
-  expect row(high_jabber(), "jab", boxer(), [hammer]) == ["+5", "+2", "no", "-", "-"]
+  expect trial_row(karateka_with_high("jab"), "jab", boxer(), choice: [hammer])
+    == ["+5", "+2", "no", "-", "-"]
 }
 
 test "a chosen move that an unchosen one hides is no counter" {
@@ -102,15 +91,16 @@ test "a chosen move that an unchosen one hides is no counter" {
 }
 
 test "nor is one whose buttons are taken by two unchosen moves" {
-  expect row(karateka(), "sweep", boxer_with_rush_on(a | b), [rush], in_the_open(80))
+  expect trial_row(karateka(), "sweep", boxer_with_rush_on(a | b), in_the_open(80), choice: [rush])
     == ["-5", "-13", "yes", "-", "-"]
 }
 
 test "a trial refuses an empty choice, and the first place that isn't in the table" {
-  expect row(karateka(), "jab", boxer(), []) fails :empty
+  (one, two) = (MoveTable(karateka()), MoveTable(boxer()))
+  expect lab.trial_chosen(one, 0, two, in_the_open(30), []) fails :empty
 
   place = each(4, -1, 255, 256, Int.min_value(), Int.max_value())
-  expect row(karateka(), "jab", boxer(), [0, place, 9]) fails :no_such_place(found)
+  expect lab.trial_chosen(one, 0, two, in_the_open(30), [0, place, 9]) fails :no_such_place(found)
     and found == place
 }
 

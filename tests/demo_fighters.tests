@@ -1,43 +1,30 @@
 // The demo's fighters, with the small changes that a designer might make to them.
 
-import ../chart
 import ../demo/roster { boxer, karateka }
-import ../joystick { Input, a, b, c, d, down, left, right }
-import ../lab
-import ../moves { Buttons, Move, MoveSet, Step }
-import ../packed
-import ../sparring { Bout, Impact, MoveTable, Stage }
-import ./fixtures { holding, in_the_open }
+import ../joystick { d }
+import ../moves { Buttons, Move, MoveSet, Pose, Step }
 
-// Returns the cells of a trial's row, from "on hit" to "interrupted by".
-pub fn cells(attacker: MoveTable, defender: MoveTable, trial: lab.Trial) -> List<Text> {
-  line = copy chart.text(attacker, defender, [trial]).lines()[1]
-  line.split_text("  ").filter(cell => not cell.is_empty()).map(cell => copy cell.trim())[2..]
-}
-
-fn row(attacker: MoveSet, attack: Str, defender: MoveSet, distance: u16) -> List<Text> {
-  (one, two) = (MoveTable(attacker), MoveTable(defender))
-  index = one.find(attack) else panic("it's one of the attacker's moves")
-  cells(one, two, lab.survey(one, two, [distance])[index])
-}
-
-// Its jab passes over a crouching Boxer.
-pub fn high_jabber() -> MoveSet {
+// One of its moves passes over a crouching Boxer.
+pub fn karateka_with_high(name: Str) -> MoveSet {
   var set = karateka()
-  edit contact = set.moves[0].strikes[0].contact[0]
+  edit move = set.moves.first_where(other => other.name == name) else panic("it has that move")
+  edit contact = move.strikes[0].contact[0]
   (contact.hit[0].bottom, contact.hit[0].top) = (130, 155)
   contact.pose.hurt[1] = contact.hit[0]
   set
 }
 
-test "a high jab that a low guard ducks and punishes isn't safe" {
-  var bout = Bout(MoveTable(high_jabber()), MoveTable(boxer()), Stage { distance: 30 })
-  frames = bout.play(holding(0, 9, [(0, a)]), holding(right | down, 9, [(6, right | down | a)]))
-  expect frames[8].right.landed?.kind == :counter_hit
+// Its sixth move is a dash, which its jab cancels into.
+pub fn dasher() -> MoveSet {
+  var set = karateka()
+  set.moves.push(Move {
+    name: "dash",
+    gesture: [Step { buttons: d }],
+    groups: set.moves[0].cancels_into,
+    recovery: [Pose { frames: 4, travel: 4, hurt: set.standing }],
+  })
 
-  expect row(high_jabber(), "jab", boxer(), 30)
-    == ["+5", "+2, misses crouching", "no", "jab 5-9, one-two 5-6", "jab 0"]
-  expect row(high_jabber(), "jab", boxer(), 80) == ["misses", "misses", "yes", "-", "-"]
+  set
 }
 
 // Its rush ends with A, and no longer outranks its jab.
@@ -47,53 +34,11 @@ pub fn boxer_with_low_rush() -> MoveSet {
   set
 }
 
-test "a rush that comes out as a jab is no counter" {
-  set = boxer_with_low_rush()
-  var bout = Bout(MoveTable(karateka()), MoveTable(set), Stage { distance: 80 })
-  frames = bout.play(holding(0, 41), holding(right, 41, [(40, left | a)]))
-  expect frames[40].right.action is :performing(progress) and set.moves[progress.move].name == "jab"
-
-  expect row(karateka(), "sweep", set, 80) == ["-5", "-13", "yes", "-", "-"]
-  expect row(karateka(), "sweep", set, 30)[3] == "jab 34-44, one-two 34-41"
-  expect row(karateka(), "rising fist", set, 80) == ["misses", "misses", "yes", "-", "-"]
-}
-
 // Its rush is one press of these buttons.
 pub fn boxer_with_rush_on(buttons: Buttons, priority: u8 = 0) -> MoveSet {
   var set = boxer()
   (set.moves[3].gesture, set.moves[3].priority) = ([Step { buttons }], priority)
   set
-}
-
-test "a rush whose buttons each start another move is no counter" {
-  set = boxer_with_rush_on(each(a | b, a | b | c))
-  expect row(karateka(), "sweep", set, 80) == ["-5", "-13", "yes", "-", "-"]
-}
-
-test "it's still a counter if it has a button of its own, or outranks those moves" {
-  set = each(boxer_with_rush_on(a | d), boxer_with_rush_on(a | b, priority: 1))
-  expect row(karateka(), "sweep", set, 80)[2..4] == ["no", "rush 34-36"]
-}
-
-test "a Boxer who holds A through the block gets the rush on A+D by pressing D" {
-  defender = MoveTable(boxer_with_rush_on(a | d))
-  var bout = Bout(MoveTable(karateka()), defender, Stage { distance: 80 })
-  guard = holding(right | down, 10) + holding(right | down | a, 24)
-  frames = bout.play(holding(0, 45, [(0, down | b)]), guard + holding(0, 11, [(0, a | d)]))
-  expect frames[44].right.landed is some(impact) and (impact.move, impact.kind) == (3, :counter_hit)
-}
-
-test "a hidden move is still tried as an attack" {
-  distance = each(u16(30), 80)
-  expect row(each(boxer_with_low_rush(), boxer_with_rush_on(a | b)), "rush", karateka(), distance)
-    == row(boxer(), "rush", karateka(), distance)
-}
-
-test "a move with a step that has no directions loads, and is no counter" {
-  var set = boxer()
-  set.moves[3].gesture[0].directions = 0
-  expect MoveTable.load(packed.pack(set)).find("rush") == 3
-  expect row(karateka(), "sweep", set, 80)[2] == "yes"
 }
 
 // Its fifth move is a faster jab on the same button, which the jab cancels into.
@@ -104,70 +49,4 @@ pub fn boxer_with_follow_up() -> MoveSet {
   follow_up.strikes[0].windup[0].frames = 1
   set.moves.push(follow_up)
   set
-}
-
-test "a follow-up that only a cancel reaches is no counter, but keeps its place" {
-  expect row(karateka(), "kick", boxer_with_follow_up(), 30)[3..]
-    == ["jab 36", "jab 0-6, one-two 0-3"]
-
-  (attacker, defender) = (MoveTable(karateka()), MoveTable(boxer_with_follow_up()))
-  answers = lab.trial(attacker, 1, defender, Stage { distance: 30 }).answers
-  expect answers.size == 5 and answers[4] == lab.Answer { move: 4, together: :answer_wins }
-}
-
-test "a cancel still reaches a hidden move" {
-  var bout = Bout(MoveTable(boxer_with_follow_up()), MoveTable(karateka()), Stage { distance: 30 })
-  frames = bout.play(holding(0, 12, [(0, a), (5, a)]), holding(0, 12))
-  expect frames[11].left.action is :performing(progress)
-    and (progress.move, progress.frame) == (4, 0)
-}
-
-test "every move of the unchanged fighters is a counter to something" {
-  (one, two) = (MoveTable(karateka()), MoveTable(boxer()))
-  for (attacker, defender) in [(one, two), (two, one)] {
-    counters = lab.survey(attacker, defender, [30]).flat_map(trial => trial.counters())
-    expect Set.of(counters.map(answer => answer.move)).size == defender.set.moves.size
-  }
-}
-
-fn jabber() -> MoveTable { MoveTable(MoveSet { ..boxer(), moves: [boxer().moves[0]] }) }
-
-// It steps back by 40 and then kicks, unless a wall holds it in a jab's reach.
-fn swayer() -> MoveTable {
-  var sway = Move { ..karateka().moves[1], name: "sway" }
-  (sway.strikes[0].windup[0].frames, sway.strikes[0].windup[0].travel) = (4, -10)
-  MoveTable(MoveSet { ..karateka(), moves: [sway] })
-}
-
-test "a defender with its back to the wall can't sway away from a jab" {
-  found = lab.trial(jabber(), 0, swayer(), Stage { distance: 50, left_room: 1000, right_room: 0 })
-  expect found.answers[0].together == :attack_wins and found.answers[0].interrupts == []
-}
-
-test "an attacker with its back to the wall can't sway away from a jab" {
-  found = lab.trial(swayer(), 0, jabber(), Stage { distance: 50, left_room: 0, right_room: 1000 })
-  expect found.answers
-    == [lab.Answer { move: 0, together: :answer_wins, interrupts: [0, 1], punishes: [31] }]
-}
-
-test "a blocked strike can be canceled" {
-  stage = in_the_open(30)
-  var bout = Bout(MoveTable(karateka()), MoveTable(boxer()), stage)
-  jab_into_palm = holding(0, 60, [(0, a), (5, down), (6, down | right), (7, right | a)])
-  frames = bout.play(jab_into_palm, holding(right, 60))
-  expect frames[3].left.landed == Impact { move: 0, strike: 0, kind: :blocked }
-  expect frames[12].left.action is :performing(palm) and (palm.move, palm.frame) == (3, 0)
-  expect frames[20].left.landed == Impact { move: 3, strike: 0, kind: :blocked }
-  expect bout.frame.right.damage == 0
-}
-
-test "a survey keeps its distances as they were given" {
-  (one, two) = (MoveTable(karateka()), MoveTable(boxer()))
-  kicks = lab.survey(one, two, [80, 30, 80]).filter(trial => trial.attack == 1)
-  expect kicks.map(trial => trial.distance) == [80, 30, 80]
-  expect kicks.map(trial => cells(one, two, trial)) == [
-    ["+5", "-3", "yes", "-", "-"],
-    ["+5", "-3", "no", "jab 36", "jab 0-6, one-two 0-3"],
-    ["+5", "-3", "yes", "-", "-"],
-  ]
 }
