@@ -8,7 +8,7 @@ import ../lab
 import ../moves { Move, MoveSet, Pose, Step, any_of }
 import ../sparring { Bout, Fighter, Frame, MoveId, MoveTable, Side, Stage }
 import ./fixtures { body, pose }
-import ./lab_bouts { best_defense, guards }
+import ./guarding { best_defense, guards }
 import ./random_bouts
 
 // Each move's gesture is one of these, which no guard uses. Unlike a button, a direction can start

@@ -9,7 +9,7 @@ import ../lab
 import ../moves { Directions, Move, Step, any_direction, any_of }
 import ../sparring { Bout, MoveId, MoveTable, Stage }
 import ./fixtures { jab, move, move_set, strike }
-import ./plain_lab
+import ./plain_hidden
 
 const stage = Stage { distance: 20 }
 
@@ -194,6 +194,6 @@ test "where gestures nearly match, the rule hides the same moves as its plain ve
   defender = jabber(edit rng, any_chord)
   all = List.filled_by(defender.set.moves.size, index => u8(index))
   expect listed(defender)
-    == Set.of(all.filter(id => not plain_lab.is_hidden(defender.set.moves, id)))
+    == Set.of(all.filter(id => not plain_hidden.is_hidden(defender.set.moves, id)))
   expect listed(defender).has_all(entered(defender))
 }

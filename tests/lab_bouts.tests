@@ -7,6 +7,7 @@ import ../lab { Answer, Clash, Ending, Trial }
 import ../moves { Move, MoveSet, Pose, Step }
 import ../sparring { Bout, Fighter, ImpactKind, MoveTable, Side, Stage, Stance }
 import ./fixtures { in_the_open }
+import ./guarding { best_defense, guards }
 import ./random_bouts
 
 fn button(move: Int) -> Input { joystick.a << move }
@@ -52,20 +53,6 @@ fn together(take bout: Bout, attack: Input, answer: Input) -> Clash {
     (frame.left.landed?.kind == :counter_hit, frame.right.landed?.kind == :counter_hit)
   if attack_wins and answer_wins { return :trade }
   if attack_wins { :attack_wins } else if answer_wins { :answer_wins } else { :neither }
-}
-
-// Returns the first of these sticks that avoids a hit, or else the first of all.
-pub fn best_defense(bout: Bout, attack: Input, sticks: [Input]) -> Input {
-  for stick in sticks {
-    var attempt = copy bout
-    if attempt.step(attack, stick).left.landed?.kind != :hit { return stick }
-  }
-
-  sticks[0]
-}
-
-pub fn guards(guard: Stance) -> List<Input> {
-  if guard == :standing { [0, right, right | down] } else { [right | down, right] }
 }
 
 // Whether a fighter who pushed up on the next frame would start its probe.
