@@ -88,7 +88,7 @@ test "a held direction goes on completing a gesture, until its time limit is up"
   expect starts([dash], far, 3, double_tap) == if within == 1 { "dash@2" } else { "dash@2 dash@12" }
 }
 
-test "priority also decides between gestures that are waiting" {
+test "priority decides between gestures that are waiting" {
   move_list = [jab(), ranked("low", b, 1), ranked("high", c, 2)]
   expect starts(move_list, far, 20, [a, b, c]) == "jab@0 high@9"
   expect starts(move_list, far, 20, [a, c, b]) == "jab@0 high@9"

@@ -48,7 +48,7 @@ test "a move is hidden if each of its last buttons is taken" {
 
 test "a move takes no button if it needs one more" { expect not are_taken([a, b | c], a | b) }
 
-test "nor does one that's outranked, or whose gesture doesn't otherwise match" {
+test "a move takes no button if it's outranked, or its gesture doesn't otherwise match" {
   (kick, both) = (Step { buttons: b }, Step { buttons: a | b })
   other = each(
     move_with([kick]),
@@ -70,7 +70,7 @@ test "for one move to hide another, the buttons and the hold have to be the same
   expect not hides([other], [punch]) and not hides([punch], [other])
 }
 
-test "so do the time limits, apart from the outranking gesture's first" {
+test "for one move to hide another, all time limits but its first have to be the same" {
   (late_down, late_punch) = (Step { ..down, within: 9 }, Step { ..punch, within: 9 })
   expect not hides([down, late_punch], [down, punch])
   expect not hides([down, punch], [down, late_punch])
@@ -90,7 +90,7 @@ test "a cancel can't reach a move through the groups of those that hide it" {
     == [:not_hidden, :taken_by([1]), :taken_by([3]), :not_hidden, :impossible]
 }
 
-test "it has to allow moves that take all of the buttons" {
+test "a cancel only misses a move if it allows moves that take all of its buttons" {
   moves = MoveTable(move_set([
     Move { ..move_with([punch], priority: 1), groups: 1 | 4 },
     Move { ..move_with([Step { buttons: b }], priority: 1), groups: 2 | 4 },

@@ -224,7 +224,7 @@ test "a survey finds just the combos that real bouts do" (seed: u32) {
   compare_survey(edit rng, tables)
 }
 
-test "so does a survey of fighters who need their dashes" (seed: u32) {
+test "a survey of fighters who need dashes finds just the combos of real bouts" (seed: u32) {
   var rng = random.new(seed)
   tables = dashing_tables(edit rng)
   compare_survey(edit rng, tables)

@@ -79,7 +79,7 @@ test "an attack that only an unchosen move punishes isn't safe" {
   expect trial_row(karateka(), "kick", boxer(), choice: [hammer]) == ["+5", "-3", "no", "-", "-"]
 }
 
-test "nor is one that an unchosen move punishes only from the low guard" {
+test "an attack that an unchosen move punishes only from the low guard isn't safe" {
   expect trial_row(karateka_with_high("jab"), "jab", boxer(), choice: [hammer])
     == ["+5", "+2", "no", "-", "-"]
 }
@@ -90,7 +90,7 @@ test "a chosen move that an unchosen one hides is no counter" {
   expect found.answers == [Answer { move: 3, together: :attack_wins }] and found.is_safe()
 }
 
-test "nor is one whose buttons are taken by two unchosen moves" {
+test "a chosen move whose buttons are taken by two unchosen moves is no counter" {
   expect trial_row(karateka(), "sweep", boxer_with_rush_on(a | b), in_the_open(80), choice: [rush])
     == ["-5", "-13", "yes", "-", "-"]
 }
@@ -104,7 +104,7 @@ test "a trial refuses an empty choice, and the first place that isn't in the tab
     and found == place
 }
 
-test "a survey refuses them too, even with nothing to try" {
+test "a survey refuses a bad choice, even with nothing to try" {
   (one, two) = (MoveTable(karateka()), MoveTable(boxer()))
   distances = List.filled(each(0, 1), u16(30))
   expect lab.survey_chosen(one, two, distances, []) fails :empty
@@ -117,7 +117,7 @@ test "a survey refuses them too, even with nothing to try" {
   ) fails :empty
 }
 
-test "a refusal says what's wrong" {
+test "a refused choice says what's wrong" {
   expect "{lab.BadChoice.empty}" == "a choice needs at least one of the defender's moves"
   expect "{lab.BadChoice.no_such_place(4)}" == "the defender's table has no move in place 4"
 }

@@ -33,7 +33,7 @@ test "a reward keeps to the limit, and says if a combo is longer" {
   expect combo_row(karateka(), "jab", boxer(), limit: 4)[0] == "180"
 }
 
-test "so does a risk" {
+test "a risk keeps to the limit, and says if a combo is longer" {
   expect combo_row(karateka(), "rising fist", boxer(), limit: 1)[2..] == ["120+", "one-two 31"]
   expect combo_row(karateka(), "rising fist", boxer(), limit: 3)[2..]
     == ["240+", "one-two 31, jab 83 > rush 94"]
@@ -101,7 +101,7 @@ test "a rush whose buttons each start another move is no risk" {
   expect combo_row(karateka(), "sweep", set, far)[2..] == ["-", "-"]
 }
 
-test "a cancel reaches it, unless the moves that the cancel allows take all of its buttons" {
+test "a cancel reaches a rush on two buttons, unless it allows moves that take both" {
   var set = boxer_with_rush_on(a | c)
   special = set.moves[0].cancels_into
   set.moves[0].groups = special

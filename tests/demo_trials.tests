@@ -41,7 +41,7 @@ test "a rush whose buttons each start another move is no counter" {
   expect trial_row(karateka(), "sweep", set, in_the_open(80)) == ["-5", "-13", "yes", "-", "-"]
 }
 
-test "it's still a counter if it has a button of its own, or outranks those moves" {
+test "a rush on two buttons is a counter if one is its own, or it outranks their moves" {
   set = each(boxer_with_rush_on(a | d), boxer_with_rush_on(a | b, priority: 1))
   expect trial_row(karateka(), "sweep", set, in_the_open(80))[2..4] == ["no", "rush 34-36"]
 }

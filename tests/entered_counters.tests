@@ -146,7 +146,7 @@ fn entered_by_chords(start: Bout) -> Set<MoveId> {
   found
 }
 
-test "with several buttons, the counters are still just those that can be entered" (seed: u32) {
+test "with several buttons, the counters are just those that can be entered" (seed: u32) {
   var rng = random.new(seed)
   defender = jabber(edit rng, chord)
   var bout = Bout(blunder(), defender, stage)

@@ -230,7 +230,7 @@ test "no defender who holds a guard, high or low, can punish a safe move" (seed:
   }
 }
 
-test "nor can one punish a move that's called safe with a choice of moves" (seed: u32) {
+test "no defender who holds a guard can punish a move that's safe with a choice" (seed: u32) {
   (attacker, defender) = leaning_tables(seed)
   choice = [Int(seed) % defender.set.moves.size]
   for found in lab.survey_chosen(attacker, defender, every_distance, choice) {
