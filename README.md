@@ -1,7 +1,11 @@
 # sparring
-A two-player sparring machine for tuning a martial arts game's moves one frame at a time. It takes packed move tables and both players' joystick histories, recognizes gestures, plays the moves and returns each frame's state. Its lab tries every pair of moves, on every frame that an answer could start, to chart the safe moves and their counters. It also finds each attack's best combo, and what its punish costs.
+This package helps a martial arts game's team to tune its moves, one frame at a time. It does three jobs:
+- **It plays bouts.** It takes two fighters' move tables and joystick inputs, and returns the state of each frame.
+- **Its lab charts which moves are safe,** and which moves counter them, by trying every pair on every frame that an answer could start.
+- **It finds each attack's best combo,** and what the attack costs if it's punished.
 
-Add it to a program with `stet add DIR dojo/sparring`, where DIR is this folder. The program's first `stet prove` or `stet release` takes about half a minute, since it proves some of the package's claims again.
+## A first bout and chart
+Add the package to a Stet program with `stet add DIR dojo/sparring`, where DIR is this folder. Make this its src/main.stet, and run it with `stet run src/main.stet`. It defines a fighter who has one punch, plays four frames, and charts the punch at two distances.
 
 ```stet
 import dojo/sparring { Bout, MoveTable, Stage }
@@ -51,35 +55,47 @@ attack  distance  on hit  on guard  safe  punished by  interrupted by
 punch         50      +1        -5  no    punch 22-23  -
 punch         70  misses    misses  yes   -            -
 ```
-"On hit" and "on guard" are how many frames sooner than the defender the attacker can act again. The numbers after a counter are the frames on which it can start and be in time, where the attack starts on frame 0 and frozen frames count. So a blocked punch can be punished by one that starts on frame 22 or 23.
 
-A move is "safe" only if neither a standing guard nor a low one can punish it. A row is for the standing guard. But if only the low guard can punish the move, by ducking it or blocking it sooner, the row is for that guard, and "on guard" gives both figures with the standing one first, as in "+2, misses crouching". A `Trial` has them as `guarded_standing` and `guarded`. A row's interrupts are only those of its own guard, so the other guard may have more.
+The program's first `stet prove` or `stet release` takes about half a minute, since it proves some of the package's claims again.
 
-"Safe" only covers the defenders that the lab tries. They don't walk backward, so an answer that only hits from further away can punish a "safe" move. Nor do they change guards between strikes, except to avoid a hit, or take a hit that they could have avoided.
+### Reading the chart
+"On hit" and "on guard" are how many frames sooner than the defender the attacker can act again.
 
-A *hidden* move is one that a guarding player can't enter, so it's never a counter and makes nothing unsafe. A move is hidden if one of its steps has no directions, or if a move that outranks it has a gesture which matches its last steps, one for one. Two steps match if the outranking one allows the same directions or more, and they have the same buttons, hold and time limit. The outranking gesture's first time limit doesn't count. So a jab on A hides a charge that ends with A, unless the charge outranks it.
+The last two columns list the *counters*, which are the moves that hit the attacker in time. An *interrupt* starts while the attack still has a strike to come, and a *punish* starts after that. The numbers are the frames on which a counter can start, where the attack starts on frame 0 and frozen frames count. So a blocked punch is punished by one that starts on frame 22 or 23. The lab assumes that the counter's gesture has been entered by then.
 
-A move is also hidden if its last step has buttons, and each of them is *taken*. An outranking move takes the buttons of its own last step, if they're all among those and its gesture otherwise matches. So a jab on A and a one-two on B together hide a rush on A+B, since whichever button comes last, one of them starts.
+An attack is *safe* if no move can punish it once its last strike has been blocked or has missed, from either a standing guard or a low one. That only covers the defenders that the lab tries, who stand their ground and answer with one move. They don't walk backward, so an answer that only hits from further away can punish a "safe" move. They only change guards to avoid a hit, and never take a hit that they could have avoided. The attacker doesn't cancel.
 
-A hidden move's table still loads, it's still tried as an attack, a cancel can still reach it, and it keeps its place in a trial's `answers`, with its `together`. Other gestures that can't be entered aren't noticed, such as one whose directions are shared out between two moves that outrank it.
+A row is for the standing guard, unless only the low guard can punish the attack. "On guard" then gives both figures, with the standing one first, as in "+2, misses crouching". A row's interrupts are only those of its own guard, so the other guard may have more.
 
+A *hidden* move is one that a guarding player can't enter, so it's never a counter and makes nothing unsafe. For example, a jab on A hides a charge that ends with A, unless the charge outranks it. The lab doesn't notice every gesture that can't be entered, such as one whose directions are shared out between two moves that outrank it. NOTES.md says just which moves are hidden, and has the other finer rules.
+
+## The modules
 | Module | What it has |
 |-|-|
-| sparring | `MoveTable`, and `Bout`, with `step` for one frame, `play` for two histories, and boxes to draw. engine/frame.stet describes a `Frame`. |
+| sparring | A `MoveTable` holds a fighter's moves. A `Bout` plays one frame by `step` or two histories by `play`, and gives the boxes to draw. engine/frame.stet describes a `Frame`. |
 | joystick | An input is a byte, with bits for four directions and four buttons. |
-| moves | What a designer writes: gestures, priorities, cancels, poses, boxes and strikes. |
-| packed | `pack` and `unpack`. The format is at the top of packed.stet. It has a byte for each count, so a fighter has at most 255 moves. |
-| lab | `survey` for every attack at chosen distances, and `trial` for one, as in a corner. `survey_chosen` and `trial_chosen` take a choice of the defender's moves. `Trial.counters(reaction)` allows for a player's reaction time. |
-| combos | Each attack's reward and risk, by `survey` for every attack at chosen distances, or `stakes` for one. |
-| chart | The lab's findings as text, by `text`, and the combos by `combos_text`. |
+| moves | These are the types that a designer writes: gestures, priorities, cancels, poses, boxes and strikes. |
+| packed | `pack` and `unpack` convert a fighter to and from bytes. The format is at the top of packed.stet, and allows 255 moves. |
+| lab | `survey` tries every attack at chosen distances, and `trial` tries one on any stage, as in a corner. engine/trial.stet describes a `Trial`, whose `counters` can allow for a player's reaction time. |
+| combos | `survey` finds every attack's reward and risk at chosen distances, and `stakes` finds those of one. |
+| chart | `text` writes the lab's findings, and `combos_text` writes the combos. Give each the tables that were surveyed, the same way round. It can't tell if you don't, and then prints the wrong names or panics. |
 
-`stet run demo/main.stet` plays and charts two fuller fighters, with motion and charge gestures, and a cancel entered during a freeze. It charts their combos too, in the open and cornered. NOTES.md has the finer rules.
+## Two fuller fighters
+demo/roster.stet has a Karateka and a Boxer, with motion and charge gestures. In this folder, `stet run demo/main.stet` plays a bout between them, and charts their moves and combos. The next two examples use them too. To run one, save it here as demo/example.stet, and use `stet run demo/example.stet`.
 
-## Choosing the defender's moves
-To see what just a few moves counter, give their places in the defender's table, which count from 0. This charts the demo's Karateka against the Boxer's one-two and rush:
+### Choosing the defender's moves
+To see what just a few moves counter, give their places in the defender's table, which count from 0. This charts the Karateka against the Boxer's one-two and rush:
 ```stet
-trials = lab.survey_chosen(karateka, boxer, [30], choice: [1, 3])
-Console.print(chart.text(karateka, boxer, trials))
+import ../chart
+import ../lab
+import ../sparring { MoveTable }
+import ./roster
+
+fn main() {
+  (karateka, boxer) = (MoveTable(roster.karateka()), MoveTable(roster.boxer()))
+  trials = lab.survey_chosen(karateka, boxer, [30], choice: [1, 3])
+  Console.print(chart.text(karateka, boxer, trials))
+}
 ```
 ```text
 attack       distance  on hit  on guard  safe  punished by                interrupted by
@@ -89,19 +105,24 @@ sweep              30      -5       -13  no    one-two 34-41, rush 34-36  one-tw
 palm               30      +2        -6  no    one-two 35                 one-two 0-2
 rising fist        30     -13       -21  no    one-two 31-46, rush 31-41  -
 ```
-`lab.trial_chosen(attacker, attack, defender, stage, choice)` tries one attack on any stage. A trial has one answer for each chosen move, in the table's order, and a move that's given twice counts once. Each answer keeps its place in the whole table, so chart it with that table. An empty choice, or a place that isn't in the table, fails with `BadChoice`. Combos take no choice.
 
-Each row is what you'd get if the table had only those moves, so it's for the low guard if they can only punish from that one. But the whole table still decides two things, so that the chart holds in a real bout:
-- **Whether an attack is safe.** The kick above has "no" with nothing under "punished by", because the Boxer's jab punishes it. Such a trial has `is_punished_only_by_unchosen` set.
-- **Which moves are hidden.** A chosen move that an unchosen one hides is still no counter.
+Each row is what you'd get if the table had only those moves, its guard included. But the whole table still decides which moves are hidden, and whether an attack is safe. So the kick has "no" with nothing under "punished by", because the Boxer's jab punishes it.
 
-Every move is still tried, so a choice saves no time. With 2 of 60 moves, a survey takes about a quarter longer, since more of its trials need the low guard.
+`lab.trial_chosen` does the same for one attack. Both fail with `BadChoice` if the choice is empty, or has a place that isn't in the table. Every move is still tried, so a choice saves no time. With 2 of 60 moves, a survey takes about a quarter longer.
 
-## Combos
-With `import dojo/sparring/combos`, this charts the demo's fighters at a distance of 30, with combos of up to 4 moves and the defender's back to the wall:
+### Combos
+This charts combos of up to 4 moves at a distance of 30. `left_room` is the room behind the attacker and `right_room` that behind the defender, who here has its back to the wall. If they're left out, the walls are as far away as they can be.
 ```stet
-found = combos.survey(karateka, boxer, [30], limit: 4, left_room: 1000, right_room: 0)
-Console.print(chart.combos_text(karateka, boxer, found))
+import ../chart
+import ../combos
+import ../sparring { MoveTable }
+import ./roster
+
+fn main() {
+  (karateka, boxer) = (MoveTable(roster.karateka()), MoveTable(roster.boxer()))
+  found = combos.survey(karateka, boxer, [30], limit: 4, left_room: 1000, right_room: 0)
+  Console.print(chart.combos_text(karateka, boxer, found))
+}
 ```
 ```text
 attack       distance  reward  combo                             risk  punish
@@ -111,69 +132,22 @@ sweep              30      90  sweep 0                            270  one-two 3
 palm               30      90  palm 0                            270+  one-two 35, jab 87, jab 107 > rush 118
 rising fist        30      90  rising fist 0                     330+  hammer 31, one-two 74, jab 126 > rush 137
 ```
-The *reward* is the damage of the best combo that begins with the attack, against a defender who stands and does nothing. The *risk* is that of the defender's best combo that begins with any punish in the attack's trial. Each move has the frame that it starts on, counted as in a trial, and " > " comes before a cancel. A "+" says that some combo which begins that way has more moves than the limit, which is how to spot a loop. It misses a loop that needs walking, a strike that misses, or two dashes in a row. An attack that misses has no reward, and a safe one has no risk.
 
-A combo lasts from its first hit until the victim can act, and each move that has strikes has to land a hit in that time. The fighter may wait, but never walks, and no time is allowed for entering a gesture. So a listed combo may ask for a gesture that there's no time to enter, such as a charge. A hidden move only follows by a cancel, and not if the moves which that cancel allows are enough to hide it, as by taking all of its buttons. One with a step that has no directions never follows. NOTES.md says how ties are settled.
+The *reward* is the damage of the best combo that begins with the attack, against a defender who stands and does nothing. The *risk* is that of the defender's best combo that begins with any of the attack's punishes. An attack that misses has no reward, and a safe one has no risk. Each move is listed with the frame that it starts on, counted as in the lab, and " > " comes before a cancel.
 
-A *dash*, which is any move with no strikes, may come between two moves that hit, as in "jab 0 > dash 12, jab 16". It's never first or last, and never follows another dash. It starts as any next move does, and counts toward the limit and in ties. The move after it starts on any frame when the fighter can act.
+A combo is a run of one fighter's moves. It lasts from its first hit until the victim can act, and each move that has strikes has to land a hit in that time. A move with no strikes is a *dash*, which can only come between two moves that hit, as in "jab 0 > dash 12, jab 16". The fighter may wait, but never walks. No time is allowed for entering a gesture, so a listed combo may ask for one that there's no time to enter, such as a charge.
 
-The limit is from 1 to 16, and any other fails with `BadLimit`. A high one can be slow: with 16, and 1,000 behind each fighter, one of the benchmark's pairings took up to 76 seconds (see Speed). `left_room` is behind the attacker and `right_room` behind the defender, and if they're left out, the walls are as far away as they can be. Like `chart.text`, `chart.combos_text` has to be given the tables that were surveyed, the same way round.
-
-## A double tap that dashes once
-A direction that's held goes on completing a gesture until its last step's time limit is up, so a short dash can start twice. Give that step `within: 1`:
-```stet
-const double_tap: List<Step> = [
-  Step { directions: moves.any_of([:forward]) },
-  Step { directions: moves.any_of([:neutral]) },
-  Step { directions: moves.any_of([:forward]), within: 1 },
-]
-```
-The second tap then only counts on the frame after the stick was neutral.
-
-## Speed
-`stet build bench/balance_pass.stet -o tmp/pass && tmp/pass` times a team's balance pass over four fighters of 60 moves. On four cores of a shared Xeon it takes about half a second, or up to twice that when the machine is busy, and 16 MB:
-
-| Part | Time |
-|-|-|
-| Surveys of 16 pairings at 10 distances | 45 ms |
-| Their charts | 6 ms |
-| 18 million frames by `play` | 210 ms, or 85 million frames a second |
-| 18 million frames by `step` | 175 ms, or 100 million frames a second |
-
-A bout uses one core. A large survey or chart uses them all, and with `STET_CORES=1` the pass's surveys take about 140 ms and its peak is 11 MB. bench/bouts_and_surveys.stet has random and very busy joysticks, which run at 20 to 30 million frames a second with 255 moves a side.
-
-Some tables get the same answers by slower ways:
-- A gesture is followed on every frame if it has over 12 steps, if it can take over 192 frames, if a hold and the next step's time limit add up to over 63, if its last hold is over 62, or if it ends with neither a button nor a turn of the stick. A turn is a step of one frame that shares no direction with the step before. One such gesture makes a bout about two and a half times slower. A frame's time, and a table's memory, then grow with the total of their holds and time limits. With all of those at the format's limits, a table takes about 230 MB, and a frame takes milliseconds.
-- A bout follows the plain rules if a fighter's moves and stuns unroll to over 65,535 rows. The benchmark's fighters have about a tenth of that.
-- The lab plays its races one by one near a wall, for an attack of over 256 frames, and for poses of more than about 32 boxes. That's about 50 times slower, and grows with the square of the moves' length: a survey of 60 moves that each last 550 frames takes 15 seconds at 10 distances.
-
-### Combos
-`stet build bench/combo_pass.stet -o tmp/combos && tmp/combos 8 1000 0` times the combos of the same 16 pairings at their 10 distances. Its arguments are the limit, the room behind the attacker and the defender, and how many dashes to give each fighter, which is none if it's left out. The search uses one core.
-
-| Stage | Limit | One pairing | Peak memory |
-|-|-|-|-|
-| In the open, or with 1,000 behind each | 8 | 0.2 to 0.9 s | 25 MB |
-| The defender cornered, and 1,000 behind the attacker | 8 | 0.7 to 1.1 s | 28 MB |
-| The attacker cornered, and 1,000 behind the defender | 8 | 1 to 17 s | 300 MB |
-| 300 behind each | 8 | 2 s to over 2 minutes | 1.3 GB |
-| In the open | 16 | 0.2 to 1.7 s | 46 MB |
-| Either one cornered, and 1,000 behind the other | 16 | 1 to 47 s | 550 MB |
-| 1,000 behind each | 16 | up to 76 s | 900 MB |
-| In the open, with a dash each way | 8 | 0.4 to 1.7 s | 44 MB |
-| The same | 16 | 0.8 to 3.5 s | 87 MB |
-| The defender cornered, and 1,000 behind the attacker, with a dash each way | 8 | 3 to 12 s | 200 MB |
-
-What's slow is a wall that a combo can carry the victim to, but that it doesn't start against. Each distance from that wall is then searched by itself, and kept until the survey ends. That's so for an attacker who has stepped out of its corner. Dashes lead to more such distances, and a higher limit brings further walls into reach. With a dash each way, a limit of 16 and a wall within 1,000, a pairing can take over 100 s. Longer stuns and more moves are slower too: fighters of 255 moves take about 12 s in the open with a limit of 16, and 15 s with the defender cornered and a limit of 8. A risk also needs the attack's trial, so what slows the lab slows this. Nothing bounds the time or the memory, so try a low limit first on a table with very long stuns and reaches.
+The limit is from 1 to 16 moves, dashes included, and any other fails with `BadLimit`. A high one can take minutes near a wall (see Speed). A "+" says that some combo which begins that way, the best or not, has more moves than the limit, which is how to spot a loop. It misses a loop that needs walking, a strike that misses, or two dashes in a row.
 
 ## What's proved
 These hold for any tables, stage and inputs. Most of the claims about bouts are in proved.stet.
 
 ### Bouts
-- **A bout follows the plain rules.** The *plain rules*, in engine/fight.stet, take one frame to the next. `Bout.step` and `Bout.play` take shortcuts, but return exactly the frames of engine/plain_bout.stet, which takes none. That those rules are the ones in NOTES.md is only tested, apart from what's listed here.
+- **A bout follows the plain rules,** which are in engine/fight.stet. `Bout.step` and `Bout.play` take shortcuts, but return exactly the frames of engine/plain_bout.stet, which takes none. That those rules are the ones in NOTES.md is only tested, apart from what's listed here.
 - **Neither side has an edge.** Swapping the players and mirroring their inputs mirrors every frame, by `step` or by `play`.
 - **A strike connects at most once** each time that its move is started.
 - **Simultaneous strikes both count.** On each frame that isn't frozen, a strike that hasn't connected yet lands exactly when its boxes touch the other fighter's, whatever the other's strike does. It's blocked exactly when it meets the right guard. Its boxes, stun, push and damage are the designer's, and the freeze lasts at least as long as the designer asked.
-- **A gesture is recognized exactly when its steps were made,** in order and in time, as engine/history.stet defines that. It then *waits* for the table's `buffer`, or until a move starts. Less is proved of a table with a gesture that's followed on every frame (see Speed): its other gestures are recognized whenever they're made. Recognizing that one, and that none in the table is recognized by mistake, are only tested.
+- **A gesture is recognized exactly when its steps were made,** in order and in time, as engine/history.stet defines that. It then *waits* for the table's `buffer`, or until any move starts. Less is proved of a table with a gesture that's followed on every frame (see Speed): its other gestures are recognized whenever they're made. Recognizing that one, and that none in the table is recognized by mistake, are only tested.
 - **A freeze loses no gesture.** One that's waiting, or is completed during the freeze, uses up none of its buffer until the freeze is over.
 - **Priority decides.** Of the moves whose gestures are waiting and that can start, the highest ranked one starts, though it may be hit on its first frame.
 - **The victim of a hit is helpless.** Until its stun is over, every frame is the same whatever it enters.
@@ -190,16 +164,35 @@ Their main findings are only tested: that a safe move is safe, that a counter or
 - **No table crashes a bout, the lab or the search for combos.** That covers `Bout.new`, `step`, `play`, `hurt_boxes` and `hit_boxes`, the lab's surveys and trials, and `combos.survey` and `combos.stakes`. It doesn't cover the charts.
 - **`step`, `play`, the lab and the search always end,** though that can take a long time (see Speed).
 
-These leave out running out of memory or stack, trying an attack that isn't in the table, and a bout of over 2^55 frames. Little stack is needed: the gesture matcher's recursion is shallow, and the search's is about 70 calls deep.
+These leave out running out of memory or stack, trying an attack that isn't in the table, and a bout of over 2^55 frames. Little stack is needed: the gesture matcher's recursion is shallow, and the search's is about 90 calls deep.
 
 ## What's only tested
-- That the plain rules are the ones in NOTES.md: walking, walls, how long a stun lasts, when a move can be canceled, and which direction a stick points in. So is that a move goes through all of its poses, since the proof only shows that each pose it has is one of the designer's. Whole bouts are compared with a slow model that shares none of their code, on random tables whose numbers go up to the format's limits.
-- Recognizing the gestures that are followed on every frame. Gestures of both kinds are compared with a plain search of the history, and long gestures are entered slowly in real bouts, on both sides of each limit.
-- That the lab tells the truth. All that's in a trial is compared with what's found by playing real bouts with joysticks: its advantages, `together`, and the frames of each interrupt and punish. That's done near the walls and far from them. Defenders who just hold a guard, high or low, also try to punish each safe move that they block or duck. The counters are compared with the moves that a guarding player gets by trying every run of three inputs, and every change of its four buttons. Surveys are compared with a plain version too.
-- The rest of a trial with a choice. It's compared with the plain version's trial of a table that has only those moves, where the whole table says what's safe and hidden. Defenders in real bouts try all of their moves on each attack that it calls safe. Choosing all of the moves is compared with making no choice.
-- That a listed combo works, that none within the limit does more, and the rest of a reward and a risk: their dashes, their ties, their "+", which hidden moves can follow, and when there's none. On random tables, they're compared with what's found by trying every stick on every frame of real bouts, with limits up to 4, near the walls and far from them. Each of those combos is then replayed while its victim enters random inputs. Cancels into gestures of several buttons are compared with real bouts too. Higher limits have examples. The search reuses what it found further from a wall. It's proved that a wall makes no difference to a frame that doesn't reach it, but the reuse is tested, against a new search as a wall closes in.
-- The chart of combos, which has examples.
-- The first chart, which is compared with a plain version, and has examples worked by hand. Its indexes and sums are checked at run time, but it can't tell if it's given trials of other tables, or the two tables the wrong way round. It then prints the wrong names, or panics.
-- Where `hurt_boxes` and `hit_boxes` put a box on the stage.
-- That unpacking undoes packing, and that a damaged table is refused with the place of the fault. test/largest.stet takes the format's limits to their largest values.
-- That a program which uses the package can be released. test/release_example.sh releases the first example above, and slow/release_each_part.sh releases a program for each public function, and one that calls them all.
+- **The plain rules** are compared with a slow model that shares none of their code, in whole bouts on random tables whose numbers go up to the format's limits. That covers walking, walls, stuns, cancels, the stick's directions, and that a move goes through all of its poses.
+- **Both gesture matchers** are compared with a plain search of the history. Long gestures are also entered slowly in real bouts, on both sides of each limit.
+- **The lab's trials** are compared with a plain version, and with real bouts played by joystick, near the walls and far from them. Defenders who just hold a guard try to punish each safe move, and the counters are compared with the moves that a guarding player gets from short runs of inputs.
+- **A trial with a choice** is compared with the plain version's trial of a table that has only those moves. Choosing all of the moves is compared with making no choice.
+- **Combos** with limits up to 4 are compared with what's found by trying every stick on every frame of real bouts. Each is then replayed while its victim enters random inputs. Higher limits have examples. The search reuses what it found further from a wall, and that's compared with a new search as the wall closes in.
+- **The charts** have examples, as do `hurt_boxes` and `hit_boxes`. The lab's chart is also compared with a plain version.
+- **Unpacking** is tested to undo packing, and to give the place of the fault in a damaged table. test/largest.stet takes the format's limits to their largest values.
+- **Releasing a game** is tested by test/readme_examples.sh, which also checks what the three programs above print. slow/release_each_part.sh releases a game for each public function.
+
+## Speed
+With fighters of 60 moves, a bout plays 85 to 100 million frames a second on one core, or 20 to 30 million with 255 moves and very busy joysticks. A survey of 60 moves at 10 distances takes about 3 ms on four cores. bench/README.md has the figures, and says how to measure them.
+
+Some tables get the same answers by slower ways:
+- A gesture is followed on every frame if it has over 12 steps, if it can take over 192 frames, if a hold and the next step's time limit add up to over 63, if its last hold is over 62, or if it ends with neither a button nor a turn of the stick. A turn is a step of one frame that shares no direction with the step before. One such gesture makes a bout about two and a half times slower. A frame's time, and a table's memory, then grow with the total of their holds and time limits. With all of those at the format's limits, a table takes about 230 MB, and a frame takes milliseconds.
+- A bout follows the plain rules if a fighter's moves and stuns unroll to over 65,535 rows. The benchmark's fighters have about a tenth of that.
+- The lab plays its races one by one near a wall, for an attack of over 256 frames, and for poses of more than about 32 boxes. That's about 50 times slower, and grows with the square of the moves' length: a survey of 60 moves that each last 550 frames takes 15 seconds at 10 distances.
+
+The search for the combos of fighters with 60 moves takes about a second in the open, on one core. It's much slower near a wall that a combo can carry the victim to, but doesn't start against. With 300 behind each fighter and a limit of 8, it can take over 2 minutes and 1.3 GB. Higher limits, dashes, longer stuns and more moves all slow it further, as does whatever slows the lab. Nothing bounds the time or the memory, so try a low limit first.
+
+## A double tap that dashes once
+A direction that's held goes on completing a gesture until its last step's time limit is up, so a short dash can start twice. Give that step `within: 1`:
+```stet
+const double_tap: List<Step> = [
+  Step { directions: moves.any_of([:forward]) },
+  Step { directions: moves.any_of([:neutral]) },
+  Step { directions: moves.any_of([:forward]), within: 1 },
+]
+```
+The second tap then only counts on the frame after the stick was neutral.
