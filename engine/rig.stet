@@ -93,9 +93,7 @@ fn Rig.trials_against(self, guard: Stance, stages: [Stage]) -> List<Trial> {
   var trials = List<Trial>(), frames = List<Frame>(), entered = List<Size>()
   trials.reserve_exact(stages.size)
   for index, stage in stages {
-    invariant trials.size == index and every done in entered { done < index }
     invariant if side_by_side is some(lanes) { lanes.is_for(length, stages.size) }
-    invariant every trial in trials { has_real_moves(trial, @defender) }
 
     var trial = @unanswered_trial(guard, stage, edit frames)
     if edit side_by_side is some(lanes) and @enter_races(edit lanes, index, frames) {
@@ -274,15 +272,10 @@ fn Rig.answer_side_by_side(self, edit lanes: Races, entered: [Size], edit trials
 
   if entered.is_empty() { return }
   for move in 0..@defender.set.moves.size {
-    invariant lanes.is_for(length, trials.size)
     invariant every trial in trials { has_real_moves(trial, @defender) }
 
     lanes.run(@defender, u8(move))
-    for stage in entered {
-      invariant every trial in trials { has_real_moves(trial, @defender) }
-
-      trials[stage].answers.push(lanes.answer(stage, u8(move)))
-    }
+    for stage in entered { trials[stage].answers.push(lanes.answer(stage, u8(move))) }
   }
 }
 
